@@ -1,0 +1,3 @@
+# corefit
+
+Measures the threads of a running Linux process, and assigns them to processors.

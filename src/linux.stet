@@ -1,0 +1,88 @@
+// The real Scheduler, which reads /proc.
+import io
+import ./procfs
+import ./scheduler { Sample, Scheduler, SystemError, ThreadId, Tid }
+
+pub type Process { main_thread: ThreadId }
+
+fn task_folder(pid: Tid, tid: Tid) -> Path { "/proc/{pid}/task/{tid}" }
+
+// Returns none if the thread no longer exists. That can show as several different errors, depending
+// on when it went, so this looks at its folder instead.
+fn read_task_file(pid: Tid, tid: Tid, name: Str) -> List<u8>? {
+  (io.open("{task_folder(pid, tid)}/{name}").read_all()) catch e {
+    if is_missing(task_folder(pid, tid)) { return none }
+    fail SystemError { message: "can't read {e.unquoted()}" }
+  }
+}
+
+fn is_missing(folder: Path) -> Bool {
+  not (io.exists(folder) catch e { fail SystemError { message: "can't read {e.unquoted()}" } })
+}
+
+fn malformed(tid: Tid, name: Str) -> SystemError {
+  SystemError { message: "can't make sense of the {name} file of thread {tid}" }
+}
+
+fn read_stat(pid: Tid, tid: Tid) -> procfs.Stat? {
+  procfs.parse_stat(try read_task_file(pid, tid, "stat")) else fail malformed(tid, "stat")
+}
+
+fn read_thread(pid: Tid, tid: Tid) -> Sample? {
+  stat = try read_stat(pid, tid)
+  if stat.has_exited() { return none }
+  schedstat = try read_task_file(pid, tid, "schedstat")
+  status = try read_task_file(pid, tid, "status")
+  Sample {
+    id: ThreadId { tid, started: stat.started },
+    name: stat.name,
+    mask: procfs.parse_mask(status) else fail malformed(tid, "status"),
+    counters: procfs.parse_schedstat(schedstat) else fail malformed(tid, "schedstat"),
+    is_runnable: stat.state == 'R',
+  }
+}
+
+pub fn Process.find(pid: Tid) -> Process {
+  missing = SystemError { message: "there's no process {pid}" }
+  stat = read_stat(pid, pid) else fail missing
+  status = read_task_file(pid, pid, "status") else fail missing
+  owner = procfs.parse_process_id(status) else fail malformed(pid, "status")
+  if owner != pid {
+    fail SystemError { message: "{pid} is a thread of process {owner}" }
+  }
+
+  Process { main_thread: ThreadId { tid: pid, started: stat.started } }
+}
+
+// The main thread counts until the whole process has gone, even if it exits before the others.
+fn Process.has(self, thread: ThreadId) -> Bool {
+  read_stat(@main_thread.tid, thread.tid)?.started == thread.started
+}
+
+fn Process.list_threads(self) -> List<Tid> {
+  names = io.list_names("/proc/{@main_thread.tid}/task") catch e {
+    if not @has(@main_thread) { return [] }
+    fail SystemError { message: "can't list {e.unquoted()}" }
+  }
+
+  names.filter_map(name => Tid.of(try name.to_int()))
+}
+
+fn Process.read_threads(self, known: [Tid]) -> List<Sample> {
+  var tids = Set.of(known), samples = List<Sample>()
+  tids.extend(@list_threads())
+  for tid in tids {
+    if read_thread(@main_thread.tid, tid) is some(sample) { samples.push(sample) }
+  }
+
+  // This comes last, to show that nothing above came from a new process with the same id.
+  if not @has(@main_thread) { return [] }
+  samples.sort_by(sample => (sample.id.started, sample.id.tid))
+  samples
+}
+
+pub Process is Scheduler {
+  fn threads(self, known: [Tid]) -> Scheduler.threads {
+    :ok(@read_threads(known) catch e { return :failed(e) })
+  }
+}

@@ -1,0 +1,31 @@
+const after_name = " R 1 1 1 0 -1 4194304 148 0 0 0 0 0 0 0 20 0 1 0 17742 2990080 424\n"
+
+test "a name can hold what separates the fields" {
+  name = each("track", "a) Z (b", "", "two\nlines")
+  expect parse_stat("95 ({name}){after_name}") == Stat { name, state: 'R', started: 17742 }
+}
+
+test "a name that was cut in the middle of a character is still read" {
+  expect parse_stat(concat(["95 (cam", [0xc3], ")", after_name]))?.started == 17742
+}
+
+test "times are read as microseconds" {
+  expect parse_schedstat("478783996 18446744073709551615 122\n")
+    == Counters { running: 478_783, queued: 18_446_744_073_709_551 }
+}
+
+test "fields of the status file are found by their whole label" {
+  status = "Name:\tTgid: 3\nTgid:\t95\nCpus_allowed:\tb\nCpus_allowed_list:\t0-1,3\n"
+  expect parse_process_id(status) == 95
+  expect parse_mask(status)?.members == [0, 1, 3]
+}
+
+test "a file that's cut short is refused" {
+  expect parse_stat(each("", "95 (track", "95 (track) R 1 1")) is none
+  expect parse_schedstat("12") is none
+  expect parse_mask("Name:\ttrack\n") is none
+}
+
+test "no contents make a parser panic" (contents: List<u8>) {
+  _ = (parse_stat(contents), parse_schedstat(contents), parse_mask(contents))
+}

@@ -1,0 +1,37 @@
+// What corefit needs from the operating system, for one process. linux.stet provides it.
+import tasks
+import ./cpus { CpuSet }
+
+// The id of a process or a thread. Linux never hands out a larger one.
+pub type Tid = Int where 1 <= it <= 1 << 22
+
+// Linux reuses thread ids, so it takes the start time too to identify a thread.
+pub data ThreadId { tid: Tid, started: Size }
+
+// A thread's totals since it started, in microseconds.
+pub data Counters { running: Size, queued: Size }
+
+pub data Sample {
+  id: ThreadId,
+  name: Text,
+  mask: CpuSet,  // the processors that it may run on
+  counters: Counters,
+  is_runnable: Bool,  // whether it's running or queued right now
+}
+
+pub data SystemError { message: Text }
+
+pub port Scheduler {
+  // Returns the living threads, oldest first, and so nothing once the process has ended. A listing
+  // can skip a thread while others exit, so those in `known` are also looked up one by one.
+  threads(known: [Tid]) within forever -> ok(List<Sample>) | failed(SystemError)
+}
+
+// A scan always runs to its end, since settings are restored after a signal has canceled the work.
+pub fn scan(known: [Tid]) -> List<Sample> {
+  match tasks.uncanceled(forever, () => Scheduler.threads(known)) {
+    :ok(samples) => samples
+    :failed(error) => fail error
+    :timed_out | :canceled | :malformed => fail SystemError { message: "can't list the threads" }
+  }
+}

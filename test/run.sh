@@ -1,0 +1,6 @@
+#!/bin/sh
+# Checks that the built program can read a real process.
+set -e
+
+"$PROGRAM" $$ > out
+grep -q "$$" out
