@@ -1,20 +1,29 @@
 import cli
 import io
 import system
-import unicode
+import tasks
 import ./linux
+import ./report
+import ./roster { Roster }
 import ./scheduler { Scheduler, Tid }
 
-// Lists a process's threads.
-data Options { pid: Tid }
+// Linux updates a running thread's counters as seldom as every 10 ms.
+type Window = Duration where it >= 100ms, "must be at least 100ms"
+
+// Measures a process's threads.
+data Options {
+  pid: Tid,
+  window: Window = 1s,  // how long each measurement takes
+}
 
 Options is cli.Cli { pid as "PID" }
 
 fn run(options: Options) {
   with Scheduler = linux.Process.find(options.pid) {
-    rows: List<List<Text>> =
-      scheduler.scan([]).map(thread => ["{thread.id.tid}", thread.name, "{thread.mask}"])
-    Console.print(unicode.format_table(rows, []).trim_end())
+    var roster = Roster.new()
+    _ = tasks.sleep(options.window)
+    roster.scan()
+    Console.print(report.thread_table(roster.threads).trim_end())
   }
 }
 

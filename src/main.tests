@@ -20,7 +20,12 @@ fn with_process(scene: fn()) {
 test "lists the living threads" with scenarios {
   with_process(() => {
     write_thread(70, "main", state: "Z")
-    expect run_command("70").stdout == "71   track-left   0-3\n100  track-right  0-3\n"
+    expect run_command("70").stdout == """
+      TID  NAME         RUNNING  QUEUED  CPUS
+       71  track-left      0.0%    0.0%  0-3
+      100  track-right     0.0%    0.0%  0-3
+
+      """
   })
 }
 

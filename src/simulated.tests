@@ -1,0 +1,66 @@
+// A process on a simulated Linux machine, for the tests of the other modules.
+import ./cpus { Cpu, CpuSet }
+import ./scheduler { Counters, Sample, Scheduler, ThreadId, Tid }
+
+pub data FakeThread {
+  id: ThreadId,
+  name: Text,
+  percent: Int,  // how much of a processor it wants
+  mask: CpuSet,
+  counters: Counters = Counters { running: 0, queued: 0 },
+}
+
+// A thread always runs on the first processor of its mask, so threads that are left to themselves
+// pile up. A processor with too much to do slows all of its threads alike.
+pub shared type FakeProcess {
+  pub living: List<FakeThread> = [],
+  pub unlisted: List<Tid> = [],  // threads that a listing skips
+  started_count: Size = 0,
+  counted_until: MonotonicTime? = none,
+}
+
+pub fn FakeProcess.new() -> FakeProcess { FakeProcess {} }
+
+fn FakeProcess.catch_up(edit self) {
+  now = Clock.monotonic()
+  elapsed = (now - (@counted_until else now)).micros()
+  @counted_until = now
+
+  var loads = Map<Cpu, Int>()
+  for thread in @living {
+    loads.get_or_insert(thread.mask.members[0], 0) += thread.percent
+  }
+
+  for edit thread in @living {
+    load = max(loads.get(thread.mask.members[0]) else 0, 100)
+    running = elapsed * thread.percent / load
+    thread.counters.running += running
+    thread.counters.queued += min(running * (load - 100) / 100, elapsed - running)
+  }
+}
+
+pub fn FakeProcess.start(edit self, tid: Tid, name: Str, percent: Int, mask: Str = "0-3") {
+  @catch_up()
+  @started_count += 1
+  id = ThreadId { tid, started: @started_count }
+  @living.push(FakeThread { id, name, percent, mask: cpus.cpu_set(mask) })
+}
+
+pub fn FakeProcess.exit(edit self, tid: Tid) {
+  @catch_up()
+  @living.retain(thread => thread.id.tid != tid)
+}
+
+pub FakeProcess is Scheduler {
+  fn threads(edit self, known: [Tid]) -> Scheduler.threads {
+    @catch_up()
+    seen = @living.filter(thread => known.has(thread.id.tid) or not @unlisted.has(thread.id.tid))
+    :ok(seen.map(thread => Sample {
+      id: thread.id,
+      name: thread.name,
+      mask: thread.mask,
+      counters: thread.counters,
+      is_runnable: false,
+    }))
+  }
+}
