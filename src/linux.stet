@@ -1,7 +1,9 @@
-// The real Scheduler, which reads /proc.
+// The real Scheduler, which reads /proc and calls sched_setaffinity.
 import io
+import ./cpus { CpuSet }
 import ./procfs
 import ./scheduler { Sample, Scheduler, SystemError, ThreadId, Tid }
+import ./syscalls { Syscalls }
 
 pub type Process { main_thread: ThreadId }
 
@@ -81,8 +83,21 @@ fn Process.read_threads(self, known: [Tid]) -> List<Sample> {
   samples
 }
 
+fn Process.move_thread(self, thread: ThreadId, mask: CpuSet) {
+  // The system call takes a bare id, which may have been reused since the last scan.
+  if not @has(thread) { return }
+  Syscalls.set_affinity(thread.tid, mask.members.map(cpu => Int(cpu))) catch e {
+    fail SystemError { message: "can't move thread {thread.tid} to {mask}: {e.message}" }
+  }
+}
+
 pub Process is Scheduler {
   fn threads(self, known: [Tid]) -> Scheduler.threads {
     :ok(@read_threads(known) catch e { return :failed(e) })
+  }
+
+  fn set_mask(self, thread: ThreadId, mask: CpuSet) -> Scheduler.set_mask {
+    @move_thread(thread, mask) catch e { return :failed(e) }
+    :done
   }
 }

@@ -20,7 +20,7 @@ Options is cli.Cli { pid as "PID" }
 
 fn run(options: Options) {
   with Scheduler = linux.Process.find(options.pid) {
-    var roster = Roster.new()
+    var roster = Roster.new(0s)
     _ = tasks.sleep(options.window)
     roster.scan()
     Console.print(report.thread_table(roster.threads).trim_end())

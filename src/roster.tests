@@ -14,7 +14,7 @@ test "each thread is measured over the last window" {
   sim.set_max_delay(0ms)
   Scheduler.start(1, "left", 100)
   Scheduler.start(2, "right", 100)
-  var roster = Roster.new()
+  var roster = Roster.new(10s)
   scan_after(edit roster, 1s)
   expect roster.threads.all(thread => thread.usage == Usage { running: 5000, queued: 5000 })
 
@@ -26,7 +26,7 @@ test "each thread is measured over the last window" {
 test "a thread that reuses an id is measured from its own start" {
   sim.set_max_delay(0ms)
   Scheduler.start(1, "old", 100)
-  var roster = Roster.new()
+  var roster = Roster.new(10s)
   scan_after(edit roster, 5s)
   Scheduler.exit(1)
   Scheduler.start(1, "new", 30)
@@ -36,8 +36,67 @@ test "a thread that reuses an id is measured from its own start" {
 
 test "a thread that a listing skips isn't forgotten" {
   Scheduler.start(1, "left", 10)
-  var roster = Roster.new()
+  var roster = Roster.new(10s)
   Scheduler.unlisted = [1]
   scan_after(edit roster, 1s)
   expect roster.threads.size == 1
+}
+
+const trackers_apart = rules.make_rules("1-3", apart: ["left,right"])
+
+fn two_trackers() -> Roster {
+  Scheduler.start(1, "left", 60)
+  Scheduler.start(2, "right", 60, mask: "0,2")
+  Roster.new(10s)
+}
+
+test "a placement that breaks a rule moves nothing" {
+  var roster = two_trackers()
+  placement: List<Cpu> = each([1, 1], [1, 0])
+  expect roster.place(trackers_apart, placement, is_trial: true) fails BadPlan.breaks_rules
+  expect Scheduler.masks() == "0-3 0,2"
+}
+
+test "a thread can't move again until it has settled" {
+  var roster = two_trackers()
+  expect roster.place(trackers_apart, [1, 2], is_trial: true).size == 2
+  roster.close_trial()
+  scan_after(edit roster, 9.9s)
+  expect roster.place(trackers_apart, [1, 3], is_trial: true) fails BadPlan.moves_too_soon
+  expect roster.release().is_empty()
+
+  scan_after(edit roster, 100ms)
+  expect roster.place(trackers_apart, [1, 3], is_trial: true).size == 1
+  expect Scheduler.masks() == "1 3"
+}
+
+test "an open trial can be undone at once, but can't be turned into another" {
+  var roster = two_trackers()
+  _ = roster.place(trackers_apart, [1, 2], is_trial: false)
+  scan_after(edit roster, 10s)
+  _ = roster.place(trackers_apart, [2, 1], is_trial: true)
+  scan_after(edit roster, 1s)
+  expect roster.place(trackers_apart, [3, 1], is_trial: false) fails BadPlan.moves_too_soon
+  _ = roster.place(trackers_apart, [1, 2], is_trial: false)
+  expect Scheduler.masks() == "1 2"
+  expect roster.place(trackers_apart, [2, 1], is_trial: false) fails BadPlan.moves_too_soon
+}
+
+test "the original is the setting that a thread had just before it was moved" {
+  var roster = two_trackers()
+  Scheduler.pin(1, "0-1")
+  scan_after(edit roster, 1s)
+  _ = roster.place(trackers_apart, [1, 2], is_trial: false)
+  Scheduler.pin(2, "3")
+  scan_after(edit roster, 1s)
+  expect roster.restore().errors.is_empty()
+  expect Scheduler.masks() == "0-1 0,2"
+}
+
+test "a thread that can't be restored doesn't keep the others pinned" {
+  var roster = two_trackers()
+  _ = roster.place(trackers_apart, [1, 2], is_trial: false)
+  Scheduler.immovable = [1]
+  expect roster.restore().errors == [SystemError { message: "1 is stuck" }]
+  expect Scheduler.masks() == "1 0,2"
 }

@@ -16,6 +16,7 @@ fn named(names: [Str]) -> List<Thread> {
     id: ThreadId { tid: at + 1, started: 0 },
     name: names[at],
     mask: CpuSet.only(0),
+    original: CpuSet.only(0),
   })
 }
 

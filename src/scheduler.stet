@@ -25,6 +25,9 @@ pub port Scheduler {
   // Returns the living threads, oldest first, and so nothing once the process has ended. A listing
   // can skip a thread while others exit, so those in `known` are also looked up one by one.
   threads(known: [Tid]) within forever -> ok(List<Sample>) | failed(SystemError)
+
+  // Sets the processors that a thread may run on. It does nothing if the thread has exited.
+  set_mask(thread: ThreadId, mask: CpuSet) within forever -> done | failed(SystemError)
 }
 
 // A scan always runs to its end, since settings are restored after a signal has canceled the work.
@@ -33,5 +36,16 @@ pub fn scan(known: [Tid]) -> List<Sample> {
     :ok(samples) => samples
     :failed(error) => fail error
     :timed_out | :canceled | :malformed => fail SystemError { message: "can't list the threads" }
+  }
+}
+
+// So does a move, so that it's always known where each thread is.
+pub fn set_mask(thread: ThreadId, mask: CpuSet) {
+  match tasks.uncanceled(forever, () => Scheduler.set_mask(thread, mask)) {
+    :done => {}
+    :failed(error) => fail error
+    :timed_out | :canceled | :malformed => {
+      fail SystemError { message: "can't move thread {thread.tid}" }
+    }
   }
 }

@@ -1,6 +1,6 @@
 // A process on a simulated Linux machine, for the tests of the other modules.
 import ./cpus { Cpu, CpuSet }
-import ./scheduler { Counters, Sample, Scheduler, ThreadId, Tid }
+import ./scheduler { Counters, Sample, Scheduler, SystemError, ThreadId, Tid }
 
 pub data FakeThread {
   id: ThreadId,
@@ -15,6 +15,7 @@ pub data FakeThread {
 pub shared type FakeProcess {
   pub living: List<FakeThread> = [],
   pub unlisted: List<Tid> = [],  // threads that a listing skips
+  pub immovable: List<Tid> = [],
   started_count: Size = 0,
   counted_until: MonotonicTime? = none,
 }
@@ -51,7 +52,24 @@ pub fn FakeProcess.exit(edit self, tid: Tid) {
   @living.retain(thread => thread.id.tid != tid)
 }
 
+// Changes a mask as the program itself might.
+pub fn FakeProcess.pin(edit self, tid: Tid, mask: Str) {
+  @catch_up()
+  if edit @living.first_where(each => each.id.tid == tid) is some(thread) {
+    thread.mask = cpus.cpu_set(mask)
+  }
+}
+
+pub fn FakeProcess.masks(self) -> Text { @living.map(thread => "{thread.mask}").join(" ") }
+
 pub FakeProcess is Scheduler {
+  fn set_mask(edit self, id: ThreadId, mask: CpuSet) -> Scheduler.set_mask {
+    @catch_up()
+    if @immovable.has(id.tid) { return :failed(SystemError { message: "{id.tid} is stuck" }) }
+    if edit @living.first_where(each => each.id == id) is some(thread) { thread.mask = mask }
+    :done
+  }
+
   fn threads(edit self, known: [Tid]) -> Scheduler.threads {
     @catch_up()
     seen = @living.filter(thread => known.has(thread.id.tid) or not @unlisted.has(thread.id.tid))
