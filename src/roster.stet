@@ -1,6 +1,8 @@
 // What's known about each living thread of the process. Only this module moves threads, so the
 // promises about moves are kept here, whatever a planner proposes.
+import tasks
 import ./cpus { Cpu, CpuSet }
+import ./lineage { Lineage }
 import ./rules { Rules }
 import ./scheduler { Sample, SystemError, ThreadId }
 import ./usage { Reading, Usage }
@@ -23,6 +25,7 @@ pub type Roster {
   pub readonly threads: List<Thread> = [],  // oldest first
   pub readonly scanned_at: MonotonicTime,
   settling_time: Duration,
+  lineage: Lineage = Lineage.new(),
 }
 
 pub fn Roster.new(settling_time: Duration) -> Roster {
@@ -43,19 +46,23 @@ fn updated(thread: Thread, sample: Sample, window: Duration) -> Thread {
   }
 }
 
-fn newcomer(sample: Sample) -> Thread {
-  Thread { id: sample.id, name: sample.name, mask: sample.mask, original: sample.mask }
+fn newcomer(sample: Sample, lineage: Lineage) -> Thread {
+  original = lineage.original_of(sample)
+  Thread { id: sample.id, name: sample.name, mask: sample.mask, original }
 }
 
 // Ends one window of measurement, and starts the next.
 pub fn Roster.scan(edit self) {
   now = Clock.monotonic()
   samples = scheduler.scan(@threads.map(thread => thread.id.tid))
+  @lineage.note(@threads, now)  // These are the masks after any moves since the last scan.
   known = Map.of(@threads, thread => (thread.id, thread))
   @threads = samples.map(sample => {
-    updated(known.get(sample.id) else newcomer(sample), sample, now - @scanned_at)
+    updated(known.get(sample.id) else newcomer(sample, @lineage), sample, now - @scanned_at)
   })
 
+  @lineage.forget_before(now)
+  @lineage.note(@threads, now)
   @scanned_at = now
 }
 
@@ -121,16 +128,32 @@ pub fn Roster.release(edit self) -> List<Move> {
 
 pub data Restored { moves: List<Move> = [], errors: List<SystemError> = [] }
 
-// Gives every thread its original setting before corefit exits, carrying on past any error.
-pub fn Roster.restore(edit self) -> Restored {
-  var restored = Restored {}
+// Carries on past a thread that can't be moved.
+fn Roster.restore_known(edit self, edit restored: Restored) {
   for edit thread in @threads {
     if not thread.is_held() { continue }
     restored.moves.push(move(edit thread, thread.original, is_trial: false) catch e {
-      restored.errors.push(e)
+      restored.errors.push_unique(e)
       continue
     })
   }
+}
 
+// Only a process that keeps pinning its new threads where corefit did would need this many.
+const max_restore_passes = 50
+
+// Gives every thread its original setting before corefit exits. A thread can pass its pin to a new
+// one until it's restored, so this goes on until a scan finds nothing more to do.
+pub fn Roster.restore(edit self) -> Restored {
+  var restored = Restored {}
+  for _ in 0..max_restore_passes {
+    @scan() catch e { restored.errors.push_unique(e) }
+    earlier_moves = restored.moves.size
+    @restore_known(edit restored)
+    if restored.moves.size == earlier_moves { return restored }
+    _ = tasks.uncanceled(forever, () => tasks.sleep(20ms))  // Let threads finish being created.
+  }
+
+  restored.errors.push(SystemError { message: "new threads keep starting with corefit's pins" })
   restored
 }

@@ -100,3 +100,68 @@ test "a thread that can't be restored doesn't keep the others pinned" {
   expect roster.restore().errors == [SystemError { message: "1 is stuck" }]
   expect Scheduler.masks() == "1 0,2"
 }
+
+test "a thread that inherits a pin gets its creator's original, even if it was never scanned" {
+  var roster = two_trackers()
+  _ = roster.place(trackers_apart, [1, 2], is_trial: false)
+  scan_after(edit roster, 1s)
+  Scheduler.spawn(2, 3, "helper", 0)
+  Scheduler.start(4, "own-mind", 0, mask: "3")
+  Scheduler.exit(2)
+  expect roster.restore().errors.is_empty()
+  expect Scheduler.masks() == "0-3 0,2 3"
+}
+
+test "a pin that was inherited just before its creator moved is still recognized" {
+  var roster = two_trackers()
+  _ = roster.place(trackers_apart, [1, 2], is_trial: false)
+  scan_after(edit roster, 10s)
+  Scheduler.spawn(2, 3, "helper", 0)
+  _ = roster.place(trackers_apart, [1, 3], is_trial: false)
+  scan_after(edit roster, 1m)
+  _ = roster.restore()
+  expect Scheduler.masks() == "0-3 0,2 0,2"
+}
+
+test "of several possible creators, the one with the same name counts, or else they all do" {
+  Scheduler.start(1, "cam", 0, mask: "0,1")
+  Scheduler.start(2, "imu", 0, mask: "1,2")
+  var roster = Roster.new(10s)
+  _ = roster.place(trackers_apart, [1, 1], is_trial: false)
+  Scheduler.spawn(2, 3, "imu", 0)
+  Scheduler.spawn(2, 4, "helper", 0)
+  _ = roster.restore()
+  expect Scheduler.masks() == "0-1 1-2 1-2 0-2"
+}
+
+test "a thread that pins itself where corefit once did keeps its own setting" {
+  var roster = two_trackers()
+  _ = roster.place(trackers_apart, [1, 2], is_trial: true)
+  _ = roster.release()
+  scan_after(edit roster, 2s)
+  Scheduler.start(3, "own-mind", 0, mask: "1")
+  _ = roster.restore()
+  expect Scheduler.masks() == "0-3 0,2 1"
+}
+
+test "a thread that starts while the others are being restored is restored too" {
+  var roster = two_trackers()
+  _ = roster.place(trackers_apart, [1, 2], is_trial: false)
+  _ = tasks.all(
+    () => roster.restore(),
+    () => {
+      _ = tasks.sleep(15ms)
+      Scheduler.start(3, "slow-to-start", 0, mask: "2")
+    },
+  )
+
+  expect Scheduler.masks() == "0-3 0,2 0,2"
+}
+
+test "the known threads are restored even if the last scan fails" {
+  var roster = two_trackers()
+  _ = roster.place(trackers_apart, [1, 2], is_trial: false)
+  Scheduler.threads.answer_next(:failed(SystemError { message: "too many files" }))
+  expect roster.restore().errors == [SystemError { message: "too many files" }]
+  expect Scheduler.masks() == "0-3 0,2"
+}

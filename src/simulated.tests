@@ -47,6 +47,12 @@ pub fn FakeProcess.start(edit self, tid: Tid, name: Str, percent: Int, mask: Str
   @living.push(FakeThread { id, name, percent, mask: cpus.cpu_set(mask) })
 }
 
+// Starts a thread that inherits its creator's mask.
+pub fn FakeProcess.spawn(edit self, creator: Tid, tid: Tid, name: Str, percent: Int) {
+  mask = @living.first_where(thread => thread.id.tid == creator)?.mask else panic("no creator")
+  @start(tid, name, percent, "{mask}")
+}
+
 pub fn FakeProcess.exit(edit self, tid: Tid) {
   @catch_up()
   @living.retain(thread => thread.id.tid != tid)

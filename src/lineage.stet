@@ -1,0 +1,41 @@
+// A new thread inherits its creator's mask, which may be a pin that corefit set. Linux doesn't say
+// who the creator was, so this infers it from the masks that threads have had lately.
+import ./cpus { CpuSet }
+import ./roster { Thread }
+import ./scheduler { Sample }
+
+// A thread can be missed by the first scan after it took its mask, if it was still being created or
+// the listing skipped it.
+const grace = 1s
+
+data Creator { name: Text, mask: CpuSet, original: CpuSet }
+
+pub type Lineage { last_seen: Map<Creator, MonotonicTime> = Map() }
+
+pub fn Lineage.new() -> Lineage { Lineage {} }
+
+pub fn Lineage.forget_before(edit self, scanned_at: MonotonicTime) {
+  @last_seen.retain((_, seen_at) => scanned_at - seen_at <= grace)
+}
+
+// Records that these threads had their masks at `now`, and so might have passed them on.
+pub fn Lineage.note(edit self, threads: [Thread], now: MonotonicTime) {
+  for thread in threads {
+    @last_seen[Creator { name: thread.name, mask: thread.mask, original: thread.original }] = now
+  }
+}
+
+// Returns the mask that a new thread would have had without corefit. A thread also inherits its
+// creator's name, so that narrows the choice. If it's still open, no processor is taken away.
+pub fn Lineage.original_of(self, sample: Sample) -> CpuSet {
+  var creators = @last_seen.filter_map((creator, _) => {
+    if creator.mask == sample.mask { creator } else { none }
+  })
+
+  if creators.any(creator => creator.name == sample.name) {
+    creators.retain(creator => creator.name == sample.name)
+  }
+
+  originals = Set.of(creators.map(creator => creator.original)).keys()
+  CpuSet.from_list(originals.flat_map(original => original.members)) else sample.mask
+}
