@@ -1,0 +1,106 @@
+import arrays
+import ./rules { make_rules }
+import ./scheduler { ThreadId }
+import ./usage { Usage }
+
+// Each thread is given as its name, its demand in percent and its mask.
+fn make_threads(rows: [(Str, Int, Str)]) -> List<Thread> {
+  List.filled_by(rows.size, at => {
+    (name, percent, mask) = rows[at]
+    Thread {
+      id: ThreadId { tid: at + 1, started: at },
+      name,
+      mask: cpus.cpu_set(mask),
+      original: cpus.cpu_set("0-7"),
+      usage: Usage { running: percent * 100 },
+    }
+  })
+}
+
+fn packed(rules: Rules, rows: [(Str, Int, Str)], fixed: [Str] = []) -> List<Cpu> {
+  pack(rules, make_threads(rows), thread => fixed.has(thread.name)).placement()
+}
+
+test "unplaced threads are spread over the allowed processors, heaviest first" {
+  expect packed(make_rules("2,5"), [("a", 30, "0-7"), ("b", 70, "0"), ("c", 30, "2,5")])
+    == [5, 2, 5]
+}
+
+test "together rules that overlap make one group, which stays where most of it is" {
+  rules = make_rules("0-3", together: ["a,b", "b,c"])
+  expect packed(rules, [("a", 1, "0"), ("b", 1, "3"), ("c", 1, "3")]) == [3, 3, 3]
+}
+
+test "of two threads that have to part, the newer moves unless it's fixed" {
+  rules = make_rules("0-2", apart: ["a,b,c"])
+  rows = [("a", 9, "0"), ("b", 9, "1"), ("c", 9, "0")]
+  expect packed(rules, rows) == [0, 1, 2]
+  expect packed(rules, rows, fixed: ["c"]) == [2, 1, 0]
+  expect packed(rules, rows, fixed: ["a", "c"]) fails :fixed_threads
+}
+
+test "a thread makes way when nothing else meets the rules" {
+  rules = make_rules("0-1", apart: ["a,c", "b,c"])
+  rows = [("a", 9, "0"), ("b", 9, "1"), ("c", 9, "0-1")]
+  expect packed(rules, rows) == [0, 0, 1]
+  expect packed(rules, rows, fixed: ["b"]) == [1, 1, 0]
+}
+
+test "rules that can't be met are explained" {
+  rows = [("a", 9, "0"), ("b", 9, "0"), ("c", 9, "0")]
+  expect packed(make_rules("0-1", apart: ["*"]), rows, fixed: ["a", "b"]) fails :crowded(_, 3)
+  expect packed(
+    make_rules("0-2", apart: ["a,c"], together: ["a,b", "b,c"]),
+    rows,
+  ) fails :contradiction(_)
+  expect packed(make_rules("0-1", apart: ["a,b", "b,c", "a,c"]), rows) fails :unsolvable
+}
+
+type Position = Int where 0 <= it < 5
+type Positions = List<Position> where 2 <= it.size <= 3
+type RuleSet = List<Positions> where it.size <= 5
+type TestCpu = Int where 0 <= it <= 3
+type Twentieths = Int where 1 <= it <= 20
+data Start { cpu: TestCpu, demand: Twentieths, is_fixed: Bool }
+
+fn rules_from(apart: RuleSet, together: RuleSet) -> Rules {
+  as_rule = [apart, together].map(set => {
+    set.map(positions => rules.Rule { selectors: positions.map(at => :id(at + 1)) })
+  })
+
+  Rules { allowed: cpus.cpu_set("0-2"), apart: as_rule[0], together: as_rule[1] }
+}
+
+fn threads_from(starts: [Start]) -> List<Thread> {
+  masks: [Str] = ["0", "1", "2", "3"]
+  make_threads(starts.map(start => ("t", start.demand * 5, masks[start.cpu])))
+}
+
+// Tries every way to put five threads on three processors.
+fn lawful_placements(rules: Rules, starts: [Start; 5]) -> List<List<Cpu>> {
+  threads = threads_from(starts)
+  all = List.filled_by(243, code => List.filled_by(5, at => Cpu(code / 3.pow(at) % 3)))
+  all.filter(placement => {
+    rules.permit(threads, placement)
+      and [0, 1, 2, 3, 4].all(at => not starts[at].is_fixed or placement[at] == starts[at].cpu)
+  })
+}
+
+test "finds a placement whenever there is one, and leaves a lawful one alone" (
+  starts: [Start; 5],
+  apart: RuleSet,
+  together: Positions?,
+  any_fixed: Bool,
+) {
+  rules = rules_from(apart, if together is some(rule) { [rule] } else { [] })
+  given = arrays.map(starts, start => Start { ..start, is_fixed: any_fixed and start.is_fixed })
+  lawful = lawful_placements(rules, given)
+  packing = pack(rules, threads_from(given), thread => given[thread.id.tid - 1].is_fixed) catch _ {
+    expect lawful.is_empty()
+    return
+  }
+
+  expect lawful.has(packing.placement())
+  current = given.map(start => Cpu(start.cpu))
+  if lawful.has(current) { expect packing.placement() == current }
+}
