@@ -1,8 +1,11 @@
 // Finds a placement that obeys the rules, and leaves threads where they are if it can.
+part relief
+
 import ./cpus { Cpu }
 import ./groups { Group, Obstacle, Slot }
 import ./roster { Thread }
 import ./rules { Rules }
+import ./usage
 
 // Overlapping rules make this graph coloring, so the search needs a limit. It counts the slots that
 // are tried for groups, and this many take about a second.

@@ -104,3 +104,81 @@ test "finds a placement whenever there is one, and leaves a lawful one alone" (
   current = given.map(start => Cpu(start.cpu))
   if lawful.has(current) { expect packing.placement() == current }
 }
+
+const capacity = 8000
+
+fn relieved(rules: Rules, rows: [(Str, Int, Str)], fixed: [Str] = []) -> List<Cpu> {
+  var packing = pack(rules, make_threads(rows), thread => fixed.has(thread.name))
+  packing.relieve(capacity)
+  packing.placement()
+}
+
+test "an uneven placement that leaves its headroom isn't touched" {
+  expect relieved(make_rules("0-1"), [("a", 40, "0"), ("b", 40, "0")]) == [0, 0]
+  expect relieved(make_rules("0-1"), [("a", 40, "0"), ("b", 41, "0")]) == [1, 0]
+}
+
+test "one thread moves in place of several" {
+  rows = [("a", 10, "0"), ("b", 10, "0"), ("c", 30, "0"), ("d", 50, "0"), ("e", 40, "1")]
+  expect relieved(make_rules("0-1"), rows) == [0, 0, 1, 0, 1]
+  expect relieved(make_rules("0-1"), rows, fixed: ["c"]) == [1, 1, 0, 0, 1]
+  expect relieved(make_rules("0-1", apart: ["c,e"]), rows, fixed: ["e"]) == [1, 1, 0, 0, 1]
+}
+
+test "idle threads aren't moved, even from a full processor" {
+  rows = [("hog", 100, "0"), ("idle", 0, "0"), ("light", 5, "0")]
+  expect relieved(make_rules("0-1"), rows) == [1, 0, 0]
+  expect relieved(make_rules("0-1"), rows, fixed: ["hog"]) == [0, 0, 1]
+}
+
+test "two threads trade places when neither can move alone" {
+  rows = [("a", 50, "0"), ("b", 50, "0"), ("c", 30, "1"), ("d", 25, "1")]
+  expect relieved(make_rules("0-1", apart: ["a,c", "b,d"]), rows) == [1, 0, 0, 1]
+}
+
+test "a thread is sent on to make room for another" {
+  rows = [("a", 70, "0"), ("b", 70, "0"), ("c", 40, "1"), ("d", 40, "2")]
+  expect relieved(make_rules("0-2"), rows) == [1, 0, 2, 2]
+}
+
+test "an overload that can't be avoided is shared out" {
+  placement = relieved(make_rules("0-2"), List.filled(9, ("hog", 100, "0")))
+  expect [0, 1, 2].all(cpu => placement.count(each => each == cpu) == 3)
+}
+
+fn peak_percent(starts: [Start], placement: [Cpu]) -> Int {
+  var loads = [0; 3]
+  for at, cpu in placement { loads[cpu] += starts[at].demand * 5 }
+  max(loads[0], max(loads[1], loads[2]))
+}
+
+fn moves_between(a: [Cpu], b: [Cpu]) -> Int { [0, 1, 2, 3, 4].count(at => a[at] != b[at]) }
+
+test "relief obeys the rules, never raises the peak, and moves one thread if one is enough" (
+  starts: [Start; 5],
+  apart: Positions?,
+  together: Positions?,
+) {
+  rules = rules_from(
+    if apart is some(rule) { [rule] } else { [] },
+    if together is some(rule) { [rule] } else { [] },
+  )
+
+  // Start from a lawful placement, so that every move is one of relief's.
+  first = (pack(rules, threads_from(starts), _ => false).placement()) catch _ { return }
+  given = arrays.map([0, 1, 2, 3, 4], at => Start { ..starts[at], cpu: first[at] })
+  var packing = pack(rules, threads_from(given), thread => given[thread.id.tid - 1].is_fixed)
+  packing.relieve(capacity)
+  after = packing.placement()
+
+  lawful = lawful_placements(rules, given)
+  expect lawful.has(after)
+  expect peak_percent(given, after) <= peak_percent(given, first)
+  fewest = lawful
+    .filter(each => peak_percent(given, each) <= 80)
+    .map(each => moves_between(first, each))
+    .min()
+  if fewest is some(count) and count <= 1 {
+    expect moves_between(first, after) == count and peak_percent(given, after) <= 80
+  }
+}

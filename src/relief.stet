@@ -1,0 +1,112 @@
+// Moves load off the processors that are over capacity, a step at a time. Each step is the one that
+// does the most good for each thread that it moves.
+part of packing
+
+// A step that helps less than this isn't worth a cold cache. It also keeps idle threads in place.
+const min_relief = usage.one_percent
+
+// Sends a group to another slot, and perhaps sends on a group that was there.
+data Step { group: Size, to: Slot, displaced: (Size, Slot)? = none }
+
+// Steps are compared by these fields, in order.
+data Merit { gain_per_move: Int, moves_saved: Int, relief: Int }
+
+Merit is Ordered
+
+// The excess is squared, so that an overload that can't be avoided is shared out.
+fn overload(load: Int, capacity: Int) -> Int { max(load - capacity, 0).pow(2) }
+
+fn Packing.extra_moves(self, group: Size, to: Slot) -> Int {
+  @groups[group].moves_to(to) - @groups[group].moves_to(@slot_of(group))
+}
+
+// Returns none if the step isn't worth taking.
+fn Packing.merit(self, step: Step, capacity: Int) -> Merit? {
+  from = @slot_of(step.group)
+  var from_load = @loads[from] - @groups[step.group].demand
+  var to_load = @loads[step.to] + @groups[step.group].demand
+  var third_before = 0, third_load = 0
+  if step.displaced is some((other, onward)) {
+    demand = @groups[other].demand
+    to_load -= demand
+    if onward == from {
+      from_load += demand
+    } else {
+      third_before = @loads[onward]
+      third_load = third_before + demand
+    }
+  }
+
+  relief = @loads[from] - max(from_load, max(to_load, third_load))
+  if relief < min_relief { return none }
+  gain = [@loads[from], @loads[step.to], third_before].sum(load => overload(load, capacity))
+    - [from_load, to_load, third_load].sum(load => overload(load, capacity))
+  if gain <= 0 { return none }
+
+  var moves = @extra_moves(step.group, step.to)
+  if step.displaced is some((other, onward)) { moves += @extra_moves(other, onward) }
+  Merit { gain_per_move: gain / max(moves, 1), moves_saved: -moves, relief }
+}
+
+fn Packing.consider(self, step: Step, capacity: Int, edit best: (Merit, Step)?) {
+  merit = @merit(step, capacity) else return
+  if best is some((best_merit, _)) and merit <= best_merit { return }
+  best = (merit, step)
+}
+
+// Only displaces a group if no simple move helps.
+fn Packing.best_step(self, from: Slot, movable: [Size], capacity: Int) -> Step? {
+  lightest_first = @all_slots().filter(slot => slot != from).sorted_by(slot => @loads[slot])
+  leavers = movable.filter(group => @slots[group] == from and @groups[group].demand >= min_relief)
+  var best: (Merit, Step)? = none
+  for group in leavers {
+    to = lightest_first.first_where(slot => @fits(group, slot)) else continue
+    @consider(Step { group, to }, capacity, edit best)
+  }
+
+  if best is some((_, step)) { return step }
+  for other in movable {
+    to = @slot_of(other)
+    if to == from { continue }
+    third = lightest_first.first_where(slot => slot != to and @fits(other, slot))
+    for group in leavers {
+      if not @fits(group, to, leaving: other) { continue }
+      if @fits(other, from, leaving: group) {
+        @consider(Step { group, to, displaced: (other, from) }, capacity, edit best)
+      }
+
+      if third is some(onward) {
+        @consider(Step { group, to, displaced: (other, onward) }, capacity, edit best)
+      }
+    }
+  }
+
+  (try best).1
+}
+
+fn Packing.take_step(edit self, step: Step) {
+  @lift(step.group)
+  if step.displaced is some((other, onward)) {
+    @lift(other)
+    @put(other, onward)
+  }
+
+  @put(step.group, step.to)
+}
+
+// Works on the busiest processor until each one is within capacity or can't be helped. Every step
+// lowers the total overload, so this ends.
+pub fn Packing.relieve(edit self, capacity: Int) {
+  movable = List
+    .filled_by(@groups.size, group => Size(group))
+    .filter(group => @groups[group].fixed_at is none)
+  var hopeful = @all_slots()
+  while hopeful.max_by(slot => @loads[slot]) is some(busiest) and @loads[busiest] > capacity {
+    if @best_step(busiest, movable, capacity) is some(step) {
+      @take_step(step)
+    } else {
+      hopeless = copy busiest
+      hopeful.retain(slot => slot != hopeless)
+    }
+  }
+}
