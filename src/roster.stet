@@ -24,7 +24,7 @@ pub fn Thread.is_held(self) -> Bool { @mask != @original }
 pub type Roster {
   pub readonly threads: List<Thread> = [],  // oldest first
   pub readonly scanned_at: MonotonicTime,
-  settling_time: Duration,
+  pub readonly settling_time: Duration,
   lineage: Lineage = Lineage.new(),
 }
 

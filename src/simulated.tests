@@ -16,6 +16,7 @@ pub shared type FakeProcess {
   pub living: List<FakeThread> = [],
   pub unlisted: List<Tid> = [],  // threads that a listing skips
   pub immovable: List<Tid> = [],
+  outside_load: Map<Cpu, Int> = Map(),  // what other processes want, in percent
   started_count: Size = 0,
   counted_until: MonotonicTime? = none,
 }
@@ -27,7 +28,7 @@ fn FakeProcess.catch_up(edit self) {
   elapsed = (now - (@counted_until else now)).micros()
   @counted_until = now
 
-  var loads = Map<Cpu, Int>()
+  var loads = copy @outside_load
   for thread in @living {
     loads.get_or_insert(thread.mask.members[0], 0) += thread.percent
   }
@@ -56,6 +57,18 @@ pub fn FakeProcess.spawn(edit self, creator: Tid, tid: Tid, name: Str, percent: 
 pub fn FakeProcess.exit(edit self, tid: Tid) {
   @catch_up()
   @living.retain(thread => thread.id.tid != tid)
+}
+
+pub fn FakeProcess.set_demand(edit self, tid: Tid, percent: Int) {
+  @catch_up()
+  if edit @living.first_where(each => each.id.tid == tid) is some(thread) {
+    thread.percent = percent
+  }
+}
+
+pub fn FakeProcess.set_outside_load(edit self, cpu: Cpu, percent: Int) {
+  @catch_up()
+  @outside_load[cpu] = percent
 }
 
 // Changes a mask as the program itself might.

@@ -1,0 +1,131 @@
+// Decides, after each window of measurement, whether to try a placement, keep it or undo it.
+import tasks
+import ./cpus { Cpu, CpuSet }
+import ./packing
+import ./roster { Move, Roster, Thread }
+import ./rules { Rules }
+import ./usage { Share }
+
+pub data Settings {
+  rules: Rules,
+  capacity: Share,   // how full a processor may be packed
+  tolerance: Share,  // less queueing than this, in all, is left alone
+  window: Duration,
+}
+
+// The numbers are the total queueing of the process's threads.
+pub type Event =
+  | tried(before: Int, List<Move>)
+  | kept(before: Int, after: Int)
+  | undone(before: Int, after: Int, List<Move>)
+
+// The same demand would lead to the same failed trial, so each failure doubles the wait for the
+// next, up to this many times the first wait.
+const max_backoff = 32
+
+data Setback { queueing: Int, backoff: Int, retry_at: MonotonicTime }
+
+pub type Tuner {
+  settings: Settings,
+  is_placed: Bool = false,   // whether a placement has been kept
+  open_trial: Int? = none,   // the queueing that it has to beat
+  setback: Setback? = none,  // from the last trial, if that failed
+}
+
+pub fn Tuner.new(settings: Settings) -> Tuner { Tuner { settings } }
+
+pub fn queueing(threads: [Thread]) -> Int { threads.sum(thread => Int(thread.usage.queued)) }
+
+// Queueing varies from one window to the next, so it has to fall by a tenth to count.
+fn is_improvement(before: Int, after: Int) -> Bool { after < before and after * 10 <= before * 9 }
+
+// The placement that a trial would apply now.
+pub fn propose(settings: Settings, roster: Roster) -> List<Cpu> {
+  var plan = packing.pack(settings.rules, roster.threads, thread => not roster.has_settled(thread))
+  plan.relieve(settings.capacity)
+  plan.placement()
+}
+
+fn Tuner.is_worth_trying(self, before: Int, now: MonotonicTime) -> Bool {
+  if before == 0 or before < @settings.tolerance { return false }
+  setback = @setback else return true
+  now >= setback.retry_at or before >= 2 * setback.queueing
+}
+
+fn Tuner.start_trial(edit self, edit roster: Roster) -> Event? {
+  before = queueing(roster.threads)
+  if not @is_worth_trying(before, roster.scanned_at) { return none }
+  placement = propose(@settings, roster) catch _ { return none }
+  moves = roster.place(@settings.rules, placement, is_trial: true)
+  if moves.is_empty() { return none }
+  @open_trial = before
+  :tried(before, moves)
+}
+
+// Threads may have started or been renamed during the trial, so the earlier placement is completed
+// for the threads that there are now.
+fn earlier_placement(rules: Rules, roster: Roster) -> List<Cpu> {
+  threads = roster.threads.map(thread => {
+    Thread { ..thread, mask: thread.before_trial else thread.mask }
+  })
+
+  packing
+    .pack(rules, threads, thread => {
+      thread.before_trial is not none or not roster.has_settled(thread)
+    })
+    .placement()
+}
+
+fn Tuner.undo_trial(edit self, edit roster: Roster) -> List<Move> {
+  if not @is_placed { return roster.release() }
+  placement = earlier_placement(@settings.rules, roster) catch _ {
+    @is_placed = false
+    return roster.release()
+  }
+
+  roster.place(@settings.rules, placement, is_trial: false)
+}
+
+fn Tuner.back_off(edit self, before: Int, roster: Roster) {
+  backoff = if @setback is some(last) { min(last.backoff * 2, max_backoff) } else { 1 }
+  pause = max(roster.settling_time, @settings.window) * backoff
+  @setback = Setback { queueing: before, backoff, retry_at: roster.scanned_at + pause }
+}
+
+fn Tuner.judge_trial(edit self, edit roster: Roster, before: Int) -> Event {
+  after = queueing(roster.threads)
+  if is_improvement(before, after) {
+    roster.close_trial()
+    @is_placed = true
+    @setback = none
+    return :kept(before, after)
+  }
+
+  moves = @undo_trial(edit roster)
+  roster.close_trial()
+  @back_off(before, roster)
+  :undone(before, after, moves)
+}
+
+fn Tuner.step(edit self, edit roster: Roster) -> List<Event> {
+  if @open_trial.take() is some(before) { return [@judge_trial(edit roster, before)] }
+  if @start_trial(edit roster) is some(event) { [event] } else { [] }
+}
+
+// Returns false if the task was canceled or the process has ended.
+pub fn measure(edit roster: Roster, time: Duration) -> Bool {
+  if tasks.sleep(time) is not :woke { return false }
+  roster.scan()
+  not roster.threads.is_empty()
+}
+
+// Runs until the task is canceled or the process ends. It leaves the threads where they are.
+pub fn Tuner.run<E>(edit self, edit roster: Roster, show: fn(Event) fails E) {
+  while measure(edit roster, @settings.window) {
+    events = @step(edit roster)
+    for event in events { show(event) }
+
+    // Waits that began before a move are counted just after it, so skip that stretch.
+    if not events.is_empty() and not measure(edit roster, @settings.window / 10) { return }
+  }
+}

@@ -1,0 +1,97 @@
+import ./rules { make_rules }
+import ./scheduler { Scheduler }
+import ./simulated { FakeProcess }
+
+with Scheduler = FakeProcess.new()
+
+data Session { tuner: Tuner, roster: Roster }
+
+fn start_session(rules: Rules) -> Session {
+  settings = Settings { rules, capacity: 8000, tolerance: 100, window: 1s }
+  Session { tuner: Tuner.new(settings), roster: Roster.new(10s) }
+}
+
+// Returns what happened, with how many threads each change moved.
+fn Session.run_for(edit self, time: Duration) -> Text {
+  var story = List<Text>()
+  tasks.limit_waits(time, () => @tuner.run(edit @roster, event => {
+    story.push(match event {
+      :tried(_, moves) => "tried {moves.size}"
+      :kept(_, _) => "kept"
+      :undone(_, _, moves) => "undone {moves.size}"
+    })
+  }))
+
+  story.join(", ")
+}
+
+// The trackers are pulled apart, and the light thread shares the first processor.
+fn placed_session() -> Session {
+  Scheduler.start(1, "track-left", 60)
+  Scheduler.start(2, "track-right", 60)
+  Scheduler.start(3, "log", 5)
+  var session = start_session(make_rules("1-2", apart: ["track-*"]))
+  expect session.run_for(3s) == "tried 3, kept"
+  expect Scheduler.masks() == "1 2 1"
+  session
+}
+
+test "a placement that helps is kept, and then nothing moves" {
+  var session = placed_session()
+  expect session.run_for(5m) == ""
+}
+
+test "a process that doesn't queue is left alone" {
+  Scheduler.start(1, "track-left", 40)
+  Scheduler.start(2, "track-right", 40)
+  var session = start_session(make_rules("1-2", apart: ["track-*"]))
+  expect session.run_for(1m) == ""
+}
+
+test "when demand shifts, one thread moves, and only once it has settled" {
+  var session = placed_session()
+  Scheduler.set_demand(2, 10)
+  Scheduler.set_demand(3, 55)
+  expect session.run_for(7.5s) == ""
+  expect session.run_for(4s) == "tried 1, kept"
+  expect Scheduler.masks() == "1 2 2"
+}
+
+test "a first placement that doesn't help is undone" {
+  Scheduler.start(1, "track-left", 60)
+  Scheduler.start(2, "track-right", 60, mask: "0,3")
+  Scheduler.set_outside_load(1, 200)
+  var session = start_session(make_rules("1-2"))
+  expect session.run_for(3s) == "tried 2, undone 2"
+  expect Scheduler.masks() == "0-3 0,3"
+}
+
+test "a failed trial goes back to the kept placement, and is retried less and less often" {
+  var session = placed_session()
+  Scheduler.set_demand(2, 10)
+  Scheduler.set_demand(3, 55)
+  Scheduler.set_outside_load(2, 90)
+  expect session.run_for(15s) == "tried 1, undone 1"
+  expect Scheduler.masks() == "1 2 1"
+
+  // The waits are 10, 20, 40, 80 and 160 seconds, and then 320.
+  expect session.run_for(10m).count("undone") == 5
+
+  // Much worse queueing isn't made to wait.
+  Scheduler.set_outside_load(2, 0)
+  Scheduler.set_demand(3, 100)
+  expect session.run_for(3s) == "tried 1, kept"
+}
+
+test is_improvement {
+  1000, 900  => true
+  1000, 901  => false
+  1000, 1000 => false
+  0, 0       => false
+}
+
+test "it stops when the process ends" {
+  var session = placed_session()
+  for tid in 1..=3 { Scheduler.exit(tid) }
+  expect session.run_for(forever) == ""
+}
