@@ -66,6 +66,10 @@ pub fn FakeProcess.set_demand(edit self, tid: Tid, percent: Int) {
   }
 }
 
+pub fn FakeProcess.rename(edit self, tid: Tid, name: Str) {
+  if edit @living.first_where(each => each.id.tid == tid) is some(thread) { thread.name = name }
+}
+
 pub fn FakeProcess.set_outside_load(edit self, cpu: Cpu, percent: Int) {
   @catch_up()
   @outside_load[cpu] = percent

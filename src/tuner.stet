@@ -1,7 +1,8 @@
 // Decides, after each window of measurement, whether to try a placement, keep it or undo it.
 import tasks
 import ./cpus { Cpu, CpuSet }
-import ./packing
+import ./groups { Obstacle }
+import ./packing { Packing }
 import ./roster { Move, Roster, Thread }
 import ./rules { Rules }
 import ./usage { Share }
@@ -18,6 +19,9 @@ pub type Event =
   | tried(before: Int, List<Move>)
   | kept(before: Int, after: Int)
   | undone(before: Int, after: Int, List<Move>)
+  | repaired(List<Move>)
+  | released(List<Move>)
+  | blocked(Obstacle)
 
 // The same demand would lead to the same failed trial, so each failure doubles the wait for the
 // next, up to this many times the first wait.
@@ -27,9 +31,11 @@ data Setback { queueing: Int, backoff: Int, retry_at: MonotonicTime }
 
 pub type Tuner {
   settings: Settings,
-  is_placed: Bool = false,   // whether a placement has been kept
-  open_trial: Int? = none,   // the queueing that it has to beat
-  setback: Setback? = none,  // from the last trial, if that failed
+  is_placed: Bool = false,         // whether a placement has been kept
+  open_trial: Int? = none,         // the queueing that it has to beat
+  setback: Setback? = none,        // from the last trial, if that failed
+  obstacle: Obstacle? = none,      // what stood in the way of the rules in the last window
+  is_trial_overdue: Bool = false,  // whether a repair took the place of the last chance for one
 }
 
 pub fn Tuner.new(settings: Settings) -> Tuner { Tuner { settings } }
@@ -39,9 +45,13 @@ pub fn queueing(threads: [Thread]) -> Int { threads.sum(thread => Int(thread.usa
 // Queueing varies from one window to the next, so it has to fall by a tenth to count.
 fn is_improvement(before: Int, after: Int) -> Bool { after < before and after * 10 <= before * 9 }
 
+fn pack(rules: Rules, roster: Roster) -> Packing {
+  packing.pack(rules, roster.threads, thread => not roster.has_settled(thread))
+}
+
 // The placement that a trial would apply now.
 pub fn propose(settings: Settings, roster: Roster) -> List<Cpu> {
-  var plan = packing.pack(settings.rules, roster.threads, thread => not roster.has_settled(thread))
+  var plan = pack(settings.rules, roster)
   plan.relieve(settings.capacity)
   plan.placement()
 }
@@ -107,9 +117,40 @@ fn Tuner.judge_trial(edit self, edit roster: Roster, before: Int) -> Event {
   :undone(before, after, moves)
 }
 
+// Keeps a kept placement within the rules as threads start, are renamed or are moved by others. If
+// that's impossible, the threads go back to their own settings as they settle.
+fn Tuner.maintain(edit self, edit roster: Roster) -> Event? {
+  earlier_obstacle = @obstacle.take()
+  plan = pack(@settings.rules, roster) catch obstacle {
+    if obstacle is not :fixed_threads { @is_placed = false }
+    @obstacle = obstacle
+    is_news = @obstacle != earlier_obstacle and (@is_placed or obstacle is not :fixed_threads)
+    return if is_news { :blocked(obstacle) } else { none }
+  }
+
+  if not @is_placed { return none }
+  moves = roster.place(@settings.rules, plan.placement(), is_trial: false)
+  if moves.is_empty() { none } else { :repaired(moves) }
+}
+
 fn Tuner.step(edit self, edit roster: Roster) -> List<Event> {
   if @open_trial.take() is some(before) { return [@judge_trial(edit roster, before)] }
-  if @start_trial(edit roster) is some(event) { [event] } else { [] }
+
+  var events = List<Event>()
+  upkeep = @maintain(edit roster)
+  if upkeep is some(event) { events.push(event) }
+  if not @is_placed {
+    moves = roster.release()
+    if not moves.is_empty() { return events + [:released(moves)] }
+  }
+
+  if @obstacle is not none { return events }
+
+  // A trial would get the credit for a repair, so it waits for a fresh measurement. But it only
+  // waits once, or a process that always needs repairs would never get one.
+  @is_trial_overdue = upkeep is some(:repaired(_)) and not @is_trial_overdue
+  if not @is_trial_overdue and @start_trial(edit roster) is some(event) { events.push(event) }
+  events
 }
 
 // Returns false if the task was canceled or the process has ended.

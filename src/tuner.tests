@@ -19,6 +19,9 @@ fn Session.run_for(edit self, time: Duration) -> Text {
       :tried(_, moves) => "tried {moves.size}"
       :kept(_, _) => "kept"
       :undone(_, _, moves) => "undone {moves.size}"
+      :repaired(moves) => "repaired {moves.size}"
+      :released(moves) => "released {moves.size}"
+      :blocked(obstacle) => "{obstacle}"
     })
   }))
 
@@ -94,4 +97,55 @@ test "it stops when the process ends" {
   var session = placed_session()
   for tid in 1..=3 { Scheduler.exit(tid) }
   expect session.run_for(forever) == ""
+}
+
+test "a new thread that inherits its rival's processor is moved at once" {
+  var session = placed_session()
+  Scheduler.exit(2)
+  Scheduler.spawn(1, 4, "track-new", 0)
+  expect session.run_for(2s) == "repaired 1"
+  expect Scheduler.masks() == "1 1 2"
+}
+
+test "a thread that someone else moves is put back once it has settled" {
+  var session = placed_session()
+  Scheduler.pin(2, "0")
+  expect session.run_for(7.5s) == "a thread that has to move is still settling"
+  expect session.run_for(3s) == "repaired 1"
+  expect Scheduler.masks() == "1 2 1"
+}
+
+test "while the rules can't be met, the threads have their own settings" {
+  var session = placed_session()
+  Scheduler.rename(3, "track-log")
+  expect session.run_for(1m) == "--apart track-* needs 3 processors, released 3"
+  expect Scheduler.masks() == "0-3 0-3 0-3"
+
+  Scheduler.rename(3, "log")
+  expect session.run_for(3s) == "tried 3, kept"
+}
+
+test "a trial isn't undone into a placement that now breaks the rules" {
+  var session = placed_session()
+  expect session.run_for(10s) == ""
+  Scheduler.set_demand(2, 10)
+  Scheduler.set_demand(3, 55)
+  Scheduler.set_outside_load(2, 90)
+  expect session.run_for(2s) == "tried 1"
+
+  // There are now three trackers for two processors.
+  Scheduler.rename(3, "track-log")
+  expect session.run_for(1.5s) == "undone 3"
+  expect Scheduler.masks() == "0-3 0-3 0-3"
+}
+
+test "a process that needs a repair in every window still gets its trial" {
+  var session = placed_session()
+  expect session.run_for(10s) == ""
+  Scheduler.set_demand(2, 10)
+  Scheduler.set_demand(3, 55)
+  Scheduler.start(4, "stray", 0)
+  expect session.run_for(1.5s) == "repaired 1"
+  Scheduler.start(5, "stray", 0)
+  expect session.run_for(1.5s) == "repaired 1, tried 1"
 }
