@@ -10,6 +10,8 @@ pub data FakeThread {
   counters: Counters = Counters { running: 0, queued: 0 },
 }
 
+pub data MaskChange { thread: ThreadId, from: CpuSet, to: CpuSet, at: MonotonicTime }
+
 // A thread always runs on the first processor of its mask, so threads that are left to themselves
 // pile up. A processor with too much to do slows all of its threads alike.
 pub shared type FakeProcess {
@@ -17,6 +19,7 @@ pub shared type FakeProcess {
   pub unlisted: List<Tid> = [],  // threads that a listing skips
   pub immovable: List<Tid> = [],
   outside_load: Map<Cpu, Int> = Map(),  // what other processes want, in percent
+  pub changes: List<MaskChange> = [],   // those made through the port
   started_count: Size = 0,
   counted_until: MonotonicTime? = none,
 }
@@ -89,7 +92,11 @@ pub FakeProcess is Scheduler {
   fn set_mask(edit self, id: ThreadId, mask: CpuSet) -> Scheduler.set_mask {
     @catch_up()
     if @immovable.has(id.tid) { return :failed(SystemError { message: "{id.tid} is stuck" }) }
-    if edit @living.first_where(each => each.id == id) is some(thread) { thread.mask = mask }
+    if edit @living.first_where(each => each.id == id) is some(thread) {
+      @changes.push(MaskChange { thread: id, from: thread.mask, to: mask, at: Clock.monotonic() })
+      thread.mask = mask
+    }
+
     :done
   }
 
