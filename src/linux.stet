@@ -101,3 +101,26 @@ pub Process is Scheduler {
     :done
   }
 }
+
+// A second corefit would take this one's pins for the threads' original settings.
+pub fn lock_process(pid: Tid) {
+  is_locked = Syscalls.lock_process(pid) catch e {
+    fail SystemError { message: "can't lock process {pid}: {e.message}" }
+  }
+
+  if not is_locked {
+    fail SystemError { message: "another corefit is tuning process {pid}" }
+  }
+}
+
+pub fn require_online(wanted: CpuSet) {
+  listed = io.read_text("/sys/devices/system/cpu/online") catch e {
+    fail SystemError { message: "can't read {e.unquoted()}" }
+  }
+
+  online = CpuSet.read(listed.trim())
+    else fail SystemError { message: "can't make sense of the list of online processors" }
+  if wanted.members.first_where(cpu => not online.members.has(cpu)) is some(cpu) {
+    fail SystemError { message: "processor {cpu} isn't online (this machine has {online})" }
+  }
+}

@@ -1,37 +1,143 @@
 import cli
 import io
+import sockets
 import system
 import tasks
+import ./cpus { CpuSet }
+import ./groups { Obstacle }
 import ./linux
+import ./packing
 import ./report
-import ./roster { Roster }
-import ./scheduler { Scheduler, Tid }
+import ./roster { BadPlan, Roster }
+import ./rules { Rule, Rules }
+import ./scheduler { Scheduler, SystemError, Tid }
+import ./tuner { Settings, Tuner }
+import ./usage
+
+type Percent = Int where 0 <= it < 100, "must be from 0 to 99"
+type Span = Duration where it >= 0s, "can't be negative"
 
 // Linux updates a running thread's counters as seldom as every 10 ms.
 type Window = Duration where it >= 100ms, "must be at least 100ms"
 
-// Measures a process's threads.
+// Assigns a running process's threads to processors, so that they spend less time queued.
+// THREADS lists thread ids, names and prefixes, as in 412,imu,track-*
 data Options {
   pid: Tid,
-  window: Window = 1s,  // how long each measurement takes
+  cpus: CpuSet,            // the processors that it may use, as in 2-5,8
+  apart: List<Rule>,       // no two of these threads share a processor
+  together: List<Rule>,    // all of these threads share one processor
+  headroom: Percent = 20,  // how much of each processor to leave free
+  tolerate: Percent = 1,   // do nothing while the total queueing is below this
+  window: Window = 1s,     // how long each measurement takes
+  settle: Span = 10s,      // how long a thread stays put after a move
+  duration: Span?,         // exit after this long
+  dry_run: Bool,           // measure once, print a placement and change nothing
 }
 
-Options is cli.Cli { pid as "PID" }
+Options is cli.Cli {
+  pid as "PID",
+  cpus as "--cpus LIST",
+  apart as "--apart THREADS",
+  together as "--together THREADS",
+  headroom as "--headroom PERCENT",
+  tolerate as "--tolerate PERCENT",
+  duration as "--for TIME"
+}
 
-fn run(options: Options) {
+fn Options.settings(self) -> Settings {
+  Settings {
+    rules: Rules { allowed: @cpus, apart: @apart, together: @together },
+    capacity: (100 - @headroom) * usage.one_percent,
+    tolerance: @tolerate * usage.one_percent,
+    window: @window,
+  }
+}
+
+fn complain(message: Str) -> u8 { io.report(1, "corefit: {system.unquoted_line(message)}") }
+
+// Refuses rules that can't be met by the threads that there are now.
+fn first_scan(options: Options) -> Roster {
+  linux.require_online(options.cpus)
+  rules = options.settings().rules
+  roster = Roster.new(options.settle)
+  for selector in rules.unmatched_selectors(roster.threads) {
+    _ = complain("warning: no thread matches {selector} yet")
+  }
+
+  _ = packing.pack(rules, roster.threads, _ => false)
+  roster
+}
+
+fn dry_run(options: Options) {
+  var roster = first_scan(options)
+  if not tuner.measure(edit roster, options.window) {
+    fail SystemError { message: "the process ended before it was measured" }
+  }
+
+  io.write_stdout(report.proposal(roster.threads, tuner.propose(options.settings(), roster)))
+}
+
+// Returns the exit code. It can't fail, so nothing keeps its caller from restoring the threads.
+fn tune(options: Options, edit roster: Roster) -> u8 {
+  started_at = Clock.monotonic()
+  var tuner = Tuner.new(options.settings())
+  tasks.limit_waits(options.duration else forever, () => {
+    io.write_stdout(report.opening(options.pid, roster.threads))
+    tuner.run(edit roster, event => {
+      io.write_stdout(report.event(event, Clock.monotonic() - started_at))
+    })
+  }) catch e {
+    return match e {
+      io.Error(error) if error.reason is :canceled => 0
+      io.Error(error) => complain("can't write the output: {error.unquoted()}")
+      SystemError(error) => complain(error.message)
+      Obstacle(obstacle) => complain("{obstacle}")
+      BadPlan(fault) => complain("internal error: a placement was refused ({fault})")
+    }
+  }
+
+  0
+}
+
+fn tune_and_restore(options: Options, edit roster: Roster) -> u8 {
+  var exit_code = tune(options, edit roster)
+  restored = roster.restore()
+  for error in restored.errors { exit_code = complain("while restoring: {error.message}") }
+  if exit_code != 0 { return exit_code }
+
+  closing = report.closing(restored.moves, has_ended: roster.threads.is_empty())
+  as_cleanup(() => io.write_stdout(closing)) catch e {
+    return complain("can't write the output: {e.unquoted()}")
+  }
+
+  0
+}
+
+fn run(options: Options) -> u8 {
   with Scheduler = linux.Process.find(options.pid) {
-    var roster = Roster.new(0s)
-    _ = tasks.sleep(options.window)
-    roster.scan()
-    Console.print(report.thread_table(roster.threads).trim_end())
+    if options.dry_run {
+      dry_run(options)
+      return 0
+    }
+
+    linux.lock_process(options.pid)
+    var roster = first_scan(options)
+    (exit_code, _) = sockets.until_signal([:int, :term, :hup, :quit], 30s, () => {
+      tune_and_restore(options, edit roster)
+    })
+
+    exit_code
   }
 }
 
 fn main() -> u8 {
   options = cli.read<Options>("corefit") catch e { return cli.report(e) }
   run(options) catch e {
-    return io.report(1, "corefit: {system.unquoted_line(e.message)}")
+    match e {
+      io.Error(error) => complain("can't write the output: {error.unquoted()}")
+      SystemError(error) => complain(error.message)
+      Obstacle(obstacle) => complain("{obstacle}")
+    }
   }
-
-  0
 }

@@ -1,40 +1,106 @@
 // These tests run the real main on a simulated machine, whose /proc holds ordinary files.
-import server/scenarios { CommandResult, run_command, write_file }
+import glue
+import server/scenarios { CommandResult, run_command, start_command, wait, write_file }
+import ./syscalls { Syscalls }
 
-fn write_thread(tid: Int, name: Str, state: Str = "S", process: Int = 70) {
-  folder = "/proc/70/task/{tid}"
-  write_file("{folder}/stat", "{tid} ({name}) {state} {"0 ".repeat(18)}500 0\n")
-  write_file("{folder}/schedstat", "1000 1000 1\n")
-  write_file("{folder}/status", "Tgid:\t{process}\nCpus_allowed_list:\t0-3\n")
+shared type FakeSyscalls {}
+
+FakeSyscalls is Syscalls {
+  fn set_affinity(self, _tid: Int, _cpus: [Int]) fails glue.LibraryError {}
+  fn lock_process(self, _pid: Int) -> Bool fails glue.LibraryError { true }
 }
 
+with Syscalls = FakeSyscalls {}
+
+// A thread in state R whose counters stand still is starved, and so is queued all of the time.
+fn write_thread(
+  tid: Int,
+  name: Str,
+  state: Str = "R",
+  mask: Str = "0-3",
+  started: Int = 500,
+  process: Int = 70,
+) {
+  folder = "/proc/70/task/{tid}"
+  write_file("{folder}/stat", "{tid} ({name}) {state} {"0 ".repeat(18)}{started} 0\n")
+  write_file("{folder}/schedstat", "1000 1000 1\n")
+  write_file("{folder}/status", "Tgid:\t{process}\nCpus_allowed_list:\t{mask}\n")
+}
+
+// The main thread has exited, and two trackers carry on.
 fn with_process(scene: fn()) {
   scenarios.run(main, autostart: false, () => {
-    write_thread(70, "main")
+    write_file("/sys/devices/system/cpu/online", "0-3\n")
+    write_thread(70, "main", state: "Z")
     write_thread(71, "track-left")
     write_thread(100, "track-right")
     scene()
   })
 }
 
-test "lists the living threads" with scenarios {
+fn affinity_calls() -> Text {
+  Syscalls.set_affinity.calls.map(call => "{call.args.tid} {call.args.cpus}").join("; ")
+}
+
+fn refusal(message: Str) -> CommandResult {
+  CommandResult { exit_code: 1, stderr: "corefit: {message}\n" }
+}
+
+test "a dry run lists the living threads and a plan, and changes nothing" with scenarios {
   with_process(() => {
-    write_thread(70, "main", state: "Z")
-    expect run_command("70").stdout == """
-      TID  NAME         RUNNING  QUEUED  CPUS
-       71  track-left      0.0%    0.0%  0-3
-      100  track-right     0.0%    0.0%  0-3
+    result = run_command("70 --cpus 2-3 --apart track-*,imu --dry-run")
+    expect result.stderr == "corefit: warning: no thread matches imu yet\n"
+    expect result.stdout == """
+      TID  NAME         RUNNING  QUEUED  CPUS  PLAN
+       71  track-left      0.0%  100.0%  0-3   2
+      100  track-right     0.0%  100.0%  0-3   3
 
       """
+    expect affinity_calls() == ""
   })
 }
 
-test "refuses what isn't a process" with scenarios {
+test "refuses what it can't do, before it changes anything" with scenarios {
   with_process(() => {
-    expect run_command("9")
-      == CommandResult { exit_code: 1, stderr: "corefit: there's no process 9\n" }
+    expect run_command("9 --cpus 0") == refusal("there's no process 9")
+    expect run_command("70 --cpus 3-4")
+      == refusal("processor 4 isn't online (this machine has 0-3)")
+    expect run_command("70 --cpus 0 --apart track-*")
+      == refusal("--apart track-* needs 2 processors")
+    expect run_command("70 --cpus 0-1 --apart track-* --together 71,100")
+      == refusal("--apart track-* covers two threads that have to be together")
+    Syscalls.lock_process.answer_next(false)
+    expect run_command("70 --cpus 0") == refusal("another corefit is tuning process 70")
     write_thread(70, "main", process: 60)
-    expect run_command("70")
-      == CommandResult { exit_code: 1, stderr: "corefit: 70 is a thread of process 60\n" }
+    expect run_command("70 --cpus 0") == refusal("70 is a thread of process 60")
+    expect affinity_calls() == ""
+  })
+}
+
+test "refuses options that are out of range" with scenarios {
+  options = each("", "--cpus 3-1", "--cpus 0 --headroom 100", "--cpus 0 --window 0s")
+  with_process(() => { expect run_command("70 {options}").exit_code == 2 })
+}
+
+test "a signal in the middle of a trial restores the threads" with scenarios {
+  with_process(() => {
+    process = start_command("70 --cpus 2-3")
+    wait(1.05s)
+    write_thread(71, "track-left", mask: "2")
+    write_thread(100, "track-right", mask: "3")
+    process.signal(each(:int, :term, :hup))
+    expect process.wait_for_exit(1s) == 0
+    expect affinity_calls() == "71 [2]; 100 [3]; 71 [0, 1, 2, 3]; 100 [0, 1, 2, 3]"
+  })
+}
+
+test "a new process with the same id is left alone" with scenarios {
+  with_process(() => {
+    process = start_command("70 --cpus 2-3")
+    wait(500ms)
+    write_thread(70, "stranger", started: 900)
+    expect process.wait_for_exit(1s) == 0
+    expect process.stdout() == "watching 2 threads of process 70\nthe process has ended\n"
+    expect affinity_calls() == ""
   })
 }

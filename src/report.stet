@@ -1,14 +1,54 @@
-// Words what corefit prints.
+// Words what corefit prints. A thread chooses its own name, so names are made safe to show.
+import printf
 import unicode
-import ./roster { Thread }
+import ./cpus { Cpu }
+import ./roster { Move, Thread }
+import ./scheduler { Tid }
+import ./tuner { Event }
 import ./usage { percent }
 
-pub fn thread_table(threads: [Thread]) -> Text {
-  var rows: List<List<Text>> = [["TID", "NAME", "RUNNING", "QUEUED", "CPUS"]]
-  for thread in threads {
+pub fn proposal(threads: [Thread], placement: [Cpu]) -> Text {
+  var rows: List<List<Text>> = [["TID", "NAME", "RUNNING", "QUEUED", "CPUS", "PLAN"]]
+  for at, thread in threads {
     (running, queued) = (percent(thread.usage.running), percent(thread.usage.queued))
-    rows.push(["{thread.id.tid}", thread.name, running, queued, "{thread.mask}"])
+    rows.push(["{thread.id.tid}", thread.name, running, queued, "{thread.mask}", "{placement[at]}"])
   }
 
   unicode.format_table(rows, [:right, :left, :right, :right])
+}
+
+fn with_moves(headline: Str, moves: [Move]) -> Text {
+  var text = "{headline}\n"
+  for move in moves {
+    name = printf.replace_control_chars(move.name)
+    text.add("  {move.thread.tid} {name}: {move.from} -> {move.to}\n")
+  }
+
+  text
+}
+
+fn change(before: Int, after: Int) -> Text {
+  "queueing went from {percent(before)} to {percent(after)}"
+}
+
+pub fn opening(pid: Tid, threads: [Thread]) -> Text {
+  "watching {threads.size.with_noun("thread", "threads")} of process {pid}\n"
+}
+
+pub fn event(event: Event, elapsed: Duration) -> Text {
+  text = match event {
+    :tried(before, moves) => with_moves("trial: queueing is {percent(before)}", moves)
+    :kept(before, after) => "kept: {change(before, after)}\n"
+    :undone(before, after, moves) => with_moves("undone: {change(before, after)}", moves)
+    :repaired(moves) => with_moves("repaired: the placement no longer obeyed the rules", moves)
+    :released(moves) => with_moves("released: no placement is in force", moves)
+    :blocked(obstacle) => "blocked: {obstacle}\n"
+  }
+
+  "[{elapsed.float_seconds().to_fixed(1)}s] {text}"
+}
+
+pub fn closing(moves: [Move], has_ended: Bool) -> Text {
+  if has_ended { return "the process has ended\n" }
+  with_moves("restored {moves.size.with_noun("thread", "threads")}", moves)
 }

@@ -6,4 +6,7 @@ pub port Syscalls {
   // Calls sched_setaffinity. It does nothing if there's no such thread.
   set_affinity(tid: Int, cpus: [Int]) fails glue.LibraryError
     require tid > 0
+
+  // Takes an flock on /proc/PID until this program ends. Returns false if another program has it.
+  lock_process(pid: Int) -> Bool fails glue.LibraryError
 }

@@ -65,7 +65,7 @@ fn Tuner.is_worth_trying(self, before: Int, now: MonotonicTime) -> Bool {
 fn Tuner.start_trial(edit self, edit roster: Roster) -> Event? {
   before = queueing(roster.threads)
   if not @is_worth_trying(before, roster.scanned_at) { return none }
-  placement = propose(@settings, roster) catch _ { return none }
+  placement = propose(@settings, roster)
   moves = roster.place(@settings.rules, placement, is_trial: true)
   if moves.is_empty() { return none }
   @open_trial = before

@@ -2,5 +2,5 @@
 # Checks that the built program can read a real process.
 set -e
 
-"$PROGRAM" $$ > out
+"$PROGRAM" $$ --cpus "$(cat /sys/devices/system/cpu/online)" --dry-run > out
 grep -q "$$" out
