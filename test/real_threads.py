@@ -1,0 +1,164 @@
+#!/usr/bin/env python3
+"""Runs the built program on real threads. The cases share the processors, so they run in turn."""
+import contextlib
+import os
+import signal
+import subprocess
+import sys
+import time
+from pathlib import Path
+
+EVERY_CPU = os.sched_getaffinity(0)
+if len(EVERY_CPU) < 2 or not os.path.exists("/proc/self/schedstat"):
+    Path(os.environ["SKIP_FILE"]).write_text("needs two processors and /proc/PID/schedstat")
+    sys.exit(0)
+
+FIRST, SECOND = sorted(EVERY_CPU)[-2:]
+BOTH = f"{FIRST},{SECOND}"
+
+
+class Workload:
+    def __init__(self, process):
+        self.process = process
+
+    def tell(self, command):
+        print(command, file=self.process.stdin, flush=True)
+        assert self.process.stdout.readline() == "done\n"
+
+    def masks(self, name=None):
+        """Returns the mask of each thread, or of each one with this name."""
+        masks = []
+        for task in Path(f"/proc/{self.process.pid}/task").iterdir():
+            with contextlib.suppress(FileNotFoundError, ProcessLookupError):  # It has just exited.
+                if name is None or (task / "comm").read_text() == f"{name}\n":
+                    masks.append(os.sched_getaffinity(int(task.name)))
+        return masks
+
+    def has_only(self, mask):
+        return all(each == mask for each in self.masks())
+
+
+@contextlib.contextmanager
+def running(arguments, **options):
+    with subprocess.Popen(arguments, stdout=subprocess.PIPE, text=True, **options) as process:
+        try:
+            yield process
+        finally:
+            process.kill()
+
+
+@contextlib.contextmanager
+def workload(mask, *commands):
+    with running(["./workload"], stdin=subprocess.PIPE) as process:
+        os.sched_setaffinity(process.pid, mask)
+        load = Workload(process)
+        for command in commands:
+            load.tell(command)
+        yield load
+
+
+def corefit(load, options, **streams):
+    arguments = [os.environ["PROGRAM"], str(load.process.pid), "--window", "300ms"]
+    return running(arguments + options.split(), **streams)
+
+
+def wait_for(tool, event):
+    for line in tool.stdout:
+        print(line, end="")
+        if f"] {event}" in line:
+            return
+    raise AssertionError(f"it ended before '{event}'")
+
+
+def stop(tool, how=signal.SIGTERM):
+    tool.send_signal(how)
+    tool.communicate()
+    assert tool.returncode == 0, tool.returncode
+
+
+def colliding_trackers():
+    return workload({FIRST}, "start track-left 100", "start track-right 100")
+
+
+def test_colliding_trackers_are_parted_and_restored():
+    for how in (signal.SIGINT, signal.SIGTERM, signal.SIGHUP, signal.SIGQUIT):
+        with colliding_trackers() as load:
+            load.tell("start cam 2")
+            options = f"--cpus {BOTH} --apart track-* --together cam,track-right --settle 0s --for 60s"
+            with corefit(load, options) as tool:
+                wait_for(tool, "kept")
+                assert all(mask in ({FIRST}, {SECOND}) for mask in load.masks())
+                assert load.masks("track-left") != load.masks("track-right") == load.masks("cam")
+                stop(tool, how)
+            assert load.has_only({FIRST})
+
+
+def test_a_trial_that_makes_things_worse_is_undone():
+    with workload({FIRST, SECOND}, "start track 100 3") as load:
+        with corefit(load, f"--cpus {FIRST} --for 60s") as tool:
+            wait_for(tool, "undone")
+            assert load.has_only({FIRST, SECOND})
+            stop(tool)
+
+
+def test_a_new_thread_is_moved_off_its_rival_and_restored():
+    with colliding_trackers() as load:
+        with corefit(load, f"--cpus {BOTH} --apart track-right,helper --settle 0s --for 60s") as tool:
+            wait_for(tool, "kept")
+            load.tell("fork track-right helper")
+            wait_for(tool, "repaired")
+            assert load.masks("helper") != load.masks("track-right")
+            stop(tool)
+        assert load.has_only({FIRST})
+
+
+def test_threads_that_come_and_go_are_all_restored():
+    with colliding_trackers() as load:
+        load.tell("churn track-left")
+        load.tell("churn track-right")
+        with corefit(load, f"--cpus {BOTH} --settle 0s --for 3s") as tool:
+            output, _ = tool.communicate()
+        assert tool.returncode == 0 and "] trial" in output, output
+        assert load.has_only({FIRST})
+
+
+def test_a_second_copy_is_refused():
+    with colliding_trackers() as load, corefit(load, f"--cpus {BOTH} --for 60s") as tool:
+        wait_for(tool, "trial")
+        with corefit(load, f"--cpus {BOTH} --for 1s", stderr=subprocess.PIPE) as second:
+            _, errors = second.communicate()
+        assert second.returncode == 1 and "another corefit" in errors, errors
+        stop(tool)
+
+
+def test_a_reader_that_goes_away_leaves_nothing_pinned():
+    with colliding_trackers() as load, corefit(load, f"--cpus {BOTH} --for 60s") as tool:
+        wait_for(tool, "trial")
+        tool.stdout.close()
+        assert tool.wait() == 1
+        assert load.has_only({FIRST})
+
+
+def test_it_ends_with_the_process():
+    with colliding_trackers() as load, corefit(load, f"--cpus {BOTH} --for 60s") as tool:
+        wait_for(tool, "trial")
+        load.process.kill()
+        assert tool.stdout.read().endswith("the process has ended\n")
+        assert tool.wait() == 0
+
+
+def test_thousands_of_threads_are_placed_and_restored():
+    with workload(EVERY_CPU, "start idle 0 3000", f"start track 100 {len(EVERY_CPU) + 1}") as load:
+        with corefit(load, f"--cpus {BOTH} --for 60s") as tool:
+            wait_for(tool, "trial")
+            stop(tool)
+        assert load.has_only(EVERY_CPU)
+
+
+source = Path(__file__).with_name("workload.c")
+subprocess.run([os.environ.get("CC", "cc"), "-O1", "-pthread", source, "-o", "workload"], check=True)
+for name, case in list(globals().items()):
+    if name.startswith("test_"):
+        started = time.monotonic()
+        case()
+        print(f"passed: {name} in {time.monotonic() - started:.1f} s", flush=True)

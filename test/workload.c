@@ -1,0 +1,110 @@
+// A stand-in for a tracking program. Each line of input is a command, and is answered by a line.
+//
+//   start NAME PERCENT [COUNT]   starts threads that work for that share of each 10 ms frame
+//   demand NAME PERCENT          changes that share
+//   fork NAME CHILD              has that thread start an idle one, which inherits its mask
+//   churn NAME                   has that thread start a short-lived one in every frame
+//
+// It exits at the end of its input.
+#define _GNU_SOURCE
+#include <pthread.h>
+#include <stdatomic.h>
+#include <stdio.h>
+#include <stdlib.h>
+#include <string.h>
+#include <time.h>
+#include <unistd.h>
+
+enum { frame_ns = 10000000 };
+
+typedef struct Worker {
+  char name[16];
+  atomic_int percent;
+  atomic_bool churns;
+  struct Worker *_Atomic child;
+  struct Worker *next;
+} Worker;
+
+static long long read_clock(clockid_t clock) {
+  struct timespec now;
+  clock_gettime(clock, &now);
+  return now.tv_sec * 1000000000LL + now.tv_nsec;
+}
+
+static pthread_t start_thread(void *(*run)(void *), void *argument) {
+  pthread_attr_t attributes;
+  pthread_attr_init(&attributes);
+  pthread_attr_setstacksize(&attributes, 256 << 10);
+  pthread_t thread;
+  if (pthread_create(&thread, &attributes, run, argument) != 0) abort();
+  pthread_attr_destroy(&attributes);
+  return thread;
+}
+
+static void *live_briefly(void *unused) {
+  usleep(random() % 400000);
+  return unused;
+}
+
+static void *work(void *argument);
+
+static void start_worker(Worker *worker) {
+  pthread_setname_np(start_thread(work, worker), worker->name);
+}
+
+static void *work(void *argument) {
+  Worker *self = argument;
+  while (self->percent == 0) pause();
+  for (;;) {
+    if (self->child) {
+      start_worker(self->child);
+      self->child = NULL;
+    }
+    if (self->churns) pthread_detach(start_thread(live_briefly, NULL));
+
+    long long frame_end = (read_clock(CLOCK_MONOTONIC) / frame_ns + 1) * frame_ns;
+    long long done_at = read_clock(CLOCK_THREAD_CPUTIME_ID) + frame_ns / 100 * self->percent;
+    while (read_clock(CLOCK_THREAD_CPUTIME_ID) < done_at) {}
+    struct timespec until = {frame_end / 1000000000, frame_end % 1000000000};
+    clock_nanosleep(CLOCK_MONOTONIC, TIMER_ABSTIME, &until, NULL);
+  }
+}
+
+static Worker *workers;
+
+static Worker *new_worker(const char *name, int percent) {
+  Worker *worker = calloc(1, sizeof *worker);
+  strcpy(worker->name, name);
+  worker->percent = percent;
+  worker->next = workers;
+  return workers = worker;
+}
+
+static Worker *find_worker(const char *name) {
+  for (Worker *worker = workers; worker; worker = worker->next) {
+    if (strcmp(worker->name, name) == 0) return worker;
+  }
+  abort();
+}
+
+int main(void) {
+  char line[100], name[16], child[16];
+  while (fgets(line, sizeof line, stdin)) {
+    int percent, count = 1;
+    if (sscanf(line, "start %15s %d %d", name, &percent, &count) >= 2) {
+      while (count-- > 0) start_worker(new_worker(name, percent));
+    } else if (sscanf(line, "demand %15s %d", name, &percent) == 2) {
+      find_worker(name)->percent = percent;
+    } else if (sscanf(line, "fork %15s %15s", name, child) == 2) {
+      Worker *parent = find_worker(name);
+      parent->child = new_worker(child, 0);
+      while (parent->child) usleep(1000);
+    } else if (sscanf(line, "churn %15s", name) == 1) {
+      find_worker(name)->churns = 1;
+    } else {
+      abort();
+    }
+    puts("done");
+    fflush(stdout);
+  }
+}
