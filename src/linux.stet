@@ -34,6 +34,7 @@ fn read_thread(pid: Tid, tid: Tid) -> Sample? {
   stat = try read_stat(pid, tid)
   if stat.has_exited() { return none }
   schedstat = try read_task_file(pid, tid, "schedstat")
+  read_at = Clock.monotonic()
   status = try read_task_file(pid, tid, "status")
   Sample {
     id: ThreadId { tid, started: stat.started },
@@ -41,6 +42,7 @@ fn read_thread(pid: Tid, tid: Tid) -> Sample? {
     mask: procfs.parse_mask(status) else fail malformed(tid, "status"),
     counters: procfs.parse_schedstat(schedstat) else fail malformed(tid, "schedstat"),
     is_runnable: stat.state == 'R',
+    read_at,
   }
 }
 

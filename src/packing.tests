@@ -182,3 +182,15 @@ test "relief obeys the rules, never raises the peak, and moves one thread if one
     expect moves_between(first, after) == count and peak_percent(given, after) <= 80
   }
 }
+
+test "a large machine's threads are spread from one processor, within their rules" {
+  rules = make_rules("0-63", apart: ["track"], together: ["cam"])
+  threads = make_threads(List.filled_by(1000, at => {
+    (if at < 64 { "track" } else if at < 70 { "cam" } else { "pool" }, 1 + at % 7, "0")
+  }))
+
+  var packing = pack(rules, threads, _ => false)
+  packing.relieve(capacity)
+  expect rules.permit(threads, packing.placement())
+  expect packing.loads.all(load => load <= capacity)
+}

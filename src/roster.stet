@@ -15,6 +15,7 @@ pub data Thread {
   moved_at: MonotonicTime? = none,
   before_trial: CpuSet? = none,  // its earlier mask, if a trial that's still open has moved it
   reading: Reading = usage.unborn,
+  read_at: MonotonicTime = MonotonicTime.distant_past(),
   usage: Usage = Usage {},  // between the last two scans
 }
 
@@ -34,7 +35,8 @@ pub fn Roster.new(settling_time: Duration) -> Roster {
   roster
 }
 
-fn updated(thread: Thread, sample: Sample, window: Duration) -> Thread {
+// A scan of many threads on a busy machine is slow, so each thread's window is timed by itself.
+fn updated(thread: Thread, sample: Sample) -> Thread {
   reading = Reading { counters: sample.counters, is_runnable: sample.is_runnable }
   Thread {
     ..thread,
@@ -42,13 +44,14 @@ fn updated(thread: Thread, sample: Sample, window: Duration) -> Thread {
     mask: sample.mask,
     original: if thread.is_held() { thread.original } else { sample.mask },
     reading,
-    usage: usage.between(thread.reading, reading, window),
+    read_at: sample.read_at,
+    usage: usage.between(thread.reading, reading, sample.read_at - thread.read_at),
   }
 }
 
-fn newcomer(sample: Sample, lineage: Lineage) -> Thread {
-  original = lineage.original_of(sample)
-  Thread { id: sample.id, name: sample.name, mask: sample.mask, original }
+fn Roster.newcomer(self, sample: Sample) -> Thread {
+  original = @lineage.original_of(sample)
+  Thread { id: sample.id, name: sample.name, mask: sample.mask, original, read_at: @scanned_at }
 }
 
 // Ends one window of measurement, and starts the next.
@@ -57,9 +60,7 @@ pub fn Roster.scan(edit self) {
   samples = scheduler.scan(@threads.map(thread => thread.id.tid))
   @lineage.note(@threads, now)  // These are the masks after any moves since the last scan.
   known = Map.of(@threads, thread => (thread.id, thread))
-  @threads = samples.map(sample => {
-    updated(known.get(sample.id) else newcomer(sample, @lineage), sample, now - @scanned_at)
-  })
+  @threads = samples.map(sample => updated(known.get(sample.id) else @newcomer(sample), sample))
 
   @lineage.forget_before(now)
   @lineage.note(@threads, now)

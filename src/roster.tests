@@ -23,6 +23,15 @@ test "each thread is measured over the last window" {
   expect roster.threads.map(thread => thread.usage) == [Usage { running: 10_000 }]
 }
 
+test "a thread that a slow scan reaches late isn't charged for the delay" {
+  sim.set_max_delay(0ms)
+  Scheduler.start(1, "left", 30)
+  var roster = Roster.new(10s)
+  Scheduler.scan_time = 1s
+  scan_after(edit roster, 1s)
+  expect roster.threads[0].usage == Usage { running: 3000 }
+}
+
 test "a thread that reuses an id is measured from its own start" {
   sim.set_max_delay(0ms)
   Scheduler.start(1, "old", 100)

@@ -17,6 +17,7 @@ pub data Sample {
   mask: CpuSet,  // the processors that it may run on
   counters: Counters,
   is_runnable: Bool,  // whether it's running or queued right now
+  read_at: MonotonicTime,
 }
 
 pub data SystemError { message: Text }

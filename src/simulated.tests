@@ -1,4 +1,5 @@
 // A process on a simulated Linux machine, for the tests of the other modules.
+import sim
 import ./cpus { Cpu, CpuSet }
 import ./scheduler { Counters, Sample, Scheduler, SystemError, ThreadId, Tid }
 
@@ -20,6 +21,7 @@ pub shared type FakeProcess {
   pub immovable: List<Tid> = [],
   outside_load: Map<Cpu, Int> = Map(),  // what other processes want, in percent
   pub changes: List<MaskChange> = [],   // those made through the port
+  pub scan_time: Duration = 0s,
   started_count: Size = 0,
   counted_until: MonotonicTime? = none,
 }
@@ -101,6 +103,7 @@ pub FakeProcess is Scheduler {
   }
 
   fn threads(edit self, known: [Tid]) -> Scheduler.threads {
+    if @scan_time > 0s { Sim.delay(@scan_time.ms()) }
     @catch_up()
     seen = @living.filter(thread => known.has(thread.id.tid) or not @unlisted.has(thread.id.tid))
     :ok(seen.map(thread => Sample {
@@ -109,6 +112,7 @@ pub FakeProcess is Scheduler {
       mask: thread.mask,
       counters: thread.counters,
       is_runnable: false,
+      read_at: Clock.monotonic(),
     }))
   }
 }
