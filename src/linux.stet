@@ -1,5 +1,6 @@
 // The real Scheduler, which reads /proc and calls sched_setaffinity.
 import io
+import system { Disk }
 import ./cpus { CpuSet }
 import ./procfs
 import ./scheduler { Sample, Scheduler, SystemError, ThreadId, Tid }
@@ -9,10 +10,26 @@ pub type Process { main_thread: ThreadId }
 
 fn task_folder(pid: Tid, tid: Tid) -> Path { "/proc/{pid}/task/{tid}" }
 
+// io.read would hand each file to a helper thread, which costs several times as much as the read,
+// and adds to the queueing that's being measured.
+fn read_blocking(path: Path) -> List<u8> {
+  file = io.open(path)
+  var contents = List.filled(2048, u8(0))
+  loop {
+    size = match Disk.read_at(file.handle, 0, edit contents) {
+      :ok(size) => size
+      :failed(reason) => fail file.error(reason)
+    }
+
+    if size < contents.size { return contents[..size] }
+    contents.grow_by(contents.size, 0)
+  }
+}
+
 // Returns none if the thread no longer exists. That can show as several different errors, depending
 // on when it went, so this looks at its folder instead.
 fn read_task_file(pid: Tid, tid: Tid, name: Str) -> List<u8>? {
-  (io.open("{task_folder(pid, tid)}/{name}").read_all()) catch e {
+  read_blocking("{task_folder(pid, tid)}/{name}") catch e {
     if is_missing(task_folder(pid, tid)) { return none }
     fail SystemError { message: "can't read {e.unquoted()}" }
   }

@@ -24,7 +24,10 @@ fn write_thread(
   folder = "/proc/70/task/{tid}"
   write_file("{folder}/stat", "{tid} ({name}) {state} {"0 ".repeat(18)}{started} 0\n")
   write_file("{folder}/schedstat", "1000 1000 1\n")
-  write_file("{folder}/status", "Tgid:\t{process}\nCpus_allowed_list:\t{mask}\n")
+  write_file(
+    "{folder}/status",
+    "Tgid:\t{process}\nGroups:\t{"1000 ".repeat(900)}\nCpus_allowed_list:\t{mask}\n",
+  )
 }
 
 // The main thread has exited, and two trackers carry on.
