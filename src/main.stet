@@ -14,6 +14,9 @@ import ./scheduler { Scheduler, SystemError, Tid }
 import ./tuner { Settings, Tuner }
 import ./usage
 
+// Only these move threads, so their claims cover every move.
+claim never uses Scheduler.set_mask except [Roster.place, Roster.release, Roster.restore]
+
 type Percent = Int where 0 <= it < 100, "must be from 0 to 99"
 type Span = Duration where it >= 0s, "can't be negative"
 
@@ -70,6 +73,8 @@ fn first_scan(options: Options) -> Roster {
 }
 
 fn dry_run(options: Options) {
+  claim Scheduler.set_mask never called
+
   var roster = first_scan(options)
   if not tuner.measure(edit roster, options.window) {
     fail SystemError { message: "the process ended before it was measured" }
@@ -101,10 +106,16 @@ fn tune(options: Options, edit roster: Roster) -> u8 {
 }
 
 fn tune_and_restore(options: Options, edit roster: Roster) -> u8 {
-  var exit_code = tune(options, edit roster)
+  // However the tuning ends, the threads are restored, and an error there isn't hidden.
+  claim after tune returned _ { Roster.restore returned _ }
+  claim if result == 0 {
+    every Roster.restore returned restored { restored.errors.is_empty() }
+  }
+
+  exit_code = tune(options, edit roster)
   restored = roster.restore()
-  for error in restored.errors { exit_code = complain("while restoring: {error.message}") }
-  if exit_code != 0 { return exit_code }
+  for error in restored.errors { _ = complain("while restoring: {error.message}") }
+  if exit_code != 0 or not restored.errors.is_empty() { return 1 }
 
   closing = report.closing(restored.moves, has_ended: roster.threads.is_empty())
   as_cleanup(() => io.write_stdout(closing)) catch e {

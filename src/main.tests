@@ -3,30 +3,34 @@ import glue
 import server/scenarios { CommandResult, run_command, start_command, wait, write_file }
 import ./syscalls { Syscalls }
 
-shared type FakeSyscalls {}
+// It can't write to the simulated /proc, so a test that goes on after a move does that itself.
+shared type FakeSyscalls { refused: Int? = none }
 
 FakeSyscalls is Syscalls {
-  fn set_affinity(self, _tid: Int, _cpus: [Int]) fails glue.LibraryError {}
+  fn set_affinity(self, tid: Int, _cpus: [Int]) fails glue.LibraryError {
+    if @refused == tid {
+      fail glue.LibraryError { message: "Operation not permitted" }
+    }
+  }
+
   fn lock_process(self, _pid: Int) -> Bool fails glue.LibraryError { true }
 }
 
 with Syscalls = FakeSyscalls {}
 
 // A thread in state R whose counters stand still is starved, and so is queued all of the time.
-fn write_thread(
-  tid: Int,
-  name: Str,
-  state: Str = "R",
-  mask: Str = "0-3",
-  started: Int = 500,
-  process: Int = 70,
-) {
+fn write_thread(tid: Int, name: Str, state: Str = "R", started: Int = 500) {
   folder = "/proc/70/task/{tid}"
   write_file("{folder}/stat", "{tid} ({name}) {state} {"0 ".repeat(18)}{started} 0\n")
   write_file("{folder}/schedstat", "1000 1000 1\n")
+  write_status(tid, "0-3")
+}
+
+fn write_status(tid: Int, mask: Str, process: Int = 70) {
+  groups = "1000 ".repeat(900)  // This makes the file larger than the first buffer.
   write_file(
-    "{folder}/status",
-    "Tgid:\t{process}\nGroups:\t{"1000 ".repeat(900)}\nCpus_allowed_list:\t{mask}\n",
+    "/proc/70/task/{tid}/status",
+    "Tgid:\t{process}\nGroups:\t{groups}\nCpus_allowed_list:\t{mask}\n",
   )
 }
 
@@ -74,7 +78,7 @@ test "refuses what it can't do, before it changes anything" with scenarios {
       == refusal("--apart track-* covers two threads that have to be together")
     Syscalls.lock_process.answer_next(false)
     expect run_command("70 --cpus 0") == refusal("another corefit is tuning process 70")
-    write_thread(70, "main", process: 60)
+    write_status(70, "0-3", process: 60)
     expect run_command("70 --cpus 0") == refusal("70 is a thread of process 60")
     expect affinity_calls() == ""
   })
@@ -89,8 +93,8 @@ test "a signal in the middle of a trial restores the threads" with scenarios {
   with_process(() => {
     process = start_command("70 --cpus 2-3")
     wait(1.05s)
-    write_thread(71, "track-left", mask: "2")
-    write_thread(100, "track-right", mask: "3")
+    write_status(71, "2")
+    write_status(100, "3")
     process.signal(each(:int, :term, :hup))
     expect process.wait_for_exit(1s) == 0
     expect affinity_calls() == "71 [2]; 100 [3]; 71 [0, 1, 2, 3]; 100 [0, 1, 2, 3]"
@@ -105,5 +109,34 @@ test "a new process with the same id is left alone" with scenarios {
     expect process.wait_for_exit(1s) == 0
     expect process.stdout() == "watching 2 threads of process 70\nthe process has ended\n"
     expect affinity_calls() == ""
+  })
+}
+
+test "a thread that can't be moved ends the run, and the others are restored" with scenarios {
+  with_process(() => {
+    write_status(100, "3")
+    process = start_command("70 --cpus 2-3 --apart track-*")
+    wait(1.05s)
+    write_thread(71, "track-left", state: "S")
+    write_status(71, "2")
+    wait(1.5s)  // The trial is kept.
+    write_status(100, "0")
+    Syscalls.refused = 100
+    expect process.wait_for_exit(2s) == 1
+    expect process.stderr() == "corefit: can't move thread 100 to 3: Operation not permitted\n"
+    expect affinity_calls() == "71 [2]; 100 [3]; 71 [0, 1, 2, 3]"
+  })
+}
+
+test "a thread that can't be restored is reported" with scenarios {
+  with_process(() => {
+    process = start_command("70 --cpus 2-3 --for 1.5s")
+    wait(1.05s)
+    write_status(71, "2")
+    write_status(100, "3")
+    Syscalls.refused = 71
+    expect process.wait_for_exit(2s) == 1
+    expect process.stderr()
+      == "corefit: while restoring: can't move thread 71 to 0-3: Operation not permitted\n"
   })
 }

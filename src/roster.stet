@@ -3,8 +3,8 @@
 import tasks
 import ./cpus { Cpu, CpuSet }
 import ./lineage { Lineage }
-import ./rules { Rules }
-import ./scheduler { Sample, SystemError, ThreadId }
+import ./rules { Rules, obeys }
+import ./scheduler { Sample, Scheduler, SystemError, ThreadId }
 import ./usage { Reading, Usage }
 
 pub data Thread {
@@ -37,6 +37,10 @@ pub fn Roster.new(settling_time: Duration) -> Roster {
 
 // A scan of many threads on a busy machine is slow, so each thread's window is timed by itself.
 fn updated(thread: Thread, sample: Sample) -> Thread {
+  // A scan loses neither the setting that's owed to a thread nor the time of its last move.
+  claim if thread.mask != thread.original { result.original == thread.original }
+  claim result.moved_at == thread.moved_at and result.before_trial == thread.before_trial
+
   reading = Reading { counters: sample.counters, is_runnable: sample.is_runnable }
   Thread {
     ..thread,
@@ -73,7 +77,16 @@ pub fn Roster.has_settled(self, thread: Thread) -> Bool {
   @scanned_at - moved_at >= @settling_time
 }
 
+// The spec's rule: no thread moves again before its settling time, except to undo a trial.
+spec fn respects_settling(roster: Roster, thread: Thread, to: CpuSet) -> Bool {
+  moved_at = thread.moved_at else return true
+  roster.scanned_at - moved_at >= roster.settling_time
+    or (thread.before_trial is some(earlier) and (to == earlier or to == thread.original))
+}
+
 fn Roster.may_move(self, thread: Thread, to: CpuSet) -> Bool {
+  claim result == respects_settling(self, thread, to)
+
   undoes_trial = thread.before_trial is some(earlier) and (to == earlier or to == thread.original)
   undoes_trial or @has_settled(thread)
 }
@@ -81,6 +94,19 @@ fn Roster.may_move(self, thread: Thread, to: CpuSet) -> Bool {
 pub data Move { thread: ThreadId, name: Text, from: CpuSet, to: CpuSet }
 
 fn move(edit thread: Thread, to: CpuSet, is_trial: Bool) -> Move {
+  // The record changes only if the thread was moved, and its settling time starts after the move.
+  claim thread.id == old thread.id and thread.original == old thread.original
+  claim if fails { identical(thread, old thread) }
+  claim if succeeds {
+    thread.mask == to
+      and Scheduler.set_mask(thread.id, to) returned :done
+      and last Clock.monotonic() returned now
+      and thread.moved_at == now
+      and thread.before_trial == if is_trial { some(old thread.mask) } else { none }
+  }
+
+  claim before Clock.monotonic() { Scheduler.set_mask called }
+
   scheduler.set_mask(thread.id, to)
   from = replace(edit thread.mask, to)
   thread.moved_at = Clock.monotonic()
@@ -94,6 +120,28 @@ pub type BadPlan = breaks_rules | moves_too_soon
 
 // Pins each thread to its processor in the placement. A trial stays open until `close_trial`.
 pub fn Roster.place(edit self, rules: Rules, placement: [Cpu], is_trial: Bool) -> List<Move> {
+  // Nothing moves unless the whole placement obeys the rules, and then only where that says.
+  claim before Scheduler.set_mask(id, mask) {
+    obeys(rules, old @threads, placement) and any at in 0..placement.size {
+      (old @threads)[at].id == id
+        and mask.members == [placement[at]]
+        and respects_settling(old self, (old @threads)[at], mask)
+    }
+  }
+
+  // The harm, said without the rules' own terms: nobody lands on a processor that's off limits.
+  claim before Scheduler.set_mask(_, mask) {
+    every cpu in mask.members { rules.allowed.members.has(cpu) }
+  }
+
+  // No thread is left out, and none loses its original setting.
+  claim @threads.size == old @threads.size
+  claim every at in 0..@threads.size { @threads[at].original == (old @threads)[at].original }
+  claim if succeeds {
+    obeys(rules, old @threads, placement)
+      and every at in 0..@threads.size { @threads[at].mask.members == [placement[at]] }
+  }
+
   if not rules.permit(@threads, placement) { fail BadPlan.breaks_rules }
   for at, thread in @threads {
     to = CpuSet.only(placement[at])
@@ -116,6 +164,22 @@ pub fn Roster.close_trial(edit self) {
 
 // Gives back the original setting of each thread that has settled or is in the open trial.
 pub fn Roster.release(edit self) -> List<Move> {
+  claim before Scheduler.set_mask(id, mask) {
+    any thread in old @threads {
+      thread.id == id and mask == thread.original and respects_settling(old self, thread, mask)
+    }
+  }
+
+  // Every thread of the open trial is among them.
+  claim @threads.size == old @threads.size
+  claim if succeeds {
+    every at in 0..@threads.size {
+      if (old @threads)[at].before_trial is not none {
+        @threads[at].mask == (old @threads)[at].original
+      }
+    }
+  }
+
   var moves = List<Move>()
   for at in 0..@threads.size {
     original = @threads[at].original
@@ -131,6 +195,16 @@ pub data Restored { moves: List<Move> = [], errors: List<SystemError> = [] }
 
 // Carries on past a thread that can't be moved.
 fn Roster.restore_known(edit self, edit restored: Restored) {
+  claim before Scheduler.set_mask(id, mask) {
+    any thread in old @threads { thread.id == id and mask == thread.original }
+  }
+
+  // Each thread has its original setting, or else an error is reported.
+  claim @threads.size == old @threads.size
+  claim if restored.errors.is_empty() {
+    every at in 0..@threads.size { @threads[at].mask == (old @threads)[at].original }
+  }
+
   for edit thread in @threads {
     if not thread.is_held() { continue }
     restored.moves.push(move(edit thread, thread.original, is_trial: false) catch e {

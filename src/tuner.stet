@@ -103,6 +103,11 @@ fn Tuner.back_off(edit self, before: Int, roster: Roster) {
 }
 
 fn Tuner.judge_trial(edit self, edit roster: Roster, before: Int) -> Event {
+  // A trial is undone unless the threads now queue less than they did.
+  claim if succeeds and (old roster.threads).sum(thread => Int(thread.usage.queued)) >= before {
+    result is :undone(_, _, _) and Tuner.undo_trial returned _
+  }
+
   after = queueing(roster.threads)
   if is_improvement(before, after) {
     roster.close_trial()
