@@ -83,8 +83,9 @@ fn dry_run(options: Options) {
   io.write_stdout(report.proposal(roster.threads, tuner.propose(options.settings(), roster)))
 }
 
-// Returns the exit code. It can't fail, so nothing keeps its caller from restoring the threads.
-fn tune(options: Options, edit roster: Roster) -> u8 {
+// Returns what went wrong, if anything. It neither fails nor writes to standard error, which could
+// block, so nothing keeps its caller from restoring the threads.
+fn tune(options: Options, edit roster: Roster) -> Text? {
   started_at = Clock.monotonic()
   var tuner = Tuner.new(options.settings())
   tasks.limit_waits(options.duration else forever, () => {
@@ -94,15 +95,15 @@ fn tune(options: Options, edit roster: Roster) -> u8 {
     })
   }) catch e {
     return match e {
-      io.Error(error) if error.reason is :canceled => 0
-      io.Error(error) => complain("can't write the output: {error.unquoted()}")
-      SystemError(error) => complain(error.message)
-      Obstacle(obstacle) => complain("{obstacle}")
-      BadPlan(fault) => complain("internal error: a placement was refused ({fault})")
+      io.Error(error) if error.reason is :canceled => none
+      io.Error(error) => "can't write the output: {error.unquoted()}"
+      SystemError(error) => error.message
+      Obstacle(obstacle) => "{obstacle}"
+      BadPlan(fault) => "internal error: a placement was refused ({fault})"
     }
   }
 
-  0
+  none
 }
 
 fn tune_and_restore(options: Options, edit roster: Roster) -> u8 {
@@ -112,10 +113,11 @@ fn tune_and_restore(options: Options, edit roster: Roster) -> u8 {
     every Roster.restore returned restored { restored.errors.is_empty() }
   }
 
-  exit_code = tune(options, edit roster)
+  problem = tune(options, edit roster)
   restored = roster.restore()
+  if problem is some(message) { _ = complain(message) }
   for error in restored.errors { _ = complain("while restoring: {error.message}") }
-  if exit_code != 0 or not restored.errors.is_empty() { return 1 }
+  if problem is not none or not restored.errors.is_empty() { return 1 }
 
   closing = report.closing(restored.moves, has_ended: roster.threads.is_empty())
   as_cleanup(() => io.write_stdout(closing)) catch e {

@@ -132,11 +132,13 @@ def test_a_second_copy_is_refused():
 
 
 def test_a_reader_that_goes_away_leaves_nothing_pinned():
-    with colliding_trackers() as load, corefit(load, f"--cpus {BOTH} --for 60s") as tool:
-        wait_for(tool, "trial")
-        tool.stdout.close()
-        assert tool.wait() == 1
-        assert load.has_only({FIRST})
+    for stderr in (subprocess.DEVNULL, subprocess.STDOUT):
+        with colliding_trackers() as load:
+            with corefit(load, f"--cpus {BOTH} --for 60s", stderr=stderr) as tool:
+                wait_for(tool, "trial")
+                tool.stdout.close()
+                assert tool.wait() == 1, tool.returncode
+            assert load.has_only({FIRST})
 
 
 def test_it_ends_with_the_process():
