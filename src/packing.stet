@@ -8,7 +8,7 @@ import ./rules { Rules }
 import ./usage
 
 // Overlapping rules make this graph coloring, so the search needs a limit. It counts the slots that
-// are tried for groups, and this many take about a second.
+// were looked at on the way to dead ends, and this many take about a second.
 const max_search_work = 50_000_000
 
 pub type Packing {
@@ -48,8 +48,6 @@ fn Packing.open_slots(self, group: Size) -> List<Slot> {
 
 // Places the waiting groups by backtracking, starting with the one that has the fewest choices.
 fn Packing.search(edit self, waiting: [Size], edit work: Int) -> Bool {
-  work += waiting.size * @cpus.size
-  if work > max_search_work { fail Obstacle.too_hard }
   group = waiting.min_by(group => @open_slots(group).size) else return true
   rest = waiting.filter(other => other != group)
 
@@ -64,6 +62,8 @@ fn Packing.search(edit self, waiting: [Size], edit work: Int) -> Bool {
     @put(group, slot)
     if @search(rest, edit work) { return true }
     @lift(group)
+    work += waiting.size * @cpus.size
+    if work > max_search_work { fail Obstacle.too_hard }
   }
 
   false

@@ -194,3 +194,11 @@ test "a large machine's threads are spread from one processor, within their rule
   expect rules.permit(threads, packing.placement())
   expect packing.loads.all(load => load <= capacity)
 }
+
+test "many rules that are easy to meet don't count as too hard" {
+  set_time_limit(120s)
+  names: [Str] = ["a", "b", "c"]
+  rules = make_rules("0-255", apart: names)
+  threads = make_threads(List.filled_by(768, at => (names[at % 3], 10, "0-255")))
+  expect rules.permit(threads, pack(rules, threads, _ => false).placement())
+}

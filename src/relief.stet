@@ -9,12 +9,15 @@ const min_relief = usage.one_percent
 data Step { group: Size, to: Slot, displaced: (Size, Slot)? = none }
 
 // Steps are compared by these fields, in order.
-data Merit { gain_per_move: Int, moves_saved: Int, relief: Int }
+data Merit { gain_per_move: i128, moves_saved: Int, relief: Int }
 
 Merit is Ordered
 
 // The excess is squared, so that an overload that can't be avoided is shared out.
-fn overload(load: Int, capacity: Int) -> Int { max(load - capacity, 0).pow(2) }
+fn overload(load: Int, capacity: Int) -> i128 {
+  excess = i128(max(load - capacity, 0))
+  excess * excess
+}
 
 fn Packing.extra_moves(self, group: Size, to: Slot) -> Int {
   @groups[group].moves_to(to) - @groups[group].moves_to(@slot_of(group))
@@ -39,8 +42,12 @@ fn Packing.merit(self, step: Step, capacity: Int) -> Merit? {
 
   relief = @loads[from] - max(from_load, max(to_load, third_load))
   if relief < min_relief { return none }
-  gain = [@loads[from], @loads[step.to], third_before].sum(load => overload(load, capacity))
-    - [from_load, to_load, third_load].sum(load => overload(load, capacity))
+  gain = overload(@loads[from], capacity)
+    - overload(from_load, capacity)
+    + overload(@loads[step.to], capacity)
+    - overload(to_load, capacity)
+    + overload(third_before, capacity)
+    - overload(third_load, capacity)
   if gain <= 0 { return none }
 
   var moves = @extra_moves(step.group, step.to)

@@ -2,6 +2,7 @@
 """Runs the built program on real threads. The cases share the processors, so they run in turn."""
 import contextlib
 import os
+import random
 import signal
 import subprocess
 import sys
@@ -155,6 +156,19 @@ def test_thousands_of_threads_are_placed_and_restored():
             wait_for(tool, "trial")
             stop(tool)
         assert load.has_only(EVERY_CPU)
+
+
+def test_a_search_that_would_take_ages_gives_up():
+    if len(EVERY_CPU) < 4:
+        return
+    four_cpus = ",".join(map(str, sorted(EVERY_CPU)[:4]))
+    with workload(EVERY_CPU, *(f"start t{n} 0" for n in range(300))) as load:
+        chooser = random.Random(1)
+        pairs = [chooser.sample(range(300), 2) for _ in range(1300)]
+        rules = " ".join(f"--apart t{a},t{b}" for a, b in pairs)
+        with corefit(load, f"--cpus {four_cpus} {rules} --dry-run", stderr=subprocess.PIPE) as tool:
+            _, errors = tool.communicate()
+        assert tool.returncode == 1 and "took too long" in errors, errors
 
 
 source = Path(__file__).with_name("workload.c")
