@@ -1,4 +1,3 @@
-import arrays
 import ./rules { make_rules }
 import ./scheduler { ThreadId }
 import ./usage { Usage }
@@ -77,7 +76,7 @@ fn threads_from(starts: [Start]) -> List<Thread> {
 }
 
 // Tries every way to put five threads on three processors.
-fn lawful_placements(rules: Rules, starts: [Start; 5]) -> List<List<Cpu>> {
+fn lawful_placements(rules: Rules, starts: [Start]) -> List<List<Cpu>> {
   threads = threads_from(starts)
   all = List.filled_by(243, code => List.filled_by(5, at => Cpu(code / 3.pow(at) % 3)))
   all.filter(placement => {
@@ -93,7 +92,7 @@ test "finds a placement whenever there is one, and leaves a lawful one alone" (
   any_fixed: Bool,
 ) {
   rules = rules_from(apart, if together is some(rule) { [rule] } else { [] })
-  given = arrays.map(starts, start => Start { ..start, is_fixed: any_fixed and start.is_fixed })
+  given = starts.map(start => Start { ..start, is_fixed: any_fixed and start.is_fixed })
   lawful = lawful_placements(rules, given)
   packing = pack(rules, threads_from(given), thread => given[thread.id.tid - 1].is_fixed) catch _ {
     expect lawful.is_empty()
@@ -166,7 +165,7 @@ test "relief obeys the rules, never raises the peak, and moves one thread if one
 
   // Start from a lawful placement, so that every move is one of relief's.
   first = (pack(rules, threads_from(starts), _ => false).placement()) catch _ { return }
-  given = arrays.map([0, 1, 2, 3, 4], at => Start { ..starts[at], cpu: first[at] })
+  given = List.filled_by(5, at => Start { ..starts[at], cpu: first[at] })
   var packing = pack(rules, threads_from(given), thread => given[thread.id.tid - 1].is_fixed)
   packing.relieve(capacity)
   after = packing.placement()
