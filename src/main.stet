@@ -108,6 +108,7 @@ fn tune(options: Options, edit roster: Roster) -> Text? {
 
 fn tune_and_restore(options: Options, edit roster: Roster) -> u8 {
   // However the tuning ends, the threads are restored, and an error there isn't hidden.
+  claim tune returned _
   claim after tune returned _ { Roster.restore returned _ }
   claim if result == 0 {
     every Roster.restore returned restored { restored.errors.is_empty() }

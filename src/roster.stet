@@ -142,6 +142,13 @@ pub fn Roster.place(edit self, rules: Rules, placement: [Cpu], is_trial: Bool) -
       and every at in 0..@threads.size { @threads[at].mask.members == [placement[at]] }
   }
 
+  // Each thread that moves has the time recorded.
+  claim every at in 0..@threads.size {
+    if @threads[at].mask != (old @threads)[at].mask {
+      any Clock.monotonic() returned now { @threads[at].moved_at == now }
+    }
+  }
+
   if not rules.permit(@threads, placement) { fail BadPlan.breaks_rules }
   for at, thread in @threads {
     to = CpuSet.only(placement[at])
@@ -177,6 +184,13 @@ pub fn Roster.release(edit self) -> List<Move> {
       if (old @threads)[at].before_trial is not none {
         @threads[at].mask == (old @threads)[at].original
       }
+    }
+  }
+
+  // Each thread that moves has the time recorded.
+  claim every at in 0..@threads.size {
+    if @threads[at].mask != (old @threads)[at].mask {
+      any Clock.monotonic() returned now { @threads[at].moved_at == now }
     }
   }
 
