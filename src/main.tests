@@ -1,6 +1,9 @@
 // These tests run the real main on a simulated machine, whose /proc holds ordinary files.
 import glue
+import sim
 import server/scenarios { CommandResult, run_command, start_command, wait, write_file }
+import ./scheduler { Counters, Scheduler }
+import ./simulated { FakeProcess }
 import ./syscalls { Syscalls }
 
 // It can't write to the simulated /proc, so a test that goes on after a move does that itself.
@@ -16,7 +19,7 @@ FakeSyscalls is Syscalls {
   fn lock_process(self, _pid: Int) -> Bool fails glue.LibraryError { true }
 }
 
-with Syscalls = FakeSyscalls {}
+with Syscalls = FakeSyscalls {}, Scheduler = FakeProcess.new()
 
 // A thread in state R whose counters stand still is starved, and so is queued all of the time.
 fn write_thread(tid: Int, name: Str, state: Str = "R", started: Int = 500) {
@@ -138,5 +141,116 @@ test "a thread that can't be restored is reported" with scenarios {
     expect process.wait_for_exit(2s) == 1
     expect process.stderr()
       == "corefit: while restoring: can't move thread 71 to 0-3: Operation not permitted\n"
+  })
+}
+
+// What follows runs main on a FakeProcess, whose queueing depends on where its threads are put.
+// main can't see that fake, so the scene carries moves to it, and writes its state to /proc.
+
+const tick = 100ms
+
+fn write_living_threads() {
+  for sample in scheduler.scan([]) {
+    tid = sample.id.tid
+    Counters { running, queued } = sample.counters
+    write_thread(tid, sample.name, state: "S")
+    write_file("/proc/70/task/{tid}/schedstat", "{running * 1000} {queued * 1000} 1\n")
+    write_status(tid, "{sample.mask}")
+  }
+}
+
+fn start_tuning(options: Str) {
+  sim.set_max_delay(0ms)
+  write_file("/sys/devices/system/cpu/online", "0-3\n")
+  write_living_threads()
+  _ = start_command("70 {options}")
+  wait(1ms)
+}
+
+// Returns the threads' masks at the end. corefit scans on a tick, so /proc is written a millisecond
+// before each one, and any moves are made a millisecond after it.
+fn masks_after(time: Duration) -> Text {
+  for _ in 0..time.ms() / tick.ms() {
+    done = Syscalls.set_affinity.calls.size
+    wait(tick - 2ms)
+    write_living_threads()
+    wait(2ms)
+    for call in Syscalls.set_affinity.calls[done..] {
+      Scheduler.pin(call.args.tid, call.args.cpus.map(cpu => "{cpu}").join(","))
+    }
+  }
+
+  Scheduler.masks()
+}
+
+test "a thread stays put for the time that --settle gives, and no longer" with scenarios {
+  (option, settle) = each(("", 10s), ("--settle 5s", 5s), ("--settle 14s", 14s))
+  scenarios.run(main, autostart: false, () => {
+    Scheduler.start(70, "track-left", 60)
+    Scheduler.start(71, "track-right", 60)
+    Scheduler.start(72, "log", 5)
+    start_tuning("--cpus 1-2 --apart track-* {option}")
+    expect masks_after(1s) == "1 2 1"
+    expect masks_after(2s) == "1 2 1"
+
+    Scheduler.set_demand(71, 10)
+    Scheduler.set_demand(72, 55)
+
+    // It moved at 1s, and windows now end at 3.2s, 4.2s and so on.
+    expect masks_after(settle - 1.9s) == "1 2 1"
+    expect masks_after(tick) == "1 2 2"
+  })
+}
+
+test "a thread only moves off a processor that's past its --headroom" with scenarios {
+  (option, percent, masks) = each(
+    ("", 39, "1 1 2 2"),
+    ("", 41, "3 1 2 2"),
+    ("--headroom 50", 24, "1 1 2 2"),
+    ("--headroom 50", 26, "3 1 2 2"),
+    ("--headroom 0", 49, "1 1 2 2"),
+  )
+
+  scenarios.run(main, autostart: false, () => {
+    Scheduler.start(70, "left", percent, mask: "1")
+    Scheduler.start(71, "right", percent, mask: "1")
+
+    // These queue, so a trial is worth making, but they can't be parted.
+    Scheduler.start(72, "cam", 60, mask: "2")
+    Scheduler.start(73, "imu", 60, mask: "2")
+    start_tuning("--cpus 1-3 --together cam,imu {option}")
+    expect masks_after(1s) == masks
+  })
+}
+
+test "no trial starts while queueing is below --tolerate" with scenarios {
+  // The queueing is 0%, 2%, 20% and 20%.
+  (option, percent, masks) = each(
+    ("--tolerate 0", 50, "1 1"),
+    ("", 51, "2 1"),
+    ("--tolerate 21", 60, "1 1"),
+    ("--tolerate 17", 60, "2 1"),
+  )
+
+  scenarios.run(main, autostart: false, () => {
+    Scheduler.start(70, "left", percent, mask: "1")
+    Scheduler.start(71, "right", percent, mask: "1")
+    start_tuning("--cpus 1-2 {option}")
+    expect masks_after(1s) == masks
+  })
+}
+
+test "--window times a trial, and --for ends the run" with scenarios {
+  scenarios.run(main, autostart: false, () => {
+    Scheduler.start(70, "left", 60, mask: "0-1")
+    Scheduler.start(71, "right", 60, mask: "0,3")
+    Scheduler.set_outside_load(2, 200)
+    start_tuning("--cpus 2 --window 3s --settle 0s --for 11s")
+    expect masks_after(2.9s) == "0-1 0,3"
+    expect masks_after(tick) == "2 2"
+    expect masks_after(3.2s) == "2 2"
+    expect masks_after(tick) == "0-1 0,3"
+    expect masks_after(4.6s) == "2 2"
+    expect masks_after(tick) == "0-1 0,3"
   })
 }
