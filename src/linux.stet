@@ -77,6 +77,14 @@ pub fn Process.find(pid: Tid) -> Process {
 
 // The main thread counts until the whole process has gone, even if it exits before the others.
 fn Process.has(self, thread: ThreadId) -> Bool {
+  // The thread is in this process's folder, and isn't a later one with the same id.
+  claim if succeeds {
+    last read_stat(pid, tid) returned stat
+      and pid == @main_thread.tid
+      and tid == thread.tid
+      and result == (stat is some(found) and found.started == thread.started)
+  }
+
   read_stat(@main_thread.tid, thread.tid)?.started == thread.started
 }
 
@@ -103,6 +111,18 @@ fn Process.read_threads(self, known: [Tid]) -> List<Sample> {
 }
 
 fn Process.move_thread(self, thread: ThreadId, mask: CpuSet) {
+  // Linux is only asked to move this thread to this mask, and only once it's been found here.
+  claim before Syscalls.set_affinity(tid, cpus) {
+    last Process.has(self, thread) returned true
+      and tid == thread.tid
+      and cpus == mask.members.map(cpu => Int(cpu))
+  }
+
+  // A thread that's still here is moved, or else this fails.
+  claim if succeeds {
+    Process.has(self, thread) returned false or Syscalls.set_affinity returned _
+  }
+
   // The system call takes a bare id, which may have been reused since the last scan.
   if not @has(thread) { return }
   Syscalls.set_affinity(thread.tid, mask.members.map(cpu => Int(cpu))) catch e {
@@ -116,6 +136,12 @@ pub Process is Scheduler {
   }
 
   fn set_mask(self, thread: ThreadId, mask: CpuSet) -> Scheduler.set_mask {
+    claim before Process.move_thread(process, moved, to) {
+      process == self and moved == thread and to == mask
+    }
+
+    claim if result is :done { Process.move_thread returned _ }
+
     @move_thread(thread, mask) catch e { return :failed(e) }
     :done
   }

@@ -11,11 +11,14 @@ import ./report
 import ./roster { BadPlan, Roster }
 import ./rules { Rule, Rules }
 import ./scheduler { Scheduler, SystemError, Tid }
+import ./syscalls { Syscalls }
 import ./tuner { Settings, Tuner }
 import ./usage
 
 // Only these move threads, so their claims cover every move.
 claim never uses Scheduler.set_mask except [Roster.place, Roster.release, Roster.restore]
+claim never uses Syscalls.set_affinity except [linux.Process.move_thread]
+claim never uses linux.Process.move_thread except [Scheduler.set_mask]
 
 type Percent = Int where 0 <= it < 100, "must be from 0 to 99"
 type Span = Duration where it >= 0s, "can't be negative"
@@ -129,6 +132,35 @@ fn tune_and_restore(options: Options, edit roster: Roster) -> u8 {
 }
 
 fn run(options: Options) -> u8 {
+  // The threads are those of the process that was asked for.
+  claim before linux.Process.find(pid) { pid == options.pid }
+
+  // The rules and the settling time that moves are checked against are the command line's.
+  claim before Roster.place(roster, rules, _, _) {
+    rules.allowed == options.cpus
+      and rules.apart == options.apart
+      and rules.together == options.together
+      and roster.settling_time == options.settle
+  }
+
+  claim before Roster.release(roster) { roster.settling_time == options.settle }
+
+  // So are the headroom that the planner is asked to leave, and the queueing that's tolerated.
+  claim before packing.Packing.relieve(_, capacity) {
+    capacity * 100 == (100 - options.headroom) * usage.whole_cpu
+  }
+
+  claim before Roster.place(roster, _, _, is_trial) {
+    if is_trial {
+      tuner.queueing(roster.threads) * 100 >= options.tolerate * usage.whole_cpu
+    }
+  }
+
+  // A dry run moves nothing. Any other is restored once, when the last placement has been made.
+  claim if options.dry_run { Scheduler.set_mask never called }
+  claim before Roster.place(_, _, _, _) { not Roster.restore called }
+  claim before Roster.release(_) { not Roster.restore called }
+
   with Scheduler = linux.Process.find(options.pid) {
     if options.dry_run {
       dry_run(options)
@@ -146,6 +178,10 @@ fn run(options: Options) -> u8 {
 }
 
 fn main() -> u8 {
+  claim before run(options) {
+    any cli.read<Options>(_, _, _, _, _) returned given { given == options }
+  }
+
   options = cli.read<Options>("corefit") catch e { return cli.report(e) }
   run(options) catch e {
     match e {

@@ -1,10 +1,9 @@
 // These tests run the real main on a simulated machine, whose /proc holds ordinary files.
 import glue
 import sim
-import server/scenarios { CommandResult, run_command, start_command, wait, write_file }
+import server/scenarios { CommandResult, main_host, run_command, start_command, wait, write_file }
 import ./scheduler { Counters, Scheduler }
 import ./simulated { FakeProcess }
-import ./syscalls { Syscalls }
 
 // It can't write to the simulated /proc, so a test that goes on after a move does that itself.
 shared type FakeSyscalls { refused: Int? = none }
@@ -112,6 +111,25 @@ test "a new process with the same id is left alone" with scenarios {
     expect process.wait_for_exit(1s) == 0
     expect process.stdout() == "watching 2 threads of process 70\nthe process has ended\n"
     expect affinity_calls() == ""
+  })
+}
+
+// When scans fail, the restore has to go by the last good one, which is out of date.
+test "an id that has changed hands since the last scan is left alone" with scenarios {
+  is_ours = each(false, true)
+  with_process(() => {
+    process = start_command("70 --cpus 2-3")
+    wait(1.05s)
+    write_file("/proc/70/task/71/schedstat", "")
+    if is_ours {
+      write_thread(100, "newcomer", started: 900)
+    } else {
+      // An id that another process has taken is missing from this one's folder.
+      main_host().run_function(() => io.remove_tree("/proc/70/task/100") catch e { panic("{e}") })
+    }
+
+    expect process.wait_for_exit(2s) == 1
+    expect affinity_calls() == "71 [2]; 100 [3]; 71 [0, 1, 2, 3]"
   })
 }
 
