@@ -48,6 +48,8 @@ fn read_stat(pid: Tid, tid: Tid) -> procfs.Stat? {
 }
 
 fn read_thread(pid: Tid, tid: Tid) -> Sample? {
+  claim if succeeds and result is some(sample) { sample.id.tid == tid }
+
   stat = try read_stat(pid, tid)
   if stat.has_exited() { return none }
   schedstat = try read_task_file(pid, tid, "schedstat")
@@ -98,9 +100,14 @@ fn Process.list_threads(self) -> List<Tid> {
 }
 
 fn Process.read_threads(self, known: [Tid]) -> List<Sample> {
+  claim if succeeds { result.all_distinct(sample => sample.id) }
+
   var tids = Set.of(known), samples = List<Sample>()
   tids.extend(@list_threads())
   for tid in tids {
+    invariant samples.all_distinct(sample => sample.id)
+    invariant every sample in samples { not _rest.has(sample.id.tid) }
+
     if read_thread(@main_thread.tid, tid) is some(sample) { samples.push(sample) }
   }
 

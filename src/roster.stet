@@ -28,18 +28,33 @@ pub type Roster {
   pub readonly settling_time: Duration,
   lineage: Lineage = Lineage.new(),
 }
+  // A thread has one record, so it can't be moved under one while it's settling under another.
+  claim @threads.all_distinct(thread => thread.id)
 
 pub fn Roster.new(settling_time: Duration) -> Roster {
+  // The settings that are found at the start are the originals.
+  claim if succeeds {
+    every thread in result.threads {
+      thread.original == thread.mask and thread.before_trial is none
+    }
+  }
+
   var roster = Roster { scanned_at: Clock.monotonic(), settling_time }
   roster.scan()
   roster
 }
 
+// A scan loses neither the setting that's owed to a thread nor its last move. If nothing is owed,
+// whatever setting the thread has now is its own.
+spec fn is_carried_over(was: Thread, now: Thread) -> Bool {
+  now.original == (if was.mask != was.original { was.original } else { now.mask })
+    and now.moved_at == was.moved_at
+    and now.before_trial == was.before_trial
+}
+
 // A scan of many threads on a busy machine is slow, so each thread's window is timed by itself.
 fn updated(thread: Thread, sample: Sample) -> Thread {
-  // A scan loses neither the setting that's owed to a thread nor the time of its last move.
-  claim if thread.mask != thread.original { result.original == thread.original }
-  claim result.moved_at == thread.moved_at and result.before_trial == thread.before_trial
+  claim result.id == thread.id and is_carried_over(thread, result)
 
   reading = Reading { counters: sample.counters, is_runnable: sample.is_runnable }
   Thread {
@@ -60,11 +75,46 @@ fn Roster.newcomer(self, sample: Sample) -> Thread {
 
 // Ends one window of measurement, and starts the next.
 pub fn Roster.scan(edit self) {
+  // Every known thread is asked for, and the roster is then just what the system reported.
+  claim before Scheduler.threads(known) {
+    every thread in old @threads { known.has(thread.id.tid) }
+  }
+
+  claim if fails { identical(self, old self) }
+  claim if succeeds {
+    last Scheduler.threads returned :ok(samples)
+      and samples.size == @threads.size
+      and every at, thread in @threads {
+        thread.id == samples[at].id
+          and thread.name == samples[at].name
+          and thread.mask == samples[at].mask
+      }
+  }
+
+  // A thread that was known keeps its record, and one that's new isn't in a trial.
+  claim if succeeds {
+    every now in @threads {
+      every was in old @threads {
+        if was.id == now.id { is_carried_over(was, now) }
+      }
+    }
+  }
+
+  claim every now in @threads {
+    now.before_trial is none or any was in old @threads { was.id == now.id }
+  }
+
+  // Settling is judged by a time that has really come.
+  claim if succeeds {
+    any Clock.monotonic() returned time { @scanned_at == time }
+  }
+
   now = Clock.monotonic()
   samples = scheduler.scan(@threads.map(thread => thread.id.tid))
   @lineage.note(@threads, now)  // These are the masks after any moves since the last scan.
   known = Map.of(@threads, thread => (thread.id, thread))
   @threads = samples.map(sample => updated(known.get(sample.id) else @newcomer(sample), sample))
+  prove every at, thread in @threads { thread.id == samples[at].id }
 
   @lineage.forget_before(now)
   @lineage.note(@threads, now)

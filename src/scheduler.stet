@@ -26,6 +26,7 @@ pub port Scheduler {
   // Returns the living threads, oldest first, and so nothing once the process has ended. A listing
   // can skip a thread while others exit, so those in `known` are also looked up one by one.
   threads(known: [Tid]) within forever -> ok(List<Sample>) | failed(SystemError)
+    claim if result is :ok(samples) { samples.all_distinct(sample => sample.id) }
 
   // Sets the processors that a thread may run on. It does nothing if the thread has exited.
   set_mask(thread: ThreadId, mask: CpuSet) within forever -> done | failed(SystemError)
@@ -33,6 +34,8 @@ pub port Scheduler {
 
 // A scan always runs to its end, since settings are restored after a signal has canceled the work.
 pub fn scan(known: [Tid]) -> List<Sample> {
+  claim if succeeds { result.all_distinct(sample => sample.id) }
+
   match tasks.uncanceled(forever, () => Scheduler.threads(known)) {
     :ok(samples) => samples
     :failed(error) => fail error
