@@ -15,10 +15,12 @@ import ./syscalls { Syscalls }
 import ./tuner { Settings, Tuner }
 import ./usage
 
-// Only these move threads, so their claims cover every move.
-claim never uses Scheduler.set_mask except [Roster.place, Roster.release, Roster.restore]
-claim never uses Syscalls.set_affinity except [linux.Process.move_thread]
+// Every move comes down this one path, so the claims along it cover them all.
+claim never uses Roster.restore_known except [Roster.restore]
+claim never uses roster.move except [Roster.place, Roster.release, Roster.restore_known]
+claim never uses Scheduler.set_mask except [roster.move]
 claim never uses linux.Process.move_thread except [Scheduler.set_mask]
+claim never uses Syscalls.set_affinity except [linux.Process.move_thread]
 
 type Percent = Int where 0 <= it < 100, "must be from 0 to 99"
 type Span = Duration where it >= 0s, "can't be negative"
@@ -155,6 +157,9 @@ fn run(options: Options) -> u8 {
       tuner.queueing(roster.threads) * 100 >= options.tolerate * usage.whole_cpu
     }
   }
+
+  // There's one roster, so its records aren't lost by starting afresh.
+  claim Roster.new.calls.size <= 1
 
   // A dry run moves nothing. Any other is restored once, when the last placement has been made.
   claim if options.dry_run { Scheduler.set_mask never called }

@@ -164,6 +164,16 @@ fn move(edit thread: Thread, to: CpuSet, is_trial: Bool) -> Move {
   Move { thread: thread.id, name: thread.name, from, to }
 }
 
+// A record is untouched, or else its thread was really moved, and it says when and from where.
+spec fn is_recorded(was: Thread, now: Thread, is_trial: Bool) -> Bool {
+  before_trial = if is_trial { some(was.mask) } else { none }
+  identical(now, was)
+    or (now.mask != was.mask
+      and identical(now, Thread { ..was, mask: now.mask, moved_at: now.moved_at, before_trial })
+      and Scheduler.set_mask(now.id, now.mask) returned :done
+      and any Clock.monotonic() returned time { now.moved_at == time })
+}
+
 // A planner proposed something that it shouldn't have. This is a failure and not a panic, so that
 // the threads still get their settings back.
 pub type BadPlan = breaks_rules | moves_too_soon
@@ -192,12 +202,8 @@ pub fn Roster.place(edit self, rules: Rules, placement: [Cpu], is_trial: Bool) -
       and every at in 0..@threads.size { @threads[at].mask.members == [placement[at]] }
   }
 
-  // Each thread that moves has the time recorded.
-  claim every at in 0..@threads.size {
-    if @threads[at].mask != (old @threads)[at].mask {
-      any Clock.monotonic() returned now { @threads[at].moved_at == now }
-    }
-  }
+  // Each move is recorded, and nothing else is.
+  claim every at in 0..@threads.size { is_recorded((old @threads)[at], @threads[at], is_trial) }
 
   if not rules.permit(@threads, placement) { fail BadPlan.breaks_rules }
   for at, thread in @threads {
@@ -216,6 +222,8 @@ pub fn Roster.place(edit self, rules: Rules, placement: [Cpu], is_trial: Bool) -
 
 // From now on, the trial's threads have to settle like any others.
 pub fn Roster.close_trial(edit self) {
+  claim @threads == (old @threads).map(thread => Thread { ..thread, before_trial: none })
+
   for edit thread in @threads { thread.before_trial = none }
 }
 
@@ -227,22 +235,18 @@ pub fn Roster.release(edit self) -> List<Move> {
     }
   }
 
-  // Every thread of the open trial is among them.
+  // Every thread that has settled or is in the open trial is among them.
   claim @threads.size == old @threads.size
   claim if succeeds {
     every at in 0..@threads.size {
-      if (old @threads)[at].before_trial is not none {
+      if respects_settling(old self, (old @threads)[at], (old @threads)[at].original) {
         @threads[at].mask == (old @threads)[at].original
       }
     }
   }
 
-  // Each thread that moves has the time recorded.
-  claim every at in 0..@threads.size {
-    if @threads[at].mask != (old @threads)[at].mask {
-      any Clock.monotonic() returned now { @threads[at].moved_at == now }
-    }
-  }
+  // Each move is recorded, and nothing else is.
+  claim every at in 0..@threads.size { is_recorded((old @threads)[at], @threads[at], false) }
 
   var moves = List<Move>()
   for at in 0..@threads.size {
@@ -269,6 +273,16 @@ fn Roster.restore_known(edit self, edit restored: Restored) {
     every at in 0..@threads.size { @threads[at].mask == (old @threads)[at].original }
   }
 
+  claim every at in 0..@threads.size { is_recorded((old @threads)[at], @threads[at], false) }
+
+  // A pass that reports neither a move nor an error found nothing to do.
+  claim restored.moves.size >= old restored.moves.size
+  claim if restored.errors.is_empty() and restored.moves.size == old restored.moves.size {
+    (old restored.errors).is_empty()
+      and @threads == old @threads
+      and Scheduler.set_mask never called
+  }
+
   for edit thread in @threads {
     if not thread.is_held() { continue }
     restored.moves.push(move(edit thread, thread.original, is_trial: false) catch e {
@@ -284,6 +298,20 @@ const max_restore_passes = 50
 // Gives every thread its original setting before corefit exits. A thread can pass its pin to a new
 // one until it's restored, so this goes on until a scan finds nothing more to do.
 pub fn Roster.restore(edit self) -> Restored {
+  // Unless an error is reported, the system's last word is that every thread has its original.
+  claim if result.errors.is_empty() {
+    last Scheduler.threads returned :ok(samples)
+      and samples.size == @threads.size
+      and every at, thread in @threads {
+        samples[at].id == thread.id and samples[at].mask == thread.original
+      }
+  }
+
+  // Nothing is moved after that.
+  claim if result.errors.is_empty() {
+    after Scheduler.set_mask returned _ { Scheduler.threads called }
+  }
+
   var restored = Restored {}
   for _ in 0..max_restore_passes {
     @scan() catch e { restored.errors.push_unique(e) }
