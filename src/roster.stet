@@ -176,7 +176,7 @@ spec fn is_recorded(was: Thread, now: Thread, is_trial: Bool) -> Bool {
 
 // A planner proposed something that it shouldn't have. This is a failure and not a panic, so that
 // the threads still get their settings back.
-pub type BadPlan = breaks_rules | moves_too_soon
+pub type BadPlan = breaks_rules | moves_too_soon | keeps_trial
 
 // Pins each thread to its processor in the placement. A trial stays open until `close_trial`.
 pub fn Roster.place(edit self, rules: Rules, placement: [Cpu], is_trial: Bool) -> List<Move> {

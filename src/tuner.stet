@@ -3,8 +3,8 @@ import tasks
 import ./cpus { Cpu, CpuSet }
 import ./groups { Obstacle }
 import ./packing { Packing }
-import ./roster { Move, Roster, Thread }
-import ./rules { Rules }
+import ./roster { BadPlan, Move, Roster, Thread }
+import ./rules { Rules, obeys }
 import ./usage { Share }
 
 pub data Settings {
@@ -72,12 +72,16 @@ fn Tuner.start_trial(edit self, edit roster: Roster) -> Event? {
   :tried(before, moves)
 }
 
-// Threads may have started or been renamed during the trial, so the earlier placement is completed
-// for the threads that there are now.
+fn earlier_mask(thread: Thread) -> CpuSet { thread.before_trial else thread.mask }
+
+// Threads may have started or been renamed during the trial. If the earlier placement no longer
+// obeys the rules, it's completed for the threads that there are now.
 fn earlier_placement(rules: Rules, roster: Roster) -> List<Cpu> {
-  threads = roster.threads.map(thread => {
-    Thread { ..thread, mask: thread.before_trial else thread.mask }
-  })
+  threads = roster.threads.map(thread => Thread { ..thread, mask: earlier_mask(thread) })
+  pins = threads.map(thread => thread.mask.members[0])
+  if threads.all(thread => thread.mask.members.size == 1) and rules.permit(roster.threads, pins) {
+    return pins
+  }
 
   packing
     .pack(rules, threads, thread => {
@@ -86,11 +90,41 @@ fn earlier_placement(rules: Rules, roster: Roster) -> List<Cpu> {
     .placement()
 }
 
+// Whether the masks from before the trial are still a whole placement that obeys the rules.
+spec fn can_go_back(rules: Rules, threads: [Thread]) -> Bool {
+  masks = threads.map(thread => thread.before_trial else thread.mask)
+  (every mask in masks { mask.members.size == 1 })
+    and obeys(rules, threads, masks.map(mask => mask.members[0]))
+}
+
+// Each thread of the trial is back where it was, or has its own setting if no placement is in
+// force. If the kept placement is still lawful, it's in force again, and every thread is just where
+// it was.
+spec fn is_undone(was: Tuner, now: Tuner, tried: [Thread], undone: [Thread]) -> Bool {
+  is_exact = was.is_placed and can_go_back(was.settings.rules, tried)
+  undone.size == tried.size and (now.is_placed or not is_exact) and every at, thread in tried {
+    if thread.before_trial is some(earlier) {
+      undone[at].mask == if now.is_placed { earlier } else { thread.original }
+    } else {
+      not is_exact or undone[at].mask == thread.mask
+    }
+  }
+}
+
 fn Tuner.undo_trial(edit self, edit roster: Roster) -> List<Move> {
+  claim if succeeds {
+    is_undone(old self, self, old roster.threads, roster.threads)
+  }
+
   if not @is_placed { return roster.release() }
   placement = earlier_placement(@settings.rules, roster) catch _ {
     @is_placed = false
     return roster.release()
+  }
+
+  for at, thread in roster.threads {
+    earlier = thread.before_trial else continue
+    if earlier.members != [placement[at]] { fail BadPlan.keeps_trial }
   }
 
   roster.place(@settings.rules, placement, is_trial: false)
@@ -105,7 +139,9 @@ fn Tuner.back_off(edit self, before: Int, roster: Roster) {
 fn Tuner.judge_trial(edit self, edit roster: Roster, before: Int) -> Event {
   // A trial is undone unless the threads now queue less than they did.
   claim if succeeds and (old roster.threads).sum(thread => Int(thread.usage.queued)) >= before {
-    result is :undone(_, _, _) and Tuner.undo_trial returned _
+    result is :undone(_, _, _)
+      and Tuner.undo_trial returned _
+      and is_undone(old self, self, old roster.threads, roster.threads)
   }
 
   after = queueing(roster.threads)

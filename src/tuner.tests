@@ -139,6 +139,19 @@ test "a trial isn't undone into a placement that now breaks the rules" {
   expect Scheduler.masks() == "0-3 0-3 0-3"
 }
 
+test "an undo also places the threads that started during the trial" {
+  var session = placed_session()
+  expect session.run_for(10s) == ""
+  Scheduler.set_demand(2, 10)
+  Scheduler.set_demand(3, 55)
+  Scheduler.set_outside_load(2, 90)
+  expect session.run_for(2s) == "tried 1"
+
+  Scheduler.start(4, "stray", 0)
+  expect session.run_for(1.5s) == "undone 2"
+  expect Scheduler.masks() == "1 2 1 2"
+}
+
 test "a process that needs a repair in every window still gets its trial" {
   var session = placed_session()
   expect session.run_for(10s) == ""
