@@ -91,6 +91,10 @@ fn dry_run(options: Options) {
 // Returns what went wrong, if anything. It neither fails nor writes to standard error, which could
 // block, so nothing keeps its caller from restoring the threads.
 fn tune(options: Options, edit roster: Roster) -> Text? {
+  proved require roster.has_no_trial()
+  claim never uses Scheduler.set_mask except [Tuner.run]
+  claim never uses Roster.restore
+
   started_at = Clock.monotonic()
   var tuner = Tuner.new(options.settings())
   tasks.limit_waits(options.duration else forever, () => {
@@ -112,12 +116,18 @@ fn tune(options: Options, edit roster: Roster) -> Text? {
 }
 
 fn tune_and_restore(options: Options, edit roster: Roster) -> u8 {
+  proved require roster.has_no_trial()
+
   // However the tuning ends, the threads are restored, and an error there isn't hidden.
   claim tune returned _
   claim after tune returned _ { Roster.restore returned _ }
   claim if result == 0 {
     every Roster.restore returned restored { restored.errors.is_empty() }
   }
+
+  // The restore doesn't wait for threads to settle, so nothing is placed after it.
+  claim before tune(_, _) { not Roster.restore called }
+  claim never uses Scheduler.set_mask except [tune, Roster.restore]
 
   problem = tune(options, edit roster)
   restored = roster.restore()
@@ -154,17 +164,17 @@ fn run(options: Options) -> u8 {
 
   claim before Roster.place(roster, _, _, is_trial) {
     if is_trial {
-      tuner.queueing(roster.threads) * 100 >= options.tolerate * usage.whole_cpu
+      tuner.total_queued(roster.threads) * 100 >= options.tolerate * usage.whole_cpu
     }
   }
 
   // There's one roster, so its records aren't lost by starting afresh.
   claim Roster.new.calls.size <= 1
 
-  // A dry run moves nothing. Any other is restored once, when the last placement has been made.
+  // A dry run moves nothing, and any other only moves threads on its way to restoring them.
   claim if options.dry_run { Scheduler.set_mask never called }
-  claim before Roster.place(_, _, _, _) { not Roster.restore called }
-  claim before Roster.release(_) { not Roster.restore called }
+  claim never uses Scheduler.set_mask except [tune_and_restore]
+  claim tune_and_restore.calls.size <= 1
 
   with Scheduler = linux.Process.find(options.pid) {
     if options.dry_run {

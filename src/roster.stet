@@ -220,6 +220,10 @@ pub fn Roster.place(edit self, rules: Rules, placement: [Cpu], is_trial: Bool) -
   moves
 }
 
+pub spec fn Roster.has_no_trial(self) -> Bool {
+  every thread in @threads { thread.before_trial is none }
+}
+
 // From now on, the trial's threads have to settle like any others.
 pub fn Roster.close_trial(edit self) {
   claim @threads == (old @threads).map(thread => Thread { ..thread, before_trial: none })

@@ -6,6 +6,7 @@ import ./packing { Packing }
 import ./roster { BadPlan, Move, Roster, Thread }
 import ./rules { Rules, obeys }
 import ./usage { Share }
+import ./scheduler { Scheduler }
 
 pub data Settings {
   rules: Rules,
@@ -45,6 +46,15 @@ pub fn queueing(threads: [Thread]) -> Int { threads.sum(thread => Int(thread.usa
 // Queueing varies from one window to the next, so it has to fall by a tenth to count.
 fn is_improvement(before: Int, after: Int) -> Bool { after < before and after * 10 <= before * 9 }
 
+pub spec fn total_queued(threads: [Thread]) -> Int {
+  threads.sum(thread => Int(thread.usage.queued))
+}
+
+spec fn has_helped(before: Int, threads: [Thread]) -> Bool {
+  saved = before - total_queued(threads)
+  saved > 0 and saved * 10 >= before
+}
+
 fn pack(rules: Rules, roster: Roster) -> Packing {
   packing.pack(rules, roster.threads, thread => not roster.has_settled(thread))
 }
@@ -63,6 +73,14 @@ fn Tuner.is_worth_trying(self, before: Int, now: MonotonicTime) -> Bool {
 }
 
 fn Tuner.start_trial(edit self, edit roster: Roster) -> Event? {
+  // Whatever it moves is in a trial that's open, and that remembers where the thread was.
+  claim if succeeds {
+    every at, thread in roster.threads {
+      was = (old roster.threads)[at]
+      thread.mask == was.mask or (thread.before_trial == was.mask and @open_trial is not none)
+    }
+  }
+
   before = queueing(roster.threads)
   if not @is_worth_trying(before, roster.scanned_at) { return none }
   placement = propose(@settings, roster)
@@ -161,6 +179,8 @@ fn Tuner.judge_trial(edit self, edit roster: Roster, before: Int) -> Event {
 // Keeps a kept placement within the rules as threads start, are renamed or are moved by others. If
 // that's impossible, the threads go back to their own settings as they settle.
 fn Tuner.maintain(edit self, edit roster: Roster) -> Event? {
+  claim if (old roster).has_no_trial() { roster.has_no_trial() }
+
   earlier_obstacle = @obstacle.take()
   plan = pack(@settings.rules, roster) catch obstacle {
     if obstacle is not :fixed_threads { @is_placed = false }
@@ -174,7 +194,43 @@ fn Tuner.maintain(edit self, edit roster: Roster) -> Event? {
   if moves.is_empty() { none } else { :repaired(moves) }
 }
 
+// A thread is only excused from settling while its trial is waiting to be judged.
+pub spec fn Tuner.knows_of_trials(self, roster: Roster) -> Bool {
+  @open_trial is not none or roster.has_no_trial()
+}
+
 fn Tuner.step(edit self, edit roster: Roster) -> List<Event> {
+  proved require @knows_of_trials(roster)
+  claim if succeeds { @knows_of_trials(roster) }
+
+  // An open trial is closed, and it's undone unless queueing has fallen by a tenth.
+  claim if succeeds and old @open_trial is some(before) {
+    @open_trial is none
+      and if has_helped(before, old roster.threads) {
+        @is_placed and Scheduler.set_mask never called
+      } else {
+        is_undone(old self, self, old roster.threads, roster.threads)
+      }
+  }
+
+  // A new trial has to beat the queueing that was measured just before it.
+  claim if succeeds and @open_trial is some(before) { before == total_queued(old roster.threads) }
+
+  // The roster only excuses a thread from settling while a trial that has failed is being undone.
+  spec is_undo = (old @open_trial) is some(before) and not has_helped(before, old roster.threads)
+  claim before Roster.place(now, _, _, _) { is_undo or now.has_no_trial() }
+  claim before Roster.release(now) { is_undo or now.has_no_trial() }
+
+  // It goes by the settings that it was given, and keeps them.
+  claim @settings == old @settings and roster.settling_time == old roster.settling_time
+  claim before Roster.release(now) { now.settling_time == old roster.settling_time }
+  claim before Packing.relieve(_, capacity) { capacity == old @settings.capacity }
+  claim before Roster.place(now, rules, _, is_trial) {
+    rules == old @settings.rules
+      and now.settling_time == old roster.settling_time
+      and (not is_trial or total_queued(now.threads) >= old @settings.tolerance)
+  }
+
   if @open_trial.take() is some(before) { return [@judge_trial(edit roster, before)] }
 
   var events = List<Event>()
@@ -196,6 +252,8 @@ fn Tuner.step(edit self, edit roster: Roster) -> List<Event> {
 
 // Returns false if the task was canceled or the process has ended.
 pub fn measure(edit roster: Roster, time: Duration) -> Bool {
+  claim if (old roster).has_no_trial() { roster.has_no_trial() }
+
   if tasks.sleep(time) is not :woke { return false }
   roster.scan()
   not roster.threads.is_empty()
@@ -203,7 +261,24 @@ pub fn measure(edit roster: Roster, time: Duration) -> Bool {
 
 // Runs until the task is canceled or the process ends. It leaves the threads where they are.
 pub fn Tuner.run<E>(edit self, edit roster: Roster, show: fn(Event) fails E) {
+  proved require @knows_of_trials(roster)
+
+  // Each step follows a whole window's measurement, and each such measurement is followed by a
+  // step.
+  claim before Tuner.step(_, _) {
+    last measure(_, time) returned true and time == old @settings.window
+  }
+
+  claim before measure(_, _) {
+    after measure(_, time) returned _ { time <= old @settings.window / 10 or Tuner.step called }
+  }
+
+  claim if succeeds { last measure returned false }
+  claim never uses Scheduler.set_mask except [Tuner.step, show]
+
   while measure(edit roster, @settings.window) {
+    invariant @knows_of_trials(roster)
+
     events = @step(edit roster)
     for event in events { show(event) }
 
