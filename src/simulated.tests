@@ -13,6 +13,9 @@ pub data FakeThread {
 
 pub data MaskChange { thread: ThreadId, from: CpuSet, to: CpuSet, at: MonotonicTime }
 
+// What a scan reported, and the changes that were made through the port before the next one.
+pub data Scan { at: MonotonicTime, seen: List<Sample>, changes: List<MaskChange> = [] }
+
 // A thread always runs on the first processor of its mask, so threads that are left to themselves
 // pile up. A processor with too much to do slows all of its threads alike.
 pub shared type FakeProcess {
@@ -20,7 +23,7 @@ pub shared type FakeProcess {
   pub unlisted: List<Tid> = [],  // threads that a listing skips
   pub immovable: List<Tid> = [],
   outside_load: Map<Cpu, Int> = Map(),  // what other processes want, in percent
-  pub changes: List<MaskChange> = [],   // those made through the port
+  pub scans: List<Scan> = [],
   pub scan_time: Duration = 0s,
   started_count: Size = 0,
   counted_until: MonotonicTime? = none,
@@ -95,7 +98,8 @@ pub FakeProcess is Scheduler {
     @catch_up()
     if @immovable.has(id.tid) { return :failed(SystemError { message: "{id.tid} is stuck" }) }
     if edit @living.first_where(each => each.id == id) is some(thread) {
-      @changes.push(MaskChange { thread: id, from: thread.mask, to: mask, at: Clock.monotonic() })
+      change = MaskChange { thread: id, from: thread.mask, to: mask, at: Clock.monotonic() }
+      if edit @scans.last() is some(scan) { scan.changes.push(change) }
       thread.mask = mask
     }
 
@@ -106,13 +110,16 @@ pub FakeProcess is Scheduler {
     if @scan_time > 0s { Sim.delay(@scan_time.ms()) }
     @catch_up()
     seen = @living.filter(thread => known.has(thread.id.tid) or not @unlisted.has(thread.id.tid))
-    :ok(seen.map(thread => Sample {
+    samples = seen.map(thread => Sample {
       id: thread.id,
       name: thread.name,
       mask: thread.mask,
       counters: thread.counters,
       is_runnable: false,
       read_at: Clock.monotonic(),
-    }))
+    })
+
+    @scans.push(Scan { at: Clock.monotonic(), seen: samples })
+    :ok(samples)
   }
 }

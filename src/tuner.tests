@@ -1,5 +1,4 @@
 import ./rules { make_rules }
-import ./scheduler { Scheduler, ThreadId }
 import ./simulated { FakeProcess }
 
 with Scheduler = FakeProcess.new()
@@ -161,82 +160,4 @@ test "a process that needs a repair in every window still gets its trial" {
   expect session.run_for(1.5s) == "repaired 1"
   Scheduler.start(5, "stray", 0)
   expect session.run_for(1.5s) == "repaired 1, tried 1"
-}
-
-// What follows checks the spec's promises over random histories, from the simulated kernel's side.
-
-type Pick = Int where 0 <= it < 4
-type Percent = Int where 0 <= it <= 100
-
-table Name | text: Str {
-  tracker  | "track"
-  camera   | "cam"
-  imu      | "imu"
-  other    | "other"
-}
-
-type Happening =
-  | spawn(Pick, Name, Percent)
-  | exit(Pick)
-  | rename(Pick, Name)
-  | shift(Pick, Percent)
-  | drift(Pick)
-  | outside_load(Pick, Percent)
-  | quiet_spell
-
-type History = List<Happening> where it.size <= 24
-
-fn picked(pick: Pick) -> scheduler.Tid { Scheduler.living[pick % Scheduler.living.size].id.tid }
-
-fn play(happening: Happening, new_tid: Int) {
-  match happening {
-    :spawn(pick, name, percent) => Scheduler.spawn(picked(pick), new_tid, name.text, percent)
-    :exit(pick) => if Scheduler.living.size > 1 { Scheduler.exit(picked(pick)) }
-    :rename(pick, name) => Scheduler.rename(picked(pick), name.text)
-    :shift(pick, percent) => Scheduler.set_demand(picked(pick), percent)
-    :drift(pick) => Scheduler.pin(picked(pick), "0-3")
-    :outside_load(cpu, percent) => Scheduler.set_outside_load(cpu, 2 * percent)
-    :quiet_spell => {}
-  }
-}
-
-fn expect_lawful_masks() {
-  living = Scheduler.living
-  expect living.all(thread => thread.mask.members is [1..=3])
-  trackers = living.filter(thread => thread.name == "track").map(thread => thread.mask)
-  expect Set.of(trackers).size == trackers.size
-  sensors = living.filter(thread => thread.name is "cam" | "imu").map(thread => thread.mask)
-  expect Set.of(sensors).size <= 1
-}
-
-// Checks the changes that one event made, which are those from `first` on.
-fn expect_promises_kept(event: Event, first: Size) {
-  changes = Scheduler.changes
-  for at in first..changes.size {
-    change = changes[at]
-    previous = changes[..at].last_where(earlier => earlier.thread == change.thread) else continue
-    goes_back = change.to == previous.from or "{change.to}" == "0-3"
-    expect change.at - previous.at >= 10s or (event is :undone(_, _, _) and goes_back)
-  }
-
-  if changes[first..].any(change => "{change.to}" != "0-3") { expect_lawful_masks() }
-  if event is :kept(before, after) { expect after < before }
-}
-
-test "whatever the process does, the promises hold" (history: History) {
-  for at, name in ["track", "track", "cam", "imu"] { Scheduler.start(at + 1, name, 45) }
-  var session = start_session(make_rules("1-3", apart: ["track"], together: ["cam,imu"]))
-  var checked = 0
-  for at, happening in history {
-    play(happening, new_tid: at + 10)
-    time = if happening is :quiet_spell { 11.5s } else { 1.5s }
-    tasks.limit_waits(time, () => session.tuner.run(edit session.roster, event => {
-      expect_promises_kept(event, checked)
-      checked = Scheduler.changes.size
-    }))
-  }
-
-  expect checked == Scheduler.changes.size
-  expect session.roster.restore().errors.is_empty()
-  expect Scheduler.living.all(thread => "{thread.mask}" == "0-3")
 }

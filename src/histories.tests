@@ -1,0 +1,169 @@
+// Tunes a simulated process while random things happen to it, and has a Referee check the run.
+import sim
+import tasks
+import ./cpus { cpu_set }
+import ./referee { Referee, Terms }
+import ./roster { Roster }
+import ./rules { make_rules }
+import ./scheduler { Scheduler, Tid }
+import ./simulated { FakeProcess }
+import ./tuner { Event, Settings, Tuner }
+
+with Scheduler = FakeProcess.new()
+
+type Pick = Int where 0 <= it < 4
+type Percent = Int where 0 <= it <= 100
+
+table Name | text: Str {
+  tracker  | "track"
+  camera   | "cam"
+  imu      | "imu"
+  other    | "other"
+}
+
+table Mask | text: Str {
+  whole    | "0-3"
+  upper    | "1-3"
+  even     | "0,2"
+  middle   | "1-2"
+  first    | "0"
+  second   | "1"
+  third    | "2"
+}
+
+table Settle  | time: Duration {
+  usual       | 10s
+  short       | 3s
+  brief       | 500ms
+  none_at_all | 0s
+  endless     | 100_000h
+}
+
+// How many half windows pass before the next happening.
+table Pause | halves: Int {
+  window    | 3
+  no_time   | 0
+  moment    | 1
+  quiet     | 23
+}
+
+type Happening =
+  | spawn(Pick, Name, Percent)
+  | exit(Pick)
+  | rename(Pick, Name)
+  | shift(Pick, Percent)
+  | drift(Pick, Mask)
+  | outside_load(Pick, Percent)
+  | nothing
+
+type History = List<(Happening, Pause)> where it.size <= 24
+
+fn picked(pick: Pick) -> Tid { Scheduler.living[pick % Scheduler.living.size].id.tid }
+
+// A new thread takes the lowest free id, so ids are reused.
+fn free_tid() -> Tid {
+  var tid = 1
+  while Scheduler.living.any(thread => thread.id.tid == tid) { tid += 1 }
+  tid
+}
+
+fn play(happening: Happening) {
+  match happening {
+    :spawn(pick, name, percent) => Scheduler.spawn(picked(pick), free_tid(), name.text, percent)
+    :exit(pick) => if Scheduler.living.size > 1 { Scheduler.exit(picked(pick)) }
+    :rename(pick, name) => Scheduler.rename(picked(pick), name.text)
+    :shift(pick, percent) => Scheduler.set_demand(picked(pick), percent)
+    :drift(pick, mask) => Scheduler.pin(picked(pick), mask.text)
+    :outside_load(cpu, percent) => Scheduler.set_outside_load(cpu, 2 * percent)
+    :nothing => {}
+  }
+}
+
+// Ends with the restore, and expects every promise to have been kept.
+fn tune_through(terms: Terms, history: History) {
+  sim.set_max_delay(0ms)
+  rules = make_rules(
+    "{terms.allowed}",
+    apart: terms.apart.map(names => names.join(",")).map(text => text[..]),
+    together: terms.together.map(names => names.join(",")).map(text => text[..]),
+  )
+
+  var tuner = Tuner.new(Settings { rules, capacity: 8000, tolerance: 100, window: terms.window })
+  var roster = Roster.new(terms.settle)
+  var events = Map<Int, List<Event>>()  // by the scan that led to them
+  tasks.cancel_when(
+    () => tuner.run(edit roster, event => {
+      events.get_or_insert(Scheduler.scans.size - 1, []).push(event)
+    }),
+    () => {
+      _ = tasks.sleep(5ms)  // So nothing happens at the very moment of a scan.
+      for (happening, pause) in history {
+        play(happening)
+        _ = tasks.sleep(terms.window / 2 * pause.halves)
+      }
+    },
+  )
+
+  rounds = Scheduler.scans.size
+  expect roster.restore().errors.is_empty()
+  scans = Scheduler.scans
+  var referee = Referee.new(terms, scans[0].at)
+  for at, scan in scans[..rounds] { referee.check_round(scan, events.get(at) else []) }
+  expect Scheduler.living.map(thread => thread.mask) == referee.originals(scans[rounds])
+}
+
+// Here nothing has to be inferred, so the answer doesn't depend on the referee's records.
+test "if the process only ever uses one setting, every thread ends with it" (history: History) {
+  for at, name in ["track", "track", "cam", "imu"] { Scheduler.start(at + 1, name, 45) }
+  terms = Terms {
+    allowed: cpu_set("1-3"),
+    apart: [["track"]],
+    together: [["cam", "imu"]],
+    settle: 10s,
+    window: 1s,
+  }
+
+  tune_through(terms, history.map(((happening, pause)) => {
+    (if happening is :drift(pick, _) { :drift(pick, :whole) } else { happening }, pause)
+  }))
+
+  expect Scheduler.living.all(thread => "{thread.mask}" == "0-3")
+}
+
+type RuleSet = List<(Name, Name)> where it.size <= 2
+
+fn names_in(rules: RuleSet) -> List<List<Text>> { rules.map(((a, b)) => [a.text, b.text]) }
+
+test "whatever the rules and the process's own settings, the promises hold" (
+  allowed: Mask,
+  apart: RuleSet,
+  together: RuleSet,
+  settle: Settle,
+  is_quick: Bool,
+  originals: [Mask; 4],
+  history: History,
+) {
+  for at, name in ["track", "track", "cam", "imu"] {
+    Scheduler.start(at + 1, name, [60, 55, 45, 30][at], originals[at].text)
+  }
+
+  first = Scheduler.living
+  terms = Terms {
+    allowed: cpu_set(allowed.text),
+    apart: names_in(apart),
+    together: names_in(together),
+    settle: settle.time,
+    window: if is_quick { 400ms } else { 1s },
+  }
+
+  tune_through(terms, history)
+
+  // The harm, said without the referee: a thread that nobody else moved is left as it was found.
+  if history.all(((happening, _)) => happening is not :drift(_, _)) {
+    for thread in Scheduler.living {
+      if first.first_where(each => each.id == thread.id) is some(was) {
+        expect thread.mask == was.mask
+      }
+    }
+  }
+}

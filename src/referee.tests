@@ -1,0 +1,208 @@
+// Checks the promises against a FakeProcess's log of a whole run. It keeps its own records, as
+// NOTES.md describes them, and uses none of the program's code.
+import ./cpus { CpuSet }
+import ./scheduler { Sample, ThreadId }
+import ./simulated { MaskChange, Scan }
+import ./tuner { Event }
+
+// What the user asked for. A rule lists whole names.
+pub data Terms {
+  allowed: CpuSet,
+  apart: List<List<Text>>,
+  together: List<List<Text>>,
+  settle: Duration,
+  window: Duration,
+}
+
+data Record {
+  name: Text,
+  mask: CpuSet,
+  original: CpuSet,
+  queued: Int = 0,
+  moved_at: MonotonicTime? = none,
+  before_trial: CpuSet? = none,
+}
+
+data Trial { began: MonotonicTime, queueing: Int }
+
+pub type Referee {
+  terms: Terms,
+  now: MonotonicTime,
+  records: Map<ThreadId, Record> = Map(),
+  sightings: List<(MonotonicTime, Record)> = [],
+  queueing: Int = 0,  // since the scan before
+  trial: Trial? = none,
+  is_in_force: Bool = false,  // whether there's a kept placement that nothing has disturbed
+  broken_since: MonotonicTime? = none,
+}
+
+pub fn Referee.new(terms: Terms, start: MonotonicTime) -> Referee { Referee { terms, now: start } }
+
+fn Terms.allow(self, records: [Record]) -> Bool {
+  records.all(record => record.mask.members is [cpu] and @allowed.members.has(cpu))
+    and @apart.all(names => {
+      masks = records.filter(record => names.has(record.name)).map(record => record.mask)
+      Set.of(masks).size == masks.size
+    })
+    and @together.all(names => {
+      Set.of(records.filter(record => names.has(record.name)).map(record => record.mask)).size <= 1
+    })
+}
+
+fn Referee.is_lawful(self) -> Bool { @terms.allow(@records.values()) }
+
+fn Referee.has_settled(self, record: Record) -> Bool {
+  moved_at = record.moved_at else return true
+  @now - moved_at >= @terms.settle
+}
+
+fn Referee.inherited_original(self, sample: Sample) -> CpuSet {
+  alike = @sightings.map(((_, record)) => record).filter(record => record.mask == sample.mask)
+  namesakes = alike.filter(record => record.name == sample.name)
+  creators = if namesakes.is_empty() { alike } else { namesakes }
+  CpuSet.from_list(creators.flat_map(record => record.original.members)) else sample.mask
+}
+
+fn Referee.observe(edit self, scan: Scan) {
+  elapsed = scan.at - @now
+  expect elapsed <= @terms.window
+  @now = scan.at
+  for _, record in @records { @sightings.push((scan.at, record)) }
+
+  var records = Map<ThreadId, Record>()
+  @queueing = 0
+  for sample in scan.seen {
+    record = @records.get(sample.id)
+      else Record { name: "", mask: sample.mask, original: @inherited_original(sample) }
+    if elapsed > 0s {
+      @queueing += (sample.counters.queued - record.queued) * 10_000 / elapsed.micros()
+    }
+
+    records[sample.id] = Record {
+      ..record,
+      name: sample.name,
+      mask: sample.mask,
+      original: if record.mask == record.original { sample.mask } else { record.original },
+      queued: sample.counters.queued,
+    }
+  }
+
+  @records = records
+  @sightings.retain(((seen_at, _)) => scan.at - seen_at <= 1s)
+  for _, record in @records { @sightings.push((scan.at, record)) }
+  if @trial is none and not @is_lawful() { @is_in_force = false }
+}
+
+// Rule 3: a thread that's settling only moves to undo the trial that it's in.
+fn Referee.follow(edit self, changes: [MaskChange], event: Event) {
+  for change in changes {
+    record = copy @records.get(change.thread) else panic("an unknown thread was moved")
+    goes_back = record.before_trial is some(earlier)
+      and (change.to == earlier or change.to == record.original)
+    expect @has_settled(record) or (event is :undone(_, _, _) and goes_back)
+    @records[change.thread] = Record {
+      ..record,
+      mask: change.to,
+      moved_at: change.at,
+      before_trial: if event is :tried(_, _) { change.from } else { record.before_trial },
+    }
+  }
+}
+
+fn Referee.are_originals(self, changes: [MaskChange]) -> Bool {
+  changes.all(change => @records.get(change.thread)?.original == change.to)
+}
+
+// Rule 4: a trial is kept just if queueing fell by a tenth.
+fn Referee.close_trial(edit self, before: Int, after: Int, is_kept: Bool) {
+  trial = @trial.take() else panic("no trial was open")
+  expect (before, after) == (trial.queueing, @queueing)
+  expect is_kept == (after < before and after * 10 <= before * 9)
+  for _, edit record in @records { record.before_trial = none }
+}
+
+// Rules 1 and 2: any change but a return to the originals ends in a lawful placement.
+fn Referee.check_event(edit self, event: Event, changes: [MaskChange]) {
+  earlier = @records.values().map(record => {
+    Record { ..record, mask: record.before_trial else record.mask }
+  })
+
+  @follow(changes, event)
+  match event {
+    :tried(_, _) => {
+      expect @trial is none and @is_lawful()
+      @trial = Trial { began: @now, queueing: @queueing }
+    }
+    :kept(before, after) => {
+      @close_trial(before, after, is_kept: true)
+      @is_in_force = @is_lawful()
+    }
+    :undone(before, after, _) => {
+      expect @is_lawful() or @are_originals(changes)
+      expect @records.all((_, record) => {
+        record.before_trial is none
+          or record.mask == record.before_trial
+          or record.mask == record.original
+      })
+
+      @is_in_force = @is_in_force and @terms.allow(earlier)
+      if @is_in_force {
+        expect @records.values().map(record => record.mask) == earlier.map(record => record.mask)
+      }
+
+      @close_trial(before, after, is_kept: false)
+    }
+    :repaired(_) => {
+      expect not @is_in_force and @is_lawful()
+      @is_in_force = true
+    }
+    :released(_) => { expect not @is_in_force and @are_originals(changes) }
+    :blocked(_) => { expect not @is_in_force }
+  }
+}
+
+// A rule is broken while corefit holds any thread and the placement isn't lawful. That may only
+// last while a trial is being measured or a thread is settling.
+fn Referee.check_deadlines(edit self, could_repair: Bool) {
+  if @trial is some(trial) { expect @now - trial.began <= @terms.window / 10 }
+  if @is_lawful() or @records.all((_, record) => record.mask == record.original) {
+    @broken_since = none
+    return
+  }
+
+  since = @broken_since else @now
+  @broken_since = since
+  expect not could_repair
+  expect @now - since <= max(@terms.settle, @terms.window) + @terms.window / 10
+}
+
+// Checks one scan of the tuning, and the events that came of it.
+pub fn Referee.check_round(edit self, scan: Scan, events: [Event]) {
+  ends_window = scan.at - @now == @terms.window
+  @observe(scan)
+  could_repair = ends_window and @trial is none and @records.all((_, each) => @has_settled(each))
+
+  // Each change that the system saw was reported, and no others.
+  var done = 0
+  for event in events {
+    moves = match event {
+      :tried(_, moves) | :undone(_, _, moves) | :repaired(moves) | :released(moves) => moves
+      :kept(_, _) | :blocked(_) => []
+    }
+
+    changes = scan.changes[done..].first_items(moves.size)
+    expect changes.map(change => (change.thread, change.from, change.to))
+      == moves.map(move => (move.thread, move.from, move.to))
+    @check_event(event, changes)
+    done += moves.size
+  }
+
+  expect done == scan.changes.size
+  @check_deadlines(could_repair)
+}
+
+// Rule 5: returns the masks that are owed to the threads, given the first scan of the restore.
+pub fn Referee.originals(edit self, scan: Scan) -> List<CpuSet> {
+  @observe(scan)
+  @records.values().map(record => record.original)
+}
