@@ -143,6 +143,18 @@ fn tune_and_restore(options: Options, edit roster: Roster) -> u8 {
   0
 }
 
+// Cancels the work when a signal asks corefit to stop. Ctrl-C is read from a queue, because under
+// `until_signal` a second one would kill the program before it had restored the threads.
+fn until_stopped<E>(work: fn() -> u8 fails E) -> u8 {
+  (exit_code, _) = sockets.until_signal([:term, :hup, :quit], 30s, () => {
+    sockets.receive_signals([:int], interrupts => {
+      tasks.cancel_when(work, () => { _ = interrupts.next() })
+    })
+  })
+
+  exit_code
+}
+
 fn run(options: Options) -> u8 {
   // The threads are those of the process that was asked for.
   claim before linux.Process.find(pid) { pid == options.pid }
@@ -183,12 +195,10 @@ fn run(options: Options) -> u8 {
     }
 
     linux.lock_process(options.pid)
-    var roster = first_scan(options)
-    (exit_code, _) = sockets.until_signal([:int, :term, :hup, :quit], 30s, () => {
+    until_stopped(() => {
+      var roster = first_scan(options)
       tune_and_restore(options, edit roster)
     })
-
-    exit_code
   }
 }
 

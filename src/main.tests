@@ -103,6 +103,40 @@ test "a signal in the middle of a trial restores the threads" with scenarios {
   })
 }
 
+// Each new thread has a pin of corefit's, and so keeps the restore going for another pass.
+fn start_pinned_threads(first: Int, count: Int) {
+  for tid in first..first + count {
+    write_thread(tid, "helper")
+    write_status(tid, "2")
+    wait(10ms)
+  }
+}
+
+test "a restore that can't catch up with new threads says so" with scenarios {
+  with_process(() => {
+    process = start_command("70 --cpus 2-3")
+    wait(1.05s)
+    process.signal(:term)
+    start_pinned_threads(200, 120)
+    expect process.wait_for_exit(1s) == 1
+    expect process.stderr()
+      == "corefit: while restoring: new threads keep starting with corefit's pins\n"
+  })
+}
+
+test "a second Ctrl-C doesn't cut the restore short" with scenarios {
+  with_process(() => {
+    process = start_command("70 --cpus 2-3")
+    wait(1.05s)
+    process.signal(:int)
+    start_pinned_threads(200, 30)
+    process.signal(:int)
+    start_pinned_threads(230, 10)
+    expect process.wait_for_exit(1s) == 0
+    expect affinity_calls().contains("239 [0, 1, 2, 3]")
+  })
+}
+
 test "a new process with the same id is left alone" with scenarios {
   with_process(() => {
     process = start_command("70 --cpus 2-3")

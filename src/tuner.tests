@@ -5,9 +5,9 @@ with Scheduler = FakeProcess.new()
 
 data Session { tuner: Tuner, roster: Roster }
 
-fn start_session(rules: Rules) -> Session {
+fn start_session(rules: Rules, settle: Duration = 10s) -> Session {
   settings = Settings { rules, capacity: 8000, tolerance: 100, window: 1s }
-  Session { tuner: Tuner.new(settings), roster: Roster.new(10s) }
+  Session { tuner: Tuner.new(settings), roster: Roster.new(settle) }
 }
 
 // Returns what happened, with how many threads each change moved.
@@ -149,6 +149,25 @@ test "an undo also places the threads that started during the trial" {
   Scheduler.start(4, "stray", 0)
   expect session.run_for(1.5s) == "undone 2"
   expect Scheduler.masks() == "1 2 1 2"
+}
+
+test "a trial's thread goes back even if it has settled, and another has to make way" {
+  Scheduler.start(1, "left", 60)
+  Scheduler.start(2, "right", 60)
+  Scheduler.start(3, "log", 5)
+  var session = start_session(make_rules("1-2", apart: ["left,rival"]), settle: 0s)
+  expect session.run_for(3s) == "tried 3, kept"
+  Scheduler.set_demand(2, 30)
+  Scheduler.set_demand(3, 45)
+  Scheduler.set_outside_load(2, 200)
+  expect session.run_for(1.5s) == "tried 1"
+  expect Scheduler.masks() == "1 2 2"
+
+  Scheduler.rename(3, "rival")
+  Scheduler.set_outside_load(2, 400)
+  Scheduler.set_demand(2, 100)
+  expect session.run_for(1.05s) == "undone 2"
+  expect Scheduler.masks() == "2 2 1"
 }
 
 test "a process that needs a repair in every window still gets its trial" {
