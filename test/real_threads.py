@@ -26,14 +26,17 @@ class Workload:
         print(command, file=self.process.stdin, flush=True)
         assert self.process.stdout.readline() == "done\n"
 
-    def masks(self, name=None):
+    def masks_by_id(self, name=None):
         """Returns the mask of each thread, or of each one with this name."""
-        masks = []
+        masks = {}
         for task in Path(f"/proc/{self.process.pid}/task").iterdir():
             with contextlib.suppress(FileNotFoundError, ProcessLookupError):  # It has just exited.
                 if name is None or (task / "comm").read_text() == f"{name}\n":
-                    masks.append(os.sched_getaffinity(int(task.name)))
+                    masks[int(task.name)] = os.sched_getaffinity(int(task.name))
         return masks
+
+    def masks(self, name=None):
+        return list(self.masks_by_id(name).values())
 
     def has_only(self, mask):
         return all(each == mask for each in self.masks())
@@ -111,6 +114,34 @@ def test_a_new_thread_is_moved_off_its_rival_and_restored():
             assert load.masks("helper") != load.masks("track-right")
             stop(tool)
         assert load.has_only({FIRST})
+
+
+def test_a_thread_that_drifts_is_only_put_back_once_it_has_settled():
+    with colliding_trackers() as load:
+        started = time.monotonic()
+        with corefit(load, f"--cpus {BOTH} --apart track-* --settle 3s --for 60s") as tool:
+            wait_for(tool, "kept")
+            moved = next(tid for tid, mask in load.masks_by_id().items() if mask == {SECOND})
+            os.sched_setaffinity(moved, {FIRST, SECOND})
+            wait_for(tool, "repaired")
+            assert time.monotonic() - started >= 3
+            assert len(os.sched_getaffinity(moved)) == 1
+            stop(tool)
+        assert load.has_only({FIRST})
+
+
+def test_each_thread_gets_its_own_setting_back_and_a_twin_process_is_left_alone():
+    with colliding_trackers() as load, workload(EVERY_CPU, "start track-left 0") as twin:
+        load.tell("start idle 0 3")
+        for tid, mask in zip(load.masks_by_id("idle"), ({SECOND}, {FIRST, SECOND}, EVERY_CPU)):
+            os.sched_setaffinity(tid, mask)
+        originals = load.masks_by_id()
+        with corefit(load, f"--cpus {BOTH} --together idle --settle 0s --for 60s") as tool:
+            wait_for(tool, "kept")
+            assert load.masks("idle") in ([{FIRST}] * 3, [{SECOND}] * 3)
+            assert twin.has_only(EVERY_CPU)
+            stop(tool)
+        assert load.masks_by_id() == originals and twin.has_only(EVERY_CPU)
 
 
 def test_threads_that_come_and_go_are_all_restored():
