@@ -66,6 +66,8 @@ fn read_thread(pid: Tid, tid: Tid) -> Sample? {
 }
 
 pub fn Process.find(pid: Tid) -> Process {
+  claim if succeeds { result.main_thread.tid == pid }
+
   missing = SystemError { message: "there's no process {pid}" }
   stat = read_stat(pid, pid) else fail missing
   status = read_task_file(pid, pid, "status") else fail missing

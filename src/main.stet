@@ -187,6 +187,7 @@ fn run(options: Options) -> u8 {
   claim if options.dry_run { Scheduler.set_mask never called }
   claim never uses Scheduler.set_mask except [tune_and_restore]
   claim tune_and_restore.calls.size <= 1
+  claim if succeeds and not options.dry_run { tune_and_restore returned result }
 
   with Scheduler = linux.Process.find(options.pid) {
     if options.dry_run {
@@ -206,6 +207,8 @@ fn main() -> u8 {
   claim before run(options) {
     any cli.read<Options>(_, _, _, _, _) returned given { given == options }
   }
+
+  claim if result == 0 { run never called or run returned 0 }
 
   options = cli.read<Options>("corefit") catch e { return cli.report(e) }
   run(options) catch e {

@@ -277,6 +277,7 @@ pub fn Tuner.run<E>(edit self, edit roster: Roster, show: fn(Event) fails E) {
   claim never uses Scheduler.set_mask except [Tuner.step, show]
 
   while measure(edit roster, @settings.window) {
+    // Neither a step nor a scan leaves a thread in a trial that won't be judged.
     invariant @knows_of_trials(roster)
 
     events = @step(edit roster)
