@@ -3,7 +3,7 @@
 ## Open questions about the spec
 - **What if the first placement doesn't improve queueing?** It's undone, and the threads run with their own settings, which needn't obey the rules. The same goes for a process that hardly queues, which is left alone. The rules bind the placements that corefit applies, and not the settings that it found.
 - **What if a kept placement stops obeying the rules,** because a thread starts, is renamed or is moved by someone else? The rules win: corefit repairs it, and keeps the repair whether or not queueing improves. Undoing a repair would apply a placement that breaks the rules.
-- **What's the original setting of a thread that starts during the run?** It inherits its creator's pin, and Linux doesn't say who that was. If its setting is one that an older thread had just then, it takes that thread's original. Among several, those with its own name count first, and their originals are joined. A new thread that pins itself to such a processor can't be told from one that inherited it.
+- **What's the original setting of a thread that starts during the run?** It inherits its creator's pin, and Linux doesn't say who that was. If its setting is one that an older thread has had since a second before the previous scan, it takes that thread's original. Among several, those with its own name count first, and their originals are joined. A new thread that pins itself to such a processor can't be told from one that inherited it.
 - **Should child processes be restored too?** One that a pinned thread starts inherits the pin, and keeps it. The spec gives corefit one process, so it touches no other.
 
 ## Rules that must always hold
@@ -21,6 +21,7 @@
 - A trial is kept if the total queueing falls by a tenth. Its measurement starts a tenth of a window after the moves.
 - After a failed trial, the next waits for the settling time (or a window, if that's longer). The wait doubles with each failure, up to 32 times, and ends early if queueing doubles.
 - An undo, a repair and a release each start a thread's settling time again. A repair waits for any thread that it has to move.
+- Once a scan has found that a placement breaks a rule, it's repaired or wholly released within the settling time (or a window, if that's longer) and 1.1 windows more, apart from the time that corefit's own work takes.
 - Rules that can't be met at the start are refused, and so are those whose search takes more than about a second. If that happens later, the threads get their original settings as they settle, and corefit keeps watching. A failed trial ends in the same way if the earlier placement can no longer be made to obey the rules.
 - A name that matches no thread is only a warning, since the thread may start later. Names longer than Linux's 15 bytes are refused, and one that's all digits is taken for an id.
 - A thread's original setting is the one that it had just before corefit moved it. If something else moves it while corefit holds it, it still gets that one back.

@@ -45,12 +45,19 @@ To try it without a tracker, build test/workload.c, whose first lines say how to
 
 ## What's proved, and what's tested
 **Proved,** about the threads that corefit found in its last scan:
-- A thread is only ever given its original setting, or its processor in a whole placement that obeys `--apart`, `--together` and `--cpus`. That holds because each placement is checked before any thread moves, and the check is proved right. Which threads a rule names is only tested.
-- Until corefit exits, no thread moves within its settling time of its last recorded move, except back from an open trial. That too is checked on every placement. Every move is recorded, but carrying the records from scan to scan, and closing a trial, are only tested.
-- When a trial is judged and queueing hasn't fallen, the undo is run. That it leads back to the earlier placement is only tested.
-- However the tuning ends, short of a crash or a kill, the restore is run, and its errors can't give exit code 0. Each pass of it gives every known thread its recorded original or reports an error. Recording the originals and finding every thread are only tested.
-- A dry run moves nothing.
+- **The rules.** A thread is only ever given its original setting, or its processor in a whole placement that obeys the command line's `--apart`, `--together` and `--cpus`. That's checked on every placement before any thread moves, and the check is proved right. Parsing the options, and which threads a rule names, are only tested.
+- **Settling.** Until the restore, no thread moves within `--settle` of its last move, except back from a trial that has failed. That too is checked on every placement. Each move's time is recorded, and each scan carries it over.
+- **Trials.** A trial is judged and closed after the next whole window, unless the run ends first. If the measured queueing hasn't fallen by a tenth, each thread that it moved goes back to where it was or to its original setting, or else the run ends with an error. If a kept placement was in force and still obeys the rules, every thread goes back to just that. If it no longer does, the planner amends it, and its answer is checked on every undo.
+- **Restoring.** The settings found at the start are recorded as the originals, and neither a move nor a scan changes the original of a thread that's away from it. However the tuning ends, short of a crash or a kill, the restore is run. The exit code is then only 0 if a scan after the last move showed every thread with its recorded original. Inferring the original of a thread that starts later, and catching the signals, are only tested.
+- **Other processes.** Just before each move, the thread is looked up in the given process, by its id and its start time, and it's only moved if it's there. Linux has no call that does both at once, so an id that was reused between the two wouldn't be noticed.
+- **Options.** No trial starts while the measured queueing is below `--tolerate`, and the planner is asked for the headroom that `--headroom` gives. A dry run moves nothing.
 
-**Only tested:** reading /proc, the measurements, leaving other processes alone, and that the planner finds a placement, leaves headroom and moves few threads. The planner is compared with brute force on small cases, the promises are checked over random histories of a simulated process, and test/real_threads.py runs the built program on up to 3,000 real threads.
+The claims about records are each about one scan, move or step. That they add up over a whole run is tested, and relies on each scan finding every living thread that was known. The proofs would also allow a corefit that never tried a placement, or always stopped with an error.
+
+**Only tested:** reading /proc and finding every thread, the measurements, `--window` and `--for`, that trials start and broken rules are repaired in time, and that the planner finds a placement, leaves the headroom and moves few threads.
+- src/histories.tests tunes a simulated process through random histories, with random rules, settling times and original settings. src/referee.tests checks every scan and move against records of its own, including how long a rule stays broken.
+- src/main.tests runs the whole program on a simulated /proc, and checks what the options do.
+- src/packing.tests compares the planner with brute force on small cases.
+- test/real_threads.py runs the built program on up to 3,000 real threads.
 
 src/syscalls.c, which calls `sched_setaffinity` and `flock`, runs inside the program with no sandbox, and the proofs assume that it behaves.
