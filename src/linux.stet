@@ -35,8 +35,13 @@ fn read_task_file(pid: Tid, tid: Tid, name: Str) -> List<u8>? {
   }
 }
 
+// A lookup fails if the whole process goes partway through it, and then a second one finds nothing.
 fn is_missing(folder: Path) -> Bool {
-  not (io.exists(folder) catch e { fail SystemError { message: "can't read {e.unquoted()}" } })
+  exists = io.exists(folder) catch _ {
+    io.exists(folder) catch e { fail SystemError { message: "can't read {e.unquoted()}" } }
+  }
+
+  not exists
 }
 
 fn malformed(tid: Tid, name: Str) -> SystemError {
