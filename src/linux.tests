@@ -45,3 +45,11 @@ test "whichever call goes wrong, a living thread is never taken to have gone" {
   tids = found_tids(process, known: []) catch _ { return }
   expect tids == [70, 71]
 }
+
+test "a thread that hands over to a new one during a scan doesn't hide it" {
+  add_thread(70)
+  add_thread(72)
+  process = Process.find(70)
+  Fs.list.answer_next(:ok(["70", "71"]))
+  expect found_tids(process, known: []) == [70, 72]
+}
