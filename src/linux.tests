@@ -53,3 +53,36 @@ test "a thread that hands over to a new one during a scan doesn't hide it" {
   Fs.list.answer_next(:ok(["70", "71"]))
   expect found_tids(process, known: []) == [70, 72]
 }
+
+// How a listing is out of date. The thread that it shows has since handed over to a new one.
+data Handover { is_zombie: Bool, is_known: Bool, skips_older: Bool }
+
+type Handovers = List<Handover> where it.size <= 10
+
+test "however the threads change during a scan, it finds just those that are left" (
+  handovers: Handovers,
+  has_main_exited: Bool,
+) {
+  add_thread(70, state: if has_main_exited { "Z" } else { "S" })
+  add_thread(71)
+  add_thread(200)
+  process = Process.find(70)
+  var known: List<Tid> = [71]
+  for at, handover in handovers {
+    tid = 100 + at
+    if handover.is_zombie { add_thread(tid, state: "Z") }
+    if handover.is_known { known.push(tid) }
+    older: List<Text> = if handover.skips_older { ["70"] } else { ["70", "71"] }
+    Fs.list.answer_next(:ok(older + ["{tid}"]))
+  }
+
+  expect found_tids(process, known) == if has_main_exited { [71, 200] } else { [70, 71, 200] }
+}
+
+test "a known thread is found even if the listing skips it" {
+  add_thread(70)
+  add_thread(71)
+  process = Process.find(70)
+  Fs.list.answer_next(:ok(["70"]))
+  expect found_tids(process, known: [71]) == [70, 71]
+}
