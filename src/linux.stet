@@ -106,22 +106,35 @@ fn Process.list_threads(self) -> List<Tid> {
   names.filter_map(name => Tid.of(try name.to_int()))
 }
 
+// Only threads that come and go faster than they can be read would need this many.
+const max_listings = 20
+
+// A thread that exits before it's read may have started another, which has inherited its mask. So
+// this lists the threads again until none gets away, and only reads those that are new.
 fn Process.read_threads(self, known: [Tid]) -> List<Sample> {
   claim if succeeds { result.all_distinct(sample => sample.id) }
 
-  var tids = Set.of(known), samples = List<Sample>()
-  tids.extend(@list_threads())
-  for tid in tids {
-    invariant samples.all_distinct(sample => sample.id)
-    invariant every sample in samples { not _rest.has(sample.id.tid) }
+  var found = Map<Tid, Sample>(), missed = Set<Tid>()
+  for _ in 0..max_listings {
+    invariant every tid, sample in found { sample.id.tid == tid }
 
-    if read_thread(@main_thread.tid, tid) is some(sample) { samples.push(sample) }
+    listed = Set.of(@list_threads())
+    found.retain((tid, _) => listed.has(tid))
+    for tid in listed.union(Set.of(known)) {
+      invariant every each, sample in found { sample.id.tid == each }
+
+      if found.has(tid) { continue }
+      if read_thread(@main_thread.tid, tid) is some(sample) { found[tid] = sample }
+    }
+
+    // One that's missed twice is a zombie, and this listing came after it had exited.
+    missed_before = replace(edit missed, listed.filter(tid => not found.has(tid)))
+    if missed_before.has_all(missed) { break }
   }
 
   // This comes last, to show that nothing above came from a new process with the same id.
   if not @has(@main_thread) { return [] }
-  samples.sort_by(sample => (sample.id.started, sample.id.tid))
-  samples
+  found.values().sorted_by(sample => (sample.id.started, sample.id.tid))
 }
 
 fn Process.move_thread(self, thread: ThreadId, mask: CpuSet) {
