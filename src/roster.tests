@@ -143,6 +143,17 @@ test "of several possible creators, the one with the same name counts, or else t
   expect Scheduler.masks() == "0-1 1-2 1-2 0-2"
 }
 
+test "a pinned thread that calls exec is restored, though it now has the main thread's id" {
+  Scheduler.start(1, "left", 0, mask: "1")
+  Scheduler.start(2, "right", 60, mask: "1")
+  var roster = Roster.new(10s)
+  _ = roster.place(trackers_apart, [1, 2], is_trial: false)
+  Scheduler.exec(2)
+  scan_after(edit roster, 1s)
+  expect roster.restore().errors.is_empty()
+  expect Scheduler.masks() == "1"
+}
+
 test "a thread that pins itself where corefit once did keeps its own setting" {
   var roster = two_trackers()
   _ = roster.place(trackers_apart, [1, 2], is_trial: true)

@@ -67,6 +67,13 @@ pub fn FakeProcess.exit(edit self, tid: Tid) {
   @living.retain(thread => thread.id.tid != tid)
 }
 
+// The thread replaces the program. All the others end, and it takes over the oldest one's id.
+pub fn FakeProcess.exec(edit self, tid: Tid) {
+  @catch_up()
+  caller = @living.first_where(thread => thread.id.tid == tid) else panic("no such thread")
+  @living = [FakeThread { ..caller, id: @living[0].id }]
+}
+
 pub fn FakeProcess.set_demand(edit self, tid: Tid, percent: Int) {
   @catch_up()
   if edit @living.first_where(each => each.id.tid == tid) is some(thread) {
