@@ -50,6 +50,7 @@ table Pause | halves: Int {
 type Happening =
   | spawn(Pick, Name, Percent)
   | exit(Pick)
+  | exec(Pick)
   | rename(Pick, Name)
   | shift(Pick, Percent)
   | drift(Pick, Mask)
@@ -71,6 +72,7 @@ fn play(happening: Happening) {
   match happening {
     :spawn(pick, name, percent) => Scheduler.spawn(picked(pick), free_tid(), name.text, percent)
     :exit(pick) => if Scheduler.living.size > 1 { Scheduler.exit(picked(pick)) }
+    :exec(pick) => Scheduler.exec(picked(pick))
     :rename(pick, name) => Scheduler.rename(picked(pick), name.text)
     :shift(pick, percent) => Scheduler.set_demand(picked(pick), percent)
     :drift(pick, mask) => Scheduler.pin(picked(pick), mask.text)
@@ -113,8 +115,14 @@ fn tune_through(terms: Terms, history: History) {
 }
 
 // Here nothing has to be inferred, so the answer doesn't depend on the referee's records.
-test "if the process only ever uses one setting, every thread ends with it" (history: History) {
-  for at, name in ["track", "track", "cam", "imu"] { Scheduler.start(at + 1, name, 45) }
+test "if the process only ever uses one setting, every thread ends with it" (
+  setting: Mask,
+  history: History,
+) {
+  for at, name in ["track", "track", "cam", "imu"] {
+    Scheduler.start(at + 1, name, 45, setting.text)
+  }
+
   terms = Terms {
     allowed: cpu_set("1-3"),
     apart: [["track"]],
@@ -124,10 +132,10 @@ test "if the process only ever uses one setting, every thread ends with it" (his
   }
 
   tune_through(terms, history.map(((happening, pause)) => {
-    (if happening is :drift(pick, _) { :drift(pick, :whole) } else { happening }, pause)
+    (if happening is :drift(pick, _) { :drift(pick, setting) } else { happening }, pause)
   }))
 
-  expect Scheduler.living.all(thread => "{thread.mask}" == "0-3")
+  expect Scheduler.living.all(thread => "{thread.mask}" == setting.text)
 }
 
 type RuleSet = List<(Name, Name)> where it.size <= 2
@@ -159,7 +167,8 @@ test "whatever the rules and the process's own settings, the promises hold" (
   tune_through(terms, history)
 
   // The harm, said without the referee: a thread that nobody else moved is left as it was found.
-  if history.all(((happening, _)) => happening is not :drift(_, _)) {
+  // After an exec, its id may be another thread's.
+  if history.all(((happening, _)) => happening is not :drift(_, _) | :exec(_)) {
     for thread in Scheduler.living {
       if first.first_where(each => each.id == thread.id) is some(was) {
         expect thread.mask == was.mask

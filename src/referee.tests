@@ -1,7 +1,7 @@
 // Checks the promises against a FakeProcess's log of a whole run. It keeps its own records, as
 // NOTES.md describes them, and uses none of the program's code.
 import ./cpus { CpuSet }
-import ./scheduler { Sample, ThreadId }
+import ./scheduler { Counters, Sample, ThreadId }
 import ./simulated { MaskChange, Scan }
 import ./tuner { Event }
 
@@ -18,7 +18,7 @@ data Record {
   name: Text,
   mask: CpuSet,
   original: CpuSet,
-  queued: Int = 0,
+  counters: Counters = Counters { running: 0, queued: 0 },
   moved_at: MonotonicTime? = none,
   before_trial: CpuSet? = none,
 }
@@ -63,6 +63,13 @@ fn Referee.inherited_original(self, sample: Sample) -> CpuSet {
   CpuSet.from_list(creators.flat_map(record => record.original.members)) else sample.mask
 }
 
+// The counters can jump either way at an exec, but a thread can't use more time than has passed.
+fn queued_share(before: Counters, after: Counters, elapsed: Duration) -> Int {
+  running = (after.running - before.running) * 10_000 / elapsed.micros()
+  queued = (after.queued - before.queued) * 10_000 / elapsed.micros()
+  queued.clamp(0, 10_000 - running.clamp(0, 10_000))
+}
+
 fn Referee.observe(edit self, scan: Scan) {
   elapsed = scan.at - @now
   expect elapsed <= @terms.window
@@ -74,16 +81,13 @@ fn Referee.observe(edit self, scan: Scan) {
   for sample in scan.seen {
     record = @records.get(sample.id)
       else Record { name: "", mask: sample.mask, original: @inherited_original(sample) }
-    if elapsed > 0s {
-      @queueing += (sample.counters.queued - record.queued) * 10_000 / elapsed.micros()
-    }
-
+    if elapsed > 0s { @queueing += queued_share(record.counters, sample.counters, elapsed) }
     records[sample.id] = Record {
       ..record,
       name: sample.name,
       mask: sample.mask,
       original: if record.mask == record.original { sample.mask } else { record.original },
-      queued: sample.counters.queued,
+      counters: sample.counters,
     }
   }
 
