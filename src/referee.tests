@@ -77,16 +77,22 @@ fn Referee.observe(edit self, scan: Scan) {
   for _, record in @records { @sightings.push((scan.at, record)) }
 
   var records = Map<ThreadId, Record>()
+  survivors = scan.seen.count(sample => @records.has(sample.id))
   @queueing = 0
   for sample in scan.seen {
     record = @records.get(sample.id)
       else Record { name: "", mask: sample.mask, original: @inherited_original(sample) }
-    if elapsed > 0s { @queueing += queued_share(record.counters, sample.counters, elapsed) }
+    if elapsed > 0s {
+      @queueing += queued_share(record.counters, sample.counters, elapsed)
+    }
+
+    may_be_exec = survivors == 1 and sample.mask != record.mask
+    own = if may_be_exec { @inherited_original(sample) } else { sample.mask }
     records[sample.id] = Record {
       ..record,
       name: sample.name,
       mask: sample.mask,
-      original: if record.mask == record.original { sample.mask } else { record.original },
+      original: if record.mask == record.original { own } else { record.original },
       counters: sample.counters,
     }
   }

@@ -45,16 +45,20 @@ pub fn Roster.new(settling_time: Duration) -> Roster {
 }
 
 // A scan loses neither the setting that's owed to a thread nor its last move. If nothing is owed,
-// whatever setting the thread has now is its own.
-spec fn is_carried_over(was: Thread, now: Thread) -> Bool {
-  now.original == (if was.mask != was.original { was.original } else { now.mask })
-    and now.moved_at == was.moved_at
-    and now.before_trial == was.before_trial
+// whatever setting the thread has now is its own, unless an exec may have brought it a pin.
+spec fn is_carried_over(was: Thread, now: Thread, is_sole_survivor: Bool) -> Bool {
+  has_right_original = if was.mask != was.original {
+    now.original == was.original
+  } else {
+    now.original == now.mask or (is_sole_survivor and now.mask != was.mask)
+  }
+
+  has_right_original and now.moved_at == was.moved_at and now.before_trial == was.before_trial
 }
 
 // A scan of many threads on a busy machine is slow, so each thread's window is timed by itself.
 fn updated(thread: Thread, sample: Sample) -> Thread {
-  claim result.id == thread.id and is_carried_over(thread, result)
+  claim result.id == thread.id and is_carried_over(thread, result, is_sole_survivor: false)
 
   reading = Reading { counters: sample.counters, is_runnable: sample.is_runnable }
   Thread {
@@ -71,6 +75,13 @@ fn updated(thread: Thread, sample: Sample) -> Thread {
 fn Roster.newcomer(self, sample: Sample) -> Thread {
   original = @lineage.original_of(sample)
   Thread { id: sample.id, name: sample.name, mask: sample.mask, original, read_at: @scanned_at }
+}
+
+// A thread that calls exec ends all the others, and takes the main thread's id and start time. So
+// a sole survivor's new mask may be the caller's pin, and is traced as a newcomer's would be.
+fn Roster.sole_survivor(self, thread: Thread, sample: Sample) -> Thread {
+  if thread.is_held() or thread.mask == sample.mask { return thread }
+  Thread { ..thread, mask: sample.mask, original: @lineage.original_of(sample) }
 }
 
 // Ends one window of measurement, and starts the next.
@@ -94,8 +105,12 @@ pub fn Roster.scan(edit self) {
   // A thread that was known keeps its record, and one that's new isn't in a trial.
   claim if succeeds {
     every now in @threads {
+      is_sole_survivor = every other in @threads {
+        other.id == now.id or not any was in old @threads { was.id == other.id }
+      }
+
       every was in old @threads {
-        if was.id == now.id { is_carried_over(was, now) }
+        if was.id == now.id { is_carried_over(was, now, is_sole_survivor) }
       }
     }
   }
@@ -113,7 +128,12 @@ pub fn Roster.scan(edit self) {
   samples = scheduler.scan(@threads.map(thread => thread.id.tid))
   @lineage.note(@threads, now)  // These are the masks after any moves since the last scan.
   known = Map.of(@threads, thread => (thread.id, thread))
-  @threads = samples.map(sample => updated(known.get(sample.id) else @newcomer(sample), sample))
+  @threads = samples.map(sample => {
+    thread = known.get(sample.id) else return updated(@newcomer(sample), sample)
+    is_alone = samples.all(other => other.id == sample.id or not known.has(other.id))
+    updated(if is_alone { @sole_survivor(thread, sample) } else { thread }, sample)
+  })
+
   prove every at, thread in @threads { thread.id == samples[at].id }
 
   @lineage.forget_before(now)
