@@ -9,6 +9,7 @@ pub data FakeThread {
   percent: Int,  // how much of a processor it wants
   mask: CpuSet,
   counters: Counters = Counters { running: 0, queued: 0 },
+  waiting: Size = 0,  // a wait that hasn't ended, and so isn't in the counters yet
 }
 
 pub data MaskChange { thread: ThreadId, from: CpuSet, to: CpuSet, at: MonotonicTime }
@@ -23,6 +24,7 @@ pub shared type FakeProcess {
   pub unlisted: List<Tid> = [],  // threads that a listing skips
   pub immovable: List<Tid> = [],
   outside_load: Map<Cpu, Int> = Map(),  // what other processes want, in percent
+  starved: Set<Cpu> = Set(),            // where another process's real-time thread is running
   pub scans: List<Scan> = [],
   pub scan_time: Duration = 0s,
   started_count: Size = 0,
@@ -42,6 +44,12 @@ fn FakeProcess.catch_up(edit self) {
   }
 
   for edit thread in @living {
+    if thread.percent > 0 and @starved.has(thread.mask.members[0]) {
+      thread.waiting += elapsed
+      continue
+    }
+
+    thread.counters.queued += replace(edit thread.waiting, 0)
     load = max(loads.get(thread.mask.members[0]) else 0, 100)
     running = elapsed * thread.percent / load
     thread.counters.running += running
@@ -90,6 +98,11 @@ pub fn FakeProcess.set_outside_load(edit self, cpu: Cpu, percent: Int) {
   @outside_load[cpu] = percent
 }
 
+pub fn FakeProcess.set_starved(edit self, cpu: Cpu, is_starved: Bool) {
+  @catch_up()
+  if is_starved { @starved.add(cpu) } else { @starved.swap_remove(cpu) }
+}
+
 // Changes a mask as the program itself might.
 pub fn FakeProcess.pin(edit self, tid: Tid, mask: Str) {
   @catch_up()
@@ -122,7 +135,7 @@ pub FakeProcess is Scheduler {
       name: thread.name,
       mask: thread.mask,
       counters: thread.counters,
-      is_runnable: false,
+      is_runnable: thread.waiting > 0,
       read_at: Clock.monotonic(),
     })
 

@@ -68,6 +68,22 @@ test "a first placement that doesn't help is undone" {
   expect Scheduler.masks() == "0-3 0,3"
 }
 
+test "a trial that leaves a thread starved is undone, though Linux hasn't counted the wait yet" {
+  Scheduler.start(1, "track-left", 60)
+  Scheduler.start(2, "track-right", 60)
+  var session = start_session(make_rules("1-2"))
+  story = tasks.cancel_when(
+    () => session.run_for(5s),
+    () => {
+      _ = tasks.sleep(1.3s)
+      Scheduler.set_starved(2, true)
+      _ = tasks.sleep(forever)
+    },
+  )
+
+  expect story == "tried 2, undone 2"
+}
+
 test "a failed trial goes back to the kept placement, and is retried less and less often" {
   var session = placed_session()
   Scheduler.set_demand(2, 10)
