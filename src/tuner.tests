@@ -1,3 +1,4 @@
+import sim
 import ./rules { make_rules }
 import ./simulated { FakeProcess }
 
@@ -68,20 +69,36 @@ test "a first placement that doesn't help is undone" {
   expect Scheduler.masks() == "0-3 0,3"
 }
 
-test "a trial that leaves a thread starved is undone, though Linux hasn't counted the wait yet" {
+// The trackers queue for 20% in all until their trial, whose window runs from 1.1s to 2.1s. Then a
+// real-time thread keeps one of them waiting for a while.
+fn trial_with_wait(from: Duration, length: Duration) -> Text {
+  sim.set_max_delay(0ms)
   Scheduler.start(1, "track-left", 60)
   Scheduler.start(2, "track-right", 60)
   var session = start_session(make_rules("1-2"))
-  story = tasks.cancel_when(
+  tasks.cancel_when(
     () => session.run_for(5s),
     () => {
-      _ = tasks.sleep(1.3s)
+      _ = tasks.sleep(from)
       Scheduler.set_starved(2, true)
+      _ = tasks.sleep(length)
+      Scheduler.set_starved(2, false)
       _ = tasks.sleep(forever)
     },
   )
+}
 
-  expect story == "tried 2, undone 2"
+test "a trial that leaves a thread starved is undone, though Linux hasn't counted the wait yet" {
+  expect trial_with_wait(from: 1.3s, length: forever) == "tried 2, undone 2"
+}
+
+test "a trial is judged by how long its threads really waited, wherever the wait falls" {
+  from = 1005ms + 50ms * each(0..22)
+  length = each(10ms, 150ms, 250ms, 950ms, 3s)
+  in_window = min(from + length, 2.1s) - max(from, 1.1s)
+  story = trial_with_wait(from, length)
+  if in_window > 180ms { expect story == "tried 2, undone 2" }
+  if length <= 180ms { expect story == "tried 2, kept" }
 }
 
 test "a failed trial goes back to the kept placement, and is retried less and less often" {
