@@ -18,10 +18,10 @@
 - A placement pins every thread to one processor, including idle threads and those that no rule names. A processor is a logical one, so two hyperthreads of a core count as apart.
 - A thread's demand is its running time plus its queueing time. One that's runnable for a whole window and never runs counts as queued throughout.
 - A trial only moves a placed thread to relieve a processor that's past its headroom, and by at least 1%. If the demand doesn't fit, the overload is shared out. Other processes' load isn't planned for, though a trial that runs into it fails.
-- A trial is kept if the total queueing falls by a tenth. Its measurement starts a tenth of a window after the moves.
+- A trial is kept if the total queueing falls by a tenth. Its measurement starts a tenth of a window after the moves. Linux only counts a wait when it ends, so if the gain could be no more than waits that are still going on, the trial is judged on a second window instead.
 - After a failed trial, the next waits for the settling time (or a window, if that's longer). The wait doubles with each failure, up to 32 times, and ends early if queueing doubles.
 - An undo, a repair and a release each start a thread's settling time again. A repair waits for any thread that it has to move.
-- Once a scan has found that a placement breaks a rule, it's repaired or wholly released within the settling time (or a window, if that's longer) and 1.1 windows more, apart from the time that corefit's own work takes.
+- Once a scan has found that a placement breaks a rule, it's repaired or wholly released within the settling time (or a window, if that's longer) and 1.1 windows more, apart from a trial's second window and the time that corefit's own work takes.
 - Rules that can't be met at the start are refused, and so are those whose search takes more than about a second. If that happens later, the threads get their original settings as they settle, and corefit keeps watching. A failed trial ends in the same way if the earlier placement can no longer be made to obey the rules.
 - A name that matches no thread is only a warning, since the thread may start later. Names longer than Linux's 15 bytes are refused, and one that's all digits is taken for an id.
 - A thread's original setting is the one that it had just before corefit moved it. If something else moves it while corefit holds it, it still gets that one back.

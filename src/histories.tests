@@ -55,6 +55,7 @@ type Happening =
   | shift(Pick, Percent)
   | drift(Pick, Mask)
   | outside_load(Pick, Percent)
+  | starve(Pick, Bool)
   | nothing
 
 type History = List<(Happening, Pause)> where it.size <= 24
@@ -77,6 +78,7 @@ fn play(happening: Happening) {
     :shift(pick, percent) => Scheduler.set_demand(picked(pick), percent)
     :drift(pick, mask) => Scheduler.pin(picked(pick), mask.text)
     :outside_load(cpu, percent) => Scheduler.set_outside_load(cpu, 2 * percent)
+    :starve(cpu, is_starved) => Scheduler.set_starved(cpu, is_starved)
     :nothing => {}
   }
 }

@@ -19,6 +19,7 @@ data Record {
   mask: CpuSet,
   original: CpuSet,
   counters: Counters = Counters { running: 0, queued: 0 },
+  is_runnable: Bool = false,
   moved_at: MonotonicTime? = none,
   before_trial: CpuSet? = none,
 }
@@ -64,7 +65,9 @@ fn Referee.inherited_original(self, sample: Sample) -> CpuSet {
 }
 
 // The counters can jump either way at an exec, but a thread can't use more time than has passed.
-fn queued_share(before: Counters, after: Counters, elapsed: Duration) -> Int {
+fn queued_share(record: Record, sample: Sample, elapsed: Duration) -> Int {
+  (before, after) = (record.counters, sample.counters)
+  if record.is_runnable and sample.is_runnable and before == after { return 10_000 }
   running = (after.running - before.running) * 10_000 / elapsed.micros()
   queued = (after.queued - before.queued) * 10_000 / elapsed.micros()
   queued.clamp(0, 10_000 - running.clamp(0, 10_000))
@@ -82,9 +85,7 @@ fn Referee.observe(edit self, scan: Scan) {
   for sample in scan.seen {
     record = @records.get(sample.id)
       else Record { name: "", mask: sample.mask, original: @inherited_original(sample) }
-    if elapsed > 0s {
-      @queueing += queued_share(record.counters, sample.counters, elapsed)
-    }
+    if elapsed > 0s { @queueing += queued_share(record, sample, elapsed) }
 
     may_be_exec = survivors == 1 and sample.mask != record.mask
     own = if may_be_exec { @inherited_original(sample) } else { sample.mask }
@@ -94,6 +95,7 @@ fn Referee.observe(edit self, scan: Scan) {
       mask: sample.mask,
       original: if record.mask == record.original { own } else { record.original },
       counters: sample.counters,
+      is_runnable: sample.is_runnable,
     }
   }
 
@@ -174,14 +176,21 @@ fn Referee.check_event(edit self, event: Event, changes: [MaskChange]) {
 // A rule is broken while corefit holds any thread and the placement isn't lawful. That may only
 // last while a trial is being measured or a thread is settling.
 fn Referee.check_deadlines(edit self, could_repair: Bool) {
-  if @trial is some(trial) { expect @now - trial.began <= @terms.window / 10 }
+  // A trial that seems to have helped gets one more window if a thread is still waiting.
+  var is_extended = false
+  if @trial is some(trial) and @now - trial.began > @terms.window / 10 {
+    expect @now - trial.began == @terms.window + @terms.window / 10
+    expect @queueing * 10 <= trial.queueing * 9 and @records.any((_, each) => each.is_runnable)
+    is_extended = true
+  }
+
   if @is_lawful() or @records.all((_, record) => record.mask == record.original) {
     @broken_since = none
     return
   }
 
   since = @broken_since else @now
-  @broken_since = since
+  @broken_since = if is_extended { since + @terms.window } else { since }
   expect not could_repair
   expect @now - since <= max(@terms.settle, @terms.window) + @terms.window / 10
 }

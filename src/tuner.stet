@@ -259,6 +259,39 @@ pub fn measure(edit roster: Roster, time: Duration) -> Bool {
   not roster.threads.is_empty()
 }
 
+// Linux only counts a wait when it ends, so a thread that's runnable at the end of a window may
+// have been queued whenever it wasn't running.
+fn most_queueing(threads: [Thread]) -> Int {
+  threads.sum(thread => {
+    if thread.reading.is_runnable {
+      usage.whole_cpu - thread.usage.running
+    } else {
+      Int(thread.usage.queued)
+    }
+  })
+}
+
+// If a trial's gain may be no more than waits that haven't been counted yet, it gets a second
+// window, which they'll fall in.
+fn Tuner.measure_window(self, edit roster: Roster) -> Bool {
+  claim if (old roster).has_no_trial() { roster.has_no_trial() }
+  claim if succeeds {
+    last measure(_, time) returned result and time == @settings.window
+  }
+
+  // A verdict is only put off once, and never for a trial that has failed.
+  claim measure.calls.size <= 2
+  claim before measure(now, _) {
+    measure never called or (@open_trial is some(before) and has_helped(before, now.threads))
+  }
+
+  if not measure(edit roster, @settings.window) { return false }
+  before = @open_trial else return true
+  is_in_doubt = is_improvement(before, queueing(roster.threads))
+    and not is_improvement(before, most_queueing(roster.threads))
+  not is_in_doubt or measure(edit roster, @settings.window)
+}
+
 // Runs until the task is canceled or the process ends. It leaves the threads where they are.
 pub fn Tuner.run<E>(edit self, edit roster: Roster, show: fn(Event) fails E) {
   proved require @knows_of_trials(roster)
@@ -269,14 +302,14 @@ pub fn Tuner.run<E>(edit self, edit roster: Roster, show: fn(Event) fails E) {
     last measure(_, time) returned true and time == old @settings.window
   }
 
-  claim before measure(_, _) {
+  claim before Tuner.measure_window(_, _) {
     after measure(_, time) returned _ { time <= old @settings.window / 10 or Tuner.step called }
   }
 
   claim if succeeds { last measure returned false }
   claim never uses Scheduler.set_mask except [Tuner.step, show]
 
-  while measure(edit roster, @settings.window) {
+  while @measure_window(edit roster) {
     // Neither a step nor a scan leaves a thread in a trial that won't be judged.
     invariant @knows_of_trials(roster)
 
