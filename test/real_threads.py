@@ -1,6 +1,7 @@
 #!/usr/bin/env python3
 """Runs the built program on real threads. The cases share the processors, so they run in turn."""
 import contextlib
+import fcntl
 import os
 import random
 import signal
@@ -68,7 +69,7 @@ def corefit(load, options, **streams):
 
 def wait_for(tool, event):
     for line in tool.stdout:
-        print(line, end="")
+        print(line.lstrip("\n"), end="")
         if f"] {event}" in line:
             return
     raise AssertionError(f"it ended before '{event}'")
@@ -171,6 +172,26 @@ def test_a_reader_that_goes_away_leaves_nothing_pinned():
                 tool.stdout.close()
                 assert tool.wait() == 1, tool.returncode
             assert load.has_only({FIRST})
+
+
+def wait_until(condition):
+    deadline = time.monotonic() + 20
+    while not condition():
+        assert time.monotonic() < deadline, "it never happened"
+        time.sleep(0.01)
+
+
+def test_a_failed_trial_is_undone_while_nobody_reads_the_output():
+    with workload({FIRST, SECOND}, "start track 100 3") as load:
+        with corefit(load, f"--cpus {FIRST} --settle 60s --window 1s --for 60s") as tool:
+            assert tool.stdout.readline().startswith("watching")
+            with open(f"/proc/{tool.pid}/fd/1", "wb", buffering=0) as pipe:
+                pipe.write(b"\n" * fcntl.fcntl(pipe, fcntl.F_GETPIPE_SZ))
+            wait_until(lambda: load.has_only({FIRST}))
+            wait_until(lambda: load.has_only({FIRST, SECOND}))
+            wait_for(tool, "trial")
+            wait_for(tool, "undone")
+            stop(tool)
 
 
 def test_it_ends_with_the_process():
