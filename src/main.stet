@@ -95,6 +95,12 @@ fn tune(options: Options, edit roster: Roster) -> Text? {
   claim never uses Scheduler.set_mask except [Tuner.run]
   claim never uses Roster.restore
 
+  // A write can block for good, and would leave a trial unjudged or a broken rule unrepaired.
+  claim never uses Stdout
+  claim never uses Stderr
+  claim never uses Console
+  claim never uses Log
+
   started_at = Clock.monotonic()
   var tuner = Tuner.new(options.settings())
   tasks.limit_waits(options.duration else forever, () => {
