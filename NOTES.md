@@ -27,7 +27,8 @@
 - A thread's original setting is the one that it had just before corefit moved it. If something else moves it while corefit holds it, it still gets that one back.
 - A thread that calls exec takes the main thread's id, and with it that thread's settling time and any original that it's owed. If none is owed, a thread whose setting changes when no other known thread is left is given an original as a new one would be.
 - Linux moves one thread at a time, so two that trade places share a processor for a moment. A new thread shares its creator's until the next scan.
-- If Linux refuses a move, as for a processor outside the process's cpuset, corefit restores the threads and exits with 1. So it does if its output is closed. While its output is blocked, it makes no changes.
+- If Linux refuses a move, as for a processor outside the process's cpuset, corefit restores the threads and exits with 1. So it does if its output is closed.
+- While its output is blocked, corefit carries on, and prints the reports later. If 1,000 pile up, it restores the threads and exits with 1. After the restore it waits for its reader, even past `--for`, but after a signal only for about 5 seconds.
 - Threads that each start the next and exit within about 0.1 ms can outrun the scans, and so keep a pin after corefit exits, with or without an error.
 - A second Ctrl-C doesn't cut the restore short, and SIGINT stops corefit even if it was ignored at the start. After SIGTERM, SIGHUP or SIGQUIT, corefit has 30 seconds to restore the threads and exit.
 - Only one corefit can tune a process at a time.

@@ -6,6 +6,7 @@ import tasks
 import ./cpus { CpuSet }
 import ./groups { Obstacle }
 import ./linux
+import ./output { Backlog, Unread }
 import ./packing
 import ./report
 import ./roster { BadPlan, Roster }
@@ -88,8 +89,9 @@ fn dry_run(options: Options) {
   io.write_stdout(report.proposal(roster.threads, tuner.propose(options.settings(), roster)))
 }
 
-// Returns what went wrong, if anything. It neither fails nor writes to standard error, which could
-// block, so nothing keeps its caller from restoring the threads.
+const unread_output = "can't write the output: nobody is reading it"
+
+// Returns what went wrong, if anything. It doesn't fail, so its caller always restores the threads.
 fn tune(options: Options, edit roster: Roster) -> Text? {
   proved require roster.has_no_trial()
   claim never uses Scheduler.set_mask except [Tuner.run]
@@ -104,14 +106,13 @@ fn tune(options: Options, edit roster: Roster) -> Text? {
   started_at = Clock.monotonic()
   var tuner = Tuner.new(options.settings())
   tasks.limit_waits(options.duration else forever, () => {
-    io.write_stdout(report.opening(options.pid, roster.threads))
+    output.print(report.opening(options.pid, roster.threads))
     tuner.run(edit roster, event => {
-      io.write_stdout(report.event(event, Clock.monotonic() - started_at))
+      output.print(report.event(event, Clock.monotonic() - started_at))
     })
   }) catch e {
     return match e {
-      io.Error(error) if error.reason is :canceled => none
-      io.Error(error) => "can't write the output: {error.unquoted()}"
+      Unread(_) => unread_output
       SystemError(error) => error.message
       Obstacle(obstacle) => "{obstacle}"
       BadPlan(fault) => "internal error: a placement was refused ({fault})"
@@ -135,18 +136,21 @@ fn tune_and_restore(options: Options, edit roster: Roster) -> u8 {
   claim before tune(_, _) { not Roster.restore called }
   claim never uses Scheduler.set_mask except [tune, Roster.restore]
 
-  problem = tune(options, edit roster)
-  restored = roster.restore()
-  if problem is some(message) { _ = complain(message) }
-  for error in restored.errors { _ = complain("while restoring: {error.message}") }
-  if problem is not none or not restored.errors.is_empty() { return 1 }
+  with Backlog = output.new_backlog() {
+    output.in_background(() => {
+      problem = tune(options, edit roster)
+      restored = roster.restore()
+      if problem is some(message) { _ = complain(message) }
+      for error in restored.errors { _ = complain("while restoring: {error.message}") }
+      if problem is not none or not restored.errors.is_empty() { return 1 }
 
-  closing = report.closing(restored.moves, has_ended: roster.threads.is_empty())
-  as_cleanup(() => io.write_stdout(closing)) catch e {
-    return complain("can't write the output: {e.unquoted()}")
+      closing = report.closing(restored.moves, has_ended: roster.threads.is_empty())
+      output.print(closing) catch _ { return complain(unread_output) }
+      0
+    }) catch e {
+      complain("can't write the output: {e.unquoted()}")
+    }
   }
-
-  0
 }
 
 // Cancels the work when a signal asks corefit to stop. Ctrl-C is read from a queue, because under
@@ -190,7 +194,7 @@ fn run(options: Options) -> u8 {
   claim Roster.new.calls.size <= 1
 
   // A dry run moves nothing, and any other only moves threads on its way to restoring them.
-  claim if options.dry_run { Scheduler.set_mask never called }
+  claim if options.dry_run { tune_and_restore never called }
   claim never uses Scheduler.set_mask except [tune_and_restore]
   claim tune_and_restore.calls.size <= 1
   claim if succeeds and not options.dry_run { tune_and_restore returned result }

@@ -306,6 +306,10 @@ pub fn Tuner.run<E>(edit self, edit roster: Roster, show: fn(Event) fails E) {
     after measure(_, time) returned _ { time <= old @settings.window / 10 or Tuner.step called }
   }
 
+  claim before Roster.place(now, _, _, is_trial) {
+    not is_trial or total_queued(now.threads) >= old @settings.tolerance
+  }
+
   claim if succeeds { last measure returned false }
   claim never uses Scheduler.set_mask except [Tuner.step, show]
 
