@@ -31,6 +31,26 @@ pub type Roster {
   // A thread has one record, so it can't be moved under one while it's settling under another.
   claim @threads.all_distinct(thread => thread.id)
 
+  // Apart from scans, which the restore makes too, nothing drops a record, changes an original or
+  // shortens a settling time. That includes any method that's added later.
+  claim every method except [scan, restore] {
+    @scanned_at == old @scanned_at
+      and @settling_time == old @settling_time
+      and @threads.size == old @threads.size
+      and every at, thread in @threads { is_remembered((old @threads)[at], thread) }
+  }
+
+spec fn is_remembered(was: Thread, now: Thread) -> Bool {
+  now.id == was.id
+    and now.original == was.original
+    and if now.mask == was.mask {
+      now.moved_at == was.moved_at
+    } else {
+      Scheduler.set_mask(now.id, now.mask) returned :done
+        and any Clock.monotonic() returned time { now.moved_at == time }
+    }
+}
+
 pub fn Roster.new(settling_time: Duration) -> Roster {
   // The settings that are found at the start are the originals.
   claim if succeeds {
