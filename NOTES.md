@@ -5,6 +5,9 @@
 - **What if a kept placement stops obeying the rules,** because a thread starts, is renamed or is moved by someone else? The rules win: corefit repairs it, and keeps the repair whether or not queueing improves. Undoing a repair would apply a placement that breaks the rules.
 - **What's the original setting of a thread that starts during the run?** It inherits its creator's pin, and Linux doesn't say who that was. If its setting is one that an older thread has had since a second before the previous scan, it takes that thread's original. Among several, those with its own name count first, and their originals are joined. A new thread that pins itself to such a processor can't be told from one that inherited it.
 - **Should child processes be restored too?** One that a pinned thread starts inherits the pin, and keeps it. The spec gives corefit one process, so it touches no other.
+- **Should other processes' load be planned for?** It isn't. If another process starts work on a tracker's processor, the tracker stays pinned there and queues, even beside an idle processor that's allowed. The alternative is to read each processor's load from /proc/stat, and pack around it.
+- **Should a trial get the credit when demand falls during it?** It does, since only the queueing is compared. So a placement that's worse can be kept if threads went idle or exited in its window. The alternative is to undo and repeat a trial whose demand has changed much.
+- **Is a signal such as SIGUSR1, SIGALRM or SIGXCPU a normal exit?** It's taken not to be, so it kills corefit and leaves the pins. The alternative is to treat these as SIGTERM is treated.
 
 ## Rules that must always hold
 1. Threads that I asked to keep apart are never placed on one processor, and threads that I asked to keep together are never placed on two.
@@ -17,7 +20,7 @@
 ## Other rules
 - A placement pins every thread to one processor, including idle threads and those that no rule names. A processor is a logical one, so two hyperthreads of a core count as apart.
 - A thread's demand is its running time plus its queueing time. One that's runnable for a whole window and never runs counts as queued throughout.
-- A trial only moves a placed thread to relieve a processor that's past its headroom, and by at least 1%. If the demand doesn't fit, the overload is shared out. Other processes' load isn't planned for, though a trial that runs into it fails.
+- A trial only moves a placed thread to relieve a processor that's past its headroom, and by at least 1%. If the demand doesn't fit, the overload is shared out. A trial that runs into other processes' load fails.
 - A trial is kept if the total queueing falls by a tenth. Its measurement starts a tenth of a window after the moves. Linux only counts a wait when it ends, so if the gain could be no more than waits that are still going on, the trial is judged on a second window instead.
 - After a failed trial, the next waits for the settling time (or a window, if that's longer). The wait doubles with each failure, up to 32 times, and ends early if queueing doubles.
 - An undo, a repair and a release each start a thread's settling time again. A repair waits for any thread that it has to move.

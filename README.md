@@ -39,7 +39,7 @@ Percentages are of one processor, and queueing is summed over the threads.
 | `--window TIME` | How long each measurement takes. Use 2s or more on `nohz_full` processors, whose counters change once a second | 1s |
 | `--settle TIME` | How long a thread stays put after a move | 10s |
 
-THREADS is a list of thread ids, names and prefixes, as in `412,imu,track-*`. The exit code is 0 for a normal exit (including at SIGINT, SIGTERM, SIGHUP or SIGQUIT), 2 for a wrong option, and 1 for any other error. It restores the threads after an error too, but can't if it's killed outright. Each thread's first move shows the setting to give `taskset` in that case.
+THREADS is a list of thread ids, names and prefixes, as in `412,imu,track-*`. The exit code is 0 for a normal exit (including at SIGINT, SIGTERM, SIGHUP or SIGQUIT), 2 for a wrong option, and 1 for any other error. It restores the threads after an error too, but not if it's killed by any other signal, such as SIGKILL or SIGUSR1. Each thread's first move shows the setting to give `taskset` in that case.
 
 To try it without a tracker, build test/workload.c, whose first lines say how to drive it. NOTES.md has the finer rules.
 
@@ -48,15 +48,17 @@ To try it without a tracker, build test/workload.c, whose first lines say how to
 - **The rules.** A thread is only ever given its original setting, or its processor in a whole placement that obeys the command line's `--apart`, `--together` and `--cpus`. That's checked on every placement before any thread moves, and the check is proved right. Parsing the options, and which threads a rule names, are only tested.
 - **Settling.** Until the restore, no thread moves within `--settle` of its last move, except back from a trial that has failed. That too is checked on every placement. Each move's time is recorded, and each scan carries it over.
 - **Trials.** A trial is judged and closed after the next whole window, unless the run ends first. One that seems to have helped may get one more window, and when it does is only tested. If the measured queueing hasn't fallen by a tenth, each thread that it moved goes back to where it was or to its original setting, or else the run ends with an error. If a kept placement was in force and still obeys the rules, every thread goes back to just that. If it no longer does, the planner amends it, and its answer is checked on every undo.
-- **Restoring.** The settings found at the start are recorded as the originals, and neither a move nor a scan changes the original of a thread that's away from it. However the tuning ends, short of a crash or a kill, the restore is run. The exit code is then only 0 if a scan after the last move showed every thread with its recorded original. Inferring the original of a thread that starts later, and catching the signals, are only tested.
+- **Restoring.** The settings found at the start are recorded as the originals, and neither a move nor a scan changes the original of a thread that's away from it. However the tuning ends, short of a crash or a kill, the restore is run. The exit code is then only 0 if a scan after the last move found no thread that's still owed its original. A thread is owed nothing once Linux has accepted its original, so it isn't noticed if Linux gave it only part, as in a cpuset that has shrunk. Inferring the original of a thread that starts later or calls exec, and catching the signals, are only tested.
 - **Other processes.** Just before each move, the thread is looked up in the given process, by its id and its start time, and it's only moved if it's there. Linux has no call that does both at once, so an id that was reused between the two wouldn't be noticed.
 - **Options.** No trial starts while the measured queueing is below `--tolerate`, and the planner is asked for the headroom that `--headroom` gives. A dry run moves nothing.
+- **Output.** The code that tunes never writes to standard output or standard error. That handing its reports to another task doesn't hold it up is only tested.
 
-The claims about records are each about one scan, move or step. That they add up over a whole run is tested, and relies on each scan finding every living thread that was known. The proofs would also allow a corefit that never tried a placement, or always stopped with an error.
+The claims about records are each about one scan, move or step, and outside scans and the restore, none of the roster's methods can drop a record or change an original. That they add up over a whole run is tested, and relies on each scan finding every living thread that was known. The proofs would also allow a corefit that never tried a placement, or always stopped with an error.
 
 **Only tested:** reading /proc and finding every thread, the measurements, `--window` and `--for`, that trials start and broken rules are repaired in time, and that the planner finds a placement, leaves the headroom and moves few threads.
 - src/histories.tests tunes a simulated process through random histories, with random rules, settling times and original settings. src/referee.tests checks every scan and move against records of its own, including how long a rule stays broken.
 - src/main.tests runs the whole program on a simulated /proc, and checks what the options do.
+- src/linux.tests reads a /proc that changes or fails partway through a scan.
 - src/packing.tests compares the planner with brute force on small cases.
 - test/real_threads.py runs the built program on up to 3,000 real threads.
 
