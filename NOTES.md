@@ -1,10 +1,6 @@
 # Notes
 
 ## Open questions about the spec
-- **What if the first placement doesn't improve queueing?** It's undone, and the threads run with their own settings, which needn't obey the rules. The same goes for a process that hardly queues, which is left alone. The rules bind the placements that corefit applies, and not the settings that it found.
-- **What if a kept placement stops obeying the rules,** because a thread starts, is renamed or is moved by someone else? The rules win: corefit repairs it, and keeps the repair whether or not queueing improves. Undoing a repair would apply a placement that breaks the rules.
-- **What's the original setting of a thread that starts during the run?** It inherits its creator's pin, and Linux doesn't say who that was. If its setting is one that an older thread has had since a second before the previous scan, it takes that thread's original. Among several, those with its own name count first, and their originals are joined. A new thread that pins itself to such a processor can't be told from one that inherited it.
-- **Should child processes be restored too?** One that a pinned thread starts inherits the pin, and keeps it. The spec gives corefit one process, so it touches no other.
 - **Should other processes' load be planned for?** It isn't. If another process starts work on a tracker's processor, the tracker stays pinned there and queues, even beside an idle processor that's allowed. The alternative is to read each processor's load from /proc/stat, and pack around it.
 - **Should a trial get the credit when demand falls during it?** It does, since only the queueing is compared. So a placement that's worse can be kept if threads went idle or exited in its window. The alternative is to undo and repeat a trial whose demand has changed much.
 - **Is a signal such as SIGUSR1, SIGALRM or SIGXCPU a normal exit?** It's taken not to be, so it kills corefit and leaves the pins. The alternative is to treat these as SIGTERM is treated.
@@ -19,6 +15,8 @@
 
 ## Other rules
 - A placement pins every thread to one processor, including idle threads and those that no rule names. A processor is a logical one, so two hyperthreads of a core count as apart.
+- A process that hardly queues, or whose first trial fails, keeps its own settings, which needn't obey the rules. The rules bind the placements that corefit applies, and not the settings that it found.
+- If a kept placement stops obeying the rules, because a thread starts, is renamed or is moved by someone else, corefit repairs it. A repair is kept without a trial.
 - A thread's demand is its running time plus its queueing time. One that's runnable for a whole window and never runs counts as queued throughout.
 - A trial only moves a placed thread to relieve a processor that's past its headroom, and by at least 1%. If the demand doesn't fit, the overload is shared out. A trial that runs into other processes' load fails.
 - A trial is kept if the total queueing falls by a tenth. Its measurement starts a tenth of a window after the moves. Linux only counts a wait when it ends, so if the gain could be no more than waits that are still going on, the trial is judged on a second window instead.
@@ -28,6 +26,8 @@
 - Rules that can't be met at the start are refused, and so are those whose search takes more than about a second. If that happens later, the threads get their original settings as they settle, and corefit keeps watching. A failed trial ends in the same way if the earlier placement can no longer be made to obey the rules.
 - A name that matches no thread is only a warning, since the thread may start later. Names longer than Linux's 15 bytes are refused, and one that's all digits is taken for an id.
 - A thread's original setting is the one that it had just before corefit moved it. If something else moves it while corefit holds it, it still gets that one back.
+- A thread that starts during the run inherits its creator's pin, and Linux doesn't say who that was. If its setting is one that an older thread has had since a second before the previous scan, it takes that thread's original. Among several, those with its own name count first, and their originals are joined. A new thread that pins itself to such a processor can't be told from one that inherited it.
+- Child processes aren't restored.
 - A thread that calls exec takes the main thread's id, and with it that thread's settling time and any original that it's owed. If none is owed, a thread whose setting changes when no other known thread is left is given an original as a new one would be.
 - Linux moves one thread at a time, so two that trade places share a processor for a moment. A new thread shares its creator's until the next scan.
 - If Linux refuses a move, as for a processor outside the process's cpuset, corefit restores the threads and exits with 1. So it does if its output is closed.

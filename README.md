@@ -41,6 +41,8 @@ Percentages are of one processor, and queueing is summed over the threads.
 
 THREADS is a list of thread ids, names and prefixes, as in `412,imu,track-*`. The exit code is 0 for a normal exit (including at SIGINT, SIGTERM, SIGHUP or SIGQUIT), 2 for a wrong option, and 1 for any other error. It restores the threads after an error too, but not if it's killed by any other signal, such as SIGKILL or SIGUSR1. Each thread's first move shows the setting to give `taskset` in that case.
 
+**Child processes aren't restored.** One that a pinned thread starts inherits the pin, and keeps it after corefit exits.
+
 To try it without a tracker, build test/workload.c, whose first lines say how to drive it. NOTES.md has the finer rules.
 
 ## What's proved, and what's tested
