@@ -97,7 +97,7 @@ test "a signal in the middle of a trial restores the threads" with scenarios {
     wait(1.05s)
     write_status(71, "2")
     write_status(100, "3")
-    process.signal(each(:int, :term, :hup))
+    process.signal(each(:int, :term, :hup, :usr1, :usr2, :xcpu))
     expect process.wait_for_exit(1s) == 0
     expect affinity_calls() == "71 [2]; 100 [3]; 71 [0, 1, 2, 3]; 100 [0, 1, 2, 3]"
   })

@@ -17,6 +17,7 @@ if len(EVERY_CPU) < 2 or not os.path.exists("/proc/self/schedstat"):
 
 FIRST, SECOND = sorted(EVERY_CPU)[-2:]
 BOTH = f"{FIRST},{SECOND}"
+NORMAL_EXITS = [signal.Signals[f"SIG{name}"] for name in "INT TERM HUP QUIT USR1 USR2 XCPU".split()]
 
 
 class Workload:
@@ -86,7 +87,7 @@ def colliding_trackers():
 
 
 def test_colliding_trackers_are_parted_and_restored():
-    for how in (signal.SIGINT, signal.SIGTERM, signal.SIGHUP, signal.SIGQUIT):
+    for how in NORMAL_EXITS:
         with colliding_trackers() as load:
             load.tell("start cam 2")
             options = f"--cpus {BOTH} --apart track-* --together cam,track-right --settle 0s --for 60s"
