@@ -1,6 +1,7 @@
 // These tests run the real main on a simulated machine, whose /proc holds ordinary files.
 import glue
 import sim
+import unix { SignalKind }
 import server/scenarios { CommandResult, main_host, run_command, start_command, wait, write_file }
 import ./scheduler { Counters, Scheduler }
 import ./simulated { FakeProcess }
@@ -134,6 +135,30 @@ test "a second Ctrl-C doesn't cut the restore short" with scenarios {
     start_pinned_threads(230, 10)
     expect process.wait_for_exit(1s) == 0
     expect affinity_calls().contains("239 [0, 1, 2, 3]")
+  })
+}
+
+const normal_exits: List<SignalKind> = [:int, :term, :hup, :quit, :usr1, :usr2, :xcpu]
+
+test "any normal exit restores and reports every thread, whichever signal follows" with scenarios {
+  (first, second) = (each(normal_exits), each(normal_exits))
+  is_kept = each(false, true)
+  with_process(() => {
+    process = start_command("70 --cpus 2-3")
+    wait(1.05s)
+    write_thread(71, "track-left", state: "S")
+    write_status(71, "2")
+    write_status(100, "3")
+    if is_kept { wait(1.5s) }
+    expect process.stdout().contains("] kept") == is_kept
+
+    process.signal(first)
+    start_pinned_threads(200, 25)
+    process.signal(second)
+    start_pinned_threads(225, 5)
+    expect process.wait_for_exit(1s) == 0
+    expect process.stdout().contains("restored 32 threads\n")
+    for tid in [71, 100, 229] { expect affinity_calls().contains("{tid} [0, 1, 2, 3]") }
   })
 }
 
