@@ -3,14 +3,13 @@
 ## Open questions about the spec
 - **Should other processes' load be planned for?** It isn't. If another process starts work on a tracker's processor, the tracker stays pinned there and queues, even beside an idle processor that's allowed. The alternative is to read each processor's load from /proc/stat, and pack around it.
 - **Should a trial get the credit when demand falls during it?** It does, since only the queueing is compared. So a placement that's worse can be kept if threads went idle or exited in its window. The alternative is to undo and repeat a trial whose demand has changed much.
-- **Is a signal such as SIGUSR1, SIGALRM or SIGXCPU a normal exit?** It's taken not to be, so it kills corefit and leaves the pins. The alternative is to treat these as SIGTERM is treated.
 
 ## Rules that must always hold
 1. Threads that I asked to keep apart are never placed on one processor, and threads that I asked to keep together are never placed on two.
 2. No thread is placed on a processor that I didn't allow.
 3. A thread that has moved stays put for its settling time, unless its trial is undone or corefit exits.
 4. A trial that doesn't improve queueing is undone.
-5. When corefit exits normally, every surviving thread has its original setting back.
+5. When corefit exits normally, which includes SIGINT, SIGTERM, SIGHUP, SIGQUIT, SIGUSR1, SIGUSR2 and SIGXCPU, every surviving thread has its original setting back.
 6. No thread of another process is touched.
 
 ## Other rules
@@ -33,5 +32,5 @@
 - If Linux refuses a move, as for a processor outside the process's cpuset, corefit restores the threads and exits with 1. So it does if its output is closed.
 - While its output is blocked, corefit carries on, and prints the reports later. If 1,000 pile up, it restores the threads and exits with 1. After the restore it waits for its reader, even past `--for`, but after a signal only for about 5 seconds.
 - Threads that each start the next and exit within about 0.1 ms can outrun the scans, and so keep a pin after corefit exits, with or without an error.
-- A second Ctrl-C doesn't cut the restore short, and SIGINT stops corefit even if it was ignored at the start. After SIGTERM, SIGHUP or SIGQUIT, corefit has 30 seconds to restore the threads and exit.
+- A second one of rule 5's signals doesn't cut the restore short. SIGINT, SIGUSR1 and SIGUSR2 stop corefit even if they were ignored at the start. After SIGTERM, SIGHUP, SIGQUIT or SIGXCPU, corefit has 30 seconds to restore the threads and exit.
 - Only one corefit can tune a process at a time.

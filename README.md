@@ -39,7 +39,7 @@ Percentages are of one processor, and queueing is summed over the threads.
 | `--window TIME` | How long each measurement takes. Use 2s or more on `nohz_full` processors, whose counters change once a second | 1s |
 | `--settle TIME` | How long a thread stays put after a move | 10s |
 
-THREADS is a list of thread ids, names and prefixes, as in `412,imu,track-*`. The exit code is 0 for a normal exit (including at SIGINT, SIGTERM, SIGHUP or SIGQUIT), 2 for a wrong option, and 1 for any other error. It restores the threads after an error too, but not if it's killed by any other signal, such as SIGKILL or SIGUSR1. Each thread's first move shows the setting to give `taskset` in that case.
+THREADS is a list of thread ids, names and prefixes, as in `412,imu,track-*`. The exit code is 0 for a normal exit (including at SIGINT, SIGTERM, SIGHUP, SIGQUIT, SIGUSR1, SIGUSR2 or SIGXCPU), 2 for a wrong option, and 1 for any other error. It restores the threads after an error too, but not if it's killed by any other fatal signal, such as SIGALRM or SIGKILL. Each thread's first move shows the setting to give `taskset` in that case.
 
 **Child processes aren't restored.** One that a pinned thread starts inherits the pin, and keeps it after corefit exits.
 

@@ -154,10 +154,15 @@ fn tune_and_restore(options: Options, edit roster: Roster) -> u8 {
 }
 
 // Cancels the work when a signal asks corefit to stop. Ctrl-C is read from a queue, because under
-// `until_signal` a second one would kill the program before it had restored the threads.
+// `until_signal` a second one would kill the program before it had restored the threads. So are
+// SIGUSR1 and SIGUSR2, which `until_signal` can't catch.
 fn until_stopped<E>(work: fn() -> u8 fails E) -> u8 {
-  (exit_code, _) = sockets.until_signal([:term, :hup, :quit], 30s, () => {
-    sockets.receive_signals([:int], interrupts => {
+  // This is never read or closed, so a repeat that comes after the work can't change the exit code.
+  // The runtime already drops a repeat of the other three.
+  _ = sockets.Signals.open_queue([:quit, :xcpu, :usr1, :usr2])
+
+  (exit_code, _) = sockets.until_signal([:term, :hup, :quit, :xcpu], 30s, () => {
+    sockets.receive_signals([:int, :usr1, :usr2], interrupts => {
       tasks.cancel_when(work, () => { _ = interrupts.next() })
     })
   })

@@ -99,6 +99,17 @@ def test_colliding_trackers_are_parted_and_restored():
             assert load.has_only({FIRST})
 
 
+def test_a_signal_that_keeps_coming_is_still_a_normal_exit():
+    for how in NORMAL_EXITS:
+        with colliding_trackers() as load, corefit(load, f"--cpus {BOTH} --for 60s") as tool:
+            wait_for(tool, "trial")
+            while tool.poll() is None:
+                tool.send_signal(how)
+                time.sleep(0.0002)
+            assert tool.returncode == 0 and "restored" in tool.stdout.read(), (how, tool.returncode)
+            assert load.has_only({FIRST})
+
+
 def test_a_trial_that_makes_things_worse_is_undone():
     with workload({FIRST, SECOND}, "start track 100 3") as load:
         with corefit(load, f"--cpus {FIRST} --for 60s") as tool:
