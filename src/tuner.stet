@@ -149,6 +149,12 @@ fn Tuner.undo_trial(edit self, edit roster: Roster) -> List<Move> {
 }
 
 fn Tuner.back_off(edit self, before: Int, roster: Roster) {
+  // However many trials fail, the wait is at most 32 times the first.
+  spec first_wait = max(roster.settling_time, old @settings.window)
+  claim if first_wait >= 0s {
+    @setback is some(setback) and setback.retry_at <= roster.scanned_at + first_wait * 32
+  }
+
   backoff = if @setback is some(last) { min(last.backoff * 2, max_backoff) } else { 1 }
   pause = max(roster.settling_time, @settings.window) * backoff
   @setback = Setback { queueing: before, backoff, retry_at: roster.scanned_at + pause }

@@ -118,6 +118,25 @@ test "a failed trial goes back to the kept placement, and is retried less and le
   expect session.run_for(3s) == "tried 1, kept"
 }
 
+test "the wait after a failed trial doubles up to 32 times the first, and no further" {
+  sim.set_max_delay(0ms)
+  (settle, first_wait) = each((1s, 1s), (0s, 1s), (3s, 3s))
+
+  // They queue just as much on the one processor that's allowed.
+  Scheduler.start(1, "track-left", 60)
+  Scheduler.start(2, "track-right", 60)
+  var session = start_session(make_rules("1"), settle)
+  var undone_at: MonotonicTime? = none, pauses = List<Duration>()
+  tasks.limit_waits(first_wait * 150, () => session.tuner.run(edit session.roster, event => {
+    now = Clock.monotonic()
+    if event is :undone(_, _, _) { undone_at = now }
+    if event is :tried(_, _) and undone_at is some(since) { pauses.push(now - since) }
+  }))
+
+  // Windows start again a tenth of one after an undo, so that's when the first ends after a wait.
+  expect pauses == [1, 2, 4, 8, 16, 32, 32, 32].map(times => first_wait * times + 100ms)
+}
+
 test is_improvement {
   1000, 900  => true
   1000, 901  => false
