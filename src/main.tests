@@ -2,7 +2,9 @@
 import glue
 import sim
 import unix { SignalKind }
-import server/scenarios { CommandResult, main_host, run_command, start_command, wait, write_file }
+import server/scenarios {
+  CommandResult, HostProcess, main_host, run_command, start_command, wait, write_file,
+}
 import ./scheduler { Counters, Scheduler }
 import ./simulated { FakeProcess }
 
@@ -221,6 +223,65 @@ test "a thread that can't be restored is reported" with scenarios {
   })
 }
 
+// How much of a window a thread spent running and queued, in percent.
+type Shares = (Int, Int)
+
+fn write_counters(tid: Int, windows: [Shares]) {
+  (running, queued) = (windows.sum(shares => shares.0), windows.sum(shares => shares.1))
+  write_file("/proc/70/task/{tid}/schedstat", "{running * 10_000_000} {queued * 10_000_000} 1\n")
+}
+
+// Each thread is given as its shares before a trial, and during it unless it exits.
+fn verdict_on(threads: [(Shares, Shares?)]) -> Text {
+  sim.set_max_delay(0ms)
+  write_file("/sys/devices/system/cpu/online", "0-3\n")
+  for at in 0..threads.size { write_thread(70 + at, "track", state: "S") }
+  for at in 0..threads.size { write_counters(70 + at, []) }
+  process = start_command("70 --cpus 2-3")
+  wait(500ms)
+  for at, (before, _) in threads { write_counters(70 + at, [before]) }
+  wait(1s)
+  for at, (before, during) in threads {
+    if during is some(shares) {
+      write_counters(70 + at, [before, shares])
+    } else {
+      write_thread(70 + at, "track", state: "Z")
+    }
+  }
+
+  wait(1s)
+  process.stdout().lines().filter_map(line => line.strip_prefix("[2.1s] ")).join("\n")
+}
+
+test "a trial gets no credit for a thread that exits" with scenarios {
+  (queued, verdict) = each(
+    (36, "kept: queueing went from 90.0% to 36.0%"),
+    (37, "undone: queueing went from 90.0% to 37.0%, but demand fell"),
+  )
+
+  scenarios.run(main, autostart: false, () => {
+    expect verdict_on([((40, 40), (40, queued)), ((40, 50), none)]) == verdict
+  })
+}
+
+test "a quiet thread's rise in queueing still counts against a trial" with scenarios {
+  scenarios.run(main, autostart: false, () => {
+    expect verdict_on([((40, 40), (40, 0)), ((40, 50), (0, 100))])
+      == "undone: queueing went from 90.0% to 100.0%"
+  })
+}
+
+test "a thread has gone quiet if it runs less than half as much" with scenarios {
+  (running, verdict) = each(
+    (20, "kept: queueing went from 50.0% to 10.0%"),
+    (19, "undone: queueing went from 50.0% to 10.0%, but demand fell"),
+  )
+
+  scenarios.run(main, autostart: false, () => {
+    expect verdict_on([((40, 50), (running, 10))]) == verdict
+  })
+}
+
 // What follows runs main on a FakeProcess, whose queueing depends on where its threads are put.
 // main can't see that fake, so the scene carries moves to it, and writes its state to /proc.
 
@@ -236,12 +297,13 @@ fn write_living_threads() {
   }
 }
 
-fn start_tuning(options: Str) {
+fn start_tuning(options: Str) -> HostProcess {
   sim.set_max_delay(0ms)
   write_file("/sys/devices/system/cpu/online", "0-3\n")
   write_living_threads()
-  _ = start_command("70 {options}")
+  process = start_command("70 {options}")
   wait(1ms)
+  process
 }
 
 // Returns the threads' masks at the end. corefit scans on a tick, so /proc is written a millisecond
@@ -266,7 +328,7 @@ test "a thread stays put for the time that --settle gives, and no longer" with s
     Scheduler.start(70, "track-left", 60)
     Scheduler.start(71, "track-right", 60)
     Scheduler.start(72, "log", 5)
-    start_tuning("--cpus 1-2 --apart track-* {option}")
+    _ = start_tuning("--cpus 1-2 --apart track-* {option}")
     expect masks_after(1s) == "1 2 1"
     expect masks_after(2s) == "1 2 1"
 
@@ -295,7 +357,7 @@ test "a thread only moves off a processor that's past its --headroom" with scena
     // These queue, so a trial is worth making, but they can't be parted.
     Scheduler.start(72, "cam", 60, mask: "2")
     Scheduler.start(73, "imu", 60, mask: "2")
-    start_tuning("--cpus 1-3 --together cam,imu {option}")
+    _ = start_tuning("--cpus 1-3 --together cam,imu {option}")
     expect masks_after(1s) == masks
   })
 }
@@ -312,7 +374,7 @@ test "no trial starts while queueing is below --tolerate" with scenarios {
   scenarios.run(main, autostart: false, () => {
     Scheduler.start(70, "left", percent, mask: "1")
     Scheduler.start(71, "right", percent, mask: "1")
-    start_tuning("--cpus 1-2 {option}")
+    _ = start_tuning("--cpus 1-2 {option}")
     expect masks_after(1s) == masks
   })
 }
@@ -322,12 +384,25 @@ test "--window times a trial, and --for ends the run" with scenarios {
     Scheduler.start(70, "left", 60, mask: "0-1")
     Scheduler.start(71, "right", 60, mask: "0,3")
     Scheduler.set_outside_load(2, 200)
-    start_tuning("--cpus 2 --window 3s --settle 0s --for 11s")
+    _ = start_tuning("--cpus 2 --window 3s --settle 0s --for 11s")
     expect masks_after(2.9s) == "0-1 0,3"
     expect masks_after(tick) == "2 2"
     expect masks_after(3.2s) == "2 2"
     expect masks_after(tick) == "0-1 0,3"
     expect masks_after(4.6s) == "2 2"
     expect masks_after(tick) == "0-1 0,3"
+  })
+}
+
+test "a worse placement is undone, though demand fell during its trial" with scenarios {
+  scenarios.run(main, autostart: false, () => {
+    Scheduler.start(70, "track-left", 63, mask: "1")
+    Scheduler.start(71, "track-right", 63, mask: "2")
+    for tid in 72..=74 { Scheduler.start(tid, "mapping", 50, mask: "3") }
+    process = start_tuning("--cpus 1")
+    expect masks_after(1s) == "1 1 1 1 1"
+    for tid in 72..=74 { Scheduler.set_demand(tid, 0) }
+    expect masks_after(1.1s) == "1 2 3 3 3"
+    expect process.stdout().contains("undone: queueing went from 50.0% to 26.0%, but demand fell\n")
   })
 }

@@ -72,7 +72,7 @@ def wait_for(tool, event):
     for line in tool.stdout:
         print(line.lstrip("\n"), end="")
         if f"] {event}" in line:
-            return
+            return line
     raise AssertionError(f"it ended before '{event}'")
 
 
@@ -115,6 +115,25 @@ def test_a_trial_that_makes_things_worse_is_undone():
         with corefit(load, f"--cpus {FIRST} --for 60s") as tool:
             wait_for(tool, "undone")
             assert load.has_only({FIRST, SECOND})
+            stop(tool)
+
+
+def test_a_worse_placement_is_undone_though_demand_fell():
+    if len(EVERY_CPU) < 3:
+        return
+    one, two, three = sorted(EVERY_CPU)[-3:]
+    mappers = ["map-a", "map-b", "map-c"]
+    with workload({three}, "start track 63 2", *(f"start {name} 50" for name in mappers)) as load:
+        for tid, cpu in zip(load.masks_by_id("track"), (one, two)):
+            os.sched_setaffinity(tid, {cpu})
+        originals = load.masks_by_id()
+        with corefit(load, f"--cpus {one} --for 60s") as tool:
+            wait_for(tool, "trial")
+            for name in mappers:
+                load.tell(f"demand {name} 0")
+            verdict = wait_for(tool, "")
+            assert "] undone" in verdict and verdict.endswith(", but demand fell\n"), verdict
+            assert load.masks_by_id() == originals
             stop(tool)
 
 
