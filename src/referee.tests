@@ -14,17 +14,21 @@ pub data Terms {
   window: Duration,
 }
 
+// Of the time since the scan before.
+data Shares { running: Int = 0, queued: Int = 0 }
+
 data Record {
   name: Text,
   mask: CpuSet,
   original: CpuSet,
   counters: Counters = Counters { running: 0, queued: 0 },
   is_runnable: Bool = false,
+  shares: Shares = Shares {},
   moved_at: MonotonicTime? = none,
   before_trial: CpuSet? = none,
 }
 
-data Trial { began: MonotonicTime, queueing: Int }
+data Trial { began: MonotonicTime, queueing: Int, records: Map<ThreadId, Record> }
 
 pub type Referee {
   terms: Terms,
@@ -65,12 +69,16 @@ fn Referee.inherited_original(self, sample: Sample) -> CpuSet {
 }
 
 // The counters can jump either way at an exec, but a thread can't use more time than has passed.
-fn queued_share(record: Record, sample: Sample, elapsed: Duration) -> Int {
+fn shares_since(record: Record, sample: Sample, elapsed: Duration) -> Shares {
+  if elapsed == 0s { return Shares {} }
   (before, after) = (record.counters, sample.counters)
-  if record.is_runnable and sample.is_runnable and before == after { return 10_000 }
-  running = (after.running - before.running) * 10_000 / elapsed.micros()
+  if record.is_runnable and sample.is_runnable and before == after {
+    return Shares { queued: 10_000 }
+  }
+
+  running = ((after.running - before.running) * 10_000 / elapsed.micros()).clamp(0, 10_000)
   queued = (after.queued - before.queued) * 10_000 / elapsed.micros()
-  queued.clamp(0, 10_000 - running.clamp(0, 10_000))
+  Shares { running, queued: queued.clamp(0, 10_000 - running) }
 }
 
 fn Referee.observe(edit self, scan: Scan) {
@@ -85,7 +93,8 @@ fn Referee.observe(edit self, scan: Scan) {
   for sample in scan.seen {
     record = @records.get(sample.id)
       else Record { name: "", mask: sample.mask, original: @inherited_original(sample) }
-    if elapsed > 0s { @queueing += queued_share(record, sample, elapsed) }
+    shares = shares_since(record, sample, elapsed)
+    @queueing += shares.queued
 
     may_be_exec = survivors == 1 and sample.mask != record.mask
     own = if may_be_exec { @inherited_original(sample) } else { sample.mask }
@@ -96,6 +105,7 @@ fn Referee.observe(edit self, scan: Scan) {
       original: if record.mask == record.original { own } else { record.original },
       counters: sample.counters,
       is_runnable: sample.is_runnable,
+      shares,
     }
   }
 
@@ -125,11 +135,25 @@ fn Referee.are_originals(self, changes: [MaskChange]) -> Bool {
   changes.all(change => @records.get(change.thread)?.original == change.to)
 }
 
-// Rule 4: a trial is kept just if queueing fell by a tenth.
+fn fell_by_a_tenth(before: Int, after: Int) -> Bool { after < before and after * 10 <= before * 9 }
+
+// Whatever a quiet thread's queueing fell by is taken off the total that the trial has to beat.
+fn Referee.has_earned_keeping(self, trial: Trial) -> Bool {
+  var to_beat = trial.queueing
+  for id, was in trial.records {
+    now = @records.get(id)?.shares else Shares {}
+    is_quiet = not @records.has(id) or now.running * 2 < was.shares.running
+    if is_quiet and now.queued < was.shares.queued { to_beat -= was.shares.queued - now.queued }
+  }
+
+  fell_by_a_tenth(to_beat, @queueing)
+}
+
+// Rule 4: a trial is kept just if queueing fell by a tenth, with no credit for quiet threads.
 fn Referee.close_trial(edit self, before: Int, after: Int, is_kept: Bool) {
   trial = @trial.take() else panic("no trial was open")
   expect (before, after) == (trial.queueing, @queueing)
-  expect is_kept == (after < before and after * 10 <= before * 9)
+  expect is_kept == @has_earned_keeping(trial)
   for _, edit record in @records { record.before_trial = none }
 }
 
@@ -143,7 +167,7 @@ fn Referee.check_event(edit self, event: Event, changes: [MaskChange]) {
   match event {
     :tried(_, _) => {
       expect @trial is none and @is_lawful()
-      @trial = Trial { began: @now, queueing: @queueing }
+      @trial = Trial { began: @now, queueing: @queueing, records: @records }
     }
     :kept(before, after) => {
       @close_trial(before, after, is_kept: true)
@@ -180,7 +204,7 @@ fn Referee.check_deadlines(edit self, could_repair: Bool) {
   var is_extended = false
   if @trial is some(trial) and @now - trial.began > @terms.window / 10 {
     expect @now - trial.began == @terms.window + @terms.window / 10
-    expect @queueing * 10 <= trial.queueing * 9 and @records.any((_, each) => each.is_runnable)
+    expect @has_earned_keeping(trial) and @records.any((_, each) => each.is_runnable)
     is_extended = true
   }
 
