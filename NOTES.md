@@ -2,13 +2,12 @@
 
 ## Open questions about the spec
 - **Should other processes' load be planned for?** It isn't. If another process starts work on a tracker's processor, the tracker stays pinned there and queues, even beside an idle processor that's allowed. The alternative is to read each processor's load from /proc/stat, and pack around it.
-- **Should a trial get the credit when demand falls during it?** It does, since only the queueing is compared. So a placement that's worse can be kept if threads went idle or exited in its window. The alternative is to undo and repeat a trial whose demand has changed much.
 
 ## Rules that must always hold
 1. Threads that I asked to keep apart are never placed on one processor, and threads that I asked to keep together are never placed on two.
 2. No thread is placed on a processor that I didn't allow.
 3. A thread that has moved stays put for its settling time, unless its trial is undone or corefit exits.
-4. A trial that doesn't improve queueing is undone.
+4. A trial is only kept if queueing fell by a tenth, with no credit for threads that went quiet. Any other is undone.
 5. When corefit exits normally, which includes SIGINT, SIGTERM, SIGHUP, SIGQUIT, SIGUSR1, SIGUSR2 and SIGXCPU, every surviving thread has its original setting back.
 6. No thread of another process is touched.
 
@@ -18,7 +17,8 @@
 - If a kept placement stops obeying the rules, because a thread starts, is renamed or is moved by someone else, corefit repairs it. A repair is kept without a trial.
 - A thread's demand is its running time plus its queueing time. One that's runnable for a whole window and never runs counts as queued throughout.
 - A trial only moves a placed thread to relieve a processor that's past its headroom, and by at least 1%. If the demand doesn't fit, the overload is shared out. A trial that runs into other processes' load fails.
-- A trial is kept if the total queueing falls by a tenth. Its measurement starts a tenth of a window after the moves. Linux only counts a wait when it ends, so if the gain could be no more than waits that are still going on, the trial is judged on a second window instead.
+- A thread has gone quiet if it exited during the trial, or if its running share in the window that's judged is less than half of its share in the window before the trial. For the verdict, its earlier queueing counts as no more than its later queueing, which is 0 if it exited. Reports still give the measured totals, and a trial that only this undoes is a failed trial like any other.
+- A trial's measurement starts a tenth of a window after the moves. Linux only counts a wait when it ends, so if the gain could be no more than waits that are still going on, the trial is judged on a second window instead.
 - After a failed trial, the next waits for the settling time (or a window, if that's longer). The wait doubles with each failure, up to 32 times, and ends early if queueing doubles.
 - An undo, a repair and a release each start a thread's settling time again. A repair waits for any thread that it has to move.
 - Once a scan has found that a placement breaks a rule, it's repaired or wholly released within the settling time (or a window, if that's longer) and 1.1 windows more, apart from a trial's second window and the time that corefit's own work takes.

@@ -403,6 +403,6 @@ test "a worse placement is undone, though demand fell during its trial" with sce
     expect masks_after(1s) == "1 1 1 1 1"
     for tid in 72..=74 { Scheduler.set_demand(tid, 0) }
     expect masks_after(1.1s) == "1 2 3 3 3"
-    expect process.stdout().contains("undone: queueing went from 50.0% to 26.0%, but demand fell\n")
+    expect process.stdout().contains("undone: queueing went from 49.9% to 26.0%, but demand fell\n")
   })
 }

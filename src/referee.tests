@@ -121,7 +121,7 @@ fn Referee.follow(edit self, changes: [MaskChange], event: Event) {
     record = copy @records.get(change.thread) else panic("an unknown thread was moved")
     goes_back = record.before_trial is some(earlier)
       and (change.to == earlier or change.to == record.original)
-    expect @has_settled(record) or (event is :undone(_, _, _) and goes_back)
+    expect @has_settled(record) or (event is :undone(_, _, _, _) and goes_back)
     @records[change.thread] = Record {
       ..record,
       mask: change.to,
@@ -173,7 +173,8 @@ fn Referee.check_event(edit self, event: Event, changes: [MaskChange]) {
       @close_trial(before, after, is_kept: true)
       @is_in_force = @is_lawful()
     }
-    :undone(before, after, _) => {
+    :undone(before, after, shortfall, _) => {
+      expect (shortfall is :lull) == fell_by_a_tenth(before, after)
       expect @is_lawful() or @are_originals(changes)
       expect @records.all((_, record) => {
         record.before_trial is none
@@ -229,7 +230,7 @@ pub fn Referee.check_round(edit self, scan: Scan, events: [Event]) {
   var done = 0
   for event in events {
     moves = match event {
-      :tried(_, moves) | :undone(_, _, moves) | :repaired(moves) | :released(moves) => moves
+      :tried(_, moves) | :undone(_, _, _, moves) | :repaired(moves) | :released(moves) => moves
       :kept(_, _) | :blocked(_) => []
     }
 

@@ -39,7 +39,12 @@ pub fn event(event: Event, elapsed: Duration) -> Text {
   text = match event {
     :tried(before, moves) => with_moves("trial: queueing is {percent(before)}", moves)
     :kept(before, after) => "kept: {change(before, after)}\n"
-    :undone(before, after, moves) => with_moves("undone: {change(before, after)}", moves)
+    :undone(before, after, :too_little_gain, moves) => {
+      with_moves("undone: {change(before, after)}", moves)
+    }
+    :undone(before, after, :lull, moves) => {
+      with_moves("undone: {change(before, after)}, but demand fell", moves)
+    }
     :repaired(moves) => with_moves("repaired: the placement no longer obeyed the rules", moves)
     :released(moves) => with_moves("released: no placement is in force", moves)
     :blocked(obstacle) => "blocked: {obstacle}\n"

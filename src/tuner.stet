@@ -5,7 +5,7 @@ import ./groups { Obstacle }
 import ./packing { Packing }
 import ./roster { BadPlan, Move, Roster, Thread }
 import ./rules { Rules, obeys }
-import ./usage { Share }
+import ./usage { Share, Usage }
 import ./scheduler { Scheduler }
 
 pub data Settings {
@@ -15,11 +15,14 @@ pub data Settings {
   window: Duration,
 }
 
-// The numbers are the total queueing of the process's threads.
+// Why a trial failed. In a lull, queueing fell by enough, but only as threads went quiet.
+pub type Shortfall = too_little_gain | lull
+
+// The numbers are the total queueing of the process's threads, as it was measured.
 pub type Event =
   | tried(before: Int, List<Move>)
   | kept(before: Int, after: Int)
-  | undone(before: Int, after: Int, List<Move>)
+  | undone(before: Int, after: Int, Shortfall, List<Move>)
   | repaired(List<Move>)
   | released(List<Move>)
   | blocked(Obstacle)
@@ -32,11 +35,11 @@ data Setback { queueing: Int, backoff: Int, retry_at: MonotonicTime }
 
 pub type Tuner {
   settings: Settings,
-  is_placed: Bool = false,         // whether a placement has been kept
-  open_trial: Int? = none,         // the queueing that it has to beat
-  setback: Setback? = none,        // from the last trial, if that failed
-  obstacle: Obstacle? = none,      // what stood in the way of the rules in the last window
-  is_trial_overdue: Bool = false,  // whether a repair took the place of the last chance for one
+  is_placed: Bool = false,           // whether a placement has been kept
+  open_trial: List<Thread>? = none,  // the threads, as they were measured just before it
+  setback: Setback? = none,          // from the last trial, if that failed
+  obstacle: Obstacle? = none,        // what stood in the way of the rules in the last window
+  is_trial_overdue: Bool = false,    // whether a repair took the place of the last chance for one
 }
 
 pub fn Tuner.new(settings: Settings) -> Tuner { Tuner { settings } }
@@ -46,13 +49,48 @@ pub fn queueing(threads: [Thread]) -> Int { threads.sum(thread => Int(thread.usa
 // Queueing varies from one window to the next, so it has to fall by a tenth to count.
 fn is_improvement(before: Int, after: Int) -> Bool { after < before and after * 10 <= before * 9 }
 
+// A thread that has gone quiet would have queued less anywhere, so a trial gets no credit for that.
+// It has no later usage if it exited.
+fn queueing_to_beat(earlier: Usage, later: Usage?) -> Int {
+  now = later else return 0
+  is_quiet = now.running * 2 < earlier.running
+  if is_quiet { min(earlier.queued, now.queued) } else { earlier.queued }
+}
+
+fn is_success(before: [Thread], after: [Thread]) -> Bool {
+  proved require after.all_distinct(thread => thread.id)
+  claim result == has_helped(before, after)
+
+  later = Map.of(after, thread => (thread.id, thread.usage))
+  prove every was in before {
+    later.get(was.id) == after.first_where(thread => thread.id == was.id)?.usage
+  }
+
+  prove every was in before {
+    queueing_to_beat(was.usage, later.get(was.id))
+      == was.usage.queued - fall_while_quiet(was, after)
+  }
+
+  to_beat = before.sum(thread => queueing_to_beat(thread.usage, later.get(thread.id)))
+  prove to_beat == before.sum(was => was.usage.queued - fall_while_quiet(was, after))
+  is_improvement(to_beat, queueing(after))
+}
+
 pub spec fn total_queued(threads: [Thread]) -> Int {
   threads.sum(thread => Int(thread.usage.queued))
 }
 
-spec fn has_helped(before: Int, threads: [Thread]) -> Bool {
-  saved = before - total_queued(threads)
-  saved > 0 and saved * 10 >= before
+// How far a thread's queueing fell, if it has exited or now runs less than half as much.
+spec fn fall_while_quiet(was: Thread, threads: [Thread]) -> Int {
+  now = threads.first_where(thread => thread.id == was.id) else return was.usage.queued
+  if 2 * now.usage.running >= was.usage.running { return 0 }
+  max(was.usage.queued - now.usage.queued, 0)
+}
+
+spec fn has_helped(before: [Thread], threads: [Thread]) -> Bool {
+  earlier = before.sum(was => was.usage.queued - fall_while_quiet(was, threads))
+  saved = earlier - total_queued(threads)
+  saved > 0 and saved * 10 >= earlier
 }
 
 fn pack(rules: Rules, roster: Roster) -> Packing {
@@ -86,7 +124,7 @@ fn Tuner.start_trial(edit self, edit roster: Roster) -> Event? {
   placement = propose(@settings, roster)
   moves = roster.place(@settings.rules, placement, is_trial: true)
   if moves.is_empty() { return none }
-  @open_trial = before
+  @open_trial = roster.threads
   :tried(before, moves)
 }
 
@@ -160,16 +198,16 @@ fn Tuner.back_off(edit self, before: Int, roster: Roster) {
   @setback = Setback { queueing: before, backoff, retry_at: roster.scanned_at + pause }
 }
 
-fn Tuner.judge_trial(edit self, edit roster: Roster, before: Int) -> Event {
+fn Tuner.judge_trial(edit self, edit roster: Roster, earlier: [Thread]) -> Event {
   // A trial is undone unless the threads now queue less than they did.
-  claim if succeeds and (old roster.threads).sum(thread => Int(thread.usage.queued)) >= before {
-    result is :undone(_, _, _)
+  claim if succeeds and total_queued(old roster.threads) >= total_queued(earlier) {
+    result is :undone(_, _, _, _)
       and Tuner.undo_trial returned _
       and is_undone(old self, self, old roster.threads, roster.threads)
   }
 
-  after = queueing(roster.threads)
-  if is_improvement(before, after) {
+  (before, after) = (queueing(earlier), queueing(roster.threads))
+  if is_success(earlier, roster.threads) {
     roster.close_trial()
     @is_placed = true
     @setback = none
@@ -179,7 +217,8 @@ fn Tuner.judge_trial(edit self, edit roster: Roster, before: Int) -> Event {
   moves = @undo_trial(edit roster)
   roster.close_trial()
   @back_off(before, roster)
-  :undone(before, after, moves)
+  shortfall: Shortfall = if is_improvement(before, after) { :lull } else { :too_little_gain }
+  :undone(before, after, shortfall, moves)
 }
 
 // Keeps a kept placement within the rules as threads start, are renamed or are moved by others. If
@@ -209,7 +248,8 @@ fn Tuner.step(edit self, edit roster: Roster) -> List<Event> {
   proved require @knows_of_trials(roster)
   claim if succeeds { @knows_of_trials(roster) }
 
-  // An open trial is closed, and it's undone unless queueing has fallen by a tenth.
+  // An open trial is closed, and it's undone unless queueing has fallen by a tenth, with no credit
+  // for threads that went quiet.
   claim if succeeds and old @open_trial is some(before) {
     @open_trial is none
       and if has_helped(before, old roster.threads) {
@@ -219,8 +259,12 @@ fn Tuner.step(edit self, edit roster: Roster) -> List<Event> {
       }
   }
 
-  // A new trial has to beat the queueing that was measured just before it.
-  claim if succeeds and @open_trial is some(before) { before == total_queued(old roster.threads) }
+  // A new trial is judged against what was measured just before it.
+  claim if succeeds and @open_trial is some(before) {
+    before.size == old roster.threads.size and every at, was in old roster.threads {
+      before[at].id == was.id and before[at].usage == was.usage
+    }
+  }
 
   // The roster only excuses a thread from settling while a trial that has failed is being undone.
   spec is_undo = (old @open_trial) is some(before) and not has_helped(before, old roster.threads)
@@ -267,14 +311,10 @@ pub fn measure(edit roster: Roster, time: Duration) -> Bool {
 
 // Linux only counts a wait when it ends, so a thread that's runnable at the end of a window may
 // have been queued whenever it wasn't running.
-fn most_queueing(threads: [Thread]) -> Int {
-  threads.sum(thread => {
-    if thread.reading.is_runnable {
-      usage.whole_cpu - thread.usage.running
-    } else {
-      Int(thread.usage.queued)
-    }
-  })
+fn at_worst(thread: Thread) -> Thread {
+  if not thread.reading.is_runnable { return thread }
+  running = thread.usage.running
+  Thread { ..thread, usage: Usage { running, queued: usage.whole_cpu - running } }
 }
 
 // If a trial's gain may be no more than waits that haven't been counted yet, it gets a second
@@ -293,8 +333,8 @@ fn Tuner.measure_window(self, edit roster: Roster) -> Bool {
 
   if not measure(edit roster, @settings.window) { return false }
   before = @open_trial else return true
-  is_in_doubt = is_improvement(before, queueing(roster.threads))
-    and not is_improvement(before, most_queueing(roster.threads))
+  is_in_doubt =
+    is_success(before, roster.threads) and not is_success(before, roster.threads.map(at_worst))
   not is_in_doubt or measure(edit roster, @settings.window)
 }
 

@@ -1,5 +1,6 @@
 import sim
 import ./rules { make_rules }
+import ./scheduler { ThreadId }
 import ./simulated { FakeProcess }
 
 with Scheduler = FakeProcess.new()
@@ -18,7 +19,7 @@ fn Session.run_for(edit self, time: Duration) -> Text {
     story.push(match event {
       :tried(_, moves) => "tried {moves.size}"
       :kept(_, _) => "kept"
-      :undone(_, _, moves) => "undone {moves.size}"
+      :undone(_, _, _, moves) => "undone {moves.size}"
       :repaired(moves) => "repaired {moves.size}"
       :released(moves) => "released {moves.size}"
       :blocked(obstacle) => "{obstacle}"
@@ -129,7 +130,7 @@ test "the wait after a failed trial doubles up to 32 times the first, and no fur
   var undone_at: MonotonicTime? = none, pauses = List<Duration>()
   tasks.limit_waits(first_wait * 150, () => session.tuner.run(edit session.roster, event => {
     now = Clock.monotonic()
-    if event is :undone(_, _, _) { undone_at = now }
+    if event is :undone(_, _, _, _) { undone_at = now }
     if event is :tried(_, _) and undone_at is some(since) { pauses.push(now - since) }
   }))
 
@@ -142,6 +143,26 @@ test is_improvement {
   1000, 901  => false
   1000, 1000 => false
   0, 0       => false
+}
+
+fn measured(tid: Int, usage: Usage) -> Thread {
+  mask = CpuSet.only(0)
+  Thread { id: ThreadId { tid, started: 0 }, name: "", mask, original: mask, usage }
+}
+
+// The harm, said without the totals. A thread's later usage is none if it exited.
+test "a trial only succeeds if it helped some thread that's still at work" (
+  rows: [(Usage, Usage?); 3],
+) {
+  var before = List<Thread>(), after = List<Thread>()
+  for at, (was, later) in rows {
+    before.push(measured(at + 1, was))
+    if later is some(now) { after.push(measured(at + 1, now)) }
+  }
+
+  expect not is_success(before, after) or rows.any(((was, later)) => {
+    later is some(now) and now.queued < was.queued and now.running * 2 >= was.running
+  })
 }
 
 test "it stops when the process ends" {
