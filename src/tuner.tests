@@ -61,6 +61,32 @@ test "when demand shifts, one thread moves, and only once it has settled" {
   expect Scheduler.masks() == "1 2 2"
 }
 
+test "a tracker moves away from another process's work, once it has settled" {
+  sim.set_max_delay(0ms)
+  (settle, before_move) = each((1s, 0.5s), (10s, 7.5s))
+  Scheduler.start(1, "main", 0, mask: "0")
+  Scheduler.start(2, "track-left", 63, mask: "0")
+  Scheduler.start(3, "track-right", 63, mask: "0")
+  var session = start_session(make_rules("1-3", apart: ["track-*"]), settle)
+  expect session.run_for(3s) == "tried 3, kept"
+  expect Scheduler.masks() == "3 1 2"
+
+  Scheduler.set_outside_load(1, 100)
+  expect session.run_for(before_move) == ""
+  expect session.run_for(3s) == "tried 1, kept"
+  expect Scheduler.masks() == "3 3 2"
+  expect session.run_for(5m) == ""
+}
+
+test "a first placement keeps the trackers away from another process's work" {
+  Scheduler.start(1, "track-left", 63, mask: "0")
+  Scheduler.start(2, "track-right", 63, mask: "0")
+  Scheduler.set_outside_load(1, 100)
+  var session = start_session(make_rules("1-3", apart: ["track-*"]))
+  expect session.run_for(3s) == "tried 2, kept"
+  expect Scheduler.masks() == "2 3"
+}
+
 test "a first placement that doesn't help is undone" {
   Scheduler.start(1, "track-left", 60)
   Scheduler.start(2, "track-right", 60, mask: "0,3")

@@ -137,6 +137,39 @@ def test_a_worse_placement_is_undone_though_demand_fell():
             stop(tool)
 
 
+# A machine with other work of its own may rightly get other placements, so these two only say where
+# the trackers mustn't be.
+def test_a_tracker_moves_away_from_a_renderer():
+    if len(EVERY_CPU) < 4:
+        return
+    home, *allowed = sorted(EVERY_CPU)[-4:]
+    options = f"--cpus {','.join(map(str, allowed))} --apart track-* --settle 1s --for 60s"
+    with workload({home}, "start track-left 63", "start track-right 63") as load:
+        with corefit(load, options) as tool:
+            wait_for(tool, "kept")
+            [taken] = load.masks("track-left")
+            with workload(taken, "start renderer 100") as renderer:
+                wait_until(lambda: load.masks("track-left") != [taken])
+                wait_for(tool, "kept")
+                assert taken not in load.masks("track-left") + load.masks("track-right")
+                assert renderer.has_only(taken)
+                stop(tool)
+        assert load.has_only({home})
+
+
+def test_the_first_trial_avoids_a_renderer():
+    if len(EVERY_CPU) < 4:
+        return
+    home, taken, *free = sorted(EVERY_CPU)[-4:]
+    options = f"--cpus {taken},{free[0]},{free[1]} --apart track-* --for 60s"
+    with workload({taken}, "start renderer 100"), workload({home}, "start track-any 63 2") as load:
+        with corefit(load, options) as tool:
+            wait_for(tool, "trial")
+            assert "] kept" in wait_for(tool, "")
+            assert {taken} not in load.masks("track-any")
+            stop(tool)
+
+
 def test_a_new_thread_is_moved_off_its_rival_and_restored():
     with colliding_trackers() as load:
         with corefit(load, f"--cpus {BOTH} --apart track-right,helper --settle 0s --for 60s") as tool:
