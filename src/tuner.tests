@@ -279,3 +279,22 @@ test "a process that needs a repair in every window still gets its trial" {
   Scheduler.start(5, "stray", 0)
   expect session.run_for(1.5s) == "repaired 1, tried 1"
 }
+
+type Tenths = Int where 0 <= it <= 10
+type TestCpu = Int where 0 <= it <= 3
+type Arrival = Int where 0 <= it <= 8  // in half windows from the start
+
+test "wherever and whenever other work arrives, the trackers stop queueing if there's room" (
+  demands: [Tenths; 2],
+  arrivals: [(TestCpu, Tenths, Arrival); 2],
+) {
+  for at, demand in demands { Scheduler.start(at + 1, "track", demand * 10) }
+  var session = start_session(make_rules("0-3", apart: ["track"]), settle: 2s)
+  for (cpu, load, arrival) in arrivals {
+    _ = session.run_for(500ms * arrival)
+    Scheduler.set_outside_load(cpu, load * 20)
+  }
+
+  _ = session.run_for(20s)
+  expect queueing(session.roster.threads) < session.tuner.settings.tolerance
+}
