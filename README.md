@@ -7,7 +7,7 @@ It needs a C compiler to build, and a kernel with /proc/PID/schedstat (CONFIG_SC
 
     stet build -o out/corefit    # keep out/corefit.foreign beside it
 
-To see the measurements and a plan for process $PID, without changing anything:
+To see the measurements, a plan and each allowed processor's outside load for process $PID, without changing anything:
 
     out/corefit $PID --cpus 2-3 --apart 'track-*' --together cam,imu --dry-run
 
@@ -46,6 +46,15 @@ THREADS is a list of thread ids, names and prefixes, as in `412,imu,track-*`. Th
 **Child processes aren't restored.** One that a pinned thread starts inherits the pin, and keeps it after corefit exits.
 
 To try it without a tracker, build test/workload.c, whose first lines say how to drive it. NOTES.md has the finer rules.
+
+## Other processes' load
+A processor's outside load is the share of the last window that it spent working on anything but this process's threads. A dry run ends with a line for each allowed processor, as in `cpu 1: 98.0% outside load`. If the load can't be read from /proc/stat, corefit warns once and counts it as 0.
+
+It's an estimate: the time that the processor wasn't idle, less the running time of the threads that last ran there. Its limits are these:
+- Linux doesn't say where else a thread ran. If an unpinned one changed processors during the window, its work shows as outside load on those that it left, and hides as much on the last.
+- The work of a thread that exits during the window shows as outside load.
+- It's what other work got, and not what it wanted. A renderer that never sleeps shows as about 50% while it shares with a tracker.
+- Linux counts idle time in steps of 10 ms, so up to 20 ms of a window counts as none. That's 2% of the default window, and 20% of the shortest.
 
 ## What's proved, and what's tested
 **Proved,** about the threads that corefit found in its last scan:

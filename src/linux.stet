@@ -3,7 +3,7 @@ import io
 import system { Disk }
 import ./cpus { CpuSet }
 import ./procfs
-import ./scheduler { Sample, Scheduler, SystemError, ThreadId, Tid }
+import ./scheduler { IdleTimes, Sample, Scheduler, SystemError, ThreadId, Tid }
 import ./syscalls { Syscalls }
 
 pub type Process { main_thread: ThreadId }
@@ -66,6 +66,7 @@ fn read_thread(pid: Tid, tid: Tid) -> Sample? {
     mask: procfs.parse_mask(status) else fail malformed(tid, "status"),
     counters: procfs.parse_schedstat(schedstat) else fail malformed(tid, "schedstat"),
     is_runnable: stat.state == 'R',
+    last_cpu: stat.last_cpu,
     read_at,
   }
 }
@@ -157,9 +158,24 @@ fn Process.move_thread(self, thread: ThreadId, mask: CpuSet) {
   }
 }
 
+fn read_idle_times() -> IdleTimes {
+  contents = read_blocking("/proc/stat") catch e {
+    fail SystemError { message: "can't read {e.unquoted()}" }
+  }
+
+  read_at = Clock.monotonic()
+  by_cpu = procfs.parse_idle_times(contents)
+    else fail SystemError { message: "can't make sense of /proc/stat" }
+  IdleTimes { by_cpu, read_at }
+}
+
 pub Process is Scheduler {
   fn threads(self, known: [Tid]) -> Scheduler.threads {
     :ok(@read_threads(known) catch e { return :failed(e) })
+  }
+
+  fn idle_times(self) -> Scheduler.idle_times {
+    :ok(read_idle_times() catch e { return :failed(e) })
   }
 
   fn set_mask(self, thread: ThreadId, mask: CpuSet) -> Scheduler.set_mask {

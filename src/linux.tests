@@ -7,7 +7,7 @@ with Fs, Disk, FileInfo, FileControl = FakeDisk.new()
 
 fn add_thread(tid: Tid, state: Str = "S") {
   folder = "/proc/70/task/{tid}"
-  Fs.write_file("{folder}/stat", "{tid} (track) {state} {"0 ".repeat(18)}500 0\n")
+  Fs.write_file("{folder}/stat", "{tid} (track) {state} {"0 ".repeat(18)}500 {"0 ".repeat(17)}\n")
   Fs.write_file("{folder}/schedstat", "1000 1000 1\n")
   Fs.write_file("{folder}/status", "Tgid:\t70\nCpus_allowed_list:\t0-3\n")
 }

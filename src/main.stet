@@ -86,7 +86,9 @@ fn dry_run(options: Options) {
     fail SystemError { message: "the process ended before it was measured" }
   }
 
-  io.write_stdout(report.proposal(roster.threads, tuner.propose(options.settings(), roster)))
+  if roster.outside.warning(options.cpus) is some(warning) { _ = complain("warning: {warning}") }
+  plan = report.proposal(roster.threads, tuner.propose(options.settings(), roster))
+  io.write_stdout(plan + report.outside_loads(roster.outside, options.cpus))
 }
 
 const unread_output = "can't write the output: nobody is reading it"

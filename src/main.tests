@@ -24,9 +24,10 @@ FakeSyscalls is Syscalls {
 with Syscalls = FakeSyscalls {}, Scheduler = FakeProcess.new()
 
 // A thread in state R whose counters stand still is starved, and so is queued all of the time.
-fn write_thread(tid: Int, name: Str, state: Str = "R", started: Int = 500) {
+fn write_thread(tid: Int, name: Str, state: Str = "R", started: Int = 500, cpu: Int = 0) {
   folder = "/proc/70/task/{tid}"
-  write_file("{folder}/stat", "{tid} ({name}) {state} {"0 ".repeat(18)}{started} 0\n")
+  fields = "{state} {"0 ".repeat(18)}{started} {"0 ".repeat(16)}{cpu} 0"
+  write_file("{folder}/stat", "{tid} ({name}) {fields}\n")
   write_file("{folder}/schedstat", "1000 1000 1\n")
   write_status(tid, "0-3")
 }
@@ -39,10 +40,17 @@ fn write_status(tid: Int, mask: Str, process: Int = 70) {
   )
 }
 
-// The main thread has exited, and two trackers carry on.
+fn write_idle_times(micros: [Int]) {
+  var contents = ""
+  for cpu, idle in micros { contents.add("cpu{cpu} 0 0 0 {idle / 10_000} 0 0 0 0 0 0\n") }
+  write_file("/proc/stat", contents)
+}
+
+// The main thread has exited, and two trackers carry on. Other work keeps every processor busy.
 fn with_process(scene: fn()) {
   scenarios.run(main, autostart: false, () => {
     write_file("/sys/devices/system/cpu/online", "0-3\n")
+    write_idle_times([0, 0, 0, 0])
     write_thread(70, "main", state: "Z")
     write_thread(71, "track-left")
     write_thread(100, "track-right")
@@ -66,9 +74,22 @@ test "a dry run lists the living threads and a plan, and changes nothing" with s
       TID  NAME         RUNNING  QUEUED  CPUS  PLAN
        71  track-left      0.0%  100.0%  0-3   2
       100  track-right     0.0%  100.0%  0-3   3
+      cpu 2: 100.0% outside load
+      cpu 3: 100.0% outside load
 
       """
     expect affinity_calls() == ""
+  })
+}
+
+test "a dry run warns once if the load can't be read, and counts it as 0" with scenarios {
+  with_process(() => {
+    write_file("/proc/stat", "cpu2 what\n")
+    result = run_command("70 --cpus 3,2 --dry-run")
+    expect result.exit_code == 0
+    expect result.stderr
+      == "corefit: warning: outside load counts as 0: can't make sense of /proc/stat\n"
+    expect result.stdout.ends_with("cpu 2: 0.0% outside load\ncpu 3: 0.0% outside load\n")
   })
 }
 
@@ -291,10 +312,12 @@ fn write_living_threads() {
   for sample in scheduler.scan([]) {
     tid = sample.id.tid
     Counters { running, queued } = sample.counters
-    write_thread(tid, sample.name, state: "S")
+    write_thread(tid, sample.name, state: "S", cpu: sample.last_cpu)
     write_file("/proc/70/task/{tid}/schedstat", "{running * 1000} {queued * 1000} 1\n")
     write_status(tid, "{sample.mask}")
   }
+
+  write_idle_times(scheduler.idle_times().by_cpu.values().map(idle => Int(idle)))
 }
 
 fn start_tuning(options: Str) -> HostProcess {
@@ -404,5 +427,23 @@ test "a worse placement is undone, though demand fell during its trial" with sce
     for tid in 72..=74 { Scheduler.set_demand(tid, 0) }
     expect masks_after(1.1s) == "1 2 3 3 3"
     expect process.stdout().contains("undone: queueing went from 49.9% to 26.0%, but demand fell\n")
+  })
+}
+
+test "the process's own work isn't outside load" with scenarios {
+  scenarios.run(main, autostart: false, () => {
+    Scheduler.start(70, "track-left", 63, mask: "1")
+    Scheduler.start(71, "track-right", 63, mask: "2")
+    process = start_tuning("--cpus 1-3 --dry-run")
+    expect masks_after(1s) == "1 2"
+    expect process.stdout() == """
+      TID  NAME         RUNNING  QUEUED  CPUS  PLAN
+       70  track-left     62.9%    0.0%  1     1
+       71  track-right    62.9%    0.0%  2     2
+      cpu 1: 0.0% outside load
+      cpu 2: 0.0% outside load
+      cpu 3: 0.0% outside load
+
+      """
   })
 }

@@ -1,8 +1,8 @@
-// Parses the files in /proc/PID/task/TID, which proc(5) describes.
-import ./cpus { CpuSet }
+// Parses /proc/stat and the files in /proc/PID/task/TID, which proc(5) describes.
+import ./cpus { Cpu, CpuSet }
 import ./scheduler { Counters }
 
-pub data Stat { name: Text, state: u8, started: Size }
+pub data Stat { name: Text, state: u8, started: Size, last_cpu: Cpu }
 
 pub fn Stat.has_exited(self) -> Bool { @state is 'Z' | 'X' }
 
@@ -13,7 +13,8 @@ pub fn parse_stat(contents: [u8]) -> Stat? {
   fields = (try after_name).words().list()
   [state] = try fields.first() else return none
   started = try (try fields.get(19)).parse_digits(10)
-  Stat { name: name.utf8_lossy(), state, started: try Size.of(started) }
+  last_cpu = try Cpu.of(try (try fields.get(36)).parse_digits(10))
+  Stat { name: name.utf8_lossy(), state, started: try Size.of(started), last_cpu }
 }
 
 fn parse_nanoseconds(field: [u8]) -> Size? { Size.of((try field.to_u64()) / 1000) }
@@ -37,3 +38,23 @@ pub fn parse_mask(status: [u8]) -> CpuSet? {
 }
 
 pub fn parse_process_id(status: [u8]) -> Int? { (try status_field(status, "Tgid:")).to_int() }
+
+// /proc/stat counts in hundredths of a second, whatever the kernel's own tick is.
+fn parse_ticks(field: [u8]) -> Size? {
+  Size.of(try (try field.parse_digits(10)).checked_mul(10_000))
+}
+
+// Linux times idleness exactly, but only samples the kinds of work at each tick, which can miss or
+// double a thread that works in frames. A processor that's waiting for a disk is idle too.
+pub fn parse_idle_times(contents: [u8]) -> Map<Cpu, Size>? {
+  var times = Map<Cpu, Size>()
+  for line in contents.split('\n') {
+    rest = line.strip_prefix("cpu") else continue
+    if rest.starts_with(" ") { continue }  // This is the total.
+    [number, _, _, _, idle, iowait, ..] = rest.words().list() else return none
+    cpu = try Cpu.of(try number.parse_digits(10))
+    times[cpu] = try Size.of((try parse_ticks(idle)) + (try parse_ticks(iowait)))
+  }
+
+  times
+}

@@ -1,8 +1,10 @@
-const after_name = " R 1 1 1 0 -1 4194304 148 0 0 0 0 0 0 0 20 0 1 0 17742 2990080 424\n"
+const after_name = " R 1 1 1 0 -1 4194304 148 0 0 0 0 0 0 0 20 0 1 0 17742 2990080 424"
+  + " 18446744073709551615 1 1 1 0 0 0 0 0 0 0 0 0 17 3 0 0 0 0 0\n"
 
 test "a name can hold what separates the fields" {
   name = each("track", "a) Z (b", "", "two\nlines")
-  expect parse_stat("95 ({name}){after_name}") == Stat { name, state: 'R', started: 17742 }
+  expect parse_stat("95 ({name}){after_name}")
+    == Stat { name, state: 'R', started: 17742, last_cpu: 3 }
 }
 
 test "a name that was cut in the middle of a character is still read" {
@@ -20,12 +22,21 @@ test "fields of the status file are found by their whole label" {
   expect parse_mask(status)?.members == [0, 1, 3]
 }
 
+test "each online processor's idle time includes its waits for a disk" {
+  contents =
+    "cpu  9 0 9 507 3 0 9 0 0 0\ncpu0 4 0 4 500 3 0 4 0 0 0\ncpu12 5 0 5 7 0 0 5 0 0 0\nintr 1\n"
+  expect parse_idle_times(contents)?.keys() == [0, 12]
+  expect parse_idle_times(contents)?.values() == [5_030_000, 70_000]
+}
+
 test "a file that's cut short is refused" {
   expect parse_stat(each("", "95 (track", "95 (track) R 1 1")) is none
   expect parse_schedstat("12") is none
+  expect parse_idle_times("cpu0 4 0 4 500") is none
   expect parse_mask("Name:\ttrack\n") is none
 }
 
 test "no contents make a parser panic" (contents: List<u8>) {
   _ = (parse_stat(contents), parse_schedstat(contents), parse_mask(contents))
+  _ = parse_idle_times(concat(["cpu", contents]))
 }

@@ -1,7 +1,8 @@
 // Words what corefit prints. A thread chooses its own name, so names are made safe to show.
 import printf
 import unicode
-import ./cpus { Cpu }
+import ./cpus { Cpu, CpuSet }
+import ./outside { OutsideLoad }
 import ./roster { Move, Thread }
 import ./scheduler { Tid }
 import ./tuner { Event }
@@ -15,6 +16,10 @@ pub fn proposal(threads: [Thread], placement: [Cpu]) -> Text {
   }
 
   unicode.format_table(rows, [:right, :left, :right, :right])
+}
+
+pub fn outside_loads(outside: OutsideLoad, allowed: CpuSet) -> Text {
+  allowed.members.map(cpu => "cpu {cpu}: {percent(outside.on(cpu))} outside load\n").join("")
 }
 
 fn with_moves(headline: Str, moves: [Move]) -> Text {

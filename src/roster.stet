@@ -3,6 +3,7 @@
 import tasks
 import ./cpus { Cpu, CpuSet }
 import ./lineage { Lineage }
+import ./outside { OutsideLoad }
 import ./rules { Rules, obeys }
 import ./scheduler { Sample, Scheduler, SystemError, ThreadId }
 import ./usage { Reading, Usage }
@@ -17,6 +18,7 @@ pub data Thread {
   reading: Reading = usage.unborn,
   read_at: MonotonicTime = MonotonicTime.distant_past(),
   usage: Usage = Usage {},  // between the last two scans
+  last_cpu: Cpu = 0,
 }
 
 // Whether corefit owes the thread its original setting.
@@ -26,6 +28,7 @@ pub type Roster {
   pub readonly threads: List<Thread> = [],  // oldest first
   pub readonly scanned_at: MonotonicTime,
   pub readonly settling_time: Duration,
+  pub readonly outside: OutsideLoad = OutsideLoad.new(),  // between the last two scans
   lineage: Lineage = Lineage.new(),
 }
   // A thread has one record, so it can't be moved under one while it's settling under another.
@@ -89,6 +92,7 @@ fn updated(thread: Thread, sample: Sample) -> Thread {
     reading,
     read_at: sample.read_at,
     usage: usage.between(thread.reading, reading, sample.read_at - thread.read_at),
+    last_cpu: sample.last_cpu,
   }
 }
 
@@ -156,6 +160,7 @@ pub fn Roster.scan(edit self) {
 
   prove every at, thread in @threads { thread.id == samples[at].id }
 
+  @outside.measure(@threads)
   @lineage.forget_before(now)
   @lineage.note(@threads, now)
   @scanned_at = now

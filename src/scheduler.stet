@@ -1,6 +1,6 @@
 // What corefit needs from the operating system, for one process. linux.stet provides it.
 import tasks
-import ./cpus { CpuSet }
+import ./cpus { Cpu, CpuSet }
 
 // The id of a process or a thread. Linux never hands out a larger one.
 pub type Tid = Int where 1 <= it <= 1 << 22
@@ -17,8 +17,12 @@ pub data Sample {
   mask: CpuSet,  // the processors that it may run on
   counters: Counters,
   is_runnable: Bool,  // whether it's running or queued right now
+  last_cpu: Cpu,      // where it last ran
   read_at: MonotonicTime,
 }
+
+// How long each online processor has been idle in all, in microseconds.
+pub data IdleTimes { by_cpu: Map<Cpu, Size>, read_at: MonotonicTime }
 
 pub data SystemError { message: Text }
 
@@ -27,6 +31,8 @@ pub port Scheduler {
   // can skip a thread while others exit, so those in `known` are also looked up one by one.
   threads(known: [Tid]) within forever -> ok(List<Sample>) | failed(SystemError)
     claim if result is :ok(samples) { samples.all_distinct(sample => sample.id) }
+
+  idle_times() within forever -> ok(IdleTimes) | failed(SystemError)
 
   // Sets the processors that a thread may run on. It does nothing if the thread has exited.
   set_mask(thread: ThreadId, mask: CpuSet) within forever -> done | failed(SystemError)
@@ -40,6 +46,15 @@ pub fn scan(known: [Tid]) -> List<Sample> {
     :ok(samples) => samples
     :failed(error) => fail error
     :timed_out | :canceled | :malformed => fail SystemError { message: "can't list the threads" }
+  }
+}
+
+// This is part of a scan, so it runs to its end too.
+pub fn idle_times() -> IdleTimes {
+  match tasks.uncanceled(forever, () => Scheduler.idle_times()) {
+    :ok(times) => times
+    :failed(error) => fail error
+    :timed_out | :canceled | :malformed => fail SystemError { message: "can't read the idle times" }
   }
 }
 

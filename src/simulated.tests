@@ -1,7 +1,7 @@
 // A process on a simulated Linux machine, for the tests of the other modules.
 import sim
 import ./cpus { Cpu, CpuSet }
-import ./scheduler { Counters, Sample, Scheduler, SystemError, ThreadId, Tid }
+import ./scheduler { Counters, IdleTimes, Sample, Scheduler, SystemError, ThreadId, Tid }
 
 pub data FakeThread {
   id: ThreadId,
@@ -25,6 +25,7 @@ pub shared type FakeProcess {
   pub immovable: List<Tid> = [],
   outside_load: Map<Cpu, Int> = Map(),  // what other processes want, in percent
   starved: Set<Cpu> = Set(),            // where another process's real-time thread is running
+  idle: Map<Cpu, Size> = Map(),
   pub scans: List<Scan> = [],
   pub scan_time: Duration = 0s,
   started_count: Size = 0,
@@ -41,6 +42,11 @@ fn FakeProcess.catch_up(edit self) {
   var loads = copy @outside_load
   for thread in @living {
     loads.get_or_insert(thread.mask.members[0], 0) += thread.percent
+  }
+
+  for cpu in 0..4 {
+    busy = if @starved.has(cpu) { 100 } else { min(loads.get(cpu) else 0, 100) }
+    @idle.get_or_insert(cpu, 0) += elapsed * (100 - busy) / 100
   }
 
   for edit thread in @living {
@@ -126,6 +132,11 @@ pub FakeProcess is Scheduler {
     :done
   }
 
+  fn idle_times(edit self) -> Scheduler.idle_times {
+    @catch_up()
+    :ok(IdleTimes { by_cpu: @idle, read_at: Clock.monotonic() })
+  }
+
   fn threads(edit self, known: [Tid]) -> Scheduler.threads {
     if @scan_time > 0s { Sim.delay(@scan_time.ms()) }
     @catch_up()
@@ -136,6 +147,7 @@ pub FakeProcess is Scheduler {
       mask: thread.mask,
       counters: thread.counters,
       is_runnable: thread.waiting > 0,
+      last_cpu: thread.mask.members[0],
       read_at: Clock.monotonic(),
     })
 

@@ -20,7 +20,7 @@ pub const unborn = Reading { counters: Counters { running: 0, queued: 0 }, is_ru
 // Linux adds a whole wait to the counter when it ends, so a window can be charged for more time
 // than it had. A counter can also fall, when a thread calls exec and takes over the main thread's
 // id.
-fn share_of(before: Size, after: Size, window: Duration) -> Share {
+pub fn share_of(before: Size, after: Size, window: Duration) -> Share {
   if after <= before { return 0 }
   if after - before >= window.micros() { return whole_cpu }
   Share(Int(i128(after - before) * whole_cpu / window.micros()))

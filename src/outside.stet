@@ -1,0 +1,59 @@
+// Measures outside load, which is the share of the last window that a processor spent working on
+// anything but this process's threads.
+import ./cpus { Cpu, CpuSet }
+import ./roster { Thread }
+import ./scheduler { IdleTimes, SystemError }
+import ./usage { Share, share_of, whole_cpu }
+
+// Linux gives idle time as two counters, each in steps of 10 ms. A load that's no more than that
+// counts as none, or rounding would decide between processors that are equally idle.
+const rounding_micros = 20_000
+
+pub type OutsideLoad {
+  idle: IdleTimes? = none,  // at the end of the last window
+  by_cpu: Map<Cpu, Share> = Map(),
+  last_error: SystemError? = none,
+}
+
+pub fn OutsideLoad.new() -> OutsideLoad { OutsideLoad {} }
+
+// A load that couldn't be read counts as 0.
+pub fn OutsideLoad.on(self, cpu: Cpu) -> Share { @by_cpu.get(cpu) else 0 }
+
+// Returns a warning if any of these processors' loads couldn't be read.
+pub fn OutsideLoad.warning(self, wanted: CpuSet) -> Text? {
+  cpu = try wanted.members.first_where(cpu => not @by_cpu.has(cpu))
+  reason = @last_error?.message else "Linux gives no times for processor {cpu}"
+  "outside load counts as 0: {reason}"
+}
+
+// Linux doesn't say where a thread did its running, so it's all put down to where it last ran.
+fn loads_between(before: IdleTimes, after: IdleTimes, threads: [Thread]) -> Map<Cpu, Share> {
+  var own = Map<Cpu, Int>()
+  for thread in threads {
+    own.get_or_insert(thread.last_cpu, 0) += thread.usage.running
+  }
+
+  window = after.read_at - before.read_at
+  var loads = Map<Cpu, Share>()
+  for cpu, idle in after.by_cpu {
+    earlier = before.by_cpu.get(cpu) else continue
+    load = whole_cpu - share_of(earlier, idle, window) - (own.get(cpu) else 0)
+    loads[cpu] = if load > share_of(0, rounding_micros, window) { Share(load) } else { 0 }
+  }
+
+  loads
+}
+
+// Ends one window and starts the next. The threads have just been measured over the same window.
+pub fn OutsideLoad.measure(edit self, threads: [Thread]) {
+  earlier = @idle.take()
+  @by_cpu = Map()
+  now = scheduler.idle_times() catch e {
+    @last_error = e
+    return
+  }
+
+  if earlier is some(before) { @by_cpu = loads_between(before, now, threads) }
+  @idle = now
+}
