@@ -1,7 +1,7 @@
 # Notes
 
 ## Open questions about the spec
-- **Should other processes' load be planned for?** It isn't. If another process starts work on a tracker's processor, the tracker stays pinned there and queues, even beside an idle processor that's allowed. The alternative is to read each processor's load from /proc/stat, and pack around it.
+None.
 
 ## Rules that must always hold
 1. Threads that I asked to keep apart are never placed on one processor, and threads that I asked to keep together are never placed on two.
@@ -10,13 +10,15 @@
 4. A trial is only kept if queueing fell by a tenth, with no credit for threads that went quiet. Any other is undone.
 5. When corefit exits normally, which includes SIGINT, SIGTERM, SIGHUP, SIGQUIT, SIGUSR1, SIGUSR2 and SIGXCPU, every surviving thread has its original setting back.
 6. No thread of another process is touched.
+7. Moving away from outside load never breaks my rules or a thread's settling time, and touches no other process. It's an ordinary trial.
 
 ## Other rules
 - A placement pins every thread to one processor, including idle threads and those that no rule names. A processor is a logical one, so two hyperthreads of a core count as apart.
 - A process that hardly queues, or whose first trial fails, keeps its own settings, which needn't obey the rules. The rules bind the placements that corefit applies, and not the settings that it found.
 - If a kept placement stops obeying the rules, because a thread starts, is renamed or is moved by someone else, corefit repairs it. A repair is kept without a trial.
 - A thread's demand is its running time plus its queueing time. One that's runnable for a whole window and never runs counts as queued throughout.
-- A trial only moves a placed thread to relieve a processor that's past its headroom, and by at least 1%. If the demand doesn't fit, the overload is shared out. A trial that runs into other processes' load fails.
+- A trial only moves a placed thread to relieve a processor that's past its headroom, and by at least 1%. If the demand doesn't fit, the overload is shared out.
+- Outside load counts against the headroom, as load that can't be moved, wherever corefit chooses a processor: in a dry run, a trial, a repair or an undo that has to be amended. An idle thread isn't moved just to escape it, and nor is a group of them.
 - A thread has gone quiet if it exited during the trial, or if its running share in the window that's judged is less than half of its share in the window before the trial. For the verdict, its earlier queueing counts as no more than its later queueing, which is 0 if it exited. Reports still give the measured totals, and a trial that only this undoes is a failed trial like any other.
 - A trial's measurement starts a tenth of a window after the moves. Linux only counts a wait when it ends, so if the gain could be no more than waits that are still going on, the trial is judged on a second window instead.
 - After a failed trial, the next waits for the settling time (or a window, if that's longer). The wait doubles with each failure, up to 32 times, and ends early if queueing doubles.

@@ -48,7 +48,7 @@ THREADS is a list of thread ids, names and prefixes, as in `412,imu,track-*`. Th
 To try it without a tracker, build test/workload.c, whose first lines say how to drive it. NOTES.md has the finer rules.
 
 ## Other processes' load
-A processor's outside load is the share of the last window that it spent working on anything but this process's threads. A dry run ends with a line for each allowed processor, as in `cpu 1: 98.0% outside load`. If the load can't be read from /proc/stat, corefit warns once and counts it as 0.
+A processor's outside load is the share of the last window that it spent working on anything but this process's threads. It counts against the headroom wherever corefit chooses a processor, so a tracker that queues behind a renderer is moved away by an ordinary trial. A dry run ends with a line for each allowed processor, as in `cpu 1: 98.0% outside load`. If the load can't be read from /proc/stat, corefit warns once and counts it as 0.
 
 It's an estimate: the time that the processor wasn't idle, less the running time of the threads that last ran there. Its limits are these:
 - Linux doesn't say where else a thread ran. If an unpinned one changed processors during the window, its work shows as outside load on those that it left, and hides as much on the last.

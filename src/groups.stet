@@ -2,6 +2,7 @@
 import graph
 import ./roster { Thread }
 import ./rules { Rule, Rules }
+import ./usage { Share }
 
 // A position in the list of allowed processors.
 pub type Slot = Size
@@ -11,6 +12,7 @@ pub data Group {
   homes: List<Slot> = [],        // one for each member that's pinned to an allowed processor
   apart_rules: List<Size> = [],  // the positions of those that cover a member
   demand: Int = 0,
+  idle_count: Int = 0,     // how much of that only stands for idle members
   fixed_at: Slot? = none,  // where it has to stay, because a member may not move
 }
 
@@ -39,8 +41,10 @@ pub fn Group.moves_to(self, slot: Slot) -> Int {
   @members.size - @homes.count(home => home == slot)
 }
 
-// The slot that most of its members are in.
-pub fn Group.home(self) -> Slot? { Set.of(@homes).keys().min_by(home => @moves_to(home)) }
+// The slot that most of its members are in. Of several, it's the one with the least outside load.
+pub fn Group.home(self, outside: [Share]) -> Slot? {
+  Set.of(@homes).keys().min_by(home => (@moves_to(home), outside[home]))
+}
 
 fn covered_by(rule: Rule, threads: [Thread]) -> List<Size> {
   var covered = List<Size>()
@@ -69,6 +73,7 @@ pub fn form(rules: Rules, threads: [Thread], is_fixed: fn(Thread) -> Bool) -> Li
     edit group = groups.get_or_insert(sets.find(at), Group {})
     group.members.push(at)
     group.demand += max(thread.usage.demand(), 1)  // Even idle threads should spread out.
+    if thread.usage.demand() == 0 { group.idle_count += 1 }
     home = slot_of(thread, rules)
     if home is some(slot) { group.homes.push(slot) }
     if is_fixed(thread) {

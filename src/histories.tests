@@ -55,6 +55,7 @@ type Happening =
   | shift(Pick, Percent)
   | drift(Pick, Mask)
   | outside_load(Pick, Percent)
+  | hide_load(Bool)
   | starve(Pick, Bool)
   | nothing
 
@@ -78,6 +79,7 @@ fn play(happening: Happening) {
     :shift(pick, percent) => Scheduler.set_demand(picked(pick), percent)
     :drift(pick, mask) => Scheduler.pin(picked(pick), mask.text)
     :outside_load(cpu, percent) => Scheduler.set_outside_load(cpu, 2 * percent)
+    :hide_load(is_hidden) => Scheduler.hides_load = is_hidden
     :starve(cpu, is_starved) => Scheduler.set_starved(cpu, is_starved)
     :nothing => {}
   }

@@ -74,7 +74,7 @@ fn first_scan(options: Options) -> Roster {
     _ = complain("warning: no thread matches {selector} yet")
   }
 
-  _ = packing.pack(rules, roster.threads, _ => false)
+  _ = packing.pack(rules, roster.threads, roster.outside.on(rules.allowed), _ => false)
   roster
 }
 

@@ -447,3 +447,22 @@ test "the process's own work isn't outside load" with scenarios {
       """
   })
 }
+
+test "a dry run plans around a renderer" with scenarios {
+  scenarios.run(main, autostart: false, () => {
+    Scheduler.start(70, "track-left", 63, mask: "0")
+    Scheduler.start(71, "track-right", 63, mask: "0")
+    Scheduler.set_outside_load(1, 100)
+    process = start_tuning("--cpus 1-3 --apart track-* --dry-run")
+    expect masks_after(1s) == "0 0"
+    expect process.stdout() == """
+      TID  NAME         RUNNING  QUEUED  CPUS  PLAN
+       70  track-left     50.0%   13.0%  0     2
+       71  track-right    50.0%   13.0%  0     3
+      cpu 1: 100.0% outside load
+      cpu 2: 0.0% outside load
+      cpu 3: 0.0% outside load
+
+      """
+  })
+}

@@ -17,8 +17,10 @@ pub type OutsideLoad {
 
 pub fn OutsideLoad.new() -> OutsideLoad { OutsideLoad {} }
 
-// A load that couldn't be read counts as 0.
-pub fn OutsideLoad.on(self, cpu: Cpu) -> Share { @by_cpu.get(cpu) else 0 }
+// Returns the load on each of these processors. One that couldn't be read counts as 0.
+pub fn OutsideLoad.on(self, wanted: CpuSet) -> List<Share> {
+  wanted.members.map(cpu => @by_cpu.get(cpu) else 0)
+}
 
 // Returns a warning if any of these processors' loads couldn't be read.
 pub fn OutsideLoad.warning(self, wanted: CpuSet) -> Text? {

@@ -13,10 +13,10 @@ fn first_scan() -> Roster {
 }
 
 // Returns the load on each of the four processors in the next second.
-fn next_loads(edit roster: Roster) -> List<Int> {
+fn next_loads(edit roster: Roster) -> List<Share> {
   _ = tasks.sleep(1s)
   roster.scan()
-  List.filled_by(4, cpu => Int(roster.outside.on(cpu)))
+  roster.outside.on(cpu_set("0-3"))
 }
 
 test "outside load is the time that a processor spent on anything but this process" {

@@ -5,7 +5,7 @@ import ./cpus { Cpu }
 import ./groups { Group, Obstacle, Slot }
 import ./roster { Thread }
 import ./rules { Rules }
-import ./usage
+import ./usage { Share }
 
 // Overlapping rules make this graph coloring, so the search needs a limit. It counts the slots that
 // were looked at on the way to dead ends, and this many take about a second.
@@ -15,7 +15,7 @@ pub type Packing {
   cpus: List<Cpu>,
   groups: List<Group>,
   slots: List<Slot?>,          // where each group is
-  loads: List<Int>,            // the demand in each slot
+  loads: List<Int>,            // the demand in each slot, with its outside load
   holders: List<List<Size?>>,  // for each --apart rule, which of its groups is in each slot
 }
 
@@ -70,9 +70,9 @@ fn Packing.search(edit self, waiting: [Size], edit work: Int) -> Bool {
 }
 
 // Of two groups that may not share their home, the larger one stays, or else the older.
-fn Packing.keep_at_home(edit self, movable: [Size]) {
+fn Packing.keep_at_home(edit self, movable: [Size], outside: [Share]) {
   for group in movable.sorted_by(group => -@groups[group].members.size) {
-    if @groups[group].home() is some(home) and @fits(group, home) { @put(group, home) }
+    if @groups[group].home(outside) is some(home) and @fits(group, home) { @put(group, home) }
   }
 }
 
@@ -85,14 +85,19 @@ fn Packing.place_ruled(edit self, ruled: [Size]) {
   if not @search(ruled, edit work) { fail Obstacle.unsolvable }
 }
 
-fn pack_around(rules: Rules, threads: [Thread], is_fixed: fn(Thread) -> Bool) -> Packing {
+fn pack_around(
+  rules: Rules,
+  threads: [Thread],
+  outside: [Share],
+  is_fixed: fn(Thread) -> Bool,
+) -> Packing {
   all = groups.form(rules, threads, is_fixed)
   cpus = rules.allowed.members
   var packing = Packing {
     cpus,
     groups: all,
     slots: List.filled(all.size, none),
-    loads: List.filled(cpus.size, 0),
+    loads: outside.map(load => Int(load)),
     holders: List.filled_by(rules.apart.size, _ => List.filled(cpus.size, none)),
   }
 
@@ -106,7 +111,7 @@ fn pack_around(rules: Rules, threads: [Thread], is_fixed: fn(Thread) -> Bool) ->
     }
   }
 
-  packing.keep_at_home(movable)
+  packing.keep_at_home(movable, outside)
   heaviest_first = movable.sorted_by(group => -all[group].demand)
   packing.place_ruled(heaviest_first.filter(group => not all[group].apart_rules.is_empty()))
   for group in heaviest_first {
@@ -118,11 +123,19 @@ fn pack_around(rules: Rules, threads: [Thread], is_fixed: fn(Thread) -> Bool) ->
 }
 
 // Only moves the threads that the rules force to move, or that aren't yet on an allowed processor.
-// Fails with :fixed_threads if it's only those that stand in the way.
-pub fn pack(rules: Rules, threads: [Thread], is_fixed: fn(Thread) -> Bool) -> Packing {
-  pack_around(rules, threads, is_fixed) catch obstacle {
+// Fails with :fixed_threads if it's only those that stand in the way. There's an outside load for
+// each allowed processor.
+pub fn pack(
+  rules: Rules,
+  threads: [Thread],
+  outside: [Share],
+  is_fixed: fn(Thread) -> Bool,
+) -> Packing {
+  require outside.size == rules.allowed.members.size
+
+  pack_around(rules, threads, outside, is_fixed) catch obstacle {
     if not threads.any(is_fixed) { fail obstacle }
-    _ = pack_around(rules, threads, _ => false)
+    _ = pack_around(rules, threads, outside, _ => false)
     fail Obstacle.fixed_threads
   }
 }

@@ -16,8 +16,19 @@ fn make_threads(rows: [(Str, Int, Str)]) -> List<Thread> {
   })
 }
 
-fn packed(rules: Rules, rows: [(Str, Int, Str)], fixed: [Str] = []) -> List<Cpu> {
-  pack(rules, make_threads(rows), thread => fixed.has(thread.name)).placement()
+// The outside loads are in percent, and any that are left out are 0.
+fn loads(rules: Rules, outside: [Int] = []) -> List<Share> {
+  List.filled_by(rules.allowed.members.size, slot => (outside.get(slot) else 0) * 100)
+}
+
+fn packed(
+  rules: Rules,
+  rows: [(Str, Int, Str)],
+  fixed: [Str] = [],
+  outside: [Int] = [],
+) -> List<Cpu> {
+  pack(rules, make_threads(rows), loads(rules, outside), thread => fixed.has(thread.name))
+    .placement()
 }
 
 test "unplaced threads are spread over the allowed processors, heaviest first" {
@@ -43,6 +54,14 @@ test "a thread makes way when nothing else meets the rules" {
   rows = [("a", 9, "0"), ("b", 9, "1"), ("c", 9, "0-1")]
   expect packed(rules, rows) == [0, 0, 1]
   expect packed(rules, rows, fixed: ["b"]) == [1, 1, 0]
+}
+
+test "a thread that the rules move goes where there's least outside load" {
+  rows = [("a", 9, "0"), ("b", 9, "0"), ("c", 9, "0-3")]
+  expect packed(make_rules("0-3", apart: ["a,b"]), rows, outside: [90, 50, 30, 25]) == [0, 3, 2]
+
+  rules = make_rules("0-1", together: ["a,b"])
+  expect packed(rules, [("a", 9, "0"), ("b", 9, "1")], outside: [90, 0]) == [1, 1]
 }
 
 test "rules that can't be met are explained" {
@@ -90,11 +109,13 @@ test "finds a placement whenever there is one, and leaves a lawful one alone" (
   apart: RuleSet,
   together: Positions?,
   any_fixed: Bool,
+  outside: [Share; 3],
 ) {
   rules = rules_from(apart, if together is some(rule) { [rule] } else { [] })
   given = starts.map(start => Start { ..start, is_fixed: any_fixed and start.is_fixed })
   lawful = lawful_placements(rules, given)
-  packing = pack(rules, threads_from(given), thread => given[thread.id.tid - 1].is_fixed) catch _ {
+  threads = threads_from(given)
+  packing = pack(rules, threads, outside, thread => given[thread.id.tid - 1].is_fixed) catch _ {
     expect lawful.is_empty()
     return
   }
@@ -106,8 +127,14 @@ test "finds a placement whenever there is one, and leaves a lawful one alone" (
 
 const capacity = 8000
 
-fn relieved(rules: Rules, rows: [(Str, Int, Str)], fixed: [Str] = []) -> List<Cpu> {
-  var packing = pack(rules, make_threads(rows), thread => fixed.has(thread.name))
+fn relieved(
+  rules: Rules,
+  rows: [(Str, Int, Str)],
+  fixed: [Str] = [],
+  outside: [Int] = [],
+) -> List<Cpu> {
+  threads = make_threads(rows)
+  var packing = pack(rules, threads, loads(rules, outside), thread => fixed.has(thread.name))
   packing.relieve(capacity)
   packing.placement()
 }
@@ -130,6 +157,20 @@ test "idle threads aren't moved, even from a full processor" {
   expect relieved(make_rules("0-1"), rows, fixed: ["hog"]) == [0, 0, 1]
 }
 
+test "outside load counts against the headroom" {
+  rows = [("a", 60, "0")]
+  expect relieved(make_rules("0-2"), rows, outside: [20, 10, 0]) == [0]
+  expect relieved(make_rules("0-2"), rows, outside: [21, 10, 0]) == [2]
+  expect relieved(make_rules("0-2"), rows, outside: [40, 40, 90]) == [0]
+  expect relieved(make_rules("0-2"), rows, fixed: ["a"], outside: [100]) == [0]
+}
+
+test "idle threads aren't moved to escape outside load, however many are together" {
+  rules = make_rules("0-1", together: ["idle"])
+  count = each(1, 300)
+  expect relieved(rules, List.filled(count, ("idle", 0, "0")), outside: [100]).all(cpu => cpu == 0)
+}
+
 test "two threads trade places when neither can move alone" {
   rows = [("a", 50, "0"), ("b", 50, "0"), ("c", 30, "1"), ("d", 25, "1")]
   expect relieved(make_rules("0-1", apart: ["a,c", "b,d"]), rows) == [1, 0, 0, 1]
@@ -145,10 +186,10 @@ test "an overload that can't be avoided is shared out" {
   expect [0, 1, 2].all(cpu => placement.count(each => each == cpu) == 3)
 }
 
-fn peak_percent(starts: [Start], placement: [Cpu]) -> Int {
-  var loads = [0; 3]
-  for at, cpu in placement { loads[cpu] += starts[at].demand * 5 }
-  max(loads[0], max(loads[1], loads[2]))
+fn peak_percent(starts: [Start], outside: [Int], placement: [Cpu]) -> Int {
+  var totals = copy outside
+  for at, cpu in placement { totals[cpu] += starts[at].demand * 5 }
+  max(totals[0], max(totals[1], totals[2]))
 }
 
 fn moves_between(a: [Cpu], b: [Cpu]) -> Int { [0, 1, 2, 3, 4].count(at => a[at] != b[at]) }
@@ -157,28 +198,38 @@ test "relief obeys the rules, never raises the peak, and moves one thread if one
   starts: [Start; 5],
   apart: Positions?,
   together: Positions?,
+  others: [Twentieths?; 3],
 ) {
+  outside = others.map(load => (load else 0) * 5)
   rules = rules_from(
     if apart is some(rule) { [rule] } else { [] },
     if together is some(rule) { [rule] } else { [] },
   )
 
   // Start from a lawful placement, so that every move is one of relief's.
-  first = (pack(rules, threads_from(starts), _ => false).placement()) catch _ { return }
+  first = (pack(rules, threads_from(starts), loads(rules), _ => false).placement()) catch _ {
+    return
+  }
+
   given = List.filled_by(5, at => Start { ..starts[at], cpu: first[at] })
-  var packing = pack(rules, threads_from(given), thread => given[thread.id.tid - 1].is_fixed)
+  var packing = pack(
+    rules,
+    threads_from(given),
+    loads(rules, outside),
+    thread => given[thread.id.tid - 1].is_fixed,
+  )
   packing.relieve(capacity)
   after = packing.placement()
 
   lawful = lawful_placements(rules, given)
   expect lawful.has(after)
-  expect peak_percent(given, after) <= peak_percent(given, first)
+  expect peak_percent(given, outside, after) <= peak_percent(given, outside, first)
   fewest = lawful
-    .filter(each => peak_percent(given, each) <= 80)
+    .filter(each => peak_percent(given, outside, each) <= 80)
     .map(each => moves_between(first, each))
     .min()
   if fewest is some(count) and count <= 1 {
-    expect moves_between(first, after) == count and peak_percent(given, after) <= 80
+    expect moves_between(first, after) == count and peak_percent(given, outside, after) <= 80
   }
 }
 
@@ -188,7 +239,7 @@ test "a large machine's threads are spread from one processor, within their rule
     (if at < 64 { "track" } else if at < 70 { "cam" } else { "pool" }, 1 + at % 7, "0")
   }))
 
-  var packing = pack(rules, threads, _ => false)
+  var packing = pack(rules, threads, loads(rules), _ => false)
   packing.relieve(capacity)
   expect rules.permit(threads, packing.placement())
   expect packing.loads.all(load => load <= capacity)
@@ -199,5 +250,5 @@ test "many rules that are easy to meet don't count as too hard" {
   names: [Str] = ["a", "b", "c"]
   rules = make_rules("0-255", apart: names)
   threads = make_threads(List.filled_by(768, at => (names[at % 3], 10, "0-255")))
-  expect rules.permit(threads, pack(rules, threads, _ => false).placement())
+  expect rules.permit(threads, pack(rules, threads, loads(rules), _ => false).placement())
 }

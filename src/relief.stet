@@ -64,7 +64,10 @@ fn Packing.consider(self, step: Step, capacity: Int, edit best: (Merit, Step)?) 
 // Only displaces a group if no simple move helps.
 fn Packing.best_step(self, from: Slot, movable: [Size], capacity: Int) -> Step? {
   lightest_first = @all_slots().filter(slot => slot != from).sorted_by(slot => @loads[slot])
-  leavers = movable.filter(group => @slots[group] == from and @groups[group].demand >= min_relief)
+  leavers = movable.filter(group => {
+    @slots[group] == from and @groups[group].demand - @groups[group].idle_count >= min_relief
+  })
+
   var best: (Merit, Step)? = none
   for group in leavers {
     to = lightest_first.first_where(slot => @fits(group, slot)) else continue

@@ -19,7 +19,12 @@ pub fn proposal(threads: [Thread], placement: [Cpu]) -> Text {
 }
 
 pub fn outside_loads(outside: OutsideLoad, allowed: CpuSet) -> Text {
-  allowed.members.map(cpu => "cpu {cpu}: {percent(outside.on(cpu))} outside load\n").join("")
+  var text = ""
+  for at, load in outside.on(allowed) {
+    text.add("cpu {allowed.members[at]}: {percent(load)} outside load\n")
+  }
+
+  text
 }
 
 fn with_moves(headline: Str, moves: [Move]) -> Text {

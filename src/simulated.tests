@@ -25,6 +25,7 @@ pub shared type FakeProcess {
   pub immovable: List<Tid> = [],
   outside_load: Map<Cpu, Int> = Map(),  // what other processes want, in percent
   starved: Set<Cpu> = Set(),            // where another process's real-time thread is running
+  pub hides_load: Bool = false,         // whether the idle times can't be read
   idle: Map<Cpu, Size> = Map(),
   pub scans: List<Scan> = [],
   pub scan_time: Duration = 0s,
@@ -133,6 +134,7 @@ pub FakeProcess is Scheduler {
   }
 
   fn idle_times(edit self) -> Scheduler.idle_times {
+    if @hides_load { return :failed(SystemError { message: "it's hidden" }) }
     @catch_up()
     :ok(IdleTimes { by_cpu: @idle, read_at: Clock.monotonic() })
   }

@@ -94,7 +94,8 @@ spec fn has_helped(before: [Thread], threads: [Thread]) -> Bool {
 }
 
 fn pack(rules: Rules, roster: Roster) -> Packing {
-  packing.pack(rules, roster.threads, thread => not roster.has_settled(thread))
+  outside = roster.outside.on(rules.allowed)
+  packing.pack(rules, roster.threads, outside, thread => not roster.has_settled(thread))
 }
 
 // The placement that a trial would apply now.
@@ -140,7 +141,7 @@ fn earlier_placement(rules: Rules, roster: Roster) -> List<Cpu> {
   }
 
   packing
-    .pack(rules, threads, thread => {
+    .pack(rules, threads, roster.outside.on(rules.allowed), thread => {
       thread.before_trial is not none or not roster.has_settled(thread)
     })
     .placement()

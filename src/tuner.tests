@@ -40,6 +40,12 @@ fn placed_session() -> Session {
   session
 }
 
+// The planner can't allow for this, so a trial that runs into it fails.
+fn add_unseen_load(cpu: Cpu, percent: Int) {
+  Scheduler.hides_load = true
+  Scheduler.set_outside_load(cpu, percent)
+}
+
 test "a placement that helps is kept, and then nothing moves" {
   var session = placed_session()
   expect session.run_for(5m) == ""
@@ -90,7 +96,7 @@ test "a first placement keeps the trackers away from another process's work" {
 test "a first placement that doesn't help is undone" {
   Scheduler.start(1, "track-left", 60)
   Scheduler.start(2, "track-right", 60, mask: "0,3")
-  Scheduler.set_outside_load(1, 200)
+  add_unseen_load(1, 200)
   var session = start_session(make_rules("1-2"))
   expect session.run_for(3s) == "tried 2, undone 2"
   expect Scheduler.masks() == "0-3 0,3"
@@ -132,7 +138,7 @@ test "a failed trial goes back to the kept placement, and is retried less and le
   var session = placed_session()
   Scheduler.set_demand(2, 10)
   Scheduler.set_demand(3, 55)
-  Scheduler.set_outside_load(2, 90)
+  add_unseen_load(2, 90)
   expect session.run_for(15s) == "tried 1, undone 1"
   expect Scheduler.masks() == "1 2 1"
 
@@ -205,6 +211,17 @@ test "a new thread that inherits its rival's processor is moved at once" {
   expect Scheduler.masks() == "1 1 2"
 }
 
+test "a repair keeps away from another process's work" {
+  Scheduler.start(1, "track-left", 60)
+  Scheduler.start(2, "track-right", 60)
+  var session = start_session(make_rules("0-3", apart: ["track-*"]))
+  expect session.run_for(3s) == "tried 2, kept"
+  Scheduler.set_outside_load(2, 100)
+  Scheduler.spawn(1, 3, "track-new", 0)
+  expect session.run_for(2s) == "repaired 1"
+  expect Scheduler.masks() == "0 1 3"
+}
+
 test "a thread that someone else moves is put back once it has settled" {
   var session = placed_session()
   Scheduler.pin(2, "0")
@@ -228,7 +245,7 @@ test "a trial isn't undone into a placement that now breaks the rules" {
   expect session.run_for(10s) == ""
   Scheduler.set_demand(2, 10)
   Scheduler.set_demand(3, 55)
-  Scheduler.set_outside_load(2, 90)
+  add_unseen_load(2, 90)
   expect session.run_for(2s) == "tried 1"
 
   // There are now three trackers for two processors.
@@ -242,7 +259,7 @@ test "an undo also places the threads that started during the trial" {
   expect session.run_for(10s) == ""
   Scheduler.set_demand(2, 10)
   Scheduler.set_demand(3, 55)
-  Scheduler.set_outside_load(2, 90)
+  add_unseen_load(2, 90)
   expect session.run_for(2s) == "tried 1"
 
   Scheduler.start(4, "stray", 0)
@@ -258,7 +275,7 @@ test "a trial's thread goes back even if it has settled, and another has to make
   expect session.run_for(3s) == "tried 3, kept"
   Scheduler.set_demand(2, 30)
   Scheduler.set_demand(3, 45)
-  Scheduler.set_outside_load(2, 200)
+  add_unseen_load(2, 200)
   expect session.run_for(1.5s) == "tried 1"
   expect Scheduler.masks() == "1 2 2"
 
