@@ -33,6 +33,7 @@ None.
 - Linux moves one thread at a time, so two that trade places share a processor for a moment. A new thread shares its creator's until the next scan.
 - If Linux refuses a move, as for a processor outside the process's cpuset, corefit restores the threads and exits with 1. So it does if its output is closed.
 - While its output is blocked, corefit carries on, and prints the reports later. If 1,000 pile up, it restores the threads and exits with 1. After the restore it waits for its reader, even past `--for`, but after a signal only for about 5 seconds.
+- The warning that outside load can't be read goes to standard error, in its turn among the reports. If that stream can't be opened a second time, a reader who has stopped can hold corefit up there.
 - Threads that each start the next and exit within about 0.1 ms can outrun the scans, and so keep a pin after corefit exits, with or without an error.
 - A second one of rule 5's signals doesn't cut the restore short. SIGINT, SIGUSR1 and SIGUSR2 stop corefit even if they were ignored at the start. After SIGTERM, SIGHUP, SIGQUIT or SIGXCPU, corefit has 30 seconds to restore the threads and exit.
 - Only one corefit can tune a process at a time.

@@ -1,5 +1,6 @@
 import cli
 import io
+import net { Net }
 import sockets
 import system
 import tasks
@@ -104,13 +105,15 @@ fn tune(options: Options, edit roster: Roster) -> Text? {
   claim never uses Stderr
   claim never uses Console
   claim never uses Log
+  claim never uses Net
 
   started_at = Clock.monotonic()
   var tuner = Tuner.new(options.settings())
   tasks.limit_waits(options.duration else forever, () => {
     output.print(report.opening(options.pid, roster.threads))
     tuner.run(edit roster, event => {
-      output.print(report.event(event, Clock.monotonic() - started_at))
+      text = report.event(event, Clock.monotonic() - started_at)
+      if event is :warning(_) { output.warn(text) } else { output.print(text) }
     })
   }) catch e {
     return match e {

@@ -93,6 +93,21 @@ test "a dry run warns once if the load can't be read, and counts it as 0" with s
   })
 }
 
+test "the tuning warns once if the load can't be read, and carries on" with scenarios {
+  readable_for = each(0s, 2.5s)
+  with_process(() => {
+    process = start_command("70 --cpus 2-3 --for 10s")
+    wait(readable_for)
+    main_host().run_function(() => io.remove("/proc/stat") catch e { panic("{e}") })
+    wait(1.5s)
+    warning =
+      "corefit: warning: outside load counts as 0: can't read /proc/stat: no such file or folder\n"
+    expect process.stderr() == warning
+    expect process.wait_for_exit(10s) == 0
+    expect process.stderr() == warning and process.stdout().contains("] trial")
+  })
+}
+
 test "refuses what it can't do, before it changes anything" with scenarios {
   with_process(() => {
     expect run_command("9 --cpus 0") == refusal("there's no process 9")

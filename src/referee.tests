@@ -39,6 +39,7 @@ pub type Referee {
   trial: Trial? = none,
   is_in_force: Bool = false,  // whether there's a kept placement that nothing has disturbed
   broken_since: MonotonicTime? = none,
+  has_warned: Bool = false,
 }
 
 pub fn Referee.new(terms: Terms, start: MonotonicTime) -> Referee { Referee { terms, now: start } }
@@ -195,6 +196,10 @@ fn Referee.check_event(edit self, event: Event, changes: [MaskChange]) {
     }
     :released(_) => { expect not @is_in_force and @are_originals(changes) }
     :blocked(_) => { expect not @is_in_force }
+    :warning(_) => {
+      expect not @has_warned
+      @has_warned = true
+    }
   }
 }
 
@@ -231,7 +236,7 @@ pub fn Referee.check_round(edit self, scan: Scan, events: [Event]) {
   for event in events {
     moves = match event {
       :tried(_, moves) | :undone(_, _, _, moves) | :repaired(moves) | :released(moves) => moves
-      :kept(_, _) | :blocked(_) => []
+      :kept(_, _) | :blocked(_) | :warning(_) => []
     }
 
     changes = scan.changes[done..].first_items(moves.size)

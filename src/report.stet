@@ -58,6 +58,7 @@ pub fn event(event: Event, elapsed: Duration) -> Text {
     :repaired(moves) => with_moves("repaired: the placement no longer obeyed the rules", moves)
     :released(moves) => with_moves("released: no placement is in force", moves)
     :blocked(obstacle) => "blocked: {obstacle}\n"
+    :warning(warning) => return "corefit: warning: {warning}\n"
   }
 
   "[{elapsed.float_seconds().to_fixed(1)}s] {text}"

@@ -26,6 +26,7 @@ pub type Event =
   | repaired(List<Move>)
   | released(List<Move>)
   | blocked(Obstacle)
+  | warning(Text)
 
 // The same demand would lead to the same failed trial, so each failure doubles the wait for the
 // next, up to this many times the first wait.
@@ -40,6 +41,7 @@ pub type Tuner {
   setback: Setback? = none,          // from the last trial, if that failed
   obstacle: Obstacle? = none,        // what stood in the way of the rules in the last window
   is_trial_overdue: Bool = false,    // whether a repair took the place of the last chance for one
+  has_warned: Bool = false,          // whether it has said that outside load couldn't be read
 }
 
 pub fn Tuner.new(settings: Settings) -> Tuner { Tuner { settings } }
@@ -363,6 +365,11 @@ pub fn Tuner.run<E>(edit self, edit roster: Roster, show: fn(Event) fails E) {
   while @measure_window(edit roster) {
     // Neither a step nor a scan leaves a thread in a trial that won't be judged.
     invariant @knows_of_trials(roster)
+
+    if not @has_warned and roster.outside.warning(@settings.rules.allowed) is some(warning) {
+      @has_warned = true
+      show(:warning(warning))
+    }
 
     events = @step(edit roster)
     for event in events { show(event) }

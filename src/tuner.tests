@@ -23,6 +23,7 @@ fn Session.run_for(edit self, time: Duration) -> Text {
       :repaired(moves) => "repaired {moves.size}"
       :released(moves) => "released {moves.size}"
       :blocked(obstacle) => "{obstacle}"
+      :warning(_) => return
     })
   }))
 
