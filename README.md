@@ -50,8 +50,8 @@ To try it without a tracker, build test/workload.c, whose first lines say how to
 ## Other processes' load
 A processor's outside load is the share of the last window that it spent working on anything but this process's threads. It counts against the headroom wherever corefit chooses a processor, so a tracker that queues behind a renderer is moved away by an ordinary trial. A dry run ends with a line for each allowed processor, as in `cpu 1: 98.0% outside load`. If the load can't be read from /proc/stat, corefit warns once and counts it as 0.
 
-It's an estimate: the time that the processor wasn't idle, less the running time of the threads that last ran there. Its limits are these:
-- Linux doesn't say where else a thread ran. If an unpinned one changed processors during the window, its work shows as outside load on those that it left, and hides as much on the last.
+It's an estimate: the time that the processor wasn't idle, less the running time of the threads that last ran there. If they ran for longer than it was busy, the rest is taken off the other processors, in proportion. Its limits are these:
+- Linux doesn't say where else a thread ran. If unpinned ones changed processors during the window, the total is right, but some of it shows on the wrong processors.
 - The work of a thread that exits during the window shows as outside load.
 - It's what other work got, and not what it wanted. A renderer that never sleeps shows as about 50% while it shares with a tracker.
 - Linux counts idle time in steps of 10 ms, so up to 20 ms of a window counts as none. That's 2% of the default window, and 20% of the shortest.

@@ -29,7 +29,9 @@ pub fn OutsideLoad.warning(self, wanted: CpuSet) -> Text? {
   "outside load counts as 0: {reason}"
 }
 
-// Linux doesn't say where a thread did its running, so it's all put down to where it last ran.
+// Linux doesn't say where a thread did its running, so it's put down to where it last ran. If
+// that's more than the processor did in all, the rest is taken off the others, in proportion to
+// their loads.
 fn loads_between(before: IdleTimes, after: IdleTimes, threads: [Thread]) -> Map<Cpu, Share> {
   var own = Map<Cpu, Int>()
   for thread in threads {
@@ -37,11 +39,19 @@ fn loads_between(before: IdleTimes, after: IdleTimes, threads: [Thread]) -> Map<
   }
 
   window = after.read_at - before.read_at
-  var loads = Map<Cpu, Share>()
+  rounding = share_of(0, rounding_micros, window)
+  var loads = Map<Cpu, Share>(), misplaced = 0
   for cpu, idle in after.by_cpu {
     earlier = before.by_cpu.get(cpu) else continue
     load = whole_cpu - share_of(earlier, idle, window) - (own.get(cpu) else 0)
-    loads[cpu] = if load > share_of(0, rounding_micros, window) { Share(load) } else { 0 }
+    loads[cpu] = if load > rounding { Share(load) } else { 0 }
+    if load < -rounding { misplaced -= load }
+  }
+
+  total = loads.values().sum(load => Int(load))
+  for _, edit load in loads {
+    rest = if misplaced < total { load * (total - misplaced) / total } else { 0 }
+    load = if rest > rounding { Share(rest) } else { 0 }
   }
 
   loads

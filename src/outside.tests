@@ -2,8 +2,9 @@ import sim
 import tasks
 import ./cpus { cpu_set }
 import ./roster { Roster }
-import ./scheduler { Scheduler }
+import ./scheduler { Scheduler, ThreadId }
 import ./simulated { FakeProcess }
+import ./usage { Usage }
 
 with Scheduler = FakeProcess.new()
 
@@ -59,6 +60,46 @@ test "a processor that Linux leaves out is worth a warning" {
   _ = next_loads(edit roster)
   expect roster.outside.warning(cpu_set("3-4"))
     == "outside load counts as 0: Linux gives no times for processor 4"
+}
+
+type TestCpu = Int where 0 <= it <= 3
+type Stint = Int where 0 <= it <= 5
+
+// An unpinned thread, with the twentieths of a second that it ran on each of four processors.
+data Roamer { twentieths: [Stint; 4], last_cpu: TestCpu }
+
+// A renderer has had a fifth processor to itself, for this percentage of the second.
+fn loads_among(roamers: [Roamer], renderer: Int) -> List<Share> {
+  busy = List.filled_by(4, cpu => 5 * roamers.sum(roamer => Int(roamer.twentieths[cpu])))
+  var before = IdleTimes { by_cpu: Map(), read_at: Clock.monotonic() }
+  var after = IdleTimes { by_cpu: Map(), read_at: before.read_at + 1s }
+  for cpu, percent in busy + [renderer] {
+    before.by_cpu[cpu] = 0
+    after.by_cpu[cpu] = (100 - percent) * 10_000
+  }
+
+  threads = roamers.map(roamer => Thread {
+    id: ThreadId { tid: 1, started: 0 },
+    name: "",
+    mask: cpu_set("0-3"),
+    original: cpu_set("0-3"),
+    usage: Usage { running: 500 * roamer.twentieths.sum(each => Int(each)) },
+    last_cpu: roamer.last_cpu,
+  })
+
+  loads_between(before, after, threads).values()
+}
+
+test "wherever its threads have run, a process that's alone has no outside load" (
+  roamers: [Roamer; 4],
+) {
+  expect loads_among(roamers, renderer: 0) == [0, 0, 0, 0, 0]
+}
+
+test "a thread that changes processors smears the outside load, but doesn't add to it" {
+  stayer = Roamer { twentieths: [5, 0, 0, 0], last_cpu: 0 }
+  expect loads_among([stayer], renderer: 100) == [0, 0, 0, 0, 10_000]
+  expect loads_among([Roamer { ..stayer, last_cpu: 1 }], renderer: 100) == [2000, 0, 0, 0, 8000]
 }
 
 test "no readings make a load that's out of range" (
