@@ -64,15 +64,16 @@ It's an estimate: the time that the processor wasn't idle, less the running time
 - **Restoring.** The settings found at the start are recorded as the originals, and neither a move nor a scan changes the original of a thread that's away from it. However the tuning ends, short of a crash or a kill, the restore is run. The exit code is then only 0 if a scan after the last move found no thread that's still owed its original. A thread is owed nothing once Linux has accepted its original, so it isn't noticed if Linux gave it only part, as in a cpuset that has shrunk. Inferring the original of a thread that starts later or calls exec, and catching the signals, are only tested.
 - **Other processes.** Just before each move, the thread is looked up in the given process, by its id and its start time, and it's only moved if it's there. Linux has no call that does both at once, so an id that was reused between the two wouldn't be noticed.
 - **Options.** No trial starts while the measured queueing is below `--tolerate`, and the planner is asked for the headroom that `--headroom` gives. A dry run moves nothing.
-- **Output.** The code that tunes never writes to standard output or standard error. That handing its reports to another task doesn't hold it up is only tested.
+- **Output.** The code that tunes never writes to standard output or standard error. That handing its reports to another task doesn't hold it up is only tested, and for a blocked standard error it's only been tried by hand.
 
 The claims about records are each about one scan, move or step, and outside scans and the restore, none of the roster's methods can drop a record or change an original. That they add up over a whole run is tested, and relies on each scan finding every living thread that was known. The proofs would also allow a corefit that never tried a placement, or always stopped with an error.
 
-**Only tested:** reading /proc and finding every thread, the measurements, `--window` and `--for`, that trials start and broken rules are repaired in time, and that the planner finds a placement, leaves the headroom and moves few threads.
+**Only tested:** reading /proc and finding every thread, the measurements, including outside load and its warning, `--window` and `--for`, that trials start and broken rules are repaired in time, and that the planner finds a placement, allows for outside load, leaves the headroom and moves few threads.
 - src/histories.tests tunes a simulated process through random histories, with random rules, settling times and original settings. src/referee.tests checks every scan and move against records of its own, including how long a rule stays broken.
 - src/main.tests runs the whole program on a simulated /proc, and checks what the options do.
 - src/linux.tests reads a /proc that changes or fails partway through a scan.
-- src/packing.tests compares the planner with brute force on small cases.
-- test/real_threads.py runs the built program on up to 3,000 real threads.
+- src/outside.tests checks the estimate of outside load, for pinned and unpinned threads.
+- src/packing.tests compares the planner with brute force on small cases, with and without outside load.
+- test/real_threads.py runs the built program on up to 3,000 real threads, and beside a renderer.
 
 src/syscalls.c, which calls `sched_setaffinity` and `flock`, runs inside the program with no sandbox, and the proofs assume that it behaves.
