@@ -249,6 +249,7 @@ pub fn Roster.place(edit self, rules: Rules, placement: [Cpu], is_trial: Bool) -
 
   // Each move is recorded, and nothing else is.
   claim every at in 0..@threads.size { is_recorded((old @threads)[at], @threads[at], is_trial) }
+  claim if succeeds and result.is_empty() { identical(@threads, old @threads) }
 
   if not rules.permit(@threads, placement) { fail BadPlan.breaks_rules }
   for at, thread in @threads {
