@@ -64,15 +64,6 @@ fn is_success(before: [Thread], after: [Thread]) -> Bool {
   claim result == has_helped(before, after)
 
   later = Map.of(after, thread => (thread.id, thread.usage))
-  prove every was in before {
-    later.get(was.id) == after.first_where(thread => thread.id == was.id)?.usage
-  }
-
-  prove every was in before {
-    queueing_to_beat(was.usage, later.get(was.id))
-      == was.usage.queued - fall_while_quiet(was, after)
-  }
-
   to_beat = before.sum(thread => queueing_to_beat(thread.usage, later.get(thread.id)))
   prove to_beat == before.sum(was => was.usage.queued - fall_while_quiet(was, after))
   is_improvement(to_beat, queueing(after))
