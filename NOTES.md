@@ -1,27 +1,35 @@
 # Notes
 
 ## Open questions about the spec
-None.
+1. Should an idle protected thread be moved off a processor that's past the headroom? I took "idle threads aren't moved for it" to be about the second aim, so the first aim may move one. Otherwise the work beside it would be shared out among the busy protected threads. A trial that does nothing else gains nothing, and is undone.
+2. Do the 5 points of company have to come from one thread's move? I took it that they don't, so three threads of 2% may leave together. A lone one of 2% stays, even in a trial that moves a heavier one.
 
 ## Rules that must always hold
 1. Threads that I asked to keep apart are never placed on one processor, and threads that I asked to keep together are never placed on two.
 2. No thread is placed on a processor that I didn't allow.
 3. A thread that has moved stays put for its settling time, unless its trial is undone or corefit exits.
-4. A trial is only kept if queueing fell by a tenth, with no credit for threads that went quiet. Any other is undone.
+4. A trial is only kept if protected queueing fell by a tenth and by 1 point, or if the total fell by a tenth and no protected thread's queueing rose by more than 2 points. Neither gives credit for threads that went quiet. Any other is undone.
 5. When corefit exits normally, which includes SIGINT, SIGTERM, SIGHUP, SIGQUIT, SIGUSR1, SIGUSR2 and SIGXCPU, every surviving thread has its original setting back.
 6. No thread of another process is touched.
 7. Moving away from outside load never breaks my rules or a thread's settling time, and touches no other process. It's an ordinary trial.
+8. A trial in which a protected thread's queueing rose by more than 2 points is undone, unless protected queueing as a whole fell by a tenth and by 1 point.
+9. Protection never breaks my rules or a thread's settling time.
 
 ## Other rules
 - A placement pins every thread to one processor, including idle threads and those that no rule names. A processor is a logical one, so two hyperthreads of a core count as apart.
 - A process that hardly queues, or whose first trial fails, keeps its own settings, which needn't obey the rules. The rules bind the placements that corefit applies, and not the settings that it found.
 - If a kept placement stops obeying the rules, because a thread starts, is renamed or is moved by someone else, corefit repairs it. A repair is kept without a trial.
 - A thread's demand is its running time plus its queueing time. One that's runnable for a whole window and never runs counts as queued throughout.
-- A trial only moves a placed thread to relieve a processor that's past its headroom, and by at least 1%. If the demand doesn't fit, the overload is shared out.
-- Outside load counts against the headroom, as load that can't be moved, wherever corefit chooses a processor: in a dry run, a trial, a repair or an undo that has to be amended. An idle thread isn't moved just to escape it, and nor is a group of them.
+- A trial only moves a placed thread to relieve a processor that's past its headroom, and by at least 1%, or to help a protected thread that queues at least 1% and whose company would fall by at least 5 points. If the demand doesn't fit, the overload is shared out, as far as protection allows.
+- A thread is protected while it matches a `--protect`. Its company is the other threads' demand on its processor, protected or not, and the outside load there.
+- Wherever corefit chooses a processor, its first aim is that processors with a protected thread go as little past the headroom as possible, with any excess shared out among them. Its second is that the protected threads' total company is small, however far that overloads the others. Relieving those and moving few threads come third.
+- Protection never causes a refusal, a repair or a release. A repair or an amended undo moves no more threads for it, though it may decide which of two rivals moves.
+- An idle thread isn't moved to lessen a protected thread's company. One that has to move anyway goes where there are fewest protected threads.
+- Outside load counts against the headroom, as load that can't be moved, wherever corefit chooses a processor: in a dry run, a trial, a repair or an undo that has to be amended. Unless it's protected, an idle thread isn't moved just to escape it, and nor is a group of them.
 - A thread has gone quiet if it exited during the trial, or if its running share in the window that's judged is less than half of its share in the window before the trial. For the verdict, its earlier queueing counts as no more than its later queueing, which is 0 if it exited. Reports still give the measured totals, and a trial that only this undoes is a failed trial like any other.
+- In a verdict, a thread is protected if it matched just before the trial or matches now, and one that started during the trial queued 0 before it. An undone line names the protected thread whose queueing rose most, if that's by more than 2 points, and the lowest id on a tie. Otherwise it ends with ", but demand fell" if the measured figures alone would have kept the trial.
 - A trial's measurement starts a tenth of a window after the moves. Linux only counts a wait when it ends, so if the gain could be no more than waits that are still going on, the trial is judged on a second window instead.
-- After a failed trial, the next waits for the settling time (or a window, if that's longer). The wait doubles with each failure, up to 32 times, and ends early if queueing doubles.
+- After a failed trial, the next waits for the settling time (or a window, if that's longer). The wait doubles with each failure, up to 32 times, and ends early if queueing doubles. It also ends if protected queueing is at least double what that trial's line gave, and more than 2 points higher. `--tolerate` always goes by the total.
 - An undo, a repair and a release each start a thread's settling time again. A repair waits for any thread that it has to move.
 - Once a scan has found that a placement breaks a rule, it's repaired or wholly released within the settling time (or a window, if that's longer) and 1.1 windows more, apart from a trial's second window and the time that corefit's own work takes.
 - Rules that can't be met at the start are refused, and so are those whose search takes more than about a second. If that happens later, the threads get their original settings as they settle, and corefit keeps watching. A failed trial ends in the same way if the earlier placement can no longer be made to obey the rules.
