@@ -37,6 +37,7 @@ data Options {
   cpus: CpuSet,            // the processors that it may use, as in 2-5,8
   apart: List<Rule>,       // no two of these threads share a processor
   together: List<Rule>,    // all of these threads share one processor
+  protect: List<Rule>,     // keep other work away from these threads
   headroom: Percent = 20,  // how much of each processor to leave free
   tolerate: Percent = 1,   // do nothing while the total queueing is below this
   window: Window = 1s,     // how long each measurement takes
@@ -50,6 +51,7 @@ Options is cli.Cli {
   cpus as "--cpus LIST",
   apart as "--apart THREADS",
   together as "--together THREADS",
+  protect as "--protect THREADS",
   headroom as "--headroom PERCENT",
   tolerate as "--tolerate PERCENT",
   duration as "--for TIME"
@@ -57,7 +59,7 @@ Options is cli.Cli {
 
 fn Options.settings(self) -> Settings {
   Settings {
-    rules: Rules { allowed: @cpus, apart: @apart, together: @together },
+    rules: Rules { allowed: @cpus, apart: @apart, together: @together, protect: @protect },
     capacity: (100 - @headroom) * usage.one_percent,
     tolerance: @tolerate * usage.one_percent,
     window: @window,
@@ -88,7 +90,13 @@ fn dry_run(options: Options) {
   }
 
   if roster.outside.warning(options.cpus) is some(warning) { _ = complain("warning: {warning}") }
-  plan = report.proposal(roster.threads, tuner.propose(options.settings(), roster))
+  settings = options.settings()
+  placement = tuner.propose(settings, roster)
+  for at in tuner.without_headroom(settings, roster, placement) {
+    _ = complain("warning: {report.no_headroom(roster.threads[at], placement[at])}")
+  }
+
+  plan = report.proposal(settings.rules, roster.threads, placement)
   io.write_stdout(plan + report.outside_loads(roster.outside, options.cpus))
 }
 

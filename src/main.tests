@@ -481,3 +481,55 @@ test "a dry run plans around a renderer" with scenarios {
       """
   })
 }
+
+test "--protect is read, refused and warned about as --apart is" with scenarios {
+  with_process(() => {
+    for option in ["--protect=", "--protect abcdefghijklmnop"] {
+      result = run_command("70 --cpus 2-3 {option}")
+      expect result.exit_code == 2 and result.stderr.contains("must list thread ids")
+    }
+
+    result = run_command("70 --cpus 2-3 --protect trak-* --protect 9 --dry-run")
+    expect result.exit_code == 0
+    expect result.stderr == """
+      corefit: warning: no thread matches trak-* yet
+      corefit: warning: no thread matches 9 yet
+
+      """
+  })
+}
+
+// The trackers have a processor each, and the mapping threads are on the ones that are given.
+fn start_headset(mapping_cpus: [Str]) {
+  Scheduler.start(70, "main", 0, mask: "3")
+  Scheduler.start(71, "track-left", 63, mask: "1")
+  Scheduler.start(72, "track-right", 63, mask: "2")
+  for at, mask in mapping_cpus { Scheduler.start(73 + at, "mapping", 60, mask) }
+}
+
+test "a dry run marks the protected threads, and warns of each that has no headroom"
+    with scenarios {
+  scenarios.run(main, autostart: false, () => {
+    start_headset(["3", "3", "3", "3"])
+    process = start_tuning("--cpus 1 --protect track-* --dry-run")
+    expect masks_after(1s) == "3 1 2 3 3 3 3"
+    expect process.wait_for_exit(1s) == 0
+    expect process.stderr() == """
+      corefit: warning: 71 track-left has no headroom on cpu 1
+      corefit: warning: 72 track-right has no headroom on cpu 1
+
+      """
+    expect process.stdout() == """
+      TID  NAME         RUNNING  QUEUED  CPUS  PLAN  PROTECTED
+       70  main            0.0%    0.0%  3     1     no
+       71  track-left     62.9%    0.0%  1     1     yes
+       72  track-right    62.9%    0.0%  2     1     yes
+       73  mapping        25.0%   35.0%  3     1     no
+       74  mapping        25.0%   35.0%  3     1     no
+       75  mapping        25.0%   35.0%  3     1     no
+       76  mapping        25.0%   35.0%  3     1     no
+      cpu 1: 0.0% outside load
+
+      """
+  })
+}

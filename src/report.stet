@@ -4,18 +4,32 @@ import unicode
 import ./cpus { Cpu, CpuSet }
 import ./outside { OutsideLoad }
 import ./roster { Move, Thread }
+import ./rules { Rules }
 import ./scheduler { Tid }
 import ./tuner { Event }
 import ./usage { percent }
 
-pub fn proposal(threads: [Thread], placement: [Cpu]) -> Text {
+pub fn proposal(rules: Rules, threads: [Thread], placement: [Cpu]) -> Text {
   var rows: List<List<Text>> = [["TID", "NAME", "RUNNING", "QUEUED", "CPUS", "PLAN"]]
   for at, thread in threads {
     (running, queued) = (percent(thread.usage.running), percent(thread.usage.queued))
     rows.push(["{thread.id.tid}", thread.name, running, queued, "{thread.mask}", "{placement[at]}"])
   }
 
+  if not rules.protect.is_empty() {
+    rows[0].push("PROTECTED")
+    for at, thread in threads {
+      rows[at + 1].push(if rules.protects(thread) { "yes" } else { "no" })
+    }
+  }
+
   unicode.format_table(rows, [:right, :left, :right, :right])
+}
+
+fn label(tid: Tid, name: Str) -> Text { "{tid} {printf.replace_control_chars(name)}" }
+
+pub fn no_headroom(thread: Thread, cpu: Cpu) -> Text {
+  "{label(thread.id.tid, thread.name)} has no headroom on cpu {cpu}"
 }
 
 pub fn outside_loads(outside: OutsideLoad, allowed: CpuSet) -> Text {
@@ -30,8 +44,7 @@ pub fn outside_loads(outside: OutsideLoad, allowed: CpuSet) -> Text {
 fn with_moves(headline: Str, moves: [Move]) -> Text {
   var text = "{headline}\n"
   for move in moves {
-    name = printf.replace_control_chars(move.name)
-    text.add("  {move.thread.tid} {name}: {move.from} -> {move.to}\n")
+    text.add("  {label(move.thread.tid, move.name)}: {move.from} -> {move.to}\n")
   }
 
   text

@@ -56,7 +56,14 @@ pub fn Rule.covers(self, thread: Thread) -> Bool {
   @selectors.any(selector => selector.matches(thread))
 }
 
-pub data Rules { allowed: CpuSet, apart: List<Rule> = [], together: List<Rule> = [] }
+pub data Rules {
+  allowed: CpuSet,
+  apart: List<Rule> = [],
+  together: List<Rule> = [],
+  protect: List<Rule> = [],  // these guide the planner and the verdict, but forbid no placement
+}
+
+pub fn Rules.protects(self, thread: Thread) -> Bool { @protect.any(rule => rule.covers(thread)) }
 
 pub spec fn all_differ(rule: Rule, threads: [Thread], placement: [Cpu]) -> Bool {
   threads.size == placement.size and every i in 0..threads.size {
@@ -118,6 +125,6 @@ pub fn Rules.permit(self, threads: [Thread], placement: [Cpu]) -> Bool {
 
 // These are often misspelled, though their threads may just not have started yet.
 pub fn Rules.unmatched_selectors(self, threads: [Thread]) -> List<Selector> {
-  selectors = (@apart + @together).flat_map(rule => rule.selectors)
+  selectors = (@apart + @together + @protect).flat_map(rule => rule.selectors)
   selectors.filter(selector => not threads.any(thread => selector.matches(thread)))
 }

@@ -2,11 +2,17 @@ import ./scheduler { ThreadId }
 
 fn read_rule(text: Str) -> Rule { Rule.read(text) else panic("not a rule") }
 
-pub fn make_rules(allowed: Str, apart: [Str] = [], together: [Str] = []) -> Rules {
+pub fn make_rules(
+  allowed: Str,
+  apart: [Str] = [],
+  together: [Str] = [],
+  protect: [Str] = [],
+) -> Rules {
   Rules {
     allowed: cpus.cpu_set(allowed),
     apart: apart.map(read_rule),
     together: together.map(read_rule),
+    protect: protect.map(read_rule),
   }
 }
 

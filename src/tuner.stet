@@ -98,6 +98,21 @@ pub fn propose(settings: Settings, roster: Roster) -> List<Cpu> {
   plan.placement()
 }
 
+// The positions of the protected threads whose processors the placement fills past the headroom.
+pub fn without_headroom(settings: Settings, roster: Roster, placement: [Cpu]) -> List<Size> {
+  allowed = settings.rules.allowed
+  var loads = Map<Cpu, Int>()
+  for slot, load in roster.outside.on(allowed) { loads[allowed.members[slot]] = load }
+  for at, cpu in placement {
+    loads.get_or_insert(cpu, 0) += roster.threads[at].usage.demand()
+  }
+
+  List.filled_by(placement.size, at => Size(at)).filter(at => {
+    load = loads.get(placement[at]) else panic("every planned processor has a load")
+    load > settings.capacity and settings.rules.protects(roster.threads[at])
+  })
+}
+
 fn Tuner.is_worth_trying(self, before: Int, now: MonotonicTime) -> Bool {
   if before == 0 or before < @settings.tolerance { return false }
   setback = @setback else return true

@@ -316,3 +316,15 @@ test "wherever and whenever other work arrives, the trackers stop queueing if th
   _ = session.run_for(20s)
   expect queueing(session.roster.threads) < session.tuner.settings.tolerance
 }
+
+test "outside load takes up a protected thread's headroom, and idle threads don't" {
+  sim.set_max_delay(0ms)
+  (outside, is_short) = each((20, false), (21, true))
+  Scheduler.start(1, "idle", 0, mask: "1")
+  Scheduler.start(2, "track", 60, mask: "1")
+  Scheduler.set_outside_load(1, outside)
+  var session = start_session(make_rules("1", protect: ["track"]))
+  expect measure(edit session.roster, 1s)
+  expect without_headroom(session.tuner.settings, session.roster, [1, 1])
+    == if is_short { [1] } else { [] }
+}
