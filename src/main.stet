@@ -16,6 +16,7 @@ import ./scheduler { Scheduler, SystemError, Tid }
 import ./syscalls { Syscalls }
 import ./tuner { Settings, Tuner }
 import ./usage
+import ./verdict
 
 // Every move comes down this one path, so the claims along it cover them all.
 claim never uses Roster.restore_known except [Roster.restore]
@@ -204,7 +205,7 @@ fn run(options: Options) -> u8 {
 
   claim before Roster.place(roster, _, _, is_trial) {
     if is_trial {
-      tuner.total_queued(roster.threads) * 100 >= options.tolerate * usage.whole_cpu
+      verdict.total_queued(roster.threads) * 100 >= options.tolerate * usage.whole_cpu
     }
   }
 

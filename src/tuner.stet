@@ -7,6 +7,7 @@ import ./roster { BadPlan, Move, Roster, Thread }
 import ./rules { Rules, obeys }
 import ./usage { Share, Usage }
 import ./scheduler { Scheduler }
+import ./verdict { Shortfall, has_helped, is_improvement, is_success, queueing, total_queued }
 
 pub data Settings {
   rules: Rules,
@@ -14,9 +15,6 @@ pub data Settings {
   tolerance: Share,  // less queueing than this, in all, is left alone
   window: Duration,
 }
-
-// Why a trial failed. In a lull, queueing fell by enough, but only as threads went quiet.
-pub type Shortfall = too_little_gain | lull
 
 // The numbers are the total queueing of the process's threads, as it was measured.
 pub type Event =
@@ -45,46 +43,6 @@ pub type Tuner {
 }
 
 pub fn Tuner.new(settings: Settings) -> Tuner { Tuner { settings } }
-
-pub fn queueing(threads: [Thread]) -> Int { threads.sum(thread => Int(thread.usage.queued)) }
-
-// Queueing varies from one window to the next, so it has to fall by a tenth to count.
-fn is_improvement(before: Int, after: Int) -> Bool { after < before and after * 10 <= before * 9 }
-
-// A thread that has gone quiet would have queued less anywhere, so a trial gets no credit for that.
-// It has no later usage if it exited.
-fn queueing_to_beat(earlier: Usage, later: Usage?) -> Int {
-  now = later else return 0
-  is_quiet = now.running * 2 < earlier.running
-  if is_quiet { min(earlier.queued, now.queued) } else { earlier.queued }
-}
-
-fn is_success(before: [Thread], after: [Thread]) -> Bool {
-  proved require after.all_distinct(thread => thread.id)
-  claim result == has_helped(before, after)
-
-  later = Map.of(after, thread => (thread.id, thread.usage))
-  to_beat = before.sum(thread => queueing_to_beat(thread.usage, later.get(thread.id)))
-  prove to_beat == before.sum(was => was.usage.queued - fall_while_quiet(was, after))
-  is_improvement(to_beat, queueing(after))
-}
-
-pub spec fn total_queued(threads: [Thread]) -> Int {
-  threads.sum(thread => Int(thread.usage.queued))
-}
-
-// How far a thread's queueing fell, if it has exited or now runs less than half as much.
-spec fn fall_while_quiet(was: Thread, threads: [Thread]) -> Int {
-  now = threads.first_where(thread => thread.id == was.id) else return was.usage.queued
-  if 2 * now.usage.running >= was.usage.running { return 0 }
-  max(was.usage.queued - now.usage.queued, 0)
-}
-
-spec fn has_helped(before: [Thread], threads: [Thread]) -> Bool {
-  earlier = before.sum(was => was.usage.queued - fall_while_quiet(was, threads))
-  saved = earlier - total_queued(threads)
-  saved > 0 and saved * 10 >= earlier
-}
 
 fn pack(rules: Rules, roster: Roster) -> Packing {
   outside = roster.outside.on(rules.allowed)
