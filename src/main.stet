@@ -117,11 +117,12 @@ fn tune(options: Options, edit roster: Roster) -> Text? {
   claim never uses Net
 
   started_at = Clock.monotonic()
-  var tuner = Tuner.new(options.settings())
+  settings = options.settings()
+  var tuner = Tuner.new(settings)
   tasks.limit_waits(options.duration else forever, () => {
     output.print(report.opening(options.pid, roster.threads))
     tuner.run(edit roster, event => {
-      text = report.event(event, Clock.monotonic() - started_at)
+      text = report.event(settings.rules, event, Clock.monotonic() - started_at)
       if event is :warning(_) { output.warn(text) } else { output.print(text) }
     })
   }) catch e {

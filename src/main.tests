@@ -533,3 +533,20 @@ test "a dry run marks the protected threads, and warns of each that has no headr
       """
   })
 }
+
+test "with --protect, the reports give the protected threads' queueing too" with scenarios {
+  (protect, queued) = each(("left", "10.0%"), ("trak-*", "0.0%"))
+  scenarios.run(main, autostart: false, () => {
+    Scheduler.start(70, "left", 60, mask: "1")
+    Scheduler.start(71, "right", 60, mask: "1")
+    process = start_tuning("--cpus 1-2 --protect {protect}")
+    expect masks_after(3s) == "2 1"
+    expect process.stdout() == """
+      watching 2 threads of process 70
+      [1.0s] trial: queueing is 20.0%, protected {queued}
+        70 left: 1 -> 2
+      [2.1s] kept: queueing went from 20.0% to 0.0%, protected from {queued} to 0.0%
+
+      """
+  })
+}

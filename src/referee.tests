@@ -171,11 +171,11 @@ fn Referee.check_event(edit self, event: Event, changes: [MaskChange]) {
       @trial = Trial { began: @now, queueing: @queueing, records: @records }
     }
     :kept(before, after) => {
-      @close_trial(before, after, is_kept: true)
+      @close_trial(before.total, after.total, is_kept: true)
       @is_in_force = @is_lawful()
     }
     :undone(before, after, shortfall, _) => {
-      expect (shortfall is :lull) == fell_by_a_tenth(before, after)
+      expect (shortfall is :lull) == fell_by_a_tenth(before.total, after.total)
       expect @is_lawful() or @are_originals(changes)
       expect @records.all((_, record) => {
         record.before_trial is none
@@ -188,7 +188,7 @@ fn Referee.check_event(edit self, event: Event, changes: [MaskChange]) {
         expect @records.values().map(record => record.mask) == earlier.map(record => record.mask)
       }
 
-      @close_trial(before, after, is_kept: false)
+      @close_trial(before.total, after.total, is_kept: false)
     }
     :repaired(_) => {
       expect not @is_in_force and @is_lawful()

@@ -8,6 +8,7 @@ import ./rules { Rules }
 import ./scheduler { Tid }
 import ./tuner { Event }
 import ./usage { percent }
+import ./verdict { Queueing, Shortfall }
 
 pub fn proposal(rules: Rules, threads: [Thread], placement: [Cpu]) -> Text {
   var rows: List<List<Text>> = [["TID", "NAME", "RUNNING", "QUEUED", "CPUS", "PLAN"]]
@@ -50,23 +51,34 @@ fn with_moves(headline: Str, moves: [Move]) -> Text {
   text
 }
 
-fn change(before: Int, after: Int) -> Text {
-  "queueing went from {percent(before)} to {percent(after)}"
+fn level(rules: Rules, now: Queueing) -> Text {
+  total = "queueing is {percent(now.total)}"
+  if rules.protect.is_empty() { total } else { "{total}, protected {percent(now.protected)}" }
+}
+
+fn change(rules: Rules, before: Queueing, after: Queueing) -> Text {
+  total = "queueing went from {percent(before.total)} to {percent(after.total)}"
+  if rules.protect.is_empty() { return total }
+  "{total}, protected from {percent(before.protected)} to {percent(after.protected)}"
+}
+
+fn ending(shortfall: Shortfall) -> Text {
+  match shortfall {
+    :too_little_gain => ""
+    :lull => ", but demand fell"
+  }
 }
 
 pub fn opening(pid: Tid, threads: [Thread]) -> Text {
   "watching {threads.size.with_noun("thread", "threads")} of process {pid}\n"
 }
 
-pub fn event(event: Event, elapsed: Duration) -> Text {
+pub fn event(rules: Rules, event: Event, elapsed: Duration) -> Text {
   text = match event {
-    :tried(before, moves) => with_moves("trial: queueing is {percent(before)}", moves)
-    :kept(before, after) => "kept: {change(before, after)}\n"
-    :undone(before, after, :too_little_gain, moves) => {
-      with_moves("undone: {change(before, after)}", moves)
-    }
-    :undone(before, after, :lull, moves) => {
-      with_moves("undone: {change(before, after)}, but demand fell", moves)
+    :tried(before, moves) => with_moves("trial: {level(rules, before)}", moves)
+    :kept(before, after) => "kept: {change(rules, before, after)}\n"
+    :undone(before, after, shortfall, moves) => {
+      with_moves("undone: {change(rules, before, after)}{ending(shortfall)}", moves)
     }
     :repaired(moves) => with_moves("repaired: the placement no longer obeyed the rules", moves)
     :released(moves) => with_moves("released: no placement is in force", moves)

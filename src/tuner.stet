@@ -7,7 +7,9 @@ import ./roster { BadPlan, Move, Roster, Thread }
 import ./rules { Rules, obeys }
 import ./usage { Share, Usage }
 import ./scheduler { Scheduler }
-import ./verdict { Shortfall, has_helped, is_improvement, is_success, queueing, total_queued }
+import ./verdict {
+  Queueing, Shortfall, has_helped, is_improvement, is_success, queueing, total_queued,
+}
 
 pub data Settings {
   rules: Rules,
@@ -16,11 +18,11 @@ pub data Settings {
   window: Duration,
 }
 
-// The numbers are the total queueing of the process's threads, as it was measured.
+// The queueing is as it was measured.
 pub type Event =
-  | tried(before: Int, List<Move>)
-  | kept(before: Int, after: Int)
-  | undone(before: Int, after: Int, Shortfall, List<Move>)
+  | tried(before: Queueing, List<Move>)
+  | kept(before: Queueing, after: Queueing)
+  | undone(before: Queueing, after: Queueing, Shortfall, List<Move>)
   | repaired(List<Move>)
   | released(List<Move>)
   | blocked(Obstacle)
@@ -86,8 +88,8 @@ fn Tuner.start_trial(edit self, edit roster: Roster) -> Event? {
     }
   }
 
-  before = queueing(roster.threads)
-  if not @is_worth_trying(before, roster.scanned_at) { return none }
+  before = queueing(@settings.rules, roster.threads)
+  if not @is_worth_trying(before.total, roster.scanned_at) { return none }
   placement = propose(@settings, roster)
   moves = roster.place(@settings.rules, placement, is_trial: true)
   if moves.is_empty() { return none }
@@ -173,7 +175,7 @@ fn Tuner.judge_trial(edit self, edit roster: Roster, earlier: [Thread]) -> Event
       and is_undone(old self, self, old roster.threads, roster.threads)
   }
 
-  (before, after) = (queueing(earlier), queueing(roster.threads))
+  (before, after) = verdict.measurements(@settings.rules, earlier, roster.threads)
   if is_success(earlier, roster.threads) {
     roster.close_trial()
     @is_placed = true
@@ -183,8 +185,13 @@ fn Tuner.judge_trial(edit self, edit roster: Roster, earlier: [Thread]) -> Event
 
   moves = @undo_trial(edit roster)
   roster.close_trial()
-  @back_off(before, roster)
-  shortfall: Shortfall = if is_improvement(before, after) { :lull } else { :too_little_gain }
+  @back_off(before.total, roster)
+  shortfall: Shortfall = if is_improvement(before.total, after.total) {
+    :lull
+  } else {
+    :too_little_gain
+  }
+
   :undone(before, after, shortfall, moves)
 }
 

@@ -286,7 +286,8 @@ test "wherever and whenever other work arrives, the trackers stop queueing if th
   }
 
   _ = session.run_for(20s)
-  expect queueing(session.roster.threads) < session.tuner.settings.tolerance
+  settings = session.tuner.settings
+  expect queueing(settings.rules, session.roster.threads).total < settings.tolerance
 }
 
 test "outside load takes up a protected thread's headroom, and idle threads don't" {
