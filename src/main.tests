@@ -550,3 +550,87 @@ test "with --protect, the reports give the protected threads' queueing too" with
       """
   })
 }
+
+// A thread's id and name, and its queueing before a trial and during it, in tenths of a percent.
+// That's none if it hadn't started, or has exited.
+type Queued = (Int, Str, Int?, Int?)
+
+fn write_queued(tid: Int, tenths: Int) {
+  write_file("/proc/70/task/{tid}/schedstat", "0 {tenths * 1_000_000} 1\n")
+}
+
+fn protected_verdict_on(protect: Str, threads: [Queued]) -> Text {
+  sim.set_max_delay(0ms)
+  write_file("/sys/devices/system/cpu/online", "0-3\n")
+  for (tid, name, before, _) in threads {
+    if before is none { continue }
+    write_thread(tid, name, state: "S")
+    write_queued(tid, 0)
+  }
+
+  process = start_command("70 --cpus 2-3 --protect {protect}")
+  wait(500ms)
+  for (tid, _, before, _) in threads {
+    if before is some(tenths) { write_queued(tid, tenths) }
+  }
+
+  wait(1s)
+  for (tid, name, before, during) in threads {
+    write_thread(tid, name, state: if during is none { "Z" } else { "S" })
+    write_queued(tid, (before else 0) + (during else 0))
+  }
+
+  wait(1s)
+  process.stdout().lines().filter_map(line => line.strip_prefix("[2.1s] ")).join("\n")
+}
+
+test "a trial is kept if it helps the protected threads, or helps in all and hurts none"
+    with scenarios {
+  (tracker, imu, rest, outcome, figures) = each(
+    (90, 0, 1500, "kept", "159.0%, protected from 10.0% to 9.0%"),
+    (91, 0, 1500, "undone", "159.1%, protected from 10.0% to 9.1%"),
+    (100, 20, 200, "kept", "32.0%, protected from 10.0% to 12.0%"),
+    (100, 21, 200, "undone", "32.1%, protected from 10.0% to 12.1%, and 412 imu queued more"),
+    (0, 50, 900, "kept", "95.0%, protected from 10.0% to 5.0%"),
+  )
+
+  scenarios.run(main, autostart: false, () => {
+    line = protected_verdict_on("track-left,imu", [
+      (70, "map-a", 450, rest / 2),
+      (71, "map-b", 450, rest / 2),
+      (411, "track-left", 100, tracker),
+      (412, "imu", 0, imu),
+    ])
+
+    expect line == "{outcome}: queueing went from 100.0% to {figures}"
+  })
+}
+
+test "a fall in protected queueing of less than 1 point doesn't keep a trial" with scenarios {
+  scenarios.run(main, autostart: false, () => {
+    expect protected_verdict_on("track-*", [(70, "map", 700, 700), (411, "track-left", 9, 0)])
+      == "undone: queueing went from 70.9% to 70.0%, protected from 0.9% to 0.0%"
+  })
+}
+
+test "a trial gets no credit for a protected thread that exits" with scenarios {
+  (rest, total) = each((700, "70.0%"), (990, "99.0%"))
+  scenarios.run(main, autostart: false, () => {
+    expect protected_verdict_on("track-*", [(70, "map", 700, rest), (411, "track-left", 300, none)])
+      == "undone: queueing went from 100.0% to {total}, protected from 30.0% to 0.0%, but demand fell"
+  })
+}
+
+test "a protected thread that starts during a trial queued 0 before it" with scenarios {
+  scenarios.run(main, autostart: false, () => {
+    line = protected_verdict_on("track-*", [
+      (70, "map", 700, 200),
+      (411, "track-left", 0, 0),
+      (420, "track-new", none, 30),
+    ])
+
+    expect line
+      == "undone: queueing went from 70.0% to 23.0%, protected from 0.0% to 3.0%"
+        + ", and 420 track-new queued more"
+  })
+}

@@ -66,6 +66,7 @@ fn ending(shortfall: Shortfall) -> Text {
   match shortfall {
     :too_little_gain => ""
     :lull => ", but demand fell"
+    :queued_more(tid, name) => ", and {label(tid, name)} queued more"
   }
 }
 

@@ -7,9 +7,7 @@ import ./roster { BadPlan, Move, Roster, Thread }
 import ./rules { Rules, obeys }
 import ./usage { Share, Usage }
 import ./scheduler { Scheduler }
-import ./verdict {
-  Queueing, Shortfall, has_helped, is_improvement, is_success, queueing, total_queued,
-}
+import ./verdict { Queueing, Shortfall, has_helped, is_success, queueing, total_queued }
 
 pub data Settings {
   rules: Rules,
@@ -168,30 +166,27 @@ fn Tuner.back_off(edit self, before: Int, roster: Roster) {
 }
 
 fn Tuner.judge_trial(edit self, edit roster: Roster, earlier: [Thread]) -> Event {
-  // A trial is undone unless the threads now queue less than they did.
-  claim if succeeds and total_queued(old roster.threads) >= total_queued(earlier) {
+  // If no thread is protected, a trial is undone unless the threads now queue less than they did.
+  claim if succeeds
+      and (old @settings.rules.protect).is_empty()
+      and total_queued(old roster.threads) >= total_queued(earlier) {
     result is :undone(_, _, _, _)
       and Tuner.undo_trial returned _
       and is_undone(old self, self, old roster.threads, roster.threads)
   }
 
   (before, after) = verdict.measurements(@settings.rules, earlier, roster.threads)
-  if is_success(earlier, roster.threads) {
+  if is_success(@settings.rules, earlier, roster.threads) {
     roster.close_trial()
     @is_placed = true
     @setback = none
     return :kept(before, after)
   }
 
+  shortfall = verdict.shortfall(@settings.rules, earlier, roster.threads)
   moves = @undo_trial(edit roster)
   roster.close_trial()
   @back_off(before.total, roster)
-  shortfall: Shortfall = if is_improvement(before.total, after.total) {
-    :lull
-  } else {
-    :too_little_gain
-  }
-
   :undone(before, after, shortfall, moves)
 }
 
@@ -222,11 +217,10 @@ fn Tuner.step(edit self, edit roster: Roster) -> List<Event> {
   proved require @knows_of_trials(roster)
   claim if succeeds { @knows_of_trials(roster) }
 
-  // An open trial is closed, and it's undone unless queueing has fallen by a tenth, with no credit
-  // for threads that went quiet.
+  // An open trial is closed. It's kept if it has helped, and is otherwise undone.
   claim if succeeds and old @open_trial is some(before) {
     @open_trial is none
-      and if has_helped(before, old roster.threads) {
+      and if has_helped(old @settings.rules, before, old roster.threads) {
         @is_placed and Scheduler.set_mask never called
       } else {
         is_undone(old self, self, old roster.threads, roster.threads)
@@ -241,7 +235,8 @@ fn Tuner.step(edit self, edit roster: Roster) -> List<Event> {
   }
 
   // The roster only excuses a thread from settling while a trial that has failed is being undone.
-  spec is_undo = (old @open_trial) is some(before) and not has_helped(before, old roster.threads)
+  spec is_undo = (old @open_trial) is some(before)
+    and not has_helped(old @settings.rules, before, old roster.threads)
   claim before Roster.place(now, _, _, _) { is_undo or now.has_no_trial() }
   claim before Roster.release(now) { is_undo or now.has_no_trial() }
 
@@ -302,13 +297,14 @@ fn Tuner.measure_window(self, edit roster: Roster) -> Bool {
   // A verdict is only put off once, and never for a trial that has failed.
   claim measure.calls.size <= 2
   claim before measure(now, _) {
-    measure never called or (@open_trial is some(before) and has_helped(before, now.threads))
+    measure never called
+      or (@open_trial is some(before) and has_helped(@settings.rules, before, now.threads))
   }
 
   if not measure(edit roster, @settings.window) { return false }
   before = @open_trial else return true
-  is_in_doubt =
-    is_success(before, roster.threads) and not is_success(before, roster.threads.map(at_worst))
+  is_in_doubt = is_success(@settings.rules, before, roster.threads)
+    and not is_success(@settings.rules, before, roster.threads.map(at_worst))
   not is_in_doubt or measure(edit roster, @settings.window)
 }
 

@@ -134,6 +134,25 @@ test "a trial is judged by how long its threads really waited, wherever the wait
   if length <= 180ms { expect story == "tried 2, kept" }
 }
 
+test "a trial is undone if a protected thread's wait only shows in a second window" {
+  sim.set_max_delay(0ms)
+  (protect, story) = each(("track", "tried 3, undone 3"), ("nothing", "tried 3, kept"))
+  Scheduler.start(1, "left", 100)
+  Scheduler.start(2, "right", 100)
+  Scheduler.start(3, "track", 1)
+  var session = start_session(make_rules("1-3", protect: [protect]))
+  expect story == tasks.cancel_when(
+    () => session.run_for(5s),
+    () => {
+      _ = tasks.sleep(2s)  // The first window of the trial ends at 2.1s.
+      Scheduler.set_starved(3, true)
+      _ = tasks.sleep(200ms)
+      Scheduler.set_starved(3, false)
+      _ = tasks.sleep(forever)
+    },
+  )
+}
+
 test "a failed trial goes back to the kept placement, and is retried less and less often" {
   var session = placed_session()
   Scheduler.set_demand(2, 10)

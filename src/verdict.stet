@@ -1,11 +1,17 @@
 // Judges a trial by what the threads did before it and during it.
 import ./roster { Thread }
 import ./rules { Rules }
-import ./scheduler { ThreadId }
-import ./usage { Usage }
+import ./scheduler { ThreadId, Tid }
+import ./usage { Usage, one_percent }
+
+// A trial has to take this much off the protected queueing to be kept for that alone.
+const min_protected_fall = one_percent
+
+// Protected queueing has only got worse if it has risen by more than this.
+const tolerated_rise = 2 * one_percent
 
 // Why a trial failed. In a lull, queueing fell by enough, but only as threads went quiet.
-pub type Shortfall = too_little_gain | lull
+pub type Shortfall = too_little_gain | lull | queued_more(Tid, name: Text)
 
 // Summed over all of the process's threads, and over the protected ones.
 pub data Queueing { total: Int, protected: Int }
@@ -46,9 +52,7 @@ pub fn measurements(rules: Rules, before: [Thread], after: [Thread]) -> (Queuein
 }
 
 // Queueing varies from one window to the next, so it has to fall by a tenth to count.
-pub fn is_improvement(before: Int, after: Int) -> Bool {
-  after < before and after * 10 <= before * 9
-}
+fn is_improvement(before: Int, after: Int) -> Bool { after < before and after * 10 <= before * 9 }
 
 // A thread that has gone quiet would have queued less anywhere, so a trial gets no credit for that.
 // It has no later usage if it exited.
@@ -58,14 +62,53 @@ fn queueing_to_beat(earlier: Usage, later: Usage?) -> Int {
   if is_quiet { min(earlier.queued, now.queued) } else { earlier.queued }
 }
 
-pub fn is_success(before: [Thread], after: [Thread]) -> Bool {
-  proved require after.all_distinct(thread => thread.id)
-  claim result == has_helped(before, after)
+// The protected thread whose queueing rose most, if any rose by more than is tolerated.
+fn worst_hit(before: [Thread], after: [Thread], protected: Set<ThreadId>) -> read Thread? {
+  earlier = Map.of(before, thread => (thread.id, thread.usage.queued))
+  worst = try after.max_by(thread => {
+    rise = thread.usage.queued - (earlier.get(thread.id) else 0)
+    (protected.has(thread.id), rise, -thread.id.tid)
+  })
 
+  rise = worst.usage.queued - (earlier.get(worst.id) else 0)
+  if protected.has(worst.id) and rise > tolerated_rise { worst } else { none }
+}
+
+fn is_worth_keeping(before: Queueing, after: Queueing, is_any_hit: Bool) -> Bool {
+  helps_protected = is_improvement(before.protected, after.protected)
+    and before.protected - after.protected >= min_protected_fall
+  helps_protected or (is_improvement(before.total, after.total) and not is_any_hit)
+}
+
+pub fn is_success(rules: Rules, before: [Thread], after: [Thread]) -> Bool {
+  proved require after.all_distinct(thread => thread.id)
+  claim result == has_helped(rules, before, after)
+
+  protected = protected_ids(rules, before, after)
   later = Map.of(after, thread => (thread.id, thread.usage))
-  to_beat = before.sum(thread => queueing_to_beat(thread.usage, later.get(thread.id)))
-  prove to_beat == before.sum(was => was.usage.queued - fall_while_quiet(was, after))
-  is_improvement(to_beat, add_up(after, Set()).total)
+  to_beat = Queueing {
+    total: before.sum(thread => queueing_to_beat(thread.usage, later.get(thread.id))),
+    protected: before.sum(thread => {
+      if protected.has(thread.id) {
+        queueing_to_beat(thread.usage, later.get(thread.id))
+      } else {
+        0
+      }
+    }),
+  }
+
+  is_any_hit = worst_hit(before, after, protected) is not none
+  is_worth_keeping(to_beat, add_up(after, protected), is_any_hit)
+}
+
+// Explains a trial that has failed.
+pub fn shortfall(rules: Rules, before: [Thread], after: [Thread]) -> Shortfall {
+  if worst_hit(before, after, protected_ids(rules, before, after)) is some(thread) {
+    return :queued_more(thread.id.tid, thread.name)
+  }
+
+  (earlier, later) = measurements(rules, before, after)
+  if is_worth_keeping(earlier, later, is_any_hit: false) { :lull } else { :too_little_gain }
 }
 
 pub spec fn total_queued(threads: [Thread]) -> Int {
@@ -79,8 +122,44 @@ spec fn fall_while_quiet(was: Thread, threads: [Thread]) -> Int {
   max(was.usage.queued - now.usage.queued, 0)
 }
 
-pub spec fn has_helped(before: [Thread], threads: [Thread]) -> Bool {
+spec fn has_helped_all(before: [Thread], threads: [Thread]) -> Bool {
   earlier = before.sum(was => was.usage.queued - fall_while_quiet(was, threads))
   saved = earlier - total_queued(threads)
   saved > 0 and saved * 10 >= earlier
+}
+
+spec fn is_protected(rules: Rules, before: [Thread], threads: [Thread], id: ThreadId) -> Bool {
+  (any was in before { was.id == id and rules.protects(was) })
+    or any now in threads { now.id == id and rules.protects(now) }
+}
+
+// Protected queueing fell by a tenth and by 1 point, with no credit for threads that went quiet.
+spec fn has_helped_protected(rules: Rules, before: [Thread], threads: [Thread]) -> Bool {
+  earlier = before.sum(was => {
+    if is_protected(rules, before, threads, was.id) {
+      was.usage.queued - fall_while_quiet(was, threads)
+    } else {
+      0
+    }
+  })
+
+  later = threads.sum(now => {
+    if is_protected(rules, before, threads, now.id) { now.usage.queued } else { 0 }
+  })
+
+  (earlier - later) * 10 >= earlier and (earlier - later) * 100 >= usage.whole_cpu
+}
+
+// Some protected thread's queueing rose by more than 2 points. A new thread's rose from 0.
+pub spec fn has_hurt_protected(rules: Rules, before: [Thread], threads: [Thread]) -> Bool {
+  any now in threads {
+    earlier = before.first_where(was => was.id == now.id)?.usage.queued else 0
+    is_protected(rules, before, threads, now.id)
+      and (now.usage.queued - earlier) * 100 > 2 * usage.whole_cpu
+  }
+}
+
+pub spec fn has_helped(rules: Rules, before: [Thread], threads: [Thread]) -> Bool {
+  has_helped_protected(rules, before, threads)
+    or (has_helped_all(before, threads) and not has_hurt_protected(rules, before, threads))
 }

@@ -1,5 +1,5 @@
 import ./cpus { CpuSet }
-import ./scheduler { ThreadId }
+import ./rules { make_rules }
 
 test is_improvement {
   1000, 900  => true
@@ -8,14 +8,15 @@ test is_improvement {
   0, 0       => false
 }
 
-fn measured(tid: Int, usage: Usage) -> Thread {
+fn measured(tid: Int, usage: Usage, name: Str = "") -> Thread {
   mask = CpuSet.only(0)
-  Thread { id: ThreadId { tid, started: 0 }, name: "", mask, original: mask, usage }
+  Thread { id: ThreadId { tid, started: 0 }, name, mask, original: mask, usage }
 }
 
 // The harm, said without the totals. A thread's later usage is none if it exited.
 test "a trial only succeeds if it helped some thread that's still at work" (
   rows: [(Usage, Usage?); 3],
+  is_protecting: Bool,
 ) {
   var before = List<Thread>(), after = List<Thread>()
   for at, (was, later) in rows {
@@ -23,7 +24,34 @@ test "a trial only succeeds if it helped some thread that's still at work" (
     if later is some(now) { after.push(measured(at + 1, now)) }
   }
 
-  expect not is_success(before, after) or rows.any(((was, later)) => {
+  rules = if is_protecting { make_rules("0", protect: ["1,2"]) } else { make_rules("0") }
+  expect not is_success(rules, before, after) or rows.any(((was, later)) => {
     later is some(now) and now.queued < was.queued and now.running * 2 >= was.running
   })
+}
+
+// Each thread is given as its id, its name and its queueing in percent. None goes quiet.
+fn queueing_at(rows: [(Int, Str, Int)]) -> List<Thread> {
+  rows.map(((tid, name, queued)) => measured(tid, Usage { queued: queued * 100 }, name))
+}
+
+test "a thread counts as protected if it matched just before the trial, or matches now" {
+  (was, now) = each(("track", "other"), ("other", "track"))
+  rules = make_rules("0", protect: ["track"])
+  before = queueing_at([(1, was, 10), (2, "map", 90)])
+  expect is_success(rules, before, queueing_at([(1, now, 9), (2, "map", 100)]))
+
+  after = queueing_at([(1, now, 13), (2, "map", 0)])
+  expect not is_success(rules, before, after)
+  expect shortfall(rules, before, after) == :queued_more(1, now)
+  expect measurements(rules, before, after)
+    == (Queueing { total: 10_000, protected: 1000 }, Queueing { total: 1300, protected: 1300 })
+}
+
+test "the largest rise of a protected thread is named, and the lowest id on a tie" {
+  rules = make_rules("0", protect: ["a,b,c"])
+  before = queueing_at([(9, "a", 0), (7, "b", 10), (8, "c", 50), (1, "map", 0)])
+  (queued, named) = each((5, Shortfall.queued_more(7, "b")), (6, Shortfall.queued_more(9, "a")))
+  after = queueing_at([(9, "a", queued), (7, "b", 15), (8, "c", 53), (1, "map", 90)])
+  expect shortfall(rules, before, after) == named
 }
