@@ -30,7 +30,7 @@ pub type Event =
 // next, up to this many times the first wait.
 const max_backoff = 32
 
-data Setback { queueing: Int, backoff: Int, retry_at: MonotonicTime }
+data Setback { queueing: Queueing, backoff: Int, retry_at: MonotonicTime }
 
 pub type Tuner {
   settings: Settings,
@@ -71,10 +71,16 @@ pub fn without_headroom(settings: Settings, roster: Roster, placement: [Cpu]) ->
   })
 }
 
-fn Tuner.is_worth_trying(self, before: Int, now: MonotonicTime) -> Bool {
-  if before == 0 or before < @settings.tolerance { return false }
+fn is_much_worse(was: Queueing, now: Queueing) -> Bool {
+  now.total >= 2 * was.total
+    or (now.protected >= 2 * was.protected
+      and now.protected - was.protected > verdict.tolerated_rise)
+}
+
+fn Tuner.is_worth_trying(self, before: Queueing, now: MonotonicTime) -> Bool {
+  if before.total == 0 or before.total < @settings.tolerance { return false }
   setback = @setback else return true
-  now >= setback.retry_at or before >= 2 * setback.queueing
+  now >= setback.retry_at or is_much_worse(setback.queueing, before)
 }
 
 fn Tuner.start_trial(edit self, edit roster: Roster) -> Event? {
@@ -87,7 +93,7 @@ fn Tuner.start_trial(edit self, edit roster: Roster) -> Event? {
   }
 
   before = queueing(@settings.rules, roster.threads)
-  if not @is_worth_trying(before.total, roster.scanned_at) { return none }
+  if not @is_worth_trying(before, roster.scanned_at) { return none }
   placement = propose(@settings, roster)
   moves = roster.place(@settings.rules, placement, is_trial: true)
   if moves.is_empty() { return none }
@@ -153,7 +159,7 @@ fn Tuner.undo_trial(edit self, edit roster: Roster) -> List<Move> {
   roster.place(@settings.rules, placement, is_trial: false)
 }
 
-fn Tuner.back_off(edit self, before: Int, roster: Roster) {
+fn Tuner.back_off(edit self, before: Queueing, roster: Roster) {
   // However many trials fail, the wait is at most 32 times the first.
   spec first_wait = max(roster.settling_time, old @settings.window)
   claim if first_wait >= 0s {
@@ -186,7 +192,7 @@ fn Tuner.judge_trial(edit self, edit roster: Roster, earlier: [Thread]) -> Event
   shortfall = verdict.shortfall(@settings.rules, earlier, roster.threads)
   moves = @undo_trial(edit roster)
   roster.close_trial()
-  @back_off(before.total, roster)
+  @back_off(queueing(@settings.rules, earlier), roster)
   :undone(before, after, shortfall, moves)
 }
 

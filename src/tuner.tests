@@ -189,6 +189,36 @@ test "the wait after a failed trial doubles up to 32 times the first, and no fur
   expect pauses == [1, 2, 4, 8, 16, 32, 32, 32].map(times => first_wait * times + 100ms)
 }
 
+test "the wait after a failed trial ends if protected queueing doubles, and rises by over 2 points" {
+  (was, now, is_over) =
+    each((100, 300, false), (100, 301, true), (500, 999, false), (500, 1000, true))
+  var session = start_session(make_rules("1"))
+  session.tuner.back_off(Queueing { total: 20_000, protected: was }, session.roster)
+  later = Queueing { total: 20_000, protected: now }
+  expect session.tuner.is_worth_trying(later, session.roster.scanned_at) == is_over
+
+  // What's tolerated goes by the total.
+  session.tuner.settings.tolerance = 5000
+  expect not session.tuner.is_worth_trying(
+    Queueing { ..later, total: 4999 },
+    session.roster.scanned_at,
+  )
+}
+
+test "a wait that ends early for a protected thread doesn't cut its settling time short" {
+  sim.set_max_delay(0ms)
+  Scheduler.start(1, "track", 60, mask: "0")
+  for tid in 2..=3 { Scheduler.start(tid, "map", 100, mask: "3") }
+  var session = start_session(make_rules("1", protect: ["track"]))
+  expect session.run_for(3s) == "tried 3, undone 3"
+
+  // This undo comes at 14.1s, so the threads settle at 24.1s, and the wait would end at 34.1s.
+  expect session.run_for(12s) == "tried 3, undone 3"
+  Scheduler.set_outside_load(0, 50)
+  expect session.run_for(9s) == ""
+  expect session.run_for(1.5s) == "tried 3"
+}
+
 test "it stops when the process ends" {
   var session = placed_session()
   for tid in 1..=3 { Scheduler.exit(tid) }

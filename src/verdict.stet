@@ -8,7 +8,7 @@ import ./usage { Usage, one_percent }
 const min_protected_fall = one_percent
 
 // Protected queueing has only got worse if it has risen by more than this.
-const tolerated_rise = 2 * one_percent
+pub const tolerated_rise = 2 * one_percent
 
 // Why a trial failed. In a lull, queueing fell by enough, but only as threads went quiet.
 pub type Shortfall = too_little_gain | lull | queued_more(Tid, name: Text)
