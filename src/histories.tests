@@ -61,6 +61,8 @@ type Happening =
 
 type History = List<(Happening, Pause)> where it.size <= 24
 
+type Protected = List<Name> where it.size <= 2
+
 fn picked(pick: Pick) -> Tid { Scheduler.living[pick % Scheduler.living.size].id.tid }
 
 // A new thread takes the lowest free id, so ids are reused.
@@ -92,6 +94,7 @@ fn tune_through(terms: Terms, history: History) {
     "{terms.allowed}",
     apart: terms.apart.map(names => names.join(",")).map(text => text[..]),
     together: terms.together.map(names => names.join(",")).map(text => text[..]),
+    protect: terms.protect.map(name => name[..]),
   )
 
   var tuner = Tuner.new(Settings { rules, capacity: 8000, tolerance: 100, window: terms.window })
@@ -121,6 +124,7 @@ fn tune_through(terms: Terms, history: History) {
 // Here nothing has to be inferred, so the answer doesn't depend on the referee's records.
 test "if the process only ever uses one setting, every thread ends with it" (
   setting: Mask,
+  protect: Protected,
   history: History,
 ) {
   for at, name in ["track", "track", "cam", "imu"] {
@@ -131,6 +135,7 @@ test "if the process only ever uses one setting, every thread ends with it" (
     allowed: cpu_set("1-3"),
     apart: [["track"]],
     together: [["cam", "imu"]],
+    protect: protect.map(name => name.text),
     settle: 10s,
     window: 1s,
   }
@@ -150,6 +155,7 @@ test "whatever the rules and the process's own settings, the promises hold" (
   allowed: Mask,
   apart: RuleSet,
   together: RuleSet,
+  protect: Protected,
   settle: Settle,
   is_quick: Bool,
   originals: [Mask; 4],
@@ -164,6 +170,7 @@ test "whatever the rules and the process's own settings, the promises hold" (
     allowed: cpu_set(allowed.text),
     apart: names_in(apart),
     together: names_in(together),
+    protect: protect.map(name => name.text),
     settle: settle.time,
     window: if is_quick { 400ms } else { 1s },
   }

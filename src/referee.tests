@@ -4,12 +4,14 @@ import ./cpus { CpuSet }
 import ./scheduler { Counters, Sample, ThreadId }
 import ./simulated { MaskChange, Scan }
 import ./tuner { Event }
+import ./verdict { Queueing, Shortfall }
 
 // What the user asked for. A rule lists whole names.
 pub data Terms {
   allowed: CpuSet,
   apart: List<List<Text>>,
   together: List<List<Text>>,
+  protect: List<Text>,
   settle: Duration,
   window: Duration,
 }
@@ -138,23 +140,60 @@ fn Referee.are_originals(self, changes: [MaskChange]) -> Bool {
 
 fn fell_by_a_tenth(before: Int, after: Int) -> Bool { after < before and after * 10 <= before * 9 }
 
-// Whatever a quiet thread's queueing fell by is taken off the total that the trial has to beat.
-fn Referee.has_earned_keeping(self, trial: Trial) -> Bool {
-  var to_beat = trial.queueing
-  for id, was in trial.records {
-    now = @records.get(id)?.shares else Shares {}
-    is_quiet = not @records.has(id) or now.running * 2 < was.shares.running
-    if is_quiet and now.queued < was.shares.queued { to_beat -= was.shares.queued - now.queued }
-  }
+// What a thread queued before the trial and after it, and how much of any fall earns no credit.
+data Outcome { tid: Int, name: Text, is_protected: Bool, before: Int, after: Int, unearned: Int }
 
-  fell_by_a_tenth(to_beat, @queueing)
+fn Referee.outcomes(self, trial: Trial) -> List<Outcome> {
+  Set.of(trial.records.keys() + @records.keys()).keys().map(id => {
+    (was, now) = (trial.records.get(id), @records.get(id))
+    (before, after) = (was?.shares else Shares {}, now?.shares else Shares {})
+    is_quiet = now is none or after.running * 2 < before.running
+    Outcome {
+      tid: id.tid,
+      name: now?.name else "",
+      is_protected: @terms.protect.any(name => was?.name == name or now?.name == name),
+      before: before.queued,
+      after: after.queued,
+      unearned: if is_quiet { max(before.queued - after.queued, 0) } else { 0 },
+    }
+  })
 }
 
-// Rule 4: a trial is kept just if queueing fell by a tenth, with no credit for quiet threads.
-fn Referee.close_trial(edit self, before: Int, after: Int, is_kept: Bool) {
+// The protected threads that queued over 2 points more, with the one to blame first.
+fn victims(outcomes: [Outcome]) -> List<Outcome> {
+  outcomes
+    .filter(each => each.is_protected and each.after - each.before > 200)
+    .sorted_by(each => (each.before - each.after, each.tid))
+}
+
+fn has_earned_keeping(outcomes: [Outcome]) -> Bool {
+  protected = outcomes.filter(each => each.is_protected)
+  (before, after) =
+    (protected.sum(each => each.before - each.unearned), protected.sum(each => each.after))
+  if fell_by_a_tenth(before, after) and before - after >= 100 { return true }
+  victims(outcomes).is_empty()
+    and fell_by_a_tenth(
+      outcomes.sum(each => each.before - each.unearned),
+      outcomes.sum(each => each.after),
+    )
+}
+
+fn expected_shortfall(outcomes: [Outcome]) -> Shortfall? {
+  if has_earned_keeping(outcomes) { return none }
+  if victims(outcomes).first() is some(worst) { return :queued_more(worst.tid, worst.name) }
+  as_measured = outcomes.map(each => Outcome { ..each, unearned: 0 })
+  if has_earned_keeping(as_measured) { :lull } else { :too_little_gain }
+}
+
+// Rules 4 and 8: a trial is kept, and so has no shortfall, just if it has earned that.
+fn Referee.close_trial(edit self, before: Queueing, after: Queueing, shortfall: Shortfall?) {
   trial = @trial.take() else panic("no trial was open")
-  expect (before, after) == (trial.queueing, @queueing)
-  expect is_kept == @has_earned_keeping(trial)
+  outcomes = @outcomes(trial)
+  protected = outcomes.filter(each => each.is_protected)
+  expect (before.total, after.total) == (trial.queueing, @queueing)
+  expect before.protected == protected.sum(each => each.before)
+  expect after.protected == protected.sum(each => each.after)
+  expect shortfall == expected_shortfall(outcomes)
   for _, edit record in @records { record.before_trial = none }
 }
 
@@ -171,11 +210,10 @@ fn Referee.check_event(edit self, event: Event, changes: [MaskChange]) {
       @trial = Trial { began: @now, queueing: @queueing, records: @records }
     }
     :kept(before, after) => {
-      @close_trial(before.total, after.total, is_kept: true)
+      @close_trial(before, after, shortfall: none)
       @is_in_force = @is_lawful()
     }
     :undone(before, after, shortfall, _) => {
-      expect (shortfall is :lull) == fell_by_a_tenth(before.total, after.total)
       expect @is_lawful() or @are_originals(changes)
       expect @records.all((_, record) => {
         record.before_trial is none
@@ -188,7 +226,7 @@ fn Referee.check_event(edit self, event: Event, changes: [MaskChange]) {
         expect @records.values().map(record => record.mask) == earlier.map(record => record.mask)
       }
 
-      @close_trial(before.total, after.total, is_kept: false)
+      @close_trial(before, after, shortfall)
     }
     :repaired(_) => {
       expect not @is_in_force and @is_lawful()
@@ -210,7 +248,7 @@ fn Referee.check_deadlines(edit self, could_repair: Bool) {
   var is_extended = false
   if @trial is some(trial) and @now - trial.began > @terms.window / 10 {
     expect @now - trial.began == @terms.window + @terms.window / 10
-    expect @has_earned_keeping(trial) and @records.any((_, each) => each.is_runnable)
+    expect has_earned_keeping(@outcomes(trial)) and @records.any((_, each) => each.is_runnable)
     is_extended = true
   }
 
