@@ -12,7 +12,8 @@ pub data Group {
   homes: List<Slot> = [],        // one for each member that's pinned to an allowed processor
   apart_rules: List<Size> = [],  // the positions of those that cover a member
   demand: Int = 0,
-  idle_count: Int = 0,     // how much of that only stands for idle members
+  idle_count: Int = 0,  // how much of that only stands for idle members
+  protected_count: Int = 0,
   fixed_at: Slot? = none,  // where it has to stay, because a member may not move
 }
 
@@ -35,6 +36,9 @@ pub Obstacle is Shown {
     }
   }
 }
+
+// Its demand as it was measured.
+pub fn Group.work(self) -> Int { @demand - @idle_count }
 
 // How many threads have to move if the group is placed in this slot.
 pub fn Group.moves_to(self, slot: Slot) -> Int {
@@ -74,6 +78,7 @@ pub fn form(rules: Rules, threads: [Thread], is_fixed: fn(Thread) -> Bool) -> Li
     group.members.push(at)
     group.demand += max(thread.usage.demand(), 1)  // Even idle threads should spread out.
     if thread.usage.demand() == 0 { group.idle_count += 1 }
+    if rules.protects(thread) { group.protected_count += 1 }
     home = slot_of(thread, rules)
     if home is some(slot) { group.homes.push(slot) }
     if is_fixed(thread) {

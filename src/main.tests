@@ -634,3 +634,38 @@ test "a protected thread that starts during a trial queued 0 before it" with sce
         + ", and 420 track-new queued more"
   })
 }
+
+test "mapping threads are only moved onto the trackers' processors if those aren't protected"
+    with scenarios {
+  (option, masks) = each(("", "3 1 2 1 2 3 3"), ("--protect track-*", "3 1 2 3 3 3 3"))
+  scenarios.run(main, autostart: false, () => {
+    start_headset(["3", "3", "3", "3"])
+    process = start_tuning("--cpus 1-3 --apart track-* {option}")
+    expect masks_after(10s) == masks
+    expect process.stdout().contains("] trial") == option.is_empty()
+    expect not process.stdout().contains("protected")
+  })
+}
+
+test "a dry run leaves protected threads their own processors, with no warning" with scenarios {
+  scenarios.run(main, autostart: false, () => {
+    start_headset(["3", "3", "3", "3"])
+    process = start_tuning("--cpus 1-3 --apart track-* --protect track-* --dry-run")
+    expect masks_after(1s) == "3 1 2 3 3 3 3"
+    expect process.stderr() == ""
+    expect process.stdout() == """
+      TID  NAME         RUNNING  QUEUED  CPUS  PLAN  PROTECTED
+       70  main            0.0%    0.0%  3     3     no
+       71  track-left     62.9%    0.0%  1     1     yes
+       72  track-right    62.9%    0.0%  2     2     yes
+       73  mapping        25.0%   35.0%  3     3     no
+       74  mapping        25.0%   35.0%  3     3     no
+       75  mapping        25.0%   35.0%  3     3     no
+       76  mapping        25.0%   35.0%  3     3     no
+      cpu 1: 0.0% outside load
+      cpu 2: 0.0% outside load
+      cpu 3: 0.0% outside load
+
+      """
+  })
+}

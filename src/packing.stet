@@ -1,5 +1,5 @@
 // Finds a placement that obeys the rules, and leaves threads where they are if it can.
-part relief
+part relief, strain
 
 import ./cpus { Cpu }
 import ./groups { Group, Obstacle, Slot }
@@ -14,8 +14,9 @@ const max_search_work = 50_000_000
 pub type Packing {
   cpus: List<Cpu>,
   groups: List<Group>,
-  slots: List<Slot?>,          // where each group is
-  loads: List<Int>,            // the demand in each slot, with its outside load
+  slots: List<Slot?>,  // where each group is
+  loads: List<Int>,    // the demand in each slot, with its outside load
+  exposures: List<Exposure>,
   holders: List<List<Size?>>,  // for each --apart rule, which of its groups is in each slot
 }
 
@@ -31,12 +32,14 @@ fn Packing.fits(self, group: Size, slot: Slot, leaving: Size? = none) -> Bool {
 fn Packing.put(edit self, group: Size, slot: Slot) {
   @slots[group] = slot
   @loads[slot] += @groups[group].demand
+  @exposures[slot] = @exposures[slot].with_group(@groups[group])
   for rule in @groups[group].apart_rules { @holders[rule][slot] = group }
 }
 
 fn Packing.lift(edit self, group: Size) {
   slot = @slots[group].take() else return
   @loads[slot] -= @groups[group].demand
+  @exposures[slot] = @exposures[slot].without_group(@groups[group])
   for rule in @groups[group].apart_rules { @holders[rule][slot] = none }
 }
 
@@ -98,6 +101,7 @@ fn pack_around(
     groups: all,
     slots: List.filled(all.size, none),
     loads: outside.map(load => Int(load)),
+    exposures: outside.map(load => Exposure { load }),
     holders: List.filled_by(rules.apart.size, _ => List.filled(cpus.size, none)),
   }
 

@@ -186,6 +186,18 @@ test "an overload that can't be avoided is shared out" {
   expect [0, 1, 2].all(cpu => placement.count(each => each == cpu) == 3)
 }
 
+test "a protected thread gets no more company just to relieve others" {
+  rows = [("track", 10, "0"), ("light", 20, "1"), ("a", 50, "2"), ("b", 50, "2")]
+  expect relieved(make_rules("0-2"), rows) == [0, 1, 0, 2]
+  expect relieved(make_rules("0-2", protect: ["track"]), rows) == [0, 1, 1, 2]
+  expect relieved(make_rules("0-2", protect: ["track,light"]), rows) == [0, 1, 2, 2]
+}
+
+test "a thread that makes room isn't sent on to a protected thread's processor" {
+  rows = [("a", 70, "0"), ("b", 70, "0"), ("c", 40, "1"), ("d", 40, "2"), ("track", 5, "3")]
+  expect relieved(make_rules("0-3", protect: ["track"]), rows) == [1, 0, 2, 2, 3]
+}
+
 fn peak_percent(starts: [Start], outside: [Int], placement: [Cpu]) -> Int {
   var totals = copy outside
   for at, cpu in placement { totals[cpu] += starts[at].demand * 5 }

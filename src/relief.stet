@@ -1,5 +1,5 @@
 // Moves load off the processors that are over capacity, a step at a time. Each step is the one that
-// does the most good for each thread that it moves.
+// does the most good for each thread that it moves, and none is at the protected threads' expense.
 part of packing
 
 // A step that helps less than this isn't worth a cold cache. It also keeps idle threads in place.
@@ -48,7 +48,7 @@ fn Packing.merit(self, step: Step, capacity: Int) -> Merit? {
     - overload(to_load, capacity)
     + overload(third_before, capacity)
     - overload(third_load, capacity)
-  if gain <= 0 { return none }
+  if gain <= 0 or not @spares_protected(step, capacity) { return none }
 
   var moves = @extra_moves(step.group, step.to)
   if step.displaced is some((other, onward)) { moves += @extra_moves(other, onward) }
@@ -65,12 +65,15 @@ fn Packing.consider(self, step: Step, capacity: Int, edit best: (Merit, Step)?) 
 fn Packing.best_step(self, from: Slot, movable: [Size], capacity: Int) -> Step? {
   lightest_first = @all_slots().filter(slot => slot != from).sorted_by(slot => @loads[slot])
   leavers = movable.filter(group => {
-    @slots[group] == from and @groups[group].demand - @groups[group].idle_count >= min_relief
+    @slots[group] == from and @groups[group].work() >= min_relief
   })
 
   var best: (Merit, Step)? = none
   for group in leavers {
-    to = lightest_first.first_where(slot => @fits(group, slot)) else continue
+    to = lightest_first.first_where(slot => {
+      @fits(group, slot) and @spares_protected(Step { group, to: slot }, capacity)
+    }) else continue
+
     @consider(Step { group, to }, capacity, edit best)
   }
 
@@ -78,7 +81,10 @@ fn Packing.best_step(self, from: Slot, movable: [Size], capacity: Int) -> Step? 
   for other in movable {
     to = @slot_of(other)
     if to == from { continue }
-    third = lightest_first.first_where(slot => slot != to and @fits(other, slot))
+    third = lightest_first.first_where(slot => {
+      slot != to and @exposures[slot].protected_count == 0 and @fits(other, slot)
+    })
+
     for group in leavers {
       if not @fits(group, to, leaving: other) { continue }
       if @fits(other, from, leaving: group) {
