@@ -1,5 +1,5 @@
 // Finds a placement that obeys the rules, and leaves threads where they are if it can.
-part relief, strain
+part relief, shelter, strain
 
 import ./cpus { Cpu }
 import ./groups { Group, Obstacle, Slot }
@@ -44,6 +44,12 @@ fn Packing.lift(edit self, group: Size) {
 }
 
 fn Packing.all_slots(self) -> List<Slot> { List.filled_by(@cpus.size, slot => slot) }
+
+fn Packing.movable(self) -> List<Size> {
+  List
+    .filled_by(@groups.size, group => Size(group))
+    .filter(group => @groups[group].fixed_at is none)
+}
 
 fn Packing.open_slots(self, group: Size) -> List<Slot> {
   @all_slots().filter(slot => @fits(group, slot))

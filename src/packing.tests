@@ -264,3 +264,122 @@ test "many rules that are easy to meet don't count as too hard" {
   threads = make_threads(List.filled_by(768, at => (names[at % 3], 10, "0-255")))
   expect rules.permit(threads, pack(rules, threads, loads(rules), _ => false).placement())
 }
+
+fn sheltered(rules: Rules, rows: [(Str, Int, Str)], outside: [Int] = []) -> List<Cpu> {
+  var packing = pack(rules, make_threads(rows), loads(rules, outside), _ => false)
+  packing.shelter(capacity)
+  packing.placement()
+}
+
+const headset: List<(Str, Int, Str)> = [
+  ("track-left", 60, "0"),
+  ("track-right", 60, "0"),
+  ("cam", 5, "0"),
+  ("imu", 5, "0"),
+  ("map-a", 90, "0"),
+  ("map-b", 90, "0"),
+]
+
+test "unplaced threads leave the protected ones their headroom, and then little company" {
+  rules = make_rules("1-3", protect: ["track-*", "cam,imu"])
+  [left, right, cam, imu, map_a, map_b] = sheltered(rules, headset) else panic("six threads")
+  expect map_a == map_b and Set.of([left, right, map_a]).size == 3
+  expect Set.of([cam, imu]) == Set.of([left, right])
+}
+
+test "--together outranks protection" {
+  rules = make_rules("1-3", together: ["track-left,map-a"], protect: ["track-*", "cam,imu"])
+  [left, right, cam, imu, map_a, map_b] = sheltered(rules, headset) else panic("six threads")
+  expect left == map_a and right == cam == imu and Set.of([left, right, map_b]).size == 3
+}
+
+test "protected threads share a processor if that frees one for a crowd of light threads" {
+  rows = List.filled_by(33, at => if at < 3 { ("track", 30, "0-2") } else { ("pool", 6, "0-2") })
+  placement = sheltered(make_rules("0-2", protect: ["track"]), rows)
+  expect Set.of(placement[..3]).size == 2
+  expect placement[3..].all(cpu => not placement[..3].has(cpu))
+}
+
+test "outside load is company too" {
+  rows = [("map", 90, "0-1"), ("track", 10, "0-1")]
+  expect sheltered(make_rules("0-1", protect: ["track"]), rows, outside: [0, 10]) == [1, 0]
+}
+
+test "an idle thread that has to move keeps away from protected ones" {
+  rows = [("track", 10, "0"), ("map", 90, "1"), ("idle", 0, "0-1"), ("idle", 0, "0")]
+  expect sheltered(make_rules("0-1", protect: ["track"]), rows) == [0, 1, 1, 0]
+}
+
+test "protection decides which of two rivals moves, and where a split group goes" {
+  rows = [("helper", 9, "0"), ("track", 50, "0"), ("map", 90, "1")]
+  expect sheltered(make_rules("0-1", apart: ["helper,track"], protect: ["track"]), rows)
+    == [1, 0, 1]
+  expect sheltered(make_rules("0-1", together: ["helper,map"], protect: ["track"]), rows)
+    == [1, 0, 1]
+}
+
+test "a rival that's settling isn't moved to make way, or forgotten" {
+  rules = make_rules("0-2", apart: ["a,b"], protect: ["track"])
+  threads = make_threads([("a", 5, "0"), ("b", 5, "0"), ("track", 5, "0")])
+  var packing = pack(rules, threads, loads(rules), thread => thread.name == "b")
+  packing.shelter(capacity)
+  expect packing.placement() == [1, 0, 0]
+}
+
+fn protecting(take rules: Rules, is_protected: [Bool; 5]) -> Rules {
+  tids = [1, 2, 3, 4, 5].filter(tid => is_protected[tid - 1])
+  Rules {
+    ..rules,
+    protect: make_rules("0", protect: tids.map(tid => "{tid}").map(text => text[..])).protect,
+  }
+}
+
+// The first two aims, in the ticket's words. The outside loads are in percent.
+fn aims(rules: Rules, threads: [Thread], outside: [Int], placement: [Cpu]) -> (Int, Int) {
+  var totals = outside.map(percent => percent * 100)
+  for at, cpu in placement { totals[cpu] += threads[at].usage.demand() }
+  protected = [0, 1, 2, 3, 4].filter(at => rules.protects(threads[at]))
+  exposed = Set.of(protected.map(at => placement[at])).keys()
+  (
+    exposed.sum(cpu => max(totals[cpu] - capacity, 0).pow(2)),
+    protected.sum(at => totals[placement[at]] - threads[at].usage.demand()),
+  )
+}
+
+test "a repair obeys the rules, moves no extra threads, and has no better slot for those it moves" (
+  starts: [Start; 5],
+  apart: RuleSet,
+  together: Positions?,
+  is_protected: [Bool; 5],
+  others: [Twentieths?; 3],
+) {
+  outside = others.map(load => (load else 0) * 5)
+  rules =
+    protecting(rules_from(apart, if together is some(rule) { [rule] } else { [] }), is_protected)
+  given = starts.map(start => Start { ..start, is_fixed: start.is_fixed and start.cpu == 0 })
+  threads = threads_from(given)
+  var packing = pack(
+    rules,
+    threads,
+    loads(rules, outside),
+    thread => given[thread.id.tid - 1].is_fixed,
+  ) catch _ {
+    return
+  }
+
+  plain = packing.placement()
+  packing.shelter(capacity)
+  after = packing.placement()
+
+  lawful = lawful_placements(rules, given)
+  current = given.map(start => Cpu(start.cpu))
+  expect lawful.has(after)
+  expect moves_between(current, after) <= moves_between(current, plain)
+  expect aims(rules, threads, outside, after) <= aims(rules, threads, outside, plain)
+  for other in lawful {
+    if moves_between(after, other) == 1
+        and moves_between(current, other) <= moves_between(current, after) {
+      expect aims(rules, threads, outside, after) <= aims(rules, threads, outside, other)
+    }
+  }
+}

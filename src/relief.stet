@@ -113,9 +113,7 @@ fn Packing.take_step(edit self, step: Step) {
 // Works on the busiest processor until each one is within capacity or can't be helped. Every step
 // lowers the total overload, so this ends.
 pub fn Packing.relieve(edit self, capacity: Int) {
-  movable = List
-    .filled_by(@groups.size, group => Size(group))
-    .filter(group => @groups[group].fixed_at is none)
+  movable = @movable()
   var hopeful = @all_slots()
   while hopeful.max_by(slot => @loads[slot]) is some(busiest) and @loads[busiest] > capacity {
     if @best_step(busiest, movable, capacity) is some(step) {

@@ -2,14 +2,22 @@
 part of packing
 
 // A slot as its protected threads feel it. Idle threads add nothing to this load.
-data Exposure { load: Int, protected_count: Int = 0 }
+data Exposure { load: Int, thread_count: Int = 0, protected_count: Int = 0 }
 
 fn Exposure.with_group(self, group: Group) -> Exposure {
-  Exposure { load: @load + group.work(), protected_count: @protected_count + group.protected_count }
+  Exposure {
+    load: @load + group.work(),
+    thread_count: @thread_count + group.members.size,
+    protected_count: @protected_count + group.protected_count,
+  }
 }
 
 fn Exposure.without_group(self, group: Group) -> Exposure {
-  Exposure { load: @load - group.work(), protected_count: @protected_count - group.protected_count }
+  Exposure {
+    load: @load - group.work(),
+    thread_count: @thread_count - group.members.size,
+    protected_count: @protected_count - group.protected_count,
+  }
 }
 
 // The first two aims, in order, or a change in them.

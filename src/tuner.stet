@@ -44,14 +44,18 @@ pub type Tuner {
 
 pub fn Tuner.new(settings: Settings) -> Tuner { Tuner { settings } }
 
-fn pack(rules: Rules, roster: Roster) -> Packing {
-  outside = roster.outside.on(rules.allowed)
-  packing.pack(rules, roster.threads, outside, thread => not roster.has_settled(thread))
+// Moves no more threads than the rules make it.
+fn pack(settings: Settings, roster: Roster) -> Packing {
+  outside = roster.outside.on(settings.rules.allowed)
+  var plan =
+    packing.pack(settings.rules, roster.threads, outside, thread => not roster.has_settled(thread))
+  plan.shelter(settings.capacity)
+  plan
 }
 
 // The placement that a trial would apply now.
 pub fn propose(settings: Settings, roster: Roster) -> List<Cpu> {
-  var plan = pack(settings.rules, roster)
+  var plan = pack(settings, roster)
   plan.relieve(settings.capacity)
   plan.placement()
 }
@@ -105,18 +109,20 @@ fn earlier_mask(thread: Thread) -> CpuSet { thread.before_trial else thread.mask
 
 // Threads may have started or been renamed during the trial. If the earlier placement no longer
 // obeys the rules, it's completed for the threads that there are now.
-fn earlier_placement(rules: Rules, roster: Roster) -> List<Cpu> {
+fn earlier_placement(settings: Settings, roster: Roster) -> List<Cpu> {
+  rules = settings.rules
   threads = roster.threads.map(thread => Thread { ..thread, mask: earlier_mask(thread) })
   pins = threads.map(thread => thread.mask.members[0])
   if threads.all(thread => thread.mask.members.size == 1) and rules.permit(roster.threads, pins) {
     return pins
   }
 
-  packing
-    .pack(rules, threads, roster.outside.on(rules.allowed), thread => {
-      thread.before_trial is not none or not roster.has_settled(thread)
-    })
-    .placement()
+  var plan = packing.pack(rules, threads, roster.outside.on(rules.allowed), thread => {
+    thread.before_trial is not none or not roster.has_settled(thread)
+  })
+
+  plan.shelter(settings.capacity)
+  plan.placement()
 }
 
 // Whether the masks from before the trial are still a whole placement that obeys the rules.
@@ -146,7 +152,7 @@ fn Tuner.undo_trial(edit self, edit roster: Roster) -> List<Move> {
   }
 
   if not @is_placed { return roster.release() }
-  placement = earlier_placement(@settings.rules, roster) catch _ {
+  placement = earlier_placement(@settings, roster) catch _ {
     @is_placed = false
     return roster.release()
   }
@@ -202,7 +208,7 @@ fn Tuner.maintain(edit self, edit roster: Roster) -> Event? {
   claim if (old roster).has_no_trial() { roster.has_no_trial() }
 
   earlier_obstacle = @obstacle.take()
-  plan = pack(@settings.rules, roster) catch obstacle {
+  plan = pack(@settings, roster) catch obstacle {
     if obstacle is not :fixed_threads { @is_placed = false }
     @obstacle = obstacle
     is_news = @obstacle != earlier_obstacle and (@is_placed or obstacle is not :fixed_threads)

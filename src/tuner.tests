@@ -350,3 +350,21 @@ test "outside load takes up a protected thread's headroom, and idle threads don'
   expect without_headroom(session.tuner.settings, session.roster, [1, 1])
     == if is_short { [1] } else { [] }
 }
+
+// The tracker has processor 1 to itself, and the mapping threads share 2.
+fn protected_session() -> Session {
+  sim.set_max_delay(0ms)
+  Scheduler.start(1, "track", 40)
+  for tid in 2..=3 { Scheduler.start(tid, "map", 60) }
+  var session = start_session(make_rules("1-2", protect: ["track"]))
+  expect session.run_for(3s) == "tried 3, kept"
+  expect Scheduler.masks() == "1 2 2"
+  session
+}
+
+test "a repair keeps a new thread away from a protected one" {
+  var session = protected_session()
+  Scheduler.start(4, "stray", 10)
+  expect session.run_for(1m) == "repaired 1"
+  expect Scheduler.masks() == "1 2 2 2"
+}

@@ -1,0 +1,196 @@
+// Lessens the strain on the protected threads. It starts from a packing that obeys the rules, and
+// only makes changes that obey them too, so protection can't stand in the way of a placement.
+part of packing
+
+data Search {
+  capacity: Int,
+  movable: List<Size>,  // heaviest first
+}
+
+// The slots that a group could go in are compared by these fields, in order.
+data Drawback {
+  strain: Strain,
+  moves: Int,
+  neighbors: Int,  // that it gives protected threads, since even an idle one may wake up
+  load: Int,
+}
+
+Drawback is Ordered
+
+fn Packing.drawback(self, group: Size, slot: Slot, search: Search) -> Drawback {
+  var others = @exposures[slot], load = @loads[slot]
+  if @slots[group] == slot {
+    others = others.without_group(@groups[group])
+    load -= @groups[group].demand
+  }
+
+  Drawback {
+    strain: added_strain(others, others.with_group(@groups[group]), search.capacity),
+    moves: @groups[group].moves_to(slot),
+    neighbors: others.protected_count * @groups[group].members.size
+      + @groups[group].protected_count * others.thread_count,
+    load,
+  }
+}
+
+// This may be the one that it's in.
+fn Packing.best_slot(self, group: Size, search: Search, may_add_moves: Bool) -> Slot? {
+  @all_slots()
+    .filter(slot => {
+      (may_add_moves or @extra_moves(group, slot) <= 0) and @fits(group, slot, leaving: group)
+    })
+    .min_by(slot => @drawback(group, slot, search))
+}
+
+// Sends each group to its best slot, if that moves no more threads. Returns whether any changed.
+fn Packing.redirect(edit self, search: Search) -> Bool {
+  var has_changed = false
+  for group in search.movable {
+    to = @best_slot(group, search, may_add_moves: false) else panic("it fits where it is")
+    if @drawback(group, to, search) < @drawback(group, @slot_of(group), search) {
+      @rearrange([(group, to)])
+      has_changed = true
+    }
+  }
+
+  has_changed
+}
+
+// A change that's made to see what it adds to the strain and the moves, and is then taken back.
+data Draft {
+  origins: List<(Size, Slot)> = [],
+  destinations: List<(Size, Slot)> = [],
+  strain: Strain = Strain {},
+  moves: Int = 0,
+}
+
+fn Draft.is_worth_making(self) -> Bool { (@strain, @moves) < (Strain {}, 0) and @moves <= 0 }
+
+// Drafts are compared by what they add for each thread that they move, and then by the moves.
+fn Draft.cost(self) -> (i128, Int, Int) {
+  count = max(@moves, 1)
+  (@strain.overload / count, @strain.company / count, @moves)
+}
+
+fn Packing.pick_up(edit self, group: Size, search: Search, edit draft: Draft) {
+  slot = @slot_of(group)
+  before = copy @exposures[slot]
+  @lift(group)
+  draft.origins.push((group, slot))
+  draft.strain = draft.strain.plus(added_strain(before, @exposures[slot], search.capacity))
+  draft.moves -= @groups[group].moves_to(slot)
+}
+
+fn Packing.put_down(edit self, group: Size, slot: Slot, search: Search, edit draft: Draft) {
+  before = copy @exposures[slot]
+  @put(group, slot)
+  draft.destinations.push((group, slot))
+  draft.strain = draft.strain.plus(added_strain(before, @exposures[slot], search.capacity))
+  draft.moves += @groups[group].moves_to(slot)
+}
+
+fn Packing.rearrange(edit self, places: [(Size, Slot)]) {
+  for (group, _) in places { @lift(group) }
+  for (group, slot) in places { @put(group, slot) }
+}
+
+// Takes the draft back, and keeps it if it's the best so far.
+fn Packing.weigh(edit self, take draft: Draft, edit best: Draft?) {
+  is_whole = draft.destinations.size == draft.origins.size
+  is_wanted = is_whole and draft.is_worth_making()
+  @rearrange(draft.origins)
+  if is_wanted and (best is not some(other) or draft.cost() < other.cost()) { best = draft }
+}
+
+// Moves unprotected work out of the slot, heaviest first, until the draft is worth making.
+fn Packing.shed(edit self, slot: Slot, search: Search, edit draft: Draft) {
+  for group in search.movable {
+    if @slots[group] != slot or @groups[group].protected_count > 0 { continue }
+    if draft.is_worth_making() { return }
+    to = @best_slot(group, search, may_add_moves: false) else panic("it fits where it is")
+    if to == slot { continue }
+    @pick_up(group, search, edit draft)
+    @put_down(group, to, search, edit draft)
+  }
+}
+
+// Moves groups from one slot to another, whose own groups make way. The draft is left unfinished if
+// a rival can't.
+fn Packing.move_in(edit self, party: [Size], to: Slot, search: Search) -> Draft {
+  var draft = Draft {}
+  party_rules = party.flat_map(group => @groups[group].apart_rules)
+  rivals = Set.of(party_rules.filter_map(rule => @holders[rule][to])).keys()
+  for group in party + rivals { @pick_up(group, search, edit draft) }
+  for group in party { @put_down(group, to, search, edit draft) }
+  for rival in rivals {
+    if @groups[rival].fixed_at is not none { return draft }
+    onward = @best_slot(rival, search, may_add_moves: true) else return draft
+    @put_down(rival, onward, search, edit draft)
+  }
+
+  if party.any(group => @groups[group].protected_count > 0) { @shed(to, search, edit draft) }
+  draft
+}
+
+fn Packing.weigh_trades(edit self, group: Size, search: Search, edit best: Draft?) {
+  from = @slot_of(group)
+  for other in search.movable {
+    to = @slot_of(other)
+    is_promising = to != from
+      and @groups[other].work() > 0
+      and @strain_of(Step { group, to, displaced: (other, from) }, search.capacity) < Strain {}
+      and @fits(group, to, leaving: other)
+      and @fits(other, from, leaving: group)
+    if not is_promising { continue }
+
+    var draft = Draft {}
+    for each_one in [group, other] { @pick_up(each_one, search, edit draft) }
+    @put_down(group, to, search, edit draft)
+    @put_down(other, from, search, edit draft)
+    @weigh(draft, edit best)
+  }
+}
+
+// A group may trade places with another, or go where others have to make way. The slot's protected
+// groups may also go together, which frees it for the rest of the work.
+fn Packing.best_reshuffle(edit self, from: Slot, search: Search) -> Draft? {
+  tenants = search.movable.filter(group => @slots[group] == from)
+  protected = tenants.filter(group => @groups[group].protected_count > 0)
+  var parties = List<List<Size>>(), best: Draft? = none
+  for group in tenants {
+    is_busy = @groups[group].work() > 0
+    if is_busy and @exposures[from].protected_count > 0 { @weigh_trades(group, search, edit best) }
+    if (is_busy and @groups[group].protected_count > 0)
+        or not @groups[group].apart_rules.is_empty() {
+      parties.push([group])
+    }
+  }
+
+  if not protected.is_empty() { parties.push_unique(protected) }
+  for to in @all_slots().filter(slot => slot != from).sorted_by(slot => @loads[slot]) {
+    for party in parties { @weigh(@move_in(party, to, search), edit best) }
+  }
+
+  best
+}
+
+// Makes the best reshuffle of the busiest slot that has one. Returns false if none does.
+fn Packing.reshuffle(edit self, search: Search) -> Bool {
+  for from in @all_slots().sorted_by(slot => -@loads[slot]) {
+    draft = @best_reshuffle(from, search) else continue
+    @rearrange(draft.destinations)
+    return true
+  }
+
+  false
+}
+
+// Chooses the slots of the threads that have to move anyway, and moves no more threads than that.
+// Every round lessens the packing's drawbacks, taken in order, so this ends.
+pub fn Packing.shelter(edit self, capacity: Int) {
+  if @groups.all(group => group.protected_count == 0) { return }
+  movable = @movable().sorted_by(group => -@groups[group].demand)
+  if movable.all(group => @groups[group].moves_to(@slot_of(group)) == 0) { return }
+  search = Search { capacity, movable }
+  while @redirect(search) or @reshuffle(search) {}
+}
