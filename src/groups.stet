@@ -4,6 +4,9 @@ import ./roster { Thread }
 import ./rules { Rule, Rules }
 import ./usage { Share }
 
+// A protected thread that queues less than this needs no help with its company.
+const min_protected_queueing = usage.one_percent
+
 // A position in the list of allowed processors.
 pub type Slot = Size
 
@@ -14,7 +17,8 @@ pub data Group {
   demand: Int = 0,
   idle_count: Int = 0,  // how much of that only stands for idle members
   protected_count: Int = 0,
-  fixed_at: Slot? = none,  // where it has to stay, because a member may not move
+  is_held_up: Bool = false,  // whether a protected member queues enough to need help
+  fixed_at: Slot? = none,    // where it has to stay, because a member may not move
 }
 
 // Why there's no placement.
@@ -78,7 +82,11 @@ pub fn form(rules: Rules, threads: [Thread], is_fixed: fn(Thread) -> Bool) -> Li
     group.members.push(at)
     group.demand += max(thread.usage.demand(), 1)  // Even idle threads should spread out.
     if thread.usage.demand() == 0 { group.idle_count += 1 }
-    if rules.protects(thread) { group.protected_count += 1 }
+    if rules.protects(thread) {
+      group.protected_count += 1
+      if thread.usage.queued >= min_protected_queueing { group.is_held_up = true }
+    }
+
     home = slot_of(thread, rules)
     if home is some(slot) { group.homes.push(slot) }
     if is_fixed(thread) {

@@ -669,3 +669,53 @@ test "a dry run leaves protected threads their own processors, with no warning" 
       """
   })
 }
+
+test "mapping threads leave the trackers, though the total rises, and so does a new one"
+    with scenarios {
+  scenarios.run(main, autostart: false, () => {
+    start_headset(["1", "2", "3", "3"])
+    process = start_tuning("--cpus 1-3 --apart track-* --protect track-* --for 30s")
+    expect masks_after(4.2s) == "3 1 2 3 3 3 3"
+    Scheduler.spawn(71, 77, "mapping", 60)
+    expect masks_after(25.7s) == "3 1 2 3 3 3 3 3"
+    expect masks_after(tick) == "3 1 2 1 2 3 3 1"
+    expect process.stdout().starts_with("""
+      watching 7 threads of process 70
+      [1.0s] trial: queueing is 65.9%, protected 23.5%
+        73 mapping: 1 -> 3
+        74 mapping: 2 -> 3
+      [2.1s] kept: queueing went from 65.9% to 140.0%, protected from 23.5% to 0.0%
+      [5.2s] trial: queueing is 162.9%, protected 11.8%
+        77 mapping: 1 -> 3
+      [6.3s] kept: queueing went from 162.9% to 200.0%, protected from 11.8% to 0.0%
+      """)
+    expect process.stdout().count("] ") == 4
+  })
+}
+
+test "a protected thread that queues within the headroom gets a trial, if --tolerate allows"
+    with scenarios {
+  sim.set_max_delay(0ms)
+  (option, calls) = each(
+    ("", ""),
+    ("--protect track-left", "71 [2]"),
+    ("--protect track-left --tolerate 8", "71 [2]"),
+    ("--protect track-left --tolerate 9", ""),
+  )
+
+  scenarios.run(main, autostart: false, () => {
+    write_file("/sys/devices/system/cpu/online", "0-3\n")
+    for at, name in ["main", "track-left", "log"] {
+      write_thread(70 + at, name, state: "S")
+      write_status(70 + at, "1")
+      write_counters(70 + at, [])
+    }
+
+    _ = start_command("70 --cpus 1-2 {option}")
+    wait(500ms)
+    write_counters(71, [(54, 5)])
+    write_counters(72, [(10, 3)])
+    wait(1s)
+    expect affinity_calls() == calls
+  })
+}

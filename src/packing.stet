@@ -1,5 +1,5 @@
 // Finds a placement that obeys the rules, and leaves threads where they are if it can.
-part relief, shelter, strain
+part relief, rescue, shelter, strain
 
 import ./cpus { Cpu }
 import ./groups { Group, Obstacle, Slot }

@@ -383,3 +383,108 @@ test "a repair obeys the rules, moves no extra threads, and has no better slot f
     }
   }
 }
+
+// What a trial would do.
+fn planned(rules: Rules, threads: [Thread], fixed: [Int] = [], outside: [Int] = []) -> List<Cpu> {
+  var packing = pack(rules, threads, loads(rules, outside), thread => fixed.has(thread.id.tid))
+  packing.shelter(capacity)
+  packing.rescue(capacity)
+  packing.relieve(capacity)
+  packing.placement()
+}
+
+// Of each thread's demand, 1 point is queueing, unless it's idle.
+fn queueing_threads(rows: [(Str, Int, Str)]) -> List<Thread> {
+  make_threads(rows).map(thread => {
+    queued = min(thread.usage.running, 100)
+    Thread { ..thread, usage: Usage { running: thread.usage.running - queued, queued } }
+  })
+}
+
+test "within the headroom, it takes 1% of queueing and 5 points of company to move a thread" {
+  (queued, other, placement) =
+    each((100, 500, [1, 2, 1]), (99, 500, [1, 1, 1]), (100, 499, [1, 1, 1]))
+  var threads = make_threads([("main", 0, "1"), ("track", 54, "1"), ("other", 0, "1")])
+  threads[1].usage = Usage { running: 5400, queued }
+  threads[2].usage = Usage { running: other }
+  expect planned(make_rules("1-2", protect: ["track"]), threads) == placement
+  expect planned(make_rules("1-2"), threads) == [1, 1, 1]
+}
+
+test "past the headroom, a protected thread is helped even if it doesn't queue" {
+  rules = make_rules("0-1", protect: ["track"])
+  expect planned(rules, make_threads([("track", 78, "0"), ("a", 2, "0"), ("b", 90, "1")]))
+    == [0, 0, 1]
+  expect planned(rules, make_threads([("track", 79, "0"), ("a", 2, "0"), ("b", 90, "1")]))
+    == [0, 1, 1]
+}
+
+test "light threads leave a protected one together, if that adds up to 5 points" {
+  rules = make_rules("0-1", protect: ["track"])
+  rows = [("track", 50, "0"), ("idle", 0, "0"), ("a", 2, "0"), ("b", 2, "0"), ("c", 2, "0")]
+  expect planned(rules, queueing_threads(rows)) == [1, 0, 0, 0, 0]
+  expect planned(rules, queueing_threads(rows), fixed: [1]) == [0, 0, 1, 1, 1]
+  expect planned(rules, queueing_threads(rows), fixed: [1, 3]) == [0, 0, 0, 0, 0]
+}
+
+test "an idle thread doesn't make way for the second aim" {
+  rules = make_rules("0-1", apart: ["track,rival"], protect: ["track"])
+  (demand, placement) = each((0, [0, 1]), (1, [1, 0]))
+  threads = queueing_threads([("track", 50, "0"), ("rival", demand, "1")])
+  expect planned(rules, threads, outside: [20]) == placement
+}
+
+test "an idle protected thread leaves a full processor, so the work there isn't shared out" {
+  rows = [("track", 60, "0"), ("imu", 0, "1"), ("map", 90, "1"), ("map", 90, "1")]
+  expect planned(make_rules("0-1", protect: ["track,imu"]), queueing_threads(rows)) == [0, 0, 1, 1]
+}
+
+test "a protected thread takes over a processor, whose work joins the rest" {
+  rows = List.filled_by(8, at => {
+    if at < 2 {
+      ("track", 60, "0")
+    } else {
+      ("map", 60, if at < 5 { "1" } else { "2" })
+    }
+  })
+
+  expect planned(make_rules("0-2", protect: ["track"]), queueing_threads(rows))
+    == [1, 0, 2, 2, 2, 2, 2, 2]
+}
+
+test "a little outside load doesn't make a tracker trade processors with several threads" {
+  rows = [("track", 63, "0"), ("map", 100, "0"), ("map", 100, "1"), ("map", 100, "1")]
+  rules = make_rules("0-1", protect: ["track"])
+  expect planned(rules, queueing_threads(rows), outside: [4]) == [0, 1, 1, 1]
+}
+
+test "a trial obeys the rules, never adds strain, and takes any one move that restores the headroom" (
+  starts: [Start; 5],
+  apart: RuleSet,
+  together: Positions?,
+  is_protected: [Bool; 5],
+  others: [Twentieths?; 3],
+) {
+  outside = others.map(load => (load else 0) * 5)
+  rules =
+    protecting(rules_from(apart, if together is some(rule) { [rule] } else { [] }), is_protected)
+
+  // Start from a lawful placement, so that no move is forced.
+  first = (pack(rules, threads_from(starts), loads(rules), _ => false).placement()) catch _ {
+    return
+  }
+
+  given = List.filled_by(5, at => Start { ..starts[at], cpu: first[at] })
+  threads =
+    queueing_threads(given.map(start => ("t", start.demand * 5, ["0", "1", "2"][start.cpu])))
+  after = planned(rules, threads, [1, 2, 3, 4, 5].filter(tid => given[tid - 1].is_fixed), outside)
+
+  lawful = lawful_placements(rules, given)
+  expect lawful.has(after)
+  expect aims(rules, threads, outside, after) <= aims(rules, threads, outside, first)
+  if lawful.any(
+    other => moves_between(first, other) == 1 and aims(rules, threads, outside, other).0 == 0
+  ) {
+    expect aims(rules, threads, outside, after).0 == 0
+  }
+}

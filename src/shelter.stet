@@ -4,8 +4,17 @@ part of packing
 
 data Search {
   capacity: Int,
-  movable: List<Size>,  // heaviest first
+  movable: List<Size>,         // heaviest first
+  baseline: Baseline? = none,  // without one, nothing justifies another move
 }
+
+// Returns none if no thread is protected.
+fn Packing.new_search(self, capacity: Int) -> Search? {
+  if @groups.all(group => group.protected_count == 0) { return none }
+  Search { capacity, movable: @movable().sorted_by(group => -@groups[group].demand) }
+}
+
+fn Packing.busiest_first(self) -> List<Slot> { @all_slots().sorted_by(slot => -@loads[slot]) }
 
 // The slots that a group could go in are compared by these fields, in order.
 data Drawback {
@@ -64,7 +73,11 @@ data Draft {
   moves: Int = 0,
 }
 
-fn Draft.is_worth_making(self) -> Bool { (@strain, @moves) < (Strain {}, 0) and @moves <= 0 }
+// The draft has just been made.
+fn Packing.is_worth_making(self, draft: Draft, search: Search) -> Bool {
+  (draft.strain, draft.moves) < (Strain {}, 0)
+    and (draft.moves <= 0 or (search.baseline is some(baseline) and @justifies(draft, baseline)))
+}
 
 // Drafts are compared by what they add for each thread that they move, and then by the moves.
 fn Draft.cost(self) -> (i128, Int, Int) {
@@ -95,22 +108,31 @@ fn Packing.rearrange(edit self, places: [(Size, Slot)]) {
 }
 
 // Takes the draft back, and keeps it if it's the best so far.
-fn Packing.weigh(edit self, take draft: Draft, edit best: Draft?) {
+fn Packing.weigh(edit self, take draft: Draft, search: Search, edit best: Draft?) {
   is_whole = draft.destinations.size == draft.origins.size
-  is_wanted = is_whole and draft.is_worth_making()
+  is_wanted = is_whole and @is_worth_making(draft, search)
   @rearrange(draft.origins)
   if is_wanted and (best is not some(other) or draft.cost() < other.cost()) { best = draft }
+}
+
+// Moves the group to its best slot, unless it's there already.
+fn Packing.send_on(edit self, group: Size, search: Search, edit draft: Draft) {
+  to = @best_slot(group, search, may_add_moves: search.baseline is not none)
+    else panic("it fits where it is")
+  if to == @slot_of(group) { return }
+  @pick_up(group, search, edit draft)
+  @put_down(group, to, search, edit draft)
 }
 
 // Moves unprotected work out of the slot, heaviest first, until the draft is worth making.
 fn Packing.shed(edit self, slot: Slot, search: Search, edit draft: Draft) {
   for group in search.movable {
-    if @slots[group] != slot or @groups[group].protected_count > 0 { continue }
-    if draft.is_worth_making() { return }
-    to = @best_slot(group, search, may_add_moves: false) else panic("it fits where it is")
-    if to == slot { continue }
-    @pick_up(group, search, edit draft)
-    @put_down(group, to, search, edit draft)
+    if @slots[group] != slot or @groups[group].protected_count > 0 or @groups[group].work() == 0 {
+      continue
+    }
+
+    if @is_worth_making(draft, search) { return }
+    @send_on(group, search, edit draft)
   }
 }
 
@@ -147,7 +169,7 @@ fn Packing.weigh_trades(edit self, group: Size, search: Search, edit best: Draft
     for each_one in [group, other] { @pick_up(each_one, search, edit draft) }
     @put_down(group, to, search, edit draft)
     @put_down(other, from, search, edit draft)
-    @weigh(draft, edit best)
+    @weigh(draft, search, edit best)
   }
 }
 
@@ -168,7 +190,7 @@ fn Packing.best_reshuffle(edit self, from: Slot, search: Search) -> Draft? {
 
   if not protected.is_empty() { parties.push_unique(protected) }
   for to in @all_slots().filter(slot => slot != from).sorted_by(slot => @loads[slot]) {
-    for party in parties { @weigh(@move_in(party, to, search), edit best) }
+    for party in parties { @weigh(@move_in(party, to, search), search, edit best) }
   }
 
   best
@@ -176,7 +198,7 @@ fn Packing.best_reshuffle(edit self, from: Slot, search: Search) -> Draft? {
 
 // Makes the best reshuffle of the busiest slot that has one. Returns false if none does.
 fn Packing.reshuffle(edit self, search: Search) -> Bool {
-  for from in @all_slots().sorted_by(slot => -@loads[slot]) {
+  for from in @busiest_first() {
     draft = @best_reshuffle(from, search) else continue
     @rearrange(draft.destinations)
     return true
@@ -188,9 +210,7 @@ fn Packing.reshuffle(edit self, search: Search) -> Bool {
 // Chooses the slots of the threads that have to move anyway, and moves no more threads than that.
 // Every round lessens the packing's drawbacks, taken in order, so this ends.
 pub fn Packing.shelter(edit self, capacity: Int) {
-  if @groups.all(group => group.protected_count == 0) { return }
-  movable = @movable().sorted_by(group => -@groups[group].demand)
-  if movable.all(group => @groups[group].moves_to(@slot_of(group)) == 0) { return }
-  search = Search { capacity, movable }
+  search = @new_search(capacity) else return
+  if search.movable.all(group => @groups[group].moves_to(@slot_of(group)) == 0) { return }
   while @redirect(search) or @reshuffle(search) {}
 }

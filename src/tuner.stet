@@ -44,18 +44,16 @@ pub type Tuner {
 
 pub fn Tuner.new(settings: Settings) -> Tuner { Tuner { settings } }
 
-// Moves no more threads than the rules make it.
-fn pack(settings: Settings, roster: Roster) -> Packing {
-  outside = roster.outside.on(settings.rules.allowed)
-  var plan =
-    packing.pack(settings.rules, roster.threads, outside, thread => not roster.has_settled(thread))
-  plan.shelter(settings.capacity)
-  plan
+fn pack(rules: Rules, roster: Roster) -> Packing {
+  outside = roster.outside.on(rules.allowed)
+  packing.pack(rules, roster.threads, outside, thread => not roster.has_settled(thread))
 }
 
 // The placement that a trial would apply now.
 pub fn propose(settings: Settings, roster: Roster) -> List<Cpu> {
-  var plan = pack(settings, roster)
+  var plan = pack(settings.rules, roster)
+  plan.shelter(settings.capacity)
+  plan.rescue(settings.capacity)
   plan.relieve(settings.capacity)
   plan.placement()
 }
@@ -208,7 +206,7 @@ fn Tuner.maintain(edit self, edit roster: Roster) -> Event? {
   claim if (old roster).has_no_trial() { roster.has_no_trial() }
 
   earlier_obstacle = @obstacle.take()
-  plan = pack(@settings, roster) catch obstacle {
+  var plan = pack(@settings.rules, roster) catch obstacle {
     if obstacle is not :fixed_threads { @is_placed = false }
     @obstacle = obstacle
     is_news = @obstacle != earlier_obstacle and (@is_placed or obstacle is not :fixed_threads)
@@ -216,6 +214,7 @@ fn Tuner.maintain(edit self, edit roster: Roster) -> Event? {
   }
 
   if not @is_placed { return none }
+  plan.shelter(@settings.capacity)
   moves = roster.place(@settings.rules, plan.placement(), is_trial: false)
   if moves.is_empty() { none } else { :repaired(moves) }
 }

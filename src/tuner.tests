@@ -368,3 +368,15 @@ test "a repair keeps a new thread away from a protected one" {
   expect session.run_for(1m) == "repaired 1"
   expect Scheduler.masks() == "1 2 2 2"
 }
+
+test "an undo keeps a thread that started during the trial away from a protected one" {
+  var session = protected_session()
+  expect session.run_for(10s) == ""
+  Scheduler.spawn(1, 4, "helper", 70)
+  expect session.run_for(1.5s) == "tried 1"
+  add_unseen_load(1, 400)
+  Scheduler.start(5, "stray", 10)
+  Scheduler.set_demand(2, 100)
+  expect session.run_for(1.05s) == "undone 2"
+  expect Scheduler.masks() == "1 2 2 1 2"
+}

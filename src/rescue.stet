@@ -1,0 +1,88 @@
+// Moves placed threads for the protected threads' sake, as only a trial may.
+part of packing
+
+// The second aim only moves a placed thread to take this much off a protected thread's company.
+const min_company_fall = 5 * usage.one_percent
+
+// The packing as it was before a draft.
+data Baseline {
+  exposures: List<Exposure>,
+  held_up: List<(Size, Slot)>,  // the groups that have a protected thread that's queueing
+}
+
+fn Packing.baseline(self) -> Baseline {
+  var held_up = List<(Size, Slot)>()
+  for index, group in @groups {
+    if group.is_held_up { held_up.push((index, @slot_of(index))) }
+  }
+
+  Baseline { exposures: @exposures, held_up }
+}
+
+// How far the highest load has fallen, among the slots that changed and have a protected thread.
+fn Packing.relief_since(self, baseline: Baseline) -> Int {
+  var peak_before = 0, peak = 0
+  for slot, now in @exposures {
+    was = baseline.exposures[slot]
+    if was == now { continue }
+    if was.protected_count > 0 { peak_before = max(peak_before, was.load) }
+    if now.protected_count > 0 { peak = max(peak, now.load) }
+  }
+
+  peak_before - peak
+}
+
+// Whether a draft that has just been made does enough for either aim to move placed threads.
+fn Packing.justifies(self, draft: Draft, baseline: Baseline) -> Bool {
+  if draft.strain.overload < 0 and @relief_since(baseline) >= min_relief { return true }
+  draft.strain.company < 0
+    and draft.origins.all(
+      ((group, _)) => @groups[group].work() > 0 or @groups[group].homes.is_empty()
+    )
+    and baseline.held_up.any(((group, was)) => {
+      baseline.exposures[was].load - @exposures[@slot_of(group)].load >= min_company_fall
+    })
+}
+
+// The best move of one group out of the slot, or else of several that are too light to count alone.
+fn Packing.best_departure(edit self, from: Slot, search: Search) -> Draft? {
+  if @exposures[from].protected_count == 0 { return none }
+  var best: Draft? = none
+  for group in search.movable {
+    if @slots[group] != from { continue }
+    var draft = Draft {}
+    @send_on(group, search, edit draft)
+    @weigh(draft, search, edit best)
+  }
+
+  if best is none {
+    var draft = Draft {}
+    @shed(from, search, edit draft)
+    @weigh(draft, search, edit best)
+  }
+
+  best
+}
+
+// Returns whether it moved anything.
+fn Packing.thin_out(edit self, edit search: Search) -> Bool {
+  var has_changed = false
+  for from in @busiest_first() {
+    while @best_departure(from, search) is some(draft) {
+      @rearrange(draft.destinations)
+      search.baseline = @baseline()
+      has_changed = true
+    }
+  }
+
+  has_changed
+}
+
+// It only reshuffles if no simpler change helps. This ends for the same reason as `shelter`.
+pub fn Packing.rescue(edit self, capacity: Int) {
+  var search = @new_search(capacity) else return
+  loop {
+    search.baseline = @baseline()
+    if not (@thin_out(edit search) or @redirect(search) or @reshuffle(search)) { return }
+  }
+}
