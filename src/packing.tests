@@ -488,3 +488,38 @@ test "a trial obeys the rules, never adds strain, and takes any one move that re
     expect aims(rules, threads, outside, after).0 == 0
   }
 }
+
+type Demands = List<Twentieths> where it.size <= 12
+
+test "protected threads that fit on all but one processor always get their headroom" (
+  heavy: [(Twentieths, TestCpu); 2],
+  light: [TestCpu; 2],
+  others: Demands,
+  homes: [TestCpu; 12],
+) {
+  masks: [Str] = ["0", "1", "2", "0-3"]
+  var rows = List<(Str, Int, Str)>()
+  for (demand, cpu) in heavy { rows.push(("track", demand * 3, masks[cpu])) }
+  for cpu in light { rows.push(("track", 10, masks[cpu])) }
+  for at, demand in others { rows.push(("map", demand * 5, masks[homes[at]])) }
+
+  placement = planned(make_rules("0-2", protect: ["track"]), make_threads(rows))
+  var totals = [0, 0, 0]
+  for at, cpu in placement { totals[cpu] += rows[at].1 }
+  expect placement[..4].all(cpu => totals[cpu] <= 80)
+}
+
+test "a large machine's many protected threads are planned for in good time" {
+  set_time_limit(120s)
+  rules = make_rules("0-31", protect: ["track"])
+  threads = make_threads(List.filled_by(400, at => {
+    if at % 2 == 0 { ("track", 1 + at % 7, "0") } else { ("map", 10 + at % 11, "0") }
+  }))
+
+  placement = planned(rules, threads)
+  var totals = List.filled(32, 0)
+  for at, cpu in placement { totals[cpu] += threads[at].usage.demand() }
+  for at, cpu in placement {
+    expect totals[cpu] <= capacity or not rules.protects(threads[at])
+  }
+}

@@ -69,8 +69,7 @@ fn Packing.thin_out(edit self, edit search: Search) -> Bool {
   var has_changed = false
   for from in @busiest_first() {
     while @best_departure(from, search) is some(draft) {
-      @rearrange(draft.destinations)
-      search.baseline = @baseline()
+      @adopt(draft, edit search)
       has_changed = true
     }
   }
@@ -83,6 +82,6 @@ pub fn Packing.rescue(edit self, capacity: Int) {
   var search = @new_search(capacity) else return
   loop {
     search.baseline = @baseline()
-    if not (@thin_out(edit search) or @redirect(search) or @reshuffle(search)) { return }
+    if not (@thin_out(edit search) or @redirect(search) or @reshuffle(edit search)) { return }
   }
 }

@@ -196,21 +196,27 @@ fn Packing.best_reshuffle(edit self, from: Slot, search: Search) -> Draft? {
   best
 }
 
-// Makes the best reshuffle of the busiest slot that has one. Returns false if none does.
-fn Packing.reshuffle(edit self, search: Search) -> Bool {
+fn Packing.adopt(edit self, draft: Draft, edit search: Search) {
+  @rearrange(draft.destinations)
+  if search.baseline is not none { search.baseline = @baseline() }
+}
+
+// Makes the best reshuffle of each slot in turn. Returns whether there was any.
+fn Packing.reshuffle(edit self, edit search: Search) -> Bool {
+  var has_changed = false
   for from in @busiest_first() {
     draft = @best_reshuffle(from, search) else continue
-    @rearrange(draft.destinations)
-    return true
+    @adopt(draft, edit search)
+    has_changed = true
   }
 
-  false
+  has_changed
 }
 
 // Chooses the slots of the threads that have to move anyway, and moves no more threads than that.
 // Every round lessens the packing's drawbacks, taken in order, so this ends.
 pub fn Packing.shelter(edit self, capacity: Int) {
-  search = @new_search(capacity) else return
+  var search = @new_search(capacity) else return
   if search.movable.all(group => @groups[group].moves_to(@slot_of(group)) == 0) { return }
-  while @redirect(search) or @reshuffle(search) {}
+  while @redirect(search) or @reshuffle(edit search) {}
 }
