@@ -170,6 +170,38 @@ def test_the_first_trial_avoids_a_renderer():
             stop(tool)
 
 
+def pin(load, name, cpus):
+    for tid, cpu in zip(load.masks_by_id(name), cpus):
+        os.sched_setaffinity(tid, {cpu})
+
+
+def test_mapping_threads_are_kept_away_from_protected_trackers():
+    if len(EVERY_CPU) < 3:
+        return
+    one, two, three = sorted(EVERY_CPU)[-3:]
+    options = f"--cpus {one},{two},{three} --apart track --protect track --for 60s"
+    with workload({three}, "start track 63 2", "start map 60 4") as load:
+        pin(load, "track", (one, two))
+        pin(load, "map", (one, two))
+        originals = load.masks_by_id()
+        with corefit(load, options) as tool:
+            assert ", protected " in wait_for(tool, "trial")
+            assert "] kept" in wait_for(tool, "")
+            [shared] = set().union(*load.masks("map"))
+            assert {shared} not in load.masks("track")
+            stop(tool)
+        assert load.masks_by_id() == originals
+
+
+def test_a_protected_tracker_is_given_room_within_the_headroom():
+    with workload({FIRST}, "start track 30", "start log 15") as load:
+        with corefit(load, f"--cpus {BOTH} --protect track,log --settle 0s --for 60s") as tool:
+            wait_for(tool, "kept")
+            assert load.masks("track") != load.masks("log")
+            stop(tool)
+        assert load.has_only({FIRST})
+
+
 def test_a_new_thread_is_moved_off_its_rival_and_restored():
     with colliding_trackers() as load:
         with corefit(load, f"--cpus {BOTH} --apart track-right,helper --settle 0s --for 60s") as tool:
@@ -268,10 +300,11 @@ def test_it_ends_with_the_process():
 
 def test_thousands_of_threads_are_placed_and_restored():
     with workload(EVERY_CPU, "start idle 0 3000", f"start track 100 {len(EVERY_CPU) + 1}") as load:
-        with corefit(load, f"--cpus {BOTH} --for 60s") as tool:
-            wait_for(tool, "trial")
-            stop(tool)
-        assert load.has_only(EVERY_CPU)
+        for protect in ("", "--protect track", "--protect *"):
+            with corefit(load, f"--cpus {BOTH} {protect} --for 60s") as tool:
+                wait_for(tool, "trial")
+                stop(tool)
+            assert load.has_only(EVERY_CPU)
 
 
 def test_a_search_that_would_take_ages_gives_up():
