@@ -194,6 +194,7 @@ fn run(options: Options) -> u8 {
     rules.allowed == options.cpus
       and rules.apart == options.apart
       and rules.together == options.together
+      and rules.protect == options.protect
       and roster.settling_time == options.settle
   }
 
@@ -201,6 +202,14 @@ fn run(options: Options) -> u8 {
 
   // So are the headroom that the planner is asked to leave, and the queueing that's tolerated.
   claim before packing.Packing.relieve(_, capacity) {
+    capacity * 100 == (100 - options.headroom) * usage.whole_cpu
+  }
+
+  claim before packing.Packing.shelter(_, capacity) {
+    capacity * 100 == (100 - options.headroom) * usage.whole_cpu
+  }
+
+  claim before packing.Packing.rescue(_, capacity) {
     capacity * 100 == (100 - options.headroom) * usage.whole_cpu
   }
 

@@ -41,6 +41,7 @@ pub type Tuner {
   is_trial_overdue: Bool = false,    // whether a repair took the place of the last chance for one
   has_warned: Bool = false,          // whether it has said that outside load couldn't be read
 }
+  claim if @open_trial is some(before) { before.all_distinct(thread => thread.id) }
 
 pub fn Tuner.new(settings: Settings) -> Tuner { Tuner { settings } }
 
@@ -176,6 +177,8 @@ fn Tuner.back_off(edit self, before: Queueing, roster: Roster) {
 }
 
 fn Tuner.judge_trial(edit self, edit roster: Roster, earlier: [Thread]) -> Event {
+  proved require earlier.all_distinct(thread => thread.id)
+
   // If no thread is protected, a trial is undone unless the threads now queue less than they did.
   claim if succeeds
       and (old @settings.rules.protect).is_empty()
@@ -183,6 +186,14 @@ fn Tuner.judge_trial(edit self, edit roster: Roster, earlier: [Thread]) -> Event
     result is :undone(_, _, _, _)
       and Tuner.undo_trial returned _
       and is_undone(old self, self, old roster.threads, roster.threads)
+  }
+
+  // The harm: a protected thread is only left worse off if the protected ones gained as a whole.
+  spec rules = old @settings.rules
+  claim if succeeds
+      and verdict.has_hurt_protected(rules, earlier, old roster.threads)
+      and not verdict.has_protected_fallen(rules, earlier, old roster.threads) {
+    result is :undone(_, _, _, _) and is_undone(old self, self, old roster.threads, roster.threads)
   }
 
   (before, after) = verdict.measurements(@settings.rules, earlier, roster.threads)
@@ -255,6 +266,8 @@ fn Tuner.step(edit self, edit roster: Roster) -> List<Event> {
   claim @settings == old @settings and roster.settling_time == old roster.settling_time
   claim before Roster.release(now) { now.settling_time == old roster.settling_time }
   claim before Packing.relieve(_, capacity) { capacity == old @settings.capacity }
+  claim before Packing.shelter(_, capacity) { capacity == old @settings.capacity }
+  claim before Packing.rescue(_, capacity) { capacity == old @settings.capacity }
   claim before Roster.place(now, rules, _, is_trial) {
     rules == old @settings.rules
       and now.settling_time == old roster.settling_time

@@ -18,6 +18,8 @@ pub data Queueing { total: Int, protected: Int }
 
 // A thread counts as protected in a verdict if it matched just before the trial, or matches now.
 fn protected_ids(rules: Rules, before: [Thread], after: [Thread]) -> Set<ThreadId> {
+  claim every id: ThreadId { result.has(id) == is_protected(rules, before, after, id) }
+
   var ids = Set<ThreadId>()
   for thread in before {
     if rules.protects(thread) { ids.add(thread.id) }
@@ -81,6 +83,7 @@ fn is_worth_keeping(before: Queueing, after: Queueing, is_any_hit: Bool) -> Bool
 }
 
 pub fn is_success(rules: Rules, before: [Thread], after: [Thread]) -> Bool {
+  proved require before.all_distinct(thread => thread.id)
   proved require after.all_distinct(thread => thread.id)
   claim result == has_helped(rules, before, after)
 
@@ -97,8 +100,23 @@ pub fn is_success(rules: Rules, before: [Thread], after: [Thread]) -> Bool {
     }),
   }
 
+  now = add_up(after, protected)
   is_any_hit = worst_hit(before, after, protected) is not none
-  is_worth_keeping(to_beat, add_up(after, protected), is_any_hit)
+  prove to_beat.total == before.sum(was => was.usage.queued - fall_while_quiet(was, after))
+  prove to_beat.protected == before.sum(was => {
+    if is_protected(rules, before, after, was.id) {
+      was.usage.queued - fall_while_quiet(was, after)
+    } else {
+      0
+    }
+  })
+
+  prove now.protected == after.sum(thread => {
+    if is_protected(rules, before, after, thread.id) { thread.usage.queued } else { 0 }
+  })
+
+  prove is_any_hit == has_hurt_protected(rules, before, after)
+  is_worth_keeping(to_beat, now, is_any_hit)
 }
 
 // Explains a trial that has failed.
@@ -162,4 +180,21 @@ pub spec fn has_hurt_protected(rules: Rules, before: [Thread], threads: [Thread]
 pub spec fn has_helped(rules: Rules, before: [Thread], threads: [Thread]) -> Bool {
   has_helped_protected(rules, before, threads)
     or (has_helped_all(before, threads) and not has_hurt_protected(rules, before, threads))
+}
+
+// The protected threads' queueing as it was measured, with nothing taken off for quiet ones.
+pub spec fn has_protected_fallen(rules: Rules, before: [Thread], threads: [Thread]) -> Bool {
+  earlier = before.sum(was => if is_protected(rules, before, threads, was.id) {
+    was.usage.queued
+  } else {
+    0
+  })
+
+  later = threads.sum(now => if is_protected(rules, before, threads, now.id) {
+    now.usage.queued
+  } else {
+    0
+  })
+
+  later * 10 <= earlier * 9 and later <= earlier - 100
 }
