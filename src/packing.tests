@@ -425,6 +425,9 @@ test "light threads leave a protected one together, if that adds up to 5 points"
   expect planned(rules, queueing_threads(rows)) == [1, 0, 0, 0, 0]
   expect planned(rules, queueing_threads(rows), fixed: [1]) == [0, 0, 1, 1, 1]
   expect planned(rules, queueing_threads(rows), fixed: [1, 3]) == [0, 0, 0, 0, 0]
+
+  with_heavier = queueing_threads([("track", 50, "0"), ("a", 2, "0"), ("b", 10, "0")])
+  expect planned(rules, with_heavier, fixed: [1]) == [0, 0, 1]
 }
 
 test "an idle thread doesn't make way for the second aim" {
@@ -509,7 +512,7 @@ test "protected threads that fit on all but one processor always get their headr
   expect placement[..4].all(cpu => totals[cpu] <= 80)
 }
 
-test "a large machine's many protected threads are planned for in good time" {
+test "a large machine's many protected threads all get their headroom" {
   set_time_limit(120s)
   rules = make_rules("0-31", protect: ["track"])
   threads = make_threads(List.filled_by(400, at => {

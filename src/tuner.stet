@@ -179,7 +179,7 @@ fn Tuner.back_off(edit self, before: Queueing, roster: Roster) {
 fn Tuner.judge_trial(edit self, edit roster: Roster, earlier: [Thread]) -> Event {
   proved require earlier.all_distinct(thread => thread.id)
 
-  // If no thread is protected, a trial is undone unless the threads now queue less than they did.
+  // Without --protect, a trial is undone unless the threads now queue less than they did.
   claim if succeeds
       and (old @settings.rules.protect).is_empty()
       and total_queued(old roster.threads) >= total_queued(earlier) {
