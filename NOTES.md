@@ -2,7 +2,7 @@
 
 ## Open questions about the spec
 1. Should an idle protected thread be moved off a processor that's past the headroom? I took "idle threads aren't moved for it" to be about the second aim, so the first aim may move one. Otherwise the work beside it would be shared out among the busy protected threads. A trial that does nothing else gains nothing, and is undone.
-2. Do the 5 points of company have to come from one thread's move? I took it that they don't, so three threads of 2% may leave together. A lone one of 2% stays, even in a trial that moves a heavier one.
+2. Do the 5 points of company have to come from one thread's move? I took it that they don't, so three threads of 2% may leave together. Within the headroom, a lone one of 2% stays, even in a trial that moves a heavier one.
 
 ## Rules that must always hold
 1. Threads that I asked to keep apart are never placed on one processor, and threads that I asked to keep together are never placed on two.
@@ -24,7 +24,7 @@
 - A thread is protected while it matches a `--protect`. Its company is the other threads' demand on its processor, protected or not, and the outside load there.
 - Wherever corefit chooses a processor, its first aim is that processors with a protected thread go as little past the headroom as possible, with any excess shared out among them. Its second is that the protected threads' total company is small, however far that overloads the others. Relieving those and moving few threads come third.
 - Protection never causes a refusal, a repair or a release. A repair or an amended undo moves no more threads for it, though it may decide which of two rivals moves.
-- An idle thread isn't moved to lessen a protected thread's company. One that has to move anyway goes where there are fewest protected threads.
+- An idle thread isn't moved to lessen a protected thread's company. An unprotected one that has to move anyway goes where there are fewest protected threads.
 - Outside load counts against the headroom, as load that can't be moved, wherever corefit chooses a processor: in a dry run, a trial, a repair or an undo that has to be amended. Unless it's protected, an idle thread isn't moved just to escape it, and nor is a group of them.
 - A thread has gone quiet if it exited during the trial, or if its running share in the window that's judged is less than half of its share in the window before the trial. For the verdict, its earlier queueing counts as no more than its later queueing, which is 0 if it exited. Reports still give the measured totals, and a trial that only this undoes is a failed trial like any other.
 - In a verdict, a thread is protected if it matched just before the trial or matches now, and one that started during the trial queued 0 before it. An undone line names the protected thread whose queueing rose most, if that's by more than 2 points, and the lowest id on a tie. Otherwise it ends with ", but demand fell" if the measured figures alone would have kept the trial.

@@ -29,15 +29,16 @@ That prints each change:
 
 Percentages are of one processor, and queueing is summed over the threads.
 
-A trial is kept if queueing falls by a tenth. It gets no credit for a thread that has gone quiet, which is one that exited or now runs less than half as much. If that alone undoes it, its line ends with ", but demand fell". A smaller lull can still get the credit.
+Without `--protect`, a trial is kept if queueing falls by a tenth. It gets no credit for a thread that has gone quiet, which is one that exited or now runs less than half as much. If that alone undoes it, its line ends with ", but demand fell". A smaller lull can still get the credit.
 
 | Option | Meaning | Default |
 |-|-|-|
 | `--cpus LIST` | The processors that it may use, as in `2-5,8` | required |
 | `--apart THREADS` | No two of these threads share a processor. Repeatable | |
 | `--together THREADS` | All of these threads share one processor. Repeatable | |
+| `--protect THREADS` | Keep other work away from these threads, and judge trials by them first. Repeatable | |
 | `--headroom PERCENT` | How much of each processor to leave free, if possible | 20 |
-| `--tolerate PERCENT` | It starts no trial while queueing is below this | 1 |
+| `--tolerate PERCENT` | It starts no trial while the total queueing is below this | 1 |
 | `--window TIME` | How long each measurement takes. Use 2s or more on `nohz_full` processors, whose counters change once a second | 1s |
 | `--settle TIME` | How long a thread stays put after a move | 10s |
 
@@ -46,6 +47,27 @@ THREADS is a list of thread ids, names and prefixes, as in `412,imu,track-*`. Th
 **Child processes aren't restored.** One that a pinned thread starts inherits the pin, and keeps it after corefit exits.
 
 To try it without a tracker, build test/workload.c, whose first lines say how to drive it. NOTES.md has the finer rules.
+
+## Protecting threads
+The total can fall while the trackers get worse. To name the threads that must not stutter:
+
+    out/corefit $PID --cpus 1-3 --apart 'track-*' --protect 'track-*'
+
+    [1.0s] trial: queueing is 166.3%, protected 51.3%
+      413 mapping: 1 -> 3
+      414 mapping: 2 -> 3
+    [2.1s] kept: queueing went from 166.3% to 234.7%, protected from 51.3% to 0.0%
+
+corefit first keeps the protected threads' processors within the headroom, as far as it can. Next it keeps their company small, which is the rest of the load on their processors, however far that overloads the others. Within the headroom, it only moves a placed thread for a protected one that queues at least 1%, and whose company would fall by at least 5 points. `--cpus`, `--apart`, `--together` and `--settle` all outrank protection.
+
+A trial is kept if protected queueing falls by a tenth and by 1 point, whatever the total does. It's also kept if the total falls by a tenth, and no protected thread's queueing rises by more than 2 points. An undone line names the largest such rise, as in ", and 412 imu queued more". A dry run has a PROTECTED column, and warns of each protected thread that its plan leaves without headroom.
+
+Its limits are these:
+- Queueing isn't a count of late frames. A thread that queues little may still miss some.
+- A failed trial can hurt the protected threads while it lasts.
+- Unprotected threads may slow down greatly.
+- The plan is approximate, and can miss a better one that needs several threads to trade places.
+- It's meant for a few threads. Planning for 500 busy protected ones on 64 processors takes about 4 seconds, and for 1,500 about 20. corefit does nothing else meanwhile.
 
 ## Other processes' load
 A processor's outside load is the share of the last window that it spent working on anything but this process's threads. It counts against the headroom wherever corefit chooses a processor, so a tracker that queues behind a renderer is moved away by an ordinary trial. A dry run ends with a line for each allowed processor, as in `cpu 1: 98.0% outside load`. If the load can't be read from /proc/stat, corefit warns once and counts it as 0.
@@ -60,20 +82,20 @@ It's an estimate: the time that the processor wasn't idle, less the running time
 **Proved,** about the threads that corefit found in its last scan:
 - **The rules.** A thread is only ever given its original setting, or its processor in a whole placement that obeys the command line's `--apart`, `--together` and `--cpus`. That's checked on every placement before any thread moves, and the check is proved right. Parsing the options, and which threads a rule names, are only tested.
 - **Settling.** Until the restore, no thread moves within `--settle` of its last move, except back from a trial that has failed. That too is checked on every placement. Each move's time is recorded, and each scan carries it over.
-- **Trials.** A trial is judged and closed after the next whole window, unless the run ends first. One that seems to have helped may get one more window, and when it does is only tested. Unless the measured queueing has fallen by a tenth, with no credit for threads that went quiet, each thread that it moved goes back to where it was or to its original setting, or else the run ends with an error. If a kept placement was in force and still obeys the rules, every thread goes back to just that. If it no longer does, the planner amends it, and its answer is checked on every undo. The wait that a failed trial sets is at most 32 times the first. That it doubles, and that the next trial starts when it's over, are only tested.
+- **Trials.** A trial is judged and closed after the next whole window, unless the run ends first. One that seems to have helped may get one more window, and when it does is only tested. It's kept just if it meets the rules above, with no credit for threads that went quiet. So one in which a protected thread's queueing rose by more than 2 points isn't kept, unless protected queueing fell by a tenth and by 1 point. If it isn't kept, each thread that it moved goes back to where it was or to its original setting, or else the run ends with an error. If a kept placement was in force and still obeys the rules, every thread goes back to just that. If it no longer does, the planner amends it, and its answer is checked on every undo. The wait that a failed trial sets is at most 32 times the first. That it doubles or ends early, that the next trial starts when it's over, and the figures and endings of the reports, are only tested.
 - **Restoring.** The settings found at the start are recorded as the originals, and neither a move nor a scan changes the original of a thread that's away from it. However the tuning ends, short of a crash or a kill, the restore is run. The exit code is then only 0 if a scan after the last move found no thread that's still owed its original. A thread is owed nothing once Linux has accepted its original, so it isn't noticed if Linux gave it only part, as in a cpuset that has shrunk. Inferring the original of a thread that starts later or calls exec, and catching the signals, are only tested.
 - **Other processes.** Just before each move, the thread is looked up in the given process, by its id and its start time, and it's only moved if it's there. Linux has no call that does both at once, so an id that was reused between the two wouldn't be noticed.
-- **Options.** No trial starts while the measured queueing is below `--tolerate`, and the planner is asked for the headroom that `--headroom` gives. A dry run moves nothing.
+- **Options.** No trial starts while the total measured queueing is below `--tolerate`, and the planner is asked for the headroom that `--headroom` gives. A dry run moves nothing.
 - **Output.** The code that tunes never writes to standard output or standard error. That handing its reports to another task doesn't hold it up is only tested, and for a blocked standard error it's only been tried by hand.
 
 The claims about records are each about one scan, move or step, and outside scans and the restore, none of the roster's methods can drop a record or change an original. That they add up over a whole run is tested, and relies on each scan finding every living thread that was known. The proofs would also allow a corefit that never tried a placement, or always stopped with an error.
 
-**Only tested:** reading /proc and finding every thread, the measurements, including outside load and its warning, `--window` and `--for`, that trials start and broken rules are repaired in time, and that the planner finds a placement, allows for outside load, leaves the headroom and moves few threads.
-- src/histories.tests tunes a simulated process through random histories, with random rules, settling times and original settings. src/referee.tests checks every scan and move against records of its own, including how long a rule stays broken.
+**Only tested:** reading /proc and finding every thread, the measurements, including outside load and its warning, `--window` and `--for`, that trials start and broken rules are repaired in time, and that the planner finds a placement, allows for outside load, leaves the headroom, follows `--protect`'s aims and moves few threads. So is the rule that protection causes no refusal, repair or extra move in a repair, and so are a dry run's table and warnings.
+- src/histories.tests tunes a simulated process through random histories, with random rules, protected threads, settling times and original settings. src/referee.tests checks every scan and move against records of its own, including how long a rule stays broken.
 - src/main.tests runs the whole program on a simulated /proc, and checks what the options do.
 - src/linux.tests reads a /proc that changes or fails partway through a scan.
 - src/outside.tests checks the estimate of outside load, for pinned and unpinned threads.
-- src/packing.tests compares the planner with brute force on small cases, with and without outside load.
+- src/packing.tests compares the planner with brute force on small cases, with and without outside load and protected threads.
 - test/real_threads.py runs the built program on up to 3,000 real threads, and beside a renderer.
 
 src/syscalls.c, which calls `sched_setaffinity` and `flock`, runs inside the program with no sandbox, and the proofs assume that it behaves.
