@@ -82,7 +82,7 @@ It's an estimate: the time that the processor wasn't idle, less the running time
 **Proved,** about the threads that corefit found in its last scan:
 - **The rules.** A thread is only ever given its original setting, or its processor in a whole placement that obeys the command line's `--apart`, `--together` and `--cpus`. That's checked on every placement before any thread moves, and the check is proved right. Parsing the options, and which threads a rule names, are only tested.
 - **Settling.** Until the restore, no thread moves within `--settle` of its last move, except back from a trial that has failed. That too is checked on every placement. Each move's time is recorded, and each scan carries it over.
-- **Trials.** A trial is judged and closed after the next whole window, unless the run ends first. One that seems to have helped may get one more window, and when it does is only tested. It's kept just if it meets the rules above, with no credit for threads that went quiet. So one in which a protected thread's queueing rose by more than 2 points isn't kept, unless protected queueing fell by a tenth and by 1 point. If it isn't kept, each thread that it moved goes back to where it was or to its original setting, or else the run ends with an error. If a kept placement was in force and still obeys the rules, every thread goes back to just that. If it no longer does, the planner amends it, and its answer is checked on every undo. The wait that a failed trial sets is at most 32 times the first. That it doubles or ends early, that the next trial starts when it's over, and the figures and endings of the reports, are only tested.
+- **Trials.** A trial is judged and closed after the next whole window, unless the run ends first. One that seems to have helped may get one more window, and when it does is only tested. It's kept just if the measured queueing has fallen as described above, with no credit for threads that went quiet. So one in which a protected thread's queueing rose by more than 2 points isn't kept, unless protected queueing fell by a tenth and by 1 point. If it isn't kept, each thread that it moved goes back to where it was or to its original setting, or else the run ends with an error. If a kept placement was in force and still obeys the rules, every thread goes back to just that. If it no longer does, the planner amends it, and its answer is checked on every undo. The wait that a failed trial sets is at most 32 times the first. That it doubles or ends early, that the next trial starts when it's over, and the figures and endings of the reports, are only tested.
 - **Restoring.** The settings found at the start are recorded as the originals, and neither a move nor a scan changes the original of a thread that's away from it. However the tuning ends, short of a crash or a kill, the restore is run. The exit code is then only 0 if a scan after the last move found no thread that's still owed its original. A thread is owed nothing once Linux has accepted its original, so it isn't noticed if Linux gave it only part, as in a cpuset that has shrunk. Inferring the original of a thread that starts later or calls exec, and catching the signals, are only tested.
 - **Other processes.** Just before each move, the thread is looked up in the given process, by its id and its start time, and it's only moved if it's there. Linux has no call that does both at once, so an id that was reused between the two wouldn't be noticed.
 - **Options.** No trial starts while the total measured queueing is below `--tolerate`, and the planner is asked for the headroom that `--headroom` gives. A dry run moves nothing.
