@@ -492,6 +492,24 @@ test "a trial obeys the rules, never adds strain, and takes any one move that re
   }
 }
 
+test "protected threads that don't queue still gather, if another needs that for its headroom" {
+  rows = [
+    ("track", 27, "0"),
+    ("track", 54, "0"),
+    ("track", 10, "1"),
+    ("track", 10, "2"),
+    ("map", 55, "1"),
+    ("map", 55, "2"),
+  ]
+  expect planned(make_rules("0-2", protect: ["track"]), make_threads(rows)) == [1, 0, 1, 1, 2, 2]
+}
+
+test "an unprotected thread that's tried in another slot isn't moved twice in one change" {
+  rows = [("a", 5, "0"), ("track", 80, "0"), ("track", 80, "0"), ("b", 5, "1"), ("track", 80, "0")]
+  placement = planned(make_rules("0-2", apart: ["a"], protect: ["track"]), queueing_threads(rows))
+  expect Set.of([placement[1], placement[2], placement[4]]).size == 3
+}
+
 type Demands = List<Twentieths> where it.size <= 12
 
 test "protected threads that fit on all but one processor always get their headroom" (

@@ -136,21 +136,26 @@ fn Packing.shed(edit self, slot: Slot, search: Search, edit draft: Draft) {
   }
 }
 
-// Moves groups from one slot to another, whose own groups make way. The draft is left unfinished if
-// a rival can't.
+// Moves groups into a slot, whose own groups make way. The draft is left unfinished if the rules or
+// a settling time stand in the way.
 fn Packing.move_in(edit self, party: [Size], to: Slot, search: Search) -> Draft {
   var draft = Draft {}
   party_rules = party.flat_map(group => @groups[group].apart_rules)
   rivals = Set.of(party_rules.filter_map(rule => @holders[rule][to])).keys()
   for group in party + rivals { @pick_up(group, search, edit draft) }
-  for group in party { @put_down(group, to, search, edit draft) }
+  for group in party {
+    if not @fits(group, to) { return draft }
+    @put_down(group, to, search, edit draft)
+  }
+
   for rival in rivals {
     if @groups[rival].fixed_at is not none { return draft }
     onward = @best_slot(rival, search, may_add_moves: true) else return draft
     @put_down(rival, onward, search, edit draft)
   }
 
-  if party.any(group => @groups[group].protected_count > 0) { @shed(to, search, edit draft) }
+  // A draft moves each group once, and an unprotected one that had just come might be shed again.
+  if party.all(group => @groups[group].protected_count > 0) { @shed(to, search, edit draft) }
   draft
 }
 
@@ -173,6 +178,18 @@ fn Packing.weigh_trades(edit self, group: Size, search: Search, edit best: Draft
   }
 }
 
+// The protected groups of each slot that could be freed of them, with the lightest set first.
+fn Packing.clearable_sets(self) -> List<List<Size>> {
+  var sets = List.filled(@cpus.size, List<Size>())
+  for index, group in @groups {
+    if group.protected_count > 0 { sets[@slot_of(index)].push(index) }
+  }
+
+  sets
+    .filter(set => not set.is_empty() and set.all(group => @groups[group].fixed_at is none))
+    .sorted_by(set => set.sum(group => @groups[group].work()))
+}
+
 // A group may trade places with another, or go where others have to make way. The slot's protected
 // groups may also go together, which frees it for the rest of the work.
 fn Packing.best_reshuffle(edit self, from: Slot, search: Search) -> Draft? {
@@ -189,8 +206,19 @@ fn Packing.best_reshuffle(edit self, from: Slot, search: Search) -> Draft? {
   }
 
   if not protected.is_empty() { parties.push_unique(protected) }
+
+  // If the work that makes way would have nowhere to go, a third slot's protected groups may come
+  // too.
+  is_cornered = @exposures[from].load > search.capacity
+    and @exposures.all(exposure => exposure.protected_count > 0)
+  clearable = if is_cornered { @clearable_sets() } else { [] }
   for to in @all_slots().filter(slot => slot != from).sorted_by(slot => @loads[slot]) {
     for party in parties { @weigh(@move_in(party, to, search), search, edit best) }
+    third = copy clearable.first_where(set => @slots[set[0]] != from and @slots[set[0]] != to)
+      else continue
+    for party in parties {
+      @weigh(@move_in(party + copy third, to, search), search, edit best)
+    }
   }
 
   best
