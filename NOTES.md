@@ -1,8 +1,8 @@
 # Notes
 
 ## Open questions about the spec
-1. Should an idle protected thread be moved off a processor that's past the headroom? I took "idle threads aren't moved for it" to be about the second aim, so the first aim may move one. Otherwise the work beside it would be shared out among the busy protected threads. A trial that does nothing else gains nothing, and is undone.
-2. Do the 5 points of company have to come from one thread's move? I took it that they don't, so three threads of 2% may leave together. Within the headroom, a lone one of 2% stays, even in a trial that moves a heavier one.
+1. Should an ignored thread get its original setting back at exit, if corefit pinned it before it was ignored, or it inherited a pin? The ticket says that corefit never changes its setting, but rule 5 outranks that, so it does. One that corefit moved gets it even if it has since chosen another.
+2. Should a failed trial be undone for a thread that it moved, and that has since become ignored? I took it that rule 4 outranks the ticket here too, and that an undo isn't one of rule 10's moves. If the thread still has the trial's pin, it gets its original setting, and not an earlier pin.
 
 ## Rules that must always hold
 1. Threads that I asked to keep apart are never placed on one processor, and threads that I asked to keep together are never placed on two.
@@ -14,9 +14,11 @@
 7. Moving away from outside load never breaks my rules or a thread's settling time, and touches no other process. It's an ordinary trial.
 8. A trial in which a protected thread's queueing rose by more than 2 points is undone, unless protected queueing as a whole fell by a tenth and by 1 point.
 9. Protection never breaks my rules or a thread's settling time.
+10. No trial or repair moves a thread that I told corefit to ignore.
+11. An ignored thread's queueing never starts a trial, and never gets one kept.
 
 ## Other rules
-- A placement pins every thread to one processor, including idle threads and those that no rule names. A processor is a logical one, so two hyperthreads of a core count as apart.
+- A placement pins every thread that isn't ignored to one processor, including idle threads and those that no rule names. A processor is a logical one, so two hyperthreads of a core count as apart.
 - A process that hardly queues, or whose first trial fails, keeps its own settings, which needn't obey the rules. The rules bind the placements that corefit applies, and not the settings that it found.
 - If a kept placement stops obeying the rules, because a thread starts, is renamed or is moved by someone else, corefit repairs it. A repair is kept without a trial.
 - A thread's demand is its running time plus its queueing time. One that's runnable for a whole window and never runs counts as queued throughout.
@@ -24,7 +26,13 @@
 - A thread is protected while it matches a `--protect`. Its company is the other threads' demand on its processor, protected or not, and the outside load there.
 - Wherever corefit chooses a processor, its first aim is that processors with a protected thread go as little past the headroom as possible, with any excess shared out among them. Its second is that the protected threads' total company is small, however far that overloads the others. Relieving those and moving few threads come third.
 - Protection never causes a refusal, a repair or a release. A repair or an amended undo moves no more threads for it, though it may decide which of two rivals moves.
+- The 5 points of company may come from several threads that leave together, such as three of 2%. Within the headroom, a lone one of 2% stays, even in a trial that moves a heavier one.
+- An idle protected thread may be moved off a processor that's past the headroom. A trial that does nothing else gains nothing, and is undone.
 - An idle thread isn't moved to lessen a protected thread's company. An unprotected one that has to move anyway goes where there are fewest protected threads.
+- A thread is ignored while it matches an `--ignore`, and no `--apart`, `--together` or `--protect`. That goes by its name at the last scan, for the whole of the window that the scan ended.
+- An ignored thread may have any setting, and never causes a repair. Its running time is outside load, and its queueing is in no total. In a verdict, a thread that has become ignored counts as one that exited, and one that's no longer ignored as one that has just started.
+- An ignored thread that has a pin of corefit's keeps it until the exit, even through a release, unless it's from a trial that's undone. If it only inherited the pin, and then chooses another setting, that becomes its original.
+- A thread that's no longer ignored is placed like any other. Being ignored for a while doesn't cut its settling time short.
 - Outside load counts against the headroom, as load that can't be moved, wherever corefit chooses a processor: in a dry run, a trial, a repair or an undo that has to be amended. Unless it's protected, an idle thread isn't moved just to escape it, and nor is a group of them.
 - A thread has gone quiet if it exited during the trial, or if its running share in the window that's judged is less than half of its share in the window before the trial. For the verdict, its earlier queueing counts as no more than its later queueing, which is 0 if it exited. Reports still give the measured totals, and a trial that only this undoes is a failed trial like any other.
 - In a verdict, a thread is protected if it matched just before the trial or matches now, and one that started during the trial queued 0 before it. An undone line names the protected thread whose queueing rose most, if that's by more than 2 points, and the lowest id on a tie. Otherwise it ends with ", but demand fell" if the measured figures alone would have kept the trial.
