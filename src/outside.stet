@@ -1,5 +1,5 @@
 // Measures outside load, which is the share of the last window that a processor spent working on
-// anything but this process's threads.
+// anything but the threads that corefit tunes.
 import ./cpus { Cpu, CpuSet }
 import ./roster { Thread }
 import ./scheduler { IdleTimes, SystemError }

@@ -4,7 +4,7 @@ import tasks
 import ./cpus { Cpu, CpuSet }
 import ./lineage { Lineage }
 import ./outside { OutsideLoad }
-import ./rules { Rules, obeys }
+import ./rules { Exclusion, Rules, obeys }
 import ./scheduler { Sample, Scheduler, SystemError, ThreadId }
 import ./usage { Reading, Usage }
 
@@ -24,8 +24,12 @@ pub data Thread {
 // Whether corefit owes the thread its original setting.
 pub fn Thread.is_held(self) -> Bool { @mask != @original }
 
+// Each scan sets the ignored threads aside, so to the planner and the verdict they're as good as
+// another process's. Their records are kept, since they may be owed a setting or be renamed again.
 pub type Roster {
-  pub readonly threads: List<Thread> = [],  // oldest first
+  pub readonly threads: List<Thread> = [],  // those that aren't ignored, oldest first
+  pub readonly ignored: List<Thread> = [],
+  pub readonly exclusion: Exclusion,
   pub readonly scanned_at: MonotonicTime,
   pub readonly settling_time: Duration,
   pub readonly outside: OutsideLoad = OutsideLoad.new(),  // between the last two scans
@@ -54,7 +58,11 @@ spec fn is_remembered(was: Thread, now: Thread) -> Bool {
     }
 }
 
-pub fn Roster.new(settling_time: Duration) -> Roster {
+pub fn Roster.everyone(self) -> List<Thread> { @threads + @ignored }
+
+pub fn Roster.has_ended(self) -> Bool { @threads.is_empty() and @ignored.is_empty() }
+
+pub fn Roster.new(settling_time: Duration, exclusion: Exclusion = Exclusion {}) -> Roster {
   // The settings that are found at the start are the originals.
   claim if succeeds {
     every thread in result.threads {
@@ -62,7 +70,7 @@ pub fn Roster.new(settling_time: Duration) -> Roster {
     }
   }
 
-  var roster = Roster { scanned_at: Clock.monotonic(), settling_time }
+  var roster = Roster { exclusion, scanned_at: Clock.monotonic(), settling_time }
   roster.scan()
   roster
 }
@@ -149,20 +157,23 @@ pub fn Roster.scan(edit self) {
   }
 
   now = Clock.monotonic()
-  samples = scheduler.scan(@threads.map(thread => thread.id.tid))
-  @lineage.note(@threads, now)  // These are the masks after any moves since the last scan.
-  known = Map.of(@threads, thread => (thread.id, thread))
-  @threads = samples.map(sample => {
+  earlier = @everyone()
+  samples = scheduler.scan(earlier.map(thread => thread.id.tid))
+  @lineage.note(earlier, now)  // These are the masks after any moves since the last scan.
+  known = Map.of(earlier, thread => (thread.id, thread))
+  found = samples.map(sample => {
     thread = known.get(sample.id) else return updated(@newcomer(sample), sample)
     is_alone = samples.all(other => other.id == sample.id or not known.has(other.id))
     updated(if is_alone { @sole_survivor(thread, sample) } else { thread }, sample)
   })
 
-  prove every at, thread in @threads { thread.id == samples[at].id }
+  prove every at, thread in found { thread.id == samples[at].id }
 
+  @threads = found.filter(thread => not @exclusion.covers(thread))
+  @ignored = found.filter(thread => @exclusion.covers(thread))
   @outside.measure(@threads)
   @lineage.forget_before(now)
-  @lineage.note(@threads, now)
+  @lineage.note(found, now)
   @scanned_at = now
 }
 
@@ -275,6 +286,7 @@ pub fn Roster.close_trial(edit self) {
   claim @threads == (old @threads).map(thread => Thread { ..thread, before_trial: none })
 
   for edit thread in @threads { thread.before_trial = none }
+  for edit thread in @ignored { thread.before_trial = none }
 }
 
 // Gives back the original setting of each thread that has settled or is in the open trial.
@@ -312,6 +324,16 @@ pub fn Roster.release(edit self) -> List<Move> {
 pub data Restored { moves: List<Move> = [], errors: List<SystemError> = [] }
 
 // Carries on past a thread that can't be moved.
+fn restore_each(edit threads: [Thread], edit restored: Restored) {
+  for edit thread in threads {
+    if not thread.is_held() { continue }
+    restored.moves.push(move(edit thread, thread.original, is_trial: false) catch e {
+      restored.errors.push_unique(e)
+      continue
+    })
+  }
+}
+
 fn Roster.restore_known(edit self, edit restored: Restored) {
   claim before Scheduler.set_mask(id, mask) {
     any thread in old @threads { thread.id == id and mask == thread.original }
@@ -333,13 +355,8 @@ fn Roster.restore_known(edit self, edit restored: Restored) {
       and Scheduler.set_mask never called
   }
 
-  for edit thread in @threads {
-    if not thread.is_held() { continue }
-    restored.moves.push(move(edit thread, thread.original, is_trial: false) catch e {
-      restored.errors.push_unique(e)
-      continue
-    })
-  }
+  restore_each(edit @threads, edit restored)
+  restore_each(edit @ignored, edit restored)  // These may have been pinned, or inherited a pin.
 }
 
 // Only a process that keeps pinning its new threads where corefit did would need this many.

@@ -185,3 +185,55 @@ test "the known threads are restored even if the last scan fails" {
   expect roster.restore().errors == [SystemError { message: "too many files" }]
   expect Scheduler.masks() == "0-3 0,2"
 }
+
+const audio_ignored = rules.make_rules("1-3", ignore: ["audio"]).exclusion()
+
+// The tracker has been pinned to 1, and the audio thread has pinned itself to 0.
+fn tracker_and_audio() -> Roster {
+  sim.set_max_delay(0ms)
+  Scheduler.start(1, "left", 60)
+  Scheduler.start(2, "audio", 40, mask: "0")
+  var roster = Roster.new(10s, audio_ignored)
+  _ = roster.place(trackers_apart, [1], is_trial: false)
+  roster
+}
+
+test "an ignored thread is measured but not placed, and its running time is outside load" {
+  var roster = tracker_and_audio()
+  Scheduler.unlisted = [2]
+  scan_after(edit roster, 1s)
+  expect Scheduler.masks() == "1 0"
+  expect roster.ignored.map(thread => thread.usage) == [Usage { running: 4000 }]
+  expect roster.outside.on(cpus.cpu_set("0-1")) == [4000, 0]
+}
+
+test "a pinned thread that becomes ignored isn't released, but is restored" {
+  var roster = tracker_and_audio()
+  Scheduler.rename(1, "audio")
+  scan_after(edit roster, 1m)
+  expect roster.release().is_empty() and not roster.has_ended()
+  expect roster.restore().errors.is_empty()
+  expect Scheduler.masks() == "0-3 0"
+}
+
+test "an ignored thread that inherits a pin is restored, and so is one that it passes it to" {
+  var roster = tracker_and_audio()
+  Scheduler.spawn(1, 3, "audio", 0)
+  scan_after(edit roster, 1s)
+  Scheduler.exit(1)
+  scan_after(edit roster, 1m)
+  scan_after(edit roster, 1m)
+  Scheduler.spawn(3, 4, "helper", 0)
+  expect roster.restore().errors.is_empty()
+  expect Scheduler.masks() == "0 0-3 0-3"
+}
+
+test "being ignored for a while doesn't cut a thread's settling time short" {
+  var roster = tracker_and_audio()
+  for name in ["audio", "left"] {
+    Scheduler.rename(1, name)
+    scan_after(edit roster, 1s)
+  }
+
+  expect roster.place(trackers_apart, [2], is_trial: true) fails BadPlan.moves_too_soon
+}

@@ -61,9 +61,21 @@ pub data Rules {
   apart: List<Rule> = [],
   together: List<Rule> = [],
   protect: List<Rule> = [],  // these guide the planner and the verdict, but forbid no placement
+  ignore: List<Rule> = [],
 }
 
 pub fn Rules.protects(self, thread: Thread) -> Bool { @protect.any(rule => rule.covers(thread)) }
+
+// Says which threads are ignored. Any other rule that covers a thread outranks an --ignore.
+pub data Exclusion { ignore: List<Rule> = [], unless: List<Rule> = [] }
+
+pub fn Rules.exclusion(self) -> Exclusion {
+  Exclusion { ignore: @ignore, unless: @apart + @together + @protect }
+}
+
+pub fn Exclusion.covers(self, thread: Thread) -> Bool {
+  @ignore.any(rule => rule.covers(thread)) and not @unless.any(rule => rule.covers(thread))
+}
 
 pub spec fn all_differ(rule: Rule, threads: [Thread], placement: [Cpu]) -> Bool {
   threads.size == placement.size and every i in 0..threads.size {
@@ -125,6 +137,6 @@ pub fn Rules.permit(self, threads: [Thread], placement: [Cpu]) -> Bool {
 
 // These are often misspelled, though their threads may just not have started yet.
 pub fn Rules.unmatched_selectors(self, threads: [Thread]) -> List<Selector> {
-  selectors = (@apart + @together + @protect).flat_map(rule => rule.selectors)
+  selectors = (@apart + @together + @protect + @ignore).flat_map(rule => rule.selectors)
   selectors.filter(selector => not threads.any(thread => selector.matches(thread)))
 }

@@ -7,12 +7,14 @@ pub fn make_rules(
   apart: [Str] = [],
   together: [Str] = [],
   protect: [Str] = [],
+  ignore: [Str] = [],
 ) -> Rules {
   Rules {
     allowed: cpus.cpu_set(allowed),
     apart: apart.map(read_rule),
     together: together.map(read_rule),
     protect: protect.map(read_rule),
+    ignore: ignore.map(read_rule),
   }
 }
 
@@ -55,4 +57,11 @@ test "a thread that a rule names twice isn't kept apart from itself" {
 test "selectors that match nothing are found" {
   rules = make_rules("0-1", apart: ["imu,trak*"], together: ["1,9"])
   expect rules.unmatched_selectors(named(["imu"])) == [:prefix("trak"), :id(9)]
+}
+
+test "a thread is ignored if it matches an --ignore, and no other rule" {
+  rules = make_rules("0", apart: ["a1"], together: ["2"], protect: ["a3*"], ignore: ["a*", "5"])
+  threads = named(["a1", "a2", "a3", "a4", "b5", "b6"])
+  expect threads.map(thread => rules.exclusion().covers(thread))
+    == [false, false, false, true, true, false]
 }

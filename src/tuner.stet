@@ -299,7 +299,7 @@ pub fn measure(edit roster: Roster, time: Duration) -> Bool {
 
   if tasks.sleep(time) is not :woke { return false }
   roster.scan()
-  not roster.threads.is_empty()
+  not roster.has_ended()
 }
 
 // Linux only counts a wait when it ends, so a thread that's runnable at the end of a window may
