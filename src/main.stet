@@ -39,6 +39,7 @@ data Options {
   apart: List<Rule>,       // no two of these threads share a processor
   together: List<Rule>,    // all of these threads share one processor
   protect: List<Rule>,     // keep other work away from these threads
+  ignore: List<Rule>,      // leave these threads alone, unless another option matches them
   headroom: Percent = 20,  // how much of each processor to leave free
   tolerate: Percent = 1,   // do nothing while the total queueing is below this
   window: Window = 1s,     // how long each measurement takes
@@ -53,6 +54,7 @@ Options is cli.Cli {
   apart as "--apart THREADS",
   together as "--together THREADS",
   protect as "--protect THREADS",
+  ignore as "--ignore THREADS",
   headroom as "--headroom PERCENT",
   tolerate as "--tolerate PERCENT",
   duration as "--for TIME"
@@ -60,7 +62,13 @@ Options is cli.Cli {
 
 fn Options.settings(self) -> Settings {
   Settings {
-    rules: Rules { allowed: @cpus, apart: @apart, together: @together, protect: @protect },
+    rules: Rules {
+      allowed: @cpus,
+      apart: @apart,
+      together: @together,
+      protect: @protect,
+      ignore: @ignore,
+    },
     capacity: (100 - @headroom) * usage.one_percent,
     tolerance: @tolerate * usage.one_percent,
     window: @window,
@@ -73,8 +81,8 @@ fn complain(message: Str) -> u8 { io.report(1, "corefit: {system.unquoted_line(m
 fn first_scan(options: Options) -> Roster {
   linux.require_online(options.cpus)
   rules = options.settings().rules
-  roster = Roster.new(options.settle)
-  for selector in rules.unmatched_selectors(roster.threads) {
+  roster = Roster.new(options.settle, rules.exclusion())
+  for selector in rules.unmatched_selectors(roster.everyone()) {
     _ = complain("warning: no thread matches {selector} yet")
   }
 
@@ -97,7 +105,7 @@ fn dry_run(options: Options) {
     _ = complain("warning: {report.no_headroom(roster.threads[at], placement[at])}")
   }
 
-  plan = report.proposal(settings.rules, roster.threads, placement)
+  plan = report.proposal(settings.rules, roster, placement)
   io.write_stdout(plan + report.outside_loads(roster.outside, options.cpus))
 }
 
@@ -120,7 +128,7 @@ fn tune(options: Options, edit roster: Roster) -> Text? {
   settings = options.settings()
   var tuner = Tuner.new(settings)
   tasks.limit_waits(options.duration else forever, () => {
-    output.print(report.opening(options.pid, roster.threads))
+    output.print(report.opening(options.pid, roster.everyone()))
     tuner.run(edit roster, event => {
       text = report.event(settings.rules, event, Clock.monotonic() - started_at)
       if event is :warning(_) { output.warn(text) } else { output.print(text) }
@@ -159,7 +167,7 @@ fn tune_and_restore(options: Options, edit roster: Roster) -> u8 {
       for error in restored.errors { _ = complain("while restoring: {error.message}") }
       if problem is not none or not restored.errors.is_empty() { return 1 }
 
-      closing = report.closing(restored.moves, has_ended: roster.threads.is_empty())
+      closing = report.closing(restored.moves, has_ended: roster.has_ended())
       output.print(closing) catch _ { return complain(unread_output) }
       0
     }) catch e {

@@ -482,14 +482,15 @@ test "a dry run plans around a renderer" with scenarios {
   })
 }
 
-test "--protect is read, refused and warned about as --apart is" with scenarios {
+test "--protect and --ignore are read, refused and warned about as --apart is" with scenarios {
+  name = each("--protect", "--ignore")
   with_process(() => {
-    for option in ["--protect=", "--protect abcdefghijklmnop"] {
+    for option in ["{name}=", "{name} abcdefghijklmnop"] {
       result = run_command("70 --cpus 2-3 {option}")
       expect result.exit_code == 2 and result.stderr.contains("must list thread ids")
     }
 
-    result = run_command("70 --cpus 2-3 --protect trak-* --protect 9 --dry-run")
+    result = run_command("70 --cpus 2-3 {name} trak-* {name} 9 --dry-run")
     expect result.exit_code == 0
     expect result.stderr == """
       corefit: warning: no thread matches trak-* yet
@@ -717,5 +718,136 @@ test "a protected thread that queues within the headroom gets a trial, if --tole
     write_counters(72, [(10, 3)])
     wait(1s)
     expect affinity_calls() == calls
+  })
+}
+
+// The trackers collide on processor 1, and the audio thread has pinned itself elsewhere.
+fn start_headset_with_audio(audio_cpu: Str = "0") {
+  Scheduler.start(70, "main", 0, mask: "1")
+  Scheduler.start(71, "track-left", 63, mask: "1")
+  Scheduler.start(72, "audio", 40, mask: audio_cpu)
+  Scheduler.start(73, "track-right", 63, mask: "1")
+}
+
+const ignoring_audio = "--cpus 1-2 --apart track-* --ignore audio"
+
+test "an ignored thread is watched, but no trial moves it" with scenarios {
+  scenarios.run(main, autostart: false, () => {
+    start_headset_with_audio()
+    process = start_tuning("{ignoring_audio} --for 30s")
+    expect masks_after(29.9s) == "1 1 0 2"
+    expect masks_after(tick) == "1 1 0 1"
+    expect process.wait_for_exit(1s) == 0
+    expect process.stderr() == ""
+    expect process.stdout() == """
+      watching 4 threads of process 70
+      [1.0s] trial: queueing is 26.0%
+        73 track-right: 1 -> 2
+      [2.1s] kept: queueing went from 26.0% to 0.0%
+      restored 1 thread
+        73 track-right: 2 -> 1
+
+      """
+  })
+}
+
+test "a thread is placed if no --ignore matches it, or another option does" with scenarios {
+  (options, warning) = each(
+    ("", ""),
+    ("--ignore audoi", "corefit: warning: no thread matches audoi yet\n"),
+    ("--ignore audio --protect audio", ""),
+    ("--ignore audio --apart 72", ""),
+    ("--ignore audio --together aud*", ""),
+  )
+
+  scenarios.run(main, autostart: false, () => {
+    start_headset_with_audio()
+    process = start_tuning("--cpus 1-2 --apart track-* {options}")
+    expect masks_after(1s) is "1 1 1 2" | "1 1 2 2"
+    expect process.stderr() == warning
+  })
+}
+
+fn dry_run_with_audio(options: Str, audio_cpu: Str = "0") -> Text {
+  start_headset_with_audio(audio_cpu)
+  process = start_tuning("{options} --dry-run")
+  _ = masks_after(1s)
+  expect process.wait_for_exit(1s) == 0
+  process.stdout()
+}
+
+// Idle time comes in steps of 10 ms, so the outside load is a point high.
+test "a dry run measures an ignored thread, and plans around it" with scenarios {
+  scenarios.run(main, autostart: false, () => {
+    expect dry_run_with_audio("--cpus 1-3 --apart track-* --ignore audio", audio_cpu: "2") == """
+      TID  NAME         RUNNING  QUEUED  CPUS  PLAN
+       70  main            0.0%    0.0%  1     1
+       71  track-left     50.0%   13.0%  1     1
+       72  audio          40.0%    0.0%  2     -
+       73  track-right    50.0%   13.0%  1     3
+      cpu 1: 0.0% outside load
+      cpu 2: 41.0% outside load
+      cpu 3: 0.0% outside load
+
+      """
+  })
+}
+
+test "a dry run has no plan for a thread just if it's ignored" with scenarios {
+  (options, endings) = each(
+    ("--ignore audio", ["1", "1", "-", "2"]),
+    ("--ignore audio --protect track-*", ["1 no", "1 yes", "- no", "2 yes"]),
+    ("--ignore audio --protect audio", ["1 no", "1 no", "2 yes", "2 no"]),
+    ("--ignore *", ["-", "1", "-", "2"]),
+  )
+
+  scenarios.run(main, autostart: false, () => {
+    lines = dry_run_with_audio("--cpus 1-2 --apart track-* {options}").lines()
+    rows = lines[1..lines.size - 2].map(line => line.words().list())
+    expect rows.map(row => row[5..].join(" ")) == endings.map(ending => "{ending}")
+    expect rows[2][..5].join(" ") == "72 audio 40.0% 0.0% 0"
+  })
+}
+
+test "it's no error to ignore every thread" with scenarios {
+  options = each("", "--tolerate 0")
+  scenarios.run(main, autostart: false, () => {
+    start_headset_with_audio()
+    process = start_tuning("--cpus 1-2 --ignore * --for 3s {options}")
+    _ = masks_after(2.9s)
+    expect process.stdout() == "watching 4 threads of process 70\n"
+    expect process.wait_for_exit(tick) == 0
+    expect process.stdout() == "watching 4 threads of process 70\nrestored 0 threads\n"
+    expect affinity_calls() == ""
+  })
+}
+
+test "an ignored thread may change its own setting, and keeps it" with scenarios {
+  scenarios.run(main, autostart: false, () => {
+    start_headset_with_audio()
+    process = start_tuning("{ignoring_audio} --for 20s")
+    expect masks_after(3s) == "1 1 0 2"
+    Scheduler.pin(72, "0,3")
+    expect masks_after(17s) == "1 1 0,3 1"
+    expect process.wait_for_exit(1s) == 0
+    expect not process.stdout().contains("repaired")
+  })
+}
+
+test "a thread that's no longer ignored is placed by a repair, and restored" with scenarios {
+  scenarios.run(main, autostart: false, () => {
+    start_headset_with_audio()
+    process = start_tuning("{ignoring_audio} --for 6s")
+    expect masks_after(3s) == "1 1 0 2"
+    Scheduler.rename(72, "mixer")
+    expect masks_after(1s) is "1 1 1 2" | "1 1 2 2"
+    expect process.stdout().contains("no longer obeyed the rules\n  72 mixer: 0 -> ")
+    expect masks_after(2s) == "1 1 0 1"
+  })
+}
+
+test "--help shows --ignore" with scenarios {
+  with_process(() => {
+    expect run_command("--help").stdout.contains("--ignore THREADS")
   })
 }

@@ -3,18 +3,23 @@ import printf
 import unicode
 import ./cpus { Cpu, CpuSet }
 import ./outside { OutsideLoad }
-import ./roster { Move, Thread }
+import ./roster { Move, Roster, Thread }
 import ./rules { Rules }
-import ./scheduler { Tid }
+import ./scheduler { ThreadId, Tid }
 import ./tuner { Event }
 import ./usage { percent }
 import ./verdict { Queueing, Shortfall }
 
-pub fn proposal(rules: Rules, threads: [Thread], placement: [Cpu]) -> Text {
+pub fn proposal(rules: Rules, roster: Roster, placement: [Cpu]) -> Text {
+  var planned = Map<ThreadId, Cpu>()
+  for at, thread in roster.threads { planned[thread.id] = placement[at] }
+
+  threads = roster.everyone().sorted_by(thread => (thread.id.started, thread.id.tid))
   var rows: List<List<Text>> = [["TID", "NAME", "RUNNING", "QUEUED", "CPUS", "PLAN"]]
-  for at, thread in threads {
+  for thread in threads {
+    plan = if planned.get(thread.id) is some(cpu) { "{cpu}" } else { "-" }
     (running, queued) = (percent(thread.usage.running), percent(thread.usage.queued))
-    rows.push(["{thread.id.tid}", thread.name, running, queued, "{thread.mask}", "{placement[at]}"])
+    rows.push(["{thread.id.tid}", thread.name, running, queued, "{thread.mask}", plan])
   }
 
   if not rules.protect.is_empty() {
