@@ -851,3 +851,74 @@ test "--help shows --ignore" with scenarios {
     expect run_command("--help").stdout.contains("--ignore THREADS")
   })
 }
+
+// A thread's name and its queueing in a window, in tenths of a percent. None goes quiet.
+type Spell = (Str, Int)
+
+// Each thread is given as it was before a trial, and during it. Returns the reports' first lines.
+fn headlines(threads: [(Spell, Spell)], options: Str = "") -> List<Text> {
+  sim.set_max_delay(0ms)
+  write_file("/sys/devices/system/cpu/online", "0-3\n")
+  for at, ((name, _), _) in threads {
+    write_thread(70 + at, name, state: "S")
+    write_queued(70 + at, 0)
+  }
+
+  process = start_command("70 --cpus 2-3 --ignore audio {options}")
+  wait(500ms)
+  for at, ((_, before), _) in threads { write_queued(70 + at, before) }
+  wait(1s)
+  for at, ((_, before), (name, during)) in threads {
+    write_thread(70 + at, name, state: "S")
+    write_queued(70 + at, before + during)
+  }
+
+  wait(1s)
+  process.stdout().lines().filter_map(line => "{try line.cut_text("] ").1}")
+}
+
+test "an ignored thread's queueing starts no trial" with scenarios {
+  scenarios.run(main, autostart: false, () => {
+    expect headlines([(("track", 9), ("track", 9)), (("audio", 900), ("audio", 900))]).is_empty()
+  })
+}
+
+test "an ignored thread's queueing counts neither for a trial nor against it" with scenarios {
+  (audio_before, audio_during, rest, outcome) = each(
+    (0, 900, 500, "kept: queueing went from 60.0% to 50.0%"),
+    (900, 0, 600, "undone: queueing went from 60.0% to 60.0%"),
+  )
+
+  scenarios.run(main, autostart: false, () => {
+    audio = (("audio", audio_before), ("audio", audio_during))
+    expect headlines([(("track", 600), ("track", rest)), audio])
+      == ["trial: queueing is 60.0%", outcome]
+  })
+}
+
+test "in a verdict, a thread that has become ignored counts as one that exited" with scenarios {
+  (rest, outcome) = each(
+    (360, "kept: queueing went from 90.0% to 36.0%"),
+    (370, "undone: queueing went from 90.0% to 37.0%, but demand fell"),
+  )
+
+  scenarios.run(main, autostart: false, () => {
+    expect headlines([(("track", 400), ("track", rest)), (("mixer", 500), ("audio", 900))])
+      == ["trial: queueing is 90.0%", outcome]
+  })
+}
+
+test "in a verdict, a thread that's no longer ignored counts as one that started" with scenarios {
+  (options, outcome) = each(
+    ("", "kept: queueing went from 60.0% to 23.0%"),
+    (
+      "--protect mixer",
+      "undone: queueing went from 60.0% to 23.0%, protected from 0.0% to 3.0%, and 71 mixer queued more",
+    ),
+  )
+
+  scenarios.run(main, autostart: false, () => {
+    lines = headlines([(("track", 600), ("track", 200)), (("audio", 900), ("mixer", 30))], options)
+    expect lines.last() == outcome
+  })
+}

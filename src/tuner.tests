@@ -8,7 +8,7 @@ data Session { tuner: Tuner, roster: Roster }
 
 fn start_session(rules: Rules, settle: Duration = 10s) -> Session {
   settings = Settings { rules, capacity: 8000, tolerance: 100, window: 1s }
-  Session { tuner: Tuner.new(settings), roster: Roster.new(settle) }
+  Session { tuner: Tuner.new(settings), roster: Roster.new(settle, rules.exclusion()) }
 }
 
 // Returns what happened, with how many threads each change moved.
@@ -379,4 +379,29 @@ test "an undo keeps a thread that started during the trial away from a protected
   Scheduler.set_demand(2, 100)
   expect session.run_for(1.05s) == "undone 2"
   expect Scheduler.masks() == "1 2 2 1 2"
+}
+
+test "an ignored thread's queueing doesn't end the wait after a failed trial" {
+  sim.set_max_delay(0ms)
+  for tid in 1..=2 { Scheduler.start(tid, "track", 60) }
+  for tid in 3..=4 { Scheduler.start(tid, "audio", 0, mask: "3") }
+  var session = start_session(make_rules("1", ignore: ["audio"]))
+  expect session.run_for(3s) == "tried 2, undone 2"
+
+  // This undo comes at 14.1s, so the threads settle at 24.1s, and the wait ends at 34.1s.
+  expect session.run_for(12s) == "tried 2, undone 2"
+  for tid in 3..=4 { Scheduler.set_demand(tid, 100) }
+  expect session.run_for(18.5s) == ""
+  expect session.run_for(1.5s) == "tried 2"
+}
+
+test "a tracker moves away from an ignored thread that joins it" {
+  Scheduler.start(1, "track-left", 63, mask: "1")
+  Scheduler.start(2, "track-right", 63, mask: "1")
+  Scheduler.start(3, "audio", 60, mask: "0")
+  var session = start_session(make_rules("1-3", apart: ["track-*"], ignore: ["audio"]))
+  expect session.run_for(15s) == "tried 1, kept"
+  Scheduler.pin(3, "2")
+  expect session.run_for(1m) == "tried 1, kept"
+  expect Scheduler.masks() == "1 3 2"
 }
