@@ -20,7 +20,14 @@ import ./verdict
 
 // Every move comes down this one path, so the claims along it cover them all.
 claim never uses Roster.restore_known except [Roster.restore]
-claim never uses roster.move except [Roster.place, Roster.release, Roster.restore_known]
+
+claim never uses roster.move except [
+  Roster.place,
+  Roster.release,
+  Roster.withdraw_ignored,
+  Roster.restore_known,
+]
+
 claim never uses Scheduler.set_mask except [roster.move]
 claim never uses linux.Process.move_thread except [Scheduler.set_mask]
 claim never uses Syscalls.set_affinity except [linux.Process.move_thread]

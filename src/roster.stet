@@ -321,6 +321,19 @@ pub fn Roster.release(edit self) -> List<Move> {
   moves
 }
 
+// Undoes the open trial for those of its threads that have since become ignored. No placement has
+// them, so they get their original settings.
+pub fn Roster.withdraw_ignored(edit self) -> List<Move> {
+  var moves = List<Move>()
+  for edit thread in @ignored {
+    if thread.before_trial is not none and thread.is_held() {
+      moves.push(move(edit thread, thread.original, is_trial: false))
+    }
+  }
+
+  moves
+}
+
 pub data Restored { moves: List<Move> = [], errors: List<SystemError> = [] }
 
 // Carries on past a thread that can't be moved.

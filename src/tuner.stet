@@ -205,7 +205,7 @@ fn Tuner.judge_trial(edit self, edit roster: Roster, earlier: [Thread]) -> Event
   }
 
   shortfall = verdict.shortfall(@settings.rules, earlier, roster.threads)
-  moves = @undo_trial(edit roster)
+  moves = @undo_trial(edit roster) + roster.withdraw_ignored()
   roster.close_trial()
   @back_off(queueing(@settings.rules, earlier), roster)
   :undone(before, after, shortfall, moves)

@@ -405,3 +405,42 @@ test "a tracker moves away from an ignored thread that joins it" {
   expect session.run_for(1m) == "tried 1, kept"
   expect Scheduler.masks() == "1 3 2"
 }
+
+// The trial moves the last thread from 1 to 2, where it runs into other work. It then becomes
+// ignored.
+fn failing_trial_of_audio() -> Session {
+  Scheduler.start(1, "track-left", 60)
+  Scheduler.start(2, "track-right", 60)
+  Scheduler.start(3, "log", 5, mask: "0,3")
+  var session = start_session(make_rules("1-2", apart: ["track-*"], ignore: ["audio"]))
+  expect session.run_for(13s) == "tried 3, kept"
+  Scheduler.set_demand(2, 20)
+  Scheduler.set_demand(3, 55)
+  add_unseen_load(2, 200)
+  expect session.run_for(1.5s) == "tried 1"
+  expect Scheduler.masks() == "1 2 2"
+  Scheduler.rename(3, "audio")
+  session
+}
+
+test "a failed trial gives its original setting to a thread that has since become ignored" {
+  var session = failing_trial_of_audio()
+  expect session.run_for(1.5s) == "undone 1"
+  expect Scheduler.masks() == "1 2 0,3"
+}
+
+test "a failed trial doesn't move an ignored thread that an earlier trial moved" {
+  Scheduler.start(1, "track-left", 60)
+  Scheduler.start(2, "track-right", 60)
+  Scheduler.start(3, "log", 5)
+  Scheduler.start(4, "mixer", 0)
+  var session = start_session(make_rules("1-2", apart: ["track-*"], ignore: ["audio"]))
+  expect session.run_for(1.5s) == "tried 4"
+  Scheduler.rename(4, "audio")
+  expect session.run_for(12s) == "kept"
+  Scheduler.set_demand(2, 10)
+  Scheduler.set_demand(3, 55)
+  add_unseen_load(2, 90)
+  expect session.run_for(5s) == "tried 1, undone 1"
+  expect Scheduler.masks() == "1 2 1 2"
+}
