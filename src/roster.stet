@@ -109,6 +109,17 @@ fn Roster.newcomer(self, sample: Sample) -> Thread {
   Thread { id: sample.id, name: sample.name, mask: sample.mask, original, read_at: @scanned_at }
 }
 
+// An ignored thread that changes its setting has shed any pin of corefit's, so no trial has that to
+// undo. It's only still owed its original if corefit itself moved it.
+fn Roster.after_own_change(self, thread: Thread, sample: Sample) -> Thread {
+  if sample.mask == thread.mask or not @exclusion.covers(Thread { ..thread, name: sample.name }) {
+    return thread
+  }
+
+  original = if thread.moved_at is none { thread.mask } else { thread.original }
+  Thread { ..thread, original, before_trial: none }
+}
+
 // A thread that calls exec ends all the others, and takes the main thread's id and start time. So
 // a sole survivor's new mask may be the caller's pin, and is traced as a newcomer's would be.
 fn Roster.sole_survivor(self, thread: Thread, sample: Sample) -> Thread {
@@ -162,7 +173,8 @@ pub fn Roster.scan(edit self) {
   @lineage.note(earlier, now)  // These are the masks after any moves since the last scan.
   known = Map.of(earlier, thread => (thread.id, thread))
   found = samples.map(sample => {
-    thread = known.get(sample.id) else return updated(@newcomer(sample), sample)
+    was = known.get(sample.id) else return updated(@newcomer(sample), sample)
+    thread = @after_own_change(was, sample)
     is_alone = samples.all(other => other.id == sample.id or not known.has(other.id))
     updated(if is_alone { @sole_survivor(thread, sample) } else { thread }, sample)
   })

@@ -237,3 +237,27 @@ test "being ignored for a while doesn't cut a thread's settling time short" {
 
   expect roster.place(trackers_apart, [2], is_trial: true) fails BadPlan.moves_too_soon
 }
+
+test "an ignored thread that replaces an inherited pin keeps its own setting" {
+  (first_name, is_scanned) = (each("audio", "left"), each(true, false))
+  var roster = tracker_and_audio()
+  Scheduler.spawn(1, 3, first_name, 0)
+  scan_after(edit roster, 1s)
+  Scheduler.rename(3, "audio")
+  Scheduler.pin(3, "3")
+  if is_scanned { scan_after(edit roster, 1s) }
+  expect roster.restore().errors.is_empty()
+  expect Scheduler.masks() == "0-3 0 3"
+}
+
+test "a pin that an exec brings to an ignored thread isn't taken for its own setting" {
+  Scheduler.start(1, "audio", 0, mask: "0")
+  Scheduler.start(2, "left", 60)
+  var roster = Roster.new(10s, audio_ignored)
+  _ = roster.place(trackers_apart, [1], is_trial: false)
+  Scheduler.exec(2)
+  Scheduler.rename(1, "audio")
+  scan_after(edit roster, 1s)
+  expect roster.restore().errors.is_empty()
+  expect Scheduler.masks() == "0-3"
+}

@@ -429,6 +429,15 @@ test "a failed trial gives its original setting to a thread that has since becom
   expect Scheduler.masks() == "1 2 0,3"
 }
 
+test "a failed trial leaves an ignored thread that has pinned itself, but the exit restores it" {
+  var session = failing_trial_of_audio()
+  Scheduler.pin(3, "0")
+  expect session.run_for(1.5s) == "undone 0"
+  expect Scheduler.masks() == "1 2 0"
+  expect session.roster.restore().errors.is_empty()
+  expect Scheduler.masks() == "0-3 0-3 0,3"
+}
+
 test "a failed trial doesn't move an ignored thread that an earlier trial moved" {
   Scheduler.start(1, "track-left", 60)
   Scheduler.start(2, "track-right", 60)
