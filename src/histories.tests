@@ -61,7 +61,7 @@ type Happening =
 
 type History = List<(Happening, Pause)> where it.size <= 24
 
-type Protected = List<Name> where it.size <= 2
+type Names = List<Name> where it.size <= 2
 
 fn picked(pick: Pick) -> Tid { Scheduler.living[pick % Scheduler.living.size].id.tid }
 
@@ -95,10 +95,11 @@ fn tune_through(terms: Terms, history: History) {
     apart: terms.apart.map(names => names.join(",")).map(text => text[..]),
     together: terms.together.map(names => names.join(",")).map(text => text[..]),
     protect: terms.protect.map(name => name[..]),
+    ignore: terms.ignore.map(name => name[..]),
   )
 
   var tuner = Tuner.new(Settings { rules, capacity: 8000, tolerance: 100, window: terms.window })
-  var roster = Roster.new(terms.settle)
+  var roster = Roster.new(terms.settle, rules.exclusion())
   var events = Map<Int, List<Event>>()  // by the scan that led to them
   tasks.cancel_when(
     () => tuner.run(edit roster, event => {
@@ -124,7 +125,8 @@ fn tune_through(terms: Terms, history: History) {
 // Here nothing has to be inferred, so the answer doesn't depend on the referee's records.
 test "if the process only ever uses one setting, every thread ends with it" (
   setting: Mask,
-  protect: Protected,
+  protect: Names,
+  ignore: Names,
   history: History,
 ) {
   for at, name in ["track", "track", "cam", "imu"] {
@@ -136,6 +138,7 @@ test "if the process only ever uses one setting, every thread ends with it" (
     apart: [["track"]],
     together: [["cam", "imu"]],
     protect: protect.map(name => name.text),
+    ignore: ignore.map(name => name.text),
     settle: 10s,
     window: 1s,
   }
@@ -155,7 +158,8 @@ test "whatever the rules and the process's own settings, the promises hold" (
   allowed: Mask,
   apart: RuleSet,
   together: RuleSet,
-  protect: Protected,
+  protect: Names,
+  ignore: Names,
   settle: Settle,
   is_quick: Bool,
   originals: [Mask; 4],
@@ -171,6 +175,7 @@ test "whatever the rules and the process's own settings, the promises hold" (
     apart: names_in(apart),
     together: names_in(together),
     protect: protect.map(name => name.text),
+    ignore: ignore.map(name => name.text),
     settle: settle.time,
     window: if is_quick { 400ms } else { 1s },
   }
@@ -186,4 +191,33 @@ test "whatever the rules and the process's own settings, the promises hold" (
       }
     }
   }
+}
+
+// Two of the four names are ignored here, so threads often cross that line.
+test "the promises hold as threads become ignored, and stop being" (
+  settle: Settle,
+  protect: Names,
+  originals: [Mask; 4],
+  changes: [(Pick, Name, Happening); 12],
+) {
+  for at, name in ["track", "track", "cam", "imu"] {
+    Scheduler.start(at + 1, name, [60, 55, 45, 30][at], originals[at].text)
+  }
+
+  terms = Terms {
+    allowed: cpu_set("1-2"),
+    apart: [["track"]],
+    together: [],
+    protect: protect.map(name => name.text),
+    ignore: ["imu", "other"],
+    settle: settle.time,
+    window: 1s,
+  }
+
+  var history = List<(Happening, Pause)>()
+  for (pick, name, happening) in changes {
+    history.append([(happening, :window), (:rename(pick, name), :no_time)])
+  }
+
+  tune_through(terms, history)
 }

@@ -12,6 +12,7 @@ pub data Terms {
   apart: List<List<Text>>,
   together: List<List<Text>>,
   protect: List<Text>,
+  ignore: List<Text>,
   settle: Duration,
   window: Duration,
 }
@@ -24,6 +25,7 @@ data Record {
   mask: CpuSet,
   original: CpuSet,
   counters: Counters = Counters { running: 0, queued: 0 },
+  is_ignored: Bool = false,
   is_runnable: Bool = false,
   shares: Shares = Shares {},
   moved_at: MonotonicTime? = none,
@@ -46,6 +48,15 @@ pub type Referee {
 
 pub fn Referee.new(terms: Terms, start: MonotonicTime) -> Referee { Referee { terms, now: start } }
 
+fn Terms.ignores(self, name: Str) -> Bool {
+  @ignore.has(name) and (@apart + @together + [@protect]).all(names => not names.has(name))
+}
+
+fn heeded(take records: Map<ThreadId, Record>) -> Map<ThreadId, Record> {
+  records.retain((_, record) => not record.is_ignored)
+  records
+}
+
 fn Terms.allow(self, records: [Record]) -> Bool {
   records.all(record => record.mask.members is [cpu] and @allowed.members.has(cpu))
     and @apart.all(names => {
@@ -57,7 +68,7 @@ fn Terms.allow(self, records: [Record]) -> Bool {
     })
 }
 
-fn Referee.is_lawful(self) -> Bool { @terms.allow(@records.values()) }
+fn Referee.is_lawful(self) -> Bool { @terms.allow(heeded(@records).values()) }
 
 fn Referee.has_settled(self, record: Record) -> Bool {
   moved_at = record.moved_at else return true
@@ -97,15 +108,20 @@ fn Referee.observe(edit self, scan: Scan) {
     record = @records.get(sample.id)
       else Record { name: "", mask: sample.mask, original: @inherited_original(sample) }
     shares = shares_since(record, sample, elapsed)
-    @queueing += shares.queued
+    is_ignored = @terms.ignores(sample.name)
+    if not is_ignored { @queueing += shares.queued }
 
+    has_chosen = is_ignored and sample.mask != record.mask
+    is_owed = record.mask != record.original and not (has_chosen and record.moved_at is none)
     may_be_exec = survivors == 1 and sample.mask != record.mask
     own = if may_be_exec { @inherited_original(sample) } else { sample.mask }
     records[sample.id] = Record {
       ..record,
       name: sample.name,
       mask: sample.mask,
-      original: if record.mask == record.original { own } else { record.original },
+      original: if is_owed { record.original } else { own },
+      before_trial: if has_chosen { none } else { record.before_trial },
+      is_ignored,
       counters: sample.counters,
       is_runnable: sample.is_runnable,
       shares,
@@ -125,6 +141,12 @@ fn Referee.follow(edit self, changes: [MaskChange], event: Event) {
     goes_back = record.before_trial is some(earlier)
       and (change.to == earlier or change.to == record.original)
     expect @has_settled(record) or (event is :undone(_, _, _, _) and goes_back)
+
+    // Rule 10: an ignored thread is only moved by an undo, and then to its original.
+    if record.is_ignored {
+      expect event is :undone(_, _, _, _) and goes_back and change.to == record.original
+    }
+
     @records[change.thread] = Record {
       ..record,
       mask: change.to,
@@ -144,8 +166,9 @@ fn fell_by_a_tenth(before: Int, after: Int) -> Bool { after < before and after *
 data Outcome { tid: Int, name: Text, is_protected: Bool, before: Int, after: Int, unearned: Int }
 
 fn Referee.outcomes(self, trial: Trial) -> List<Outcome> {
-  Set.of(trial.records.keys() + @records.keys()).keys().map(id => {
-    (was, now) = (trial.records.get(id), @records.get(id))
+  (earlier, later) = (heeded(trial.records), heeded(@records))
+  Set.of(earlier.keys() + later.keys()).keys().map(id => {
+    (was, now) = (earlier.get(id), later.get(id))
     (before, after) = (was?.shares else Shares {}, now?.shares else Shares {})
     is_quiet = now is none or after.running * 2 < before.running
     Outcome {
@@ -199,14 +222,15 @@ fn Referee.close_trial(edit self, before: Queueing, after: Queueing, shortfall: 
 
 // Rules 1 and 2: any change but a return to the originals ends in a lawful placement.
 fn Referee.check_event(edit self, event: Event, changes: [MaskChange]) {
-  earlier = @records.values().map(record => {
+  earlier = heeded(@records).values().map(record => {
     Record { ..record, mask: record.before_trial else record.mask }
   })
 
   @follow(changes, event)
   match event {
-    :tried(_, _) => {
+    :tried(before, _) => {
       expect @trial is none and @is_lawful()
+      expect before.total == @queueing and @queueing >= 100  // Rule 11.
       @trial = Trial { began: @now, queueing: @queueing, records: @records }
     }
     :kept(before, after) => {
@@ -223,7 +247,8 @@ fn Referee.check_event(edit self, event: Event, changes: [MaskChange]) {
 
       @is_in_force = @is_in_force and @terms.allow(earlier)
       if @is_in_force {
-        expect @records.values().map(record => record.mask) == earlier.map(record => record.mask)
+        expect heeded(@records).values().map(record => record.mask)
+          == earlier.map(record => record.mask)
       }
 
       @close_trial(before, after, shortfall)
@@ -248,11 +273,12 @@ fn Referee.check_deadlines(edit self, could_repair: Bool) {
   var is_extended = false
   if @trial is some(trial) and @now - trial.began > @terms.window / 10 {
     expect @now - trial.began == @terms.window + @terms.window / 10
-    expect has_earned_keeping(@outcomes(trial)) and @records.any((_, each) => each.is_runnable)
+    expect has_earned_keeping(@outcomes(trial))
+      and heeded(@records).any((_, each) => each.is_runnable)
     is_extended = true
   }
 
-  if @is_lawful() or @records.all((_, record) => record.mask == record.original) {
+  if @is_lawful() or heeded(@records).all((_, record) => record.mask == record.original) {
     @broken_since = none
     return
   }
@@ -267,7 +293,8 @@ fn Referee.check_deadlines(edit self, could_repair: Bool) {
 pub fn Referee.check_round(edit self, scan: Scan, events: [Event]) {
   ends_window = scan.at - @now == @terms.window
   @observe(scan)
-  could_repair = ends_window and @trial is none and @records.all((_, each) => @has_settled(each))
+  could_repair =
+    ends_window and @trial is none and heeded(@records).all((_, each) => @has_settled(each))
 
   // Each change that the system saw was reported, and no others.
   var done = 0
