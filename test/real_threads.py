@@ -202,6 +202,29 @@ def test_a_protected_tracker_is_given_room_within_the_headroom():
         assert load.has_only({FIRST})
 
 
+def test_an_ignored_thread_is_left_alone_until_it_is_renamed():
+    if len(EVERY_CPU) < 3:
+        return
+    own, one, two = sorted(EVERY_CPU)[-3:]
+    options = f"--cpus {one},{two} --apart track --ignore audio --for 60s"
+    for is_renamed in (False, True):
+        with workload({one}, "start track 63 2", "start audio 40") as load:
+            pin(load, "audio", [own])
+            [audio] = load.masks_by_id("audio")
+            with corefit(load, options) as tool:
+                assert tool.stdout.readline().startswith("watching 4 threads")
+                wait_for(tool, "kept")
+                assert load.masks("audio") == [{own}]
+                os.sched_setaffinity(audio, {own, two})
+                if is_renamed:
+                    load.tell("rename audio mixer")
+                    wait_for(tool, "repaired")
+                    assert load.masks("mixer") in ([{one}], [{two}])
+                stop(tool)
+            masks = load.masks_by_id()
+            assert masks.pop(audio) == {own, two} and all(mask == {one} for mask in masks.values())
+
+
 def test_a_new_thread_is_moved_off_its_rival_and_restored():
     with colliding_trackers() as load:
         with corefit(load, f"--cpus {BOTH} --apart track-right,helper --settle 0s --for 60s") as tool:
@@ -300,8 +323,8 @@ def test_it_ends_with_the_process():
 
 def test_thousands_of_threads_are_placed_and_restored():
     with workload(EVERY_CPU, "start idle 0 3000", f"start track 100 {len(EVERY_CPU) + 1}") as load:
-        for protect in ("", "--protect track", "--protect *"):
-            with corefit(load, f"--cpus {BOTH} {protect} --for 60s") as tool:
+        for option in ("", "--protect track", "--protect *", "--ignore idle"):
+            with corefit(load, f"--cpus {BOTH} {option} --for 60s") as tool:
                 wait_for(tool, "trial")
                 stop(tool)
             assert load.has_only(EVERY_CPU)

@@ -2,6 +2,7 @@
 //
 //   start NAME PERCENT [COUNT]   starts threads that work for that share of each 10 ms frame
 //   demand NAME PERCENT          changes that share
+//   rename NAME NEW              changes that thread's name
 //   fork NAME CHILD              has that thread start an idle one, which inherits its mask
 //   churn NAME                   has that thread start a short-lived one in every frame
 //
@@ -19,6 +20,7 @@ enum { frame_ns = 10000000 };
 
 typedef struct Worker {
   char name[16];
+  pthread_t thread;
   atomic_int percent;
   atomic_bool churns;
   struct Worker *_Atomic child;
@@ -49,7 +51,8 @@ static void *live_briefly(void *unused) {
 static void *work(void *argument);
 
 static void start_worker(Worker *worker) {
-  pthread_setname_np(start_thread(work, worker), worker->name);
+  worker->thread = start_thread(work, worker);
+  pthread_setname_np(worker->thread, worker->name);
 }
 
 static void *work(void *argument) {
@@ -88,13 +91,16 @@ static Worker *find_worker(const char *name) {
 }
 
 int main(void) {
-  char line[100], name[16], child[16];
+  char line[100], name[16], new_name[16], child[16];
   while (fgets(line, sizeof line, stdin)) {
     int percent, count = 1;
     if (sscanf(line, "start %15s %d %d", name, &percent, &count) >= 2) {
       while (count-- > 0) start_worker(new_worker(name, percent));
     } else if (sscanf(line, "demand %15s %d", name, &percent) == 2) {
       find_worker(name)->percent = percent;
+    } else if (sscanf(line, "rename %15s %15s", name, new_name) == 2) {
+      Worker *worker = find_worker(name);
+      pthread_setname_np(worker->thread, strcpy(worker->name, new_name));
     } else if (sscanf(line, "fork %15s %15s", name, child) == 2) {
       Worker *parent = find_worker(name);
       parent->child = new_worker(child, 0);
