@@ -68,6 +68,8 @@ Options is cli.Cli {
 }
 
 fn Options.settings(self) -> Settings {
+  claim result.rules.ignore == @ignore
+
   Settings {
     rules: Rules {
       allowed: @cpus,
@@ -214,6 +216,9 @@ fn run(options: Options) -> u8 {
   }
 
   claim before Roster.release(roster) { roster.settling_time == options.settle }
+
+  // So are the threads that each step leaves out of its totals, its verdict and its placements.
+  claim before Tuner.step(_, roster) { roster.exclusion == options.settings().rules.exclusion() }
 
   // So are the headroom that the planner is asked to leave, and the queueing that's tolerated.
   claim before packing.Packing.relieve(_, capacity) {

@@ -37,15 +37,28 @@ pub type Roster {
 }
   // A thread has one record, so it can't be moved under one while it's settling under another.
   claim @threads.all_distinct(thread => thread.id)
+  claim @ignored.all_distinct(thread => thread.id)
+  claim every thread in @threads {
+    every other in @ignored { thread.id != other.id }
+  }
+
+  // The threads that are set aside are just the ignored ones.
+  claim every thread in @threads { not @exclusion.covers(thread) }
+  claim every thread in @ignored { @exclusion.covers(thread) }
 
   // Apart from scans, which the restore makes too, nothing drops a record, changes an original or
   // shortens a settling time. That includes any method that's added later.
   claim every method except [scan, restore] {
     @scanned_at == old @scanned_at
       and @settling_time == old @settling_time
+      and @exclusion == old @exclusion
       and @threads.size == old @threads.size
-      and every at, thread in @threads { is_remembered((old @threads)[at], thread) }
+      and @ignored.size == old @ignored.size
+      and (every at, thread in @threads { is_remembered((old @threads)[at], thread) })
+      and every at, thread in @ignored { is_remembered((old @ignored)[at], thread) }
   }
+
+spec fn Roster.records(self) -> [Thread] { @threads + @ignored }
 
 spec fn is_remembered(was: Thread, now: Thread) -> Bool {
   now.id == was.id
@@ -65,10 +78,12 @@ pub fn Roster.has_ended(self) -> Bool { @threads.is_empty() and @ignored.is_empt
 pub fn Roster.new(settling_time: Duration, exclusion: Exclusion = Exclusion {}) -> Roster {
   // The settings that are found at the start are the originals.
   claim if succeeds {
-    every thread in result.threads {
+    every thread in result.records() {
       thread.original == thread.mask and thread.before_trial is none
     }
   }
+
+  claim if succeeds { result.has_no_trial() and result.exclusion == exclusion }
 
   var roster = Roster { exclusion, scanned_at: Clock.monotonic(), settling_time }
   roster.scan()
@@ -85,6 +100,17 @@ spec fn is_carried_over(was: Thread, now: Thread, is_sole_survivor: Bool) -> Boo
   }
 
   has_right_original and now.moved_at == was.moved_at and now.before_trial == was.before_trial
+}
+
+// An ignored thread that has changed its own setting leaves any trial. If corefit has never moved
+// it, it's owed nothing, since its pin was only inherited.
+spec fn as_owed(was: Thread, now: Thread, exclusion: Exclusion) -> Thread {
+  if now.mask == was.mask or not exclusion.covers(now) { return was }
+  if was.moved_at is none {
+    return Thread { ..was, before_trial: none, original: was.mask }
+  }
+
+  Thread { ..was, before_trial: none }
 }
 
 // A scan of many threads on a busy machine is slow, so each thread's window is timed by itself.
@@ -127,39 +153,101 @@ fn Roster.sole_survivor(self, thread: Thread, sample: Sample) -> Thread {
   Thread { ..thread, mask: sample.mask, original: @lineage.original_of(sample) }
 }
 
+// Returns a record for each sample, which continues the thread's earlier one if there is any.
+fn Roster.carry_over(self, earlier: [Thread], samples: [Sample]) -> List<Thread> {
+  proved require earlier.all_distinct(thread => thread.id)
+  claim result.size == samples.size
+  claim every at, thread in result { is_as_sampled(thread, samples[at]) }
+  claim are_carried_over(earlier, result, @exclusion)
+  claim if earlier.is_empty() and identical(@lineage, Lineage.new()) {
+    every now in result { now.original == now.mask }
+  }
+
+  claim every now in result {
+    now.before_trial is none or any was in earlier { was.id == now.id }
+  }
+
+  known = Map.of(earlier, thread => (thread.id, thread))
+  samples.map(sample => {
+    was = known.get(sample.id) else return updated(@newcomer(sample), sample)
+    thread = @after_own_change(was, sample)
+    is_alone = samples.all(other => other.id == sample.id or not known.has(other.id))
+    updated(if is_alone { @sole_survivor(thread, sample) } else { thread }, sample)
+  })
+}
+
+// Returns the threads that aren't ignored, and those that are.
+fn sort_out(found: [Thread], exclusion: Exclusion) -> (List<Thread>, List<Thread>) {
+  proved require found.all_distinct(thread => thread.id)
+  claim result.0.all_distinct(thread => thread.id) and result.1.all_distinct(thread => thread.id)
+  claim every thread in result.0 {
+    every other in result.1 { thread.id != other.id }
+  }
+
+  claim result.0.size + result.1.size == found.size
+  claim every thread in found {
+    any kept in result.0 + result.1 { identical(kept, thread) }
+  }
+
+  claim every kept in result.0 + result.1 {
+    any thread in found { identical(kept, thread) }
+  }
+
+  (
+    found.filter(thread => not exclusion.covers(thread)),
+    found.filter(thread => exclusion.covers(thread)),
+  )
+}
+
+spec fn are_carried_over(earlier: [Thread], later: [Thread], exclusion: Exclusion) -> Bool {
+  every now in later {
+    is_sole_survivor = every other in later {
+      other.id == now.id or not any was in earlier { was.id == other.id }
+    }
+
+    every was in earlier {
+      if was.id == now.id {
+        is_carried_over(as_owed(was, now, exclusion), now, is_sole_survivor)
+      }
+    }
+  }
+}
+
+spec fn is_as_sampled(thread: Thread, sample: Sample) -> Bool {
+  thread.id == sample.id and thread.name == sample.name and thread.mask == sample.mask
+}
+
 // Ends one window of measurement, and starts the next.
 pub fn Roster.scan(edit self) {
   // Every known thread is asked for, and the roster is then just what the system reported.
   claim before Scheduler.threads(known) {
-    every thread in old @threads { known.has(thread.id.tid) }
+    every thread in (old self).records() { known.has(thread.id.tid) }
   }
 
   claim if fails { identical(self, old self) }
   claim if succeeds {
     last Scheduler.threads returned :ok(samples)
-      and samples.size == @threads.size
-      and every at, thread in @threads {
-        thread.id == samples[at].id
-          and thread.name == samples[at].name
-          and thread.mask == samples[at].mask
+      and samples.size == @records().size
+      and (every sample in samples {
+        any thread in @records() { is_as_sampled(thread, sample) }
+      })
+      and every thread in @records() {
+        any sample in samples { is_as_sampled(thread, sample) }
       }
   }
 
   // A thread that was known keeps its record, and one that's new isn't in a trial.
   claim if succeeds {
-    every now in @threads {
-      is_sole_survivor = every other in @threads {
-        other.id == now.id or not any was in old @threads { was.id == other.id }
-      }
-
-      every was in old @threads {
-        if was.id == now.id { is_carried_over(was, now, is_sole_survivor) }
-      }
-    }
+    are_carried_over((old self).records(), @records(), @exclusion)
   }
 
-  claim every now in @threads {
-    now.before_trial is none or any was in old @threads { was.id == now.id }
+  claim every now in @records() {
+    now.before_trial is none or any was in (old self).records() { was.id == now.id }
+  }
+
+  // The first scan has no pins to trace.
+  claim if succeeds and (old self).records().size == 0 and identical(old @lineage, Lineage.new()) {
+    every now in @records() { now.original == now.mask }
   }
 
   // Settling is judged by a time that has really come.
@@ -171,18 +259,12 @@ pub fn Roster.scan(edit self) {
   earlier = @everyone()
   samples = scheduler.scan(earlier.map(thread => thread.id.tid))
   @lineage.note(earlier, now)  // These are the masks after any moves since the last scan.
-  known = Map.of(earlier, thread => (thread.id, thread))
-  found = samples.map(sample => {
-    was = known.get(sample.id) else return updated(@newcomer(sample), sample)
-    thread = @after_own_change(was, sample)
-    is_alone = samples.all(other => other.id == sample.id or not known.has(other.id))
-    updated(if is_alone { @sole_survivor(thread, sample) } else { thread }, sample)
-  })
+  prove if earlier.is_empty() and identical(old @lineage, Lineage.new()) {
+    identical(@lineage, Lineage.new())
+  }
 
-  prove every at, thread in found { thread.id == samples[at].id }
-
-  @threads = found.filter(thread => not @exclusion.covers(thread))
-  @ignored = found.filter(thread => @exclusion.covers(thread))
+  found = @carry_over(earlier, samples)
+  (@threads, @ignored) = sort_out(found, @exclusion)
   @outside.measure(@threads)
   @lineage.forget_before(now)
   @lineage.note(found, now)
@@ -290,12 +372,14 @@ pub fn Roster.place(edit self, rules: Rules, placement: [Cpu], is_trial: Bool) -
 }
 
 pub spec fn Roster.has_no_trial(self) -> Bool {
-  every thread in @threads { thread.before_trial is none }
+  (every thread in @threads { thread.before_trial is none })
+    and every thread in @ignored { thread.before_trial is none }
 }
 
 // From now on, the trial's threads have to settle like any others.
 pub fn Roster.close_trial(edit self) {
   claim @threads == (old @threads).map(thread => Thread { ..thread, before_trial: none })
+  claim @ignored == (old @ignored).map(thread => Thread { ..thread, before_trial: none })
 
   for edit thread in @threads { thread.before_trial = none }
   for edit thread in @ignored { thread.before_trial = none }
@@ -333,9 +417,25 @@ pub fn Roster.release(edit self) -> List<Move> {
   moves
 }
 
+pub spec fn is_withdrawn(tried: [Thread], undone: [Thread]) -> Bool {
+  undone.size == tried.size and every at, thread in tried {
+    undone[at].mask == if thread.before_trial is none { thread.mask } else { thread.original }
+  }
+}
+
 // Undoes the open trial for those of its threads that have since become ignored. No placement has
 // them, so they get their original settings.
 pub fn Roster.withdraw_ignored(edit self) -> List<Move> {
+  claim before Scheduler.set_mask(id, mask) {
+    any thread in old @ignored {
+      thread.id == id and mask == thread.original and thread.before_trial is not none
+    }
+  }
+
+  claim @ignored.size == old @ignored.size
+  claim if succeeds { is_withdrawn(old @ignored, @ignored) }
+  claim every at in 0..@ignored.size { is_recorded((old @ignored)[at], @ignored[at], false) }
+
   var moves = List<Move>()
   for edit thread in @ignored {
     if thread.before_trial is not none and thread.is_held() {
@@ -361,22 +461,25 @@ fn restore_each(edit threads: [Thread], edit restored: Restored) {
 
 fn Roster.restore_known(edit self, edit restored: Restored) {
   claim before Scheduler.set_mask(id, mask) {
-    any thread in old @threads { thread.id == id and mask == thread.original }
+    any thread in (old self).records() { thread.id == id and mask == thread.original }
   }
 
   // Each thread has its original setting, or else an error is reported.
-  claim @threads.size == old @threads.size
+  claim @threads.size == old @threads.size and @ignored.size == old @ignored.size
   claim if restored.errors.is_empty() {
-    every at in 0..@threads.size { @threads[at].mask == (old @threads)[at].original }
+    (every at in 0..@threads.size { @threads[at].mask == (old @threads)[at].original })
+      and every at in 0..@ignored.size { @ignored[at].mask == (old @ignored)[at].original }
   }
 
   claim every at in 0..@threads.size { is_recorded((old @threads)[at], @threads[at], false) }
+  claim every at in 0..@ignored.size { is_recorded((old @ignored)[at], @ignored[at], false) }
 
   // A pass that reports neither a move nor an error found nothing to do.
   claim restored.moves.size >= old restored.moves.size
   claim if restored.errors.is_empty() and restored.moves.size == old restored.moves.size {
     (old restored.errors).is_empty()
       and @threads == old @threads
+      and @ignored == old @ignored
       and Scheduler.set_mask never called
   }
 
@@ -393,9 +496,9 @@ pub fn Roster.restore(edit self) -> Restored {
   // Unless an error is reported, the system's last word is that every thread has its original.
   claim if result.errors.is_empty() {
     last Scheduler.threads returned :ok(samples)
-      and samples.size == @threads.size
-      and every at, thread in @threads {
-        samples[at].id == thread.id and samples[at].mask == thread.original
+      and samples.size == @records().size
+      and every sample in samples {
+        any thread in @records() { sample.id == thread.id and sample.mask == thread.original }
       }
   }
 

@@ -70,6 +70,14 @@ pub fn Rules.protects(self, thread: Thread) -> Bool { @protect.any(rule => rule.
 pub data Exclusion { ignore: List<Rule> = [], unless: List<Rule> = [] }
 
 pub fn Rules.exclusion(self) -> Exclusion {
+  claim every thread: Thread {
+    result.covers(thread)
+      == ((any rule in @ignore { rule.covers(thread) })
+        and (every rule in @apart { not rule.covers(thread) })
+        and (every rule in @together { not rule.covers(thread) })
+        and not @protects(thread))
+  }
+
   Exclusion { ignore: @ignore, unless: @apart + @together + @protect }
 }
 

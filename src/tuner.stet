@@ -3,7 +3,7 @@ import tasks
 import ./cpus { Cpu, CpuSet }
 import ./groups { Obstacle }
 import ./packing { Packing }
-import ./roster { BadPlan, Move, Roster, Thread }
+import ./roster { BadPlan, Move, Roster, Thread, is_withdrawn }
 import ./rules { Rules, obeys }
 import ./usage { Share, Usage }
 import ./scheduler { Scheduler }
@@ -246,6 +246,7 @@ fn Tuner.step(edit self, edit roster: Roster) -> List<Event> {
         @is_placed and Scheduler.set_mask never called
       } else {
         is_undone(old self, self, old roster.threads, roster.threads)
+          and is_withdrawn(old roster.ignored, roster.ignored)
       }
   }
 
@@ -262,8 +263,16 @@ fn Tuner.step(edit self, edit roster: Roster) -> List<Event> {
   claim before Roster.place(now, _, _, _) { is_undo or now.has_no_trial() }
   claim before Roster.release(now) { is_undo or now.has_no_trial() }
 
+  // The harm: an ignored thread is never moved, except out of a failed trial to its own setting.
+  claim before Scheduler.set_mask(id, mask) {
+    every thread in old roster.ignored {
+      thread.id != id or (is_undo and thread.before_trial is not none and mask == thread.original)
+    }
+  }
+
   // It goes by the settings that it was given, and keeps them.
   claim @settings == old @settings and roster.settling_time == old roster.settling_time
+  claim roster.exclusion == old roster.exclusion
   claim before Roster.release(now) { now.settling_time == old roster.settling_time }
   claim before Packing.relieve(_, capacity) { capacity == old @settings.capacity }
   claim before Packing.shelter(_, capacity) { capacity == old @settings.capacity }
@@ -346,8 +355,16 @@ pub fn Tuner.run<E>(edit self, edit roster: Roster, show: fn(Event) fails E) {
     after measure(_, time) returned _ { time <= old @settings.window / 10 or Tuner.step called }
   }
 
-  claim before Roster.place(now, _, _, is_trial) {
-    not is_trial or total_queued(now.threads) >= old @settings.tolerance
+  // It goes by the settings that it was given.
+  claim before Tuner.step(_, now) { now.exclusion == old roster.exclusion }
+  claim before Roster.release(now) { now.settling_time == old roster.settling_time }
+  claim before Packing.relieve(_, capacity) { capacity == old @settings.capacity }
+  claim before Packing.shelter(_, capacity) { capacity == old @settings.capacity }
+  claim before Packing.rescue(_, capacity) { capacity == old @settings.capacity }
+  claim before Roster.place(now, rules, _, is_trial) {
+    rules == old @settings.rules
+      and now.settling_time == old roster.settling_time
+      and (not is_trial or total_queued(now.threads) >= old @settings.tolerance)
   }
 
   claim if succeeds { last measure returned false }
