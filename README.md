@@ -27,7 +27,7 @@ That prints each change:
       6981 track-left: 2 -> 1
       ...
 
-Percentages are of one processor, and queueing is summed over the threads.
+Percentages are of one processor, and queueing is summed over the threads that aren't ignored.
 
 Without `--protect`, a trial is kept if queueing falls by a tenth. It gets no credit for a thread that has gone quiet, which is one that exited or now runs less than half as much. If that alone undoes it, its line ends with ", but demand fell". A smaller lull can still get the credit.
 
@@ -37,6 +37,7 @@ Without `--protect`, a trial is kept if queueing falls by a tenth. It gets no cr
 | `--apart THREADS` | No two of these threads share a processor. Repeatable | |
 | `--together THREADS` | All of these threads share one processor. Repeatable | |
 | `--protect THREADS` | Keep other work away from these threads, and judge trials by them first. Repeatable | |
+| `--ignore THREADS` | Leave these threads alone, unless one of the three options above matches them. Repeatable | |
 | `--headroom PERCENT` | How much of each processor to leave free, if possible | 20 |
 | `--tolerate PERCENT` | It starts no trial while the total queueing is below this | 1 |
 | `--window TIME` | How long each measurement takes. Use 2s or more on `nohz_full` processors, whose counters change once a second | 1s |
@@ -69,8 +70,22 @@ Its limits are these:
 - The plan is approximate, and can miss a better one that needs several threads to trade places.
 - It's meant for a few threads. Planning for 500 busy protected ones on 64 processors takes about 4 seconds, and for 1,500 about 20. corefit does nothing else meanwhile.
 
+## Ignoring threads
+To leave alone a thread that looks after itself, such as a driver's audio thread that's pinned to processor 0:
+
+    out/corefit $PID --cpus 1-2 --apart 'track-*' --ignore audio
+
+A thread is ignored while it matches an `--ignore`, and no `--apart`, `--together` or `--protect`. So `--ignore '*'` leaves corefit just the threads that those name.
+
+An ignored thread is treated much as another process's. It may have any setting, in or out of `--cpus`, and no trial or repair moves it. Its running time counts as outside load, and its queueing counts in no total. A dry run still measures it, and has `-` under PLAN. If it's renamed and no longer ignored, it's placed like any other.
+
+Its limits are these:
+- **corefit won't notice if a placement makes an ignored thread queue.**
+- A thread may have a pin of corefit's, from before it was ignored or from the thread that started it. It keeps that until corefit exits or that pin's trial is undone, and then gets its original setting back. If it has chosen another setting meanwhile, the undo leaves it, and the exit only restores it if corefit itself had moved it.
+- One that starts during the run, and pins itself to a processor where corefit has pinned another, is taken to have inherited that pin. So its setting is changed at exit.
+
 ## Other processes' load
-A processor's outside load is the share of the last window that it spent working on anything but this process's threads. It counts against the headroom wherever corefit chooses a processor, so a tracker that queues behind a renderer is moved away by an ordinary trial. A dry run ends with a line for each allowed processor, as in `cpu 1: 98.0% outside load`. If the load can't be read from /proc/stat, corefit warns once and counts it as 0.
+A processor's outside load is the share of the last window that it spent working on anything but this process's threads, and an ignored thread counts as another process's. It counts against the headroom wherever corefit chooses a processor, so a tracker that queues behind a renderer is moved away by an ordinary trial. A dry run ends with a line for each allowed processor, as in `cpu 1: 98.0% outside load`. If the load can't be read from /proc/stat, corefit warns once and counts it as 0.
 
 It's an estimate: the time that the processor wasn't idle, less the running time of the threads that last ran there. If they ran for longer than it was busy, the rest is taken off the other processors, in proportion. Its limits are these:
 - Linux doesn't say where else a thread ran. If unpinned ones changed processors during the window, the total is right, but some of it shows on the wrong processors.
@@ -80,10 +95,11 @@ It's an estimate: the time that the processor wasn't idle, less the running time
 
 ## What's proved, and what's tested
 **Proved,** about the threads that corefit found in its last scan:
-- **The rules.** A thread is only ever given its original setting, or its processor in a whole placement that obeys the command line's `--apart`, `--together` and `--cpus`. That's checked on every placement before any thread moves, and the check is proved right. Parsing the options, and which threads a rule names, are only tested.
+- **The rules.** A thread is only ever given its original setting, or its processor in a placement of all the threads that aren't ignored, which obeys the command line's `--apart`, `--together` and `--cpus`. That's checked on every placement before any thread moves, and the check is proved right. Parsing the options, and which threads a rule names, are only tested.
 - **Settling.** Until the restore, no thread moves within `--settle` of its last move, except back from a trial that has failed. That too is checked on every placement. Each move's time is recorded, and each scan carries it over.
-- **Trials.** A trial is judged and closed after the next whole window, unless the run ends first. One that seems to have helped may get one more window, and when it does is only tested. It's kept just if the measured queueing has fallen as described above, with no credit for threads that went quiet. So one in which a protected thread's queueing rose by more than 2 points isn't kept, unless protected queueing fell by a tenth and by 1 point. If it isn't kept, each thread that it moved goes back to where it was or to its original setting, or else the run ends with an error. If a kept placement was in force and still obeys the rules, every thread goes back to just that. If it no longer does, the planner amends it, and its answer is checked on every undo. The wait that a failed trial sets is at most 32 times the first. That it doubles or ends early, that the next trial starts when it's over, and the figures and endings of the reports, are only tested.
-- **Restoring.** The settings found at the start are recorded as the originals, and neither a move nor a scan changes the original of a thread that's away from it. However the tuning ends, short of a crash or a kill, the restore is run. The exit code is then only 0 if a scan after the last move found no thread that's still owed its original. A thread is owed nothing once Linux has accepted its original, so it isn't noticed if Linux gave it only part, as in a cpuset that has shrunk. Inferring the original of a thread that starts later or calls exec, and catching the signals, are only tested.
+- **Trials.** A trial is judged and closed after the next whole window, unless the run ends first. One that seems to have helped may get one more window, and when it does is only tested. It's kept just if the measured queueing has fallen as described above, with no credit for threads that went quiet. So one in which a protected thread's queueing rose by more than 2 points isn't kept, unless protected queueing fell by a tenth and by 1 point. If it isn't kept, each thread that it moved goes back to where it was or to its original setting, or else the run ends with an error. The exception is an ignored thread that has since changed its own setting. If a kept placement was in force and still obeys the rules, every thread that isn't ignored goes back to just that. If it no longer does, the planner amends it, and its answer is checked on every undo. The wait that a failed trial sets is at most 32 times the first. That it doubles or ends early, that the next trial starts when it's over, and the figures and endings of the reports, are only tested.
+- **Restoring.** The settings found at the start are recorded as the originals, and neither a move nor a scan changes the original of a thread that's away from it, unless it's an ignored one that corefit never moved, and that has changed its own setting. However the tuning ends, short of a crash or a kill, the restore is run. The exit code is then only 0 if a scan after the last move found no thread that's still owed its original. A thread is owed nothing once Linux has accepted its original, so it isn't noticed if Linux gave it only part, as in a cpuset that has shrunk. Inferring the original of a thread that starts later or calls exec, and catching the signals, are only tested.
+- **Ignored threads.** The threads that are set aside are just those that match an `--ignore` and none of the other three options. Until the restore, such a thread is only moved if a failed trial had moved it, and then to its original setting. Its queueing is left out of the total that `--tolerate` is compared with, and out of a verdict's figures. That it causes no repair, counts as outside load, and is left out of the reports' figures and the wait after a failed trial, is only tested.
 - **Other processes.** Just before each move, the thread is looked up in the given process, by its id and its start time, and it's only moved if it's there. Linux has no call that does both at once, so an id that was reused between the two wouldn't be noticed.
 - **Options.** No trial starts while the total measured queueing is below `--tolerate`, and the planner is asked for the headroom that `--headroom` gives. A dry run moves nothing.
 - **Output.** The code that tunes never writes to standard output or standard error. That handing its reports to another task doesn't hold it up is only tested, and for a blocked standard error it's only been tried by hand.
@@ -91,7 +107,7 @@ It's an estimate: the time that the processor wasn't idle, less the running time
 The claims about records are each about one scan, move or step, and outside scans and the restore, none of the roster's methods can drop a record or change an original. That they add up over a whole run is tested, and relies on each scan finding every living thread that was known. The proofs would also allow a corefit that never tried a placement, or always stopped with an error.
 
 **Only tested:** reading /proc and finding every thread, the measurements, including outside load and its warning, `--window` and `--for`, that trials start and broken rules are repaired in time, and that the planner finds a placement, allows for outside load, leaves the headroom, follows `--protect`'s aims and moves few threads. So is the rule that protection causes no refusal, repair or extra move in a repair, and so are a dry run's table and warnings.
-- src/histories.tests tunes a simulated process through random histories, with random rules, protected threads, settling times and original settings. src/referee.tests checks every scan and move against records of its own, including how long a rule stays broken.
+- src/histories.tests tunes a simulated process through random histories, with random rules, protected and ignored threads, settling times and original settings. src/referee.tests checks every scan and move against records of its own, including how long a rule stays broken.
 - src/main.tests runs the whole program on a simulated /proc, and checks what the options do.
 - src/linux.tests reads a /proc that changes or fails partway through a scan.
 - src/outside.tests checks the estimate of outside load, for pinned and unpinned threads.
