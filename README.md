@@ -29,7 +29,7 @@ That prints each change:
 
 Percentages are of one processor, and queueing is summed over the threads that aren't ignored.
 
-Without `--protect`, a trial is kept if queueing falls by a tenth. It gets no credit for a thread that has gone quiet, which is one that exited or now runs less than half as much. If that alone undoes it, its line ends with ", but demand fell". A smaller lull can still get the credit.
+Without `--protect`, a trial is kept if queueing falls by a tenth. It gets no credit for a thread that has gone quiet, which is one that exited or now runs less than half as much. If that alone undoes it, its line ends with ", but demand fell". It can still get the credit for a smaller lull, or for other threads that queue less because one has gone quiet.
 
 | Option | Meaning | Default |
 |-|-|-|
@@ -94,19 +94,34 @@ It's an estimate: the time that the processor wasn't idle, less the running time
 - Linux counts idle time in steps of 10 ms, so up to 20 ms of a window counts as none. That's 2% of the default window, and 20% of the shortest.
 
 ## What's proved, and what's tested
-**Proved,** about the threads that corefit found in its last scan:
-- **The rules.** A thread is only ever given its original setting, or its processor in a placement of all the threads that aren't ignored, which obeys the command line's `--apart`, `--together` and `--cpus`. That's checked on every placement before any thread moves, and the check is proved right. Parsing the options, and which threads a rule names, are only tested.
-- **Settling.** Until the restore, no thread moves within `--settle` of its last move, except back from a trial that has failed. That too is checked on every placement. Each move's time is recorded, and each scan carries it over.
-- **Trials.** A trial is judged and closed after the next whole window, unless the run ends first. One that seems to have helped may get one more window, and when it does is only tested. It's kept just if the measured queueing has fallen as described above, with no credit for threads that went quiet. So one in which a protected thread's queueing rose by more than 2 points isn't kept, unless protected queueing fell by a tenth and by 1 point. If it isn't kept, each thread that it moved goes back to where it was or to its original setting, or else the run ends with an error. The exception is an ignored thread that has since changed its own setting. If a kept placement was in force and still obeys the rules, every thread that isn't ignored goes back to just that. If it no longer does, the planner amends it, and its answer is checked on every undo. The wait that a failed trial sets is at most 32 times the first. That it doubles or ends early, that the next trial starts when it's over, and the figures and endings of the reports, are only tested.
-- **Restoring.** The settings found at the start are recorded as the originals, and neither a move nor a scan changes the original of a thread that's away from it, unless it's an ignored one that corefit never moved, and that has changed its own setting. However the tuning ends, short of a crash or a kill, the restore is run. The exit code is then only 0 if a scan after the last move found no thread that's still owed its original. A thread is owed nothing once Linux has accepted its original, so it isn't noticed if Linux gave it only part, as in a cpuset that has shrunk. Inferring the original of a thread that starts later or calls exec, and catching the signals, are only tested.
-- **Ignored threads.** The threads that are set aside are just those that match an `--ignore` and none of the other three options. Until the restore, such a thread is only moved if a failed trial had moved it, and then to its original setting. Its queueing is left out of the total that `--tolerate` is compared with, and out of a verdict's figures. That it causes no repair, counts as outside load, and is left out of the reports' figures and the wait after a failed trial, is only tested.
+**Proved:**
+- **The rules.** A thread is only ever given its original setting, or its processor in a placement that obeys `--apart`, `--together` and `--cpus`. A placement covers every thread that isn't ignored. Each one is checked before any thread moves, and the check is proved right.
+- **Settling.** Until the restore at exit, no thread moves within `--settle` of its last move, except back from a failed trial. That too is checked on every placement.
+- **Verdicts.** A trial is judged after one window, or at most two if it seems to have helped, unless the run ends first. It's kept just if the measured queueing has fallen as described above. So one in which a protected thread's queueing rose by more than 2 points isn't kept, unless protected queueing fell by a tenth and by 1 point. That doesn't show that the trial caused the fall: a quiet thread's own fall is discounted, but not that of the threads that queued behind it.
+- **Undoing.** Each thread that a failed trial moved goes back to where it was or to its original setting, or else the run ends with an error. The exception is an ignored thread that has since changed its own setting. If a kept placement was in force and still obeys the rules, the threads that aren't ignored go back to just that. This doesn't cover a thread that started during the trial and inherited its pin. The wait that a failed trial sets is at most 32 times the first.
+- **Restoring.** The settings found at the start are recorded as the originals. A thread's original doesn't change while it's away from it, unless it's an ignored one that corefit never moved, and that has changed its own setting. However the tuning ends, short of a crash or a kill, the restore is run. The exit code is then only 0 if a scan after the last move found no thread that's still owed its original.
+- **Ignored threads.** A thread is ignored just if it matches an `--ignore` and none of the other three options. Its queueing counts neither for `--tolerate` nor in a verdict. While corefit is tuning, it's only moved if a failed trial had moved it, and then to its original setting. It isn't proved that the restore leaves it alone.
 - **Other processes.** Just before each move, the thread is looked up in the given process, by its id and its start time, and it's only moved if it's there. Linux has no call that does both at once, so an id that was reused between the two wouldn't be noticed.
 - **Options.** No trial starts while the total measured queueing is below `--tolerate`, and the planner is asked for the headroom that `--headroom` gives. A dry run moves nothing.
-- **Output.** The code that tunes never writes to standard output or standard error. That handing its reports to another task doesn't hold it up is only tested, and for a blocked standard error it's only been tried by hand.
+- **Output.** The code that tunes never writes to standard output or standard error, but hands its reports to another task. That this doesn't hold it up is only tested, and for a blocked standard error it's only been tried by hand.
 
-The claims about records are each about one scan, move or step, and outside scans and the restore, none of the roster's methods can drop a record or change an original. That they add up over a whole run is tested, and relies on each scan finding every living thread that was known. The proofs would also allow a corefit that never tried a placement, or always stopped with an error.
+The proofs stop here:
+- They go by the threads, names and settings that the last scan of /proc found. Each is about one scan, move or step. That they add up over a whole run is only tested.
+- **The original of a thread that starts later or calls exec is a guess,** and the proofs take it as given. So the restore can give such a thread a setting that it never had, even if it's ignored.
+- Catching the signals is only tested. SIGTERM, SIGHUP, SIGQUIT and SIGXCPU become a kill, with no restore, if corefit is still planning 30 seconds later.
+- A thread counts as restored once Linux has accepted its original, even if Linux gave it only part, as in a cpuset that has shrunk.
+- They would allow a corefit that never tried a placement, or always stopped with an error.
 
-**Only tested:** reading /proc and finding every thread, the measurements, including outside load and its warning, `--window` and `--for`, that trials start and broken rules are repaired in time, and that the planner finds a placement, allows for outside load, leaves the headroom, follows `--protect`'s aims and moves few threads. So is the rule that protection causes no refusal, repair or extra move in a repair, and so are a dry run's table and warnings.
+**Only tested:**
+- Parsing the options, which threads a rule names, `--window` and `--for`.
+- Reading /proc, finding every thread, and the measurements, including outside load and its warning.
+- That trials start and broken rules are repaired in time, when a trial gets a second window, and that the wait after a failed one doubles or ends early.
+- That the planner finds a placement, allows for outside load, leaves the headroom, follows `--protect`'s aims and moves few threads.
+- That protection causes no refusal, repair or extra move in a repair.
+- That an ignored thread causes no repair, counts as outside load, and doesn't affect the wait after a failed trial.
+- The reports' figures and endings, and a dry run's table and warnings.
+
+The main tests are these:
 - src/histories.tests tunes a simulated process through random histories, with random rules, protected and ignored threads, settling times and original settings. src/referee.tests checks every scan and move against records of its own, including how long a rule stays broken.
 - src/main.tests runs the whole program on a simulated /proc, and checks what the options do.
 - src/linux.tests reads a /proc that changes or fails partway through a scan.
