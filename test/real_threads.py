@@ -1,6 +1,5 @@
 #!/usr/bin/env python3
 """Runs the built program on real threads. The cases share the processors, so they run in turn."""
-import contextlib
 import fcntl
 import os
 import random
@@ -10,6 +9,8 @@ import sys
 import time
 from pathlib import Path
 
+from harness import corefit, pin, run_cases, stop, wait_for, wait_until, workload
+
 EVERY_CPU = os.sched_getaffinity(0)
 if len(EVERY_CPU) < 2 or not os.path.exists("/proc/self/schedstat"):
     Path(os.environ["SKIP_FILE"]).write_text("needs two processors and /proc/PID/schedstat")
@@ -18,68 +19,6 @@ if len(EVERY_CPU) < 2 or not os.path.exists("/proc/self/schedstat"):
 FIRST, SECOND = sorted(EVERY_CPU)[-2:]
 BOTH = f"{FIRST},{SECOND}"
 NORMAL_EXITS = [signal.Signals[f"SIG{name}"] for name in "INT TERM HUP QUIT USR1 USR2 XCPU".split()]
-
-
-class Workload:
-    def __init__(self, process):
-        self.process = process
-
-    def tell(self, command):
-        print(command, file=self.process.stdin, flush=True)
-        assert self.process.stdout.readline() == "done\n"
-
-    def masks_by_id(self, name=None):
-        """Returns the mask of each thread, or of each one with this name."""
-        masks = {}
-        for task in Path(f"/proc/{self.process.pid}/task").iterdir():
-            with contextlib.suppress(FileNotFoundError, ProcessLookupError):  # It has just exited.
-                if name is None or (task / "comm").read_text() == f"{name}\n":
-                    masks[int(task.name)] = os.sched_getaffinity(int(task.name))
-        return masks
-
-    def masks(self, name=None):
-        return list(self.masks_by_id(name).values())
-
-    def has_only(self, mask):
-        return all(each == mask for each in self.masks())
-
-
-@contextlib.contextmanager
-def running(arguments, **options):
-    with subprocess.Popen(arguments, stdout=subprocess.PIPE, text=True, **options) as process:
-        try:
-            yield process
-        finally:
-            process.kill()
-
-
-@contextlib.contextmanager
-def workload(mask, *commands):
-    with running(["./workload"], stdin=subprocess.PIPE) as process:
-        os.sched_setaffinity(process.pid, mask)
-        load = Workload(process)
-        for command in commands:
-            load.tell(command)
-        yield load
-
-
-def corefit(load, options, **streams):
-    arguments = [os.environ["PROGRAM"], str(load.process.pid), "--window", "300ms"]
-    return running(arguments + options.split(), **streams)
-
-
-def wait_for(tool, event):
-    for line in tool.stdout:
-        print(line.lstrip("\n"), end="")
-        if f"] {event}" in line:
-            return line
-    raise AssertionError(f"it ended before '{event}'")
-
-
-def stop(tool, how=signal.SIGTERM):
-    tool.send_signal(how)
-    tool.communicate()
-    assert tool.returncode == 0, tool.returncode
 
 
 def colliding_trackers():
@@ -168,11 +107,6 @@ def test_the_first_trial_avoids_a_renderer():
             assert "] kept" in wait_for(tool, "")
             assert {taken} not in load.masks("track-any")
             stop(tool)
-
-
-def pin(load, name, cpus):
-    for tid, cpu in zip(load.masks_by_id(name), cpus):
-        os.sched_setaffinity(tid, {cpu})
 
 
 def test_mapping_threads_are_kept_away_from_protected_trackers():
@@ -293,16 +227,9 @@ def test_a_reader_that_goes_away_leaves_nothing_pinned():
             assert load.has_only({FIRST})
 
 
-def wait_until(condition):
-    deadline = time.monotonic() + 20
-    while not condition():
-        assert time.monotonic() < deadline, "it never happened"
-        time.sleep(0.01)
-
-
 def test_a_failed_trial_is_undone_while_nobody_reads_the_output():
     with workload({FIRST, SECOND}, "start track 100 3") as load:
-        with corefit(load, f"--cpus {FIRST} --settle 60s --window 1s --for 60s") as tool:
+        with corefit(load, f"--cpus {FIRST} --settle 60s --for 60s", window="1s") as tool:
             assert tool.stdout.readline().startswith("watching")
             with open(f"/proc/{tool.pid}/fd/1", "wb", buffering=0) as pipe:
                 pipe.write(b"\n" * fcntl.fcntl(pipe, fcntl.F_GETPIPE_SZ))
@@ -343,10 +270,4 @@ def test_a_search_that_would_take_ages_gives_up():
         assert tool.returncode == 1 and "took too long" in errors, errors
 
 
-source = Path(__file__).with_name("workload.c")
-subprocess.run([os.environ.get("CC", "cc"), "-O1", "-pthread", source, "-o", "workload"], check=True)
-for name, case in list(globals().items()):
-    if name.startswith("test_"):
-        started = time.monotonic()
-        case()
-        print(f"passed: {name} in {time.monotonic() - started:.1f} s", flush=True)
+run_cases(globals())
