@@ -544,3 +544,35 @@ test "a large machine's many protected threads all get their headroom" {
     expect totals[cpu] <= capacity or not rules.protects(threads[at])
   }
 }
+
+// Each thread is given as its name, its running and its queueing in tenths of a percent, and its
+// mask.
+fn measured_threads(rows: [(Str, Int, Int, Str)]) -> List<Thread> {
+  var threads = make_threads(rows.map(((name, _, _, mask)) => (name, 0, mask)))
+  for at, (_, running, queued, _) in rows {
+    threads[at].usage = Usage { running: running * 10, queued: queued * 10 }
+  }
+
+  threads
+}
+
+// The figures in the next three tests were measured on real threads.
+test "light threads that wake together don't bring two trackers together" {
+  (count, running, queued, held_up) = each((20, 1, 110, 5), (14, 10, 172, 143))
+  trackers = [("track", 632, held_up, "1"), ("track", 634, 0, "2")]
+  threads = measured_threads(trackers + List.filled(count, ("io", running, queued, "1")))
+  expect planned(make_rules("1-2", protect: [each("track", "nothing")]), threads)[..2] == [1, 2]
+}
+
+test "light threads that wake together don't keep two trackers together" {
+  rows = List.filled(2, ("track", 500, 500, "1")) + List.filled(12, ("io", 20, 114, "2"))
+  placement = planned(make_rules("1-2", protect: ["track"]), measured_threads(rows))
+  expect placement[0] != placement[1]
+}
+
+test "two trackers that wait for each other are parted, even if their work fits" {
+  (running, queued) = each((352, 282), (500, 500))
+  threads =
+    measured_threads([("main", 0, 0, "1")] + List.filled(2, ("track", running, queued, "1")))
+  expect planned(make_rules("1-2"), threads) == [1, 2, 1]
+}

@@ -1,6 +1,7 @@
 // A stand-in for a tracking program. Each line of input is a command, and is answered by a line.
 //
 //   start NAME PERCENT [COUNT]   starts threads that work for that share of each 10 ms frame
+//   wake NAME COUNT              starts threads that only wake in each frame, and sleep again
 //   demand NAME PERCENT          changes that share
 //   rename NAME NEW              changes that thread's name
 //   fork NAME CHILD              has that thread start an idle one, which inherits its mask
@@ -10,6 +11,7 @@
 #define _GNU_SOURCE
 #include <pthread.h>
 #include <stdatomic.h>
+#include <stdbool.h>
 #include <stdio.h>
 #include <stdlib.h>
 #include <string.h>
@@ -22,6 +24,7 @@ typedef struct Worker {
   char name[16];
   pthread_t thread;
   atomic_int percent;
+  bool is_idle;
   atomic_bool churns;
   struct Worker *_Atomic child;
   struct Worker *next;
@@ -57,7 +60,7 @@ static void start_worker(Worker *worker) {
 
 static void *work(void *argument) {
   Worker *self = argument;
-  while (self->percent == 0) pause();
+  while (self->is_idle) pause();
   for (;;) {
     if (self->child) {
       start_worker(self->child);
@@ -79,6 +82,7 @@ static Worker *new_worker(const char *name, int percent) {
   Worker *worker = calloc(1, sizeof *worker);
   strcpy(worker->name, name);
   worker->percent = percent;
+  worker->is_idle = percent == 0;
   worker->next = workers;
   return workers = worker;
 }
@@ -96,6 +100,12 @@ int main(void) {
     int percent, count = 1;
     if (sscanf(line, "start %15s %d %d", name, &percent, &count) >= 2) {
       while (count-- > 0) start_worker(new_worker(name, percent));
+    } else if (sscanf(line, "wake %15s %d", name, &count) == 2) {
+      while (count-- > 0) {
+        Worker *worker = new_worker(name, 0);
+        worker->is_idle = false;
+        start_worker(worker);
+      }
     } else if (sscanf(line, "demand %15s %d", name, &percent) == 2) {
       find_worker(name)->percent = percent;
     } else if (sscanf(line, "rename %15s %15s", name, new_name) == 2) {
