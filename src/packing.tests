@@ -576,3 +576,59 @@ test "two trackers that wait for each other are parted, even if their work fits"
     measured_threads([("main", 0, 0, "1")] + List.filled(2, ("track", running, queued, "1")))
   expect planned(make_rules("1-2"), threads) == [1, 2, 1]
 }
+
+type Queueing = Int where 0 <= it <= 20
+data Worker { cpu: Position, running: Twentieths, queued: Queueing, is_slight: Bool }
+type Workers = List<Worker> where it.size <= 16
+
+// The running time and the outside load on each of three processors.
+fn work_on(threads: [Thread], outside: [Int], placement: [Cpu]) -> List<Int> {
+  var totals = outside.map(percent => percent * 100)
+  for at, cpu in placement { totals[cpu] += threads[at].usage.running }
+  totals
+}
+
+test "however threads queue, a trial keeps work that's within the headroom within it" (
+  workers: Workers,
+  others: [Position; 3],
+  apart: Positions?,
+  together: Positions?,
+) {
+  outside = others.map(tenths => tenths * 10)
+  var room = outside.map(percent => 800 - percent * 10), rows = List<(Str, Int, Int, Str)>()
+  for worker in workers {
+    cpu = worker.cpu % 3
+    running = min(worker.running * if worker.is_slight { 2 } else { 40 }, room[cpu])
+    room[cpu] -= running
+    rows.push(("t", running, min(worker.queued * 50, 1000 - running), ["0", "1", "2"][cpu]))
+  }
+
+  rules = rules_from(
+    if apart is some(rule) { [rule] } else { [] },
+    if together is some(rule) { [rule] } else { [] },
+  )
+
+  threads = measured_threads(rows)
+  if not rules.permit(threads, threads.map(thread => thread.mask.members[0])) { return }
+  placement = planned(rules, threads, outside: outside)
+  expect work_on(threads, outside, placement).all(work => work <= capacity)
+}
+
+// A thread that runs for up to 4%, and two amounts of up to 40% that it might queue.
+data Light { cpu: TestCpu, running: Twentieths, queued: [Twentieths; 2] }
+type Lights = List<Light> where it.size <= 24
+
+test "how long the light threads wait makes no difference to a plan" (
+  starts: [Start; 5],
+  lights: Lights,
+  is_protected: [Bool; 5],
+) {
+  masks: [Str] = ["0", "1", "2", "0-3"]
+  plans = [0, 1].map(which => {
+    heavy = starts.map(start => ("t", start.demand * 30, 20, masks[start.cpu]))
+    rest = lights.map(each => ("io", each.running * 2, each.queued[which] * 20, masks[each.cpu]))
+    planned(protecting(make_rules("0-2"), is_protected), measured_threads(heavy + rest))
+  })
+
+  expect plans[0] == plans[1]
+}
