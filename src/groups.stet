@@ -41,8 +41,7 @@ pub Obstacle is Shown {
   }
 }
 
-// Its demand as it was measured.
-pub fn Group.work(self) -> Int { @demand - @idle_count }
+pub fn Group.measured_demand(self) -> Int { @demand - @idle_count }
 
 // How many threads have to move if the group is placed in this slot.
 pub fn Group.moves_to(self, slot: Slot) -> Int {

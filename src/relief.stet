@@ -65,7 +65,7 @@ fn Packing.consider(self, step: Step, capacity: Int, edit best: (Merit, Step)?) 
 fn Packing.best_step(self, from: Slot, movable: [Size], capacity: Int) -> Step? {
   lightest_first = @all_slots().filter(slot => slot != from).sorted_by(slot => @loads[slot])
   leavers = movable.filter(group => {
-    @slots[group] == from and @groups[group].work() >= min_relief
+    @slots[group] == from and @groups[group].measured_demand() >= min_relief
   })
 
   var best: (Merit, Step)? = none

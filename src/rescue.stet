@@ -37,7 +37,7 @@ fn Packing.justifies(self, draft: Draft, baseline: Baseline) -> Bool {
   if draft.strain.overload < 0 and @relief_since(baseline) >= min_relief { return true }
   draft.strain.company < 0
     and draft.origins.all(
-      ((group, _)) => @groups[group].work() > 0 or @groups[group].homes.is_empty()
+      ((group, _)) => @groups[group].measured_demand() > 0 or @groups[group].homes.is_empty()
     )
     and baseline.held_up.any(((group, was)) => {
       baseline.exposures[was].load - @exposures[@slot_of(group)].load >= min_company_fall

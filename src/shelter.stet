@@ -127,7 +127,9 @@ fn Packing.send_on(edit self, group: Size, search: Search, edit draft: Draft) {
 // Moves unprotected work out of the slot, heaviest first, until the draft is worth making.
 fn Packing.shed(edit self, slot: Slot, search: Search, edit draft: Draft) {
   for group in search.movable {
-    if @slots[group] != slot or @groups[group].protected_count > 0 or @groups[group].work() == 0 {
+    if @slots[group] != slot
+        or @groups[group].protected_count > 0
+        or @groups[group].measured_demand() == 0 {
       continue
     }
 
@@ -164,7 +166,7 @@ fn Packing.weigh_trades(edit self, group: Size, search: Search, edit best: Draft
   for other in search.movable {
     to = @slot_of(other)
     is_promising = to != from
-      and @groups[other].work() > 0
+      and @groups[other].measured_demand() > 0
       and @strain_of(Step { group, to, displaced: (other, from) }, search.capacity) < Strain {}
       and @fits(group, to, leaving: other)
       and @fits(other, from, leaving: group)
@@ -187,7 +189,7 @@ fn Packing.clearable_sets(self) -> List<List<Size>> {
 
   sets
     .filter(set => not set.is_empty() and set.all(group => @groups[group].fixed_at is none))
-    .sorted_by(set => set.sum(group => @groups[group].work()))
+    .sorted_by(set => set.sum(group => @groups[group].measured_demand()))
 }
 
 // A group may trade places with another, or go where others have to make way. The slot's protected
@@ -197,7 +199,7 @@ fn Packing.best_reshuffle(edit self, from: Slot, search: Search) -> Draft? {
   protected = tenants.filter(group => @groups[group].protected_count > 0)
   var parties = List<List<Size>>(), best: Draft? = none
   for group in tenants {
-    is_busy = @groups[group].work() > 0
+    is_busy = @groups[group].measured_demand() > 0
     if is_busy and @exposures[from].protected_count > 0 { @weigh_trades(group, search, edit best) }
     if (is_busy and @groups[group].protected_count > 0)
         or not @groups[group].apart_rules.is_empty() {

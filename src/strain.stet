@@ -6,7 +6,7 @@ data Exposure { load: Int, thread_count: Int = 0, protected_count: Int = 0 }
 
 fn Exposure.with_group(self, group: Group) -> Exposure {
   Exposure {
-    load: @load + group.work(),
+    load: @load + group.measured_demand(),
     thread_count: @thread_count + group.members.size,
     protected_count: @protected_count + group.protected_count,
   }
@@ -14,7 +14,7 @@ fn Exposure.with_group(self, group: Group) -> Exposure {
 
 fn Exposure.without_group(self, group: Group) -> Exposure {
   Exposure {
-    load: @load - group.work(),
+    load: @load - group.measured_demand(),
     thread_count: @thread_count - group.members.size,
     protected_count: @protected_count - group.protected_count,
   }
