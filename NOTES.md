@@ -16,13 +16,16 @@
 9. Protection never breaks my rules or a thread's settling time.
 10. No trial or repair moves a thread that I told corefit to ignore.
 11. An ignored thread's queueing never starts a trial, and never gets one kept.
+12. If my threads are already placed by the rules, with each processor's work within the headroom, no trial without `--protect` takes a processor's work past it.
 
 ## Other rules
 - A placement pins every thread that isn't ignored to one processor, including idle threads and those that no rule names. A processor is a logical one, so two hyperthreads of a core count as apart.
 - A process that hardly queues, or whose first trial fails, keeps its own settings, which needn't obey the rules. The rules bind the placements that corefit applies, and not the settings that it found.
 - If a kept placement stops obeying the rules, because a thread starts, is renamed or is moved by someone else, corefit repairs it. A repair is kept without a trial.
-- A thread's demand is its running time plus its queueing time. One that's runnable for a whole window and never runs counts as queued throughout.
-- A trial only moves a placed thread to relieve a processor that's past its headroom, and by at least 1%, or to help a protected thread that queues at least 1% and whose company would fall by at least 5 points. If the demand doesn't fit, the overload is shared out, as far as protection allows.
+- A thread's demand is its running time plus its queueing time, unless it's light. One that's runnable for a whole window and never runs counts as queued throughout.
+- A thread is light if it runs for less than a tenth of the time that it isn't queued. Its demand is just its running time, but its queueing still counts in every total.
+- A processor's work is its threads' running time and its outside load. If that's within the headroom, the processor is never relieved by taking any processor's work past it.
+- A trial only moves a placed thread to relieve a processor whose demand is past its headroom, and by at least 1% (or all the demand of a light thread that runs and queues for 1%), or to help a protected thread that queues at least 1% and whose company would fall by at least 5 points. If the demand doesn't fit, the overload is shared out, as far as protection allows.
 - A thread is protected while it matches a `--protect`. Its company is the other threads' demand on its processor, protected or not, and the outside load there.
 - Wherever corefit chooses a processor, its first aim is that processors with a protected thread go as little past the headroom as possible, with any excess shared out among them. Its second is that the protected threads' total company is small, however far that overloads the others. Relieving those and moving few threads come third.
 - Protection never causes a refusal, a repair or a release. A repair or an amended undo moves no more threads for it, though it may decide which of two rivals moves.

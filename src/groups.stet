@@ -14,6 +14,8 @@ pub data Group {
   members: List<Size> = [],      // positions in the list of threads
   homes: List<Slot> = [],        // one for each member that's pinned to an allowed processor
   apart_rules: List<Size> = [],  // the positions of those that cover a member
+  running: Int = 0,
+  runnable: Int = 0,
   demand: Int = 0,
   idle_count: Int = 0,  // how much of that only stands for idle members
   protected_count: Int = 0,
@@ -79,8 +81,10 @@ pub fn form(rules: Rules, threads: [Thread], is_fixed: fn(Thread) -> Bool) -> Li
   for at, thread in threads {
     edit group = groups.get_or_insert(sets.find(at), Group {})
     group.members.push(at)
+    group.running += thread.usage.running
+    group.runnable += thread.usage.runnable()
     group.demand += max(thread.usage.demand(), 1)  // Even idle threads should spread out.
-    if thread.usage.demand() == 0 { group.idle_count += 1 }
+    if thread.usage.runnable() == 0 { group.idle_count += 1 }
     if rules.protects(thread) {
       group.protected_count += 1
       if thread.usage.queued >= min_protected_queueing { group.is_held_up = true }

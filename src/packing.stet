@@ -16,6 +16,7 @@ pub type Packing {
   groups: List<Group>,
   slots: List<Slot?>,  // where each group is
   loads: List<Int>,    // the demand in each slot, with its outside load
+  work: List<Int>,     // the running time in each slot, with its outside load
   exposures: List<Exposure>,
   holders: List<List<Size?>>,  // for each --apart rule, which of its groups is in each slot
 }
@@ -32,6 +33,7 @@ fn Packing.fits(self, group: Size, slot: Slot, leaving: Size? = none) -> Bool {
 fn Packing.put(edit self, group: Size, slot: Slot) {
   @slots[group] = slot
   @loads[slot] += @groups[group].demand
+  @work[slot] += @groups[group].running
   @exposures[slot] = @exposures[slot].with_group(@groups[group])
   for rule in @groups[group].apart_rules { @holders[rule][slot] = group }
 }
@@ -39,6 +41,7 @@ fn Packing.put(edit self, group: Size, slot: Slot) {
 fn Packing.lift(edit self, group: Size) {
   slot = @slots[group].take() else return
   @loads[slot] -= @groups[group].demand
+  @work[slot] -= @groups[group].running
   @exposures[slot] = @exposures[slot].without_group(@groups[group])
   for rule in @groups[group].apart_rules { @holders[rule][slot] = none }
 }
@@ -107,6 +110,7 @@ fn pack_around(
     groups: all,
     slots: List.filled(all.size, none),
     loads: outside.map(load => Int(load)),
+    work: outside.map(load => Int(load)),
     exposures: outside.map(load => Exposure { load }),
     holders: List.filled_by(rules.apart.size, _ => List.filled(cpus.size, none)),
   }

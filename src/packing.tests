@@ -393,11 +393,12 @@ fn planned(rules: Rules, threads: [Thread], fixed: [Int] = [], outside: [Int] = 
   packing.placement()
 }
 
-// Of each thread's demand, 1 point is queueing, unless it's idle.
+// Each thread queues for 1 point, unless it's idle. That's part of its demand, unless it's light.
 fn queueing_threads(rows: [(Str, Int, Str)]) -> List<Thread> {
   make_threads(rows).map(thread => {
     queued = min(thread.usage.running, 100)
-    Thread { ..thread, usage: Usage { running: thread.usage.running - queued, queued } }
+    running = thread.usage.running - if thread.usage.running < 1000 { 0 } else { queued }
+    Thread { ..thread, usage: Usage { running, queued } }
   })
 }
 
@@ -575,6 +576,26 @@ test "two trackers that wait for each other are parted, even if their work fits"
   threads =
     measured_threads([("main", 0, 0, "1")] + List.filled(2, ("track", running, queued, "1")))
   expect planned(make_rules("1-2"), threads) == [1, 2, 1]
+}
+
+test "light threads that wait still leave a processor that's full, however little each runs" {
+  rules = make_rules("0-1")
+  crowd = planned(rules, measured_threads(List.filled(200, ("io", 5, 450, "0"))))
+  expect crowd.count(cpu => cpu == 1) == 40
+
+  (running, queued, cpu) = each((0, 300, 1), (5, 5, 1), (5, 4, 0))
+  expect planned(rules, measured_threads([("imu", running, queued, "0")]), outside: [99]) == [cpu]
+}
+
+test "light threads leave a full processor before its tracker joins another" {
+  trackers = [("track", 600, 400, "1"), ("track", 634, 0, "2")]
+  threads = measured_threads(trackers + List.filled(20, ("io", 20, 300, "1")))
+  expect planned(make_rules("1-2"), threads)[..2] == [1, 2]
+}
+
+test "threads that never sleep are shared out, though each runs little" {
+  rows = List.filled(25, ("hog", 40, 960, "0")) + [("hog", 1000, 0, "1")]
+  expect planned(make_rules("0-1"), measured_threads(rows)).count(cpu => cpu == 1) == 13
 }
 
 type Queueing = Int where 0 <= it <= 20

@@ -9,8 +9,17 @@ pub type Share = Int where 0 <= it <= whole_cpu
 
 pub data Usage { running: Share = 0, queued: Share = 0 } where running + queued <= whole_cpu
 
-// Running time alone would understate the need of a thread that has to share its processor.
-pub fn Usage.demand(self) -> Share { @running + @queued }
+pub fn Usage.runnable(self) -> Share { @running + @queued }
+
+// A light thread runs for less than a tenth of the time that it isn't queued. So one that only runs
+// little because it's crowded out isn't light.
+fn Usage.is_light(self) -> Bool { @running * 10 < whole_cpu - @queued }
+
+// Running time alone would understate the need of a thread that has to share its processor. But
+// light threads that wake together all wait at once, which adds up to far more than they need.
+pub fn Usage.demand(self) -> Share {
+  if @is_light() { @running } else { @runnable() }
+}
 
 pub data Reading { counters: Counters, is_runnable: Bool }
 

@@ -11,6 +11,17 @@ test "usage is the counters' growth as a share of the window" {
   expect percent(usage.demand()) == "50.0%"
 }
 
+test "a thread's queueing is demand, unless it runs for less than a tenth of the other time" {
+  (running, queued, demand) = each(
+    (999, 0, 999),
+    (499, 5000, 499),
+    (500, 5000, 5500),
+    (300, 9700, 10_000),
+    (0, 10_000, 10_000),
+  )
+  expect Usage { running, queued }.demand() == demand
+}
+
 test "a starved thread was queued all along, and a sleeping one wasn't" {
   expect between(reading(5, 5, true), reading(5, 5, true), 1s) == Usage { queued: whole_cpu }
   expect between(reading(5, 5), reading(5, 5, true), 1s) == Usage {}
@@ -25,5 +36,5 @@ test "counters that fall count as no use" {
 }
 
 test "any readings fit in one processor" (before: Reading, after: Reading, window: Duration) {
-  expect between(before, after, window).demand() <= whole_cpu
+  expect between(before, after, window).runnable() <= whole_cpu
 }
