@@ -3,6 +3,8 @@
 
 It needs processors 0-3 and an idle machine. Run it in an empty folder, with PROGRAM set.
 """
+import contextlib
+import subprocess
 import sys
 import time
 from pathlib import Path
@@ -59,6 +61,45 @@ def test_trackers_that_wait_for_each_other_are_parted():
             with tuning(load, "--cpus 1-2 --for 5s") as tool:
                 wait_for(tool, "trial")
                 assert "] kept" in wait_for(tool, "") and are_trackers_apart(load)
+                stop(tool)
+
+
+@contextlib.contextmanager
+def job_runner(*commands):
+    with workload({0, 1, 2, 3}, "start left 45", "start right 45", "wake track 1", *commands) as load:
+        for name in ("left", "right"):
+            pin(load, name, [1])
+        yield load
+
+
+def test_busy_jobs_block_trials():
+    with job_runner("jobs track 2 55") as load:
+        for option in ("", "--protect job"):
+            with tuning(load, f"--cpus 0-3 --for 8s {option}") as tool:
+                output, _ = tool.communicate()
+            assert tool.returncode == 0 and output.count("] ") == 1, output
+            assert "] blocked: threads that exited" in output and "restored 0" in output, output
+        with tuning(load, "--cpus 0-3 --dry-run", stderr=subprocess.PIPE) as tool:
+            output, errors = tool.communicate()
+        assert "PLAN" in output and "warning: threads that exited" in errors, errors
+
+
+def test_jobs_that_begin_during_a_trial_undo_it():
+    with job_runner() as load, tuning(load, "--cpus 0-3 --for 5s") as tool:
+        wait_for(tool, "trial")
+        load.tell("jobs track 2 55")
+        assert ", but threads that exited" in wait_for(tool, "undone")
+        assert load.masks("track") == [{0, 1, 2, 3}]
+        stop(tool)
+
+
+def test_jobs_stop_no_trial_if_they_do_little_or_all_threads_are_ignored():
+    for jobs, options in (("1 10", ""), ("2 55", "--ignore * --apart left,right")):
+        with job_runner(f"jobs track {jobs}") as load:
+            with tuning(load, f"--cpus 0-3 --for 5s {options}") as tool:
+                wait_for(tool, "trial")
+                assert "] kept" in wait_for(tool, "") and load.masks("left") != load.masks("right")
+                assert not options or load.masks("track") == [{0, 1, 2, 3}]
                 stop(tool)
 
 

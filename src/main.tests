@@ -46,6 +46,16 @@ fn write_idle_times(micros: [Int]) {
   write_file("/proc/stat", contents)
 }
 
+// A third of the process's running time is in the kernel.
+fn write_process_time(micros: Int) {
+  ticks = micros / 10_000
+  times = "{ticks - ticks / 3} {ticks / 3}"
+  write_file(
+    "/proc/70/stat",
+    "70 (main) S {"0 ".repeat(10)}{times} {"0 ".repeat(6)}500 {"0 ".repeat(17)}\n",
+  )
+}
+
 // The main thread has exited, and two trackers carry on. Other work keeps every processor busy.
 fn with_process(scene: fn()) {
   scenarios.run(main, autostart: false, () => {
@@ -332,6 +342,7 @@ fn write_living_threads() {
     write_status(tid, "{sample.mask}")
   }
 
+  write_process_time(Scheduler.ran)
   write_idle_times(scheduler.idle_times().by_cpu.values().map(idle => Int(idle)))
 }
 
@@ -920,5 +931,76 @@ test "in a verdict, a thread that's no longer ignored counts as one that started
   scenarios.run(main, autostart: false, () => {
     lines = headlines([(("track", 600), ("track", 200)), (("audio", 900), ("mixer", 30))], options)
     expect lines.last() == outcome
+  })
+}
+
+// Two threads collide on processor 1, and track is free to start jobs anywhere.
+fn start_job_runner(job_percent: Int) {
+  Scheduler.start(70, "track", 1)
+  Scheduler.start(71, "left", 60, mask: "1")
+  Scheduler.start(72, "right", 60, mask: "1")
+  Scheduler.set_jobs(job_percent)
+}
+
+const unmeasured_jobs =
+  "threads that exited ran for 110.0% of a processor, and their queueing can't be measured"
+
+test "no trial starts while short-lived threads are busy, and one line says why" with scenarios {
+  options = each("", "--protect job", "--ignore job", "--ignore j*")
+  scenarios.run(main, autostart: false, () => {
+    start_job_runner(110)
+    process = start_tuning("--cpus 0-3 --for 8s {options}")
+    expect masks_after(8s) == "0-3 1 1"
+    expect process.wait_for_exit(1s) == 0
+    expect affinity_calls() == ""
+    expect process.stdout() == """
+      watching 3 threads of process 70
+      [1.0s] blocked: {unmeasured_jobs}
+      restored 0 threads
+
+      """
+  })
+}
+
+test "a dry run warns of busy short-lived threads, and still gives its table" with scenarios {
+  (options, warning) = each(("", "corefit: warning: {unmeasured_jobs}\n"), ("--ignore *", ""))
+  scenarios.run(main, autostart: false, () => {
+    start_job_runner(110)
+    process = start_tuning("--cpus 0-3 --dry-run {options}")
+    _ = masks_after(1s)
+    expect process.wait_for_exit(1s) == 0
+    expect process.stderr() == warning
+    expect process.stdout().lines().size == 8
+  })
+}
+
+test "a trial fails like any other if short-lived threads get busy during it" with scenarios {
+  scenarios.run(main, autostart: false, () => {
+    start_job_runner(0)
+    process = start_tuning("--cpus 0-3 --settle 2s")
+    expect masks_after(1s) == "0 2 1"
+    Scheduler.set_jobs(110)
+    expect masks_after(1.1s) == "0-3 1 1"
+    expect process.stdout()
+      .contains("undone: queueing went from 20.0% to 0.0%, but {unmeasured_jobs}\n")
+
+    Scheduler.set_jobs(0)
+    expect masks_after(2s) == "0-3 1 1"
+    expect masks_after(tick) == "0 2 1"
+  })
+}
+
+test "short-lived threads stop no trial if they do little, or * is ignored" with scenarios {
+  (job_percent, options, masks) = each(
+    (10, "", "0 2 1"),
+    (110, "--ignore * --apart left,right", "0-3 1 0"),
+    (110, "--ignore audio,* --apart left,right", "0-3 1 0"),
+  )
+
+  scenarios.run(main, autostart: false, () => {
+    start_job_runner(job_percent)
+    process = start_tuning("--cpus 0-3 {options}")
+    expect masks_after(3s) == masks
+    expect process.stdout().contains("] kept") and not process.stdout().contains("blocked")
   })
 }

@@ -27,6 +27,8 @@ pub shared type FakeProcess {
   starved: Set<Cpu> = Set(),            // where another process's real-time thread is running
   pub hides_load: Bool = false,         // whether the idle times can't be read
   idle: Map<Cpu, Size> = Map(),
+  job_percent: Int = 0,  // the work of threads that are too short-lived for any scan to see
+  pub ran: Size = 0,     // the running time of all its threads, living or not
   pub scans: List<Scan> = [],
   pub scan_time: Duration = 0s,
   started_count: Size = 0,
@@ -40,6 +42,7 @@ fn FakeProcess.catch_up(edit self) {
   elapsed = (now - (@counted_until else now)).micros()
   @counted_until = now
 
+  @ran += elapsed * @job_percent / 100
   var loads = copy @outside_load
   for thread in @living {
     loads.get_or_insert(thread.mask.members[0], 0) += thread.percent
@@ -60,6 +63,7 @@ fn FakeProcess.catch_up(edit self) {
     load = max(loads.get(thread.mask.members[0]) else 0, 100)
     running = elapsed * thread.percent / load
     thread.counters.running += running
+    @ran += running
     thread.counters.queued += min(running * (load - 100) / 100, elapsed - running)
   }
 }
@@ -94,6 +98,11 @@ pub fn FakeProcess.set_demand(edit self, tid: Tid, percent: Int) {
   if edit @living.first_where(each => each.id.tid == tid) is some(thread) {
     thread.percent = percent
   }
+}
+
+pub fn FakeProcess.set_jobs(edit self, percent: Int) {
+  @catch_up()
+  @job_percent = percent
 }
 
 pub fn FakeProcess.rename(edit self, tid: Tid, name: Str) {

@@ -208,6 +208,17 @@ def test_threads_that_come_and_go_are_all_restored():
         assert load.has_only({FIRST})
 
 
+def test_no_trial_starts_while_short_lived_threads_are_busy():
+    with workload({FIRST}, "start track 100 2") as load:
+        os.sched_setaffinity(load.process.pid, EVERY_CPU - {FIRST})
+        load.tell("wake runner 1")
+        load.tell("jobs runner 2 100")
+        with corefit(load, f"--cpus {BOTH} --for 1.5s") as tool:
+            output, _ = tool.communicate()
+        assert tool.returncode == 0 and output.count("] ") == 1, output
+        assert "] blocked: threads that exited ran for" in output, output
+
+
 def test_a_second_copy_is_refused():
     with colliding_trackers() as load, corefit(load, f"--cpus {BOTH} --for 60s") as tool:
         wait_for(tool, "trial")

@@ -6,6 +6,8 @@
 //   rename NAME NEW              changes that thread's name
 //   fork NAME CHILD              has that thread start an idle one, which inherits its mask
 //   churn NAME                   has that thread start a short-lived one in every frame
+//   jobs NAME COUNT PERCENT      has it start threads named job in every frame, which each work
+//                                for that share of the frame, and wait for them
 //
 // It exits at the end of its input.
 #define _GNU_SOURCE
@@ -18,7 +20,7 @@
 #include <time.h>
 #include <unistd.h>
 
-enum { frame_ns = 10000000 };
+enum { frame_ns = 10000000, max_jobs = 8 };
 
 typedef struct Worker {
   char name[16];
@@ -26,6 +28,7 @@ typedef struct Worker {
   atomic_int percent;
   bool is_idle;
   atomic_bool churns;
+  atomic_int job_count, job_percent;
   struct Worker *_Atomic child;
   struct Worker *next;
 } Worker;
@@ -51,6 +54,25 @@ static void *live_briefly(void *unused) {
   return unused;
 }
 
+static void compute(long long ns) {
+  long long done_at = read_clock(CLOCK_THREAD_CPUTIME_ID) + ns;
+  while (read_clock(CLOCK_THREAD_CPUTIME_ID) < done_at) {}
+}
+
+static void *do_job(void *argument) {
+  Worker *creator = argument;
+  pthread_setname_np(pthread_self(), "job");
+  compute(frame_ns / 100 * creator->job_percent);
+  return NULL;
+}
+
+static void run_jobs(Worker *self) {
+  pthread_t jobs[max_jobs];
+  int count = self->job_count;
+  for (int i = 0; i < count; i++) jobs[i] = start_thread(do_job, self);
+  for (int i = 0; i < count; i++) pthread_join(jobs[i], NULL);
+}
+
 static void *work(void *argument);
 
 static void start_worker(Worker *worker) {
@@ -69,8 +91,8 @@ static void *work(void *argument) {
     if (self->churns) pthread_detach(start_thread(live_briefly, NULL));
 
     long long frame_end = (read_clock(CLOCK_MONOTONIC) / frame_ns + 1) * frame_ns;
-    long long done_at = read_clock(CLOCK_THREAD_CPUTIME_ID) + frame_ns / 100 * self->percent;
-    while (read_clock(CLOCK_THREAD_CPUTIME_ID) < done_at) {}
+    run_jobs(self);
+    compute(frame_ns / 100 * self->percent);
     struct timespec until = {frame_end / 1000000000, frame_end % 1000000000};
     clock_nanosleep(CLOCK_MONOTONIC, TIMER_ABSTIME, &until, NULL);
   }
@@ -117,6 +139,9 @@ int main(void) {
       while (parent->child) usleep(1000);
     } else if (sscanf(line, "churn %15s", name) == 1) {
       find_worker(name)->churns = 1;
+    } else if (sscanf(line, "jobs %15s %d %d", name, &count, &percent) == 3 && count <= max_jobs) {
+      find_worker(name)->job_percent = percent;
+      find_worker(name)->job_count = count;
     } else {
       abort();
     }
