@@ -57,6 +57,7 @@ type Happening =
   | outside_load(Pick, Percent)
   | hide_load(Bool)
   | starve(Pick, Bool)
+  | jobs(Percent)
   | nothing
 
 type History = List<(Happening, Pause)> where it.size <= 24
@@ -83,6 +84,7 @@ fn play(happening: Happening) {
     :outside_load(cpu, percent) => Scheduler.set_outside_load(cpu, 2 * percent)
     :hide_load(is_hidden) => Scheduler.hides_load = is_hidden
     :starve(cpu, is_starved) => Scheduler.set_starved(cpu, is_starved)
+    :jobs(percent) => Scheduler.set_jobs(percent)
     :nothing => {}
   }
 }
@@ -110,6 +112,7 @@ fn tune_through(terms: Terms, history: History) {
       for (happening, pause) in history {
         play(happening)
         _ = tasks.sleep(terms.window / 2 * pause.halves)
+        Scheduler.set_jobs(0)  // Or they'd block the trials in the rest of the history.
       }
     },
   )

@@ -292,6 +292,13 @@ fn Referee.check_deadlines(edit self, could_repair: Bool) {
 // Checks one scan of the tuning, and the events that came of it.
 pub fn Referee.check_round(edit self, scan: Scan, events: [Event]) {
   ends_window = scan.at - @now == @terms.window
+
+  // The harm: a trial is started or kept on a window whose queueing is largely unknown. An exec
+  // gives one thread another's counters, so nobody can tell what exited then.
+  if events.any(event => event is :tried(_, _) | :kept(_, _)) and not scan.unseen.has_exec {
+    expect scan.unseen.ran_and_exited * 10_000 / (scan.at - @now).micros() <= 2000
+  }
+
   @observe(scan)
   could_repair =
     ends_window and @trial is none and heeded(@records).all((_, each) => @has_settled(each))

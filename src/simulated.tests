@@ -10,12 +10,21 @@ pub data FakeThread {
   mask: CpuSet,
   counters: Counters = Counters { running: 0, queued: 0 },
   waiting: Size = 0,  // a wait that hasn't ended, and so isn't in the counters yet
+  ran_since_scan: Size = 0,
 }
 
 pub data MaskChange { thread: ThreadId, from: CpuSet, to: CpuSet, at: MonotonicTime }
 
 // What a scan reported, and the changes that were made through the port before the next one.
-pub data Scan { at: MonotonicTime, seen: List<Sample>, changes: List<MaskChange> = [] }
+pub data Scan {
+  at: MonotonicTime,
+  seen: List<Sample>,
+  unseen: Unseen,
+  changes: List<MaskChange> = [],
+}
+
+// What really happened since the scan before, and that Linux doesn't report.
+pub data Unseen { ran_and_exited: Size = 0, has_exec: Bool = false }
 
 // A thread always runs on the first processor of its mask, so threads that are left to themselves
 // pile up. A processor with too much to do slows all of its threads alike.
@@ -29,6 +38,7 @@ pub shared type FakeProcess {
   idle: Map<Cpu, Size> = Map(),
   job_percent: Int = 0,  // the work of threads that are too short-lived for any scan to see
   pub ran: Size = 0,     // the running time of all its threads, living or not
+  unseen: Unseen = Unseen {},
   pub scans: List<Scan> = [],
   pub scan_time: Duration = 0s,
   started_count: Size = 0,
@@ -43,6 +53,7 @@ fn FakeProcess.catch_up(edit self) {
   @counted_until = now
 
   @ran += elapsed * @job_percent / 100
+  @unseen.ran_and_exited += elapsed * @job_percent / 100
   var loads = copy @outside_load
   for thread in @living {
     loads.get_or_insert(thread.mask.members[0], 0) += thread.percent
@@ -63,6 +74,7 @@ fn FakeProcess.catch_up(edit self) {
     load = max(loads.get(thread.mask.members[0]) else 0, 100)
     running = elapsed * thread.percent / load
     thread.counters.running += running
+    thread.ran_since_scan += running
     @ran += running
     thread.counters.queued += min(running * (load - 100) / 100, elapsed - running)
   }
@@ -83,6 +95,7 @@ pub fn FakeProcess.spawn(edit self, creator: Tid, tid: Tid, name: Str, percent: 
 
 pub fn FakeProcess.exit(edit self, tid: Tid) {
   @catch_up()
+  @unseen.ran_and_exited += @living.first_where(thread => thread.id.tid == tid)?.ran_since_scan else 0
   @living.retain(thread => thread.id.tid != tid)
 }
 
@@ -91,6 +104,7 @@ pub fn FakeProcess.exec(edit self, tid: Tid) {
   @catch_up()
   caller = @living.first_where(thread => thread.id.tid == tid) else panic("no such thread")
   @living = [FakeThread { ..caller, id: @living[0].id }]
+  @unseen.has_exec = true
 }
 
 pub fn FakeProcess.set_demand(edit self, tid: Tid, percent: Int) {
@@ -162,7 +176,9 @@ pub FakeProcess is Scheduler {
       read_at: Clock.monotonic(),
     })
 
-    @scans.push(Scan { at: Clock.monotonic(), seen: samples })
+    unseen = replace(edit @unseen, Unseen {})
+    @scans.push(Scan { at: Clock.monotonic(), seen: samples, unseen })
+    for edit thread in @living { thread.ran_since_scan = 0 }
     :ok(samples)
   }
 }
