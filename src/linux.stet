@@ -3,7 +3,7 @@ import io
 import system { Disk }
 import ./cpus { CpuSet }
 import ./procfs
-import ./scheduler { IdleTimes, Sample, Scheduler, SystemError, ThreadId, Tid }
+import ./scheduler { IdleTimes, ProcessTime, Sample, Scheduler, SystemError, ThreadId, Tid }
 import ./syscalls { Syscalls }
 
 pub type Process { main_thread: ThreadId }
@@ -36,9 +36,9 @@ fn read_task_file(pid: Tid, tid: Tid, name: Str) -> List<u8>? {
 }
 
 // A lookup fails if the whole process goes partway through it, and then a second one finds nothing.
-fn is_missing(folder: Path) -> Bool {
-  exists = io.exists(folder) catch _ {
-    io.exists(folder) catch e { fail SystemError { message: "can't read {e.unquoted()}" } }
+fn is_missing(path: Path) -> Bool {
+  exists = io.exists(path) catch _ {
+    io.exists(path) catch e { fail SystemError { message: "can't read {e.unquoted()}" } }
   }
 
   not exists
@@ -158,6 +158,19 @@ fn Process.move_thread(self, thread: ThreadId, mask: CpuSet) {
   }
 }
 
+fn read_process_time(pid: Tid) -> ProcessTime? {
+  path: Path = "/proc/{pid}/stat"
+  contents = read_blocking(path) catch e {
+    if is_missing(path) { return none }
+    fail SystemError { message: "can't read {e.unquoted()}" }
+  }
+
+  read_at = Clock.monotonic()
+  running = procfs.parse_running_time(contents)
+    else fail SystemError { message: "can't make sense of /proc/{pid}/stat" }
+  ProcessTime { running, read_at }
+}
+
 fn read_idle_times() -> IdleTimes {
   contents = read_blocking("/proc/stat") catch e {
     fail SystemError { message: "can't read {e.unquoted()}" }
@@ -172,6 +185,10 @@ fn read_idle_times() -> IdleTimes {
 pub Process is Scheduler {
   fn threads(self, known: [Tid]) -> Scheduler.threads {
     :ok(@read_threads(known) catch e { return :failed(e) })
+  }
+
+  fn process_time(self) -> Scheduler.process_time {
+    :ok(read_process_time(@main_thread.tid) catch e { return :failed(e) })
   }
 
   fn idle_times(self) -> Scheduler.idle_times {

@@ -33,6 +33,7 @@ test "whichever call goes wrong, a process that has gone is never an error" {
   io.remove_tree("/proc/70")
   Fs.failing_calls = [each(0..30)]
   expect found_tids(process, known: [70, 71]) == []
+  expect read_process_time(70) is none
   expect process.move_thread(ThreadId { tid: 71, started: 500 }, cpu_set("1")) succeeds
   expect Syscalls.set_affinity never called
 }

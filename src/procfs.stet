@@ -1,4 +1,4 @@
-// Parses /proc/stat and the files in /proc/PID/task/TID, which proc(5) describes.
+// Parses /proc/stat, /proc/PID/stat and the files in /proc/PID/task/TID, which proc(5) describes.
 import ./cpus { Cpu, CpuSet }
 import ./scheduler { Counters }
 
@@ -39,9 +39,16 @@ pub fn parse_mask(status: [u8]) -> CpuSet? {
 
 pub fn parse_process_id(status: [u8]) -> Int? { (try status_field(status, "Tgid:")).to_int() }
 
-// /proc/stat counts in hundredths of a second, whatever the kernel's own tick is.
+// /proc counts in hundredths of a second, whatever the kernel's own tick is.
 fn parse_ticks(field: [u8]) -> Size? {
   Size.of(try (try field.parse_digits(10)).checked_mul(10_000))
+}
+
+// The user and system times in a stat file. Linux only samples which is which, but their sum is
+// exact, apart from the rounding.
+pub fn parse_running_time(contents: [u8]) -> Size? {
+  fields = (try contents.cut_last(')').1).words().list()
+  Size.of((try parse_ticks(try fields.get(11))) + (try parse_ticks(try fields.get(12))))
 }
 
 // Linux times idleness exactly, but only samples the kinds of work at each tick, which can miss or

@@ -16,6 +16,11 @@ test "times are read as microseconds" {
     == Counters { running: 478_783, queued: 18_446_744_073_709_551 }
 }
 
+test "a process's running time is its user and system times, without its children's" {
+  expect parse_running_time("95 (a) 1 (b) R 1 1 1 0 -1 4194304 148 0 0 0 700 31 55 66 20")
+    == 7_310_000
+}
+
 test "fields of the status file are found by their whole label" {
   status = "Name:\tTgid: 3\nTgid:\t95\nCpus_allowed:\tb\nCpus_allowed_list:\t0-1,3\n"
   expect parse_process_id(status) == 95
@@ -32,11 +37,12 @@ test "each online processor's idle time includes its waits for a disk" {
 test "a file that's cut short is refused" {
   expect parse_stat(each("", "95 (track", "95 (track) R 1 1")) is none
   expect parse_schedstat("12") is none
+  expect parse_running_time("95 (track) R 1 1") is none
   expect parse_idle_times("cpu0 4 0 4 500") is none
   expect parse_mask("Name:\ttrack\n") is none
 }
 
 test "no contents make a parser panic" (contents: List<u8>) {
   _ = (parse_stat(contents), parse_schedstat(contents), parse_mask(contents))
-  _ = parse_idle_times(concat(["cpu", contents]))
+  _ = (parse_idle_times(concat(["cpu", contents])), parse_running_time(contents))
 }

@@ -2,10 +2,11 @@
 // promises about moves are kept here, whatever a planner proposes.
 import tasks
 import ./cpus { Cpu, CpuSet }
+import ./exits
 import ./lineage { Lineage }
 import ./outside { OutsideLoad }
 import ./rules { Exclusion, Rules, obeys }
-import ./scheduler { Sample, Scheduler, SystemError, ThreadId }
+import ./scheduler { ProcessTime, Sample, Scheduler, SystemError, ThreadId }
 import ./usage { Reading, Usage }
 
 pub data Thread {
@@ -33,6 +34,8 @@ pub type Roster {
   pub readonly scanned_at: MonotonicTime,
   pub readonly settling_time: Duration,
   pub readonly outside: OutsideLoad = OutsideLoad.new(),  // between the last two scans
+  pub readonly exited_running: Int = 0,  // the share of the threads that exited between them
+  process_time: ProcessTime? = none,
   lineage: Lineage = Lineage.new(),
 }
   // A thread has one record, so it can't be moved under one while it's settling under another.
@@ -52,6 +55,7 @@ pub type Roster {
     @scanned_at == old @scanned_at
       and @settling_time == old @settling_time
       and @exclusion == old @exclusion
+      and @exited_running == old @exited_running
       and @threads.size == old @threads.size
       and @ignored.size == old @ignored.size
       and (every at, thread in @threads { is_remembered((old @threads)[at], thread) })
@@ -257,6 +261,7 @@ pub fn Roster.scan(edit self) {
 
   now = Clock.monotonic()
   earlier = @everyone()
+  process_time = scheduler.process_time()
   samples = scheduler.scan(earlier.map(thread => thread.id.tid))
   @lineage.note(earlier, now)  // These are the masks after any moves since the last scan.
   prove if earlier.is_empty() and identical(old @lineage, Lineage.new()) {
@@ -266,6 +271,13 @@ pub fn Roster.scan(edit self) {
   found = @carry_over(earlier, samples)
   (@threads, @ignored) = sort_out(found, @exclusion)
   @outside.measure(@threads)
+  @exited_running = if (@process_time, process_time) is (some(before), some(after)) {
+    exits.running_between(before, after, earlier, found)
+  } else {
+    0
+  }
+
+  @process_time = process_time
   @lineage.forget_before(now)
   @lineage.note(found, now)
   @scanned_at = now

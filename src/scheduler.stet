@@ -24,6 +24,10 @@ pub data Sample {
 // How long each online processor has been idle in all, in microseconds.
 pub data IdleTimes { by_cpu: Map<Cpu, Size>, read_at: MonotonicTime }
 
+// How long all of the process's threads have run, including those that have exited, in
+// microseconds.
+pub data ProcessTime { running: Size, read_at: MonotonicTime }
+
 pub data SystemError { message: Text }
 
 pub port Scheduler {
@@ -31,6 +35,9 @@ pub port Scheduler {
   // can skip a thread while others exit, so those in `known` are also looked up one by one.
   threads(known: [Tid]) within forever -> ok(List<Sample>) | failed(SystemError)
     claim if result is :ok(samples) { samples.all_distinct(sample => sample.id) }
+
+  // Returns none once the process has gone.
+  process_time() within forever -> ok(ProcessTime?) | failed(SystemError)
 
   idle_times() within forever -> ok(IdleTimes) | failed(SystemError)
 
@@ -49,7 +56,17 @@ pub fn scan(known: [Tid]) -> List<Sample> {
   }
 }
 
-// This is part of a scan, so it runs to its end too.
+// These two are parts of a scan, so they run to their ends too.
+pub fn process_time() -> ProcessTime? {
+  match tasks.uncanceled(forever, () => Scheduler.process_time()) {
+    :ok(time) => time
+    :failed(error) => fail error
+    :timed_out | :canceled | :malformed => {
+      fail SystemError { message: "can't read the process's running time" }
+    }
+  }
+}
+
 pub fn idle_times() -> IdleTimes {
   match tasks.uncanceled(forever, () => Scheduler.idle_times()) {
     :ok(times) => times

@@ -1,7 +1,9 @@
 // A process on a simulated Linux machine, for the tests of the other modules.
 import sim
 import ./cpus { Cpu, CpuSet }
-import ./scheduler { Counters, IdleTimes, Sample, Scheduler, SystemError, ThreadId, Tid }
+import ./scheduler {
+  Counters, IdleTimes, ProcessTime, Sample, Scheduler, SystemError, ThreadId, Tid,
+}
 
 pub data FakeThread {
   id: ThreadId,
@@ -95,7 +97,8 @@ pub fn FakeProcess.spawn(edit self, creator: Tid, tid: Tid, name: Str, percent: 
 
 pub fn FakeProcess.exit(edit self, tid: Tid) {
   @catch_up()
-  @unseen.ran_and_exited += @living.first_where(thread => thread.id.tid == tid)?.ran_since_scan else 0
+  @unseen.ran_and_exited += @living.first_where(thread => thread.id.tid == tid)?.ran_since_scan
+    else 0
   @living.retain(thread => thread.id.tid != tid)
 }
 
@@ -154,6 +157,11 @@ pub FakeProcess is Scheduler {
     }
 
     :done
+  }
+
+  fn process_time(edit self) -> Scheduler.process_time {
+    @catch_up()
+    :ok(ProcessTime { running: @ran, read_at: Clock.monotonic() })
   }
 
   fn idle_times(edit self) -> Scheduler.idle_times {

@@ -1,0 +1,32 @@
+// Linux forgets a thread's queueing when it exits, but keeps its running time in the process's
+// total. So that shows how much of the process's activity a window's measurements have missed.
+import ./roster { Thread }
+import ./scheduler { ProcessTime }
+import ./usage { whole_cpu }
+
+// How long the threads that exited in a window ran in it, as a share of one processor. `earlier`
+// and `later` are all the living threads at its two ends.
+pub fn running_between(
+  before: ProcessTime,
+  after: ProcessTime,
+  earlier: [Thread],
+  later: [Thread],
+) -> Int {
+  // The threads' own shares are too coarse, since thousands of them may each round down to 0.
+  known = Map.of(earlier, thread => (thread.id, (thread.reading.counters.running, thread.read_at)))
+  living = later.sum(thread => {
+    (ran, since) = known.get(thread.id) else (0, before.read_at)
+    billionths(thread.reading.counters.running - ran, thread.read_at - since)
+  })
+
+  all = billionths(after.running - before.running, after.read_at - before.read_at)
+  Int(max(all - living, 0) * whole_cpu / billion)
+}
+
+const billion = 1_000_000_000
+
+// A counter can fall at an exec.
+fn billionths(micros: Int, window: Duration) -> i128 {
+  if micros <= 0 or window.micros() <= 0 { return 0 }
+  i128(micros) * billion / window.micros()
+}
