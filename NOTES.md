@@ -17,6 +17,7 @@
 10. No trial or repair moves a thread that I told corefit to ignore.
 11. An ignored thread's queueing never starts a trial, and never gets one kept.
 12. If my threads are already placed by the rules, with each processor's work within the headroom, no trial without `--protect` takes a processor's work past it.
+13. Unless I ignore `*`, no trial is started or kept on a window in which threads that exited ran for more than 20% of a processor.
 
 ## Other rules
 - A placement pins every thread that isn't ignored to one processor, including idle threads and those that no rule names. A processor is a logical one, so two hyperthreads of a core count as apart.
@@ -38,7 +39,8 @@
 - A thread that's no longer ignored is placed like any other. Being ignored for a while doesn't cut its settling time short.
 - Outside load counts against the headroom, as load that can't be moved, wherever corefit chooses a processor: in a dry run, a trial, a repair or an undo that has to be amended. Unless it's protected, an idle thread isn't moved just to escape it, and nor is a group of them.
 - A thread has gone quiet if it exited during the trial, or if its running share in the window that's judged is less than half of its share in the window before the trial. For the verdict, its earlier queueing counts as no more than its later queueing, which is 0 if it exited. Reports still give the measured totals, and a trial that only this undoes is a failed trial like any other.
-- In a verdict, a thread is protected if it matched just before the trial or matches now, and one that started during the trial queued 0 before it. An undone line names the protected thread whose queueing rose most, if that's by more than 2 points, and the lowest id on a tie. Otherwise it ends with ", but demand fell" if the measured figures alone would have kept the trial.
+- In a verdict, a thread is protected if it matched just before the trial or matches now, and one that started during the trial queued 0 before it. An undone line blames threads that exited, if rule 13 applies. Otherwise it names the protected thread whose queueing rose most, if that's by more than 2 points, and the lowest id on a tie. Failing that, it ends with ", but demand fell" if the measured figures alone would have kept the trial.
+- Rule 13 counts every thread that exits, even an ignored or a long-lived one, for what it ran in that window. Its blocked line only comes when queueing and the wait after a failed trial would allow a trial, and not again until one has started. A trial that it fails gets no second window.
 - A trial's measurement starts a tenth of a window after the moves. Linux only counts a wait when it ends, so if the gain could be no more than waits that are still going on, the trial is judged on a second window instead.
 - After a failed trial, the next waits for the settling time (or a window, if that's longer). The wait doubles with each failure, up to 32 times, and ends early if queueing doubles. It also ends if protected queueing is at least double what that trial's line gave, and more than 2 points higher. `--tolerate` always goes by the total.
 - An undo, a repair and a release each start a thread's settling time again. A repair waits for any thread that it has to move.

@@ -1,8 +1,25 @@
 // Linux forgets a thread's queueing when it exits, but keeps its running time in the process's
 // total. So that shows how much of the process's activity a window's measurements have missed.
-import ./roster { Thread }
+import ./roster { Roster, Thread }
+import ./rules { Rules }
 import ./scheduler { ProcessTime }
-import ./usage { whole_cpu }
+import ./usage { one_percent, whole_cpu }
+
+const max_running = 20 * one_percent
+
+// Whether a trial may be started or kept on the last window.
+pub spec fn allow_trials(rules: Rules, roster: Roster) -> Bool {
+  roster.exited_running * 5 <= whole_cpu
+    or any rule in rules.ignore { rule.selectors.has(:prefix("")) }
+}
+
+// Returns how long threads that exited ran in the last window, if that's too long for a trial.
+pub fn excess(rules: Rules, roster: Roster) -> Int? {
+  claim (result is none) == allow_trials(rules, roster)
+
+  if roster.exited_running <= max_running or rules.ignores_all() { return none }
+  roster.exited_running
+}
 
 // How long the threads that exited in a window ran in it, as a share of one processor. `earlier`
 // and `later` are all the living threads at its two ends.

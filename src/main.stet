@@ -5,6 +5,7 @@ import sockets
 import system
 import tasks
 import ./cpus { CpuSet }
+import ./exits
 import ./groups { Obstacle }
 import ./linux
 import ./output { Backlog, Unread }
@@ -109,6 +110,10 @@ fn dry_run(options: Options) {
 
   if roster.outside.warning(options.cpus) is some(warning) { _ = complain("warning: {warning}") }
   settings = options.settings()
+  if exits.excess(settings.rules, roster) is some(running) {
+    _ = complain("warning: {report.exits(running)}")
+  }
+
   placement = tuner.propose(settings, roster)
   for at in tuner.without_headroom(settings, roster, placement) {
     _ = complain("warning: {report.no_headroom(roster.threads[at], placement[at])}")
@@ -237,6 +242,11 @@ fn run(options: Options) -> u8 {
     if is_trial {
       verdict.total_queued(roster.threads) * 100 >= options.tolerate * usage.whole_cpu
     }
+  }
+
+  // Unless * is ignored, no trial starts on a window in which threads that exited did much.
+  claim before Roster.place(roster, _, _, is_trial) {
+    if is_trial { exits.allow_trials(options.settings().rules, roster) }
   }
 
   // There's one roster, so its records aren't lost by starting afresh.

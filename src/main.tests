@@ -942,8 +942,10 @@ fn start_job_runner(job_percent: Int) {
   Scheduler.set_jobs(job_percent)
 }
 
-const unmeasured_jobs =
-  "threads that exited ran for 110.0% of a processor, and their queueing can't be measured"
+// The process's time comes in steps of 10 ms, so the figure can be a point out.
+fn jobs_ran(figure: Str) -> Text {
+  "threads that exited ran for {figure} of a processor, and their queueing can't be measured"
+}
 
 test "no trial starts while short-lived threads are busy, and one line says why" with scenarios {
   options = each("", "--protect job", "--ignore job", "--ignore j*")
@@ -955,7 +957,7 @@ test "no trial starts while short-lived threads are busy, and one line says why"
     expect affinity_calls() == ""
     expect process.stdout() == """
       watching 3 threads of process 70
-      [1.0s] blocked: {unmeasured_jobs}
+      [1.0s] blocked: {jobs_ran("109.1%")}
       restored 0 threads
 
       """
@@ -963,7 +965,7 @@ test "no trial starts while short-lived threads are busy, and one line says why"
 }
 
 test "a dry run warns of busy short-lived threads, and still gives its table" with scenarios {
-  (options, warning) = each(("", "corefit: warning: {unmeasured_jobs}\n"), ("--ignore *", ""))
+  (options, warning) = each(("", "corefit: warning: {jobs_ran("109.1%")}\n"), ("--ignore *", ""))
   scenarios.run(main, autostart: false, () => {
     start_job_runner(110)
     process = start_tuning("--cpus 0-3 --dry-run {options}")
@@ -982,7 +984,7 @@ test "a trial fails like any other if short-lived threads get busy during it" wi
     Scheduler.set_jobs(110)
     expect masks_after(1.1s) == "0-3 1 1"
     expect process.stdout()
-      .contains("undone: queueing went from 20.0% to 0.0%, but {unmeasured_jobs}\n")
+      .contains("undone: queueing went from 20.0% to 0.0%, but {jobs_ran("110.0%")}\n")
 
     Scheduler.set_jobs(0)
     expect masks_after(2s) == "0-3 1 1"

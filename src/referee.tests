@@ -40,10 +40,13 @@ pub type Referee {
   records: Map<ThreadId, Record> = Map(),
   sightings: List<(MonotonicTime, Record)> = [],
   queueing: Int = 0,  // since the scan before
+  ran: Size = 0,
+  exited_running: Int = 0,  // since the scan before
   trial: Trial? = none,
   is_in_force: Bool = false,  // whether there's a kept placement that nothing has disturbed
   broken_since: MonotonicTime? = none,
   has_warned: Bool = false,
+  has_blamed_exits: Bool = false,
 }
 
 pub fn Referee.new(terms: Terms, start: MonotonicTime) -> Referee { Referee { terms, now: start } }
@@ -104,10 +107,12 @@ fn Referee.observe(edit self, scan: Scan) {
   var records = Map<ThreadId, Record>()
   survivors = scan.seen.count(sample => @records.has(sample.id))
   @queueing = 0
+  var exited = scan.ran - replace(edit @ran, scan.ran)
   for sample in scan.seen {
     record = @records.get(sample.id)
       else Record { name: "", mask: sample.mask, original: @inherited_original(sample) }
     shares = shares_since(record, sample, elapsed)
+    exited -= max(sample.counters.running - record.counters.running, 0)
     is_ignored = @terms.ignores(sample.name)
     if not is_ignored { @queueing += shares.queued }
 
@@ -129,6 +134,7 @@ fn Referee.observe(edit self, scan: Scan) {
   }
 
   @records = records
+  @exited_running = if elapsed == 0s { 0 } else { exited * 10_000 / elapsed.micros() }
   @sightings.retain(((seen_at, _)) => scan.at - seen_at <= 1s)
   for _, record in @records { @sightings.push((scan.at, record)) }
   if @trial is none and not @is_lawful() { @is_in_force = false }
@@ -216,7 +222,8 @@ fn Referee.close_trial(edit self, before: Queueing, after: Queueing, shortfall: 
   expect (before.total, after.total) == (trial.queueing, @queueing)
   expect before.protected == protected.sum(each => each.before)
   expect after.protected == protected.sum(each => each.after)
-  expect shortfall == expected_shortfall(outcomes)
+  expect shortfall
+    == if @exited_running > 2000 { :exits(@exited_running) } else { expected_shortfall(outcomes) }
   for _, edit record in @records { record.before_trial = none }
 }
 
@@ -231,6 +238,8 @@ fn Referee.check_event(edit self, event: Event, changes: [MaskChange]) {
     :tried(before, _) => {
       expect @trial is none and @is_lawful()
       expect before.total == @queueing and @queueing >= 100  // Rule 11.
+      expect @exited_running <= 2000                         // Rule 13.
+      @has_blamed_exits = false
       @trial = Trial { began: @now, queueing: @queueing, records: @records }
     }
     :kept(before, after) => {
@@ -259,6 +268,10 @@ fn Referee.check_event(edit self, event: Event, changes: [MaskChange]) {
     }
     :released(_) => { expect not @is_in_force and @are_originals(changes) }
     :blocked(_) => { expect not @is_in_force }
+    :blocked_by_exits(running) => {
+      expect running == @exited_running and running > 2000 and not @has_blamed_exits
+      @has_blamed_exits = true
+    }
     :warning(_) => {
       expect not @has_warned
       @has_warned = true
@@ -274,6 +287,7 @@ fn Referee.check_deadlines(edit self, could_repair: Bool) {
   if @trial is some(trial) and @now - trial.began > @terms.window / 10 {
     expect @now - trial.began == @terms.window + @terms.window / 10
     expect has_earned_keeping(@outcomes(trial))
+      and @exited_running <= 2000
       and heeded(@records).any((_, each) => each.is_runnable)
     is_extended = true
   }
@@ -308,7 +322,7 @@ pub fn Referee.check_round(edit self, scan: Scan, events: [Event]) {
   for event in events {
     moves = match event {
       :tried(_, moves) | :undone(_, _, _, moves) | :repaired(moves) | :released(moves) => moves
-      :kept(_, _) | :blocked(_) | :warning(_) => []
+      :kept(_, _) | :blocked(_) | :blocked_by_exits(_) | :warning(_) => []
     }
 
     changes = scan.changes[done..].first_items(moves.size)

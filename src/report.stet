@@ -38,6 +38,10 @@ pub fn no_headroom(thread: Thread, cpu: Cpu) -> Text {
   "{label(thread.id.tid, thread.name)} has no headroom on cpu {cpu}"
 }
 
+pub fn exits(running: Int) -> Text {
+  "threads that exited ran for {percent(running)} of a processor, and their queueing can't be measured"
+}
+
 pub fn outside_loads(outside: OutsideLoad, allowed: CpuSet) -> Text {
   var text = ""
   for at, load in outside.on(allowed) {
@@ -72,6 +76,7 @@ fn ending(shortfall: Shortfall) -> Text {
     :too_little_gain => ""
     :lull => ", but demand fell"
     :queued_more(tid, name) => ", and {label(tid, name)} queued more"
+    :exits(running) => ", but {exits(running)}"
   }
 }
 
@@ -89,6 +94,7 @@ pub fn event(rules: Rules, event: Event, elapsed: Duration) -> Text {
     :repaired(moves) => with_moves("repaired: the placement no longer obeyed the rules", moves)
     :released(moves) => with_moves("released: no placement is in force", moves)
     :blocked(obstacle) => "blocked: {obstacle}\n"
+    :blocked_by_exits(running) => "blocked: {exits(running)}\n"
     :warning(warning) => return "corefit: warning: {warning}\n"
   }
 

@@ -66,6 +66,9 @@ pub data Rules {
 
 pub fn Rules.protects(self, thread: Thread) -> Bool { @protect.any(rule => rule.covers(thread)) }
 
+// Whether an --ignore lists *.
+pub fn Rules.ignores_all(self) -> Bool { @ignore.any(rule => rule.selectors.has(:prefix(""))) }
+
 // Says which threads are ignored. Any other rule that covers a thread outranks an --ignore.
 pub data Exclusion { ignore: List<Rule> = [], unless: List<Rule> = [] }
 

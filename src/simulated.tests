@@ -21,6 +21,7 @@ pub data MaskChange { thread: ThreadId, from: CpuSet, to: CpuSet, at: MonotonicT
 pub data Scan {
   at: MonotonicTime,
   seen: List<Sample>,
+  ran: Size,
   unseen: Unseen,
   changes: List<MaskChange> = [],
 }
@@ -185,7 +186,7 @@ pub FakeProcess is Scheduler {
     })
 
     unseen = replace(edit @unseen, Unseen {})
-    @scans.push(Scan { at: Clock.monotonic(), seen: samples, unseen })
+    @scans.push(Scan { at: Clock.monotonic(), seen: samples, ran: @ran, unseen })
     for edit thread in @living { thread.ran_since_scan = 0 }
     :ok(samples)
   }

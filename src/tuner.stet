@@ -1,6 +1,7 @@
 // Decides, after each window of measurement, whether to try a placement, keep it or undo it.
 import tasks
 import ./cpus { Cpu, CpuSet }
+import ./exits
 import ./groups { Obstacle }
 import ./packing { Packing }
 import ./roster { BadPlan, Move, Roster, Thread, is_withdrawn }
@@ -24,6 +25,7 @@ pub type Event =
   | repaired(List<Move>)
   | released(List<Move>)
   | blocked(Obstacle)
+  | blocked_by_exits(running: Int)
   | warning(Text)
 
 // The same demand would lead to the same failed trial, so each failure doubles the wait for the
@@ -40,6 +42,7 @@ pub type Tuner {
   obstacle: Obstacle? = none,        // what stood in the way of the rules in the last window
   is_trial_overdue: Bool = false,    // whether a repair took the place of the last chance for one
   has_warned: Bool = false,          // whether it has said that outside load couldn't be read
+  has_blamed_exits: Bool = false,    // whether it has said that they block the next trial
 }
   claim if @open_trial is some(before) { before.all_distinct(thread => thread.id) }
 
@@ -97,9 +100,14 @@ fn Tuner.start_trial(edit self, edit roster: Roster) -> Event? {
 
   before = queueing(@settings.rules, roster.threads)
   if not @is_worth_trying(before, roster.scanned_at) { return none }
+  if exits.excess(@settings.rules, roster) is some(running) {
+    return if replace(edit @has_blamed_exits, true) { none } else { :blocked_by_exits(running) }
+  }
+
   placement = propose(@settings, roster)
   moves = roster.place(@settings.rules, placement, is_trial: true)
   if moves.is_empty() { return none }
+  @has_blamed_exits = false
   @open_trial = roster.threads
   :tried(before, moves)
 }
@@ -176,6 +184,21 @@ fn Tuner.back_off(edit self, before: Queueing, roster: Roster) {
   @setback = Setback { queueing: before, backoff, retry_at: roster.scanned_at + pause }
 }
 
+spec fn Tuner.should_keep(self, earlier: [Thread], roster: Roster) -> Bool {
+  exits.allow_trials(@settings.rules, roster)
+    and has_helped(@settings.rules, earlier, roster.threads)
+}
+
+// Returns why the trial has failed, if it has.
+fn Tuner.shortfall(self, earlier: [Thread], roster: Roster) -> Shortfall? {
+  proved require earlier.all_distinct(thread => thread.id)
+  claim (result is none) == @should_keep(earlier, roster)
+
+  if exits.excess(@settings.rules, roster) is some(running) { return :exits(running) }
+  if is_success(@settings.rules, earlier, roster.threads) { return none }
+  verdict.shortfall(@settings.rules, earlier, roster.threads)
+}
+
 fn Tuner.judge_trial(edit self, edit roster: Roster, earlier: [Thread]) -> Event {
   proved require earlier.all_distinct(thread => thread.id)
 
@@ -197,14 +220,13 @@ fn Tuner.judge_trial(edit self, edit roster: Roster, earlier: [Thread]) -> Event
   }
 
   (before, after) = verdict.measurements(@settings.rules, earlier, roster.threads)
-  if is_success(@settings.rules, earlier, roster.threads) {
+  shortfall = @shortfall(earlier, roster) else {
     roster.close_trial()
     @is_placed = true
     @setback = none
     return :kept(before, after)
   }
 
-  shortfall = verdict.shortfall(@settings.rules, earlier, roster.threads)
   moves = @undo_trial(edit roster) + roster.withdraw_ignored()
   roster.close_trial()
   @back_off(queueing(@settings.rules, earlier), roster)
@@ -242,7 +264,7 @@ fn Tuner.step(edit self, edit roster: Roster) -> List<Event> {
   // An open trial is closed. It's kept if it has helped, and is otherwise undone.
   claim if succeeds and old @open_trial is some(before) {
     @open_trial is none
-      and if has_helped(old @settings.rules, before, old roster.threads) {
+      and if (old self).should_keep(before, old roster) {
         @is_placed and Scheduler.set_mask never called
       } else {
         is_undone(old self, self, old roster.threads, roster.threads)
@@ -258,8 +280,8 @@ fn Tuner.step(edit self, edit roster: Roster) -> List<Event> {
   }
 
   // The roster only excuses a thread from settling while a trial that has failed is being undone.
-  spec is_undo = (old @open_trial) is some(before)
-    and not has_helped(old @settings.rules, before, old roster.threads)
+  spec is_undo =
+    (old @open_trial) is some(before) and not (old self).should_keep(before, old roster)
   claim before Roster.place(now, _, _, _) { is_undo or now.has_no_trial() }
   claim before Roster.release(now) { is_undo or now.has_no_trial() }
 
@@ -281,6 +303,7 @@ fn Tuner.step(edit self, edit roster: Roster) -> List<Event> {
     rules == old @settings.rules
       and now.settling_time == old roster.settling_time
       and (not is_trial or total_queued(now.threads) >= old @settings.tolerance)
+      and (not is_trial or exits.allow_trials(rules, now))
   }
 
   if @open_trial.take() is some(before) { return [@judge_trial(edit roster, before)] }
@@ -330,13 +353,12 @@ fn Tuner.measure_window(self, edit roster: Roster) -> Bool {
   // A verdict is only put off once, and never for a trial that has failed.
   claim measure.calls.size <= 2
   claim before measure(now, _) {
-    measure never called
-      or (@open_trial is some(before) and has_helped(@settings.rules, before, now.threads))
+    measure never called or (@open_trial is some(before) and @should_keep(before, now))
   }
 
   if not measure(edit roster, @settings.window) { return false }
   before = @open_trial else return true
-  is_in_doubt = is_success(@settings.rules, before, roster.threads)
+  is_in_doubt = @shortfall(before, roster) is none
     and not is_success(@settings.rules, before, roster.threads.map(at_worst))
   not is_in_doubt or measure(edit roster, @settings.window)
 }
@@ -365,6 +387,7 @@ pub fn Tuner.run<E>(edit self, edit roster: Roster, show: fn(Event) fails E) {
     rules == old @settings.rules
       and now.settling_time == old roster.settling_time
       and (not is_trial or total_queued(now.threads) >= old @settings.tolerance)
+      and (not is_trial or exits.allow_trials(rules, now))
   }
 
   claim if succeeds { last measure returned false }

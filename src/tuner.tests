@@ -22,6 +22,7 @@ fn Session.run_for(edit self, time: Duration) -> Text {
       :repaired(moves) => "repaired {moves.size}"
       :released(moves) => "released {moves.size}"
       :blocked(obstacle) => "{obstacle}"
+      :blocked_by_exits(_) => "blocked by exits"
       :warning(_) => return
     })
   }))
@@ -452,4 +453,40 @@ test "a failed trial doesn't move an ignored thread that an earlier trial moved"
   add_unseen_load(2, 90)
   expect session.run_for(5s) == "tried 1, undone 1"
   expect Scheduler.masks() == "1 2 1 2"
+}
+
+test "threads that exited may run for 20% of a processor, before a trial or during it" {
+  sim.set_max_delay(0ms)
+  (before, during, story) =
+    each((20, 20, "tried 2, kept"), (21, 21, "blocked by exits"), (20, 21, "tried 2, undone 2"))
+  for tid in 1..=2 { Scheduler.start(tid, "track", 60) }
+  Scheduler.set_jobs(before)
+  var session = start_session(make_rules("1-2"))
+  expect story == tasks.cancel_when(
+    () => session.run_for(5s),
+    () => {
+      _ = tasks.sleep(1.05s)
+      Scheduler.set_jobs(during)
+      _ = tasks.sleep(forever)
+    },
+  )
+}
+
+test "short-lived threads hold up no repair, and are blamed once for each trial that they block" {
+  sim.set_max_delay(0ms)
+  var session = placed_session()
+  Scheduler.set_jobs(50)
+  expect session.run_for(10s) == ""
+  Scheduler.start(4, "stray", 0)
+  expect session.run_for(3s) == "repaired 1"
+
+  for (light, heavy) in [(2, 1), (1, 2)] {
+    Scheduler.set_jobs(50)
+    Scheduler.set_demand(light, 10)
+    Scheduler.set_demand(heavy, 60)
+    Scheduler.set_demand(3, 55)
+    expect session.run_for(1m) == "blocked by exits"
+    Scheduler.set_jobs(0)
+    expect session.run_for(5s) == "tried 1, kept"
+  }
 }

@@ -11,7 +11,7 @@ const min_protected_fall = one_percent
 pub const tolerated_rise = 2 * one_percent
 
 // Why a trial failed. In a lull, queueing fell by enough, but only as threads went quiet.
-pub type Shortfall = too_little_gain | lull | queued_more(Tid, name: Text)
+pub type Shortfall = too_little_gain | lull | queued_more(Tid, name: Text) | exits(running: Int)
 
 // Summed over all of the process's threads, and over the protected ones.
 pub data Queueing { total: Int, protected: Int }
