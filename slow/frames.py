@@ -103,4 +103,16 @@ def test_jobs_stop_no_trial_if_they_do_little_or_all_threads_are_ignored():
                 stop(tool)
 
 
+def test_trackers_that_spin_are_parted_by_the_second_trial():
+    with workload({1}, "spin track") as load:
+        with tuning(load, "--cpus 1-2 --apart track --settle 2s --for 10s") as tool:
+            wait_for(tool, "trial")
+            if wait_for(tool, "").endswith(", but demand fell\n"):
+                wait_for(tool, "trial")
+                assert "] kept" in wait_for(tool, "")
+            time.sleep(3)
+            assert load.masks("track") in ([{1}, {2}], [{2}, {1}])
+            stop(tool)
+
+
 run_cases(globals())

@@ -328,6 +328,42 @@ test "a thread has gone quiet if it runs less than half as much" with scenarios 
   })
 }
 
+// Before each of two trials, a and b each run 50% and queue 30%. Returns the second verdict, given
+// their shares in each trial. In the second, a may exit.
+fn second_verdict(first: [Shares; 2], a: Shares?, b: Shares) -> Text {
+  sim.set_max_delay(0ms)
+  write_file("/sys/devices/system/cpu/online", "0-3\n")
+  windows = [[(50, 30), first[0], (50, 30), a else (0, 0)], [(50, 30), first[1], (50, 30), b]]
+  for at, name in ["a", "b"] {
+    write_thread(70 + at, name, state: "S")
+    write_counters(70 + at, [])
+  }
+
+  process = start_command("70 --cpus 2-3 --settle 0s")
+  wait(500ms)
+  for count in 1..=4 {
+    if count == 4 and a is none { write_thread(70, "a", state: "Z") }
+    for at in 0..2 { write_counters(70 + at, windows[at][..count]) }
+    wait(1.1s)
+  }
+
+  process.stdout().lines().filter_map(line => line.strip_prefix("[4.3s] ")).join("\n")
+}
+
+test "only threads that a lull was blamed on aren't quiet in the next trial" with scenarios {
+  lull = "undone: queueing went from 60.0% to 30.0%, but demand fell"
+  (b_queued_in_first, a, b, verdict) = each<(Int, Shares?, Shares, Str)>(
+    (30, (10, 0), (10, 30), "kept: queueing went from 60.0% to 30.0%"),
+    (30, (10, 30), (10, 0), lull),
+    (30, none, (50, 30), lull),
+    (50, (10, 0), (10, 30), lull),  // Here the first trial would have failed anyway.
+  )
+
+  scenarios.run(main, autostart: false, () => {
+    expect second_verdict([(10, 10), (50, b_queued_in_first)], a, b) == verdict
+  })
+}
+
 // What follows runs main on a FakeProcess, whose queueing depends on where its threads are put.
 // main can't see that fake, so the scene carries moves to it, and writes its state to /proc.
 

@@ -13,6 +13,7 @@ pub data FakeThread {
   counters: Counters = Counters { running: 0, queued: 0 },
   waiting: Size = 0,  // a wait that hasn't ended, and so isn't in the counters yet
   ran_since_scan: Size = 0,
+  spins: Bool = false,  // whether it never sleeps while it shares with another that spins
 }
 
 pub data MaskChange { thread: ThreadId, from: CpuSet, to: CpuSet, at: MonotonicTime }
@@ -50,6 +51,14 @@ pub shared type FakeProcess {
 
 pub fn FakeProcess.new() -> FakeProcess { FakeProcess {} }
 
+fn FakeProcess.wanted_by(self, thread: FakeThread) -> Int {
+  is_spinning = thread.spins and @living.any(other => {
+    other.spins and other.id != thread.id and other.mask.members[0] == thread.mask.members[0]
+  })
+
+  if is_spinning { 100 } else { thread.percent }
+}
+
 fn FakeProcess.catch_up(edit self) {
   now = Clock.monotonic()
   elapsed = (now - (@counted_until else now)).micros()
@@ -58,24 +67,23 @@ fn FakeProcess.catch_up(edit self) {
   @ran += elapsed * @job_percent / 100
   @unseen.ran_and_exited += elapsed * @job_percent / 100
   var loads = copy @outside_load
-  for thread in @living {
-    loads.get_or_insert(thread.mask.members[0], 0) += thread.percent
-  }
+  wanted = @living.map(thread => @wanted_by(thread))
+  for at, thread in @living { loads.get_or_insert(thread.mask.members[0], 0) += wanted[at] }
 
   for cpu in 0..4 {
     busy = if @starved.has(cpu) { 100 } else { min(loads.get(cpu) else 0, 100) }
     @idle.get_or_insert(cpu, 0) += elapsed * (100 - busy) / 100
   }
 
-  for edit thread in @living {
-    if thread.percent > 0 and @starved.has(thread.mask.members[0]) {
+  for at, edit thread in @living {
+    if wanted[at] > 0 and @starved.has(thread.mask.members[0]) {
       thread.waiting += elapsed
       continue
     }
 
     thread.counters.queued += replace(edit thread.waiting, 0)
     load = max(loads.get(thread.mask.members[0]) else 0, 100)
-    running = elapsed * thread.percent / load
+    running = elapsed * wanted[at] / load
     thread.counters.running += running
     thread.ran_since_scan += running
     @ran += running
@@ -116,6 +124,11 @@ pub fn FakeProcess.set_demand(edit self, tid: Tid, percent: Int) {
   if edit @living.first_where(each => each.id.tid == tid) is some(thread) {
     thread.percent = percent
   }
+}
+
+pub fn FakeProcess.start_spinning(edit self, tid: Tid) {
+  @catch_up()
+  if edit @living.first_where(each => each.id.tid == tid) is some(thread) { thread.spins = true }
 }
 
 pub fn FakeProcess.set_jobs(edit self, percent: Int) {

@@ -490,3 +490,15 @@ test "short-lived threads hold up no repair, and are blamed once for each trial 
     expect session.run_for(5s) == "tried 1, kept"
   }
 }
+
+test "a trial that cures spin-waiting is kept the second time" {
+  Scheduler.start(1, "main", 0, mask: "1")
+  for tid in 2..=3 {
+    Scheduler.start(tid, "track", 10, mask: "1")
+    Scheduler.start_spinning(tid)
+  }
+
+  var session = start_session(make_rules("1-2", apart: ["track"]), settle: 2s)
+  expect session.run_for(1m) == "tried 1, undone 1, tried 1, kept"
+  expect Scheduler.masks() == "1 1 2"
+}

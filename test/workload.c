@@ -2,6 +2,8 @@
 //
 //   start NAME PERCENT [COUNT]   starts threads that work for that share of each 10 ms frame
 //   wake NAME COUNT              starts threads that only wake in each frame, and sleep again
+//   spin NAME                    starts two threads that work for 10% of each frame, and spin at
+//                                a barrier four times in it
 //   demand NAME PERCENT          changes that share
 //   rename NAME NEW              changes that thread's name
 //   fork NAME CHILD              has that thread start an idle one, which inherits its mask
@@ -26,7 +28,7 @@ typedef struct Worker {
   char name[16];
   pthread_t thread;
   atomic_int percent;
-  bool is_idle;
+  bool is_idle, spins;
   atomic_bool churns;
   atomic_int job_count, job_percent;
   struct Worker *_Atomic child;
@@ -73,6 +75,12 @@ static void run_jobs(Worker *self) {
   for (int i = 0; i < count; i++) pthread_join(jobs[i], NULL);
 }
 
+static void spin_at_barrier(void) {
+  static atomic_llong arrivals;
+  long long both_here = arrivals++ / 2 * 2 + 2;
+  while (arrivals < both_here) {}
+}
+
 static void *work(void *argument);
 
 static void start_worker(Worker *worker) {
@@ -92,7 +100,11 @@ static void *work(void *argument) {
 
     long long frame_end = (read_clock(CLOCK_MONOTONIC) / frame_ns + 1) * frame_ns;
     run_jobs(self);
-    compute(frame_ns / 100 * self->percent);
+    int steps = self->spins ? 4 : 1;
+    for (int i = 0; i < steps; i++) {
+      compute(frame_ns / 100 * self->percent / steps);
+      if (self->spins) spin_at_barrier();
+    }
     struct timespec until = {frame_end / 1000000000, frame_end % 1000000000};
     clock_nanosleep(CLOCK_MONOTONIC, TIMER_ABSTIME, &until, NULL);
   }
@@ -126,6 +138,12 @@ int main(void) {
       while (count-- > 0) {
         Worker *worker = new_worker(name, 0);
         worker->is_idle = false;
+        start_worker(worker);
+      }
+    } else if (sscanf(line, "spin %15s", name) == 1) {
+      for (int i = 0; i < 2; i++) {
+        Worker *worker = new_worker(name, 10);
+        worker->spins = true;
         start_worker(worker);
       }
     } else if (sscanf(line, "demand %15s %d", name, &percent) == 2) {
