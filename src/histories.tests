@@ -58,6 +58,7 @@ type Happening =
   | hide_load(Bool)
   | starve(Pick, Bool)
   | jobs(Percent)
+  | spin(Pick, Pick)
   | nothing
 
 type History = List<(Happening, Pause)> where it.size <= 24
@@ -85,6 +86,9 @@ fn play(happening: Happening) {
     :hide_load(is_hidden) => Scheduler.hides_load = is_hidden
     :starve(cpu, is_starved) => Scheduler.set_starved(cpu, is_starved)
     :jobs(percent) => Scheduler.set_jobs(percent)
+    :spin(pick, other) => for each_one in [pick, other] {
+      Scheduler.start_spinning(picked(each_one))
+    }
     :nothing => {}
   }
 }

@@ -43,6 +43,7 @@ pub type Referee {
   ran: Size = 0,
   exited_running: Int = 0,  // since the scan before
   trial: Trial? = none,
+  slowed_in_lull: List<ThreadId> = [],  // in the last trial, if only a lull undid it
   is_in_force: Bool = false,  // whether there's a kept placement that nothing has disturbed
   broken_since: MonotonicTime? = none,
   has_warned: Bool = false,
@@ -169,16 +170,26 @@ fn Referee.are_originals(self, changes: [MaskChange]) -> Bool {
 fn fell_by_a_tenth(before: Int, after: Int) -> Bool { after < before and after * 10 <= before * 9 }
 
 // What a thread queued before the trial and after it, and how much of any fall earns no credit.
-data Outcome { tid: Int, name: Text, is_protected: Bool, before: Int, after: Int, unearned: Int }
+data Outcome {
+  id: ThreadId,
+  name: Text,
+  is_protected: Bool,
+  has_slowed: Bool,
+  before: Int,
+  after: Int,
+  unearned: Int,
+}
 
 fn Referee.outcomes(self, trial: Trial) -> List<Outcome> {
   (earlier, later) = (heeded(trial.records), heeded(@records))
   Set.of(earlier.keys() + later.keys()).keys().map(id => {
     (was, now) = (earlier.get(id), later.get(id))
     (before, after) = (was?.shares else Shares {}, now?.shares else Shares {})
-    is_quiet = now is none or after.running * 2 < before.running
+    has_slowed = now is not none and after.running * 2 < before.running
+    is_quiet = now is none or (has_slowed and not @slowed_in_lull.has(id))
     Outcome {
-      tid: id.tid,
+      id,
+      has_slowed,
       name: now?.name else "",
       is_protected: @terms.protect.any(name => was?.name == name or now?.name == name),
       before: before.queued,
@@ -192,7 +203,7 @@ fn Referee.outcomes(self, trial: Trial) -> List<Outcome> {
 fn victims(outcomes: [Outcome]) -> List<Outcome> {
   outcomes
     .filter(each => each.is_protected and each.after - each.before > 200)
-    .sorted_by(each => (each.before - each.after, each.tid))
+    .sorted_by(each => (each.before - each.after, each.id.tid))
 }
 
 fn has_earned_keeping(outcomes: [Outcome]) -> Bool {
@@ -209,7 +220,7 @@ fn has_earned_keeping(outcomes: [Outcome]) -> Bool {
 
 fn expected_shortfall(outcomes: [Outcome]) -> Shortfall? {
   if has_earned_keeping(outcomes) { return none }
-  if victims(outcomes).first() is some(worst) { return :queued_more(worst.tid, worst.name) }
+  if victims(outcomes).first() is some(worst) { return :queued_more(worst.id.tid, worst.name) }
   as_measured = outcomes.map(each => Outcome { ..each, unearned: 0 })
   if has_earned_keeping(as_measured) { :lull } else { :too_little_gain }
 }
@@ -224,6 +235,8 @@ fn Referee.close_trial(edit self, before: Queueing, after: Queueing, shortfall: 
   expect after.protected == protected.sum(each => each.after)
   expect shortfall
     == if @exited_running > 2000 { :exits(@exited_running) } else { expected_shortfall(outcomes) }
+  @slowed_in_lull =
+    outcomes.filter(each => shortfall is some(:lull) and each.has_slowed).map(each => each.id)
   for _, edit record in @records { record.before_trial = none }
 }
 

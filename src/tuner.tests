@@ -502,3 +502,20 @@ test "a trial that cures spin-waiting is kept the second time" {
   expect session.run_for(1m) == "tried 1, undone 1, tried 1, kept"
   expect Scheduler.masks() == "1 1 2"
 }
+
+// The harm, said without the rule. Nothing changes here but the placement, so there's no lull.
+test "whatever steady threads spin or work, they stop queueing by the second trial" (
+  threads: [(Tenths, Bool); 4],
+  settle: Tenths,
+  is_protecting: Bool,
+) {
+  for at, (demand, spins) in threads {
+    Scheduler.start(at + 1, "track", demand * if spins { 2 } else { 5 }, mask: "1")
+    if spins { Scheduler.start_spinning(at + 1) }
+  }
+
+  rules = make_rules("0-3", apart: ["track"], protect: if is_protecting { ["1"] } else { [] })
+  var session = start_session(rules, 1s * settle)
+  expect session.run_for(1m).count("tried") <= 2
+  expect queueing(rules, session.roster.threads).total < session.tuner.settings.tolerance
+}
