@@ -39,6 +39,7 @@
 - A thread that's no longer ignored is placed like any other. Being ignored for a while doesn't cut its settling time short.
 - Outside load counts against the headroom, as load that can't be moved, wherever corefit chooses a processor: in a dry run, a trial, a repair or an undo that has to be amended. Unless it's protected, an idle thread isn't moved just to escape it, and nor is a group of them.
 - A thread has gone quiet if it exited during the trial, or if its running share in the window that's judged is less than half of its share in the window before the trial. For the verdict, its earlier queueing counts as no more than its later queueing, which is 0 if it exited. Reports still give the measured totals, and a trial that only this undoes is a failed trial like any other.
+- If a trial was undone only because demand fell, the threads that ran less than half as much in it don't count as quiet in the next trial, unless they exit or become ignored. That goes by their ids, however much later the next trial is, and whatever it moves.
 - In a verdict, a thread is protected if it matched just before the trial or matches now, and one that started during the trial queued 0 before it. An undone line blames threads that exited, if rule 13 applies. Otherwise it names the protected thread whose queueing rose most, if that's by more than 2 points, and the lowest id on a tie. Failing that, it ends with ", but demand fell" if the measured figures alone would have kept the trial.
 - Rule 13 counts every thread that exits, even an ignored or a long-lived one, for what it ran in that window. Its blocked line only comes when queueing and the wait after a failed trial would allow a trial, and not again until one has started. A trial that it fails gets no second window.
 - A trial's measurement starts a tenth of a window after the moves. Linux only counts a wait when it ends, so if the gain could be no more than waits that are still going on, the trial is judged on a second window instead.

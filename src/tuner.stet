@@ -7,7 +7,7 @@ import ./packing { Packing }
 import ./roster { BadPlan, Move, Roster, Thread, is_withdrawn }
 import ./rules { Rules, obeys }
 import ./usage { Share, Usage }
-import ./scheduler { Scheduler }
+import ./scheduler { Scheduler, ThreadId }
 import ./verdict { Queueing, Shortfall, has_helped, is_success, queueing, total_queued }
 
 pub data Settings {
@@ -43,6 +43,10 @@ pub type Tuner {
   is_trial_overdue: Bool = false,    // whether a repair took the place of the last chance for one
   has_warned: Bool = false,          // whether it has said that outside load couldn't be read
   has_blamed_exits: Bool = false,    // whether it has said that they block the next trial
+
+  // A thread that no longer has to spin for another runs less, just as in a lull. So if only a lull
+  // undid the last trial, these are the threads that slowed in it, and they may do so in the next.
+  exempt: Set<ThreadId> = Set(),
 }
   claim if @open_trial is some(before) { before.all_distinct(thread => thread.id) }
 
@@ -186,7 +190,7 @@ fn Tuner.back_off(edit self, before: Queueing, roster: Roster) {
 
 spec fn Tuner.should_keep(self, earlier: [Thread], roster: Roster) -> Bool {
   exits.allow_trials(@settings.rules, roster)
-    and has_helped(@settings.rules, earlier, roster.threads)
+    and has_helped(@settings.rules, earlier, roster.threads, @exempt)
 }
 
 // Returns why the trial has failed, if it has.
@@ -195,7 +199,7 @@ fn Tuner.shortfall(self, earlier: [Thread], roster: Roster) -> Shortfall? {
   claim (result is none) == @should_keep(earlier, roster)
 
   if exits.excess(@settings.rules, roster) is some(running) { return :exits(running) }
-  if is_success(@settings.rules, earlier, roster.threads) { return none }
+  if is_success(@settings.rules, earlier, roster.threads, @exempt) { return none }
   verdict.shortfall(@settings.rules, earlier, roster.threads)
 }
 
@@ -219,14 +223,25 @@ fn Tuner.judge_trial(edit self, edit roster: Roster, earlier: [Thread]) -> Event
     result is :undone(_, _, _, _) and is_undone(old self, self, old roster.threads, roster.threads)
   }
 
+  // A thread is only exempt for one trial, after one that it slowed in and that a lull undid.
+  claim if succeeds {
+    every id: ThreadId {
+      @exempt.has(id)
+        == (result is :undone(_, _, :lull, _)
+          and verdict.ran_under_half(earlier, old roster.threads, id))
+    }
+  }
+
   (before, after) = verdict.measurements(@settings.rules, earlier, roster.threads)
   shortfall = @shortfall(earlier, roster) else {
     roster.close_trial()
     @is_placed = true
     @setback = none
+    @exempt = Set()
     return :kept(before, after)
   }
 
+  @exempt = if shortfall is :lull { verdict.slowed_ids(earlier, roster.threads) } else { Set() }
   moves = @undo_trial(edit roster) + roster.withdraw_ignored()
   roster.close_trial()
   @back_off(queueing(@settings.rules, earlier), roster)
@@ -271,6 +286,9 @@ fn Tuner.step(edit self, edit roster: Roster) -> List<Event> {
           and is_withdrawn(old roster.ignored, roster.ignored)
       }
   }
+
+  // Only a verdict changes which threads are exempt.
+  claim if (old @open_trial) is none { identical(@exempt, old @exempt) }
 
   // A new trial is judged against what was measured just before it.
   claim if succeeds and @open_trial is some(before) {
@@ -359,7 +377,7 @@ fn Tuner.measure_window(self, edit roster: Roster) -> Bool {
   if not measure(edit roster, @settings.window) { return false }
   before = @open_trial else return true
   is_in_doubt = @shortfall(before, roster) is none
-    and not is_success(@settings.rules, before, roster.threads.map(at_worst))
+    and not is_success(@settings.rules, before, roster.threads.map(at_worst), @exempt)
   not is_in_doubt or measure(edit roster, @settings.window)
 }
 

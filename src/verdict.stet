@@ -56,11 +56,27 @@ pub fn measurements(rules: Rules, before: [Thread], after: [Thread]) -> (Queuein
 // Queueing varies from one window to the next, so it has to fall by a tenth to count.
 fn is_improvement(before: Int, after: Int) -> Bool { after < before and after * 10 <= before * 9 }
 
+fn has_slowed(earlier: Usage, later: Usage) -> Bool { later.running * 2 < earlier.running }
+
+// The threads that are still there, and ran less than half as much in the trial.
+pub fn slowed_ids(before: [Thread], after: [Thread]) -> Set<ThreadId> {
+  proved require after.all_distinct(thread => thread.id)
+  claim every id: ThreadId { result.has(id) == ran_under_half(before, after, id) }
+
+  later = Map.of(after, thread => (thread.id, thread.usage))
+  var ids = Set<ThreadId>()
+  for thread in before {
+    if later.get(thread.id) is some(now) and has_slowed(thread.usage, now) { ids.add(thread.id) }
+  }
+
+  ids
+}
+
 // A thread that has gone quiet would have queued less anywhere, so a trial gets no credit for that.
 // It has no later usage if it exited.
-fn queueing_to_beat(earlier: Usage, later: Usage?) -> Int {
+fn queueing_to_beat(earlier: Usage, later: Usage?, is_exempt: Bool) -> Int {
   now = later else return 0
-  is_quiet = now.running * 2 < earlier.running
+  is_quiet = has_slowed(earlier, now) and not is_exempt
   if is_quiet { min(earlier.queued, now.queued) } else { earlier.queued }
 }
 
@@ -82,18 +98,26 @@ fn is_worth_keeping(before: Queueing, after: Queueing, is_any_hit: Bool) -> Bool
   helps_protected or (is_improvement(before.total, after.total) and not is_any_hit)
 }
 
-pub fn is_success(rules: Rules, before: [Thread], after: [Thread]) -> Bool {
+// The `exempt` threads only count as quiet if they've exited.
+pub fn is_success(
+  rules: Rules,
+  before: [Thread],
+  after: [Thread],
+  exempt: Set<ThreadId> = Set(),
+) -> Bool {
   proved require before.all_distinct(thread => thread.id)
   proved require after.all_distinct(thread => thread.id)
-  claim result == has_helped(rules, before, after)
+  claim result == has_helped(rules, before, after, exempt)
 
   protected = protected_ids(rules, before, after)
   later = Map.of(after, thread => (thread.id, thread.usage))
   to_beat = Queueing {
-    total: before.sum(thread => queueing_to_beat(thread.usage, later.get(thread.id))),
+    total: before.sum(
+      thread => queueing_to_beat(thread.usage, later.get(thread.id), exempt.has(thread.id))
+    ),
     protected: before.sum(thread => {
       if protected.has(thread.id) {
-        queueing_to_beat(thread.usage, later.get(thread.id))
+        queueing_to_beat(thread.usage, later.get(thread.id), exempt.has(thread.id))
       } else {
         0
       }
@@ -102,10 +126,10 @@ pub fn is_success(rules: Rules, before: [Thread], after: [Thread]) -> Bool {
 
   now = add_up(after, protected)
   is_any_hit = worst_hit(before, after, protected) is not none
-  prove to_beat.total == before.sum(was => was.usage.queued - fall_while_quiet(was, after))
+  prove to_beat.total == before.sum(was => was.usage.queued - fall_while_quiet(was, after, exempt))
   prove to_beat.protected == before.sum(was => {
     if is_protected(rules, before, after, was.id) {
-      was.usage.queued - fall_while_quiet(was, after)
+      was.usage.queued - fall_while_quiet(was, after, exempt)
     } else {
       0
     }
@@ -133,15 +157,23 @@ pub spec fn total_queued(threads: [Thread]) -> Int {
   threads.sum(thread => Int(thread.usage.queued))
 }
 
-// How far a thread's queueing fell, if it has exited or now runs less than half as much.
-spec fn fall_while_quiet(was: Thread, threads: [Thread]) -> Int {
+pub spec fn ran_under_half(before: [Thread], threads: [Thread], id: ThreadId) -> Bool {
+  any was in before {
+    was.id == id
+      and any now in threads { now.id == id and 2 * now.usage.running < was.usage.running }
+  }
+}
+
+// How far a thread's queueing fell, if it has exited, or isn't exempt and now runs less than half
+// as much.
+spec fn fall_while_quiet(was: Thread, threads: [Thread], exempt: Set<ThreadId>) -> Int {
   now = threads.first_where(thread => thread.id == was.id) else return was.usage.queued
-  if 2 * now.usage.running >= was.usage.running { return 0 }
+  if 2 * now.usage.running >= was.usage.running or exempt.has(was.id) { return 0 }
   max(was.usage.queued - now.usage.queued, 0)
 }
 
-spec fn has_helped_all(before: [Thread], threads: [Thread]) -> Bool {
-  earlier = before.sum(was => was.usage.queued - fall_while_quiet(was, threads))
+spec fn has_helped_all(before: [Thread], threads: [Thread], exempt: Set<ThreadId>) -> Bool {
+  earlier = before.sum(was => was.usage.queued - fall_while_quiet(was, threads, exempt))
   saved = earlier - total_queued(threads)
   saved > 0 and saved * 10 >= earlier
 }
@@ -152,10 +184,15 @@ spec fn is_protected(rules: Rules, before: [Thread], threads: [Thread], id: Thre
 }
 
 // Protected queueing fell by a tenth and by 1 point, with no credit for threads that went quiet.
-spec fn has_helped_protected(rules: Rules, before: [Thread], threads: [Thread]) -> Bool {
+spec fn has_helped_protected(
+  rules: Rules,
+  before: [Thread],
+  threads: [Thread],
+  exempt: Set<ThreadId>,
+) -> Bool {
   earlier = before.sum(was => {
     if is_protected(rules, before, threads, was.id) {
-      was.usage.queued - fall_while_quiet(was, threads)
+      was.usage.queued - fall_while_quiet(was, threads, exempt)
     } else {
       0
     }
@@ -177,9 +214,14 @@ pub spec fn has_hurt_protected(rules: Rules, before: [Thread], threads: [Thread]
   }
 }
 
-pub spec fn has_helped(rules: Rules, before: [Thread], threads: [Thread]) -> Bool {
-  has_helped_protected(rules, before, threads)
-    or (has_helped_all(before, threads) and not has_hurt_protected(rules, before, threads))
+pub spec fn has_helped(
+  rules: Rules,
+  before: [Thread],
+  threads: [Thread],
+  exempt: Set<ThreadId>,
+) -> Bool {
+  has_helped_protected(rules, before, threads, exempt)
+    or (has_helped_all(before, threads, exempt) and not has_hurt_protected(rules, before, threads))
 }
 
 // The protected threads' queueing as it was measured, with nothing taken off for quiet ones.
