@@ -115,4 +115,15 @@ def test_trackers_that_spin_are_parted_by_the_second_trial():
             stop(tool)
 
 
+def test_the_exit_leaves_an_ignored_thread_where_corefit_never_pinned_one():
+    with workload({1}, *start_trackers()) as load:
+        with tuning(load, "--cpus 1-2 --apart track-* --ignore audio --for 9s") as tool:
+            wait_for(tool, "kept")
+            pin(load, "track-right", [0])
+            time.sleep(2)
+            load.tell("pinned audio 0")
+            assert "audio" not in tool.stdout.read() and tool.wait() == 0
+        assert load.masks("audio") == [{0}] and load.masks("track-right") == [{1}]
+
+
 run_cases(globals())

@@ -893,6 +893,24 @@ test "a thread that's no longer ignored is placed by a repair, and restored" wit
   })
 }
 
+test "the exit leaves a new thread on a processor where only the program has pinned one"
+    with scenarios {
+  name = each("audio", "track-helper", "other")
+  scenarios.run(main, autostart: false, () => {
+    Scheduler.start(70, "main", 0, mask: "1")
+    Scheduler.start(71, "track-left", 63, mask: "1")
+    Scheduler.start(72, "track-right", 63, mask: "1")
+    process = start_tuning("{ignoring_audio} --for 9s")
+    expect masks_after(3s) == "1 1 2"
+    Scheduler.pin(72, "0")
+    expect masks_after(2s) == "1 1 0"
+    Scheduler.start(73, name, 5, mask: "0")
+    expect masks_after(4s) == "1 1 1 0"
+    expect process.wait_for_exit(1s) == 0
+    expect process.stdout().ends_with("restored 1 thread\n  72 track-right: 0 -> 1\n")
+  })
+}
+
 test "--help shows --ignore" with scenarios {
   with_process(() => {
     expect run_command("--help").stdout.contains("--ignore THREADS")

@@ -1,6 +1,7 @@
 // A stand-in for a tracking program. Each line of input is a command, and is answered by a line.
 //
 //   start NAME PERCENT [COUNT]   starts threads that work for that share of each 10 ms frame
+//   pinned NAME CPU              starts an idle thread, and pins it
 //   wake NAME COUNT              starts threads that only wake in each frame, and sleep again
 //   spin NAME                    starts two threads that work for 10% of each frame, and spin at
 //                                a barrier four times in it
@@ -28,6 +29,7 @@ typedef struct Worker {
   char name[16];
   pthread_t thread;
   atomic_int percent;
+  int cpu;
   bool is_idle, spins;
   atomic_bool churns;
   atomic_int job_count, job_percent;
@@ -41,10 +43,16 @@ static long long read_clock(clockid_t clock) {
   return now.tv_sec * 1000000000LL + now.tv_nsec;
 }
 
-static pthread_t start_thread(void *(*run)(void *), void *argument) {
+// The thread inherits its mask if `cpu` is -1.
+static pthread_t start_thread(void *(*run)(void *), void *argument, int cpu) {
   pthread_attr_t attributes;
   pthread_attr_init(&attributes);
   pthread_attr_setstacksize(&attributes, 256 << 10);
+  if (cpu >= 0) {
+    cpu_set_t mask = {0};
+    CPU_SET(cpu, &mask);
+    pthread_attr_setaffinity_np(&attributes, sizeof mask, &mask);
+  }
   pthread_t thread;
   if (pthread_create(&thread, &attributes, run, argument) != 0) abort();
   pthread_attr_destroy(&attributes);
@@ -71,7 +79,7 @@ static void *do_job(void *argument) {
 static void run_jobs(Worker *self) {
   pthread_t jobs[max_jobs];
   int count = self->job_count;
-  for (int i = 0; i < count; i++) jobs[i] = start_thread(do_job, self);
+  for (int i = 0; i < count; i++) jobs[i] = start_thread(do_job, self, -1);
   for (int i = 0; i < count; i++) pthread_join(jobs[i], NULL);
 }
 
@@ -84,7 +92,7 @@ static void spin_at_barrier(void) {
 static void *work(void *argument);
 
 static void start_worker(Worker *worker) {
-  worker->thread = start_thread(work, worker);
+  worker->thread = start_thread(work, worker, worker->cpu);
   pthread_setname_np(worker->thread, worker->name);
 }
 
@@ -96,7 +104,7 @@ static void *work(void *argument) {
       start_worker(self->child);
       self->child = NULL;
     }
-    if (self->churns) pthread_detach(start_thread(live_briefly, NULL));
+    if (self->churns) pthread_detach(start_thread(live_briefly, NULL, -1));
 
     long long frame_end = (read_clock(CLOCK_MONOTONIC) / frame_ns + 1) * frame_ns;
     run_jobs(self);
@@ -116,6 +124,7 @@ static Worker *new_worker(const char *name, int percent) {
   Worker *worker = calloc(1, sizeof *worker);
   strcpy(worker->name, name);
   worker->percent = percent;
+  worker->cpu = -1;
   worker->is_idle = percent == 0;
   worker->next = workers;
   return workers = worker;
@@ -131,9 +140,13 @@ static Worker *find_worker(const char *name) {
 int main(void) {
   char line[100], name[16], new_name[16], child[16];
   while (fgets(line, sizeof line, stdin)) {
-    int percent, count = 1;
+    int percent, cpu, count = 1;
     if (sscanf(line, "start %15s %d %d", name, &percent, &count) >= 2) {
       while (count-- > 0) start_worker(new_worker(name, percent));
+    } else if (sscanf(line, "pinned %15s %d", name, &cpu) == 2) {
+      Worker *worker = new_worker(name, 0);
+      worker->cpu = cpu;
+      start_worker(worker);
     } else if (sscanf(line, "wake %15s %d", name, &count) == 2) {
       while (count-- > 0) {
         Worker *worker = new_worker(name, 0);
