@@ -1,6 +1,7 @@
 // Tunes a simulated process while random things happen to it, and has a Referee check the run.
 import sim
 import tasks
+import ./bystanders { Bystanders }
 import ./cpus { cpu_set }
 import ./referee { Referee, Terms }
 import ./roster { Roster }
@@ -49,6 +50,7 @@ table Pause | halves: Int {
 
 type Happening =
   | spawn(Pick, Name, Percent)
+  | spawn_pinned(Mask, Name)
   | exit(Pick)
   | exec(Pick)
   | rename(Pick, Name)
@@ -77,6 +79,7 @@ fn free_tid() -> Tid {
 fn play(happening: Happening) {
   match happening {
     :spawn(pick, name, percent) => Scheduler.spawn(picked(pick), free_tid(), name.text, percent)
+    :spawn_pinned(mask, name) => Scheduler.start(free_tid(), name.text, 0, mask.text)
     :exit(pick) => if Scheduler.living.size > 1 { Scheduler.exit(picked(pick)) }
     :exec(pick) => Scheduler.exec(picked(pick))
     :rename(pick, name) => Scheduler.rename(picked(pick), name.text)
@@ -124,6 +127,9 @@ fn tune_through(terms: Terms, history: History) {
   rounds = Scheduler.scans.size
   expect roster.restore().errors.is_empty()
   scans = Scheduler.scans
+  var bystanders = Bystanders.new()
+  for at, scan in scans { bystanders.check(scan, events.get(at) else []) }
+
   var referee = Referee.new(terms, scans[0].at)
   for at, scan in scans[..rounds] { referee.check_round(scan, events.get(at) else []) }
   expect Scheduler.living.map(thread => thread.mask) == referee.originals(scans[rounds])
@@ -151,7 +157,11 @@ test "if the process only ever uses one setting, every thread ends with it" (
   }
 
   tune_through(terms, history.map(((happening, pause)) => {
-    (if happening is :drift(pick, _) { :drift(pick, setting) } else { happening }, pause)
+    match happening {
+      :drift(pick, _) => (:drift(pick, setting), pause)
+      :spawn_pinned(_, name) => (:spawn_pinned(setting, name), pause)
+      else => (happening, pause)
+    }
   }))
 
   expect Scheduler.living.all(thread => "{thread.mask}" == setting.text)
