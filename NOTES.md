@@ -49,7 +49,7 @@
 - Rules that can't be met at the start are refused, and so are those whose search takes more than about a second. If that happens later, the threads get their original settings as they settle, and corefit keeps watching. A failed trial ends in the same way if the earlier placement can no longer be made to obey the rules.
 - A name that matches no thread is only a warning, since the thread may start later. Names longer than Linux's 15 bytes are refused, and one that's all digits is taken for an id.
 - A thread's original setting is the one that it had just before corefit moved it. If something else moves it while corefit holds it, it still gets that one back.
-- A thread that starts during the run inherits its creator's pin, and Linux doesn't say who that was. If its setting is one that an older thread has had since a second before the previous scan, it takes that thread's original. Among several, those with its own name count first, and their originals are joined. A new thread that pins itself to such a processor can't be told from one that inherited it.
+- A thread that starts during the run inherits its creator's pin, and Linux doesn't say who that was. If its setting is one that an older thread has had since a second before the previous scan, it takes that thread's original, provided that the older one's setting was a pin that corefit gave it or that it inherited. Any other setting stands for itself. Among several, those with its own name count first, and their originals are joined. A new thread that pins itself to such a processor can't be told from one that inherited it.
 - Child processes aren't restored.
 - A thread that calls exec takes the main thread's id, and with it that thread's settling time and any original that it's owed. If none is owed, a thread whose setting changes when no other known thread is left is given an original as a new one would be.
 - Linux moves one thread at a time, so two that trade places share a processor for a moment. A new thread shares its creator's until the next scan.

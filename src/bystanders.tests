@@ -7,8 +7,8 @@ import ./tuner { Event }
 
 pub type Bystanders {
   masks: Map<ThreadId, CpuSet> = Map(),
-  pins: Set<CpuSet> = Set(),     // every one that corefit has set
-  owed: Set<ThreadId> = Set(),   // the threads that it has moved, or that may have inherited one
+  pins: Set<CpuSet> = Set(),    // every one that corefit has set
+  owed: Set<ThreadId> = Set(),  // the threads that it has moved, or that may have inherited one
   may_be_placed: Bool = false,
 }
 
@@ -19,7 +19,9 @@ pub fn Bystanders.check(edit self, scan: Scan, events: [Event]) {
   survivors = scan.seen.count(sample => @masks.has(sample.id))
   for sample in scan.seen {
     may_be_exec = survivors == 1 and @masks.get(sample.id) != sample.mask
-    if (may_be_exec or not @masks.has(sample.id)) and @pins.has(sample.mask) { @owed.add(sample.id) }
+    if (may_be_exec or not @masks.has(sample.id)) and @pins.has(sample.mask) {
+      @owed.add(sample.id)
+    }
   }
 
   @masks = Map.of(scan.seen, sample => (sample.id, sample.mask))

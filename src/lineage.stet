@@ -18,10 +18,12 @@ pub fn Lineage.forget_before(edit self, scanned_at: MonotonicTime) {
   @last_seen.retain((_, seen_at) => scanned_at - seen_at <= grace)
 }
 
-// Records that these threads had their masks at `now`, and so might have passed them on.
+// Records that these threads had their masks at `now`, and so might have passed them on. Any mask
+// but a pin would have been passed on without corefit too.
 pub fn Lineage.note(edit self, threads: [Thread], now: MonotonicTime) {
   for thread in threads {
-    @last_seen[Creator { name: thread.name, mask: thread.mask, original: thread.original }] = now
+    original = if thread.has_pin() { thread.original } else { thread.mask }
+    @last_seen[Creator { name: thread.name, mask: thread.mask, original }] = now
   }
 }
 

@@ -24,6 +24,7 @@ data Record {
   name: Text,
   mask: CpuSet,
   original: CpuSet,
+  given: CpuSet,  // by corefit, or by the thread's creator
   counters: Counters = Counters { running: 0, queued: 0 },
   is_ignored: Bool = false,
   is_runnable: Bool = false,
@@ -83,7 +84,9 @@ fn Referee.inherited_original(self, sample: Sample) -> CpuSet {
   alike = @sightings.map(((_, record)) => record).filter(record => record.mask == sample.mask)
   namesakes = alike.filter(record => record.name == sample.name)
   creators = if namesakes.is_empty() { alike } else { namesakes }
-  CpuSet.from_list(creators.flat_map(record => record.original.members)) else sample.mask
+  originals =
+    creators.map(record => if record.given == record.mask { record.original } else { record.mask })
+  CpuSet.from_list(originals.flat_map(original => original.members)) else sample.mask
 }
 
 // The counters can jump either way at an exec, but a thread can't use more time than has passed.
@@ -110,8 +113,13 @@ fn Referee.observe(edit self, scan: Scan) {
   @queueing = 0
   var exited = scan.ran - replace(edit @ran, scan.ran)
   for sample in scan.seen {
-    record = @records.get(sample.id)
-      else Record { name: "", mask: sample.mask, original: @inherited_original(sample) }
+    record = @records.get(sample.id) else Record {
+      name: "",
+      mask: sample.mask,
+      original: @inherited_original(sample),
+      given: sample.mask,
+    }
+
     shares = shares_since(record, sample, elapsed)
     exited -= max(sample.counters.running - record.counters.running, 0)
     is_ignored = @terms.ignores(sample.name)
@@ -126,6 +134,7 @@ fn Referee.observe(edit self, scan: Scan) {
       name: sample.name,
       mask: sample.mask,
       original: if is_owed { record.original } else { own },
+      given: if own != sample.mask { sample.mask } else { record.given },
       before_trial: if has_chosen { none } else { record.before_trial },
       is_ignored,
       counters: sample.counters,
@@ -157,6 +166,7 @@ fn Referee.follow(edit self, changes: [MaskChange], event: Event) {
     @records[change.thread] = Record {
       ..record,
       mask: change.to,
+      given: change.to,
       moved_at: change.at,
       before_trial: if event is :tried(_, _) { change.from } else { record.before_trial },
     }

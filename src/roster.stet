@@ -13,7 +13,8 @@ pub data Thread {
   id: ThreadId,
   name: Text,
   mask: CpuSet,
-  original: CpuSet,  // the mask that it would have without corefit
+  original: CpuSet,       // the mask that it would have without corefit
+  given: CpuSet? = none,  // the last mask that corefit gave it, or that it seems to have inherited
   moved_at: MonotonicTime? = none,
   before_trial: CpuSet? = none,  // its earlier mask, if a trial that's still open has moved it
   reading: Reading = usage.unborn,
@@ -24,6 +25,9 @@ pub data Thread {
 
 // Whether corefit owes the thread its original setting.
 pub fn Thread.is_held(self) -> Bool { @mask != @original }
+
+// A held thread's mask isn't corefit's pin if something else has moved it since.
+pub fn Thread.has_pin(self) -> Bool { @is_held() and @given == @mask }
 
 // Each scan sets the ignored threads aside, so to the planner and the verdict they're as good as
 // another process's. Their records are kept, since they may be owed a setting or be renamed again.
@@ -135,8 +139,14 @@ fn updated(thread: Thread, sample: Sample) -> Thread {
 }
 
 fn Roster.newcomer(self, sample: Sample) -> Thread {
-  original = @lineage.original_of(sample)
-  Thread { id: sample.id, name: sample.name, mask: sample.mask, original, read_at: @scanned_at }
+  Thread {
+    id: sample.id,
+    name: sample.name,
+    mask: sample.mask,
+    original: @lineage.original_of(sample),
+    given: sample.mask,
+    read_at: @scanned_at,
+  }
 }
 
 // An ignored thread that changes its setting has shed any pin of corefit's, so no trial has that to
@@ -153,8 +163,11 @@ fn Roster.after_own_change(self, thread: Thread, sample: Sample) -> Thread {
 // A thread that calls exec ends all the others, and takes the main thread's id and start time. So
 // a sole survivor's new mask may be the caller's pin, and is traced as a newcomer's would be.
 fn Roster.sole_survivor(self, thread: Thread, sample: Sample) -> Thread {
-  if thread.is_held() or thread.mask == sample.mask { return thread }
-  Thread { ..thread, mask: sample.mask, original: @lineage.original_of(sample) }
+  if thread.mask == sample.mask { return thread }
+  traced = @lineage.original_of(sample)
+  if traced == sample.mask { return thread }
+  original = if thread.is_held() { thread.original } else { traced }
+  Thread { ..thread, mask: sample.mask, original, given: sample.mask }
 }
 
 // Returns a record for each sample, which continues the thread's earlier one if there is any.
@@ -321,6 +334,7 @@ fn move(edit thread: Thread, to: CpuSet, is_trial: Bool) -> Move {
 
   scheduler.set_mask(thread.id, to)
   from = replace(edit thread.mask, to)
+  thread.given = to
   thread.moved_at = Clock.monotonic()
   thread.before_trial = if is_trial { from } else { none }
   Move { thread: thread.id, name: thread.name, from, to }
@@ -331,7 +345,13 @@ spec fn is_recorded(was: Thread, now: Thread, is_trial: Bool) -> Bool {
   before_trial = if is_trial { some(was.mask) } else { none }
   identical(now, was)
     or (now.mask != was.mask
-      and identical(now, Thread { ..was, mask: now.mask, moved_at: now.moved_at, before_trial })
+      and identical(now, Thread {
+        ..was,
+        mask: now.mask,
+        given: now.mask,
+        moved_at: now.moved_at,
+        before_trial,
+      })
       and Scheduler.set_mask(now.id, now.mask) returned :done
       and any Clock.monotonic() returned time { now.moved_at == time })
 }

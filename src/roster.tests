@@ -154,6 +154,31 @@ test "a pinned thread that calls exec is restored, though it now has the main th
   expect Scheduler.masks() == "1"
 }
 
+test "a pin that an exec brings to a pinned thread is still passed on as a pin" {
+  for tid in 1..=2 { Scheduler.start(tid, "track", 60) }
+  var roster = Roster.new(10s)
+  _ = roster.place(trackers_apart, [1, 2], is_trial: false)
+  Scheduler.exec(2)
+  for _ in 0..3 { scan_after(edit roster, 1s) }
+  Scheduler.spawn(1, 3, "helper", 0)
+  _ = roster.restore()
+  expect Scheduler.masks() == "0-3 0-3"
+}
+
+test "a thread that the program has moved passes on no pin, until it's moved back" {
+  (masks, inherited) = each<(List<Str>, Str)>((["3"], "3"), (["1"], "1"), (["3", "2"], "0,2"))
+  var roster = two_trackers()
+  _ = roster.place(trackers_apart, [1, 2], is_trial: false)
+  for mask in masks {
+    Scheduler.pin(2, mask)
+    for _ in 0..3 { scan_after(edit roster, 1s) }
+  }
+
+  Scheduler.spawn(2, 3, "right", 0)
+  _ = roster.restore()
+  expect Scheduler.masks() == "0-3 0,2 {inherited}"
+}
+
 test "a thread that pins itself where corefit once did keeps its own setting" {
   var roster = two_trackers()
   _ = roster.place(trackers_apart, [1, 2], is_trial: true)
