@@ -115,6 +115,20 @@ def test_trackers_that_spin_are_parted_by_the_second_trial():
             stop(tool)
 
 
+def test_threads_that_pin_themselves_after_an_undo_are_left_alone():
+    with workload({1, 2, 3}, "start track 60 4") as load:
+        with tuning(load, "--cpus 1 --for 25s") as tool:
+            wait_for(tool, "undone")
+            undone_at = time.monotonic()
+            for n in range(9):
+                load.tell(f"pinned job{n} 1")
+                time.sleep(1.02)
+            wait_for(tool, "trial")
+            assert time.monotonic() - undone_at < 15
+            stop(tool)
+        assert all(load.masks(f"job{n}") == [{1}] for n in range(2, 9))
+
+
 def test_the_exit_leaves_an_ignored_thread_where_corefit_never_pinned_one():
     with workload({1}, *start_trackers()) as load:
         with tuning(load, "--cpus 1-2 --apart track-* --ignore audio --for 9s") as tool:

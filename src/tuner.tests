@@ -519,3 +519,43 @@ test "whatever steady threads spin or work, they stop queueing by the second tri
   expect session.run_for(1m).count("tried") <= 2
   expect queueing(rules, session.roster.threads).total < session.tuner.settings.tolerance
 }
+
+test "threads that pin themselves are left alone soon after an undo, and another trial comes" {
+  sim.set_max_delay(0ms)
+  for tid in 1..=4 { Scheduler.start(tid, "track", 60, mask: "1-3") }
+  var session = start_session(make_rules("1"))
+  expect session.run_for(2.15s) == "tried 4, undone 4"
+
+  story = tasks.cancel_when(
+    () => session.run_for(forever),
+    () => for tid in 10..20 {
+      Scheduler.start(tid, "job{tid}", 0, mask: "1")
+      _ = tasks.sleep(1s)
+    },
+  )
+
+  // The third job starts 2.05s after the undo.
+  expect Scheduler.masks() == "1-3 ".repeat(6) + "1 ".repeat(8).trim_end()
+  expect story.count("released") == 2
+  expect session.run_for(3s).starts_with("tried")
+}
+
+test "threads that keep pinning themselves don't make the restore fail" {
+  sim.set_max_delay(0ms)
+  for tid in 1..=2 { Scheduler.start(tid, "track", 63, mask: "1") }
+  var session = start_session(make_rules("1-2", apart: ["track"], ignore: [each("job", "nothing")]))
+  expect session.run_for(3s) == "tried 1, kept"
+
+  start = Clock.monotonic()
+  restored = tasks.cancel_when(
+    () => session.roster.restore(),
+    () => for tid in 10..1000 {
+      Scheduler.start(tid, "job", 0, mask: "2")
+      if tid >= 15 { Scheduler.exit(tid - 5) }
+      _ = tasks.sleep(10ms)
+    },
+  )
+
+  expect restored.errors.is_empty() and Clock.monotonic() - start < 2.1s
+  expect Scheduler.masks().starts_with("1 1 ")
+}

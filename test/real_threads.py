@@ -208,6 +208,18 @@ def test_threads_that_come_and_go_are_all_restored():
         assert load.has_only({FIRST})
 
 
+def test_threads_that_keep_pinning_themselves_dont_make_the_exit_fail():
+    for option in ("", "--ignore job"):
+        with colliding_trackers() as load:
+            load.tell("wake runner 1")
+            with corefit(load, f"--cpus {BOTH} --apart track-* {option} --for 60s") as tool:
+                wait_for(tool, "kept")
+                load.tell(f"pinned-jobs runner {SECOND}")
+                time.sleep(0.1)
+                stop(tool)
+            assert load.masks("track-left") == load.masks("track-right") == [{FIRST}]
+
+
 def test_no_trial_starts_while_short_lived_threads_are_busy():
     with workload({FIRST}, "start track 100 2") as load:
         os.sched_setaffinity(load.process.pid, EVERY_CPU - {FIRST})

@@ -9,6 +9,8 @@
 //   rename NAME NEW              changes that thread's name
 //   fork NAME CHILD              has that thread start an idle one, which inherits its mask
 //   churn NAME                   has that thread start a short-lived one in every frame
+//   pinned-jobs NAME CPU         has it start a thread named job in every frame, which is pinned
+//                                and lives for 50 ms
 //   jobs NAME COUNT PERCENT      has it start threads named job in every frame, which each work
 //                                for that share of the frame, and wait for them
 //
@@ -32,7 +34,7 @@ typedef struct Worker {
   int cpu;
   bool is_idle, spins;
   atomic_bool churns;
-  atomic_int job_count, job_percent;
+  atomic_int job_count, job_percent, pinned_job_cpu;
   struct Worker *_Atomic child;
   struct Worker *next;
 } Worker;
@@ -61,6 +63,12 @@ static pthread_t start_thread(void *(*run)(void *), void *argument, int cpu) {
 
 static void *live_briefly(void *unused) {
   usleep(random() % 400000);
+  return unused;
+}
+
+static void *wait_as_job(void *unused) {
+  pthread_setname_np(pthread_self(), "job");
+  usleep(50000);
   return unused;
 }
 
@@ -105,6 +113,9 @@ static void *work(void *argument) {
       self->child = NULL;
     }
     if (self->churns) pthread_detach(start_thread(live_briefly, NULL, -1));
+    if (self->pinned_job_cpu >= 0) {
+      pthread_detach(start_thread(wait_as_job, NULL, self->pinned_job_cpu));
+    }
 
     long long frame_end = (read_clock(CLOCK_MONOTONIC) / frame_ns + 1) * frame_ns;
     run_jobs(self);
@@ -125,6 +136,7 @@ static Worker *new_worker(const char *name, int percent) {
   strcpy(worker->name, name);
   worker->percent = percent;
   worker->cpu = -1;
+  worker->pinned_job_cpu = -1;
   worker->is_idle = percent == 0;
   worker->next = workers;
   return workers = worker;
@@ -143,6 +155,8 @@ int main(void) {
     int percent, cpu, count = 1;
     if (sscanf(line, "start %15s %d %d", name, &percent, &count) >= 2) {
       while (count-- > 0) start_worker(new_worker(name, percent));
+    } else if (sscanf(line, "pinned-jobs %15s %d", name, &cpu) == 2) {
+      find_worker(name)->pinned_job_cpu = cpu;
     } else if (sscanf(line, "pinned %15s %d", name, &cpu) == 2) {
       Worker *worker = new_worker(name, 0);
       worker->cpu = cpu;
