@@ -6,20 +6,31 @@ import ./simulated { Scan }
 import ./tuner { Event }
 
 pub type Bystanders {
+  start_times: List<MonotonicTime>,
   masks: Map<ThreadId, CpuSet> = Map(),
   pins: Set<CpuSet> = Set(),    // every one that corefit has set
   owed: Set<ThreadId> = Set(),  // the threads that it has moved, or that may have inherited one
+  pinned: Set<ThreadId> = Set(),  // those that it has moved, and not given their settings back
+  taken_back_at: MonotonicTime? = none,
   may_be_placed: Bool = false,
 }
 
-pub fn Bystanders.new() -> Bystanders { Bystanders {} }
+pub fn Bystanders.new(take start_times: List<MonotonicTime>) -> Bystanders { Bystanders { start_times } }
+
+fn Bystanders.note_pin(edit self, thread: ThreadId) {
+  @owed.add(thread)
+  @pinned.add(thread)
+  @taken_back_at = none
+}
 
 // A scan of the restore has no events.
 pub fn Bystanders.check(edit self, scan: Scan, events: [Event]) {
   survivors = scan.seen.count(sample => @masks.has(sample.id))
   for sample in scan.seen {
-    may_be_exec = survivors == 1 and @masks.get(sample.id) != sample.mask
-    if (may_be_exec or not @masks.has(sample.id)) and @pins.has(sample.mask) {
+    if not @pins.has(sample.mask) { continue }
+    if @masks.get(sample.id) is some(earlier) {
+      if survivors == 1 and earlier != sample.mask { @note_pin(sample.id) }  // It may be an exec.
+    } else if @taken_back_at is not some(at) or @start_times[sample.id.started] - at <= 2s {
       @owed.add(sample.id)
     }
   }
@@ -40,8 +51,11 @@ pub fn Bystanders.check(edit self, scan: Scan, events: [Event]) {
     expect is_placing or @owed.has(change.thread)
     @masks[change.thread] = change.to
     if is_placing {
-      @owed.add(change.thread)
+      @note_pin(change.thread)
       @pins.add(change.to)
+    } else {
+      @pinned.retain(thread => thread != change.thread and @masks.has(thread))
+      if @pinned.is_empty() and @taken_back_at is none { @taken_back_at = change.at }
     }
   }
 }

@@ -40,6 +40,12 @@ table Settle  | time: Duration {
   endless     | 100_000h
 }
 
+table Window | time: Duration {
+  usual      | 1s
+  quick      | 400ms
+  long       | 5s
+}
+
 // How many half windows pass before the next happening.
 table Pause | halves: Int {
   window    | 3
@@ -127,7 +133,7 @@ fn tune_through(terms: Terms, history: History) {
   rounds = Scheduler.scans.size
   expect roster.restore().errors.is_empty()
   scans = Scheduler.scans
-  var bystanders = Bystanders.new()
+  var bystanders = Bystanders.new(Scheduler.start_times)
   for at, scan in scans { bystanders.check(scan, events.get(at) else []) }
 
   var referee = Referee.new(terms, scans[0].at)
@@ -178,7 +184,7 @@ test "whatever the rules and the process's own settings, the promises hold" (
   protect: Names,
   ignore: Names,
   settle: Settle,
-  is_quick: Bool,
+  window: Window,
   originals: [Mask; 4],
   history: History,
 ) {
@@ -194,7 +200,7 @@ test "whatever the rules and the process's own settings, the promises hold" (
     protect: protect.map(name => name.text),
     ignore: ignore.map(name => name.text),
     settle: settle.time,
-    window: if is_quick { 400ms } else { 1s },
+    window: window.time,
   }
 
   tune_through(terms, history)
@@ -234,6 +240,38 @@ test "the promises hold as threads become ignored, and stop being" (
   var history = List<(Happening, Pause)>()
   for (pick, name, happening) in changes {
     history.append([(happening, :window), (:rename(pick, name), :no_time)])
+  }
+
+  tune_through(terms, history)
+}
+
+// The first trial fails, since all that it can do is crowd the threads onto one processor.
+test "the promises hold as threads keep starting where a failed trial had its pins" (
+  settle: Settle,
+  window: Window,
+  ignore: Names,
+  starts: [(Name, Pick?, Pick); 12],
+) {
+  for tid in 1..=4 { Scheduler.start(tid, "track", 60, "0-3") }
+  terms = Terms {
+    allowed: cpu_set("1"),
+    apart: [],
+    together: [],
+    protect: [],
+    ignore: ignore.map(name => name.text),
+    settle: settle.time,
+    window: window.time,
+  }
+
+  var history = List<(Happening, Pause)>()
+  for (name, creator, pause) in starts {
+    start: Happening = if creator is some(pick) {
+      :spawn(pick, name, 0)
+    } else {
+      :spawn_pinned(:second, name)
+    }
+
+    history.push((start, if pause == 0 { :window } else { :moment }))
   }
 
   tune_through(terms, history)

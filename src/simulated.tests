@@ -45,7 +45,7 @@ pub shared type FakeProcess {
   unseen: Unseen = Unseen {},
   pub scans: List<Scan> = [],
   pub scan_time: Duration = 0s,
-  started_count: Size = 0,
+  pub start_times: List<MonotonicTime> = [],  // indexed by a ThreadId's `started`
   counted_until: MonotonicTime? = none,
 }
 
@@ -93,8 +93,8 @@ fn FakeProcess.catch_up(edit self) {
 
 pub fn FakeProcess.start(edit self, tid: Tid, name: Str, percent: Int, mask: Str = "0-3") {
   @catch_up()
-  @started_count += 1
-  id = ThreadId { tid, started: @started_count }
+  id = ThreadId { tid, started: @start_times.size }
+  @start_times.push(Clock.monotonic())
   @living.push(FakeThread { id, name, percent, mask: cpus.cpu_set(mask) })
 }
 
