@@ -8,14 +8,16 @@ import ./tuner { Event }
 pub type Bystanders {
   start_times: List<MonotonicTime>,
   masks: Map<ThreadId, CpuSet> = Map(),
-  pins: Set<CpuSet> = Set(),    // every one that corefit has set
-  owed: Set<ThreadId> = Set(),  // the threads that it has moved, or that may have inherited one
+  pins: Set<CpuSet> = Set(),      // every one that corefit has set
+  owed: Set<ThreadId> = Set(),    // the threads that it has moved, or that may have inherited one
   pinned: Set<ThreadId> = Set(),  // those that it has moved, and not given their settings back
   taken_back_at: MonotonicTime? = none,
   may_be_placed: Bool = false,
 }
 
-pub fn Bystanders.new(take start_times: List<MonotonicTime>) -> Bystanders { Bystanders { start_times } }
+pub fn Bystanders.new(take start_times: List<MonotonicTime>) -> Bystanders {
+  Bystanders { start_times }
+}
 
 fn Bystanders.note_pin(edit self, thread: ThreadId) {
   @owed.add(thread)

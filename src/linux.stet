@@ -52,7 +52,20 @@ fn read_stat(pid: Tid, tid: Tid) -> procfs.Stat? {
   procfs.parse_stat(try read_task_file(pid, tid, "stat")) else fail malformed(tid, "stat")
 }
 
-fn read_thread(pid: Tid, tid: Tid) -> Sample? {
+// A thread's start is counted from this. Some ways of mounting /proc hide it.
+fn read_boot_time() -> MonotonicTime? {
+  contents = read_blocking("/proc/uptime") catch _ { return none }
+  Clock.monotonic() - try procfs.parse_uptime(contents)
+}
+
+// Linux rounds both figures down, so this is up to two ticks late, and never early. A container may
+// give its own uptime, which would put the start in the future.
+fn start_time(stat: procfs.Stat, booted_at: MonotonicTime?, now: MonotonicTime) -> MonotonicTime? {
+  started_at = (try booted_at) + procfs.tick * (stat.started + 1)
+  if started_at - now > procfs.tick * 2 { none } else { started_at }
+}
+
+fn read_thread(pid: Tid, tid: Tid, booted_at: MonotonicTime?) -> Sample? {
   claim if succeeds and result is some(sample) { sample.id.tid == tid }
 
   stat = try read_stat(pid, tid)
@@ -62,6 +75,7 @@ fn read_thread(pid: Tid, tid: Tid) -> Sample? {
   status = try read_task_file(pid, tid, "status")
   Sample {
     id: ThreadId { tid, started: stat.started },
+    started_at: start_time(stat, booted_at, read_at),
     name: stat.name,
     mask: procfs.parse_mask(status) else fail malformed(tid, "status"),
     counters: procfs.parse_schedstat(schedstat) else fail malformed(tid, "schedstat"),
@@ -115,6 +129,7 @@ const max_listings = 20
 fn Process.read_threads(self, known: [Tid]) -> List<Sample> {
   claim if succeeds { result.all_distinct(sample => sample.id) }
 
+  booted_at = read_boot_time()
   var found = Map<Tid, Sample>(), missed = Set<Tid>()
   for _ in 0..max_listings {
     invariant every tid, sample in found { sample.id.tid == tid }
@@ -125,7 +140,7 @@ fn Process.read_threads(self, known: [Tid]) -> List<Sample> {
       invariant every each, sample in found { sample.id.tid == each }
 
       if found.has(tid) { continue }
-      if read_thread(@main_thread.tid, tid) is some(sample) { found[tid] = sample }
+      if read_thread(@main_thread.tid, tid, booted_at) is some(sample) { found[tid] = sample }
     }
 
     // One that's missed twice is a zombie, and this listing came after it had exited.

@@ -1,5 +1,6 @@
 // Reads a /proc that changes while it's being read. A scripted answer stands for what Linux said
 // a moment before the files on the fake disk became true.
+import sim
 import system { FakeDisk }
 import ./cpus { cpu_set }
 
@@ -86,4 +87,13 @@ test "a known thread is found even if the listing skips it" {
   process = Process.find(70)
   Fs.list.answer_next(:ok(["70"]))
   expect found_tids(process, known: [71]) == [70, 71]
+}
+
+test "a thread's start is worked out from the uptime, unless that's missing or too short" {
+  sim.set_max_delay(0ms)
+  (uptime, age) = each<(Str?, Duration?)>(("7.50 9.00", 2490ms), ("4.00 9.00", none), (none, none))
+  add_thread(70)
+  if uptime is some(text) { Fs.write_file("/proc/uptime", text) }
+  [sample] = Process.find(70).read_threads([]) else panic("one thread")
+  expect sample.started_at.map(time => sample.read_at - time) == age
 }

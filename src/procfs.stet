@@ -1,4 +1,5 @@
-// Parses /proc/stat, /proc/PID/stat and the files in /proc/PID/task/TID, which proc(5) describes.
+// Parses /proc/stat, /proc/uptime, /proc/PID/stat and the files in /proc/PID/task/TID, which
+// proc(5) describes.
 import ./cpus { Cpu, CpuSet }
 import ./scheduler { Counters }
 
@@ -40,6 +41,13 @@ pub fn parse_mask(status: [u8]) -> CpuSet? {
 pub fn parse_process_id(status: [u8]) -> Int? { (try status_field(status, "Tgid:")).to_int() }
 
 // /proc counts in hundredths of a second, whatever the kernel's own tick is.
+pub const tick = 10ms
+
+pub fn parse_uptime(contents: [u8]) -> Duration? {
+  (seconds, hundredths) = contents.cut(' ').0.cut('.')
+  1s * (try seconds.parse_digits(10)) + tick * try (try hundredths).parse_digits(10)
+}
+
 fn parse_ticks(field: [u8]) -> Size? {
   Size.of(try (try field.parse_digits(10)).checked_mul(10_000))
 }

@@ -21,6 +21,8 @@ test "a process's running time is its user and system times, without its childre
     == 7_310_000
 }
 
+expect parse_uptime("526.08 1800.77\n") == 526_080ms
+
 test "fields of the status file are found by their whole label" {
   status = "Name:\tTgid: 3\nTgid:\t95\nCpus_allowed:\tb\nCpus_allowed_list:\t0-1,3\n"
   expect parse_process_id(status) == 95
@@ -44,5 +46,9 @@ test "a file that's cut short is refused" {
 
 test "no contents make a parser panic" (contents: List<u8>) {
   _ = (parse_stat(contents), parse_schedstat(contents), parse_mask(contents))
-  _ = (parse_idle_times(concat(["cpu", contents])), parse_running_time(contents))
+  _ = (
+    parse_idle_times(concat(["cpu", contents])),
+    parse_running_time(contents),
+    parse_uptime(contents),
+  )
 }

@@ -13,6 +13,7 @@ pub data Counters { running: Size, queued: Size }
 
 pub data Sample {
   id: ThreadId,
+  started_at: MonotonicTime?,  // if Linux says
   name: Text,
   mask: CpuSet,  // the processors that it may run on
   counters: Counters,

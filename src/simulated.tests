@@ -190,6 +190,7 @@ pub FakeProcess is Scheduler {
     seen = @living.filter(thread => known.has(thread.id.tid) or not @unlisted.has(thread.id.tid))
     samples = seen.map(thread => Sample {
       id: thread.id,
+      started_at: @start_times[thread.id.started],
       name: thread.name,
       mask: thread.mask,
       counters: thread.counters,
