@@ -18,6 +18,7 @@
 11. An ignored thread's queueing never starts a trial, and never gets one kept.
 12. If my threads are already placed by the rules, with each processor's work within the headroom, no trial without `--protect` takes a processor's work past it.
 13. Unless I ignore `*`, no trial is started or kept on a window in which threads that exited ran for more than 20% of a processor.
+14. A release or the exit leaves alone any thread that corefit never moved, unless it could have inherited one of corefit's pins.
 
 ## Other rules
 - A placement pins every thread that isn't ignored to one processor, including idle threads and those that no rule names. A processor is a logical one, so two hyperthreads of a core count as apart.
@@ -50,6 +51,7 @@
 - A name that matches no thread is only a warning, since the thread may start later. Names longer than Linux's 15 bytes are refused, and one that's all digits is taken for an id.
 - A thread's original setting is the one that it had just before corefit moved it. If something else moves it while corefit holds it, it still gets that one back.
 - A thread that starts during the run inherits its creator's pin, and Linux doesn't say who that was. If its setting is one that an older thread has had since a second before the previous scan, it takes that thread's original, provided that the older one's setting was a pin that corefit gave it or that it inherited. Any other setting stands for itself. Among several, those with its own name count first, and their originals are joined. A new thread that pins itself to such a processor can't be told from one that inherited it.
+- A thread that starts more than two seconds after corefit has taken back its pins keeps its own setting, which counts as its original even if it was inherited. corefit has taken them back once an undo, a release or the restore leaves no placement in force, and no thread with a pin that corefit itself gave it. The next pin ends that. Without /proc/uptime, a thread counts as having started at the scan before the one that found it.
 - Child processes aren't restored.
 - A thread that calls exec takes the main thread's id, and with it that thread's settling time and any original that it's owed. If none is owed, a thread whose setting changes when no other known thread is left is given an original as a new one would be.
 - Linux moves one thread at a time, so two that trade places share a processor for a moment. A new thread shares its creator's until the next scan.

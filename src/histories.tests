@@ -6,7 +6,7 @@ import ./cpus { cpu_set }
 import ./referee { Referee, Terms }
 import ./roster { Roster }
 import ./rules { make_rules }
-import ./scheduler { Scheduler, Tid }
+import ./scheduler { Scheduler, ThreadId, Tid }
 import ./simulated { FakeProcess }
 import ./tuner { Event, Settings, Tuner }
 
@@ -102,8 +102,9 @@ fn play(happening: Happening) {
   }
 }
 
-// Ends with the restore, and expects every promise to have been kept.
-fn tune_through(terms: Terms, history: History) {
+// Ends with the restore, and expects every promise to have been kept. Returns the threads that kept
+// an inherited pin, by starting too long after corefit had taken its own back.
+fn tune_through(terms: Terms, history: History) -> List<ThreadId> {
   sim.set_max_delay(0ms)
   rules = make_rules(
     "{terms.allowed}",
@@ -139,6 +140,7 @@ fn tune_through(terms: Terms, history: History) {
   var referee = Referee.new(terms, scans[0].at)
   for at, scan in scans[..rounds] { referee.check_round(scan, events.get(at) else []) }
   expect Scheduler.living.map(thread => thread.mask) == referee.originals(scans[rounds])
+  referee.late_heirs
 }
 
 // Here nothing has to be inferred, so the answer doesn't depend on the referee's records.
@@ -162,7 +164,7 @@ test "if the process only ever uses one setting, every thread ends with it" (
     window: 1s,
   }
 
-  tune_through(terms, history.map(((happening, pause)) => {
+  late_heirs = tune_through(terms, history.map(((happening, pause)) => {
     match happening {
       :drift(pick, _) => (:drift(pick, setting), pause)
       :spawn_pinned(_, name) => (:spawn_pinned(setting, name), pause)
@@ -170,7 +172,12 @@ test "if the process only ever uses one setting, every thread ends with it" (
     }
   }))
 
-  expect Scheduler.living.all(thread => "{thread.mask}" == setting.text)
+  // A late heir can pass its pin to any later thread, or by an exec to an earlier one.
+  has_exec = history.any(((happening, _)) => happening is :exec(_))
+  for thread in Scheduler.living {
+    expect "{thread.mask}" == setting.text
+      or late_heirs.any(heir => heir.started <= thread.id.started or has_exec)
+  }
 }
 
 type RuleSet = List<(Name, Name)> where it.size <= 2
@@ -203,7 +210,7 @@ test "whatever the rules and the process's own settings, the promises hold" (
     window: window.time,
   }
 
-  tune_through(terms, history)
+  _ = tune_through(terms, history)
 
   // The harm, said without the referee: a thread that nobody else moved is left as it was found.
   // After an exec, its id may be another thread's.
@@ -242,7 +249,7 @@ test "the promises hold as threads become ignored, and stop being" (
     history.append([(happening, :window), (:rename(pick, name), :no_time)])
   }
 
-  tune_through(terms, history)
+  _ = tune_through(terms, history)
 }
 
 // The first trial fails, since all that it can do is crowd the threads onto one processor.
@@ -274,5 +281,5 @@ test "the promises hold as threads keep starting where a failed trial had its pi
     history.push((start, if pause == 0 { :window } else { :moment }))
   }
 
-  tune_through(terms, history)
+  _ = tune_through(terms, history)
 }

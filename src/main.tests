@@ -161,15 +161,27 @@ fn start_pinned_threads(first: Int, count: Int) {
   }
 }
 
-test "a restore that can't catch up with new threads says so" with scenarios {
+test "a restore only fails to catch up with new threads if one keeps its pin" with scenarios {
+  is_stuck = each(false, true)
+  stuck = """
+    corefit: while restoring: can't move thread 71 to 0-3: Operation not permitted
+    corefit: while restoring: new threads keep starting with corefit's pins
+
+    """
   with_process(() => {
     process = start_command("70 --cpus 2-3")
     wait(1.05s)
+    write_status(71, "2")
+    if is_stuck { Syscalls.refused = 71 }
     process.signal(:term)
-    start_pinned_threads(200, 120)
-    expect process.wait_for_exit(1s) == 1
-    expect process.stderr()
-      == "corefit: while restoring: new threads keep starting with corefit's pins\n"
+    for started in 1000..1400 {
+      write_thread(200, "helper", started: started)
+      write_status(200, "2")
+      wait(10ms)
+    }
+
+    expect (process.wait_for_exit(1s), process.stderr())
+      == if is_stuck { (1, stuck) } else { (0, "") }
   })
 }
 

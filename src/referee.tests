@@ -40,7 +40,11 @@ pub type Referee {
   now: MonotonicTime,
   records: Map<ThreadId, Record> = Map(),
   sightings: List<(MonotonicTime, Record)> = [],
-  queueing: Int = 0,  // since the scan before
+  taken_back_at: MonotonicTime? = none,
+  // those that keep a pin, as they started too long after that
+  pub late_heirs: List<ThreadId> = [],
+  is_placed: Bool = false,  // whether a placement was kept, and hasn't been given up
+  queueing: Int = 0,        // since the scan before
   ran: Size = 0,
   exited_running: Int = 0,  // since the scan before
   trial: Trial? = none,
@@ -80,7 +84,25 @@ fn Referee.has_settled(self, record: Record) -> Bool {
   @now - moved_at >= @terms.settle
 }
 
-fn Referee.inherited_original(self, sample: Sample) -> CpuSet {
+fn Referee.holds_pins(self) -> Bool {
+  @records.any(
+    (_, each) => each.moved_at is not none
+      and each.given == each.mask
+      and each.mask != each.original
+  )
+}
+
+fn Referee.inherited_original(edit self, sample: Sample) -> CpuSet {
+  traced = @traced_original(sample)
+  if @taken_back_at is some(time) and sample.started_at is some(start) and start - time > 2s {
+    if traced != sample.mask { @late_heirs.push(sample.id) }
+    return sample.mask
+  }
+
+  traced
+}
+
+fn Referee.traced_original(self, sample: Sample) -> CpuSet {
   alike = @sightings.map(((_, record)) => record).filter(record => record.mask == sample.mask)
   namesakes = alike.filter(record => record.name == sample.name)
   creators = if namesakes.is_empty() { alike } else { namesakes }
@@ -107,6 +129,7 @@ fn Referee.observe(edit self, scan: Scan) {
   expect elapsed <= @terms.window
   @now = scan.at
   for _, record in @records { @sightings.push((scan.at, record)) }
+  if @holds_pins() { @taken_back_at = none }
 
   var records = Map<ThreadId, Record>()
   survivors = scan.seen.count(sample => @records.has(sample.id))
@@ -147,6 +170,7 @@ fn Referee.observe(edit self, scan: Scan) {
   @exited_running = if elapsed == 0s { 0 } else { exited * 10_000 / elapsed.micros() }
   @sightings.retain(((seen_at, _)) => scan.at - seen_at <= 1s)
   for _, record in @records { @sightings.push((scan.at, record)) }
+  if @holds_pins() { @taken_back_at = none }
   if @trial is none and not @is_lawful() { @is_in_force = false }
 }
 
@@ -268,6 +292,7 @@ fn Referee.check_event(edit self, event: Event, changes: [MaskChange]) {
     :kept(before, after) => {
       @close_trial(before, after, shortfall: none)
       @is_in_force = @is_lawful()
+      @is_placed = true
     }
     :undone(before, after, shortfall, _) => {
       expect @is_lawful() or @are_originals(changes)
@@ -277,6 +302,10 @@ fn Referee.check_event(edit self, event: Event, changes: [MaskChange]) {
           or record.mask == record.original
       })
 
+      @is_placed = @is_placed
+        and @is_lawful()
+        and heeded(@records)
+          .all((_, record) => (record.before_trial else record.mask) == record.mask)
       @is_in_force = @is_in_force and @terms.allow(earlier)
       if @is_in_force {
         expect heeded(@records).values().map(record => record.mask)
@@ -290,7 +319,10 @@ fn Referee.check_event(edit self, event: Event, changes: [MaskChange]) {
       @is_in_force = true
     }
     :released(_) => { expect not @is_in_force and @are_originals(changes) }
-    :blocked(_) => { expect not @is_in_force }
+    :blocked(obstacle) => {
+      expect not @is_in_force
+      if obstacle is not :fixed_threads { @is_placed = false }
+    }
     :blocked_by_exits(running) => {
       expect running == @exited_running and running > 2000 and not @has_blamed_exits
       @has_blamed_exits = true
@@ -356,6 +388,10 @@ pub fn Referee.check_round(edit self, scan: Scan, events: [Event]) {
   }
 
   expect done == scan.changes.size
+  if ends_window and @trial is none and not @is_placed and not @holds_pins() {
+    @taken_back_at = @taken_back_at else scan.at
+  }
+
   @check_deadlines(could_repair)
 }
 

@@ -143,7 +143,7 @@ fn Roster.newcomer(self, sample: Sample) -> Thread {
     id: sample.id,
     name: sample.name,
     mask: sample.mask,
-    original: @lineage.original_of(sample),
+    original: @lineage.original_of(sample, @scanned_at),
     given: sample.mask,
     read_at: @scanned_at,
   }
@@ -164,7 +164,7 @@ fn Roster.after_own_change(self, thread: Thread, sample: Sample) -> Thread {
 // a sole survivor's new mask may be the caller's pin, and is traced as a newcomer's would be.
 fn Roster.sole_survivor(self, thread: Thread, sample: Sample) -> Thread {
   if thread.mask == sample.mask { return thread }
-  traced = @lineage.original_of(sample)
+  traced = @lineage.original_of(sample, @scanned_at)
   if traced == sample.mask { return thread }
   original = if thread.is_held() { thread.original } else { traced }
   Thread { ..thread, mask: sample.mask, original, given: sample.mask }
@@ -446,6 +446,7 @@ pub fn Roster.release(edit self) -> List<Move> {
     }
   }
 
+  @lineage.note_release(@everyone())
   moves
 }
 
@@ -517,10 +518,12 @@ fn Roster.restore_known(edit self, edit restored: Restored) {
 
   restore_each(edit @threads, edit restored)
   restore_each(edit @ignored, edit restored)  // These may have been pinned, or inherited a pin.
+  @lineage.note_release(@everyone())
 }
 
-// Only a process that keeps pinning its new threads where corefit did would need this many.
-const max_restore_passes = 50
+// These take over 3 seconds, by when new threads are no longer traced, unless one that can't be
+// restored is still passing on its pin.
+const max_restore_passes = 150
 
 // Gives every thread its original setting before corefit exits. A thread can pass its pin to a new
 // one until it's restored, so this goes on until a scan finds nothing more to do.

@@ -286,3 +286,17 @@ test "a pin that an exec brings to an ignored thread isn't taken for its own set
   expect roster.restore().errors.is_empty()
   expect Scheduler.masks() == "0-3"
 }
+
+test "a new thread is only traced for two seconds after a release, however long the window is" {
+  sim.set_max_delay(0ms)
+  (delay, mask) = each((2000ms, "0-3"), (2001ms, "1"))
+  var roster = two_trackers()
+  _ = roster.place(trackers_apart, [1, 2], is_trial: true)
+  scan_after(edit roster, 1s)
+  _ = roster.release()
+  _ = tasks.sleep(delay)
+  Scheduler.start(3, "helper", 0, mask: "1")
+  scan_after(edit roster, 30s)
+  _ = roster.release()
+  expect Scheduler.masks() == "0-3 0,2 {mask}"
+}

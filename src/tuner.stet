@@ -242,7 +242,9 @@ fn Tuner.judge_trial(edit self, edit roster: Roster, earlier: [Thread]) -> Event
   }
 
   @exempt = if shortfall is :lull { verdict.slowed_ids(earlier, roster.threads) } else { Set() }
-  moves = @undo_trial(edit roster) + roster.withdraw_ignored()
+
+  // A release comes last, so that it can tell whether all the pins have been taken back.
+  moves = roster.withdraw_ignored() + @undo_trial(edit roster)
   roster.close_trial()
   @back_off(queueing(@settings.rules, earlier), roster)
   :undone(before, after, shortfall, moves)

@@ -534,9 +534,9 @@ test "threads that pin themselves are left alone soon after an undo, and another
     },
   )
 
-  // The third job starts 2.05s after the undo.
+  // The first scan finds two jobs, and the third starts 2.05s after the undo.
   expect Scheduler.masks() == "1-3 ".repeat(6) + "1 ".repeat(8).trim_end()
-  expect story.count("released") == 2
+  expect story == "released 2"
   expect session.run_for(3s).starts_with("tried")
 }
 
@@ -558,4 +558,18 @@ test "threads that keep pinning themselves don't make the restore fail" {
 
   expect restored.errors.is_empty() and Clock.monotonic() - start < 2.1s
   expect Scheduler.masks().starts_with("1 1 ")
+}
+
+test "an ignored heir has a failed trial's pin until the exit, and its late heir keeps it" {
+  sim.set_max_delay(0ms)
+  for tid in 1..=2 { Scheduler.start(tid, "track", 60) }
+  var session = start_session(make_rules("1", ignore: ["audio"]))
+  expect session.run_for(1.5s) == "tried 2"
+  Scheduler.spawn(1, 3, "audio", 0)
+  expect session.run_for(4s) == "undone 2"
+  Scheduler.spawn(3, 4, "helper", 0)
+  expect session.run_for(2s) == ""
+  expect Scheduler.masks() == "0-3 0-3 1 1"
+  expect session.roster.restore().errors.is_empty()
+  expect Scheduler.masks() == "0-3 0-3 0-3 1"
 }
