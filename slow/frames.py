@@ -72,6 +72,11 @@ def job_runner(*commands):
         yield load
 
 
+# A job has its creator's name for a moment, so there may be several.
+def is_track_unpinned(load):
+    return {frozenset(mask) for mask in load.masks("track")} == {frozenset(range(4))}
+
+
 def test_busy_jobs_block_trials():
     with job_runner("jobs track 2 55") as load:
         for option in ("", "--protect job"):
@@ -89,7 +94,7 @@ def test_jobs_that_begin_during_a_trial_undo_it():
         wait_for(tool, "trial")
         load.tell("jobs track 2 55")
         assert ", but threads that exited" in wait_for(tool, "undone")
-        assert load.masks("track") == [{0, 1, 2, 3}]
+        assert is_track_unpinned(load)
         stop(tool)
 
 
@@ -99,7 +104,7 @@ def test_jobs_stop_no_trial_if_they_do_little_or_all_threads_are_ignored():
             with tuning(load, f"--cpus 0-3 --for 5s {options}") as tool:
                 wait_for(tool, "trial")
                 assert "] kept" in wait_for(tool, "") and load.masks("left") != load.masks("right")
-                assert not options or load.masks("track") == [{0, 1, 2, 3}]
+                assert not options or is_track_unpinned(load)
                 stop(tool)
 
 
