@@ -42,7 +42,8 @@ def test_light_threads_dont_bring_the_trackers_together():
                     while tool.poll() is None:
                         assert are_trackers_apart(load)
                         time.sleep(0.1)
-                    print(tool.stdout.read(), end="")
+                    output = tool.stdout.read()
+                    assert "track-" not in output, output
 
 
 def test_light_threads_dont_keep_the_trackers_together():

@@ -12,6 +12,7 @@ fn make_threads(rows: [(Str, Int, Str)]) -> List<Thread> {
       mask: cpus.cpu_set(mask),
       original: cpus.cpu_set("0-7"),
       usage: Usage { running: percent * 100 },
+      last_cpu: cpus.cpu_set(mask).members[0],
     }
   })
 }
@@ -558,11 +559,13 @@ fn measured_threads(rows: [(Str, Int, Int, Str)]) -> List<Thread> {
 }
 
 // The figures in the next three tests were measured on real threads.
-test "light threads that wake together don't bring two trackers together" {
+test "light threads that wake together don't get anything moved, if all the work fits" {
   (count, running, queued, held_up) = each((20, 1, 110, 5), (14, 10, 172, 143))
   trackers = [("track", 632, held_up, "1"), ("track", 634, 0, "2")]
   threads = measured_threads(trackers + List.filled(count, ("io", running, queued, "1")))
-  expect planned(make_rules("1-2", protect: [each("track", "nothing")]), threads)[..2] == [1, 2]
+  rules = make_rules("1-2", protect: [each("track", "nothing")])
+  settling: List<Int> = if each(false, true) { List.filled_by(count, at => at + 3) } else { [] }
+  expect planned(rules, threads, settling) == threads.map(thread => thread.last_cpu)
 }
 
 test "light threads that wake together don't keep two trackers together" {
