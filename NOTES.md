@@ -25,7 +25,7 @@
 - A process that hardly queues, or whose first trial fails, keeps its own settings, which needn't obey the rules. The rules bind the placements that corefit applies, and not the settings that it found.
 - If a kept placement stops obeying the rules, because a thread starts, is renamed or is moved by someone else, corefit repairs it. A repair is kept without a trial.
 - A thread's demand is its running time plus its queueing time, unless it's light. One that's runnable for a whole window and never runs counts as queued throughout.
-- A thread is light if it runs for less than a tenth of the time that it isn't queued. Its demand is just its running time, but its queueing still counts in every total.
+- A thread is light if it runs for less than a tenth of the time that it isn't queued. Its demand is just its running time, but its queueing still counts in every total. Another thread's queueing is only demand beyond the running time of the light threads that last ran on its processor.
 - A processor's work is its threads' running time and its outside load. If that's within the headroom, the processor is never relieved by taking any processor's work past it.
 - A trial only moves a placed thread to relieve a processor whose demand is past its headroom, and by at least 1% (or all the demand of a light thread that runs and queues for 1%), or to help a protected thread that queues at least 1% and whose company would fall by at least 5 points. If the demand doesn't fit, the overload is shared out, as far as protection allows.
 - A thread is protected while it matches a `--protect`. Its company is the other threads' demand on its processor, protected or not, and the outside load there.

@@ -1,5 +1,6 @@
 // Joins threads that belong together into groups, which are what the planner places.
 import graph
+import ./cpus { Cpu }
 import ./roster { Thread }
 import ./rules { Rule, Rules }
 import ./usage { Share }
@@ -55,6 +56,18 @@ pub fn Group.home(self, outside: [Share]) -> Slot? {
   Set.of(@homes).keys().min_by(home => (@moves_to(home), outside[home]))
 }
 
+// Each thread's demand, given the light threads that last ran on the same processor.
+pub fn demands(threads: [Thread]) -> List<Share> {
+  var light_running = Map<Cpu, Size>()
+  for thread in threads {
+    if thread.usage.is_light() {
+      light_running.get_or_insert(thread.last_cpu, 0) += thread.usage.running
+    }
+  }
+
+  threads.map(thread => thread.usage.demand(light_running.get(thread.last_cpu) else 0))
+}
+
 fn covered_by(rule: Rule, threads: [Thread]) -> List<Size> {
   var covered = List<Size>()
   for at, thread in threads {
@@ -77,13 +90,14 @@ pub fn form(rules: Rules, threads: [Thread], is_fixed: fn(Thread) -> Bool) -> Li
     for at in covered { _ = sets.union(covered[0], at) }
   }
 
+  needs = demands(threads)
   var groups = Map<Size, Group>()
   for at, thread in threads {
     edit group = groups.get_or_insert(sets.find(at), Group {})
     group.members.push(at)
     group.running += thread.usage.running
     group.runnable += thread.usage.runnable()
-    group.demand += max(thread.usage.demand(), 1)  // Even idle threads should spread out.
+    group.demand += max(needs[at], 1)  // Even idle threads should spread out.
     if thread.usage.runnable() == 0 { group.idle_count += 1 }
     if rules.protects(thread) {
       group.protected_count += 1

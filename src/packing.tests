@@ -337,13 +337,14 @@ fn protecting(take rules: Rules, is_protected: [Bool; 5]) -> Rules {
 
 // The first two aims, in the ticket's words. The outside loads are in percent.
 fn aims(rules: Rules, threads: [Thread], outside: [Int], placement: [Cpu]) -> (Int, Int) {
+  demands = groups.demands(threads)
   var totals = outside.map(percent => percent * 100)
-  for at, cpu in placement { totals[cpu] += threads[at].usage.demand() }
+  for at, cpu in placement { totals[cpu] += demands[at] }
   protected = [0, 1, 2, 3, 4].filter(at => rules.protects(threads[at]))
   exposed = Set.of(protected.map(at => placement[at])).keys()
   (
     exposed.sum(cpu => max(totals[cpu] - capacity, 0).pow(2)),
-    protected.sum(at => totals[placement[at]] - threads[at].usage.demand()),
+    protected.sum(at => totals[placement[at]] - demands[at]),
   )
 }
 
@@ -594,6 +595,16 @@ test "light threads leave a full processor before its tracker joins another" {
   trackers = [("track", 600, 400, "1"), ("track", 634, 0, "2")]
   threads = measured_threads(trackers + List.filled(20, ("io", 20, 300, "1")))
   expect planned(make_rules("1-2"), threads)[..2] == [1, 2]
+}
+
+test "a thread's queueing only counts beyond what light threads ran on its processor" {
+  rows = [
+    ("track", 600, 200, "1"),
+    ("io", 50, 100, "1"),
+    ("track", 600, 30, "2"),
+    ("io", 70, 0, "2"),
+  ]
+  expect groups.demands(measured_threads(rows)) == [7500, 500, 6000, 700]
 }
 
 test "threads that never sleep are shared out, though each runs little" {

@@ -71,8 +71,8 @@ pub fn without_headroom(settings: Settings, roster: Roster, placement: [Cpu]) ->
   allowed = settings.rules.allowed
   var loads = Map<Cpu, Int>()
   for slot, load in roster.outside.on(allowed) { loads[allowed.members[slot]] = load }
-  for at, cpu in placement {
-    loads.get_or_insert(cpu, 0) += roster.threads[at].usage.demand()
+  for at, demand in groups.demands(roster.threads) {
+    loads.get_or_insert(placement[at], 0) += demand
   }
 
   List.filled_by(placement.size, at => Size(at)).filter(at => {

@@ -13,12 +13,13 @@ pub fn Usage.runnable(self) -> Share { @running + @queued }
 
 // A light thread runs for less than a tenth of the time that it isn't queued. So one that only runs
 // little because it's crowded out isn't light.
-fn Usage.is_light(self) -> Bool { @running * 10 < whole_cpu - @queued }
+pub fn Usage.is_light(self) -> Bool { @running * 10 < whole_cpu - @queued }
 
 // Running time alone would understate the need of a thread that has to share its processor. But
-// light threads that wake together all wait at once, which adds up to far more than they need.
-pub fn Usage.demand(self) -> Share {
-  if @is_light() { @running } else { @runnable() }
+// light threads that wake together all wait at once, which adds up to far more than they need. And
+// the time that they run beside another thread is their demand, so it isn't that one's too.
+pub fn Usage.demand(self, light_running: Size = 0) -> Share {
+  if @is_light() { @running } else { @runnable() - min(@queued, light_running) }
 }
 
 pub data Reading { counters: Counters, is_runnable: Bool }
