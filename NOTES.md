@@ -1,8 +1,7 @@
 # Notes
 
 ## Open questions about the spec
-1. Should an ignored thread get its original setting back at exit, if corefit pinned it before it was ignored, or it inherited a pin? The ticket says that corefit never changes its setting, but rule 5 outranks that, so it does. One that corefit moved gets it even if it has since chosen another.
-2. Should a failed trial be undone for a thread that it moved, and that has since become ignored? I took it that rule 4 outranks the ticket here too, and that an undo isn't one of rule 10's moves. If the thread still has the trial's pin, it gets its original setting, and not an earlier pin.
+1. Should a thread that pins itself keep its setting if it starts during a later trial, on one of that trial's processors, or within two seconds of its undo? It can't be told from one that inherited the pin, so I took the two seconds to count from the latest time that corefit took back its pins. Such a thread still loses its setting.
 
 ## Rules that must always hold
 1. Threads that I asked to keep apart are never placed on one processor, and threads that I asked to keep together are never placed on two.
@@ -36,7 +35,9 @@
 - An idle thread isn't moved to lessen a protected thread's company. An unprotected one that has to move anyway goes where there are fewest protected threads.
 - A thread is ignored while it matches an `--ignore`, and no `--apart`, `--together` or `--protect`. That goes by its name at the last scan, for the whole of the window that the scan ended.
 - An ignored thread may have any setting, and never causes a repair. Its running time is outside load, and its queueing is in no total. In a verdict, a thread that has become ignored counts as one that exited, and one that's no longer ignored as one that has just started.
-- An ignored thread that has a pin of corefit's keeps it until the exit, even through a release, unless it's from a trial that's undone. If it only inherited the pin, and then chooses another setting, that becomes its original.
+- An ignored thread that has a pin of corefit's keeps it until the exit, even through a release, and then gets its original setting. One that corefit moved gets that even if it has since chosen another.
+- If a failed trial moved a thread that has since become ignored, and it still has that pin, the undo gives it its original setting, and not an earlier pin. That isn't one of rule 10's moves.
+- An ignored thread that only inherited a pin may keep it until the exit, even if it's a failed trial's. If it chooses another setting, that becomes its original.
 - A thread that's no longer ignored is placed like any other. Being ignored for a while doesn't cut its settling time short.
 - Outside load counts against the headroom, as load that can't be moved, wherever corefit chooses a processor: in a dry run, a trial, a repair or an undo that has to be amended. Unless it's protected, an idle thread isn't moved just to escape it, and nor is a group of them.
 - A thread has gone quiet if it exited during the trial, or if its running share in the window that's judged is less than half of its share in the window before the trial. For the verdict, its earlier queueing counts as no more than its later queueing, which is 0 if it exited. Reports still give the measured totals, and a trial that only this undoes is a failed trial like any other.
