@@ -127,7 +127,7 @@ It's an estimate: the time that the processor wasn't idle, less the running time
 **Proved:**
 - **The rules.** A thread is only ever given its original setting, or its processor in a placement that obeys `--apart`, `--together` and `--cpus`. A placement covers every thread that isn't ignored. Each one is checked before any thread moves, and the check is proved right.
 - **Settling.** Until the restore at exit, no thread moves within `--settle` of its last move, except back from a failed trial. That too is checked on every placement.
-- **Verdicts.** A trial is judged after one window, or at most two if it seems to have helped, unless the run ends first. It's kept just if the measured queueing has fallen as described above, and the rule for short-lived threads allows it. So one in which a protected thread's queueing rose by more than 2 points isn't kept, unless protected queueing fell by a tenth and by 1 point. That doesn't show that the trial caused the fall: a quiet thread's own fall is discounted, but not that of the threads that queued behind it. After a trial whose line ends with ", but demand fell", just the threads that ran less than half as much in it are exempt from that, and only for the next verdict. Which ending a line gets is only tested.
+- **Verdicts.** A trial is judged after one window, or at most two if it seems to have helped, unless the run ends first. It's kept just if the measured queueing has fallen as described above, and the rule for short-lived threads allows it. So one in which a protected thread's queueing rose by more than 2 points isn't kept, unless protected queueing fell by a tenth and by 1 point. That doesn't show that the trial caused the fall: a quiet thread's own fall is discounted, but not that of the threads that queued behind it. After a trial whose line ends with ", but demand fell", just the threads that ran less than half as much in it are exempt from the discount, and only for the next verdict. Which ending a line gets is only tested.
 - **Short-lived threads.** Unless `*` is ignored, no trial is started or kept on a window in which the running time of threads that exited was measured at more than 20%. Measuring it is only tested.
 - **Undoing.** Each thread that a failed trial moved goes back to where it was or to its original setting, or else the run ends with an error. The exception is an ignored thread that has since changed its own setting. If a kept placement was in force and still obeys the rules, the threads that aren't ignored go back to just that. This doesn't cover a thread that started during the trial and inherited its pin. The wait that a failed trial sets is at most 32 times the first.
 - **Restoring.** The settings found at the start are recorded as the originals. A thread's original doesn't change while it's away from it, unless it's an ignored one that corefit never moved, and that has changed its own setting. However the tuning ends, short of a crash or a kill, the restore is run. The exit code is then only 0 if a scan after the last move found no thread that's still owed its original.
