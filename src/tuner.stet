@@ -110,6 +110,13 @@ fn Tuner.start_trial(edit self, edit roster: Roster) -> Event? {
 
   placement = propose(@settings, roster)
   moves = roster.place(@settings.rules, placement, is_trial: true)
+
+  // Without this step, the claim takes a long search.
+  prove every at, thread in roster.threads {
+    was = (old roster.threads)[at]
+    thread.mask == was.mask or thread.before_trial == was.mask
+  }
+
   if moves.is_empty() { return none }
   @has_blamed_exits = false
   @open_trial = roster.threads
