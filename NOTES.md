@@ -1,23 +1,16 @@
 # Notes
 
-## Open questions about the spec
-1. Should a thread that pins itself keep its setting if it starts during a later trial, on one of that trial's processors, or within two seconds of its undo? It can't be told from one that inherited the pin, so I took the two seconds to count from the latest time that corefit took back its pins. Such a thread still loses its setting.
-
 ## Rules that must always hold
 1. Threads that I asked to keep apart are never placed on one processor, and threads that I asked to keep together are never placed on two.
 2. No thread is placed on a processor that I didn't allow.
 3. A thread that has moved stays put for its settling time, unless its trial is undone or corefit exits.
-4. A trial is only kept if protected queueing fell by a tenth and by 1 point, or if the total fell by a tenth and no protected thread's queueing rose by more than 2 points. Neither gives credit for threads that went quiet. Any other is undone.
+4. A trial is only kept if protected queueing fell by a tenth and by 1 point, or if the total fell by a tenth and no protected thread's queueing rose by more than 2 points. Any other is undone. Neither fall gives credit for threads that went quiet. But if only a lull undid the last trial, the threads that slowed in it don't count as quiet in this one, unless they exit or become ignored.
 5. When corefit exits normally, which includes SIGINT, SIGTERM, SIGHUP, SIGQUIT, SIGUSR1, SIGUSR2 and SIGXCPU, every surviving thread has its original setting back.
 6. No thread of another process is touched.
-7. Moving away from outside load never breaks my rules or a thread's settling time, and touches no other process. It's an ordinary trial.
-8. A trial in which a protected thread's queueing rose by more than 2 points is undone, unless protected queueing as a whole fell by a tenth and by 1 point.
-9. Protection never breaks my rules or a thread's settling time.
-10. No trial or repair moves a thread that I told corefit to ignore.
-11. An ignored thread's queueing never starts a trial, and never gets one kept.
-12. If my threads are already placed by the rules, with each processor's work within the headroom, no trial without `--protect` takes a processor's work past it.
-13. Unless I ignore `*`, no trial is started or kept on a window in which threads that exited ran for more than 20% of a processor.
-14. A release or the exit leaves alone any thread that corefit never moved, unless it could have inherited one of corefit's pins.
+7. No trial or repair moves a thread that I told corefit to ignore, and its queueing never starts a trial or gets one kept.
+8. If my threads are already placed by the rules, with each processor's work within the headroom, no trial without `--protect` takes a processor's work past it.
+9. Unless I ignore `*`, no trial is started or kept on a window in which threads that exited ran for more than 20% of a processor.
+10. A release or the exit leaves alone any thread that corefit never moved, unless it could have inherited one of corefit's pins.
 
 ## Other rules
 - A placement pins every thread that isn't ignored to one processor, including idle threads and those that no rule names. A processor is a logical one, so two hyperthreads of a core count as apart.
@@ -36,7 +29,7 @@
 - A thread is ignored while it matches an `--ignore`, and no `--apart`, `--together` or `--protect`. That goes by its name at the last scan, for the whole of the window that the scan ended.
 - An ignored thread may have any setting, and never causes a repair. Its running time is outside load, and its queueing is in no total. In a verdict, a thread that has become ignored counts as one that exited, and one that's no longer ignored as one that has just started.
 - An ignored thread that has a pin of corefit's keeps it until the exit, even through a release, and then gets its original setting. One that corefit moved gets that even if it has since chosen another.
-- If a failed trial moved a thread that has since become ignored, and it still has that pin, the undo gives it its original setting, and not an earlier pin. That isn't one of rule 10's moves.
+- If a failed trial moved a thread that has since become ignored, and it still has that pin, the undo gives it its original setting, and not an earlier pin. That isn't one of rule 7's moves.
 - An ignored thread that only inherited a pin may keep it until the exit, even if it's a failed trial's. If it chooses another setting, that becomes its original.
 - A thread that's no longer ignored is placed like any other. Being ignored for a while doesn't cut its settling time short.
 - Outside load counts against the headroom, as load that can't be moved, wherever corefit chooses a processor: in a dry run, a trial, a repair or an undo that has to be amended. Unless it's protected, an idle thread isn't moved just to escape it, and nor is a group of them.
@@ -52,7 +45,7 @@
 - A name that matches no thread is only a warning, since the thread may start later. Names longer than Linux's 15 bytes are refused, and one that's all digits is taken for an id.
 - A thread's original setting is the one that it had just before corefit moved it. If something else moves it while corefit holds it, it still gets that one back.
 - A thread that starts during the run inherits its creator's pin, and Linux doesn't say who that was. If its setting is one that an older thread has had since a second before the previous scan, it takes that thread's original, provided that the older one's setting was a pin that corefit gave it or that it inherited. Any other setting stands for itself. Among several, those with its own name count first, and their originals are joined. A new thread that pins itself to such a processor can't be told from one that inherited it.
-- A thread that starts more than two seconds after corefit has taken back its pins keeps its own setting, which counts as its original even if it was inherited. corefit has taken them back once an undo, a release or the restore leaves no placement in force, and no thread with a pin that corefit itself gave it. The next pin ends that. Without /proc/uptime, a thread counts as having started at the scan before the one that found it.
+- A thread that starts more than two seconds after corefit has taken back its pins keeps its own setting, which counts as its original even if it was inherited. corefit has taken them back once an undo, a release or the restore leaves no placement in force, and no thread with a pin that corefit itself gave it. The next pin ends that, so each trial opens the two seconds again. Without /proc/uptime, a thread counts as having started at the scan before the one that found it.
 - Child processes aren't restored.
 - A thread that calls exec takes the main thread's id, and with it that thread's settling time and any original that it's owed. If none is owed, a thread whose setting changes when no other known thread is left is given an original as a new one would be.
 - Linux moves one thread at a time, so two that trade places share a processor for a moment. A new thread shares its creator's until the next scan.

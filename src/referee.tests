@@ -182,7 +182,7 @@ fn Referee.follow(edit self, changes: [MaskChange], event: Event) {
       and (change.to == earlier or change.to == record.original)
     expect @has_settled(record) or (event is :undone(_, _, _, _) and goes_back)
 
-    // Rule 10: an ignored thread is only moved by an undo, and then to its original.
+    // Rule 7: an ignored thread is only moved by an undo, and then to its original.
     if record.is_ignored {
       expect event is :undone(_, _, _, _) and goes_back and change.to == record.original
     }
@@ -259,7 +259,7 @@ fn expected_shortfall(outcomes: [Outcome]) -> Shortfall? {
   if has_earned_keeping(as_measured) { :lull } else { :too_little_gain }
 }
 
-// Rules 4 and 8: a trial is kept, and so has no shortfall, just if it has earned that.
+// Rule 4: a trial is kept, and so has no shortfall, just if it has earned that.
 fn Referee.close_trial(edit self, before: Queueing, after: Queueing, shortfall: Shortfall?) {
   trial = @trial.take() else panic("no trial was open")
   outcomes = @outcomes(trial)
@@ -284,8 +284,8 @@ fn Referee.check_event(edit self, event: Event, changes: [MaskChange]) {
   match event {
     :tried(before, _) => {
       expect @trial is none and @is_lawful()
-      expect before.total == @queueing and @queueing >= 100  // Rule 11.
-      expect @exited_running <= 2000                         // Rule 13.
+      expect before.total == @queueing and @queueing >= 100  // Rule 7.
+      expect @exited_running <= 2000                         // Rule 9.
       @has_blamed_exits = false
       @trial = Trial { began: @now, queueing: @queueing, records: @records }
     }
