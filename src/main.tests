@@ -1,75 +1,34 @@
 // These tests run the real main on a simulated machine, whose /proc holds ordinary files.
-import glue
 import sim
 import unix { SignalKind }
 import server/scenarios {
   CommandResult, HostProcess, main_host, run_command, start_command, wait, write_file,
 }
-import ./scheduler { Counters, Scheduler }
-import ./simulated { FakeProcess }
-
-// It can't write to the simulated /proc, so a test that goes on after a move does that itself.
-shared type FakeSyscalls { refused: Int? = none }
-
-FakeSyscalls is Syscalls {
-  fn set_affinity(self, tid: Int, _cpus: [Int]) fails glue.LibraryError {
-    if @refused == tid {
-      fail glue.LibraryError { message: "Operation not permitted" }
-    }
-  }
-
-  fn lock_process(self, _pid: Int) -> Bool fails glue.LibraryError { true }
+import ./machine {
+  FakeSyscalls, affinity_calls, masks_after, remove_from_proc, start_tuning, tick, write_idle_times,
+  write_status, write_thread,
 }
+import ./scheduler { Scheduler }
+import ./simulated { FakeProcess }
 
 with Syscalls = FakeSyscalls {}, Scheduler = FakeProcess.new()
 
-// A thread in state R whose counters stand still is starved, and so is queued all of the time.
-fn write_thread(tid: Int, name: Str, state: Str = "R", started: Int = 500, cpu: Int = 0) {
-  folder = "/proc/70/task/{tid}"
-  fields = "{state} {"0 ".repeat(18)}{started} {"0 ".repeat(16)}{cpu} 0"
-  write_file("{folder}/stat", "{tid} ({name}) {fields}\n")
-  write_file("{folder}/schedstat", "1000 1000 1\n")
-  write_status(tid, "0-3")
-}
-
-fn write_status(tid: Int, mask: Str, process: Int = 70) {
-  groups = "1000 ".repeat(900)  // This makes the file larger than the first buffer.
-  write_file(
-    "/proc/70/task/{tid}/status",
-    "Tgid:\t{process}\nGroups:\t{groups}\nCpus_allowed_list:\t{mask}\n",
-  )
-}
-
-fn write_idle_times(micros: [Int]) {
-  var contents = ""
-  for cpu, idle in micros { contents.add("cpu{cpu} 0 0 0 {idle / 10_000} 0 0 0 0 0 0\n") }
-  write_file("/proc/stat", contents)
-}
-
-// A third of the process's running time is in the kernel.
-fn write_process_time(micros: Int) {
-  ticks = micros / 10_000
-  times = "{ticks - ticks / 3} {ticks / 3}"
-  write_file(
-    "/proc/70/stat",
-    "70 (main) S {"0 ".repeat(10)}{times} {"0 ".repeat(6)}500 {"0 ".repeat(17)}\n",
-  )
+pub fn on_machine(scene: fn()) {
+  scenarios.run(main, autostart: false, () => {
+    write_file("/sys/devices/system/cpu/online", "0-3\n")
+    scene()
+  })
 }
 
 // The main thread has exited, and two trackers carry on. Other work keeps every processor busy.
 fn with_process(scene: fn()) {
-  scenarios.run(main, autostart: false, () => {
-    write_file("/sys/devices/system/cpu/online", "0-3\n")
+  on_machine(() => {
     write_idle_times([0, 0, 0, 0])
     write_thread(70, "main", state: "Z")
     write_thread(71, "track-left")
     write_thread(100, "track-right")
     scene()
   })
-}
-
-fn affinity_calls() -> Text {
-  Syscalls.set_affinity.calls.map(call => "{call.args.tid} {call.args.cpus}").join("; ")
 }
 
 fn refusal(message: Str) -> CommandResult {
@@ -108,7 +67,7 @@ test "the tuning warns once if the load can't be read, and carries on" with scen
   with_process(() => {
     process = start_command("70 --cpus 2-3 --for 10s")
     wait(readable_for)
-    main_host().run_function(() => io.remove("/proc/stat") catch e { panic("{e}") })
+    remove_from_proc("/proc/stat")
     wait(1.5s)
     warning =
       "corefit: warning: outside load counts as 0: can't read /proc/stat: no such file or folder\n"
@@ -244,7 +203,7 @@ test "an id that has changed hands since the last scan is left alone" with scena
       write_thread(100, "newcomer", started: 900)
     } else {
       // An id that another process has taken is missing from this one's folder.
-      main_host().run_function(() => io.remove_tree("/proc/70/task/100") catch e { panic("{e}") })
+      remove_from_proc("/proc/70/task/100")
     }
 
     expect process.wait_for_exit(2s) == 1
@@ -292,7 +251,6 @@ fn write_counters(tid: Int, windows: [Shares]) {
 // Each thread is given as its shares before a trial, and during it unless it exits.
 fn verdict_on(threads: [(Shares, Shares?)]) -> Text {
   sim.set_max_delay(0ms)
-  write_file("/sys/devices/system/cpu/online", "0-3\n")
   for at in 0..threads.size { write_thread(70 + at, "track", state: "S") }
   for at in 0..threads.size { write_counters(70 + at, []) }
   process = start_command("70 --cpus 2-3")
@@ -317,13 +275,13 @@ test "a trial gets no credit for a thread that exits" with scenarios {
     (37, "undone: queueing went from 90.0% to 37.0%, but demand fell"),
   )
 
-  scenarios.run(main, autostart: false, () => {
+  on_machine(() => {
     expect verdict_on([((40, 40), (40, queued)), ((40, 50), none)]) == verdict
   })
 }
 
 test "a quiet thread's rise in queueing still counts against a trial" with scenarios {
-  scenarios.run(main, autostart: false, () => {
+  on_machine(() => {
     expect verdict_on([((40, 40), (40, 0)), ((40, 50), (0, 100))])
       == "undone: queueing went from 90.0% to 100.0%"
   })
@@ -335,16 +293,13 @@ test "a thread has gone quiet if it runs less than half as much" with scenarios 
     (19, "undone: queueing went from 50.0% to 10.0%, but demand fell"),
   )
 
-  scenarios.run(main, autostart: false, () => {
-    expect verdict_on([((40, 50), (running, 10))]) == verdict
-  })
+  on_machine(() => { expect verdict_on([((40, 50), (running, 10))]) == verdict })
 }
 
 // Before each of two trials, a and b each run 50% and queue 30%. Returns the second verdict, given
 // their shares in each trial. In the second, a may exit.
 fn second_verdict(first: [Shares; 2], a: Shares?, b: Shares) -> Text {
   sim.set_max_delay(0ms)
-  write_file("/sys/devices/system/cpu/online", "0-3\n")
   windows = [[(50, 30), first[0], (50, 30), a else (0, 0)], [(50, 30), first[1], (50, 30), b]]
   for at, name in ["a", "b"] {
     write_thread(70 + at, name, state: "S")
@@ -371,57 +326,14 @@ test "only threads that a lull was blamed on aren't quiet in the next trial" wit
     (50, (10, 0), (10, 30), lull),  // Here the first trial would have failed anyway.
   )
 
-  scenarios.run(main, autostart: false, () => {
+  on_machine(() => {
     expect second_verdict([(10, 10), (50, b_queued_in_first)], a, b) == verdict
   })
 }
 
-// What follows runs main on a FakeProcess, whose queueing depends on where its threads are put.
-// main can't see that fake, so the scene carries moves to it, and writes its state to /proc.
-
-const tick = 100ms
-
-fn write_living_threads() {
-  for sample in scheduler.scan([]) {
-    tid = sample.id.tid
-    Counters { running, queued } = sample.counters
-    write_thread(tid, sample.name, state: "S", cpu: sample.last_cpu)
-    write_file("/proc/70/task/{tid}/schedstat", "{running * 1000} {queued * 1000} 1\n")
-    write_status(tid, "{sample.mask}")
-  }
-
-  write_process_time(Scheduler.ran)
-  write_idle_times(scheduler.idle_times().by_cpu.values().map(idle => Int(idle)))
-}
-
-fn start_tuning(options: Str) -> HostProcess {
-  sim.set_max_delay(0ms)
-  write_file("/sys/devices/system/cpu/online", "0-3\n")
-  write_living_threads()
-  process = start_command("70 {options}")
-  wait(1ms)
-  process
-}
-
-// Returns the threads' masks at the end. corefit scans on a tick, so /proc is written a millisecond
-// before each one, and any moves are made a millisecond after it.
-fn masks_after(time: Duration) -> Text {
-  for _ in 0..time.ms() / tick.ms() {
-    done = Syscalls.set_affinity.calls.size
-    wait(tick - 2ms)
-    write_living_threads()
-    wait(2ms)
-    for call in Syscalls.set_affinity.calls[done..] {
-      Scheduler.pin(call.args.tid, call.args.cpus.map(cpu => "{cpu}").join(","))
-    }
-  }
-
-  Scheduler.masks()
-}
-
 test "a thread stays put for the time that --settle gives, and no longer" with scenarios {
   (option, settle) = each(("", 10s), ("--settle 5s", 5s), ("--settle 14s", 14s))
-  scenarios.run(main, autostart: false, () => {
+  on_machine(() => {
     Scheduler.start(70, "track-left", 60)
     Scheduler.start(71, "track-right", 60)
     Scheduler.start(72, "log", 5)
@@ -447,7 +359,7 @@ test "a thread only moves off a processor that's past its --headroom" with scena
     ("--headroom 0", 49, "1 1 2 2"),
   )
 
-  scenarios.run(main, autostart: false, () => {
+  on_machine(() => {
     Scheduler.start(70, "left", percent, mask: "1")
     Scheduler.start(71, "right", percent, mask: "1")
 
@@ -468,7 +380,7 @@ test "no trial starts while queueing is below --tolerate" with scenarios {
     ("--tolerate 17", 60, "2 1"),
   )
 
-  scenarios.run(main, autostart: false, () => {
+  on_machine(() => {
     Scheduler.start(70, "left", percent, mask: "1")
     Scheduler.start(71, "right", percent, mask: "1")
     _ = start_tuning("--cpus 1-2 {option}")
@@ -477,7 +389,7 @@ test "no trial starts while queueing is below --tolerate" with scenarios {
 }
 
 test "--window times a trial, and --for ends the run" with scenarios {
-  scenarios.run(main, autostart: false, () => {
+  on_machine(() => {
     Scheduler.start(70, "left", 60, mask: "0-1")
     Scheduler.start(71, "right", 60, mask: "0,3")
     Scheduler.set_outside_load(2, 200)
@@ -492,7 +404,7 @@ test "--window times a trial, and --for ends the run" with scenarios {
 }
 
 test "a worse placement is undone, though demand fell during its trial" with scenarios {
-  scenarios.run(main, autostart: false, () => {
+  on_machine(() => {
     Scheduler.start(70, "track-left", 63, mask: "1")
     Scheduler.start(71, "track-right", 63, mask: "2")
     for tid in 72..=74 { Scheduler.start(tid, "mapping", 50, mask: "3") }
@@ -505,7 +417,7 @@ test "a worse placement is undone, though demand fell during its trial" with sce
 }
 
 test "the process's own work isn't outside load" with scenarios {
-  scenarios.run(main, autostart: false, () => {
+  on_machine(() => {
     Scheduler.start(70, "track-left", 63, mask: "1")
     Scheduler.start(71, "track-right", 63, mask: "2")
     process = start_tuning("--cpus 1-3 --dry-run")
@@ -523,7 +435,7 @@ test "the process's own work isn't outside load" with scenarios {
 }
 
 test "a dry run plans around a renderer" with scenarios {
-  scenarios.run(main, autostart: false, () => {
+  on_machine(() => {
     Scheduler.start(70, "track-left", 63, mask: "0")
     Scheduler.start(71, "track-right", 63, mask: "0")
     Scheduler.set_outside_load(1, 100)
@@ -569,7 +481,7 @@ fn start_headset(mapping_cpus: [Str]) {
 
 test "a dry run marks the protected threads, and warns of each that has no headroom"
     with scenarios {
-  scenarios.run(main, autostart: false, () => {
+  on_machine(() => {
     start_headset(["3", "3", "3", "3"])
     process = start_tuning("--cpus 1 --protect track-* --dry-run")
     expect masks_after(1s) == "3 1 2 3 3 3 3"
@@ -596,7 +508,7 @@ test "a dry run marks the protected threads, and warns of each that has no headr
 
 test "with --protect, the reports give the protected threads' queueing too" with scenarios {
   (protect, queued) = each(("left", "10.0%"), ("trak-*", "0.0%"))
-  scenarios.run(main, autostart: false, () => {
+  on_machine(() => {
     Scheduler.start(70, "left", 60, mask: "1")
     Scheduler.start(71, "right", 60, mask: "1")
     process = start_tuning("--cpus 1-2 --protect {protect}")
@@ -621,7 +533,6 @@ fn write_queued(tid: Int, tenths: Int) {
 
 fn protected_verdict_on(protect: Str, threads: [Queued]) -> Text {
   sim.set_max_delay(0ms)
-  write_file("/sys/devices/system/cpu/online", "0-3\n")
   for (tid, name, before, _) in threads {
     if before is none { continue }
     write_thread(tid, name, state: "S")
@@ -654,7 +565,7 @@ test "a trial is kept if it helps the protected threads, or helps in all and hur
     (0, 50, 900, "kept", "95.0%, protected from 10.0% to 5.0%"),
   )
 
-  scenarios.run(main, autostart: false, () => {
+  on_machine(() => {
     line = protected_verdict_on("track-left,imu", [
       (70, "map-a", 450, rest / 2),
       (71, "map-b", 450, rest / 2),
@@ -667,7 +578,7 @@ test "a trial is kept if it helps the protected threads, or helps in all and hur
 }
 
 test "a fall in protected queueing of less than 1 point doesn't keep a trial" with scenarios {
-  scenarios.run(main, autostart: false, () => {
+  on_machine(() => {
     expect protected_verdict_on("track-*", [(70, "map", 700, 700), (411, "track-left", 9, 0)])
       == "undone: queueing went from 70.9% to 70.0%, protected from 0.9% to 0.0%"
   })
@@ -675,14 +586,14 @@ test "a fall in protected queueing of less than 1 point doesn't keep a trial" wi
 
 test "a trial gets no credit for a protected thread that exits" with scenarios {
   (rest, total) = each((700, "70.0%"), (990, "99.0%"))
-  scenarios.run(main, autostart: false, () => {
+  on_machine(() => {
     expect protected_verdict_on("track-*", [(70, "map", 700, rest), (411, "track-left", 300, none)])
       == "undone: queueing went from 100.0% to {total}, protected from 30.0% to 0.0%, but demand fell"
   })
 }
 
 test "a protected thread that starts during a trial queued 0 before it" with scenarios {
-  scenarios.run(main, autostart: false, () => {
+  on_machine(() => {
     line = protected_verdict_on("track-*", [
       (70, "map", 700, 200),
       (411, "track-left", 0, 0),
@@ -698,7 +609,7 @@ test "a protected thread that starts during a trial queued 0 before it" with sce
 test "mapping threads are only moved onto the trackers' processors if those aren't protected"
     with scenarios {
   (option, masks) = each(("", "3 1 2 1 2 3 3"), ("--protect track-*", "3 1 2 3 3 3 3"))
-  scenarios.run(main, autostart: false, () => {
+  on_machine(() => {
     start_headset(["3", "3", "3", "3"])
     process = start_tuning("--cpus 1-3 --apart track-* {option}")
     expect masks_after(10s) == masks
@@ -708,7 +619,7 @@ test "mapping threads are only moved onto the trackers' processors if those aren
 }
 
 test "a dry run leaves protected threads their own processors, with no warning" with scenarios {
-  scenarios.run(main, autostart: false, () => {
+  on_machine(() => {
     start_headset(["3", "3", "3", "3"])
     process = start_tuning("--cpus 1-3 --apart track-* --protect track-* --dry-run")
     expect masks_after(1s) == "3 1 2 3 3 3 3"
@@ -732,7 +643,7 @@ test "a dry run leaves protected threads their own processors, with no warning" 
 
 test "mapping threads leave the trackers, though the total rises, and so does a new one"
     with scenarios {
-  scenarios.run(main, autostart: false, () => {
+  on_machine(() => {
     start_headset(["1", "2", "3", "3"])
     process = start_tuning("--cpus 1-3 --apart track-* --protect track-* --for 30s")
     expect masks_after(4.2s) == "3 1 2 3 3 3 3"
@@ -763,8 +674,7 @@ test "a protected thread that queues within the headroom gets a trial, if --tole
     ("--protect track-left --tolerate 9", ""),
   )
 
-  scenarios.run(main, autostart: false, () => {
-    write_file("/sys/devices/system/cpu/online", "0-3\n")
+  on_machine(() => {
     for at, name in ["main", "track-left", "log"] {
       write_thread(70 + at, name, state: "S")
       write_status(70 + at, "1")
@@ -791,7 +701,7 @@ fn start_headset_with_audio(audio_cpu: Str = "0") {
 const ignoring_audio = "--cpus 1-2 --apart track-* --ignore audio"
 
 test "an ignored thread is watched, but no trial moves it" with scenarios {
-  scenarios.run(main, autostart: false, () => {
+  on_machine(() => {
     start_headset_with_audio()
     process = start_tuning("{ignoring_audio} --for 30s")
     expect masks_after(29.9s) == "1 1 0 2"
@@ -819,7 +729,7 @@ test "a thread is placed if no --ignore matches it, or another option does" with
     ("--ignore audio --together aud*", ""),
   )
 
-  scenarios.run(main, autostart: false, () => {
+  on_machine(() => {
     start_headset_with_audio()
     process = start_tuning("--cpus 1-2 --apart track-* {options}")
     expect masks_after(1s) is "1 1 1 2" | "1 1 2 2"
@@ -837,7 +747,7 @@ fn dry_run_with_audio(options: Str, audio_cpu: Str = "0") -> Text {
 
 // Idle time comes in steps of 10 ms, so the outside load is a point high.
 test "a dry run measures an ignored thread, and plans around it" with scenarios {
-  scenarios.run(main, autostart: false, () => {
+  on_machine(() => {
     expect dry_run_with_audio("--cpus 1-3 --apart track-* --ignore audio", audio_cpu: "2") == """
       TID  NAME         RUNNING  QUEUED  CPUS  PLAN
        70  main            0.0%    0.0%  1     1
@@ -860,7 +770,7 @@ test "a dry run has no plan for a thread just if it's ignored" with scenarios {
     ("--ignore *", ["-", "1", "-", "2"]),
   )
 
-  scenarios.run(main, autostart: false, () => {
+  on_machine(() => {
     lines = dry_run_with_audio("--cpus 1-2 --apart track-* {options}").lines()
     rows = lines[1..lines.size - 2].map(line => line.words().list())
     expect rows.map(row => row[5..].join(" ")) == endings.map(ending => "{ending}")
@@ -870,7 +780,7 @@ test "a dry run has no plan for a thread just if it's ignored" with scenarios {
 
 test "it's no error to ignore every thread" with scenarios {
   options = each("", "--tolerate 0")
-  scenarios.run(main, autostart: false, () => {
+  on_machine(() => {
     start_headset_with_audio()
     process = start_tuning("--cpus 1-2 --ignore * --for 3s {options}")
     _ = masks_after(2.9s)
@@ -882,7 +792,7 @@ test "it's no error to ignore every thread" with scenarios {
 }
 
 test "an ignored thread may change its own setting, and keeps it" with scenarios {
-  scenarios.run(main, autostart: false, () => {
+  on_machine(() => {
     start_headset_with_audio()
     process = start_tuning("{ignoring_audio} --for 20s")
     expect masks_after(3s) == "1 1 0 2"
@@ -894,7 +804,7 @@ test "an ignored thread may change its own setting, and keeps it" with scenarios
 }
 
 test "a thread that's no longer ignored is placed by a repair, and restored" with scenarios {
-  scenarios.run(main, autostart: false, () => {
+  on_machine(() => {
     start_headset_with_audio()
     process = start_tuning("{ignoring_audio} --for 6s")
     expect masks_after(3s) == "1 1 0 2"
@@ -908,7 +818,7 @@ test "a thread that's no longer ignored is placed by a repair, and restored" wit
 test "the exit leaves a new thread on a processor where only the program has pinned one"
     with scenarios {
   name = each("audio", "track-helper", "other")
-  scenarios.run(main, autostart: false, () => {
+  on_machine(() => {
     Scheduler.start(70, "main", 0, mask: "1")
     Scheduler.start(71, "track-left", 63, mask: "1")
     Scheduler.start(72, "track-right", 63, mask: "1")
@@ -935,7 +845,6 @@ type Spell = (Str, Int)
 // Each thread is given as it was before a trial, and during it. Returns the reports' first lines.
 fn headlines(threads: [(Spell, Spell)], options: Str = "") -> List<Text> {
   sim.set_max_delay(0ms)
-  write_file("/sys/devices/system/cpu/online", "0-3\n")
   for at, ((name, _), _) in threads {
     write_thread(70 + at, name, state: "S")
     write_queued(70 + at, 0)
@@ -955,7 +864,7 @@ fn headlines(threads: [(Spell, Spell)], options: Str = "") -> List<Text> {
 }
 
 test "an ignored thread's queueing starts no trial" with scenarios {
-  scenarios.run(main, autostart: false, () => {
+  on_machine(() => {
     expect headlines([(("track", 9), ("track", 9)), (("audio", 900), ("audio", 900))]).is_empty()
   })
 }
@@ -966,7 +875,7 @@ test "an ignored thread's queueing counts neither for a trial nor against it" wi
     (900, 0, 600, "undone: queueing went from 60.0% to 60.0%"),
   )
 
-  scenarios.run(main, autostart: false, () => {
+  on_machine(() => {
     audio = (("audio", audio_before), ("audio", audio_during))
     expect headlines([(("track", 600), ("track", rest)), audio])
       == ["trial: queueing is 60.0%", outcome]
@@ -979,7 +888,7 @@ test "in a verdict, a thread that has become ignored counts as one that exited" 
     (370, "undone: queueing went from 90.0% to 37.0%, but demand fell"),
   )
 
-  scenarios.run(main, autostart: false, () => {
+  on_machine(() => {
     expect headlines([(("track", 400), ("track", rest)), (("mixer", 500), ("audio", 900))])
       == ["trial: queueing is 90.0%", outcome]
   })
@@ -994,7 +903,7 @@ test "in a verdict, a thread that's no longer ignored counts as one that started
     ),
   )
 
-  scenarios.run(main, autostart: false, () => {
+  on_machine(() => {
     lines = headlines([(("track", 600), ("track", 200)), (("audio", 900), ("mixer", 30))], options)
     expect lines.last() == outcome
   })
@@ -1015,7 +924,7 @@ fn jobs_ran(figure: Str) -> Text {
 
 test "no trial starts while short-lived threads are busy, and one line says why" with scenarios {
   options = each("", "--protect job", "--ignore job", "--ignore j*")
-  scenarios.run(main, autostart: false, () => {
+  on_machine(() => {
     start_job_runner(110)
     process = start_tuning("--cpus 0-3 --for 8s {options}")
     expect masks_after(8s) == "0-3 1 1"
@@ -1032,7 +941,7 @@ test "no trial starts while short-lived threads are busy, and one line says why"
 
 test "a dry run warns of busy short-lived threads, and still gives its table" with scenarios {
   (options, warning) = each(("", "corefit: warning: {jobs_ran("109.1%")}\n"), ("--ignore *", ""))
-  scenarios.run(main, autostart: false, () => {
+  on_machine(() => {
     start_job_runner(110)
     process = start_tuning("--cpus 0-3 --dry-run {options}")
     _ = masks_after(1s)
@@ -1043,7 +952,7 @@ test "a dry run warns of busy short-lived threads, and still gives its table" wi
 }
 
 test "a trial fails like any other if short-lived threads get busy during it" with scenarios {
-  scenarios.run(main, autostart: false, () => {
+  on_machine(() => {
     start_job_runner(0)
     process = start_tuning("--cpus 0-3 --settle 2s")
     expect masks_after(1s) == "0 2 1"
@@ -1065,7 +974,7 @@ test "short-lived threads stop no trial if they do little, or * is ignored" with
     (110, "--ignore audio,* --apart left,right", "0-3 1 0"),
   )
 
-  scenarios.run(main, autostart: false, () => {
+  on_machine(() => {
     start_job_runner(job_percent)
     process = start_tuning("--cpus 0-3 {options}")
     expect masks_after(3s) == masks
