@@ -44,7 +44,7 @@ pub fn write_status(tid: Int, mask: Str, process: Int = 70) {
   )
 }
 
-pub fn write_schedstat(tid: Int, counters: Counters) {
+pub fn write_counters(tid: Int, counters: Counters) {
   contents = "{counters.running * 1000} {counters.queued * 1000} 1\n"
   write_file("/proc/70/task/{tid}/schedstat", contents)
 }
@@ -78,7 +78,7 @@ fn write_living_threads() {
   for sample in scheduler.scan([]) {
     tid = sample.id.tid
     write_thread(tid, sample.name, state: "S", cpu: sample.last_cpu)
-    write_schedstat(tid, sample.counters)
+    write_counters(tid, sample.counters)
     write_status(tid, "{sample.mask}")
   }
 

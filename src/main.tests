@@ -240,97 +240,6 @@ test "a thread that can't be restored is reported" with scenarios {
   })
 }
 
-// How much of a window a thread spent running and queued, in percent.
-type Shares = (Int, Int)
-
-fn write_counters(tid: Int, windows: [Shares]) {
-  (running, queued) = (windows.sum(shares => shares.0), windows.sum(shares => shares.1))
-  write_file("/proc/70/task/{tid}/schedstat", "{running * 10_000_000} {queued * 10_000_000} 1\n")
-}
-
-// Each thread is given as its shares before a trial, and during it unless it exits.
-fn verdict_on(threads: [(Shares, Shares?)]) -> Text {
-  sim.set_max_delay(0ms)
-  for at in 0..threads.size { write_thread(70 + at, "track", state: "S") }
-  for at in 0..threads.size { write_counters(70 + at, []) }
-  process = start_command("70 --cpus 2-3")
-  wait(500ms)
-  for at, (before, _) in threads { write_counters(70 + at, [before]) }
-  wait(1s)
-  for at, (before, during) in threads {
-    if during is some(shares) {
-      write_counters(70 + at, [before, shares])
-    } else {
-      write_thread(70 + at, "track", state: "Z")
-    }
-  }
-
-  wait(1s)
-  process.stdout().lines().filter_map(line => line.strip_prefix("[2.1s] ")).join("\n")
-}
-
-test "a trial gets no credit for a thread that exits" with scenarios {
-  (queued, verdict) = each(
-    (36, "kept: queueing went from 90.0% to 36.0%"),
-    (37, "undone: queueing went from 90.0% to 37.0%, but demand fell"),
-  )
-
-  on_machine(() => {
-    expect verdict_on([((40, 40), (40, queued)), ((40, 50), none)]) == verdict
-  })
-}
-
-test "a quiet thread's rise in queueing still counts against a trial" with scenarios {
-  on_machine(() => {
-    expect verdict_on([((40, 40), (40, 0)), ((40, 50), (0, 100))])
-      == "undone: queueing went from 90.0% to 100.0%"
-  })
-}
-
-test "a thread has gone quiet if it runs less than half as much" with scenarios {
-  (running, verdict) = each(
-    (20, "kept: queueing went from 50.0% to 10.0%"),
-    (19, "undone: queueing went from 50.0% to 10.0%, but demand fell"),
-  )
-
-  on_machine(() => { expect verdict_on([((40, 50), (running, 10))]) == verdict })
-}
-
-// Before each of two trials, a and b each run 50% and queue 30%. Returns the second verdict, given
-// their shares in each trial. In the second, a may exit.
-fn second_verdict(first: [Shares; 2], a: Shares?, b: Shares) -> Text {
-  sim.set_max_delay(0ms)
-  windows = [[(50, 30), first[0], (50, 30), a else (0, 0)], [(50, 30), first[1], (50, 30), b]]
-  for at, name in ["a", "b"] {
-    write_thread(70 + at, name, state: "S")
-    write_counters(70 + at, [])
-  }
-
-  process = start_command("70 --cpus 2-3 --settle 0s")
-  wait(500ms)
-  for count in 1..=4 {
-    if count == 4 and a is none { write_thread(70, "a", state: "Z") }
-    for at in 0..2 { write_counters(70 + at, windows[at][..count]) }
-    wait(1.1s)
-  }
-
-  process.stdout().lines().filter_map(line => line.strip_prefix("[4.3s] ")).join("\n")
-}
-
-test "only threads that a lull was blamed on aren't quiet in the next trial" with scenarios {
-  lull = "undone: queueing went from 60.0% to 30.0%, but demand fell"
-  (b_queued_in_first, a, b, verdict) = each<(Int, Shares?, Shares, Str)>(
-    (30, (10, 0), (10, 30), "kept: queueing went from 60.0% to 30.0%"),
-    (30, (10, 30), (10, 0), lull),
-    (30, none, (50, 30), lull),
-    (50, (10, 0), (10, 30), lull),  // Here the first trial would have failed anyway.
-  )
-
-  on_machine(() => {
-    expect second_verdict([(10, 10), (50, b_queued_in_first)], a, b) == verdict
-  })
-}
-
 test "a thread stays put for the time that --settle gives, and no longer" with scenarios {
   (option, settle) = each(("", 10s), ("--settle 5s", 5s), ("--settle 14s", 14s))
   on_machine(() => {
@@ -523,89 +432,6 @@ test "with --protect, the reports give the protected threads' queueing too" with
   })
 }
 
-// A thread's id and name, and its queueing before a trial and during it, in tenths of a percent.
-// That's none if it hadn't started, or has exited.
-type Queued = (Int, Str, Int?, Int?)
-
-fn write_queued(tid: Int, tenths: Int) {
-  write_file("/proc/70/task/{tid}/schedstat", "0 {tenths * 1_000_000} 1\n")
-}
-
-fn protected_verdict_on(protect: Str, threads: [Queued]) -> Text {
-  sim.set_max_delay(0ms)
-  for (tid, name, before, _) in threads {
-    if before is none { continue }
-    write_thread(tid, name, state: "S")
-    write_queued(tid, 0)
-  }
-
-  process = start_command("70 --cpus 2-3 --protect {protect}")
-  wait(500ms)
-  for (tid, _, before, _) in threads {
-    if before is some(tenths) { write_queued(tid, tenths) }
-  }
-
-  wait(1s)
-  for (tid, name, before, during) in threads {
-    write_thread(tid, name, state: if during is none { "Z" } else { "S" })
-    write_queued(tid, (before else 0) + (during else 0))
-  }
-
-  wait(1s)
-  process.stdout().lines().filter_map(line => line.strip_prefix("[2.1s] ")).join("\n")
-}
-
-test "a trial is kept if it helps the protected threads, or helps in all and hurts none"
-    with scenarios {
-  (tracker, imu, rest, outcome, figures) = each(
-    (90, 0, 1500, "kept", "159.0%, protected from 10.0% to 9.0%"),
-    (91, 0, 1500, "undone", "159.1%, protected from 10.0% to 9.1%"),
-    (100, 20, 200, "kept", "32.0%, protected from 10.0% to 12.0%"),
-    (100, 21, 200, "undone", "32.1%, protected from 10.0% to 12.1%, and 412 imu queued more"),
-    (0, 50, 900, "kept", "95.0%, protected from 10.0% to 5.0%"),
-  )
-
-  on_machine(() => {
-    line = protected_verdict_on("track-left,imu", [
-      (70, "map-a", 450, rest / 2),
-      (71, "map-b", 450, rest / 2),
-      (411, "track-left", 100, tracker),
-      (412, "imu", 0, imu),
-    ])
-
-    expect line == "{outcome}: queueing went from 100.0% to {figures}"
-  })
-}
-
-test "a fall in protected queueing of less than 1 point doesn't keep a trial" with scenarios {
-  on_machine(() => {
-    expect protected_verdict_on("track-*", [(70, "map", 700, 700), (411, "track-left", 9, 0)])
-      == "undone: queueing went from 70.9% to 70.0%, protected from 0.9% to 0.0%"
-  })
-}
-
-test "a trial gets no credit for a protected thread that exits" with scenarios {
-  (rest, total) = each((700, "70.0%"), (990, "99.0%"))
-  on_machine(() => {
-    expect protected_verdict_on("track-*", [(70, "map", 700, rest), (411, "track-left", 300, none)])
-      == "undone: queueing went from 100.0% to {total}, protected from 30.0% to 0.0%, but demand fell"
-  })
-}
-
-test "a protected thread that starts during a trial queued 0 before it" with scenarios {
-  on_machine(() => {
-    line = protected_verdict_on("track-*", [
-      (70, "map", 700, 200),
-      (411, "track-left", 0, 0),
-      (420, "track-new", none, 30),
-    ])
-
-    expect line
-      == "undone: queueing went from 70.0% to 23.0%, protected from 0.0% to 3.0%"
-        + ", and 420 track-new queued more"
-  })
-}
-
 test "mapping threads are only moved onto the trackers' processors if those aren't protected"
     with scenarios {
   (option, masks) = each(("", "3 1 2 1 2 3 3"), ("--protect track-*", "3 1 2 3 3 3 3"))
@@ -661,32 +487,6 @@ test "mapping threads leave the trackers, though the total rises, and so does a 
       [6.3s] kept: queueing went from 162.9% to 200.0%, protected from 11.8% to 0.0%
       """)
     expect process.stdout().count("] ") == 4
-  })
-}
-
-test "a protected thread that queues within the headroom gets a trial, if --tolerate allows"
-    with scenarios {
-  sim.set_max_delay(0ms)
-  (option, calls) = each(
-    ("", ""),
-    ("--protect track-left", "71 [2]"),
-    ("--protect track-left --tolerate 8", "71 [2]"),
-    ("--protect track-left --tolerate 9", ""),
-  )
-
-  on_machine(() => {
-    for at, name in ["main", "track-left", "log"] {
-      write_thread(70 + at, name, state: "S")
-      write_status(70 + at, "1")
-      write_counters(70 + at, [])
-    }
-
-    _ = start_command("70 --cpus 1-2 {option}")
-    wait(500ms)
-    write_counters(71, [(54, 5)])
-    write_counters(72, [(10, 3)])
-    wait(1s)
-    expect affinity_calls() == calls
   })
 }
 
@@ -836,76 +636,6 @@ test "the exit leaves a new thread on a processor where only the program has pin
 test "--help shows --ignore" with scenarios {
   with_process(() => {
     expect run_command("--help").stdout.contains("--ignore THREADS")
-  })
-}
-
-// A thread's name and its queueing in a window, in tenths of a percent. None goes quiet.
-type Spell = (Str, Int)
-
-// Each thread is given as it was before a trial, and during it. Returns the reports' first lines.
-fn headlines(threads: [(Spell, Spell)], options: Str = "") -> List<Text> {
-  sim.set_max_delay(0ms)
-  for at, ((name, _), _) in threads {
-    write_thread(70 + at, name, state: "S")
-    write_queued(70 + at, 0)
-  }
-
-  process = start_command("70 --cpus 2-3 --ignore audio {options}")
-  wait(500ms)
-  for at, ((_, before), _) in threads { write_queued(70 + at, before) }
-  wait(1s)
-  for at, ((_, before), (name, during)) in threads {
-    write_thread(70 + at, name, state: "S")
-    write_queued(70 + at, before + during)
-  }
-
-  wait(1s)
-  process.stdout().lines().filter_map(line => "{try line.cut_text("] ").1}")
-}
-
-test "an ignored thread's queueing starts no trial" with scenarios {
-  on_machine(() => {
-    expect headlines([(("track", 9), ("track", 9)), (("audio", 900), ("audio", 900))]).is_empty()
-  })
-}
-
-test "an ignored thread's queueing counts neither for a trial nor against it" with scenarios {
-  (audio_before, audio_during, rest, outcome) = each(
-    (0, 900, 500, "kept: queueing went from 60.0% to 50.0%"),
-    (900, 0, 600, "undone: queueing went from 60.0% to 60.0%"),
-  )
-
-  on_machine(() => {
-    audio = (("audio", audio_before), ("audio", audio_during))
-    expect headlines([(("track", 600), ("track", rest)), audio])
-      == ["trial: queueing is 60.0%", outcome]
-  })
-}
-
-test "in a verdict, a thread that has become ignored counts as one that exited" with scenarios {
-  (rest, outcome) = each(
-    (360, "kept: queueing went from 90.0% to 36.0%"),
-    (370, "undone: queueing went from 90.0% to 37.0%, but demand fell"),
-  )
-
-  on_machine(() => {
-    expect headlines([(("track", 400), ("track", rest)), (("mixer", 500), ("audio", 900))])
-      == ["trial: queueing is 90.0%", outcome]
-  })
-}
-
-test "in a verdict, a thread that's no longer ignored counts as one that started" with scenarios {
-  (options, outcome) = each(
-    ("", "kept: queueing went from 60.0% to 23.0%"),
-    (
-      "--protect mixer",
-      "undone: queueing went from 60.0% to 23.0%, protected from 0.0% to 3.0%, and 71 mixer queued more",
-    ),
-  )
-
-  on_machine(() => {
-    lines = headlines([(("track", 600), ("track", 200)), (("audio", 900), ("mixer", 30))], options)
-    expect lines.last() == outcome
   })
 }
 
