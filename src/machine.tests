@@ -109,3 +109,45 @@ pub fn masks_after(time: Duration) -> Text {
 
   Scheduler.masks()
 }
+
+// The processes that several tests start.
+
+pub fn start_colliding_pair(percent: Int) {
+  Scheduler.start(70, "left", percent, mask: "1")
+  Scheduler.start(71, "right", percent, mask: "1")
+}
+
+pub fn start_colliding_trackers() {
+  Scheduler.start(70, "main", 0, mask: "1")
+  Scheduler.start(71, "track-left", 63, mask: "1")
+  Scheduler.start(72, "track-right", 63, mask: "1")
+}
+
+// The trackers have a processor each, and the mapping threads are on the ones that are given.
+pub fn start_headset(mapping_cpus: [Str]) {
+  Scheduler.start(70, "main", 0, mask: "3")
+  Scheduler.start(71, "track-left", 63, mask: "1")
+  Scheduler.start(72, "track-right", 63, mask: "2")
+  for at, mask in mapping_cpus { Scheduler.start(73 + at, "mapping", 60, mask) }
+}
+
+// The trackers collide on processor 1, and the audio thread has pinned itself elsewhere.
+pub fn start_headset_with_audio(audio_cpu: Str = "0") {
+  Scheduler.start(70, "main", 0, mask: "1")
+  Scheduler.start(71, "track-left", 63, mask: "1")
+  Scheduler.start(72, "audio", 40, mask: audio_cpu)
+  Scheduler.start(73, "track-right", 63, mask: "1")
+}
+
+// Two threads collide on processor 1, and track is free to start jobs anywhere.
+pub fn start_job_runner(job_percent: Int) {
+  Scheduler.start(70, "track", 1)
+  Scheduler.start(71, "left", 60, mask: "1")
+  Scheduler.start(72, "right", 60, mask: "1")
+  Scheduler.set_jobs(job_percent)
+}
+
+// The process's time comes in steps of 10 ms, so the figure can be a point out.
+pub fn jobs_ran(figure: Str) -> Text {
+  "threads that exited ran for {figure} of a processor, and their queueing can't be measured"
+}
