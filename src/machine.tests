@@ -117,10 +117,10 @@ pub fn start_colliding_pair(percent: Int) {
   Scheduler.start(71, "right", percent, mask: "1")
 }
 
-pub fn start_colliding_trackers() {
+pub fn start_colliding_trackers(second: Str = "track-right") {
   Scheduler.start(70, "main", 0, mask: "1")
   Scheduler.start(71, "track-left", 63, mask: "1")
-  Scheduler.start(72, "track-right", 63, mask: "1")
+  Scheduler.start(72, second, 63, mask: "1")
 }
 
 // The trackers have a processor each, and the mapping threads are on the ones that are given.

@@ -1,8 +1,8 @@
 // Runs the whole program with --dry-run, and checks its table and its warnings.
-import server/scenarios { run_command, write_file }
+import server/scenarios { run_command, wait, write_file }
 import ./machine {
-  FakeSyscalls, affinity_calls, jobs_ran, masks_after, start_headset, start_headset_with_audio,
-  start_job_runner, start_tuning,
+  FakeSyscalls, affinity_calls, jobs_ran, masks_after, remove_from_proc, start_colliding_trackers,
+  start_headset, start_headset_with_audio, start_job_runner, start_tuning,
 }
 import ./main { on_machine, with_starved_trackers }
 import ./scheduler { Scheduler }
@@ -32,6 +32,35 @@ test "a dry run lists the living threads and a plan, and changes nothing" with s
 
       """
     expect affinity_calls() == ""
+  })
+}
+
+test "a dry run fails if the process ends before it's measured" with scenarios {
+  on_machine(() => {
+    start_colliding_trackers()
+    process = start_tuning("--cpus 1-2 --dry-run")
+    wait(500ms)
+    remove_from_proc("/proc/70")
+    expect process.wait_for_exit(1s) == 1
+    expect process.stdout() == ""
+    expect process.stderr() == "corefit: the process ended before it was measured\n"
+  })
+}
+
+test "a dry run's table and warnings don't pass on an escape in a name" with scenarios {
+  on_machine(() => {
+    start_colliding_trackers(second: "cam\u{1b}[2J")
+    process = start_tuning("--cpus 1 --protect cam* --dry-run")
+    _ = masks_after(1s)
+    expect process.stderr() == "corefit: warning: 72 cam\u{fffd}[2J has no headroom on cpu 1\n"
+    expect process.stdout() == """
+      TID  NAME        RUNNING  QUEUED  CPUS  PLAN  PROTECTED
+       70  main           0.0%    0.0%  1     1     no
+       71  track-left    50.0%   13.0%  1     1     no
+       72  cam\u{fffd}[2J       50.0%   13.0%  1     1     yes
+      cpu 1: 0.0% outside load
+
+      """
   })
 }
 

@@ -2,7 +2,8 @@
 import server/scenarios { start_command, wait }
 import ./machine {
   FakeSyscalls, affinity_calls, jobs_ran, masks_after, remove_from_proc, start_colliding_pair,
-  start_headset, start_headset_with_audio, start_job_runner, start_tuning, tick,
+  start_colliding_trackers, start_headset, start_headset_with_audio, start_job_runner, start_tuning,
+  tick,
 }
 import ./main { on_machine, with_starved_trackers }
 import ./scheduler { Scheduler }
@@ -80,6 +81,71 @@ test "--window times a trial, and --for ends the run" with scenarios {
     expect masks_after(tick) == "0-1 0,3"
     expect masks_after(4.6s) == "2 2"
     expect masks_after(tick) == "0-1 0,3"
+  })
+}
+
+// Reports, repairs and releases.
+
+test "the reports don't pass on an escape in a name" with scenarios {
+  on_machine(() => {
+    start_colliding_trackers(second: "cam\u{1b}[2J")
+    process = start_tuning("--cpus 1-2 --apart track-left,cam* --for 3s")
+    _ = masks_after(3s)
+    expect process.wait_for_exit(1s) == 0
+    expect process.stdout() == """
+      watching 3 threads of process 70
+      [1.0s] trial: queueing is 26.0%
+        72 cam\u{fffd}[2J: 1 -> 2
+      [2.1s] kept: queueing went from 26.0% to 0.0%
+      restored 1 thread
+        72 cam\u{fffd}[2J: 2 -> 1
+
+      """
+  })
+}
+
+test "a placement is released if a new thread makes the rules impossible" with scenarios {
+  on_machine(() => {
+    start_colliding_trackers()
+    process = start_tuning("--cpus 1-2 --apart track-* --settle 2s --for 9s")
+    expect masks_after(2.5s) == "1 1 2"
+    Scheduler.spawn(70, 73, "track-extra", 0)
+    expect masks_after(6.5s) == "1 1 1 1"
+    expect process.wait_for_exit(1s) == 0
+    expect process.stdout() == """
+      watching 3 threads of process 70
+      [1.0s] trial: queueing is 26.0%
+        72 track-right: 1 -> 2
+      [2.1s] kept: queueing went from 26.0% to 0.0%
+      [3.2s] blocked: --apart track-* needs 3 processors
+      [3.2s] released: no placement is in force
+        72 track-right: 2 -> 1
+      restored 0 threads
+
+      """
+  })
+}
+
+test "a repair waits for a thread to settle, and one line says so" with scenarios {
+  on_machine(() => {
+    start_colliding_trackers()
+    process = start_tuning("--cpus 1-2 --apart track-* --settle 6s --for 10s")
+    expect masks_after(2.5s) == "1 1 2"
+    Scheduler.pin(72, "0")
+    expect masks_after(7.5s) == "1 1 1"
+    expect process.wait_for_exit(1s) == 0
+    expect process.stdout() == """
+      watching 3 threads of process 70
+      [1.0s] trial: queueing is 26.0%
+        72 track-right: 1 -> 2
+      [2.1s] kept: queueing went from 26.0% to 0.0%
+      [3.2s] blocked: a thread that has to move is still settling
+      [7.3s] repaired: the placement no longer obeyed the rules
+        72 track-right: 0 -> 2
+      restored 1 thread
+        72 track-right: 2 -> 1
+
+      """
   })
 }
 
@@ -227,6 +293,26 @@ test "a thread that's no longer ignored is placed by a repair, and restored" wit
     expect masks_after(1s) is "1 1 1 2" | "1 1 2 2"
     expect process.stdout().contains("no longer obeyed the rules\n  72 mixer: 0 -> ")
     expect masks_after(2s) == "1 1 0 1"
+  })
+}
+
+test "an undo takes back a newly ignored thread's pin first, and the two seconds start then"
+    with scenarios {
+  on_machine(() => {
+    Scheduler.start(70, "main", 0, mask: "1-3")
+    for tid in 71..=74 { Scheduler.start(tid, "track", 60, mask: "1-3") }
+    Scheduler.start(75, "mixer", 0, mask: "1-3")
+    process = start_tuning("--cpus 1 --ignore audio --for 8s")
+    expect masks_after(1.5s) == "1 1 1 1 1 1"
+    Scheduler.rename(75, "audio")
+    expect masks_after(600ms) == "1-3 1-3 1-3 1-3 1-3 1-3"
+    (_, some(undo)) = process.stdout().cut_text("[2.1s] undone") else panic("it wasn't undone")
+    expect undo.lines()[1] == "  75 audio: 1 -> 1-3"
+
+    _ = masks_after(2.3s)
+    Scheduler.start(76, "job", 0, mask: "1")
+    expect masks_after(4s) == "1-3 1-3 1-3 1-3 1-3 1-3 1"
+    expect process.wait_for_exit(1s) == 0
   })
 }
 
