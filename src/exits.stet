@@ -1,8 +1,9 @@
 // Linux forgets a thread's queueing when it exits, but keeps its running time in the process's
 // total. So that shows how much of the process's activity a window's measurements have missed.
-import ./roster { Roster, Thread }
+import ./roster { Roster }
 import ./rules { Rules }
 import ./scheduler { ProcessTime }
+import ./thread { Thread }
 import ./usage { one_percent, whole_cpu }
 
 const max_running = 20 * one_percent

@@ -1,8 +1,8 @@
 // Joins threads that belong together into groups, which are what the planner places.
 import graph
 import ./cpus { Cpu }
-import ./roster { Thread }
 import ./rules { Rule, Rules }
+import ./thread { Thread }
 import ./usage { Share }
 
 // A protected thread that queues less than this needs no help with its company.

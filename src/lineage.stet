@@ -1,8 +1,8 @@
 // A new thread inherits its creator's mask, which may be a pin that corefit set. Linux doesn't say
 // who the creator was, so this infers it from the masks that threads have had lately.
 import ./cpus { CpuSet }
-import ./roster { Thread }
 import ./scheduler { Sample }
+import ./thread { Thread }
 
 // A thread can be missed by the first scan after it took its mask, if it was still being created or
 // the listing skipped it.
@@ -25,11 +25,9 @@ pub fn Lineage.forget_before(edit self, scanned_at: MonotonicTime) {
   @last_seen.retain((_, seen_at) => scanned_at - seen_at <= grace)
 }
 
-fn is_pinned_by_corefit(thread: Thread) -> Bool { thread.has_pin() and thread.moved_at is not none }
-
 // Records that corefit has just given back the settings that it could. These are all the threads.
 pub fn Lineage.note_release(edit self, threads: [Thread]) {
-  if @taken_back_at is none and not threads.any(is_pinned_by_corefit) {
+  if @taken_back_at is none and not threads.any(thread => thread.mask_source() is :pinned) {
     @taken_back_at = Clock.monotonic()
   }
 }
@@ -38,8 +36,13 @@ pub fn Lineage.note_release(edit self, threads: [Thread]) {
 // but a pin would have been passed on without corefit too.
 pub fn Lineage.note(edit self, threads: [Thread], now: MonotonicTime) {
   for thread in threads {
-    if is_pinned_by_corefit(thread) { @taken_back_at = none }
-    original = if thread.has_pin() { thread.original } else { thread.mask }
+    source = thread.mask_source()
+    if source is :pinned { @taken_back_at = none }
+    original = match source {
+      :pinned | :inherited => thread.original
+      :own | :overwritten => thread.mask
+    }
+
     @last_seen[Creator { name: thread.name, mask: thread.mask, original }] = now
   }
 }

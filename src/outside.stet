@@ -1,8 +1,8 @@
 // Measures outside load, which is the share of the last window that a processor spent working on
 // anything but the threads that corefit tunes.
 import ./cpus { Cpu, CpuSet }
-import ./roster { Thread }
 import ./scheduler { IdleTimes, SystemError }
+import ./thread { Thread }
 import ./usage { Share, share_of, whole_cpu }
 
 // Linux gives idle time as two counters, each in steps of 10 ms. A load that's no more than that

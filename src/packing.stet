@@ -3,8 +3,8 @@ part relief, rescue, shelter, strain
 
 import ./cpus { Cpu }
 import ./groups { Group, Obstacle, Slot }
-import ./roster { Thread }
 import ./rules { Rules }
+import ./thread { Thread }
 import ./usage { Share }
 
 // Overlapping rules make this graph coloring, so the search needs a limit. It counts the slots that

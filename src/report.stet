@@ -3,9 +3,10 @@ import printf
 import unicode
 import ./cpus { Cpu, CpuSet }
 import ./outside { OutsideLoad }
-import ./roster { Move, Roster, Thread }
+import ./roster { Move, Roster }
 import ./rules { Rules }
 import ./scheduler { ThreadId, Tid }
+import ./thread { Thread }
 import ./tuner { Event }
 import ./usage { percent }
 import ./verdict { Queueing, Shortfall }

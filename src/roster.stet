@@ -7,27 +7,8 @@ import ./lineage { Lineage }
 import ./outside { OutsideLoad }
 import ./rules { Exclusion, Rules, obeys }
 import ./scheduler { ProcessTime, Sample, Scheduler, SystemError, ThreadId }
-import ./usage { Reading, Usage }
-
-pub data Thread {
-  id: ThreadId,
-  name: Text,
-  mask: CpuSet,
-  original: CpuSet,       // the mask that it would have without corefit
-  given: CpuSet? = none,  // the last mask that corefit gave it, or that it seems to have inherited
-  moved_at: MonotonicTime? = none,
-  before_trial: CpuSet? = none,  // its earlier mask, if a trial that's still open has moved it
-  reading: Reading = usage.unborn,
-  read_at: MonotonicTime = MonotonicTime.distant_past(),
-  usage: Usage = Usage {},  // between the last two scans
-  last_cpu: Cpu = 0,
-}
-
-// Whether corefit owes the thread its original setting.
-pub fn Thread.is_held(self) -> Bool { @mask != @original }
-
-// A held thread's mask isn't corefit's pin if something else has moved it since.
-pub fn Thread.has_pin(self) -> Bool { @is_held() and @given == @mask }
+import ./thread { Thread }
+import ./usage { Reading }
 
 // Each scan sets the ignored threads aside, so to the planner and the verdict they're as good as
 // another process's. Their records are kept, since they may be owed a setting or be renamed again.
@@ -130,7 +111,7 @@ fn updated(thread: Thread, sample: Sample) -> Thread {
     ..thread,
     name: sample.name,
     mask: sample.mask,
-    original: if thread.is_held() { thread.original } else { sample.mask },
+    original: if thread.is_owed_original() { thread.original } else { sample.mask },
     reading,
     read_at: sample.read_at,
     usage: usage.between(thread.reading, reading, sample.read_at - thread.read_at),
@@ -166,7 +147,7 @@ fn Roster.sole_survivor(self, thread: Thread, sample: Sample) -> Thread {
   if thread.mask == sample.mask { return thread }
   traced = @lineage.original_of(sample, @scanned_at)
   if traced == sample.mask { return thread }
-  original = if thread.is_held() { thread.original } else { traced }
+  original = if thread.is_owed_original() { thread.original } else { traced }
   Thread { ..thread, mask: sample.mask, original, given: sample.mask }
 }
 
@@ -441,7 +422,7 @@ pub fn Roster.release(edit self) -> List<Move> {
   var moves = List<Move>()
   for at in 0..@threads.size {
     original = @threads[at].original
-    if @threads[at].is_held() and @may_move(@threads[at], original) {
+    if @threads[at].is_owed_original() and @may_move(@threads[at], original) {
       moves.push(move(edit @threads[at], original, is_trial: false))
     }
   }
@@ -471,7 +452,7 @@ pub fn Roster.withdraw_ignored(edit self) -> List<Move> {
 
   var moves = List<Move>()
   for edit thread in @ignored {
-    if thread.before_trial is not none and thread.is_held() {
+    if thread.before_trial is not none and thread.is_owed_original() {
       moves.push(move(edit thread, thread.original, is_trial: false))
     }
   }
@@ -484,7 +465,7 @@ pub data Restored { moves: List<Move> = [], errors: List<SystemError> = [] }
 // Carries on past a thread that can't be moved.
 fn restore_each(edit threads: [Thread], edit restored: Restored) {
   for edit thread in threads {
-    if not thread.is_held() { continue }
+    if not thread.is_owed_original() { continue }
     restored.moves.push(move(edit thread, thread.original, is_trial: false) catch e {
       restored.errors.push_unique(e)
       continue

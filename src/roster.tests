@@ -2,6 +2,7 @@ import sim
 import tasks
 import ./scheduler { Scheduler }
 import ./simulated { FakeProcess }
+import ./usage { Usage }
 
 with Scheduler = FakeProcess.new()
 

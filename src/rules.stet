@@ -1,8 +1,8 @@
 // The user's rules, and the test of whether a placement obeys them. A placement gives a processor
 // for each thread of a list, in the same order.
 import ./cpus { Cpu, CpuSet }
-import ./roster { Thread }
 import ./scheduler { Tid }
+import ./thread { Thread }
 
 // Linux cuts a thread's name to this size, so a longer one could never match.
 const max_name_bytes = 15

@@ -4,8 +4,9 @@ import ./cpus { Cpu, CpuSet }
 import ./exits
 import ./groups { Obstacle }
 import ./packing { Packing }
-import ./roster { BadPlan, Move, Roster, Thread, is_withdrawn }
+import ./roster { BadPlan, Move, Roster, is_withdrawn }
 import ./rules { Rules, obeys }
+import ./thread { Thread }
 import ./usage { Share, Usage }
 import ./scheduler { Scheduler, ThreadId }
 import ./verdict { Queueing, Shortfall, has_helped, is_success, queueing, total_queued }

@@ -1,7 +1,7 @@
 // Judges a trial by what the threads did before it and during it.
-import ./roster { Thread }
 import ./rules { Rules }
 import ./scheduler { ThreadId, Tid }
+import ./thread { Thread }
 import ./usage { Usage, one_percent }
 
 // A trial has to take this much off the protected queueing to be kept for that alone.
