@@ -1,6 +1,5 @@
 // Linux forgets a thread's queueing when it exits, but keeps its running time in the process's
 // total. So that shows how much of the process's activity a window's measurements have missed.
-import ./roster { Roster }
 import ./rules { Rules }
 import ./scheduler { ProcessTime }
 import ./thread { Thread }
@@ -8,23 +7,40 @@ import ./usage { one_percent, whole_cpu }
 
 const max_running = 20 * one_percent
 
+pub type ExitedWork {
+  process_time: ProcessTime? = none,  // at the end of the last window
+  pub readonly running: Int = 0,      // the share of that window of the threads that exited in it
+}
+
+pub fn ExitedWork.new() -> ExitedWork { ExitedWork {} }
+
+// Ends one window and starts the next. `earlier` and `later` are all the living threads at the
+// window's two ends. There's no process time once the process has gone.
+pub fn ExitedWork.measure(edit self, now: ProcessTime?, earlier: [Thread], later: [Thread]) {
+  @running = if (@process_time, now) is (some(before), some(after)) {
+    running_between(before, after, earlier, later)
+  } else {
+    0
+  }
+
+  @process_time = now
+}
+
 // Whether a trial may be started or kept on the last window.
-pub spec fn allow_trials(rules: Rules, roster: Roster) -> Bool {
-  roster.exited_running * 5 <= whole_cpu
-    or any rule in rules.ignore { rule.selectors.has(:prefix("")) }
+pub spec fn ExitedWork.allows_trials(self, rules: Rules) -> Bool {
+  @running * 5 <= whole_cpu or any rule in rules.ignore { rule.selectors.has(:prefix("")) }
 }
 
 // Returns how long threads that exited ran in the last window, if that's too long for a trial.
-pub fn excess(rules: Rules, roster: Roster) -> Int? {
-  claim (result is none) == allow_trials(rules, roster)
+pub fn ExitedWork.excess(self, rules: Rules) -> Int? {
+  claim (result is none) == @allows_trials(rules)
 
-  if roster.exited_running <= max_running or rules.ignores_all() { return none }
-  roster.exited_running
+  if @running <= max_running or rules.ignores_all() { return none }
+  @running
 }
 
-// How long the threads that exited in a window ran in it, as a share of one processor. `earlier`
-// and `later` are all the living threads at its two ends.
-pub fn running_between(
+// How long the threads that exited in a window ran in it, as a share of one processor.
+fn running_between(
   before: ProcessTime,
   after: ProcessTime,
   earlier: [Thread],

@@ -11,7 +11,7 @@ with Scheduler = FakeProcess.new()
 fn next_window(edit roster: Roster) -> Int {
   _ = tasks.sleep(1s)
   roster.scan()
-  roster.exited_running
+  roster.exited.running
 }
 
 test "living threads don't count as exited, even if they're new or ignored" {

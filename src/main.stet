@@ -5,7 +5,6 @@ import sockets
 import system
 import tasks
 import ./cpus { CpuSet }
-import ./exits
 import ./groups { Obstacle }
 import ./linux
 import ./output { Backlog, Unread }
@@ -110,7 +109,7 @@ fn dry_run(options: Options) {
 
   if roster.outside.warning(options.cpus) is some(warning) { _ = complain("warning: {warning}") }
   settings = options.settings()
-  if exits.excess(settings.rules, roster) is some(running) {
+  if roster.exited.excess(settings.rules) is some(running) {
     _ = complain("warning: {report.exits(running)}")
   }
 
@@ -246,7 +245,7 @@ fn run(options: Options) -> u8 {
 
   // Unless * is ignored, no trial starts on a window in which threads that exited did much.
   claim before Roster.place(roster, _, _, is_trial) {
-    if is_trial { exits.allow_trials(options.settings().rules, roster) }
+    if is_trial { roster.exited.allows_trials(options.settings().rules) }
   }
 
   // There's one roster, so its records aren't lost by starting afresh.

@@ -2,11 +2,11 @@
 // promises about moves are kept here, whatever a planner proposes.
 import tasks
 import ./cpus { Cpu, CpuSet }
-import ./exits
+import ./exits { ExitedWork }
 import ./lineage { Lineage }
 import ./outside { OutsideLoad }
 import ./rules { Exclusion, Rules, obeys }
-import ./scheduler { ProcessTime, Sample, Scheduler, SystemError, ThreadId }
+import ./scheduler { Sample, Scheduler, SystemError, ThreadId }
 import ./thread { Thread }
 import ./usage { Reading }
 
@@ -19,8 +19,7 @@ pub type Roster {
   pub readonly scanned_at: MonotonicTime,
   pub readonly settling_time: Duration,
   pub readonly outside: OutsideLoad = OutsideLoad.new(),  // between the last two scans
-  pub readonly exited_running: Int = 0,  // the share of the threads that exited between them
-  process_time: ProcessTime? = none,
+  pub readonly exited: ExitedWork = ExitedWork.new(),     // between the last two scans
   lineage: Lineage = Lineage.new(),
 }
   // A thread has one record, so it can't be moved under one while it's settling under another.
@@ -40,7 +39,7 @@ pub type Roster {
     @scanned_at == old @scanned_at
       and @settling_time == old @settling_time
       and @exclusion == old @exclusion
-      and @exited_running == old @exited_running
+      and @exited.running == old @exited.running
       and @threads.size == old @threads.size
       and @ignored.size == old @ignored.size
       and (every at, thread in @threads { is_remembered((old @threads)[at], thread) })
@@ -265,13 +264,7 @@ pub fn Roster.scan(edit self) {
   found = @carry_over(earlier, samples)
   (@threads, @ignored) = sort_out(found, @exclusion)
   @outside.measure(@threads)
-  @exited_running = if (@process_time, process_time) is (some(before), some(after)) {
-    exits.running_between(before, after, earlier, found)
-  } else {
-    0
-  }
-
-  @process_time = process_time
+  @exited.measure(process_time, earlier, found)
   @lineage.forget_before(now)
   @lineage.note(found, now)
   @scanned_at = now

@@ -1,7 +1,6 @@
 // Decides, after each window of measurement, whether to try a placement, keep it or undo it.
 import tasks
 import ./cpus { Cpu, CpuSet }
-import ./exits
 import ./groups { Obstacle }
 import ./packing { Packing }
 import ./roster { BadPlan, Move, Roster, is_withdrawn }
@@ -105,7 +104,7 @@ fn Tuner.start_trial(edit self, edit roster: Roster) -> Event? {
 
   before = queueing(@settings.rules, roster.threads)
   if not @is_worth_trying(before, roster.scanned_at) { return none }
-  if exits.excess(@settings.rules, roster) is some(running) {
+  if roster.exited.excess(@settings.rules) is some(running) {
     return if replace(edit @has_blamed_exits, true) { none } else { :blocked_by_exits(running) }
   }
 
@@ -197,7 +196,7 @@ fn Tuner.back_off(edit self, before: Queueing, roster: Roster) {
 }
 
 spec fn Tuner.should_keep(self, earlier: [Thread], roster: Roster) -> Bool {
-  exits.allow_trials(@settings.rules, roster)
+  roster.exited.allows_trials(@settings.rules)
     and has_helped(@settings.rules, earlier, roster.threads, @exempt)
 }
 
@@ -206,7 +205,7 @@ fn Tuner.shortfall(self, earlier: [Thread], roster: Roster) -> Shortfall? {
   proved require earlier.all_distinct(thread => thread.id)
   claim (result is none) == @should_keep(earlier, roster)
 
-  if exits.excess(@settings.rules, roster) is some(running) { return :exits(running) }
+  if roster.exited.excess(@settings.rules) is some(running) { return :exits(running) }
   if is_success(@settings.rules, earlier, roster.threads, @exempt) { return none }
   verdict.shortfall(@settings.rules, earlier, roster.threads)
 }
@@ -331,7 +330,7 @@ fn Tuner.step(edit self, edit roster: Roster) -> List<Event> {
     rules == old @settings.rules
       and now.settling_time == old roster.settling_time
       and (not is_trial or total_queued(now.threads) >= old @settings.tolerance)
-      and (not is_trial or exits.allow_trials(rules, now))
+      and (not is_trial or now.exited.allows_trials(rules))
   }
 
   if @open_trial.take() is some(before) { return [@judge_trial(edit roster, before)] }
@@ -415,7 +414,7 @@ pub fn Tuner.run<E>(edit self, edit roster: Roster, show: fn(Event) fails E) {
     rules == old @settings.rules
       and now.settling_time == old roster.settling_time
       and (not is_trial or total_queued(now.threads) >= old @settings.tolerance)
-      and (not is_trial or exits.allow_trials(rules, now))
+      and (not is_trial or now.exited.allows_trials(rules))
   }
 
   claim if succeeds { last measure returned false }
