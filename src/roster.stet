@@ -5,10 +5,10 @@ import ./cpus { Cpu, CpuSet }
 import ./exits { ExitedWork }
 import ./lineage { Lineage }
 import ./outside { OutsideLoad }
+import ./records { are_carried_over, carry_over, is_as_sampled }
 import ./rules { Exclusion, Rules, obeys }
-import ./scheduler { Sample, Scheduler, SystemError, ThreadId }
+import ./scheduler { Scheduler, SystemError, ThreadId }
 import ./thread { Thread }
-import ./usage { Reading }
 
 // Each scan sets the ignored threads aside, so to the planner and the verdict they're as good as
 // another process's. Their records are kept, since they may be owed a setting or be renamed again.
@@ -78,101 +78,6 @@ pub fn Roster.new(settling_time: Duration, exclusion: Exclusion = Exclusion {}) 
   roster
 }
 
-// A scan loses neither the setting that's owed to a thread nor its last move. If nothing is owed,
-// whatever setting the thread has now is its own, unless an exec may have brought it a pin.
-spec fn is_carried_over(was: Thread, now: Thread, is_sole_survivor: Bool) -> Bool {
-  has_right_original = if was.mask != was.original {
-    now.original == was.original
-  } else {
-    now.original == now.mask or (is_sole_survivor and now.mask != was.mask)
-  }
-
-  has_right_original and now.moved_at == was.moved_at and now.before_trial == was.before_trial
-}
-
-// An ignored thread that has changed its own setting leaves any trial. If corefit has never moved
-// it, it's owed nothing, since its pin was only inherited.
-spec fn as_owed(was: Thread, now: Thread, exclusion: Exclusion) -> Thread {
-  if now.mask == was.mask or not exclusion.covers(now) { return was }
-  if was.moved_at is none {
-    return Thread { ..was, before_trial: none, original: was.mask }
-  }
-
-  Thread { ..was, before_trial: none }
-}
-
-// A scan of many threads on a busy machine is slow, so each thread's window is timed by itself.
-fn updated(thread: Thread, sample: Sample) -> Thread {
-  claim result.id == thread.id and is_carried_over(thread, result, is_sole_survivor: false)
-
-  reading = Reading { counters: sample.counters, is_runnable: sample.is_runnable }
-  Thread {
-    ..thread,
-    name: sample.name,
-    mask: sample.mask,
-    original: if thread.is_owed_original() { thread.original } else { sample.mask },
-    reading,
-    read_at: sample.read_at,
-    usage: usage.between(thread.reading, reading, sample.read_at - thread.read_at),
-    last_cpu: sample.last_cpu,
-  }
-}
-
-fn Roster.newcomer(self, sample: Sample) -> Thread {
-  Thread {
-    id: sample.id,
-    name: sample.name,
-    mask: sample.mask,
-    original: @lineage.original_of(sample, @scanned_at),
-    given: sample.mask,
-    read_at: @scanned_at,
-  }
-}
-
-// An ignored thread that changes its setting has shed any pin of corefit's, so no trial has that to
-// undo. It's only still owed its original if corefit itself moved it.
-fn Roster.after_own_change(self, thread: Thread, sample: Sample) -> Thread {
-  if sample.mask == thread.mask or not @exclusion.covers(Thread { ..thread, name: sample.name }) {
-    return thread
-  }
-
-  original = if thread.moved_at is none { thread.mask } else { thread.original }
-  Thread { ..thread, original, before_trial: none }
-}
-
-// A thread that calls exec ends all the others, and takes the main thread's id and start time. So
-// a sole survivor's new mask may be the caller's pin, and is traced as a newcomer's would be.
-fn Roster.sole_survivor(self, thread: Thread, sample: Sample) -> Thread {
-  if thread.mask == sample.mask { return thread }
-  traced = @lineage.original_of(sample, @scanned_at)
-  if traced == sample.mask { return thread }
-  original = if thread.is_owed_original() { thread.original } else { traced }
-  Thread { ..thread, mask: sample.mask, original, given: sample.mask }
-}
-
-// Returns a record for each sample, which continues the thread's earlier one if there is any.
-fn Roster.carry_over(self, earlier: [Thread], samples: [Sample]) -> List<Thread> {
-  proved require earlier.all_distinct(thread => thread.id)
-  claim result.size == samples.size
-  claim every at, thread in result { is_as_sampled(thread, samples[at]) }
-  claim are_carried_over(earlier, result, @exclusion)
-  claim if earlier.is_empty() and identical(@lineage, Lineage.new()) {
-    every now in result { now.original == now.mask }
-  }
-
-  claim every now in result {
-    now.before_trial is none or any was in earlier { was.id == now.id }
-  }
-
-  known = Map.of(earlier, thread => (thread.id, thread))
-  samples.map(sample => {
-    was = known.get(sample.id) else return updated(@newcomer(sample), sample)
-    thread = @after_own_change(was, sample)
-    is_alone = samples.all(other => other.id == sample.id or not known.has(other.id))
-    updated(if is_alone { @sole_survivor(thread, sample) } else { thread }, sample)
-  })
-}
-
 // Returns the threads that aren't ignored, and those that are.
 fn sort_out(found: [Thread], exclusion: Exclusion) -> (List<Thread>, List<Thread>) {
   proved require found.all_distinct(thread => thread.id)
@@ -194,24 +99,6 @@ fn sort_out(found: [Thread], exclusion: Exclusion) -> (List<Thread>, List<Thread
     found.filter(thread => not exclusion.covers(thread)),
     found.filter(thread => exclusion.covers(thread)),
   )
-}
-
-spec fn are_carried_over(earlier: [Thread], later: [Thread], exclusion: Exclusion) -> Bool {
-  every now in later {
-    is_sole_survivor = every other in later {
-      other.id == now.id or not any was in earlier { was.id == other.id }
-    }
-
-    every was in earlier {
-      if was.id == now.id {
-        is_carried_over(as_owed(was, now, exclusion), now, is_sole_survivor)
-      }
-    }
-  }
-}
-
-spec fn is_as_sampled(thread: Thread, sample: Sample) -> Bool {
-  thread.id == sample.id and thread.name == sample.name and thread.mask == sample.mask
 }
 
 // Ends one window of measurement, and starts the next.
@@ -261,7 +148,7 @@ pub fn Roster.scan(edit self) {
     identical(@lineage, Lineage.new())
   }
 
-  found = @carry_over(earlier, samples)
+  found = carry_over(earlier, samples, @exclusion, @lineage, last_scan: @scanned_at)
   (@threads, @ignored) = sort_out(found, @exclusion)
   @outside.measure(@threads)
   @exited.measure(process_time, earlier, found)
