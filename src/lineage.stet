@@ -10,7 +10,7 @@ const grace = 1s
 
 // A thread that pins itself can be taken for an heir, and would then make the next one look like an
 // heir too, for ever. So none is traced if it starts this long after corefit took back its pins.
-const max_heir_delay = 2s
+pub const max_heir_delay = 2s
 
 data Creator { name: Text, mask: CpuSet, original: CpuSet }
 
