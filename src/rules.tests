@@ -1,4 +1,4 @@
-import ./scheduler { ThreadId }
+import ./thread { make_threads }
 
 fn read_rule(text: Str) -> Rule { Rule.read(text) else panic("not a rule") }
 
@@ -18,14 +18,8 @@ pub fn make_rules(
   }
 }
 
-// The threads' ids count from 1.
 fn named(names: [Str]) -> List<Thread> {
-  List.filled_by(names.size, at => Thread {
-    id: ThreadId { tid: at + 1, started: 0 },
-    name: names[at],
-    mask: CpuSet.only(0),
-    original: CpuSet.only(0),
-  })
+  make_threads(names.map(name => ("{name}", 0.0, 0.0, "0")))
 }
 
 test "a rule covers threads by id, whole name or prefix" {
