@@ -1,6 +1,7 @@
 // Joins threads that belong together into groups, which are what the planner places.
 import graph
 import ./cpus { Cpu }
+import ./load { Load }
 import ./rules { Rule, Rules }
 import ./thread { Thread }
 import ./usage { Share }
@@ -15,11 +16,8 @@ pub data Group {
   members: List<Size> = [],      // positions in the list of threads
   homes: List<Slot> = [],        // one for each member that's pinned to an allowed processor
   apart_rules: List<Size> = [],  // the positions of those that cover a member
-  running: Int = 0,
-  runnable: Int = 0,
-  demand: Int = 0,
-  idle_count: Int = 0,  // how much of that only stands for idle members
-  protected_count: Int = 0,
+  load: Load = Load {},
+  runnable: Int = 0,         // how long its members ran or queued, which says if it's worth moving
   is_held_up: Bool = false,  // whether a protected member queues enough to need help
   fixed_at: Slot? = none,    // where it has to stay, because a member may not move
 }
@@ -43,8 +41,6 @@ pub Obstacle is Shown {
     }
   }
 }
-
-pub fn Group.measured_demand(self) -> Int { @demand - @idle_count }
 
 // How many threads have to move if the group is placed in this slot.
 pub fn Group.moves_to(self, slot: Slot) -> Int {
@@ -95,14 +91,10 @@ pub fn form(rules: Rules, threads: [Thread], is_fixed: fn(Thread) -> Bool) -> Li
   for at, thread in threads {
     edit group = groups.get_or_insert(sets.find(at), Group {})
     group.members.push(at)
-    group.running += thread.usage.running
+    is_protected = rules.protects(thread)
+    group.load = group.load.plus(Load.of_thread(thread.usage, needs[at], is_protected))
     group.runnable += thread.usage.runnable()
-    group.demand += max(needs[at], 1)  // Even idle threads should spread out.
-    if thread.usage.runnable() == 0 { group.idle_count += 1 }
-    if rules.protects(thread) {
-      group.protected_count += 1
-      if thread.usage.queued >= min_protected_queueing { group.is_held_up = true }
-    }
+    if is_protected and thread.usage.queued >= min_protected_queueing { group.is_held_up = true }
 
     home = slot_of(thread, rules)
     if home is some(slot) { group.homes.push(slot) }

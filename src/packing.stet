@@ -1,8 +1,9 @@
 // Finds a placement that obeys the rules, and leaves threads where they are if it can.
-part relief, rescue, shelter, strain
+part relief, rescue, shelter, steps, strain
 
 import ./cpus { Cpu }
 import ./groups { Group, Obstacle, Slot }
+import ./load { Load }
 import ./rules { Rules }
 import ./thread { Thread }
 import ./usage { Share }
@@ -14,10 +15,8 @@ const max_search_work = 50_000_000
 pub type Packing {
   cpus: List<Cpu>,
   groups: List<Group>,
-  slots: List<Slot?>,  // where each group is
-  loads: List<Int>,    // the demand in each slot, with its outside load
-  work: List<Int>,     // the running time in each slot, with its outside load
-  exposures: List<Exposure>,
+  slots: List<Slot?>,          // where each group is
+  loads: List<Load>,           // of each slot
   holders: List<List<Size?>>,  // for each --apart rule, which of its groups is in each slot
 }
 
@@ -32,17 +31,13 @@ fn Packing.fits(self, group: Size, slot: Slot, leaving: Size? = none) -> Bool {
 
 fn Packing.put(edit self, group: Size, slot: Slot) {
   @slots[group] = slot
-  @loads[slot] += @groups[group].demand
-  @work[slot] += @groups[group].running
-  @exposures[slot] = @exposures[slot].with_group(@groups[group])
+  @loads[slot] = @loads[slot].plus(@groups[group].load)
   for rule in @groups[group].apart_rules { @holders[rule][slot] = group }
 }
 
 fn Packing.lift(edit self, group: Size) {
   slot = @slots[group].take() else return
-  @loads[slot] -= @groups[group].demand
-  @work[slot] -= @groups[group].running
-  @exposures[slot] = @exposures[slot].without_group(@groups[group])
+  @loads[slot] = @loads[slot].minus(@groups[group].load)
   for rule in @groups[group].apart_rules { @holders[rule][slot] = none }
 }
 
@@ -62,9 +57,11 @@ fn Packing.open_slots(self, group: Size) -> List<Slot> {
 fn Packing.search(edit self, waiting: [Size], edit work: Int) -> Bool {
   group = waiting.min_by(group => @open_slots(group).size) else return true
   rest = waiting.filter(other => other != group)
+  choices =
+    @open_slots(group).sorted_by(slot => (@groups[group].moves_to(slot), @loads[slot].weight))
 
   var has_tried_unruled = false
-  for slot in @open_slots(group).sorted_by(slot => (@groups[group].moves_to(slot), @loads[slot])) {
+  for slot in choices {
     // The rules can't tell apart slots that hold none of their groups, so one stands for them all.
     if @holders.all(holder => holder[slot] is none) {
       if has_tried_unruled { continue }
@@ -109,9 +106,7 @@ fn pack_around(
     cpus,
     groups: all,
     slots: List.filled(all.size, none),
-    loads: outside.map(load => Int(load)),
-    work: outside.map(load => Int(load)),
-    exposures: outside.map(load => Exposure { load }),
+    loads: outside.map(Load.of_outside),
     holders: List.filled_by(rules.apart.size, _ => List.filled(cpus.size, none)),
   }
 
@@ -126,11 +121,12 @@ fn pack_around(
   }
 
   packing.keep_at_home(movable, outside)
-  heaviest_first = movable.sorted_by(group => -all[group].demand)
+  heaviest_first = movable.sorted_by(group => -all[group].load.weight)
   packing.place_ruled(heaviest_first.filter(group => not all[group].apart_rules.is_empty()))
   for group in heaviest_first {
     if packing.slots[group] is not none { continue }
-    packing.put(group, packing.loads.find_min_by(load => load) else panic("a set isn't empty"))
+    lightest = packing.loads.find_min_by(load => load.weight) else panic("a set isn't empty")
+    packing.put(group, lightest)
   }
 
   packing

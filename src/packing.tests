@@ -373,6 +373,18 @@ test "an unprotected thread that's tried in another slot isn't moved twice in on
   expect Set.of([placement[1], placement[2], placement[4]]).size == 3
 }
 
+test "a processor that swaps one thread for another of equal demand doesn't count as changed" {
+  rules = make_rules("0-2", apart: ["a,b", "a,c"], protect: ["track"])
+  rows: List<Row> = [
+    ("track", 60.5, 0, "0"),
+    ("a", 20, 0, "0"),
+    ("track", 60, 0, "1"),
+    ("b", 15, 5, "1"),
+    ("c", 0, 0, "2"),
+  ]
+  expect planned(:trial, rules, rows, fixed: ["track", "c"]) == [0, 1, 1, 2, 2]
+}
+
 type Demands = List<Twentieths> where it.size <= 12
 
 test "protected threads that fit on all but one processor always get their headroom" (

@@ -11,9 +11,6 @@ data Limits {
   had_room: List<Bool>,  // whether each slot's work was within capacity, before any step
 }
 
-// Sends a group to another slot, and perhaps sends on a group that was there.
-data Step { group: Size, to: Slot, displaced: (Size, Slot)? = none }
-
 // Steps are compared by these fields, in order.
 data Merit { gain_per_move: i128, moves_saved: Int, relief: Int }
 
@@ -25,55 +22,31 @@ fn overload(load: Int, capacity: Int) -> i128 {
   excess * excess
 }
 
-fn Packing.extra_moves(self, group: Size, to: Slot) -> Int {
-  @groups[group].moves_to(to) - @groups[group].moves_to(@slot_of(group))
+fn Change.fall_in_overload(self, capacity: Int) -> i128 {
+  overload(@before, capacity) - overload(@after, capacity)
 }
 
 // Whether the step adds to some slot's work, and leaves that over capacity.
 fn Packing.overworks(self, step: Step, capacity: Int) -> Bool {
-  var to_added = @groups[step.group].running
-  if step.displaced is some((other, onward)) {
-    to_added -= @groups[other].running
-    onward_added = if onward == @slot_of(step.group) { -to_added } else { @groups[other].running }
-    if onward_added > 0 and @work[onward] + onward_added > capacity { return true }
-  }
-
-  to_added > 0 and @work[step.to] + to_added > capacity
+  @changes(step, load => load.work).any(work => work.after > max(work.before, capacity))
 }
 
 // A slot whose work fits is only over capacity by its threads' waiting. That's worth relieving, but
 // not by giving a slot more work than fits.
 fn Packing.is_harmless(self, step: Step, limits: Limits) -> Bool {
-  @spares_protected(step, limits.capacity)
+  @strain_added_by(step, limits.capacity) <= Strain {}
     and not (limits.had_room[@slot_of(step.group)] and @overworks(step, limits.capacity))
 }
 
-// Returns none if the step isn't worth taking.
-fn Packing.merit(self, step: Step, limits: Limits) -> Merit? {
+// Returns none if the step isn't worth taking. This is the planner's innermost loop.
+inline fn Packing.merit(self, step: Step, limits: Limits) -> Merit? {
   capacity = limits.capacity
-  from = @slot_of(step.group)
-  var from_load = @loads[from] - @groups[step.group].demand
-  var to_load = @loads[step.to] + @groups[step.group].demand
-  var third_before = 0, third_load = 0
-  if step.displaced is some((other, onward)) {
-    demand = @groups[other].demand
-    to_load -= demand
-    if onward == from {
-      from_load += demand
-    } else {
-      third_before = @loads[onward]
-      third_load = third_before + demand
-    }
-  }
-
-  relief = @loads[from] - max(from_load, max(to_load, third_load))
-  if relief < min(min_relief, @groups[step.group].demand) { return none }
-  gain = overload(@loads[from], capacity)
-    - overload(from_load, capacity)
-    + overload(@loads[step.to], capacity)
-    - overload(to_load, capacity)
-    + overload(third_before, capacity)
-    - overload(third_load, capacity)
+  [from, to, third] = @changes(step, load => load.weight)
+  relief = from.before - max(from.after, max(to.after, third.after))
+  if relief < min(min_relief, @groups[step.group].load.weight) { return none }
+  gain = from.fall_in_overload(capacity)
+    + to.fall_in_overload(capacity)
+    + third.fall_in_overload(capacity)
   if gain <= 0 or not @is_harmless(step, limits) { return none }
 
   var moves = @extra_moves(step.group, step.to)
@@ -81,7 +54,7 @@ fn Packing.merit(self, step: Step, limits: Limits) -> Merit? {
   Merit { gain_per_move: gain / max(moves, 1), moves_saved: -moves, relief }
 }
 
-fn Packing.consider(self, step: Step, limits: Limits, edit best: (Merit, Step)?) {
+inline fn Packing.consider(self, step: Step, limits: Limits, edit best: (Merit, Step)?) {
   merit = @merit(step, limits) else return
   if best is some((best_merit, _)) and merit <= best_merit { return }
   best = (merit, step)
@@ -89,7 +62,7 @@ fn Packing.consider(self, step: Step, limits: Limits, edit best: (Merit, Step)?)
 
 // Only displaces a group if no simple move helps.
 fn Packing.best_step(self, from: Slot, movable: [Size], limits: Limits) -> Step? {
-  lightest_first = @all_slots().filter(slot => slot != from).sorted_by(slot => @loads[slot])
+  lightest_first = @all_slots().filter(slot => slot != from).sorted_by(slot => @loads[slot].weight)
   leavers = movable.filter(group => {
     @slots[group] == from and @groups[group].runnable >= min_relief
   })
@@ -108,7 +81,7 @@ fn Packing.best_step(self, from: Slot, movable: [Size], limits: Limits) -> Step?
     to = @slot_of(other)
     if to == from { continue }
     third = lightest_first.first_where(slot => {
-      slot != to and @exposures[slot].protected_count == 0 and @fits(other, slot)
+      slot != to and @loads[slot].protected_count == 0 and @fits(other, slot)
     })
 
     for group in leavers {
@@ -126,23 +99,14 @@ fn Packing.best_step(self, from: Slot, movable: [Size], limits: Limits) -> Step?
   (try best).1
 }
 
-fn Packing.take_step(edit self, step: Step) {
-  @lift(step.group)
-  if step.displaced is some((other, onward)) {
-    @lift(other)
-    @put(other, onward)
-  }
-
-  @put(step.group, step.to)
-}
-
 // Works on the busiest processor until each one is within capacity or can't be helped. Every step
 // lowers the total overload, so this ends.
 pub fn Packing.relieve(edit self, capacity: Int) {
   movable = @movable()
-  limits = Limits { capacity, had_room: @work.map(work => work <= capacity) }
+  limits = Limits { capacity, had_room: @loads.map(load => load.work <= capacity) }
   var hopeful = @all_slots()
-  while hopeful.max_by(slot => @loads[slot]) is some(busiest) and @loads[busiest] > capacity {
+  while hopeful.max_by(slot => @loads[slot].weight) is some(busiest)
+      and @loads[busiest].weight > capacity {
     if @best_step(busiest, movable, limits) is some(step) {
       @take_step(step)
     } else {

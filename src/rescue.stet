@@ -6,7 +6,7 @@ const min_company_fall = 5 * usage.one_percent
 
 // The packing as it was before a draft.
 data Baseline {
-  exposures: List<Exposure>,
+  loads: List<Load>,
   held_up: List<(Size, Slot)>,  // the groups that have a protected thread that's queueing
 }
 
@@ -16,17 +16,25 @@ fn Packing.baseline(self) -> Baseline {
     if group.is_held_up { held_up.push((index, @slot_of(index))) }
   }
 
-  Baseline { exposures: @exposures, held_up }
+  Baseline { loads: @loads, held_up }
 }
 
-// How far the highest load has fallen, among the slots that changed and have a protected thread.
+// A protected thread can't tell how much of its processor's demand is work, or which threads it's
+// from.
+fn feels_the_same(was: Load, now: Load) -> Bool {
+  was.demand == now.demand
+    and was.thread_count == now.thread_count
+    and was.protected_count == now.protected_count
+}
+
+// How far the highest demand has fallen, among the slots that changed and have a protected thread.
 fn Packing.relief_since(self, baseline: Baseline) -> Int {
   var peak_before = 0, peak = 0
-  for slot, now in @exposures {
-    was = baseline.exposures[slot]
-    if was == now { continue }
-    if was.protected_count > 0 { peak_before = max(peak_before, was.load) }
-    if now.protected_count > 0 { peak = max(peak, now.load) }
+  for slot, now in @loads {
+    was = baseline.loads[slot]
+    if feels_the_same(was, now) { continue }
+    if was.protected_count > 0 { peak_before = max(peak_before, was.demand) }
+    if now.protected_count > 0 { peak = max(peak, now.demand) }
   }
 
   peak_before - peak
@@ -37,16 +45,16 @@ fn Packing.justifies(self, draft: Draft, baseline: Baseline) -> Bool {
   if draft.strain.overload < 0 and @relief_since(baseline) >= min_relief { return true }
   draft.strain.company < 0
     and draft.origins.all(
-      ((group, _)) => @groups[group].measured_demand() > 0 or @groups[group].homes.is_empty()
+      ((group, _)) => @groups[group].load.demand > 0 or @groups[group].homes.is_empty()
     )
     and baseline.held_up.any(((group, was)) => {
-      baseline.exposures[was].load - @exposures[@slot_of(group)].load >= min_company_fall
+      baseline.loads[was].demand - @loads[@slot_of(group)].demand >= min_company_fall
     })
 }
 
 // The best move of one group out of the slot, or else of several that are too light to count alone.
 fn Packing.best_departure(edit self, from: Slot, search: Search) -> Draft? {
-  if @exposures[from].protected_count == 0 { return none }
+  if @loads[from].protected_count == 0 { return none }
   var best: Draft? = none
   for group in search.movable {
     if @slots[group] != from { continue }

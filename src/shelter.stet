@@ -10,45 +10,44 @@ data Search {
 
 // Returns none if no thread is protected.
 fn Packing.new_search(self, capacity: Int) -> Search? {
-  if @groups.all(group => group.protected_count == 0) { return none }
-  Search { capacity, movable: @movable().sorted_by(group => -@groups[group].demand) }
+  if @groups.all(group => group.load.protected_count == 0) { return none }
+  Search { capacity, movable: @movable().sorted_by(group => -@groups[group].load.weight) }
 }
 
-fn Packing.busiest_first(self) -> List<Slot> { @all_slots().sorted_by(slot => -@loads[slot]) }
+fn Packing.busiest_first(self) -> List<Slot> {
+  @all_slots().sorted_by(slot => -@loads[slot].weight)
+}
 
 // The slots that a group could go in are compared by these fields, in order.
 data Drawback {
   strain: Strain,
   moves: Int,
   neighbors: Int,  // that it gives protected threads, since even an idle one may wake up
-  load: Int,
+  weight: Int,
 }
 
 Drawback is Ordered
 
 fn Packing.drawback(self, group: Size, slot: Slot, search: Search) -> Drawback {
-  var others = @exposures[slot], load = @loads[slot]
-  if @slots[group] == slot {
-    others = others.without_group(@groups[group])
-    load -= @groups[group].demand
-  }
-
+  own = @groups[group].load
+  others = if @slots[group] == slot { @loads[slot].minus(own) } else { @loads[slot] }
   Drawback {
-    strain: added_strain(others, others.with_group(@groups[group]), search.capacity),
+    strain: added_strain(others, others.plus(own), search.capacity),
     moves: @groups[group].moves_to(slot),
-    neighbors: others.protected_count * @groups[group].members.size
-      + @groups[group].protected_count * others.thread_count,
-    load,
+    neighbors: others.protected_count * own.thread_count
+      + own.protected_count * others.thread_count,
+    weight: others.weight,
   }
 }
 
 // This may be the one that it's in.
 fn Packing.best_slot(self, group: Size, search: Search, may_add_moves: Bool) -> Slot? {
-  @all_slots()
-    .filter(slot => {
-      (may_add_moves or @extra_moves(group, slot) <= 0) and @fits(group, slot, leaving: group)
-    })
-    .min_by(slot => @drawback(group, slot, search))
+  var slots = @all_slots()
+  slots.retain(slot => {
+    (may_add_moves or @extra_moves(group, slot) <= 0) and @fits(group, slot, leaving: group)
+  })
+
+  slots.min_by(slot => @drawback(group, slot, search))
 }
 
 // Sends each group to its best slot, if that moves no more threads. Returns whether any changed.
@@ -87,18 +86,18 @@ fn Draft.cost(self) -> (i128, Int, Int) {
 
 fn Packing.pick_up(edit self, group: Size, search: Search, edit draft: Draft) {
   slot = @slot_of(group)
-  before = copy @exposures[slot]
+  before = copy @loads[slot]
   @lift(group)
   draft.origins.push((group, slot))
-  draft.strain = draft.strain.plus(added_strain(before, @exposures[slot], search.capacity))
+  draft.strain = draft.strain.plus(added_strain(before, @loads[slot], search.capacity))
   draft.moves -= @groups[group].moves_to(slot)
 }
 
 fn Packing.put_down(edit self, group: Size, slot: Slot, search: Search, edit draft: Draft) {
-  before = copy @exposures[slot]
+  before = copy @loads[slot]
   @put(group, slot)
   draft.destinations.push((group, slot))
-  draft.strain = draft.strain.plus(added_strain(before, @exposures[slot], search.capacity))
+  draft.strain = draft.strain.plus(added_strain(before, @loads[slot], search.capacity))
   draft.moves += @groups[group].moves_to(slot)
 }
 
@@ -128,8 +127,8 @@ fn Packing.send_on(edit self, group: Size, search: Search, edit draft: Draft) {
 fn Packing.shed(edit self, slot: Slot, search: Search, edit draft: Draft) {
   for group in search.movable {
     if @slots[group] != slot
-        or @groups[group].protected_count > 0
-        or @groups[group].measured_demand() == 0 {
+        or @groups[group].load.protected_count > 0
+        or @groups[group].load.demand == 0 {
       continue
     }
 
@@ -157,7 +156,7 @@ fn Packing.move_in(edit self, party: [Size], to: Slot, search: Search) -> Draft 
   }
 
   // A draft moves each group once, and an unprotected one that had just come might be shed again.
-  if party.all(group => @groups[group].protected_count > 0) { @shed(to, search, edit draft) }
+  if party.all(group => @groups[group].load.protected_count > 0) { @shed(to, search, edit draft) }
   draft
 }
 
@@ -165,9 +164,10 @@ fn Packing.weigh_trades(edit self, group: Size, search: Search, edit best: Draft
   from = @slot_of(group)
   for other in search.movable {
     to = @slot_of(other)
+    trade = Step { group, to, displaced: (other, from) }
     is_promising = to != from
-      and @groups[other].measured_demand() > 0
-      and @strain_of(Step { group, to, displaced: (other, from) }, search.capacity) < Strain {}
+      and @groups[other].load.demand > 0
+      and @strain_added_by(trade, search.capacity) < Strain {}
       and @fits(group, to, leaving: other)
       and @fits(other, from, leaving: group)
     if not is_promising { continue }
@@ -184,24 +184,24 @@ fn Packing.weigh_trades(edit self, group: Size, search: Search, edit best: Draft
 fn Packing.clearable_sets(self) -> List<List<Size>> {
   var sets = List.filled(@cpus.size, List<Size>())
   for index, group in @groups {
-    if group.protected_count > 0 { sets[@slot_of(index)].push(index) }
+    if group.load.protected_count > 0 { sets[@slot_of(index)].push(index) }
   }
 
   sets
     .filter(set => not set.is_empty() and set.all(group => @groups[group].fixed_at is none))
-    .sorted_by(set => set.sum(group => @groups[group].measured_demand()))
+    .sorted_by(set => set.sum(group => @groups[group].load.demand))
 }
 
 // A group may trade places with another, or go where others have to make way. The slot's protected
 // groups may also go together, which frees it for the rest of the work.
 fn Packing.best_reshuffle(edit self, from: Slot, search: Search) -> Draft? {
   tenants = search.movable.filter(group => @slots[group] == from)
-  protected = tenants.filter(group => @groups[group].protected_count > 0)
+  protected = tenants.filter(group => @groups[group].load.protected_count > 0)
   var parties = List<List<Size>>(), best: Draft? = none
   for group in tenants {
-    is_busy = @groups[group].measured_demand() > 0
-    if is_busy and @exposures[from].protected_count > 0 { @weigh_trades(group, search, edit best) }
-    if (is_busy and @groups[group].protected_count > 0)
+    is_busy = @groups[group].load.demand > 0
+    if is_busy and @loads[from].protected_count > 0 { @weigh_trades(group, search, edit best) }
+    if (is_busy and @groups[group].load.protected_count > 0)
         or not @groups[group].apart_rules.is_empty() {
       parties.push([group])
     }
@@ -211,10 +211,10 @@ fn Packing.best_reshuffle(edit self, from: Slot, search: Search) -> Draft? {
 
   // If the work that makes way would have nowhere to go, a third slot's protected groups may come
   // too.
-  is_cornered = @exposures[from].load > search.capacity
-    and @exposures.all(exposure => exposure.protected_count > 0)
+  is_cornered =
+    @loads[from].demand > search.capacity and @loads.all(load => load.protected_count > 0)
   clearable = if is_cornered { @clearable_sets() } else { [] }
-  for to in @all_slots().filter(slot => slot != from).sorted_by(slot => @loads[slot]) {
+  for to in @all_slots().filter(slot => slot != from).sorted_by(slot => @loads[slot].weight) {
     for party in parties { @weigh(@move_in(party, to, search), search, edit best) }
     third = copy clearable.first_where(set => @slots[set[0]] != from and @slots[set[0]] != to)
       else continue
