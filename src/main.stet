@@ -225,15 +225,15 @@ fn run(options: Options) -> u8 {
   claim before Tuner.step(_, roster) { roster.exclusion == options.settings().rules.exclusion() }
 
   // So are the headroom that the planner is asked to leave, and the queueing that's tolerated.
-  claim before packing.Packing.relieve(_, capacity) {
+  claim before packing.Packing.move_for_headroom(_, capacity) {
     capacity * 100 == (100 - options.headroom) * usage.whole_cpu
   }
 
-  claim before packing.Packing.shelter(_, capacity) {
+  claim before packing.Packing.steer_forced_moves(_, capacity) {
     capacity * 100 == (100 - options.headroom) * usage.whole_cpu
   }
 
-  claim before packing.Packing.rescue(_, capacity) {
+  claim before packing.Packing.move_for_protection(_, capacity) {
     capacity * 100 == (100 - options.headroom) * usage.whole_cpu
   }
 

@@ -1,5 +1,10 @@
-// Finds a placement that obeys the rules, and leaves threads where they are if it can.
-part relief, rescue, shelter, steps, strain
+// The planner. It has four passes, of which a repair makes the first two, and a trial makes all.
+//
+// 1. `pack` finds a placement that obeys the rules, and leaves threads where they are if it can.
+// 2. `steer_forced_moves` sends the threads that have to move where they suit the protected ones.
+// 3. `move_for_protection` moves more threads, to give protected ones headroom and less company.
+// 4. `move_for_headroom` moves more again, off any processor that's past its headroom.
+part drafts, headroom, protection, steps, strain
 
 import ./cpus { Cpu }
 import ./groups { Group, Obstacle, Slot }
@@ -10,7 +15,7 @@ import ./usage { Share }
 
 // Overlapping rules make this graph coloring, so the search needs a limit. It counts the slots that
 // were looked at on the way to dead ends, and this many take about a second.
-const max_search_work = 50_000_000
+const max_search_effort = 50_000_000
 
 pub type Packing {
   cpus: List<Cpu>,
@@ -54,7 +59,7 @@ fn Packing.open_slots(self, group: Size) -> List<Slot> {
 }
 
 // Places the waiting groups by backtracking, starting with the one that has the fewest choices.
-fn Packing.search(edit self, waiting: [Size], edit work: Int) -> Bool {
+fn Packing.search(edit self, waiting: [Size], edit effort: Int) -> Bool {
   group = waiting.min_by(group => @open_slots(group).size) else return true
   rest = waiting.filter(other => other != group)
   choices =
@@ -69,10 +74,10 @@ fn Packing.search(edit self, waiting: [Size], edit work: Int) -> Bool {
     }
 
     @put(group, slot)
-    if @search(rest, edit work) { return true }
+    if @search(rest, edit effort) { return true }
     @lift(group)
-    work += waiting.size * @cpus.size
-    if work > max_search_work { fail Obstacle.too_hard }
+    effort += waiting.size * @cpus.size
+    if effort > max_search_effort { fail Obstacle.too_hard }
   }
 
   false
@@ -86,12 +91,12 @@ fn Packing.keep_at_home(edit self, movable: [Size], outside: [Share]) {
 }
 
 fn Packing.place_ruled(edit self, ruled: [Size]) {
-  var work = 0
-  if @search(ruled.filter(group => @slots[group] is none), edit work) { return }
+  var effort = 0
+  if @search(ruled.filter(group => @slots[group] is none), edit effort) { return }
 
   // Some of those that stayed at home have to make way.
   for group in ruled { @lift(group) }
-  if not @search(ruled, edit work) { fail Obstacle.unsolvable }
+  if not @search(ruled, edit effort) { fail Obstacle.unsolvable }
 }
 
 fn pack_around(

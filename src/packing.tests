@@ -22,9 +22,9 @@ pub fn planned(
 ) -> List<Cpu> {
   loads = outside_loads(rules, outside)
   var packing = pack(rules, make_threads(rows), loads, thread => fixed.has(thread.name))
-  if passes is :repair | :trial { packing.shelter(capacity) }
-  if passes is :trial { packing.rescue(capacity) }
-  if passes is :headroom_only | :trial { packing.relieve(capacity) }
+  if passes is :repair | :trial { packing.steer_forced_moves(capacity) }
+  if passes is :trial { packing.move_for_protection(capacity) }
+  if passes is :headroom_only | :trial { packing.move_for_headroom(capacity) }
   packing.placement()
 }
 

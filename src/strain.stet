@@ -1,7 +1,8 @@
 // Measures how hard a placement is on the protected threads.
 part of packing
 
-// The first two aims, in order, or a change in them.
+// What protection lessens, or a change in it. Keeping the protected threads' slots within the
+// headroom comes first, and then keeping down their company, which is the other demand there.
 data Strain {
   overload: i128 = 0,  // of the slots that have a protected thread
   company: Int = 0,    // it includes the protected threads' own demand, which no move changes

@@ -60,9 +60,9 @@ fn pack(rules: Rules, roster: Roster) -> Packing {
 // The placement that a trial would apply now.
 pub fn propose(settings: Settings, roster: Roster) -> List<Cpu> {
   var plan = pack(settings.rules, roster)
-  plan.shelter(settings.capacity)
-  plan.rescue(settings.capacity)
-  plan.relieve(settings.capacity)
+  plan.steer_forced_moves(settings.capacity)
+  plan.move_for_protection(settings.capacity)
+  plan.move_for_headroom(settings.capacity)
   plan.placement()
 }
 
@@ -139,7 +139,7 @@ fn earlier_placement(settings: Settings, roster: Roster) -> List<Cpu> {
     thread.before_trial is not none or not roster.has_settled(thread)
   })
 
-  plan.shelter(settings.capacity)
+  plan.steer_forced_moves(settings.capacity)
   plan.placement()
 }
 
@@ -271,7 +271,7 @@ fn Tuner.maintain(edit self, edit roster: Roster) -> Event? {
   }
 
   if not @is_placed { return none }
-  plan.shelter(@settings.capacity)
+  plan.steer_forced_moves(@settings.capacity)
   moves = roster.place(@settings.rules, plan.placement(), is_trial: false)
   if moves.is_empty() { none } else { :repaired(moves) }
 }
@@ -323,9 +323,9 @@ fn Tuner.step(edit self, edit roster: Roster) -> List<Event> {
   claim @settings == old @settings and roster.settling_time == old roster.settling_time
   claim roster.exclusion == old roster.exclusion
   claim before Roster.release(now) { now.settling_time == old roster.settling_time }
-  claim before Packing.relieve(_, capacity) { capacity == old @settings.capacity }
-  claim before Packing.shelter(_, capacity) { capacity == old @settings.capacity }
-  claim before Packing.rescue(_, capacity) { capacity == old @settings.capacity }
+  claim before Packing.move_for_headroom(_, capacity) { capacity == old @settings.capacity }
+  claim before Packing.steer_forced_moves(_, capacity) { capacity == old @settings.capacity }
+  claim before Packing.move_for_protection(_, capacity) { capacity == old @settings.capacity }
   claim before Roster.place(now, rules, _, is_trial) {
     rules == old @settings.rules
       and now.settling_time == old roster.settling_time
@@ -407,9 +407,9 @@ pub fn Tuner.run<E>(edit self, edit roster: Roster, show: fn(Event) fails E) {
   // It goes by the settings that it was given.
   claim before Tuner.step(_, now) { now.exclusion == old roster.exclusion }
   claim before Roster.release(now) { now.settling_time == old roster.settling_time }
-  claim before Packing.relieve(_, capacity) { capacity == old @settings.capacity }
-  claim before Packing.shelter(_, capacity) { capacity == old @settings.capacity }
-  claim before Packing.rescue(_, capacity) { capacity == old @settings.capacity }
+  claim before Packing.move_for_headroom(_, capacity) { capacity == old @settings.capacity }
+  claim before Packing.steer_forced_moves(_, capacity) { capacity == old @settings.capacity }
+  claim before Packing.move_for_protection(_, capacity) { capacity == old @settings.capacity }
   claim before Roster.place(now, rules, _, is_trial) {
     rules == old @settings.rules
       and now.settling_time == old roster.settling_time

@@ -1,11 +1,12 @@
-// Lessens the strain on the protected threads. It starts from a packing that obeys the rules, and
-// only makes changes that obey them too, so protection can't stand in the way of a placement.
+// Searches for changes that lessen the strain on the protected threads. It starts from a packing
+// that obeys the rules, and only makes changes that obey them too, so protection can't stand in the
+// way of a placement.
 part of packing
 
 data Search {
   capacity: Int,
   movable: List<Size>,         // heaviest first
-  baseline: Baseline? = none,  // without one, nothing justifies another move
+  baseline: Baseline? = none,  // only if it may move more threads than it has to
 }
 
 // Returns none if no thread is protected.
@@ -241,12 +242,4 @@ fn Packing.reshuffle(edit self, edit search: Search) -> Bool {
   }
 
   has_changed
-}
-
-// Chooses the slots of the threads that have to move anyway, and moves no more threads than that.
-// Every round lessens the packing's drawbacks, taken in order, so this ends.
-pub fn Packing.shelter(edit self, capacity: Int) {
-  var search = @new_search(capacity) else return
-  if search.movable.all(group => @groups[group].moves_to(@slot_of(group)) == 0) { return }
-  while @redirect(search) or @reshuffle(edit search) {}
 }

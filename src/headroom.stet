@@ -101,7 +101,7 @@ fn Packing.best_step(self, from: Slot, movable: [Size], limits: Limits) -> Step?
 
 // Works on the busiest processor until each one is within capacity or can't be helped. Every step
 // lowers the total overload, so this ends.
-pub fn Packing.relieve(edit self, capacity: Int) {
+pub fn Packing.move_for_headroom(edit self, capacity: Int) {
   movable = @movable()
   limits = Limits { capacity, had_room: @loads.map(load => load.work <= capacity) }
   var hopeful = @all_slots()

@@ -1,7 +1,16 @@
-// Moves placed threads for the protected threads' sake, as only a trial may.
+// The planner's two passes for the protected threads. They share the search in drafts.stet.
 part of packing
 
-// The second aim only moves a placed thread to take this much off a protected thread's company.
+// Chooses the slots of the threads that have to move anyway, and moves no more threads than that.
+// Every round lessens the packing's drawbacks, taken in order, so this ends.
+pub fn Packing.steer_forced_moves(edit self, capacity: Int) {
+  var search = @new_search(capacity) else return
+  if search.movable.all(group => @groups[group].moves_to(@slot_of(group)) == 0) { return }
+  while @redirect(search) or @reshuffle(edit search) {}
+}
+
+// Within the headroom, a placed thread is only moved to take this much off a protected thread's
+// company.
 const min_company_fall = 5 * usage.one_percent
 
 // The packing as it was before a draft.
@@ -40,7 +49,8 @@ fn Packing.relief_since(self, baseline: Baseline) -> Int {
   peak_before - peak
 }
 
-// Whether a draft that has just been made does enough for either aim to move placed threads.
+// Whether a draft that has just been made is worth moving placed threads for. It has to take
+// enough off either the overload or the company of protected threads.
 fn Packing.justifies(self, draft: Draft, baseline: Baseline) -> Bool {
   if draft.strain.overload < 0 and @relief_since(baseline) >= min_relief { return true }
   draft.strain.company < 0
@@ -85,8 +95,9 @@ fn Packing.thin_out(edit self, edit search: Search) -> Bool {
   has_changed
 }
 
-// It only reshuffles if no simpler change helps. This ends for the same reason as `shelter`.
-pub fn Packing.rescue(edit self, capacity: Int) {
+// Moves placed threads for the protected threads' sake, as only a trial may. It only reshuffles if
+// no simpler change helps. This ends for the same reason as `steer_forced_moves`.
+pub fn Packing.move_for_protection(edit self, capacity: Int) {
   var search = @new_search(capacity) else return
   loop {
     search.baseline = @baseline()
