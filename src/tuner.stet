@@ -6,9 +6,9 @@ import ./packing { Packing }
 import ./roster { BadPlan, Move, Roster, is_withdrawn }
 import ./rules { Rules, obeys }
 import ./thread { Thread }
-import ./usage { Share, Usage }
+import ./usage { Share }
 import ./scheduler { Scheduler, ThreadId }
-import ./verdict { Queueing, Shortfall, has_helped, is_success, queueing, total_queued }
+import ./verdict { Queueing, Shortfall, Spinners, queueing, total_queued }
 
 pub data Settings {
   rules: Rules,
@@ -43,10 +43,7 @@ pub type Tuner {
   is_trial_overdue: Bool = false,    // whether a repair took the place of the last chance for one
   has_warned: Bool = false,          // whether it has said that outside load couldn't be read
   has_blamed_exits: Bool = false,    // whether it has said that they block the next trial
-
-  // A thread that no longer has to spin for another runs less, just as in a lull. So if only a lull
-  // undid the last trial, these are the threads that slowed in it, and they may do so in the next.
-  exempt: Set<ThreadId> = Set(),
+  spinners: Spinners = Set(),        // the threads that won't count as quiet in the next verdict
 }
   claim if @open_trial is some(before) { before.all_distinct(thread => thread.id) }
 
@@ -195,28 +192,17 @@ fn Tuner.back_off(edit self, before: Queueing, roster: Roster) {
   @setback = Setback { queueing: before, backoff, retry_at: roster.scanned_at + pause }
 }
 
-spec fn Tuner.should_keep(self, earlier: [Thread], roster: Roster) -> Bool {
-  roster.exited.allows_trials(@settings.rules)
-    and has_helped(@settings.rules, earlier, roster.threads, @exempt)
+spec fn Tuner.should_keep(self, before: [Thread], roster: Roster) -> Bool {
+  verdict.should_keep(@settings.rules, before, roster.threads, roster.exited, @spinners)
 }
 
-// Returns why the trial has failed, if it has.
-fn Tuner.shortfall(self, earlier: [Thread], roster: Roster) -> Shortfall? {
-  proved require earlier.all_distinct(thread => thread.id)
-  claim (result is none) == @should_keep(earlier, roster)
-
-  if roster.exited.excess(@settings.rules) is some(running) { return :exits(running) }
-  if is_success(@settings.rules, earlier, roster.threads, @exempt) { return none }
-  verdict.shortfall(@settings.rules, earlier, roster.threads)
-}
-
-fn Tuner.judge_trial(edit self, edit roster: Roster, earlier: [Thread]) -> Event {
-  proved require earlier.all_distinct(thread => thread.id)
+fn Tuner.judge_trial(edit self, edit roster: Roster, before: [Thread]) -> Event {
+  proved require before.all_distinct(thread => thread.id)
 
   // Without --protect, a trial is undone unless the threads now queue less than they did.
   claim if succeeds
       and (old @settings.rules.protect).is_empty()
-      and total_queued(old roster.threads) >= total_queued(earlier) {
+      and total_queued(old roster.threads) >= total_queued(before) {
     result is :undone(_, _, _, _)
       and Tuner.undo_trial returned _
       and is_undone(old self, self, old roster.threads, roster.threads)
@@ -225,36 +211,34 @@ fn Tuner.judge_trial(edit self, edit roster: Roster, earlier: [Thread]) -> Event
   // The harm: a protected thread is only left worse off if the protected ones gained as a whole.
   spec rules = old @settings.rules
   claim if succeeds
-      and verdict.has_hurt_protected(rules, earlier, old roster.threads)
-      and not verdict.has_protected_fallen(rules, earlier, old roster.threads) {
+      and verdict.has_hurt_protected(rules, before, old roster.threads)
+      and not verdict.has_protected_fallen(rules, before, old roster.threads) {
     result is :undone(_, _, _, _) and is_undone(old self, self, old roster.threads, roster.threads)
   }
 
-  // A thread is only exempt for one trial, after one that it slowed in and that a lull undid.
+  // A thread is only a spinner for one trial, after one that it slowed in and that a lull undid.
   claim if succeeds {
     every id: ThreadId {
-      @exempt.has(id)
+      @spinners.has(id)
         == (result is :undone(_, _, :lull, _)
-          and verdict.ran_under_half(earlier, old roster.threads, id))
+          and verdict.ran_under_half(before, old roster.threads, id))
     }
   }
 
-  (before, after) = verdict.measurements(@settings.rules, earlier, roster.threads)
-  shortfall = @shortfall(earlier, roster) else {
+  outcome = verdict.judge(@settings.rules, before, roster.threads, roster.exited, @spinners)
+  @spinners = outcome.next_spinners
+  shortfall = outcome.shortfall else {
     roster.close_trial()
     @is_placed = true
     @setback = none
-    @exempt = Set()
-    return :kept(before, after)
+    return :kept(outcome.before, outcome.after)
   }
-
-  @exempt = if shortfall is :lull { verdict.slowed_ids(earlier, roster.threads) } else { Set() }
 
   // A release comes last, so that it can tell whether all the pins have been taken back.
   moves = roster.withdraw_ignored() + @undo_trial(edit roster)
   roster.close_trial()
-  @back_off(queueing(@settings.rules, earlier), roster)
-  :undone(before, after, shortfall, moves)
+  @back_off(queueing(@settings.rules, before), roster)
+  :undone(outcome.before, outcome.after, shortfall, moves)
 }
 
 // Keeps a kept placement within the rules as threads start, are renamed or are moved by others. If
@@ -296,8 +280,8 @@ fn Tuner.step(edit self, edit roster: Roster) -> List<Event> {
       }
   }
 
-  // Only a verdict changes which threads are exempt.
-  claim if (old @open_trial) is none { identical(@exempt, old @exempt) }
+  // Only a verdict changes which threads are spinners.
+  claim if (old @open_trial) is none { identical(@spinners, old @spinners) }
 
   // A new trial is judged against what was measured just before it.
   claim if succeeds and @open_trial is some(before) {
@@ -361,14 +345,6 @@ pub fn measure(edit roster: Roster, time: Duration) -> Bool {
   not roster.has_ended()
 }
 
-// Linux only counts a wait when it ends, so a thread that's runnable at the end of a window may
-// have been queued whenever it wasn't running.
-fn at_worst(thread: Thread) -> Thread {
-  if not thread.reading.is_runnable { return thread }
-  running = thread.usage.running
-  Thread { ..thread, usage: Usage { running, queued: usage.whole_cpu - running } }
-}
-
 // If a trial's gain may be no more than waits that haven't been counted yet, it gets a second
 // window, which they'll fall in.
 fn Tuner.measure_window(self, edit roster: Roster) -> Bool {
@@ -385,8 +361,8 @@ fn Tuner.measure_window(self, edit roster: Roster) -> Bool {
 
   if not measure(edit roster, @settings.window) { return false }
   before = @open_trial else return true
-  is_in_doubt = @shortfall(before, roster) is none
-    and not is_success(@settings.rules, before, roster.threads.map(at_worst), @exempt)
+  is_in_doubt =
+    verdict.is_in_doubt(@settings.rules, before, roster.threads, roster.exited, @spinners)
   not is_in_doubt or measure(edit roster, @settings.window)
 }
 

@@ -1,4 +1,6 @@
-// Judges a trial by what the threads did before it and during it.
+// Judges a trial. `before` and `after` are the threads that aren't ignored, as they were measured
+// in the windows before its moves and after them.
+import ./exits { ExitedWork }
 import ./rules { Rules }
 import ./scheduler { ThreadId, Tid }
 import ./thread { Thread }
@@ -13,8 +15,21 @@ pub const tolerated_rise = 2 * one_percent
 // Why a trial failed. In a lull, queueing fell by enough, but only as threads went quiet.
 pub type Shortfall = too_little_gain | lull | queued_more(Tid, name: Text) | exits(running: Int)
 
-// Summed over all of the process's threads, and over the protected ones.
+// Summed over the threads that aren't ignored, and over the protected ones.
 pub data Queueing { total: Int, protected: Int }
+
+// A thread that no longer has to spin for another runs less, just as in a lull. So if only a lull
+// undoes a trial, the threads that slowed in it are taken for spinners, and slowing down doesn't
+// make them count as quiet in the next.
+pub type Spinners = Set<ThreadId>
+
+// The queueing is as it was measured. The trial is kept if it has no shortfall.
+pub data Verdict {
+  before: Queueing,
+  after: Queueing,
+  shortfall: Shortfall?,
+  next_spinners: Spinners,
+}
 
 // A thread counts as protected in a verdict if it matched just before the trial, or matches now.
 fn protected_ids(rules: Rules, before: [Thread], after: [Thread]) -> Set<ThreadId> {
@@ -47,12 +62,6 @@ pub fn queueing(rules: Rules, threads: [Thread]) -> Queueing {
   add_up(threads, protected_ids(rules, [], threads))
 }
 
-// The queueing that was measured before a trial, and during it.
-pub fn measurements(rules: Rules, before: [Thread], after: [Thread]) -> (Queueing, Queueing) {
-  protected = protected_ids(rules, before, after)
-  (add_up(before, protected), add_up(after, protected))
-}
-
 // Queueing varies from one window to the next, so it has to fall by a tenth to count.
 fn is_improvement(before: Int, after: Int) -> Bool { after < before and after * 10 <= before * 9 }
 
@@ -74,9 +83,9 @@ pub fn slowed_ids(before: [Thread], after: [Thread]) -> Set<ThreadId> {
 
 // A thread that has gone quiet would have queued less anywhere, so a trial gets no credit for that.
 // It has no later usage if it exited.
-fn queueing_to_beat(earlier: Usage, later: Usage?, is_exempt: Bool) -> Int {
+fn queueing_to_beat(earlier: Usage, later: Usage?, is_spinner: Bool) -> Int {
   now = later else return 0
-  is_quiet = has_slowed(earlier, now) and not is_exempt
+  is_quiet = has_slowed(earlier, now) and not is_spinner
   if is_quiet { min(earlier.queued, now.queued) } else { earlier.queued }
 }
 
@@ -98,26 +107,21 @@ fn is_worth_keeping(before: Queueing, after: Queueing, is_any_hit: Bool) -> Bool
   helps_protected or (is_improvement(before.total, after.total) and not is_any_hit)
 }
 
-// The `exempt` threads only count as quiet if they've exited.
-pub fn is_success(
-  rules: Rules,
-  before: [Thread],
-  after: [Thread],
-  exempt: Set<ThreadId> = Set(),
-) -> Bool {
+// Whether queueing fell by enough. The spinners only count as quiet if they've exited.
+fn is_success(rules: Rules, before: [Thread], after: [Thread], spinners: Spinners = Set()) -> Bool {
   proved require before.all_distinct(thread => thread.id)
   proved require after.all_distinct(thread => thread.id)
-  claim result == has_helped(rules, before, after, exempt)
+  claim result == has_helped(rules, before, after, spinners)
 
   protected = protected_ids(rules, before, after)
   later = Map.of(after, thread => (thread.id, thread.usage))
   to_beat = Queueing {
     total: before.sum(
-      thread => queueing_to_beat(thread.usage, later.get(thread.id), exempt.has(thread.id))
+      thread => queueing_to_beat(thread.usage, later.get(thread.id), spinners.has(thread.id))
     ),
     protected: before.sum(thread => {
       if protected.has(thread.id) {
-        queueing_to_beat(thread.usage, later.get(thread.id), exempt.has(thread.id))
+        queueing_to_beat(thread.usage, later.get(thread.id), spinners.has(thread.id))
       } else {
         0
       }
@@ -126,10 +130,11 @@ pub fn is_success(
 
   now = add_up(after, protected)
   is_any_hit = worst_hit(before, after, protected) is not none
-  prove to_beat.total == before.sum(was => was.usage.queued - fall_while_quiet(was, after, exempt))
+  prove to_beat.total
+    == before.sum(was => was.usage.queued - fall_while_quiet(was, after, spinners))
   prove to_beat.protected == before.sum(was => {
     if is_protected(rules, before, after, was.id) {
-      was.usage.queued - fall_while_quiet(was, after, exempt)
+      was.usage.queued - fall_while_quiet(was, after, spinners)
     } else {
       0
     }
@@ -143,100 +148,163 @@ pub fn is_success(
   is_worth_keeping(to_beat, now, is_any_hit)
 }
 
-// Explains a trial that has failed.
-pub fn shortfall(rules: Rules, before: [Thread], after: [Thread]) -> Shortfall {
-  if worst_hit(before, after, protected_ids(rules, before, after)) is some(thread) {
+// Returns why the trial has failed, if it has.
+fn shortfall_of(
+  rules: Rules,
+  before: [Thread],
+  after: [Thread],
+  exited: ExitedWork,
+  spinners: Spinners,
+) -> Shortfall? {
+  proved require before.all_distinct(thread => thread.id)
+  proved require after.all_distinct(thread => thread.id)
+  claim (result is none) == should_keep(rules, before, after, exited, spinners)
+
+  if exited.excess(rules) is some(running) { return :exits(running) }
+  if is_success(rules, before, after, spinners) { return none }
+  protected = protected_ids(rules, before, after)
+  if worst_hit(before, after, protected) is some(thread) {
     return :queued_more(thread.id.tid, thread.name)
   }
 
-  (earlier, later) = measurements(rules, before, after)
-  if is_worth_keeping(earlier, later, is_any_hit: false) { :lull } else { :too_little_gain }
+  is_lull = is_worth_keeping(add_up(before, protected), add_up(after, protected), is_any_hit: false)
+  if is_lull { :lull } else { :too_little_gain }
+}
+
+pub fn judge(
+  rules: Rules,
+  before: [Thread],
+  after: [Thread],
+  exited: ExitedWork,
+  spinners: Spinners,
+) -> Verdict {
+  proved require before.all_distinct(thread => thread.id)
+  proved require after.all_distinct(thread => thread.id)
+  claim (result.shortfall is none) == should_keep(rules, before, after, exited, spinners)
+  claim every id: ThreadId {
+    result.next_spinners.has(id)
+      == (result.shortfall is some(:lull) and ran_under_half(before, after, id))
+  }
+
+  protected = protected_ids(rules, before, after)
+  shortfall = shortfall_of(rules, before, after, exited, spinners)
+  Verdict {
+    before: add_up(before, protected),
+    after: add_up(after, protected),
+    shortfall,
+    next_spinners: if shortfall is some(:lull) { slowed_ids(before, after) } else { Set() },
+  }
+}
+
+// Linux only counts a wait when it ends, so a thread that's runnable at the end of a window may
+// have been queued whenever it wasn't running.
+fn at_worst(thread: Thread) -> Thread {
+  if not thread.reading.is_runnable { return thread }
+  running = thread.usage.running
+  Thread { ..thread, usage: Usage { running, queued: usage.whole_cpu - running } }
+}
+
+// Whether the trial would be kept, but its gain may be no more than waits that haven't been
+// counted.
+pub fn is_in_doubt(
+  rules: Rules,
+  before: [Thread],
+  after: [Thread],
+  exited: ExitedWork,
+  spinners: Spinners,
+) -> Bool {
+  proved require before.all_distinct(thread => thread.id)
+  proved require after.all_distinct(thread => thread.id)
+  claim if result { should_keep(rules, before, after, exited, spinners) }
+
+  shortfall_of(rules, before, after, exited, spinners) is none
+    and not is_success(rules, before, after.map(at_worst), spinners)
+}
+
+// The rest says what a verdict has to be, apart from the code above.
+
+pub spec fn should_keep(
+  rules: Rules,
+  before: [Thread],
+  after: [Thread],
+  exited: ExitedWork,
+  spinners: Spinners,
+) -> Bool {
+  exited.allows_trials(rules) and has_helped(rules, before, after, spinners)
 }
 
 pub spec fn total_queued(threads: [Thread]) -> Int {
   threads.sum(thread => Int(thread.usage.queued))
 }
 
-pub spec fn ran_under_half(before: [Thread], threads: [Thread], id: ThreadId) -> Bool {
+pub spec fn ran_under_half(before: [Thread], after: [Thread], id: ThreadId) -> Bool {
   any was in before {
-    was.id == id
-      and any now in threads { now.id == id and 2 * now.usage.running < was.usage.running }
+    was.id == id and any now in after { now.id == id and 2 * now.usage.running < was.usage.running }
   }
 }
 
-// How far a thread's queueing fell, if it has exited, or isn't exempt and now runs less than half
-// as much.
-spec fn fall_while_quiet(was: Thread, threads: [Thread], exempt: Set<ThreadId>) -> Int {
-  now = threads.first_where(thread => thread.id == was.id) else return was.usage.queued
-  if 2 * now.usage.running >= was.usage.running or exempt.has(was.id) { return 0 }
+// How far a thread's queueing fell, if it has exited, or isn't a spinner and now runs less than
+// half as much.
+spec fn fall_while_quiet(was: Thread, after: [Thread], spinners: Spinners) -> Int {
+  now = after.first_where(thread => thread.id == was.id) else return was.usage.queued
+  if 2 * now.usage.running >= was.usage.running or spinners.has(was.id) { return 0 }
   max(was.usage.queued - now.usage.queued, 0)
 }
 
-spec fn has_helped_all(before: [Thread], threads: [Thread], exempt: Set<ThreadId>) -> Bool {
-  earlier = before.sum(was => was.usage.queued - fall_while_quiet(was, threads, exempt))
-  saved = earlier - total_queued(threads)
+spec fn has_helped_all(before: [Thread], after: [Thread], spinners: Spinners) -> Bool {
+  earlier = before.sum(was => was.usage.queued - fall_while_quiet(was, after, spinners))
+  saved = earlier - total_queued(after)
   saved > 0 and saved * 10 >= earlier
 }
 
-spec fn is_protected(rules: Rules, before: [Thread], threads: [Thread], id: ThreadId) -> Bool {
+spec fn is_protected(rules: Rules, before: [Thread], after: [Thread], id: ThreadId) -> Bool {
   (any was in before { was.id == id and rules.protects(was) })
-    or any now in threads { now.id == id and rules.protects(now) }
+    or any now in after { now.id == id and rules.protects(now) }
 }
 
 // Protected queueing fell by a tenth and by 1 point, with no credit for threads that went quiet.
 spec fn has_helped_protected(
   rules: Rules,
   before: [Thread],
-  threads: [Thread],
-  exempt: Set<ThreadId>,
+  after: [Thread],
+  spinners: Spinners,
 ) -> Bool {
   earlier = before.sum(was => {
-    if is_protected(rules, before, threads, was.id) {
-      was.usage.queued - fall_while_quiet(was, threads, exempt)
+    if is_protected(rules, before, after, was.id) {
+      was.usage.queued - fall_while_quiet(was, after, spinners)
     } else {
       0
     }
   })
 
-  later = threads.sum(now => {
-    if is_protected(rules, before, threads, now.id) { now.usage.queued } else { 0 }
+  later = after.sum(now => {
+    if is_protected(rules, before, after, now.id) { now.usage.queued } else { 0 }
   })
 
   (earlier - later) * 10 >= earlier and (earlier - later) * 100 >= usage.whole_cpu
 }
 
 // Some protected thread's queueing rose by more than 2 points. A new thread's rose from 0.
-pub spec fn has_hurt_protected(rules: Rules, before: [Thread], threads: [Thread]) -> Bool {
-  any now in threads {
+pub spec fn has_hurt_protected(rules: Rules, before: [Thread], after: [Thread]) -> Bool {
+  any now in after {
     earlier = before.first_where(was => was.id == now.id)?.usage.queued else 0
-    is_protected(rules, before, threads, now.id)
+    is_protected(rules, before, after, now.id)
       and (now.usage.queued - earlier) * 100 > 2 * usage.whole_cpu
   }
 }
 
-pub spec fn has_helped(
-  rules: Rules,
-  before: [Thread],
-  threads: [Thread],
-  exempt: Set<ThreadId>,
-) -> Bool {
-  has_helped_protected(rules, before, threads, exempt)
-    or (has_helped_all(before, threads, exempt) and not has_hurt_protected(rules, before, threads))
+spec fn has_helped(rules: Rules, before: [Thread], after: [Thread], spinners: Spinners) -> Bool {
+  has_helped_protected(rules, before, after, spinners)
+    or (has_helped_all(before, after, spinners) and not has_hurt_protected(rules, before, after))
 }
 
 // The protected threads' queueing as it was measured, with nothing taken off for quiet ones.
-pub spec fn has_protected_fallen(rules: Rules, before: [Thread], threads: [Thread]) -> Bool {
-  earlier = before.sum(was => if is_protected(rules, before, threads, was.id) {
-    was.usage.queued
-  } else {
-    0
-  })
+pub spec fn has_protected_fallen(rules: Rules, before: [Thread], after: [Thread]) -> Bool {
+  earlier =
+    before.sum(was => if is_protected(rules, before, after, was.id) { was.usage.queued } else { 0 })
 
-  later = threads.sum(now => if is_protected(rules, before, threads, now.id) {
-    now.usage.queued
-  } else {
-    0
-  })
+  later =
+    after.sum(now => if is_protected(rules, before, after, now.id) { now.usage.queued } else { 0 })
 
   later * 10 <= earlier * 9 and later <= earlier - 100
 }

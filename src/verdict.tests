@@ -6,6 +6,10 @@ fn queueing_at(rows: [(Int, Str, F64)]) -> List<Thread> {
   rows.map(((tid, name, queued)) => make_thread(tid, (name, 0, queued, "0")))
 }
 
+fn judged(rules: Rules, before: [Thread], after: [Thread]) -> Verdict {
+  judge(rules, before, after, ExitedWork.new(), spinners: Set())
+}
+
 test is_improvement {
   1000, 900  => true
   1000, 901  => false
@@ -39,9 +43,10 @@ test "a thread counts as protected if it matched just before the trial, or match
 
   after = queueing_at([(1, now, 13), (2, "map", 0)])
   expect not is_success(rules, before, after)
-  expect shortfall(rules, before, after) == :queued_more(1, now)
-  expect measurements(rules, before, after)
-    == (Queueing { total: 10_000, protected: 1000 }, Queueing { total: 1300, protected: 1300 })
+  verdict = judged(rules, before, after)
+  expect verdict.shortfall == :queued_more(1, now)
+  expect verdict.before == Queueing { total: 10_000, protected: 1000 }
+  expect verdict.after == Queueing { total: 1300, protected: 1300 }
 }
 
 test "the largest rise of a protected thread is named, and the lowest id on a tie" {
@@ -49,5 +54,5 @@ test "the largest rise of a protected thread is named, and the lowest id on a ti
   before = queueing_at([(9, "a", 0), (7, "b", 10), (8, "c", 50), (1, "map", 0)])
   (queued, named) = each((5.0, Shortfall.queued_more(7, "b")), (6.0, Shortfall.queued_more(9, "a")))
   after = queueing_at([(9, "a", queued), (7, "b", 15), (8, "c", 53), (1, "map", 90)])
-  expect shortfall(rules, before, after) == named
+  expect judged(rules, before, after).shortfall == named
 }
