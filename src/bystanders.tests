@@ -45,7 +45,7 @@ pub fn Bystanders.check(edit self, scan: Scan, events: [Event]) {
       :undone(_, _, _, _) => is_placing = @may_be_placed
       :kept(_, _) => @may_be_placed = true
       :released(_) => @may_be_placed = false
-      :blocked(_) | :blocked_by_exits(_) | :warning(_) => {}
+      :blocked(_) | :warning(_) => {}
     }
   }
 

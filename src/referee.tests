@@ -319,11 +319,11 @@ fn Referee.check_event(edit self, event: Event, changes: [MaskChange]) {
       @is_in_force = true
     }
     :released(_) => { expect not @is_in_force and @are_originals(changes) }
-    :blocked(obstacle) => {
+    :blocked(:obstacle(obstacle)) => {
       expect not @is_in_force
       if obstacle is not :fixed_threads { @is_placed = false }
     }
-    :blocked_by_exits(running) => {
+    :blocked(:exits(running)) => {
       expect running == @exited_running and running > 2000 and not @has_blamed_exits
       @has_blamed_exits = true
     }
@@ -377,7 +377,7 @@ pub fn Referee.check_round(edit self, scan: Scan, events: [Event]) {
   for event in events {
     moves = match event {
       :tried(_, moves) | :undone(_, _, _, moves) | :repaired(moves) | :released(moves) => moves
-      :kept(_, _) | :blocked(_) | :blocked_by_exits(_) | :warning(_) => []
+      :kept(_, _) | :blocked(_) | :warning(_) => []
     }
 
     changes = scan.changes[done..].first_items(moves.size)

@@ -94,8 +94,8 @@ pub fn event(rules: Rules, event: Event, elapsed: Duration) -> Text {
     }
     :repaired(moves) => with_moves("repaired: the placement no longer obeyed the rules", moves)
     :released(moves) => with_moves("released: no placement is in force", moves)
-    :blocked(obstacle) => "blocked: {obstacle}\n"
-    :blocked_by_exits(running) => "blocked: {exits(running)}\n"
+    :blocked(:obstacle(obstacle)) => "blocked: {obstacle}\n"
+    :blocked(:exits(running)) => "blocked: {exits(running)}\n"
     :warning(warning) => return "corefit: warning: {warning}\n"
   }
 

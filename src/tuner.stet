@@ -1,7 +1,8 @@
 // Decides, after each window of measurement, whether to try a placement, keep it or undo it.
 import tasks
+import ./blockers { Blocker, Blockers }
 import ./cpus { Cpu, CpuSet }
-import ./groups { Obstacle }
+import ./groups
 import ./packing { Packing }
 import ./roster { BadPlan, Move, Roster, is_withdrawn }
 import ./rules { Rules, obeys }
@@ -24,8 +25,7 @@ pub type Event =
   | undone(before: Queueing, after: Queueing, Shortfall, List<Move>)
   | repaired(List<Move>)
   | released(List<Move>)
-  | blocked(Obstacle)
-  | blocked_by_exits(running: Int)
+  | blocked(Blocker)
   | warning(Text)
 
 // The same demand would lead to the same failed trial, so each failure doubles the wait for the
@@ -39,11 +39,10 @@ pub type Tuner {
   is_placed: Bool = false,           // whether a placement has been kept
   open_trial: List<Thread>? = none,  // the threads, as they were measured just before it
   setback: Setback? = none,          // from the last trial, if that failed
-  obstacle: Obstacle? = none,        // what stood in the way of the rules in the last window
-  is_trial_overdue: Bool = false,    // whether a repair took the place of the last chance for one
-  has_warned: Bool = false,          // whether it has said that outside load couldn't be read
-  has_blamed_exits: Bool = false,    // whether it has said that they block the next trial
-  spinners: Spinners = Set(),        // the threads that won't count as quiet in the next verdict
+  blockers: Blockers = Blockers.new(),
+  is_trial_overdue: Bool = false,  // whether a repair took the place of the last chance for one
+  has_warned: Bool = false,        // whether it has said that outside load couldn't be read
+  spinners: Spinners = Set(),      // the threads that won't count as quiet in the next verdict
 }
   claim if @open_trial is some(before) { before.all_distinct(thread => thread.id) }
 
@@ -90,6 +89,11 @@ fn Tuner.is_worth_trying(self, before: Queueing, now: MonotonicTime) -> Bool {
   now >= setback.retry_at or is_much_worse(setback.queueing, before)
 }
 
+// Returns its report, unless it was in the way already.
+fn Tuner.note_blocker(edit self, blocker: Blocker) -> Event? {
+  if @blockers.add(blocker) { :blocked(blocker) } else { none }
+}
+
 fn Tuner.start_trial(edit self, edit roster: Roster) -> Event? {
   // Whatever it moves is in a trial that's open, and that remembers where the thread was.
   claim if succeeds {
@@ -102,7 +106,7 @@ fn Tuner.start_trial(edit self, edit roster: Roster) -> Event? {
   before = queueing(@settings.rules, roster.threads)
   if not @is_worth_trying(before, roster.scanned_at) { return none }
   if roster.exited.excess(@settings.rules) is some(running) {
-    return if replace(edit @has_blamed_exits, true) { none } else { :blocked_by_exits(running) }
+    return @note_blocker(:exits(running))
   }
 
   placement = propose(@settings, roster)
@@ -115,7 +119,7 @@ fn Tuner.start_trial(edit self, edit roster: Roster) -> Event? {
   }
 
   if moves.is_empty() { return none }
-  @has_blamed_exits = false
+  @blockers = Blockers.new()
   @open_trial = roster.threads
   :tried(before, moves)
 }
@@ -246,14 +250,20 @@ fn Tuner.judge_trial(edit self, edit roster: Roster, before: [Thread]) -> Event 
 fn Tuner.maintain(edit self, edit roster: Roster) -> Event? {
   claim if (old roster).has_no_trial() { roster.has_no_trial() }
 
-  earlier_obstacle = @obstacle.take()
   var plan = pack(@settings.rules, roster) catch obstacle {
-    if obstacle is not :fixed_threads { @is_placed = false }
-    @obstacle = obstacle
-    is_news = @obstacle != earlier_obstacle and (@is_placed or obstacle is not :fixed_threads)
-    return if is_news { :blocked(obstacle) } else { none }
+    event = @note_blocker(:obstacle(obstacle))
+
+    // Threads always have to settle after an undo or a release. That's only worth a report if it
+    // holds up the repair of a placement.
+    if obstacle is :fixed_threads {
+      return if @is_placed { event } else { none }
+    }
+
+    @is_placed = false
+    return event
   }
 
+  @blockers.clear_obstacle()
   if not @is_placed { return none }
   plan.steer_forced_moves(@settings.capacity)
   moves = roster.place(@settings.rules, plan.placement(), is_trial: false)
@@ -327,7 +337,7 @@ fn Tuner.step(edit self, edit roster: Roster) -> List<Event> {
     if not moves.is_empty() { return events + [:released(moves)] }
   }
 
-  if @obstacle is not none { return events }
+  if @blockers.has_obstacle() { return events }
 
   // A trial would get the credit for a repair, so it waits for a fresh measurement. But it only
   // waits once, or a process that always needs repairs would never get one.

@@ -21,8 +21,8 @@ fn Session.run_for(edit self, time: Duration) -> Text {
       :undone(_, _, _, moves) => "undone {moves.size}"
       :repaired(moves) => "repaired {moves.size}"
       :released(moves) => "released {moves.size}"
-      :blocked(obstacle) => "{obstacle}"
-      :blocked_by_exits(_) => "blocked by exits"
+      :blocked(:obstacle(obstacle)) => "{obstacle}"
+      :blocked(:exits(_)) => "blocked by exits"
       :warning(_) => return
     })
   }))
