@@ -26,19 +26,23 @@ fn read_blocking(path: Path) -> List<u8> {
   }
 }
 
+fn unreadable(error: io.Error) -> SystemError {
+  SystemError { message: "can't read {error.unquoted()}" }
+}
+
 // Returns none if the thread no longer exists. That can show as several different errors, depending
 // on when it went, so this looks at its folder instead.
 fn read_task_file(pid: Tid, tid: Tid, name: Str) -> List<u8>? {
   read_blocking("{task_folder(pid, tid)}/{name}") catch e {
     if is_missing(task_folder(pid, tid)) { return none }
-    fail SystemError { message: "can't read {e.unquoted()}" }
+    fail unreadable(e)
   }
 }
 
 // A lookup fails if the whole process goes partway through it, and then a second one finds nothing.
 fn is_missing(path: Path) -> Bool {
   exists = io.exists(path) catch _ {
-    io.exists(path) catch e { fail SystemError { message: "can't read {e.unquoted()}" } }
+    io.exists(path) catch e { fail unreadable(e) }
   }
 
   not exists
@@ -177,7 +181,7 @@ fn read_process_time(pid: Tid) -> ProcessTime? {
   path: Path = "/proc/{pid}/stat"
   contents = read_blocking(path) catch e {
     if is_missing(path) { return none }
-    fail SystemError { message: "can't read {e.unquoted()}" }
+    fail unreadable(e)
   }
 
   read_at = Clock.monotonic()
@@ -187,10 +191,7 @@ fn read_process_time(pid: Tid) -> ProcessTime? {
 }
 
 fn read_idle_times() -> IdleTimes {
-  contents = read_blocking("/proc/stat") catch e {
-    fail SystemError { message: "can't read {e.unquoted()}" }
-  }
-
+  contents = read_blocking("/proc/stat") catch e { fail unreadable(e) }
   read_at = Clock.monotonic()
   by_cpu = procfs.parse_idle_times(contents)
     else fail SystemError { message: "can't make sense of /proc/stat" }
@@ -234,10 +235,7 @@ pub fn lock_process(pid: Tid) {
 }
 
 pub fn require_online(wanted: CpuSet) {
-  listed = io.read_text("/sys/devices/system/cpu/online") catch e {
-    fail SystemError { message: "can't read {e.unquoted()}" }
-  }
-
+  listed = io.read_text("/sys/devices/system/cpu/online") catch e { fail unreadable(e) }
   online = CpuSet.read(listed.trim())
     else fail SystemError { message: "can't make sense of the list of online processors" }
   if wanted.members.first_where(cpu => not online.members.has(cpu)) is some(cpu) {

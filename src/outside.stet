@@ -1,13 +1,14 @@
 // Measures outside load, which is the share of the last window that a processor spent working on
 // anything but the threads that corefit tunes.
 import ./cpus { Cpu, CpuSet }
+import ./procfs
 import ./scheduler { IdleTimes, SystemError }
 import ./thread { Thread }
 import ./usage { Share, share_of, whole_cpu }
 
-// Linux gives idle time as two counters, each in steps of 10 ms. A load that's no more than that
+// Linux gives idle time as two counters, each in whole ticks. A load that's no more than that
 // counts as none, or rounding would decide between processors that are equally idle.
-const rounding_micros = 20_000
+const rounding_micros = 2 * procfs.tick.micros()
 
 pub type OutsideLoad {
   idle: IdleTimes? = none,  // at the end of the last window

@@ -49,7 +49,7 @@ pub fn parse_uptime(contents: [u8]) -> Duration? {
 }
 
 fn parse_ticks(field: [u8]) -> Size? {
-  Size.of(try (try field.parse_digits(10)).checked_mul(10_000))
+  Size.of(try (try field.parse_digits(10)).checked_mul(tick.micros()))
 }
 
 // The user and system times in a stat file. Linux only samples which is which, but their sum is

@@ -6,9 +6,9 @@ import ./groups
 import ./packing { Packing }
 import ./roster { BadPlan, Move, Roster, is_withdrawn }
 import ./rules { Rules, obeys }
+import ./scheduler { Scheduler, ThreadId }
 import ./thread { Thread }
 import ./usage { Share }
-import ./scheduler { Scheduler, ThreadId }
 import ./verdict { Queueing, Shortfall, Spinners, queueing, total_queued }
 
 pub data Settings {
