@@ -81,6 +81,18 @@ def wait_until(condition):
         time.sleep(0.01)
 
 
+class Skipped(Exception):
+    """The case can't run on this machine."""
+
+
+def need_cpus(count):
+    """Returns this many processors, or skips the case if there aren't enough."""
+    cpus = sorted(os.sched_getaffinity(0))
+    if len(cpus) < count:
+        raise Skipped(f"needs {count} processors")
+    return cpus[-count:]
+
+
 def run_cases(definitions):
     """Builds the workload in the current folder, and calls each function named test_*."""
     source = Path(__file__).with_name("workload.c")
@@ -88,5 +100,9 @@ def run_cases(definitions):
     for name, case in list(definitions.items()):
         if name.startswith("test_"):
             started = time.monotonic()
-            case()
+            try:
+                case()
+            except Skipped as reason:
+                print(f"skipped: {name} {reason}", flush=True)
+                continue
             print(f"passed: {name} in {time.monotonic() - started:.1f} s", flush=True)

@@ -9,14 +9,14 @@ import sys
 import time
 from pathlib import Path
 
-from harness import corefit, pin, run_cases, stop, wait_for, wait_until, workload
+from harness import corefit, need_cpus, pin, run_cases, stop, wait_for, wait_until, workload
 
 EVERY_CPU = os.sched_getaffinity(0)
 if len(EVERY_CPU) < 2 or not os.path.exists("/proc/self/schedstat"):
     Path(os.environ["SKIP_FILE"]).write_text("needs two processors and /proc/PID/schedstat")
     sys.exit(0)
 
-FIRST, SECOND = sorted(EVERY_CPU)[-2:]
+FIRST, SECOND = need_cpus(2)
 BOTH = f"{FIRST},{SECOND}"
 NORMAL_EXITS = [signal.Signals[f"SIG{name}"] for name in "INT TERM HUP QUIT USR1 USR2 XCPU".split()]
 
@@ -58,9 +58,7 @@ def test_a_trial_that_makes_things_worse_is_undone():
 
 
 def test_a_worse_placement_is_undone_though_demand_fell():
-    if len(EVERY_CPU) < 3:
-        return
-    one, two, three = sorted(EVERY_CPU)[-3:]
+    one, two, three = need_cpus(3)
     mappers = ["map-a", "map-b", "map-c"]
     with workload({three}, "start track 63 2", *(f"start {name} 50" for name in mappers)) as load:
         for tid, cpu in zip(load.masks_by_id("track"), (one, two)):
@@ -79,9 +77,7 @@ def test_a_worse_placement_is_undone_though_demand_fell():
 # A machine with other work of its own may rightly get other placements, so these two only say where
 # the trackers mustn't be.
 def test_a_tracker_moves_away_from_a_renderer():
-    if len(EVERY_CPU) < 4:
-        return
-    home, *allowed = sorted(EVERY_CPU)[-4:]
+    home, *allowed = need_cpus(4)
     options = f"--cpus {','.join(map(str, allowed))} --apart track-* --settle 1s --for 60s"
     with workload({home}, "start track-left 63", "start track-right 63") as load:
         with corefit(load, options) as tool:
@@ -97,9 +93,7 @@ def test_a_tracker_moves_away_from_a_renderer():
 
 
 def test_the_first_trial_avoids_a_renderer():
-    if len(EVERY_CPU) < 4:
-        return
-    home, taken, *free = sorted(EVERY_CPU)[-4:]
+    home, taken, *free = need_cpus(4)
     options = f"--cpus {taken},{free[0]},{free[1]} --apart track-* --for 60s"
     with workload({taken}, "start renderer 100"), workload({home}, "start track-any 63 2") as load:
         with corefit(load, options) as tool:
@@ -110,9 +104,7 @@ def test_the_first_trial_avoids_a_renderer():
 
 
 def test_mapping_threads_are_kept_away_from_protected_trackers():
-    if len(EVERY_CPU) < 3:
-        return
-    one, two, three = sorted(EVERY_CPU)[-3:]
+    one, two, three = need_cpus(3)
     options = f"--cpus {one},{two},{three} --apart track --protect track --for 60s"
     with workload({three}, "start track 63 2", "start map 60 4") as load:
         pin(load, "track", (one, two))
@@ -137,9 +129,7 @@ def test_a_protected_tracker_is_given_room_within_the_headroom():
 
 
 def test_an_ignored_thread_is_left_alone_until_it_is_renamed():
-    if len(EVERY_CPU) < 3:
-        return
-    own, one, two = sorted(EVERY_CPU)[-3:]
+    own, one, two = need_cpus(3)
     options = f"--cpus {one},{two} --apart track --ignore audio --for 60s"
     for is_renamed in (False, True):
         with workload({one}, "start track 63 2", "start audio 40") as load:
@@ -281,9 +271,7 @@ def test_thousands_of_threads_are_placed_and_restored():
 
 
 def test_a_search_that_would_take_ages_gives_up():
-    if len(EVERY_CPU) < 4:
-        return
-    four_cpus = ",".join(map(str, sorted(EVERY_CPU)[:4]))
+    four_cpus = ",".join(map(str, need_cpus(4)))
     with workload(EVERY_CPU, *(f"start t{n} 0" for n in range(300))) as load:
         chooser = random.Random(1)
         pairs = [chooser.sample(range(300), 2) for _ in range(1300)]
