@@ -339,6 +339,9 @@ fn Tuner.step(edit self, edit roster: Roster) -> List<Event> {
 
   if @blockers.has_obstacle() { return events }
 
+  // Without this step, the claim about ignored threads takes a long search.
+  prove identical(roster.ignored, old roster.ignored)
+
   // A trial would get the credit for a repair, so it waits for a fresh measurement. But it only
   // waits once, or a process that always needs repairs would never get one.
   @is_trial_overdue = upkeep is some(:repaired(_)) and not @is_trial_overdue
