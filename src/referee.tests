@@ -1,5 +1,5 @@
 // Checks the promises against a FakeProcess's log of a whole run. It keeps its own records, as
-// NOTES.md describes them, and uses none of the program's code.
+// README.md and NOTES.md describe them, and uses none of the program's code.
 import ./cpus { CpuSet }
 import ./scheduler { Counters, Sample, ThreadId }
 import ./simulated { MaskChange, Scan }
