@@ -50,7 +50,7 @@ These are the ones that neither SPEC.md nor README.md gives.
 
 ### Ignored threads
 - Whether a thread is ignored goes by its name at the last scan, for the whole of the window that the scan ended. Being ignored for a while doesn't cut its settling time short.
-- A release leaves an ignored thread its pin, and so does an undo if it only inherited the pin.
+- A release leaves an ignored thread its pin, and so does an undo if it only inherited the pin. If it replaces an inherited pin with a setting of its own, that becomes its original.
 - If a failed trial moved a thread that has since become ignored, and it still has that pin, the undo gives it its original setting, and not an earlier pin. That isn't one of rule 7's moves.
 
 ### Options, errors and signals

@@ -56,7 +56,7 @@ The compiler proves these promises. Later sections explain their terms.
 - **A trial is kept just if its measurements earn that,** by the rules given below. It's judged after one window, or at most two if it seems to have helped, unless the run ends first.
 - **A failed trial is undone,** or else the run ends with an error. Each thread that it moved goes back to where it was or to its original setting, except an ignored one that has since changed its own. If a kept placement still obeys the rules, the threads that aren't ignored go back to just that. The wait that a failure sets is at most 32 times the first.
 - **Settings are restored.** Those found at the start are the originals. A thread's original doesn't change while it's away from it, unless it's an ignored one that corefit never moved, and that has changed its own setting. Short of a crash or a kill, the restore always runs. The exit code is then only 0 if a scan after the last move found no thread that's still owed its original.
-- **Ignored threads are left out.** They are just those that the options say, and their queueing counts neither for `--tolerate` nor in a verdict. While corefit is tuning, one is only moved if a failed trial had moved it, and then to its original setting.
+- **Ignored threads are left out.** A thread is ignored just if it matches an `--ignore` and none of the other three options. Its queueing then counts neither for `--tolerate` nor in a verdict. While corefit is tuning, it's only moved if a failed trial had moved it, and then to its original setting.
 - **Other processes are left alone.** A thread is only moved if it has just been found in the given process, by its id and its start time.
 - **The options are used.** No trial starts while the measured queueing is below `--tolerate`, or against the rule for short-lived threads. The planner is asked for the `--headroom`, and a dry run moves nothing.
 - **The code that tunes never writes output,** but hands its reports to another task.
@@ -95,7 +95,7 @@ A processor's outside load is the share of the last window that it spent on othe
 If a kept placement stops obeying the rules, because a thread starts, is renamed or is moved by someone else, corefit repairs it without a trial. If the rules can no longer be met, it releases the threads to their original settings as they settle, and keeps watching.
 
 ### Judging a trial
-Without `--protect`, a trial is kept if the total queueing falls by a tenth. It gets no credit for a thread that has gone quiet, which is one that exited or now runs less than half as much. If only such a lull undoes it, its line ends with ", but demand fell".
+Without `--protect`, a trial is kept if the total queueing falls by a tenth. No trial gets credit for a thread that has gone quiet, which is one that exited or now runs less than half as much. If only such a lull undoes one, its line ends with ", but demand fell".
 
 Threads that spin for each other also run less once they're parted, and one trial can't tell that from a lull. So after a trial that ends that way, the threads that ran less than half as much in it don't count as quiet in the next, unless they exit.
 
@@ -131,7 +131,7 @@ A new thread inherits its creator's pin, and Linux doesn't say who that was. So 
 - A trial can get the credit for a small lull, or for threads that queue less because another has gone quiet. It also gets it if the same threads go quiet during two trials in a row.
 - A cure for spin-waiting is undone once, and the threads stutter until the next trial.
 - A failed trial can hurt the protected threads while it lasts.
-- A program that's always busy in short-lived threads gets no trial, and any placement that it already has stays in force. One long-lived thread's exit can also undo a good trial.
+- A program that's always busy in short-lived threads gets no trial without `--ignore '*'`, and any placement that it already has stays in force. One long-lived thread's exit can also undo a good trial.
 - Below 20%, or with `--ignore '*'`, a trial that hurts short-lived threads can be kept.
 
 ### Placements
