@@ -103,6 +103,11 @@ fn Tuner.start_trial(edit self, edit roster: Roster) -> Event? {
     }
   }
 
+  // It moves no ignored thread.
+  claim before Scheduler.set_mask(id, _) {
+    every thread in old roster.ignored { thread.id != id }
+  }
+
   before = queueing(@settings.rules, roster.threads)
   if not @is_worth_trying(before, roster.scanned_at) { return none }
   if roster.exited.excess(@settings.rules) is some(running) {
